@@ -1,0 +1,117 @@
+// Points and outlines on the site. Lengths are whole millimeters, so that two shapes which share
+// an edge share it exactly. x runs east, and y runs south, as it does on a screen.
+import json { Json }
+
+pub const meter = 1000
+
+// The site reaches two kilometers each way from its origin.
+pub const site_limit = 2000 * meter
+
+pub type Coordinate = Int where -site_limit <= it <= site_limit
+
+pub data Point { x: Coordinate, y: Coordinate }
+pub Point is Json
+
+pub data Segment { from: Point, to: Point }
+pub data Bounds { left: Int, top: Int, right: Int, bottom: Int }
+
+// The nearest point on the site to a position that has been calculated.
+pub fn Point.nearest(x: F64, y: F64) -> Point {
+  Point {
+    x: x.round().to_int_clamped(-site_limit, site_limit),
+    y: y.round().to_int_clamped(-site_limit, site_limit),
+  }
+}
+
+pub fn Point.in_meters(x: F64, y: F64) -> Point { Point.nearest(x * F64(meter), y * F64(meter)) }
+
+pub fn Point.distance_to(self, other: Point) -> F64 {
+  (across, down) = (F64(other.x - @x), F64(other.y - @y))
+  (across * across + down * down).sqrt()
+}
+
+pub fn Segment.length(self) -> F64 { @from.distance_to(@to) }
+
+pub fn Segment.point_at(self, fraction: F64) -> Point {
+  Point.nearest(
+    F64(@from.x) + fraction * F64(@to.x - @from.x),
+    F64(@from.y) + fraction * F64(@to.y - @from.y),
+  )
+}
+
+pub fn Segment.point_nearest(self, point: Point) -> Point {
+  if @from == @to { return @from }
+
+  (across, down) = (@to.x - @from.x, @to.y - @from.y)
+  along = (point.x - @from.x) * across + (point.y - @from.y) * down
+  @point_at((F64(along) / F64(across * across + down * down)).clamp(0.0, 1.0))
+}
+
+// Where two segments cross. It's none if they're parallel, or if one only ends on the other.
+pub fn Segment.crossing(self, other: Segment) -> Point? {
+  (start, end) = (other.side_of(@from), other.side_of(@to))
+  if not (are_opposite(start, end) and are_opposite(@side_of(other.from), @side_of(other.to))) {
+    return none
+  }
+
+  @point_at(F64(start) / F64(start - end))
+}
+
+// This is positive on one side of the segment's line, negative on the other, and zero on it.
+fn Segment.side_of(self, point: Point) -> Int {
+  (@to.x - @from.x) * (point.y - @from.y) - (@to.y - @from.y) * (point.x - @from.x)
+}
+
+fn are_opposite(a: Int, b: Int) -> Bool { (a < 0 and b > 0) or (a > 0 and b < 0) }
+
+// The sides of a closed outline. Side i starts at corner i.
+pub fn sides(corners: [Point]) -> List<Segment> {
+  List.filled_by(corners.size, i => Segment {
+    from: corners[i],
+    to: corners[(i + 1) % corners.size],
+  })
+}
+
+pub fn rectangle(a: Point, b: Point) -> List<Point> {
+  [a, Point { x: b.x, y: a.y }, b, Point { x: a.x, y: b.y }]
+}
+
+// A point is inside an outline if a ray from it crosses an odd number of the sides.
+pub fn encloses(corners: [Point], point: Point) -> Bool {
+  crossed = sides(corners).count(side => {
+    spans = (side.from.y <= point.y) != (side.to.y <= point.y)
+    spans and (side.side_of(point) > 0) == (side.to.y > side.from.y)
+  })
+
+  crossed % 2 == 1
+}
+
+// Whether the points all lie on one line, so that they enclose nothing.
+pub fn is_flat(corners: [Point]) -> Bool {
+  line = sides(corners).first_where(side => side.from != side.to) else return true
+  corners.all(corner => line.side_of(corner) == 0)
+}
+
+pub fn Bounds.around(points: [Point]) -> Bounds {
+  (xs, ys) = (points.map(point => point.x), points.map(point => point.y))
+  Bounds {
+    left: xs.min() else 0,
+    top: ys.min() else 0,
+    right: xs.max() else 0,
+    bottom: ys.max() else 0,
+  }
+}
+
+pub fn Bounds.width(self) -> Int { @right - @left }
+pub fn Bounds.height(self) -> Int { @bottom - @top }
+
+pub fn Bounds.center(self) -> Point {
+  Point.nearest(F64(@left + @right) / 2.0, F64(@top + @bottom) / 2.0)
+}
+
+pub fn Bounds.is_within(self, distance: Int, other: Bounds) -> Bool {
+  @left - distance <= other.right
+    and other.left - distance <= @right
+    and @top - distance <= other.bottom
+    and other.top - distance <= @bottom
+}

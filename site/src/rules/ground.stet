@@ -1,0 +1,67 @@
+// What the shapes over one spot add up to, and what that means for the balance.
+import ./plan { Cover, Kind }
+
+// A shape, as one of those that lie over a spot.
+pub data Layer { id: Int, kind: Kind }
+
+// A spot is in at most one area, and has one cover today and one when the plan is built. So however
+// many shapes overlap there, it's counted once. `changed_by` is the proposal that decided `after`.
+pub data Ground { area: Int?, before: Cover, after: Cover, changed_by: Int? }
+
+// The layers are listed from the bottom up.
+pub fn Ground.under(layers: [Layer]) -> Ground {
+  // Only a proposal changes the ground, and no proposal changes what's there today.
+  claim if layers.all(layer => not layer.kind.is_proposed) { result.after == result.before }
+  claim result.before == cover_today(layers)
+
+  area = layers.last_where(layer => layer.kind == :area)?.id
+  before = cover_today(layers)
+  var after = before, changed_by: Int? = none
+  for layer in layers {
+    if layer.kind.is_proposed and cover_left_by(layer.kind, after) is some(cover) {
+      (after, changed_by) = (cover, layer.id)
+    }
+  }
+
+  Ground { area, before, after, changed_by }
+}
+
+fn cover_today(layers: [Layer]) -> Cover {
+  var cover = Cover.grass
+  for layer in layers {
+    if not layer.kind.is_proposed { cover = cover_left_by(layer.kind, cover) else cover }
+  }
+
+  cover
+}
+
+// It's none if a shape of this kind does nothing here. A fill may be drawn loosely, since it only
+// affects water. A ditch that a pond is dug across still has to be mown.
+fn cover_left_by(kind: Kind, beneath: Cover) -> Cover? {
+  match kind {
+    :fill => if beneath.is_water() { :grass } else { none }
+    :pond | :existing_pond if beneath == :ditch => :ditch
+    else => kind.cover
+  }
+}
+
+pub fn Ground.is_new_water(self) -> Bool { @after.is_water() and not @before.is_water() }
+pub fn Ground.is_kept_water(self) -> Bool { @after.is_water() and @before.is_water() }
+
+// A spot can have two effects, as when a road is laid over a ditch.
+pub type Effect = new_roof | new_paving | already_hard | filled | cut_off | dug | isolated
+
+// `is_connected` says whether water here would reach its own area's water.
+pub fn Ground.has(self, effect: Effect, is_connected: Bool) -> Bool {
+  match effect {
+    :new_roof => @after == :roof and not @before.is_hard()
+    :new_paving => @after == :paving and not @before.is_hard()
+    :already_hard => @after.is_hard() and @before.is_hard() and @changed_by is not none
+    :filled => @before.is_water() and not @after.is_water()
+    :cut_off => @is_kept_water() and not is_connected
+    :dug => @is_new_water() and is_connected
+    :isolated => @is_new_water() and not is_connected
+  }
+}
+
+pub fn Effect.is_charged(self) -> Bool { self is :new_roof | :new_paving | :filled | :cut_off }
