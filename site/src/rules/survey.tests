@@ -1,0 +1,35 @@
+import ./sites { box, polygon, site }
+
+// The length in millimeters along which water meets land.
+fn shore(plan: Plan) -> Int {
+  survey = Survey.of(plan)
+  wet = survey.patches.map(patch => patch.ground.after.is_water())
+  survey.contacts.sum(contact => if wet[contact.a] != wet[contact.b] { contact.length } else { 0 })
+}
+
+test "a slanting shore is measured along its slant" {
+  triangle = polygon(:pond, [(10.0, 10.0), (50.0, 10.0), (10.0, 40.0)])
+  expect shore(site([box(:area, 0, 0, 100, 100), triangle])) == 120_000
+}
+
+test "ponds that overlap or share a side have one shore" {
+  area = box(:area, 0, 0, 100, 100)
+  expect shore(site([area, box(:pond, 10, 10, 30, 20), box(:pond, 20, 15, 40, 30)])) == 100_000
+  expect shore(site([area, box(:pond, 10, 10, 30, 20), box(:pond, 10, 20, 30, 30)])) == 80_000
+}
+
+test "ponds that meet at a corner aren't in contact" {
+  survey = Survey.of(site([box(:pond, 0, 0, 10, 10), box(:pond, 10, 10, 20, 20)]))
+  expect survey.contacts.is_empty()
+}
+
+test "a culvert covers no ground" {
+  expect Survey.of(site([box(:culvert, 0, 0, 10, 10)])).patches.is_empty()
+}
+
+test "a patch holds the points on its sides, and none beyond" {
+  [patch] = Survey.of(site([polygon(:pond, [(0.0, 0.0), (9.0, 3.0), (0.0, 3.0)])])).patches
+    else panic("a triangle on its base is one patch")
+  expect patch.holds(Point.in_meters(3.0, 1.0)) and patch.holds(Point.in_meters(0.0, 3.0))
+  expect not patch.holds(Point.in_meters(3.1, 1.0)) and not patch.holds(Point.in_meters(1.0, 3.1))
+}
