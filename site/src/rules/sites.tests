@@ -11,14 +11,22 @@ pub fn polygon(kind: Kind, points: [(F64, F64)]) -> Sketch {
 // A rectangle between two corners, or for a culvert, a pipe between them.
 pub fn box(kind: Kind, left: Int, top: Int, right: Int, bottom: Int) -> Sketch {
   (from, to) = (Point.in_meters(F64(left), F64(top)), Point.in_meters(F64(right), F64(bottom)))
-  Sketch { kind, corners: if kind.is_culvert() { [from, to] } else { geometry.rectangle(from, to) } }
+  Sketch {
+    kind,
+    corners: if kind.is_culvert() { [from, to] } else { geometry.rectangle(from, to) },
+  }
 }
 
 // Each shape's id is its position.
 pub fn site(sketches: [Sketch]) -> Plan {
   var shapes = List<Shape>()
   for id, sketch in sketches {
-    shapes.push(Shape { id, name: "{sketch.kind.label} {id}", kind: sketch.kind, corners: sketch.corners })
+    shapes.push(Shape {
+      id,
+      name: "{sketch.kind.label} {id}",
+      kind: sketch.kind,
+      corners: sketch.corners,
+    })
   }
 
   Plan { title: "Test", shapes }
@@ -30,10 +38,12 @@ pub const east = 1
 // Two areas of 100 by 100 m lie side by side, and a ditch that's 4 m wide runs along the north of
 // each. The sketches get the ids from 4 on.
 pub fn polder(sketches: [Sketch]) -> Plan {
-  site([
-    box(:area, 0, 0, 100, 100),
-    box(:area, 100, 0, 200, 100),
-    box(:existing_ditch, 0, 10, 96, 14),
-    box(:existing_ditch, 100, 10, 200, 14),
-  ] + sketches)
+  site(
+    [
+      box(:area, 0, 0, 100, 100),
+      box(:area, 100, 0, 200, 100),
+      box(:existing_ditch, 0, 10, 96, 14),
+      box(:existing_ditch, 100, 10, 200, 14),
+    ] + sketches
+  )
 }

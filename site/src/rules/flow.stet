@@ -1,0 +1,66 @@
+// Where water can get to, in a network of numbered places.
+
+// Water flows both ways through a link.
+pub data Link { a: Size, b: Size }
+
+// Says for each place how many links water took to get there from a source, or none if it can't.
+pub fn spread(is_source: [Bool], links: [Link]) -> List<Int?> {
+  proved require every link in links { link.a < is_source.size and link.b < is_source.size }
+  claim result.size == is_source.size
+
+  // Water gets to every source, and through every link that it comes to.
+  claim every place in 0..result.size {
+    if is_source[place] { result[place] is not none }
+  }
+
+  claim every link in links { (result[link.a] is none) == (result[link.b] is none) }
+
+  // It gets nowhere else. Each place is fed from one that's fewer steps away, so that following
+  // those back has to end at a source.
+  claim every place in 0..result.size { is_accounted_for(place, result, is_source, links) }
+
+  var steps: List<Int?> = is_source.map(source => if source { some(0) } else { none })
+  while links.any(link => (steps[link.a] is none) != (steps[link.b] is none)) {
+    // The links come in order from north to south, so going both ways takes few rounds.
+    for link in links { pass_through(link, edit steps) }
+    for _, link in reverse links { pass_through(link, edit steps) }
+  }
+
+  steps
+}
+
+fn pass_through(link: Link, edit steps: [Int?]) {
+  match (steps[link.a], steps[link.b]) {
+    (some(count), none) => steps[link.b] = count + 1
+    (none, some(count)) => steps[link.a] = count + 1
+    else => {}
+  }
+}
+
+spec fn is_accounted_for(place: Int, steps: [Int?], is_source: [Bool], links: [Link]) -> Bool {
+  count = steps[place] else return true
+  count >= 0 and (is_source[place] or any link in links { is_step_back(link, place, steps) })
+}
+
+// Whether the link leads from this place to one that's a step nearer to a source.
+pub spec fn is_step_back(link: Link, place: Int, steps: [Int?]) -> Bool {
+  if link.a >= steps.size or link.b >= steps.size { return false }
+
+  a = steps[link.a] else return false
+  b = steps[link.b] else return false
+  (link.a == place and b == a - 1) or (link.b == place and a == b - 1)
+}
+
+// Sorts some of the places into groups, within which water can get from each to each.
+pub fn groups(places: [Size], place_count: Size, links: [Link]) -> List<List<Size>> {
+  require every link in links { link.a < place_count and link.b < place_count }
+
+  var found = List<List<Size>>(), rest: List<Size> = places
+  while rest.first() is some(first) {
+    steps = spread(List.filled_by(place_count, place => place == first), links)
+    found.push(rest.filter(place => steps[place] is not none))
+    rest.retain(place => steps[place] is none)
+  }
+
+  found
+}

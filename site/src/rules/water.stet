@@ -1,0 +1,142 @@
+// Which water is connected to its own area's water, once the plan is built.
+import ./flow { Link }
+import ./geometry { Point }
+import ./ground { Ground }
+import ./plan { Plan, Shape }
+import ./survey { Patch, Survey }
+
+pub type Time = today | planned
+
+fn is_wet(ground: Ground, time: Time) -> Bool {
+  match time {
+    :today => ground.before.is_water()
+    :planned => ground.after.is_water()
+  }
+}
+
+// Says for each patch whether it's water that will be connected.
+pub fn find_connected(plan: Plan, survey: Survey) -> List<Bool> {
+  claim result.size == survey.patches.size
+
+  // Another area's ditch can't stand in for an area's own, however the plan is drawn.
+  claim every i in 0..result.size {
+    if result[i] { has_own_water(survey.patches, survey.patches[i].ground.area) }
+  }
+
+  planned_joins = joins(plan, survey, :planned)
+  is_main = main_water(
+    survey.patches,
+    open_links(survey.patches, joins(plan, survey, :today), :today),
+    open_links(survey.patches, planned_joins, :planned),
+  )
+  steps = spread_from(is_main, survey.patches, planned_joins)
+  prove every i in 0..steps.size {
+    if steps[i] is not none { has_own_water(survey.patches, survey.patches[i].ground.area) }
+  } by {
+    leads_to_own_water(i, steps, survey.patches, planned_joins)
+  }
+
+  steps.map(count => count is not none)
+}
+
+// Says for each patch how many joins lie between it and its area's main water, if it gets there.
+fn spread_from(is_main: [Bool], patches: [Patch], joins: [Link]) -> List<Int?> {
+  claim result.size == patches.size
+  claim every i in 0..patches.size { is_fed(i, result, patches, joins) }
+
+  // No patch that should be connected is left out.
+  claim every i in 0..patches.size {
+    if is_main[i] and is_own_water(patches[i].ground) { result[i] is not none }
+  }
+
+  claim every join in joins {
+    if can_pass(patches, join) { (result[join.a] is none) == (result[join.b] is none) }
+  }
+
+  is_source = List.filled_by(patches.size, i => is_main[i] and is_own_water(patches[i].ground))
+  flow.spread(is_source, open_links(patches, joins, :planned))
+}
+
+fn is_own_water(ground: Ground) -> Bool { ground.area is not none and ground.is_kept_water() }
+
+// Whether this is an area, and some of the water that it has today is left when the plan is built.
+pub spec fn has_own_water(patches: [Patch], area: Int?) -> Bool {
+  area is not none and any patch in patches {
+    patch.ground.area == area and patch.ground.before.is_water() and patch.ground.after.is_water()
+  }
+}
+
+spec fn can_pass(patches: [Patch], join: Link) -> Bool {
+  (a, b) = (patches[join.a].ground, patches[join.b].ground)
+  a.after.is_water() and b.after.is_water() and a.area == b.area
+}
+
+// A connected patch is its area's own water, or is joined to water in that area that's nearer to
+// it.
+spec fn is_fed(i: Int, steps: [Int?], patches: [Patch], joins: [Link]) -> Bool {
+  count = steps[i] else return true
+  count >= 0
+    and (is_own_water(patches[i].ground) or any join in joins {
+      flow.is_step_back(join, i, steps) and can_pass(patches, join)
+    })
+}
+
+proof fn leads_to_own_water(i: Int, steps: [Int?], patches: [Patch], joins: [Link]) {
+  require steps.size == patches.size and 0 <= i < steps.size
+  require every other in 0..patches.size { is_fed(other, steps, patches, joins) }
+  claim if steps[i] is not none { has_own_water(patches, patches[i].ground.area) }
+  decreases steps[i] else 0
+
+  if joins.first_where(join => flow.is_step_back(join, i, steps) and can_pass(patches, join))
+      is some(join) {
+    leads_to_own_water(if join.a == i { join.b } else { join.a }, steps, patches, joins)
+  }
+}
+
+// The pairs of patches that touch, or that have a culvert between them.
+fn joins(plan: Plan, survey: Survey, time: Time) -> List<Link> {
+  culverts = plan.shapes.filter(shape => {
+    shape.kind == :existing_culvert or (shape.kind == :culvert and time == :planned)
+  })
+
+  survey.contacts.map(contact => Link { a: contact.a, b: contact.b })
+    + culverts.filter_map(culvert => culvert_join(culvert, survey.patches, time))
+}
+
+// It's none unless both ends of the culvert lie in water.
+pub fn culvert_join(culvert: Shape, patches: [Patch], time: Time) -> Link? {
+  Link {
+    a: try water_at(culvert.corners[0], patches, time),
+    b: try water_at(culvert.corners[1], patches, time),
+  }
+}
+
+fn water_at(point: Point, patches: [Patch], time: Time) -> Size? {
+  patches.find_where(patch => is_wet(patch.ground, time) and patch.holds(point))
+}
+
+fn open_links(patches: [Patch], joins: [Link], time: Time) -> List<Link> {
+  joins.filter(join => is_open(patches, join, time))
+}
+
+// Water never passes between areas, since they're held at different levels.
+fn is_open(patches: [Patch], join: Link, time: Time) -> Bool {
+  (a, b) = (patches[join.a].ground, patches[join.b].ground)
+  is_wet(a, time) and is_wet(b, time) and a.area == b.area
+}
+
+// Each body of water that an area has today is its own water. If the plan cuts one in two, the part
+// that keeps the most of it stays so, and the other part has to be joined up again to count.
+fn main_water(patches: [Patch], links_today: [Link], links_planned: [Link]) -> List<Bool> {
+  var is_main = List.filled(patches.size, false)
+  wet_today =
+    List.filled_by(patches.size, i => Size(i)).filter(i => patches[i].ground.before.is_water())
+  for body in flow.groups(wet_today, patches.size, links_today) {
+    kept = body.filter(i => patches[i].ground.is_kept_water())
+    parts = flow.groups(kept, patches.size, links_planned)
+    largest = parts.max_by(part => part.sum(i => patches[i].size)) else continue
+    for i in largest { is_main[i] = true }
+  }
+
+  is_main
+}
