@@ -1,0 +1,39 @@
+// Puts a plan through every step: the survey, the connections, the quantities and the balances.
+import ./balance { Balance }
+import ./plan { Plan, Shape }
+import ./survey { Patch, Survey }
+import ./takeoff { Plot, Takeoff }
+import ./water
+
+pub data Account { area: Shape, measured: Takeoff, balance: Balance }
+
+// There's a plot for each patch. `outside` is what the plan does beyond every area.
+pub data Review { survey: Survey, plots: List<Plot>, accounts: List<Account>, outside: Takeoff }
+
+pub fn Review.of(plan: Plan) -> Review {
+  claim result.accounts.map(account => account.area) == plan.areas()
+
+  // An area that's left with none of its own water gets no credit, whatever is dug in it or next
+  // door.
+  claim every account in result.accounts {
+    water.has_own_water(result.survey.patches, account.area.id) or account.balance.provided() == 0
+  }
+
+  surveyed = Survey.of(plan)
+  is_connected = water.find_connected(plan, surveyed)
+  plots = List.filled_by(surveyed.patches.size, i => {
+    patch = surveyed.patches[i]
+    Plot { size: patch.size, ground: patch.ground, is_connected: is_connected[i] }
+  })
+
+  accounts = plan.areas().map(area => {
+    measured = Takeoff.of(plots, surveyed.contacts, area.id)
+    Account { area, measured, balance: Balance.of(measured, plan.rules, area.levels) }
+  })
+
+  Review { outside: Takeoff.of(plots, surveyed.contacts, none), survey: surveyed, plots, accounts }
+}
+
+pub fn Review.account(self, area: Int) -> Account? {
+  @accounts.first_where(account => account.area.id == area)
+}

@@ -1,0 +1,51 @@
+import ./sites { Sketch, box, east, polder, polygon, west }
+
+fn measured(area: Int, sketches: [Sketch]) -> Takeoff {
+  Review.of(polder(sketches)).accounts[area].measured
+}
+
+test "a site with no proposals owes nothing" {
+  expect measured(west, [box(:existing_roof, 10, 30, 20, 40)]) == Takeoff {}
+}
+
+test "a building on the boundary is charged to both areas" {
+  hall = polygon(:building, [(90.0, 50.0), (130.0, 50.0), (90.0, 70.0)])
+  expect measured(west, [hall]) == Takeoff { new_roof: 175 }
+  expect measured(east, [hall]) == Takeoff { new_roof: 225 }
+}
+
+test "paving is charged once, and not at all over an existing yard" {
+  yard = box(:existing_paving, 0, 50, 20, 70)
+  roads = [yard, box(:paving, 10, 55, 50, 60), box(:paving, 40, 50, 45, 80)]
+  expect measured(west, roads) == Takeoff { new_paving: 275, already_hard: 50 }
+}
+
+test "a pond gains its own banks, and loses the stretch of the ditch's bank that it opens" {
+  expect measured(west, [box(:pond, 20, 12, 30, 34)])
+    == Takeoff { dug: 200, banks_dug: 50, banks_lost: 10 }
+}
+
+test "a pond has no bank against paving, and an isolated pond has none that counts" {
+  quay = [box(:pond, 20, 14, 30, 34), box(:existing_paving, 30, 20, 40, 40)]
+  expect measured(west, quay).banks_dug == 36
+  expect measured(west, [box(:pond, 20, 20, 30, 34)]) == Takeoff { isolated: 140 }
+}
+
+test "a dam loses the water under it, the water behind it and the banks of both" {
+  expect measured(west, [box(:fill, 20, 0, 25, 30)])
+    == Takeoff { filled: 20, cut_off: 80, banks_lost: 46 }
+}
+
+test "an island makes more bank, but earns no credit" {
+  expect measured(west, [box(:fill, 20, 11, 30, 13)]) == Takeoff { filled: 20 }
+}
+
+test "a surplus next door doesn't meet a shortfall" {
+  review = Review.of(polder([box(:building, 10, 50, 50, 60), box(:pond, 100, 14, 150, 60)]))
+  expect review.accounts.map(account => account.balance.shortfall()) == [60, 0]
+}
+
+test "what lies beyond every area is measured too" {
+  review = Review.of(polder([box(:building, 10, 95, 20, 115)]))
+  expect (review.accounts[west].measured.new_roof, review.outside.new_roof) == (50, 150)
+}

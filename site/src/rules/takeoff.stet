@@ -1,0 +1,109 @@
+// The quantities that a plan changes in each area, measured to a tenth of a meter or square meter.
+import ./ground { Effect, Ground }
+import ./plan { Tenths }
+import ./survey { Contact }
+
+pub type Amount = Tenths where it >= 0
+
+// A patch of the survey, once it's known whether water there would be connected.
+pub data Plot { size: Size, ground: Ground, is_connected: Bool }
+
+// The banks are lengths, and the others are surfaces.
+pub data Takeoff {
+  new_roof: Amount = 0,
+  new_paving: Amount = 0,
+  already_hard: Amount = 0,
+  filled: Amount = 0,
+  cut_off: Amount = 0,
+  dug: Amount = 0,
+  isolated: Amount = 0,
+  banks_lost: Amount = 0,
+  banks_dug: Amount = 0,
+}
+
+// An `area` of none stands for the ground that's outside every area.
+pub fn Takeoff.of(plots: [Plot], contacts: [Contact], area: Int?) -> Takeoff {
+  // Roofs and paving are charged in full where the ground was soft, and nowhere else.
+  claim is_rounded(result.new_roof, plots.sum(plot => {
+    was_soft = plot.ground.before is :grass | :ditch | :pond
+    if plot.ground.area == area and was_soft and plot.ground.after == :roof { plot.size } else { 0 }
+  }))
+
+  claim is_rounded(result.new_paving, plots.sum(plot => {
+    was_soft = plot.ground.before is :grass | :ditch | :pond
+    if plot.ground.area == area and was_soft and plot.ground.after == :paving {
+      plot.size
+    } else {
+      0
+    }
+  }))
+
+  // All the new water that's connected is credited, and no other.
+  claim is_rounded(result.dug, plots.sum(plot => {
+    is_new = plot.ground.after is :ditch | :pond and plot.ground.before is :grass | :paving | :roof
+    if plot.ground.area == area and is_new and plot.is_connected { plot.size } else { 0 }
+  }))
+
+  claim if plots.all(plot => plot.ground.area != area or not plot.is_connected) {
+    result.dug == 0 and result.banks_dug == 0
+  }
+
+  banks_today = contacts.sum(contact => bank_length(plots, contact, area, :today))
+  banks_kept = contacts.sum(contact => bank_length(plots, contact, area, :kept))
+  Takeoff {
+    new_roof: square_meters(measure(plots, area, :new_roof)),
+    new_paving: square_meters(measure(plots, area, :new_paving)),
+    already_hard: square_meters(measure(plots, area, :already_hard)),
+    filled: square_meters(measure(plots, area, :filled)),
+    cut_off: square_meters(measure(plots, area, :cut_off)),
+    dug: square_meters(measure(plots, area, :dug)),
+    isolated: square_meters(measure(plots, area, :isolated)),
+
+    // The face of a dam makes up for banks that were lost, but filling never earns credit.
+    banks_lost: meters(max(0, banks_today - banks_kept)),
+    banks_dug: meters(contacts.sum(contact => bank_length(plots, contact, area, :dug))),
+  }
+}
+
+fn measure(plots: [Plot], area: Int?, effect: Effect) -> Int {
+  plots.sum(plot => {
+    if plot.ground.area == area and plot.ground.has(effect, plot.is_connected) {
+      plot.size
+    } else {
+      0
+    }
+  })
+}
+
+type Bank = today | kept | dug
+
+fn bank_length(plots: [Plot], contact: Contact, area: Int?, bank: Bank) -> Size {
+  (a, b) = (plots[contact.a], plots[contact.b])
+  if is_bank(a, b.ground, area, bank) or is_bank(b, a.ground, area, bank) {
+    contact.length
+  } else {
+    0
+  }
+}
+
+// Water has a sloping bank where it meets grass. Against paving or a building it has a wall, and
+// nothing is known of the ground outside the areas.
+fn is_bank(water: Plot, land: Ground, area: Int?, bank: Bank) -> Bool {
+  if water.ground.area != area or land.area is none { return false }
+
+  match bank {
+    :today => water.ground.before.is_water() and land.before == :grass
+    :kept => water.ground.is_kept_water() and water.is_connected and land.after == :grass
+    :dug => water.ground.is_new_water() and water.is_connected and land.after == :grass
+  }
+}
+
+pub fn square_meters(square_millimeters: Int) -> Amount {
+  Tenths.units((square_millimeters + 50_000) / 100_000)
+}
+
+pub fn meters(millimeters: Int) -> Amount { Tenths.units((millimeters + 50) / 100) }
+
+pub spec fn is_rounded(amount: Amount, square_millimeters: Int) -> Bool {
+  -50_000 <= amount.units * 100_000 - square_millimeters <= 50_000
+}
