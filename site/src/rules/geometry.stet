@@ -15,6 +15,9 @@ pub Point is Json
 pub data Segment { from: Point, to: Point }
 pub data Bounds { left: Int, top: Int, right: Int, bottom: Int }
 
+// The nearest whole millimeter to a length that has been calculated.
+pub fn rounded(length: F64) -> Int { length.round().to_int() else panic("a length is finite") }
+
 // The nearest point on the site to a position that has been calculated.
 pub fn Point.nearest(x: F64, y: F64) -> Point {
   Point {

@@ -62,7 +62,7 @@ fn Survey.add_contacts_along(edit self, start: Size) {
   for i in start + 1..@patches.size {
     patch = @patches[i]
     (across, down) = (F64(patch.left.bottom_x - patch.left.top_x), F64(patch.bottom - patch.top))
-    @add_contact(i - 1, i, (across * across + down * down).sqrt().round().to_int() else 0)
+    @add_contact(i - 1, i, geometry.rounded((across * across + down * down).sqrt()))
   }
 }
 

@@ -1,0 +1,49 @@
+import ./plan { Rules }
+import ./sites { Sketch, box, polder, polygon }
+import ./survey { Survey }
+
+// The west ditch's water ends at y = 14. Its bank is 0.8 × 1.5 = 1.2 m wide, so its strip runs
+// from 15.2 to 20.2.
+fn found(drawn: Plan) -> List<(Int, Int, Int)> {
+  obstructions(drawn, Survey.of(drawn).patches).map(it => (it.obstacle, it.ditch, it.clear_width))
+}
+
+fn wedge(tip: F64) -> Sketch {
+  polygon(:building, [(50.0, tip), (60.0, 40.0), (40.0, 40.0)])
+}
+
+test "a building may touch the strip, but not enter it" {
+  expect found(polder([wedge(20.2)])) == []
+  expect found(polder([wedge(20.19)])) == [(4, 2, 4990)]
+  expect found(polder([wedge(15.0)])) == [(4, 2, 0)]
+}
+
+test "both sides of a ditch have a strip" {
+  expect found(polder([box(:building, 20, 0, 30, 6)])) == [(4, 2, 2800)]
+}
+
+test "the distance is measured square to a slanting ditch" {
+  ditch = polygon(:existing_ditch, [(0.0, 30.0), (80.0, 90.0), (80.0, 94.0), (0.0, 34.0)])
+  expect found(polder([ditch, box(:building, 40, 45, 50, 55)])) == [(5, 4, 2800)]
+}
+
+test "paving may lie in the strip, but a pond cuts it" {
+  expect found(polder([box(:paving, 20, 14, 30, 30)])) == []
+  expect found(polder([box(:pond, 20, 12, 30, 30)])) == [(4, 2, 0)]
+}
+
+test "a filled stretch needs no strip" {
+  expect found(polder([box(:fill, 0, 5, 60, 20), box(:building, 20, 15, 30, 30)])) == []
+}
+
+test "an existing building is only in the way of a new ditch, whose bank is wider" {
+  barn = box(:existing_roof, 20, 16, 30, 30)
+  expect found(polder([barn])) == []
+  expect found(polder([barn, box(:ditch, 35, 14, 38, 60)])) == [(4, 5, 2600)]
+}
+
+test "the strip is as wide as the board says" {
+  drawn = polder([wedge(21.0)])
+  expect found(Plan { ..drawn, rules: Rules { strip_width: 6 } }) == [(4, 2, 5800)]
+  expect found(Plan { ..drawn, rules: Rules { existing_slope: 3 } }) == [(4, 2, 4600)]
+}
