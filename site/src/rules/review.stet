@@ -7,8 +7,8 @@ import ./water
 
 pub data Account { area: Shape, measured: Takeoff, balance: Balance }
 
-// There's a plot for each patch. `outside` is what the plan does beyond every area.
-pub data Review { survey: Survey, plots: List<Plot>, accounts: List<Account>, outside: Takeoff }
+// There's a plot for each patch.
+pub data Review { survey: Survey, plots: List<Plot>, accounts: List<Account> }
 
 pub fn Review.of(plan: Plan) -> Review {
   claim result.accounts.map(account => account.area) == plan.areas()
@@ -31,9 +31,14 @@ pub fn Review.of(plan: Plan) -> Review {
     Account { area, measured, balance: Balance.of(measured, plan.rules, area.levels) }
   })
 
-  Review { outside: Takeoff.of(plots, surveyed.contacts, none), survey: surveyed, plots, accounts }
+  Review { survey: surveyed, plots, accounts }
 }
 
 pub fn Review.account(self, area: Int) -> Account? {
   @accounts.first_where(account => account.area.id == area)
+}
+
+// The ground where this proposal has the last word, as no later one is drawn over it.
+pub fn Review.plots_changed_by(self, shape: Int) -> List<Plot> {
+  @plots.filter(plot => plot.ground.changed_by == shape)
 }

@@ -44,8 +44,3 @@ test "a surplus next door doesn't meet a shortfall" {
   review = Review.of(polder([box(:building, 10, 50, 50, 60), box(:pond, 100, 14, 150, 60)]))
   expect review.accounts.map(account => account.balance.shortfall()) == [60, 0]
 }
-
-test "what lies beyond every area is measured too" {
-  review = Review.of(polder([box(:building, 10, 95, 20, 115)]))
-  expect (review.accounts[west].measured.new_roof, review.outside.new_roof) == (50, 150)
-}

@@ -21,8 +21,7 @@ pub data Takeoff {
   banks_dug: Amount = 0,
 }
 
-// An `area` of none stands for the ground that's outside every area.
-pub fn Takeoff.of(plots: [Plot], contacts: [Contact], area: Int?) -> Takeoff {
+pub fn Takeoff.of(plots: [Plot], contacts: [Contact], area: Int) -> Takeoff {
   // Roofs and paving are charged in full where the ground was soft, and nowhere else.
   claim is_rounded(result.new_roof, plots.sum(plot => {
     was_soft = plot.ground.before is :grass | :ditch | :pond
@@ -65,7 +64,8 @@ pub fn Takeoff.of(plots: [Plot], contacts: [Contact], area: Int?) -> Takeoff {
   }
 }
 
-fn measure(plots: [Plot], area: Int?, effect: Effect) -> Int {
+// In square millimeters.
+pub fn measure(plots: [Plot], area: Int, effect: Effect) -> Int {
   plots.sum(plot => {
     if plot.ground.area == area and plot.ground.has(effect, plot.is_connected) {
       plot.size
@@ -77,7 +77,7 @@ fn measure(plots: [Plot], area: Int?, effect: Effect) -> Int {
 
 type Bank = today | kept | dug
 
-fn bank_length(plots: [Plot], contact: Contact, area: Int?, bank: Bank) -> Size {
+fn bank_length(plots: [Plot], contact: Contact, area: Int, bank: Bank) -> Size {
   (a, b) = (plots[contact.a], plots[contact.b])
   if is_bank(a, b.ground, area, bank) or is_bank(b, a.ground, area, bank) {
     contact.length
@@ -88,7 +88,7 @@ fn bank_length(plots: [Plot], contact: Contact, area: Int?, bank: Bank) -> Size 
 
 // Water has a sloping bank where it meets grass. Against paving or a building it has a wall, and
 // nothing is known of the ground outside the areas.
-fn is_bank(water: Plot, land: Ground, area: Int?, bank: Bank) -> Bool {
+fn is_bank(water: Plot, land: Ground, area: Int, bank: Bank) -> Bool {
   if water.ground.area != area or land.area is none { return false }
 
   match bank {

@@ -1,0 +1,105 @@
+// What an officer needs to be told about a plan, beyond its figures.
+import ./mowing { Obstruction }
+import ./plan { Plan, Shape }
+import ./review { Review }
+import ./takeoff { Amount }
+import ./water
+
+// Areas and other shapes are given by their ids.
+pub type Finding =
+  | short(area: Int, shortfall: Amount)
+  | strip_blocked(Obstruction)
+  | outside_areas(shape: Int, size: Amount)
+  | culvert_between_areas(culvert: Int)
+  | isolated(shape: Int, area: Int, size: Amount)
+  | cut_off(area: Int, size: Amount)
+  | strip_cut(Obstruction)
+  | levels_meet(shape: Int)
+  | dry_culvert(culvert: Int)
+
+// A plan can't be approved while it has a problem. Any other finding is advice.
+pub fn Finding.is_problem(self) -> Bool {
+  self is :short(_, _) | :strip_blocked(_) | :outside_areas(_, _) | :culvert_between_areas(_)
+}
+
+// The shape to look at.
+pub fn Finding.subject(self) -> Int {
+  match self {
+    :short(id, _) | :outside_areas(id, _) | :isolated(id, _, _) | :cut_off(id, _) => id
+    :culvert_between_areas(id) | :levels_meet(id) | :dry_culvert(id) => id
+    :strip_blocked(found) | :strip_cut(found) => found.obstacle
+  }
+}
+
+// The problems come first.
+pub fn list(plan: Plan, review: Review) -> List<Finding> {
+  // No plan passes while one of its areas is short, whatever the others have to spare.
+  claim every account in review.accounts {
+    if account.balance.shortfall() > 0 {
+      result.has(:short(account.area.id, account.balance.shortfall()))
+    }
+  }
+
+  others = in_strips(plan, review)
+    + plan.proposals().flat_map(shape => about(shape, review))
+    + cut_off_water(review)
+  shortfalls(review) + others.sorted_by(finding => not finding.is_problem())
+}
+
+fn shortfalls(review: Review) -> List<Finding> {
+  short = review.accounts.filter(account => account.balance.shortfall() > 0)
+  short.map(account => Finding.short(account.area.id, account.balance.shortfall()))
+}
+
+fn cut_off_water(review: Review) -> List<Finding> {
+  affected = review.accounts.filter(account => account.measured.cut_off > 0)
+  affected.map(account => Finding.cut_off(account.area.id, account.measured.cut_off))
+}
+
+fn in_strips(plan: Plan, review: Review) -> List<Finding> {
+  mowing.obstructions(plan, review.survey.patches).map(found => {
+    if plan.shape(found.obstacle)?.kind == :pond {
+      Finding.strip_cut(found)
+    } else {
+      Finding.strip_blocked(found)
+    }
+  })
+}
+
+fn about(shape: Shape, review: Review) -> List<Finding> {
+  if shape.kind.is_culvert() { return about_culvert(shape, review) }
+
+  var found = List<Finding>()
+  plots = review.plots_changed_by(shape.id)
+  outside =
+    takeoff.square_meters(plots.sum(plot => if plot.ground.area is none { plot.size } else { 0 }))
+  if outside > 0 { found.push(:outside_areas(shape.id, outside)) }
+
+  for account in review.accounts {
+    isolated = takeoff.square_meters(takeoff.measure(plots, account.area.id, :isolated))
+    if isolated > 0 { found.push(:isolated(shape.id, account.area.id, isolated)) }
+  }
+
+  if opens_into_another_area(shape, review) { found.push(:levels_meet(shape.id)) }
+
+  found
+}
+
+fn opens_into_another_area(shape: Shape, review: Review) -> Bool {
+  shape.kind is :pond | :ditch and review.survey.contacts.any(contact => {
+    (a, b) = (review.plots[contact.a].ground, review.plots[contact.b].ground)
+    is_across = a.area is not none and b.area is not none and a.area != b.area
+    is_across
+      and a.after.is_water()
+      and b.after.is_water()
+      and [a, b].any(side => side.is_new_water() and side.changed_by == shape.id)
+  })
+}
+
+fn about_culvert(culvert: Shape, review: Review) -> List<Finding> {
+  join = water.culvert_join(culvert, review.survey.patches, :planned)
+    else return [:dry_culvert(culvert.id)]
+  if review.plots[join.a].ground.area == review.plots[join.b].ground.area { return [] }
+
+  [:culvert_between_areas(culvert.id)]
+}

@@ -1,0 +1,37 @@
+import ./sites { Sketch, box, east, polder, west }
+
+fn found(sketches: [Sketch]) -> List<Finding> {
+  drawn = polder(sketches)
+  list(drawn, Review.of(drawn))
+}
+
+test "a building with enough water behind a culvert passes" {
+  hall = box(:building, 10, 50, 50, 60)
+  pond = box(:pond, 60, 30, 70, 40)
+  expect found([hall, pond, box(:culvert, 65, 12, 65, 35)]) == []
+  expect found([hall, pond]) == [:short(west, 60), :isolated(5, west, 100)]
+}
+
+test "what lies beyond every area is reported, and isn't charged to one" {
+  expect found([box(:building, 10, 95, 20, 115)]) == [:short(west, 7.5), :outside_areas(4, 150)]
+}
+
+test "a culvert has to end in water, and to stay in one area" {
+  expect found([box(:culvert, 50, 12, 50, 30)]) == [:dry_culvert(4)]
+  expect found([box(:culvert, 90, 12, 110, 12)]) == [:culvert_between_areas(4)]
+}
+
+test "a pond on the boundary needs a dam" {
+  expect found([box(:pond, 90, 50, 120, 60)])
+    == [:isolated(4, west, 100), :isolated(4, east, 200), :levels_meet(4)]
+}
+
+test "a building in a strip is a problem, and comes before a pond there, which isn't" {
+  findings = found([box(:pond, 20, 14, 40, 30), box(:building, 60, 18, 70, 28)])
+  expect findings.map(finding => (finding.subject(), finding.is_problem()))
+    == [(5, true), (4, false)]
+}
+
+test "a dam is charged for the water that it cuts off" {
+  expect found([box(:fill, 20, 0, 25, 30)]) == [:short(west, 110.4), :cut_off(west, 80)]
+}
