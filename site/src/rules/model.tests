@@ -1,0 +1,143 @@
+// Checks the review against a slow model, which shares none of its code: it goes over a small site
+// one square meter at a time.
+import ./plan { Cover, Kind, Tenths }
+import ./review { Review }
+import ./sites { Sketch }
+import ./takeoff { Takeoff }
+
+const side = 9
+
+type Position = Int where 0 <= it < side
+type Spot = (Int, Int)
+
+// A rectangle that takes in both of these squares, or a culvert between their middles.
+data Block { kind: Kind, from: (Position, Position), to: (Position, Position) }
+data Square { area: Int?, before: Cover, after: Cover }
+
+fn Block.sketch(self) -> Sketch {
+  ((x1, y1), (x2, y2)) = (@from, @to)
+  if @kind.is_culvert() {
+    return sites.polygon(@kind, [(F64(x1) + 0.5, F64(y1) + 0.5), (F64(x2) + 0.5, F64(y2) + 0.5)])
+  }
+
+  sites.box(@kind, min(x1, x2), min(y1, y2), max(x1, x2) + 1, max(y1, y2) + 1)
+}
+
+fn Block.covers(self, spot: Spot) -> Bool {
+  min(@from.0, @to.0) <= spot.0 <= max(@from.0, @to.0)
+    and min(@from.1, @to.1) <= spot.1 <= max(@from.1, @to.1)
+}
+
+fn square_at(blocks: [Block], spot: Spot) -> Square {
+  var area: Int? = none, before = Cover.grass
+  for id, block in blocks {
+    if not block.covers(spot) { continue }
+    match block.kind {
+      :area => area = id
+      :existing_ditch | :existing_pond => before = :pond
+      :existing_roof | :existing_paving => before = :paving
+      else => {}
+    }
+  }
+
+  var after = before
+  for block in blocks.filter(block => block.covers(spot)) {
+    match block.kind {
+      :building => after = :roof
+      :paving => after = :paving
+      :pond | :ditch => after = :pond
+      :fill if after == :pond => after = :grass
+      else => {}
+    }
+  }
+
+  Square { area, before, after }
+}
+
+fn beside(spot: Spot) -> List<Spot> {
+  (x, y) = spot
+  [(x - 1, y), (x + 1, y), (x, y - 1), (x, y + 1)]
+}
+
+// The squares that water reaches from one square, today or when the plan is built.
+fn body_at(blocks: [Block], start: Spot, is_planned: Bool) -> Set<Spot> {
+  pipes = blocks.filter(
+    block => block.kind == :existing_culvert or (is_planned and block.kind == :culvert)
+  )
+  area = square_at(blocks, start).area
+  var body = Set<Spot>(), waiting: List<Spot> = [start]
+  while waiting.pop() is some(spot) {
+    square = square_at(blocks, spot)
+    cover = if is_planned { square.after } else { square.before }
+    if body.has(spot) or cover != :pond or square.area != area { continue }
+
+    body.add(spot)
+    waiting.extend(beside(spot))
+    for pipe in pipes {
+      ends: List<Spot> = [(pipe.from.0, pipe.from.1), (pipe.to.0, pipe.to.1)]
+      if ends.has(spot) { waiting.extend(ends) }
+    }
+  }
+
+  body
+}
+
+fn connected_squares(blocks: [Block], spots: [Spot]) -> Set<Spot> {
+  var connected = Set<Spot>(), seen = Set<Spot>()
+  for spot in spots {
+    if seen.has(spot) { continue }
+    today = body_at(blocks, spot, false)
+    for wet in today { seen.add(wet) }
+
+    parts = spots.filter(wet => today.has(wet)).map(wet => body_at(blocks, wet, true))
+    largest = parts.max_by(part => today.keys().count(wet => part.has(wet))) else continue
+    for wet in largest { connected.add(wet) }
+  }
+
+  connected
+}
+
+fn count_by_hand(blocks: [Block], area: Int) -> Takeoff {
+  spots = List
+    .filled_by(side * side, i => (i % side, i / side))
+    .filter(spot => square_at(blocks, spot).area == area)
+  connected = connected_squares(blocks, spots)
+
+  var total = Takeoff {}, banks_lost = 0
+  for spot in spots {
+    Square { before, after, .. } = square_at(blocks, spot)
+    neighbors =
+      beside(spot).map(other => square_at(blocks, other)).filter(other => other.area is not none)
+    banks = neighbors.count(other => other.after == :grass)
+    if before == :pond {
+      banks_lost += neighbors.count(other => other.before == :grass)
+    }
+
+    if before != :paving and after == :roof { total.new_roof += 1 }
+    if before != :paving and after == :paving { total.new_paving += 1 }
+
+    match (before == :pond, after == :pond, connected.has(spot)) {
+      (true, true, true) => banks_lost -= banks
+      (true, true, false) => total.cut_off += 1
+      (true, false, _) => total.filled += 1
+      (false, true, true) =>
+        (total.dug, total.banks_dug) = (total.dug + 1, total.banks_dug + Tenths(banks))
+      (false, true, false) => total.isolated += 1
+      (false, false, _) => {}
+    }
+  }
+
+  Takeoff { ..total, banks_lost: Tenths(max(0, banks_lost)) }
+}
+
+test "every quantity matches a count of the squares" (drawn: [Block; 7]) {
+  blocks = [
+    Block { kind: :area, from: (0, 0), to: (4, 8) },
+    Block { kind: :area, from: (5, 0), to: (8, 7) },
+    Block { kind: :existing_ditch, from: (0, 2), to: (8, 2) },
+  ] + drawn[..]
+
+  for account in Review.of(sites.site(blocks.map(block => block.sketch()))).accounts {
+    expect Takeoff { ..account.measured, already_hard: 0 } == count_by_hand(blocks, account.area.id)
+  }
+}
