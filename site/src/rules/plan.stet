@@ -1,6 +1,6 @@
 // A plan is all that the officer enters: the site, what's proposed for it, and the board's rules.
 import json { Json }
-import ./geometry { Point }
+import ./geometry { Bounds, Point }
 
 pub type Tenths = Decimal(1)
 pub type Hundredths = Decimal(2)
@@ -70,3 +70,4 @@ pub data Plan is Json { title: Text, rules: Rules = Rules {}, shapes: List<Shape
 pub fn Plan.shape(self, id: Int) -> Shape? { @shapes.first_where(shape => shape.id == id) }
 pub fn Plan.areas(self) -> List<Shape> { @shapes.filter(shape => shape.kind == :area) }
 pub fn Plan.proposals(self) -> List<Shape> { @shapes.filter(shape => shape.kind.is_proposed) }
+pub fn Plan.bounds(self) -> Bounds { Bounds.around(@shapes.flat_map(shape => shape.corners)) }

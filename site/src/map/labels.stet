@@ -1,0 +1,48 @@
+// The names on the map. One that wouldn't fit its shape is left out until the map is zoomed in.
+import ../rules/geometry { Bounds, Point }
+import ../rules/plan { Plan, Shape }
+import ../rules/review { Review }
+import ../rules/survey { Patch }
+import ../words
+
+// In pixels.
+const letter_width = 6.0
+const line_height = 12.0
+
+pub view Labels(plan: Plan, review: Review, pixel: F64) {
+  for account in review.accounts key account.area.id {
+    spot = open_spot(review.survey.patches, account.area.id) else continue
+    <g class="area-label" class.short={account.balance.shortfall() > 0} transform="translate({spot.x} {spot.y}) scale({pixel})">
+      <text y="-2">{account.area.name}</text>
+      <text y="12">{words.level(account.area.levels.level)}</text>
+    </g>
+  }
+
+  for shape in plan.shapes {
+    if has_room_for_name(shape, pixel) {
+      center = Bounds.around(shape.corners).center()
+      <text class="name" data-kind={shape.kind} transform="translate({center.x} {center.y}) scale({pixel})" y="4">
+        {shape.name}
+      </text>
+    }
+  }
+}
+
+fn has_room_for_name(shape: Shape, pixel: F64) -> Bool {
+  if shape.kind is :area | :fill or shape.kind.is_culvert() { return false }
+
+  bounds = Bounds.around(shape.corners)
+  center = bounds.center()
+  reach = F64(shape.name.char_count()) * letter_width * pixel / 2.0
+  F64(bounds.height()) >= line_height * pixel and [-reach, 0.0, reach].all(offset => {
+    geometry.encloses(shape.corners, Point.nearest(F64(center.x) + offset, F64(center.y)))
+  })
+}
+
+// The middle of the area's roomiest patch, on grass if it has any.
+fn open_spot(patches: [Patch], area: Int) -> Point? {
+  roomiest = try patches.filter(patch => patch.ground.area == area).max_by(patch => {
+    (patch.ground.after == :grass, min(patch.right.x - patch.left.x, 3 * (patch.bottom - patch.top)))
+  })
+  Bounds.around(roomiest.corners()).center()
+}
