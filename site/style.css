@@ -1,10 +1,18 @@
 @import "stet/look";
 @import "./styles/map.css";
+@import "./styles/panels.css";
 
 @palette { color: #0f6a8b }
 
-:root { --font-size: 14px; --radius: 7px }
+:root { --font-size: 14px; --radius: 7px; --spacing: 3.5px }
 
 .app { display: flex; flex-direction: column; height: 100dvh }
-.workspace { flex: 1; display: grid; min-height: 0 }
+
+.top { display: flex; align-items: center; gap: 6px; padding: 7px 14px; border-bottom: 1px solid var(--border) }
+.top h1 { display: flex; align-items: center; gap: 9px; margin: 0 14px 0 0; font-size: 16px; white-space: nowrap }
+.top h1 svg { box-sizing: content-box; padding: 6px; border-radius: 8px; background: #0f6a8b; color: white }
+
+.workspace { flex: 1; display: grid; grid-template-columns: minmax(0, 1fr) 350px; min-height: 0 }
 .center { display: flex; flex-direction: column; min-width: 0; min-height: 0 }
+.results { display: flex; flex-direction: column; min-height: 0; border-left: 1px solid var(--border) }
+.panel { flex: 1; display: flex; flex-direction: column; gap: 10px; margin: 0; padding: 12px 14px; overflow-y: auto }

@@ -1,0 +1,87 @@
+// The verdict, the findings and each area's balance, which follow the plan as it's drawn.
+import icons { Icon }
+import ../report
+import ../rules/findings { Finding }
+import ../rules/review { Account }
+import ../rules/takeoff { Amount }
+import ../state/document
+import ../words
+
+pub view Verdict() {
+  live has_problems = document.found.any(finding => finding.is_problem())
+  live passes = not @has_problems and not document.plan.proposals().is_empty()
+
+  <p class="verdict" class.fails={@has_problems} class.passes={@passes} role="status">
+    <Icon
+      name={
+        if @has_problems {
+          icons.triangle_alert
+        } else if @passes {
+          icons.circle_check
+        } else {
+          icons.pencil_ruler
+        }
+      }
+    />
+    {report.verdict(document.plan, document.found)}
+  </p>
+}
+
+pub view BalancePanel() {
+  for account in document.review.accounts key account.area.id { <AreaCard account={account}/> }
+  if document.review.accounts.is_empty() {
+    <p class="empty">"There's no water level area. Draw one under Existing site."</p>
+  }
+
+  if not document.found.is_empty() {
+    <ul class="findings" aria-label="Findings">
+      for i, finding in document.found key i { <FindingRow finding={finding}/> }
+    </ul>
+  }
+}
+
+view FindingRow(finding: Finding) {
+  <li class.problem={finding.is_problem()}>
+    <Icon name={if finding.is_problem() { icons.circle_x } else { icons.info }}/>
+    <span>{report.sentence(finding, document.plan)}</span>
+  </li>
+}
+
+view AreaCard(account: Account) {
+  balance = account.balance
+  longest = max(balance.required(), balance.provided())
+  lines = report.ledger(account, document.plan.rules)
+
+  <details class="account" class.short={balance.shortfall() > 0}>
+    <summary>
+      <h3>{account.area.name}</h3>
+      <span class="badge {if balance.shortfall() > 0 { "danger" } else { "success" }}">
+        {report.outcome(account)}
+      </span>
+      <Bar class="owed" label="Owed" amount={balance.required()} longest={longest}/>
+      <Bar class="provided" label="Provided" amount={balance.provided()} longest={longest}/>
+    </summary>
+    <dl class="working">
+      for line in lines {
+        <div>
+          <dt>{line.item}<small>{line.working}</small></dt>
+          <dd>
+            if line.owed.is_empty() { "{line.provided} provided" } else { "{line.owed} owed" }
+          </dd>
+        </div>
+      }
+    </dl>
+    <p>
+      if lines.is_empty() { "The plan changes nothing here." } else { {report.storage(account)} }
+    </p>
+  </details>
+}
+
+view Bar(label: Str, amount: Amount, longest: Amount, ...span) {
+  percent = if longest == 0 { 0 } else { 100 * amount.units / longest.units }
+  <span class="bar" ...>
+    <span>{label}</span>
+    <span class="track"><span style.width="{percent}%"></span></span>
+    <span class="amount">{words.square_meters(amount)}</span>
+  </span>
+}

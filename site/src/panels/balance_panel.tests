@@ -1,0 +1,30 @@
+import test_tabs { css, open_tab }
+
+with test_tabs
+
+// These were worked out by hand. The boundary is at x = 100 + y / 10, so Middenpolder has
+// 32 × 40 m of the warehouse, all 480 m² of the workshop, and 18 × 42.5 m of the forecourt.
+test "the example's balance is shown for each area" {
+  tab = open_tab("/")
+  expect tab.texts(css(".verdict")) == ["2 problems to resolve"]
+  expect tab.texts(css(".account.short summary"))
+    == ["Middenpolder 340.5 m² short Owed 340.5 m² Provided 0.0 m²"]
+
+  tab.click(css(".account.short summary"))
+  expect tab.texts(css(".account.short .working div")) == [
+    "New roofs 1,760.0 m² × 15.0% 264.0 owed",
+    "New paving 765.0 m² × 10.0% 76.5 owed",
+    "Isolated water 509.0 m², earns no credit 0.0 provided",
+  ]
+  expect tab.is_visible("At a rise of 0.30 m, 102.15 m³ of storage is lost and 0.00 m³ gained.")
+}
+
+test "the findings say what's wrong, with the problems first" {
+  tab = open_tab("/")
+  expect tab.texts(css(".findings li")) == [
+    "Middenpolder needs 340.5 m² more open water.",
+    "Workshop leaves 2.5 m of the 5.0 m mowing strip along Hoofdwetering.",
+    "Heron pond earns no credit for 509.0 m² that isn't connected to the water of Middenpolder. A culvert or a ditch can join it up.",
+  ]
+  expect tab.count(css(".findings .problem")) == 2
+}

@@ -1,0 +1,78 @@
+// The sentences and ledger lines that the side panel and the printed sheet have in common.
+import fields
+import ./rules/findings { Finding }
+import ./rules/plan { Plan, Rules }
+import ./rules/review { Account }
+import ./rules/takeoff { Amount }
+import ./words { figure, square_meters }
+
+// A line of an area's balance, with the sum that a reader needs to check it.
+pub data Line { key item: Text, working: Text, owed: Text = "", provided: Text = "" }
+pub Line is fields.Fields
+
+// An item that the plan doesn't have is left out.
+pub fn ledger(account: Account, rules: Rules) -> List<Line> {
+  Account { measured, balance, .. } = account
+  old_banks = "m × {rules.existing_slope} × {balance.rise} m ÷ 2"
+  new_banks = "m × {rules.new_slope} × {balance.rise} m ÷ 2"
+  [
+    debt("New roofs", measured.new_roof, "m² × {rules.roof_ratio}%", balance.roofs),
+    debt("New paving", measured.new_paving, "m² × {rules.paving_ratio}%", balance.paving),
+    debt("On hard ground", measured.already_hard, "m², adds no demand", 0),
+    debt("Water filled", measured.filled, "m² × {rules.fill_ratio}%", balance.filled),
+    debt("Water cut off", measured.cut_off, "m² × {rules.fill_ratio}%", balance.cut_off),
+    debt("Banks lost", measured.banks_lost, old_banks, balance.banks_lost),
+    credit("New water", measured.dug, "m², connected", balance.dug),
+    credit("New banks", measured.banks_dug, new_banks, balance.banks_dug),
+    credit("Isolated water", measured.isolated, "m², earns no credit", 0),
+  ].filter_map(line => line)
+}
+
+fn debt(item: Str, quantity: Amount, rate: Str, water: Amount) -> Line? {
+  if quantity == 0 { return none }
+  Line { item, working: "{figure(quantity)} {rate}", owed: figure(water) }
+}
+
+fn credit(item: Str, quantity: Amount, rate: Str, water: Amount) -> Line? {
+  if quantity == 0 { return none }
+  Line { item, working: "{figure(quantity)} {rate}", provided: figure(water) }
+}
+
+pub fn outcome(account: Account) -> Text {
+  balance = account.balance
+  if balance.shortfall() > 0 { return "{square_meters(balance.shortfall())} short" }
+  if balance.surplus() > 0 { return "{square_meters(balance.surplus())} to spare" }
+  "In balance"
+}
+
+pub fn storage(account: Account) -> Text {
+  balance = account.balance
+  (lost, gained) = (balance.storage(balance.required()), balance.storage(balance.provided()))
+  "At a rise of {balance.rise} m, {lost} m³ of storage is lost and {gained} m³ gained."
+}
+
+pub fn verdict(plan: Plan, found: [Finding]) -> Text {
+  problems = found.count(finding => finding.is_problem())
+  if problems > 0 { return "{problems.with_noun("problem", "problems")} to resolve" }
+  if plan.proposals().is_empty() { return "Nothing is proposed yet" }
+  "The plan meets the board's rules"
+}
+
+pub fn sentence(finding: Finding, plan: Plan) -> Text {
+  subject = name(plan, finding.subject())
+  match finding {
+    :short(_, size) => "{subject} needs {square_meters(size)} more open water."
+    :strip_blocked(it) => "{subject} leaves {words.clear_width(it.clear_width)} of the {plan.rules.strip_width} m mowing strip along {name(plan, it.ditch)}."
+    :outside_areas(_, size) => "{subject} has {square_meters(size)} outside every water level area, which can't be balanced."
+    :culvert_between_areas(_) => "{subject} joins two water level areas, which have to be kept apart."
+    :isolated(_, area, size) => "{subject} earns no credit for {square_meters(size)} that isn't connected to the water of {name(plan, area)}. A culvert or a ditch can join it up."
+    :cut_off(_, size) => "{subject} loses {square_meters(size)} of existing water that the plan cuts off. A culvert can keep it connected."
+    :strip_cut(it) => "{subject} cuts into the mowing strip along {name(plan, it.ditch)}, so the machine has to go round it."
+    :levels_meet(_) => "{subject} meets water of another area, so it needs a dam or a weir on the boundary."
+    :dry_culvert(_) => "{subject} connects nothing, since an end of it isn't in water."
+  }
+}
+
+pub fn name(plan: Plan, id: Int) -> Text {
+  plan.shape(id)?.name else panic("a review only names the shapes of its plan")
+}

@@ -1,0 +1,32 @@
+:root {
+  --good: light-dark(#17693a, #7fd6a0);
+  --bad: light-dark(#b3162a, #ff9aa2);
+}
+
+.verdict { display: flex; align-items: center; gap: 9px; margin: 0; padding: 13px 14px; font-size: 16px; font-weight: 650; background: var(--muted) }
+.verdict.fails { color: var(--bad); background: color-mix(in srgb, var(--bad) 10%, transparent) }
+.verdict.passes { color: var(--good); background: color-mix(in srgb, var(--good) 12%, transparent) }
+
+.account { flex: none; margin: 0; padding: 0; border: 1px solid var(--border); border-radius: var(--radius); background: var(--card) }
+.account.short { border-color: color-mix(in srgb, var(--bad) 55%, transparent) }
+.account summary { display: grid; grid-template-columns: minmax(0, 1fr) auto auto; align-items: center; gap: 4px 8px; margin: 0; padding: 10px 12px; font-weight: 400 }
+.account summary::after { grid-area: 1 / 3 }
+.account h3 { margin: 0 0 2px; font-size: 14px; overflow-wrap: anywhere }
+.account > p { margin: 0; padding: 8px 12px 10px; font-size: 12.5px; color: var(--muted-foreground) }
+
+.bar { grid-column: 1 / -1; display: grid; grid-template-columns: 58px 1fr minmax(76px, auto); align-items: center; gap: 6px; font-size: 12.5px; color: var(--muted-foreground) }
+.bar .track { height: 8px; border-radius: 4px; background: var(--muted) }
+.bar .track span { display: block; height: 100%; border-radius: 4px; background: #d9774e }
+.bar.provided .track span { background: #2f8fd0 }
+.bar .amount, .working dd { color: var(--foreground); text-align: right; font-variant-numeric: tabular-nums; white-space: nowrap }
+
+.working { display: block; margin: 0 12px; font-size: 13px }
+.working div { display: flex; justify-content: space-between; gap: 8px; padding: 5px 0; border-top: 1px solid var(--border) }
+.working dt { color: var(--foreground) }
+.working small { display: block; color: var(--muted-foreground) }
+.working dd { margin: 0 }
+
+.findings { display: grid; gap: 9px; margin: 4px 0 0; padding: 0; list-style: none; font-size: 13px; line-height: 1.4 }
+.findings li { display: flex; gap: 8px; margin: 0; overflow-wrap: anywhere }
+.findings svg { flex: none; margin-top: 2px; color: light-dark(#9a6700, #f0c35c) }
+.findings .problem svg { color: var(--bad) }
