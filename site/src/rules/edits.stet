@@ -1,0 +1,114 @@
+// The changes that can be made to a plan's shapes.
+import ./geometry { Bounds, Point, site_limit }
+import ./plan { Kind, Plan, Shape }
+
+// Whether the corners make a shape of this kind that has some size.
+pub fn is_drawable(kind: Kind, corners: [Point]) -> Bool {
+  if kind.is_culvert() { return corners.size == 2 and corners[0] != corners[1] }
+  corners.size >= 3 and not geometry.is_flat(corners)
+}
+
+// A shape for this plan, with an id and a name that no other has.
+pub fn new_shape(plan: Plan, kind: Kind, corners: [Point]) -> Shape? {
+  if not is_drawable(kind, corners) { return none }
+
+  var id = 1, number = 1
+  while plan.shape(id) is not none { id += 1 }
+  while plan.shapes.any(shape => shape.name == "{kind.label} {number}") { number += 1 }
+
+  Shape { id, name: "{kind.label} {number}", kind, corners }
+}
+
+// The shape takes the place of the one with its id, or else goes on top.
+pub fn with_shape(plan: Plan, shape: Shape) -> Plan {
+  if plan.shape(shape.id) is none { return on_top(plan, shape) }
+  Plan {
+    ..plan,
+    shapes: plan.shapes.map(other => if other.id == shape.id { shape } else { other }),
+  }
+}
+
+pub fn without(plan: Plan, id: Int) -> Plan {
+  Plan { ..plan, shapes: plan.shapes.filter(shape => shape.id != id) }
+}
+
+pub fn on_top(plan: Plan, shape: Shape) -> Plan {
+  Plan { ..plan, shapes: without(plan, shape.id).shapes + [shape] }
+}
+
+pub fn at_bottom(plan: Plan, shape: Shape) -> Plan {
+  Plan { ..plan, shapes: [shape] + without(plan, shape.id).shapes }
+}
+
+// An edit that would flatten a shape leaves it as it was.
+fn reshaped(shape: Shape, corners: [Point]) -> Shape {
+  if is_drawable(shape.kind, corners) { Shape { ..shape, corners } } else { shape }
+}
+
+// The shape stops at the edge of the site, and isn't squashed against it.
+pub fn moved(shape: Shape, east: Int, south: Int) -> Shape {
+  bounds = Bounds.around(shape.corners)
+  across = east.clamp(-site_limit - bounds.left, site_limit - bounds.right)
+  down = south.clamp(-site_limit - bounds.top, site_limit - bounds.bottom)
+  Shape {
+    ..shape,
+    corners: shape.corners.map(corner => Point { x: corner.x + across, y: corner.y + down }),
+  }
+}
+
+// Turns the shape clockwise about the average of its corners, so that turning back restores it.
+pub fn turned(shape: Shape, degrees: F64) -> Shape {
+  angle = degrees.to_radians()
+  count = F64(shape.corners.size)
+  middle_x = F64(shape.corners.sum(corner => Int(corner.x))) / count
+  middle_y = F64(shape.corners.sum(corner => Int(corner.y))) / count
+  reshaped(shape, shape.corners.map(corner => {
+    (x, y) = (F64(corner.x) - middle_x, F64(corner.y) - middle_y)
+    Point.nearest(
+      middle_x + x * angle.cos() - y * angle.sin(),
+      middle_y + x * angle.sin() + y * angle.cos(),
+    )
+  }))
+}
+
+// Stretches the shape to this many millimeters each way, keeping its northwest limits.
+pub fn resized(shape: Shape, width: Int, height: Int) -> Shape {
+  bounds = Bounds.around(shape.corners)
+  across = F64(width) / F64(max(bounds.width(), 1))
+  down = F64(height) / F64(max(bounds.height(), 1))
+  reshaped(
+    shape,
+    shape.corners.map(
+      corner => Point.nearest(
+        F64(bounds.left) + F64(corner.x - bounds.left) * across,
+        F64(bounds.top) + F64(corner.y - bounds.top) * down,
+      )
+    ),
+  )
+}
+
+// A corner that several areas share moves in all of them, so that no gap opens along their
+// boundary.
+pub fn with_corner_moved(plan: Plan, shape: Shape, from: Point, to: Point) -> Plan {
+  Plan {
+    ..plan,
+    shapes: plan.shapes.map(other => {
+      follows = other.id == shape.id or (shape.kind == :area and other.kind == :area)
+      reshaped(other, other.corners.map(corner => if follows and corner == from {
+        to
+      } else {
+        corner
+      }))
+    }),
+  }
+}
+
+pub fn with_corner_added(shape: Shape, side: Size, corner: Point) -> Shape {
+  var corners = shape.corners
+  corners.insert(min(side + 1, corners.size), corner)
+  reshaped(shape, corners)
+}
+
+pub fn without_corner(shape: Shape, corner: Point) -> Shape {
+  reshaped(shape, shape.corners.filter(other => other != corner))
+}

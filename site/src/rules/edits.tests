@@ -1,0 +1,41 @@
+import ./sites { box, polder, site }
+
+fn at(x: Int, y: Int) -> Point { Point.in_meters(F64(x), F64(y)) }
+fn shed() -> Shape { site([box(:building, 10, 20, 30, 30)]).shapes[0] }
+
+test "a new shape gets an id and a name of its own" {
+  first = new_shape(polder([]), :pond, shed().corners) else panic("a rectangle can be drawn")
+  second = new_shape(with_shape(polder([]), first), :pond, shed().corners)
+  expect (first.id, first.name) == (4, "Pond 1")
+  expect second?.id == 5 and second?.name == "Pond 2"
+}
+
+test "nothing without a size can be drawn" {
+  expect new_shape(polder([]), :pond, [at(0, 0), at(5, 5), at(9, 9)]) is none
+  expect new_shape(polder([]), :culvert, [at(1, 1), at(1, 1)]) is none
+  expect resized(shed(), 0, 5000) == shed()
+
+  triangle = without_corner(shed(), at(10, 20))
+  expect triangle.corners.size == 3 and without_corner(triangle, at(30, 20)) == triangle
+}
+
+test "a shape keeps its size at the edge of the site" {
+  expect moved(shed(), 9_000_000, -1000).corners == geometry.rectangle(at(1980, 19), at(2000, 29))
+}
+
+test "a shape turns about its middle, and stretches from its northwest" {
+  expect turned(shed(), 90.0).corners == [at(25, 15), at(25, 35), at(15, 35), at(15, 15)]
+  expect resized(shed(), 5000, 40_000).corners == geometry.rectangle(at(10, 20), at(15, 60))
+}
+
+test "neighboring areas keep their shared corner, which a building there doesn't follow" {
+  drawn = polder([box(:building, 100, 100, 110, 110)])
+  changed = with_corner_moved(drawn, drawn.shapes[0], at(100, 100), at(120, 100))
+  expect changed.shapes.map(shape => shape.corners.has(at(120, 100)))
+    == [true, true, false, false, false]
+}
+
+test "a new corner goes between the ends of its side" {
+  expect with_corner_added(shed(), 1, at(40, 25)).corners
+    == [at(10, 20), at(30, 20), at(40, 25), at(30, 30), at(10, 30)]
+}

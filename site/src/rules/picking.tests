@@ -1,0 +1,29 @@
+import ./sites { box, polder }
+
+const reach = 2000.0
+
+fn at(x: F64, y: F64) -> Point { Point.in_meters(x, y) }
+
+test "a culvert is picked first, then the top shape, then one that's near, and last an area" {
+  shapes = polder([
+    box(:culvert, 30, 45, 60, 45), box(:pond, 20, 40, 40, 60), box(:paving, 30, 40, 50, 60),
+  ]).shapes
+  expect shape_at(shapes, at(35.0, 46.0), reach)?.id == 4
+  expect shape_at(shapes, at(35.0, 55.0), reach)?.id == 6
+  expect shape_at(shapes, at(29.0, 55.0), reach)?.id == 5
+  expect shape_at(shapes, at(19.0, 55.0), reach)?.id == 5
+  expect shape_at(shapes, at(10.0, 55.0), reach)?.id == 0
+  expect shape_at(shapes, at(10.0, 155.0), reach) is none
+}
+
+test "only a long side has a handle" {
+  path = polder([box(:paving, 20, 40, 60, 44)]).shapes[4]
+  expect handle_at(path, at(41.0, 44.0), reach) == Handle { at: at(40.0, 44.0), side: 2 }
+  expect handle_at(path, at(20.0, 41.9), reach) == Handle { at: at(20.0, 40.0) }
+}
+
+test "a point snaps to a corner, or else to a grid that suits the zoom" {
+  expect snap(polder([]), at(95.2, 14.9), reach) == at(96.0, 14.0)
+  expect snap(polder([]), at(95.2, 14.9), reach, moving: at(96.0, 14.0)) == at(95.0, 15.0)
+  expect snap(polder([]), at(-5.27, 50.14), 400.0) == at(-5.3, 50.1)
+}
