@@ -12,7 +12,8 @@
 .top h1 { display: flex; align-items: center; gap: 9px; margin: 0 14px 0 0; font-size: 16px; white-space: nowrap }
 .top h1 svg { box-sizing: content-box; padding: 6px; border-radius: 8px; background: #0f6a8b; color: white }
 
-.workspace { flex: 1; display: grid; grid-template-columns: minmax(0, 1fr) 350px; min-height: 0 }
+.workspace { flex: 1; display: grid; grid-template-columns: 272px minmax(0, 1fr) 350px; min-height: 0 }
 .center { display: flex; flex-direction: column; min-width: 0; min-height: 0 }
 .results { display: flex; flex-direction: column; min-height: 0; border-left: 1px solid var(--border) }
 .panel { flex: 1; display: flex; flex-direction: column; gap: 10px; margin: 0; padding: 12px 14px; overflow-y: auto }
+.left { min-height: 0; overflow-y: auto; border-right: 1px solid var(--border) }

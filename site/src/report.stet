@@ -53,7 +53,10 @@ pub fn storage(account: Account) -> Text {
 
 pub fn verdict(plan: Plan, found: [Finding]) -> Text {
   problems = found.count(finding => finding.is_problem())
-  if problems > 0 { return "{problems.with_noun("problem", "problems")} to resolve" }
+  if problems > 0 {
+    return "{problems.with_noun("problem", "problems")} to resolve"
+  }
+
   if plan.proposals().is_empty() { return "Nothing is proposed yet" }
   "The plan meets the board's rules"
 }
@@ -63,12 +66,15 @@ pub fn sentence(finding: Finding, plan: Plan) -> Text {
   match finding {
     :short(_, size) => "{subject} needs {square_meters(size)} more open water."
     :strip_blocked(it) => "{subject} leaves {words.clear_width(it.clear_width)} of the {plan.rules.strip_width} m mowing strip along {name(plan, it.ditch)}."
-    :outside_areas(_, size) => "{subject} has {square_meters(size)} outside every water level area, which can't be balanced."
-    :culvert_between_areas(_) => "{subject} joins two water level areas, which have to be kept apart."
+    :outside_areas(_, size) =>
+      "{subject} has {square_meters(size)} outside every water level area, which can't be balanced."
+    :culvert_between_areas(_) =>
+      "{subject} joins two water level areas, which have to be kept apart."
     :isolated(_, area, size) => "{subject} earns no credit for {square_meters(size)} that isn't connected to the water of {name(plan, area)}. A culvert or a ditch can join it up."
     :cut_off(_, size) => "{subject} loses {square_meters(size)} of existing water that the plan cuts off. A culvert can keep it connected."
     :strip_cut(it) => "{subject} cuts into the mowing strip along {name(plan, it.ditch)}, so the machine has to go round it."
-    :levels_meet(_) => "{subject} meets water of another area, so it needs a dam or a weir on the boundary."
+    :levels_meet(_) =>
+      "{subject} meets water of another area, so it needs a dam or a weir on the boundary."
     :dry_culvert(_) => "{subject} connects nothing, since an end of it isn't in water."
   }
 }

@@ -1,5 +1,6 @@
 // How figures are put into words.
 import ./rules/plan { Hundredths, Level, Tenths }
+import ./rules/takeoff
 
 pub fn figure(amount: Tenths) -> Text {
   sign = if amount < 0 { "−" } else { "" }
@@ -8,6 +9,8 @@ pub fn figure(amount: Tenths) -> Text {
 }
 
 pub fn square_meters(amount: Tenths) -> Text { "{figure(amount)} m²" }
+
+pub fn meters(millimeters: Int) -> Text { figure(takeoff.meters(millimeters)) }
 
 pub fn level(height: Level) -> Text {
   if height < 0 { "NAP −{Hundredths(0) - height} m" } else { "NAP +{height} m" }

@@ -66,3 +66,18 @@
 .key li { display: flex; align-items: center; gap: 5px; margin: 0; color: var(--muted-foreground) }
 .swatch { flex: none; width: 12px; height: 12px; border-radius: 3px; background: var(--paint); box-shadow: inset 0 0 0 1px #0002; print-color-adjust: exact }
 .swatch[data-paint=stranded] { background: repeating-linear-gradient(135deg, var(--stranded) 0 3px, #6fb2dc 3px 5px) }
+.swatch[data-kind$=culvert] { height: 4px; border-radius: 0; background: repeating-linear-gradient(90deg, #2f8fd0 0 5px, transparent 5px 7px); box-shadow: none }
+.swatch[data-kind=area] { border: 1.5px dashed #9266c9; background: #dfeac6; box-shadow: none }
+
+.hint { display: flex; align-items: center; justify-content: space-between; gap: 10px; height: 44px; padding: 0 14px; font-size: 13px; line-height: 1.2; color: var(--muted-foreground) }
+.hint button { flex: none }
+
+#map { cursor: grab }
+#map.has-tool { cursor: crosshair }
+.overlay * { stroke: #0b57d0; stroke-width: 2px; vector-effect: non-scaling-stroke }
+.overlay .selection { fill: none }
+.overlay .sketch { fill: #0b57d022; fill-rule: evenodd; stroke-dasharray: 5 3 }
+.overlay circle { fill: white }
+.overlay .midpoint { fill: #0b57d0; stroke: white; stroke-width: 3px }
+.overlay .aim { fill: none }
+.overlay .dimensions { fill: #0b57d0; stroke: white; stroke-width: 3px; paint-order: stroke; font-size: 12px; font-weight: 700 }

@@ -30,3 +30,10 @@
 .findings li { display: flex; gap: 8px; margin: 0; overflow-wrap: anywhere }
 .findings svg { flex: none; margin-top: 2px; color: light-dark(#9a6700, #f0c35c) }
 .findings .problem svg { color: var(--bad) }
+
+.toolbox { display: grid; gap: 10px; padding: 12px 14px }
+.toolbox .segmented { display: flex; width: 100% }
+.toolbox .segmented button { flex: 1 }
+.tools { display: grid; grid-template-columns: 1fr 1fr; gap: 6px }
+.tools button { justify-content: start; gap: 7px; height: auto; min-height: 38px; padding: 3px 9px; font-size: 13px; line-height: 1.15; text-align: left; white-space: normal }
+.tools button[aria-pressed=true] { background: var(--primary); color: var(--primary-foreground) }

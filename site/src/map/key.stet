@@ -14,6 +14,7 @@ pub view Key() {
 
 pub view ScaleBar(pixel: F64) {
   meters = round_length(pixel)
+
   <div class="scale-bar" style.width="{F64(meters * geometry.meter) / pixel}px">"{meters} m"</div>
 }
 

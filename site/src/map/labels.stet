@@ -12,7 +12,11 @@ const line_height = 12.0
 pub view Labels(plan: Plan, review: Review, pixel: F64) {
   for account in review.accounts key account.area.id {
     spot = open_spot(review.survey.patches, account.area.id) else continue
-    <g class="area-label" class.short={account.balance.shortfall() > 0} transform="translate({spot.x} {spot.y}) scale({pixel})">
+    <g
+      class="area-label"
+      class.short={account.balance.shortfall() > 0}
+      transform="translate({spot.x} {spot.y}) scale({pixel})"
+    >
       <text y="-2">{account.area.name}</text>
       <text y="12">{words.level(account.area.levels.level)}</text>
     </g>
@@ -21,7 +25,12 @@ pub view Labels(plan: Plan, review: Review, pixel: F64) {
   for shape in plan.shapes {
     if has_room_for_name(shape, pixel) {
       center = Bounds.around(shape.corners).center()
-      <text class="name" data-kind={shape.kind} transform="translate({center.x} {center.y}) scale({pixel})" y="4">
+      <text
+        class="name"
+        data-kind={shape.kind}
+        transform="translate({center.x} {center.y}) scale({pixel})"
+        y="4"
+      >
         {shape.name}
       </text>
     }
@@ -42,7 +51,11 @@ fn has_room_for_name(shape: Shape, pixel: F64) -> Bool {
 // The middle of the area's roomiest patch, on grass if it has any.
 fn open_spot(patches: [Patch], area: Int) -> Point? {
   roomiest = try patches.filter(patch => patch.ground.area == area).max_by(patch => {
-    (patch.ground.after == :grass, min(patch.right.x - patch.left.x, 3 * (patch.bottom - patch.top)))
+    (
+      patch.ground.after == :grass,
+      min(patch.right.x - patch.left.x, 3 * (patch.bottom - patch.top)),
+    )
   })
+
   Bounds.around(roomiest.corners()).center()
 }

@@ -1,34 +1,57 @@
-// The map, which is panned and zoomed.
+// The map that the plan is drawn on.
+import page
 import extra/gestures
 import extra/zoomable/buttons
-import page
+import ../rules/plan { Plan }
+import ../rules/review { Review }
 import ../state/camera
 import ../state/document
+import ../state/editor
+import ../state/pointer
 import ./drawing { Drawing }
 import ./key { Key, ScaleBar }
+import ./overlay { Overlay }
 
 pub view SiteMap() {
-  var pointers = gestures.Pointers.new()
-
   task fit_to_window {
     camera.show_all(document.plan)
-    await page.watch_rect("#map", box => if box is some(rect) { camera.resize(rect.width, rect.height) })
+    await page.watch_rect("#map", box => if box is some(rect) {
+      camera.resize(rect.width, rect.height)
+    })
   }
 
+  <Hint/>
   <div class="map-frame">
     <svg
       id="map"
+      class.has-tool={editor.tool is not none}
       role="application"
       aria-label="Site map"
       tabindex="0"
-      on.pointerdown={@pointers.press(event)}
-      on.pointermove={if @pointers.move(event) is some(motion) { camera.follow(motion) }}
-      on.pointerup={@pointers.lift(event)}
-      on.pointercancel={@pointers.cancel(event)}
+      on.pointerdown={pointer.press(event)}
+      on.pointermove={pointer.move(event)}
+      on.pointerup={pointer.lift(event)}
+      on.pointercancel={pointer.cancel(event)}
+      on.pointerleave={pointer.leave()}
       on.wheel.prevent={camera.follow(gestures.wheel(event, always_zooms: true))}
+      on.keydown.enter={
+        if editor.sketch.is_empty() { editor.add_in_middle() } else { editor.finish_sketch() }
+      }
     >
-      <g id="site" transform="translate({camera.placement.x} {camera.placement.y}) scale({1.0 / camera.pixel})">
-        <Drawing plan={document.plan} review={document.review} found={document.found} pixel={camera.pixel}/>
+      <g
+        id="site"
+        transform="translate({camera.placement.x} {camera.placement.y}) scale({1.0 / camera.pixel})"
+      >
+        match editor.stage {
+          :proposal => <Drawing
+            plan={document.plan}
+            review={document.review}
+            found={document.found}
+            pixel={camera.pixel}
+          />
+          :existing => <SiteToday/>
+        }
+        <Overlay/>
       </g>
     </svg>
     <ScaleBar pixel={camera.pixel}/>
@@ -39,4 +62,49 @@ pub view SiteMap() {
     />
   </div>
   <Key/>
+}
+
+view SiteToday() {
+  live today = Plan {
+    ..document.plan,
+    shapes: document.plan.shapes.filter(shape => not shape.kind.is_proposed),
+  }
+
+  live review = Review.of(@today)
+
+  <Drawing plan={@today} review={@review} found={[]} pixel={camera.pixel}/>
+}
+
+view Hint() {
+  <div class="hint">
+    <span>{hint()}</span>
+    if editor.can_finish {
+      <button class="small primary" on.click={editor.finish_sketch()}>"Finish"</button>
+    } else if editor.tool is not none and editor.sketch.is_empty() {
+      <button class="small" on.click={editor.add_in_middle()}>"Place one"</button>
+    }
+  </div>
+}
+
+fn hint() -> Str {
+  if editor.tool is some(kind) {
+    if kind.is_culvert() {
+      return "Drag from one water to the other. Both ends have to lie in water."
+    }
+
+    if editor.sketch.is_empty() {
+      return "Drag a rectangle, or click out the corners one by one."
+    }
+
+    return "Click the next corner, or the first one to finish. Backspace takes one back."
+  }
+
+  match editor.selected?.kind {
+    some(:culvert | :existing_culvert) => "Drag the culvert, or either of its ends."
+    some(_) =>
+      "Drag a corner to move it, or a side's dot to add one. Double-click a corner to remove it."
+    none if editor.stage == :existing =>
+      "This is the site as it is today. Click a shape to change it."
+    none => "Drag a proposed shape, or pick a tool to draw one. The balance follows."
+  }
 }

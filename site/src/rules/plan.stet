@@ -65,7 +65,8 @@ pub data Shape is Json {
 } where if kind.is_culvert() { corners.size == 2 } else { corners.size >= 3 }
 
 // Where shapes overlap, a later one lies on top of an earlier one.
-pub data Plan is Json { title: Text, rules: Rules = Rules {}, shapes: List<Shape> } where Set.of(shapes.map(shape => shape.id)).size == shapes.size, "has two shapes with the same id"
+pub data Plan is Json { title: Text, rules: Rules = Rules {}, shapes: List<Shape> }
+  where Set.of(shapes.map(shape => shape.id)).size == shapes.size, "has two shapes with the same id"
 
 pub fn Plan.shape(self, id: Int) -> Shape? { @shapes.first_where(shape => shape.id == id) }
 pub fn Plan.areas(self) -> List<Shape> { @shapes.filter(shape => shape.kind == :area) }

@@ -26,7 +26,9 @@ pub fn follow(motion: Motion) {
   @placement.follow(motion, min_scale: least_scale, max_scale: most_scale)
 }
 
-pub fn zoom(factor: F64) { follow(Motion { x: @size.0 / 2.0, y: @size.1 / 2.0, scale: factor }) }
+pub fn zoom(factor: F64) {
+  follow(Motion { x: @size.0 / 2.0, y: @size.1 / 2.0, scale: factor })
+}
 
 pub fn show_all(plan: Plan) { frame(plan.bounds()) }
 
@@ -46,6 +48,7 @@ fn frame(bounds: Bounds) {
     y: height / 2.0 - in_meters(center.y) * scale,
     scale,
   }
+
   @framed = bounds
 }
 

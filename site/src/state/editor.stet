@@ -1,0 +1,86 @@
+// The tool in hand, the shape that's selected, and the outline that's being clicked out.
+import widgets/toasts
+import ../rules/edits
+import ../rules/geometry { Point }
+import ../rules/plan { Kind, Shape }
+import ./camera
+import ./document
+
+// Only one of the two is edited at a time, so that the site isn't moved by accident.
+pub table Stage | label: Str {
+  proposal      | "Proposal"
+  existing      | "Existing site"
+}
+
+pub fn Stage.of(kind: Kind) -> Stage {
+  if kind.is_proposed { :proposal } else { :existing }
+}
+
+pub var stage = Stage.proposal
+
+// With no tool, the pointer selects and moves.
+pub var tool: Kind? = none
+pub var sketch: List<Point> = []
+var selected_id: Int? = none
+
+pub live selected: Shape? = if @selected_id is some(id) { document.plan.shape(id) } else { none }
+pub live can_finish = @tool is some(kind) and edits.is_drawable(kind, @sketch)
+
+pub fn choose_stage(chosen: Stage) {
+  choose_tool(none)
+  @stage = chosen
+}
+
+pub fn choose_tool(kind: Kind?) {
+  (@tool, @sketch, @selected_id) = (kind, [], none)
+  if kind is some(chosen) { @stage = Stage.of(chosen) }
+}
+
+pub fn select(shape: Shape?) {
+  choose_tool(none)
+  if shape is some(chosen) { (@stage, @selected_id) = (Stage.of(chosen.kind), chosen.id) }
+}
+
+pub fn add_corner(corner: Point) {
+  @sketch.push(corner)
+  if @tool?.is_culvert() == true and @sketch.size == 2 { finish_sketch() }
+}
+
+pub fn finish_sketch() { add_shape(@sketch) }
+
+// A tool stays in hand if its shape is refused, for another try.
+pub fn add_shape(corners: List<Point>) {
+  kind = @tool else return
+  shape = edits.new_shape(document.saved, kind, corners) else {
+    toasts.show("That has no size, so it wasn't added.", kind: :warning)
+    return
+  }
+
+  document.commit(edits.with_shape(document.saved, shape))
+  select(shape)
+}
+
+// This is how a shape is added without a pointer.
+pub fn add_in_middle() {
+  kind = @tool else return
+  middle = camera.point_under(camera.size.0 / 2.0, camera.size.1 / 2.0)
+  (x, y) = (F64(middle.x / geometry.meter), F64(middle.y / geometry.meter))
+  (from, to) = (Point.in_meters(x - 10.0, y - 5.0), Point.in_meters(x + 10.0, y + 5.0))
+  add_shape(corners_between(kind, from, to))
+}
+
+// What a drag from one point to another draws.
+pub fn corners_between(kind: Kind, from: Point, to: Point) -> List<Point> {
+  if kind.is_culvert() { [from, to] } else { geometry.rectangle(from, to) }
+}
+
+pub fn change(shape: Shape) { document.commit(edits.with_shape(document.saved, shape)) }
+
+// Takes back the last corner of an outline that's being clicked out, or else deletes the selection.
+pub fn delete() {
+  if @sketch.pop() is not none { return }
+
+  shape = @selected else return
+  select(none)
+  document.commit(edits.without(document.saved, shape.id))
+}
