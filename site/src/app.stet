@@ -4,6 +4,7 @@ import widgets/shortcuts
 import widgets/toasts
 import widgets/tooltips
 import ./commands
+import ./controls { IconButton }
 import ./map/site_map { SiteMap }
 import ./panels/balance_panel { BalancePanel, Verdict }
 import ./panels/toolbox { Toolbox }
@@ -20,27 +21,22 @@ view Page() {
   >
     <header class="top">
       <h1><Icon name={icons.waves}/>"Paving and Pond Balance"</h1>
-      <button
-        class="ghost icon end"
-        aria-label="Undo"
-        data-tip="Undo"
+      <IconButton
+        class="end"
+        label="Undo"
+        icon={icons.undo_2}
         disabled={not document.can_undo}
         on.click={commands.run(:undo)}
-      >
-        <Icon name={icons.undo_2}/>
-      </button>
-      <button
-        class="ghost icon"
-        aria-label="Redo"
-        data-tip="Redo"
+      />
+      <IconButton
+        label="Redo"
+        icon={icons.redo_2}
         disabled={not document.can_redo}
         on.click={commands.run(:redo)}
-      >
-        <Icon name={icons.redo_2}/>
-      </button>
+      />
     </header>
     <main class="workspace">
-      <aside class="left"><div class="toolbox"><Toolbox/></div></aside>
+      <aside class="left"><Toolbox/></aside>
       <section class="center"><SiteMap/></section>
       <aside class="results">
         <Verdict/>

@@ -52,3 +52,8 @@ pub fn drag(tab: BrowserTab, from: (Int, Int), to: (Int, Int)) {
 }
 
 pub fn outcomes(tab: BrowserTab) -> List<Text> { tab.texts(css(".account .badge")) }
+
+pub fn enter(tab: BrowserTab, field: Str, text: Str) {
+  tab.type(field, text)
+  tab.press("enter")
+}

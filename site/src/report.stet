@@ -1,9 +1,11 @@
 // The sentences and ledger lines that the side panel and the printed sheet have in common.
 import fields
 import ./rules/findings { Finding }
-import ./rules/plan { Plan, Rules }
-import ./rules/review { Account }
-import ./rules/takeoff { Amount }
+import ./rules/ground { Effect }
+import ./rules/plan { Plan, Rules, Shape }
+import ./rules/review { Account, Review }
+import ./rules/split
+import ./rules/takeoff { Amount, Plot }
 import ./words { figure, square_meters }
 
 // A line of an area's balance, with the sum that a reader needs to check it.
@@ -49,6 +51,44 @@ pub fn storage(account: Account) -> Text {
   balance = account.balance
   (lost, gained) = (balance.storage(balance.required()), balance.storage(balance.provided()))
   "At a rise of {balance.rise} m, {lost} m³ of storage is lost and {gained} m³ gained."
+}
+
+table describe(effect: Effect) -> Str {
+  :new_roof     => "new roof"
+  :new_paving   => "new paving"
+  :already_hard => "on hard ground"
+  :filled       => "water filled"
+  :cut_off      => "water cut off"
+  :dug          => "new water"
+  :isolated     => "not connected"
+}
+
+// The part of a shape that lies in one area, and what it counts as there.
+pub data Part { key id: Text, shape: Text, area: Text, size: Text, counts_as: Text }
+pub Part is fields.Fields
+
+pub fn parts(shape: Shape, plan: Plan, review: Review) -> List<Part> {
+  changed = review.plots_changed_by(shape.id)
+  split.shares(review.survey.patches, shape.id).filter(share => share.size > 0).map(share => Part {
+    id: "{shape.id} in {share.area else -1}",
+    shape: shape.name,
+    area: if share.area is some(area) { name(plan, area) } else { "Outside every area" },
+    size: square_meters(share.size),
+    counts_as: if shape.kind.is_proposed and share.area is some(area) {
+      counts_as(changed, area)
+    } else {
+      ""
+    },
+  })
+}
+
+fn counts_as(plots: [Plot], area: Int) -> Text {
+  effects = Effect.all.filter_map(effect => {
+    size = takeoff.square_meters(takeoff.measure(plots, area, effect))
+    if size > 0 { some("{square_meters(size)} {describe(effect)}") } else { none }
+  })
+
+  if effects.is_empty() { "changes nothing" } else { effects.join(", ") }
 }
 
 pub fn verdict(plan: Plan, found: [Finding]) -> Text {

@@ -31,9 +31,29 @@
 .findings svg { flex: none; margin-top: 2px; color: light-dark(#9a6700, #f0c35c) }
 .findings .problem svg { color: var(--bad) }
 
-.toolbox { display: grid; gap: 10px; padding: 12px 14px }
-.toolbox .segmented { display: flex; width: 100% }
-.toolbox .segmented button { flex: 1 }
+.left [role=tablist] { position: sticky; top: 0; z-index: 1; margin: 0; padding: 4px 14px 0; background: var(--background) }
+.toolbox { display: grid; grid-template-columns: minmax(0, 1fr); gap: 16px; margin: 0; padding: 12px 14px }
+.toolbox h2 { margin: 0; font-size: 12px; font-weight: 650; letter-spacing: 0.04em; text-transform: uppercase; color: var(--muted-foreground) }
 .tools { display: grid; grid-template-columns: 1fr 1fr; gap: 6px }
 .tools button { justify-content: start; gap: 7px; height: auto; min-height: 38px; padding: 3px 9px; font-size: 13px; line-height: 1.15; text-align: left; white-space: normal }
 .tools button[aria-pressed=true] { background: var(--primary); color: var(--primary-foreground) }
+
+.shapes ul { margin: 6px -6px 0; padding: 0; list-style: none }
+.shapes li { margin: 0 }
+.shapes button { display: flex; align-items: center; gap: 9px; width: 100%; padding: 5px 6px; border-radius: var(--radius); overflow-wrap: anywhere }
+.shapes button:hover { background: var(--muted) }
+
+.inspector { display: grid; grid-template-columns: minmax(0, 1fr); gap: 10px }
+.inspector header { display: flex; align-items: center; gap: 8px; margin-bottom: -6px }
+.inspector header button { margin-left: auto }
+.inspector > input { font-weight: 600 }
+.inspector .working { margin: 0 }
+.inspector .working div:first-child { border: 0 }
+.inspector .total { font-weight: 650 }
+.actions { display: flex; justify-content: space-between }
+.fields { display: grid; grid-template-columns: repeat(auto-fit, minmax(var(--field-width, 100px), 1fr)); gap: 8px }
+.fields label { margin: 0; gap: 2px; font-size: 12.5px; font-weight: 400 }
+.fields input { width: 100%; min-width: 0 }
+.fields input:invalid { border-color: var(--bad) }
+.findings button { font: inherit; text-align: left }
+.findings button:hover { text-decoration: underline }

@@ -5,6 +5,7 @@ import ../rules/findings { Finding }
 import ../rules/review { Account }
 import ../rules/takeoff { Amount }
 import ../state/document
+import ../state/editor
 import ../words
 
 pub view Verdict() {
@@ -43,7 +44,13 @@ pub view BalancePanel() {
 view FindingRow(finding: Finding) {
   <li class.problem={finding.is_problem()}>
     <Icon name={if finding.is_problem() { icons.circle_x } else { icons.info }}/>
-    <span>{report.sentence(finding, document.plan)}</span>
+    if finding is :short(_, _) | :cut_off(_, _) {
+      <span>{report.sentence(finding, document.plan)}</span>
+    } else {
+      <button class="plain" on.click={editor.go_to(finding.subject())}>
+        {report.sentence(finding, document.plan)}
+      </button>
+    }
   </li>
 }
 

@@ -52,6 +52,14 @@ fn frame(bounds: Bounds) {
   @framed = bounds
 }
 
+pub fn bring_into_view(point: Point) {
+  x = @placement.x + in_meters(point.x) * @placement.scale
+  y = @placement.y + in_meters(point.y) * @placement.scale
+  if 0.0 <= x <= @size.0 and 0.0 <= y <= @size.1 { return }
+
+  follow(Motion { x, y, dx: @size.0 / 2.0 - x, dy: @size.1 / 2.0 - y })
+}
+
 fn in_meters(millimeters: Int) -> F64 { F64(millimeters) / F64(geometry.meter) }
 
 pub fn point_under(x: F64, y: F64) -> Point {

@@ -1,7 +1,7 @@
 // The tool in hand, the shape that's selected, and the outline that's being clicked out.
 import widgets/toasts
 import ../rules/edits
-import ../rules/geometry { Point }
+import ../rules/geometry { Bounds, Point }
 import ../rules/plan { Kind, Shape }
 import ./camera
 import ./document
@@ -41,6 +41,14 @@ pub fn select(shape: Shape?) {
   if shape is some(chosen) { (@stage, @selected_id) = (Stage.of(chosen.kind), chosen.id) }
 }
 
+// Selects a shape from a list, and hands the arrow keys to the map.
+pub fn go_to(id: Int) {
+  shape = document.saved.shape(id) else return
+  select(shape)
+  camera.bring_into_view(Bounds.around(shape.corners).center())
+  Window.focus("map")
+}
+
 pub fn add_corner(corner: Point) {
   @sketch.push(corner)
   if @tool?.is_culvert() == true and @sketch.size == 2 { finish_sketch() }
@@ -75,6 +83,14 @@ pub fn corners_between(kind: Kind, from: Point, to: Point) -> List<Point> {
 }
 
 pub fn change(shape: Shape) { document.commit(edits.with_shape(document.saved, shape)) }
+
+pub fn duplicate() {
+  original = @selected else return
+  beside = edits.moved(original, 5 * geometry.meter, 5 * geometry.meter)
+  fresh = edits.new_shape(document.saved, beside.kind, beside.corners) else return
+  change(Shape { ..fresh, levels: original.levels })
+  select(fresh)
+}
 
 // Takes back the last corner of an outline that's being clicked out, or else deletes the selection.
 pub fn delete() {

@@ -1,0 +1,117 @@
+// The selected shape: how it's split between the areas, and fields to place it exactly.
+import icons
+import unicode
+import ../controls { IconButton }
+import ../report
+import ../rules/edits
+import ../rules/geometry { Bounds }
+import ../rules/plan { Shape, Tenths }
+import ../rules/split
+import ../state/document
+import ../state/editor
+import ../words
+
+type Position = Tenths where -2000 <= it <= 2000, "Enter a position from -2000 to 2000 m."
+type Extent = Tenths where 0.1 <= it <= 4000, "Enter a size from 0.1 to 4000 m."
+
+pub view Inspector(shape: Shape) {
+  fn rename(typed: Str) {
+    name = unicode.trim(typed)
+    if not name.is_empty() { editor.change(Shape { ..shape, name }) }
+  }
+
+  <div class="inspector">
+    <header>
+      <span class="swatch" data-kind={shape.kind}></span>
+      <h2>{shape.kind.label}</h2>
+      <IconButton label="Deselect" icon={icons.x} on.click={editor.select(none)}/>
+    </header>
+    <input aria-label="Name" value={shape.name} on.change={rename(value)}/>
+    if not shape.kind.is_culvert() { <Split shape={shape}/> }
+    <Placing shape={shape}/>
+    <Actions shape={shape}/>
+  </div>
+}
+
+view Split(shape: Shape) {
+  live whole = split.shares(document.review.survey.patches, shape.id).sum(share => share.size)
+
+  <dl class="working split-parts">
+    for part in report.parts(shape, document.plan, document.review) {
+      <div><dt>{part.area}<small>{part.counts_as}</small></dt><dd>{part.size}</dd></div>
+    }
+    <div class="total"><dt>"Whole shape"</dt><dd>{words.square_meters(@whole)}</dd></div>
+  </dl>
+}
+
+view Placing(shape: Shape) {
+  bounds = Bounds.around(shape.corners)
+  (west, north) = (position(bounds.left), position(bounds.top))
+  (width, depth) = (extent(bounds.width()), extent(bounds.height()))
+
+  <div class="fields">
+    <label>
+      "East (m)"
+      <input
+        value={west}
+        on.change={editor.change(edits.moved(shape, millimeters(value) - bounds.left, 0))}
+      />
+    </label>
+    <label>
+      "South (m)"
+      <input
+        value={north}
+        on.change={editor.change(edits.moved(shape, 0, millimeters(value) - bounds.top))}
+      />
+    </label>
+    if not shape.kind.is_culvert() {
+      <label>
+        "Width (m)"
+        <input
+          inputmode="decimal"
+          value={width}
+          on.change={editor.change(edits.resized(shape, millimeters(value), bounds.height()))}
+        />
+      </label>
+      <label>
+        "Depth (m)"
+        <input
+          inputmode="decimal"
+          value={depth}
+          on.change={editor.change(edits.resized(shape, bounds.width(), millimeters(value)))}
+        />
+      </label>
+    }
+  </div>
+}
+
+fn position(length: Int) -> Position { Tenths.units((length + 50).floor_div(100)) }
+fn extent(length: Int) -> Extent { Tenths.units(max(1, (length + 50) / 100)) }
+fn millimeters(length: Tenths) -> Int { length.units * 100 }
+
+view Actions(shape: Shape) {
+  <div class="actions">
+    <IconButton
+      label="Turn left"
+      icon={icons.rotate_ccw}
+      on.click={editor.change(edits.turned(shape, -5.0))}
+    />
+    <IconButton
+      label="Turn right"
+      icon={icons.rotate_cw}
+      on.click={editor.change(edits.turned(shape, 5.0))}
+    />
+    <IconButton
+      label="Bring to front"
+      icon={icons.bring_to_front}
+      on.click={document.commit(edits.on_top(document.saved, shape))}
+    />
+    <IconButton
+      label="Send to back"
+      icon={icons.send_to_back}
+      on.click={document.commit(edits.at_bottom(document.saved, shape))}
+    />
+    <IconButton label="Duplicate" icon={icons.copy_plus} on.click={editor.duplicate()}/>
+    <IconButton label="Delete" icon={icons.trash_2} on.click={editor.delete()}/>
+  </div>
+}

@@ -1,0 +1,89 @@
+import test_tabs { BrowserTab, css, open_tab }
+import ../helpers { click_at, enter, open_polder, outcomes, saved_plan }
+import ../rules/sites { box }
+
+with test_tabs
+
+fn split_of(tab: BrowserTab) -> List<Text> { tab.texts(css(".split-parts div")) }
+
+test "a straddling shape shows its parts, and what each counts as" {
+  tab = open_tab("/")
+  tab.click("Forecourt")
+  expect split_of(tab) == [
+    "Bovenland 195.0 m² new paving, 192.0 m² on hard ground 387.0 m²",
+    "Middenpolder 765.0 m² new paving 765.0 m²",
+    "Whole shape 1,152.0 m²",
+  ]
+}
+
+test "a finding leads to its shape, which the arrow keys move out of the strip" {
+  tab = open_tab("/")
+  tab.click(css(".findings .problem button"))
+  expect tab.value("Name") == "Workshop"
+  for _ in 0..4 { tab.press("down") }
+  expect tab.texts(css(".gap")) == ["4.5 m clear"]
+  tab.press("down")
+  expect tab.count(css(".gap")) == 0 and tab.is_visible("1 problem to resolve")
+}
+
+test "a shape is placed by the keyboard alone" {
+  tab = open_polder([])
+  tab.press("b")
+  tab.press("enter")
+  for (field, typed) in [
+    ("East (m)", "90"), ("South (m)", "95"), ("Width (m)", "40"), ("Depth (m)", "12.5"),
+  ] {
+    enter(tab, field, typed)
+  }
+
+  expect split_of(tab) == [
+    "Water level area 0 50.0 m² new roof 50.0 m²",
+    "Water level area 1 150.0 m² new roof 150.0 m²",
+    "Outside every area 300.0 m²",
+    "Whole shape 500.0 m²",
+  ]
+  expect tab.is_visible(
+    "Building 1 has 300.0 m² outside every water level area, which can't be balanced."
+  )
+}
+
+test "a blank name and a size of nothing are turned down" {
+  tab = open_polder([box(:building, 20, 50, 60, 60)])
+  tab.click("Building 4")
+  enter(tab, "Name", "  ")
+  for typed in ["0", "-3", "wide", ""] { enter(tab, "Width (m)", typed) }
+  expect tab.value("Name") == "Building 4" and tab.is_disabled("Undo")
+}
+
+test "an entry that's left for another shape goes to the shape that it was typed for" {
+  tab = open_polder([box(:building, 20, 50, 60, 60), box(:pond, 120, 50, 160, 60)])
+  tab.click("Building 4")
+  tab.type("Name", "Barn")
+  click_at(tab, 130, 55)
+  expect saved_plan(tab).proposals().map(shape => shape.name) == ["Barn", "Pond 5"]
+
+  tab.type("Width (m)", "10")
+  tab.click("Duplicate")
+  expect split_of(tab).last() == "Whole shape 100.0 m²"
+}
+
+test "the shape on top is the one that counts" {
+  tab = open_polder([box(:building, 20, 50, 60, 60), box(:paving, 20, 50, 60, 60)])
+  tab.click("Building 4")
+  expect split_of(tab)[0] == "Water level area 0 changes nothing 400.0 m²"
+  expect outcomes(tab)[0] == "40.0 m² short"
+  tab.click("Bring to front")
+  expect outcomes(tab)[0] == "60.0 m² short"
+  tab.click("Send to back")
+  expect outcomes(tab)[0] == "40.0 m² short"
+}
+
+test "a typed change and a button pressed straight after it both take effect" {
+  tab = open_polder([box(:building, 20, 50, 60, 60)])
+  tab.click("Building 4")
+  tab.type("Width (m)", "20")
+  tab.click("Turn right")
+  expect outcomes(tab)[0] == "30.0 m² short" and tab.value("Depth (m)") == "11.7"
+  tab.click("Delete")
+  expect tab.is_visible("Nothing yet. Pick a tool above, and draw on the map.")
+}
