@@ -19,7 +19,7 @@
 [data-paint=strip], .strip { --paint: #f2d647 }
 
 .map-frame { position: relative; flex: 1; min-height: 0; background: var(--paper); color: var(--ink) }
-#map { position: absolute; inset: 0; width: 100%; height: 100%; touch-action: none; user-select: none; outline-offset: -2px }
+#map { position: absolute; inset: 0; width: 100%; height: 100%; touch-action: none; user-select: none; outline-offset: -2px; outline-color: #0b57d066 }
 
 .drawing { fill-rule: evenodd; stroke-linejoin: round; pointer-events: none }
 .drawing .tint-0 { fill: #dfeac6 }

@@ -40,7 +40,7 @@
 
 .shapes ul { margin: 6px -6px 0; padding: 0; list-style: none }
 .shapes li { margin: 0 }
-.shapes button { display: flex; align-items: center; gap: 9px; width: 100%; padding: 5px 6px; border-radius: var(--radius); overflow-wrap: anywhere }
+.shapes button { display: flex; align-items: center; gap: 9px; width: 100%; padding: 5px 6px; border-radius: var(--radius); overflow-wrap: anywhere; white-space: normal }
 .shapes button:hover { background: var(--muted) }
 
 .inspector { display: grid; grid-template-columns: minmax(0, 1fr); gap: 10px }
@@ -55,5 +55,16 @@
 .fields label { margin: 0; gap: 2px; font-size: 12.5px; font-weight: 400 }
 .fields input { width: 100%; min-width: 0 }
 .fields input:invalid { border-color: var(--bad) }
-.findings button { font: inherit; text-align: left }
+.findings button { flex: 1; height: auto; font: inherit; text-align: left; white-space: normal }
 .findings button:hover { text-decoration: underline }
+
+.fields.three { grid-template-columns: repeat(3, minmax(0, 1fr)); align-items: end }
+.group { display: grid; gap: 6px }
+.toolbox p { margin: 0; font-size: 12.5px }
+.group > p:not(.warning) { color: var(--muted-foreground) }
+.cross-section { width: 100%; margin-top: 2px; font-size: 9.5px; fill: var(--muted-foreground) }
+.cross-section .soil { fill: #d9c9a8; fill-rule: evenodd }
+.cross-section .water { fill: #93c9e8 }
+.cross-section .storage { fill: #2f8fd0 }
+.cross-section .strips { stroke: #e5bf14; stroke-width: 3px }
+.cross-section .slope { fill: #4a3c1e }

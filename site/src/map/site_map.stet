@@ -43,7 +43,7 @@ pub view SiteMap() {
         transform="translate({camera.placement.x} {camera.placement.y}) scale({1.0 / camera.pixel})"
       >
         match editor.stage {
-          :proposal => <Drawing
+          :proposal | :rules => <Drawing
             plan={document.plan}
             review={document.review}
             found={document.found}

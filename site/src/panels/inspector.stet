@@ -10,6 +10,7 @@ import ../rules/split
 import ../state/document
 import ../state/editor
 import ../words
+import ./rules_form { LevelFields }
 
 type Position = Tenths where -2000 <= it <= 2000, "Enter a position from -2000 to 2000 m."
 type Extent = Tenths where 0.1 <= it <= 4000, "Enter a size from 0.1 to 4000 m."
@@ -28,6 +29,7 @@ pub view Inspector(shape: Shape) {
     </header>
     <input aria-label="Name" value={shape.name} on.change={rename(value)}/>
     if not shape.kind.is_culvert() { <Split shape={shape}/> }
+    if shape.kind == :area { <LevelFields area={shape}/> }
     <Placing shape={shape}/>
     <Actions shape={shape}/>
   </div>

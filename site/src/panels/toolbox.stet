@@ -4,6 +4,7 @@ import ../rules/plan { Kind }
 import ../state/document
 import ../state/editor { Stage }
 import ./inspector { Inspector }
+import ./rules_form { RulesForm }
 
 pub view Toolbox() {
   <tabs.Tabs
@@ -16,11 +17,15 @@ pub view Toolbox() {
     view label(stage) { {stage.label} }
   </tabs.Tabs>
   <tabs.Panel id="stage" class="toolbox">
-    <Tools/>
-    if editor.selected is some(shape) {
-      <Inspector key={shape.id} shape={shape}/>
+    if editor.stage == :rules {
+      <RulesForm/>
     } else {
-      <ShapeList/>
+      <Tools/>
+      if editor.selected is some(shape) {
+        <Inspector key={shape.id} shape={shape}/>
+      } else {
+        <ShapeList/>
+      }
     }
   </tabs.Panel>
 }

@@ -6,10 +6,11 @@ import ../rules/plan { Kind, Shape }
 import ./camera
 import ./document
 
-// Only one of the two is edited at a time, so that the site isn't moved by accident.
+// The proposal and the existing site are edited apart, so that the site isn't moved by accident.
 pub table Stage | label: Str {
-  proposal      | "Proposal"
-  existing      | "Existing site"
+  proposal | "Proposal"
+  existing | "Existing site"
+  rules | "Rules"
 }
 
 pub fn Stage.of(kind: Kind) -> Stage {

@@ -6,7 +6,7 @@ import ../rules/picking { Handle }
 import ../rules/plan { Plan, Shape }
 import ./camera
 import ./document
-import ./editor { Stage }
+import ./editor
 
 // What a press took hold of. A shape is kept as it was then, so that rounding doesn't build up.
 type Grip = map | body(Shape, from: Point) | handle(Shape, Handle) | new_shape(from: Point)
@@ -131,6 +131,6 @@ pub fn leave() { @aim = none }
 fn snapped(point: Point) -> Point { picking.snap(document.saved, point, @reach) }
 
 fn shape_at(point: Point) -> Shape? {
-  editable = document.saved.shapes.filter(shape => Stage.of(shape.kind) == editor.stage)
+  editable = document.saved.shapes.filter(shape => shape.kind.is_proposed != (editor.stage == :existing))
   picking.shape_at(editable, point, @reach)
 }
