@@ -1,15 +1,19 @@
 @import "stet/look";
 @import "./styles/map.css";
 @import "./styles/panels.css";
+@import "./styles/sheet.css";
 
 @palette { color: #0f6a8b }
 
 :root { --font-size: 14px; --radius: 7px; --spacing: 3.5px }
 
-.app { display: flex; flex-direction: column; height: 100dvh }
+@media screen {
+  .app { display: flex; flex-direction: column; height: 100dvh }
+}
 
 .top { display: flex; align-items: center; gap: 6px; padding: 7px 14px; border-bottom: 1px solid var(--border) }
 .top h1 { display: flex; align-items: center; gap: 9px; margin: 0 14px 0 0; font-size: 16px; white-space: nowrap }
+.top .push { margin-left: auto }
 .top h1 svg { box-sizing: content-box; padding: 6px; border-radius: 8px; background: #0f6a8b; color: white }
 
 .workspace { flex: 1; display: grid; grid-template-columns: 272px minmax(0, 1fr) 350px; min-height: 0 }

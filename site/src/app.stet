@@ -8,7 +8,18 @@ import ./controls { IconButton }
 import ./map/site_map { SiteMap }
 import ./panels/balance_panel { BalancePanel, Verdict }
 import ./panels/toolbox { Toolbox }
+import ./sheet { Sheet }
 import ./state/document
+
+var shows_sheet = false
+
+// The browser's own Print command gets the sheet too.
+task show_sheet_for_printing {
+  loop {
+    await Window.wait_for(["beforeprint"])
+    @shows_sheet = true
+  }
+}
 
 view Page() {
   var listener = shortcuts.Listener()
@@ -16,34 +27,37 @@ view Page() {
   <div
     class="app"
     on.keydown={
-      if @listener.press(event, commands.available) is some(action) { commands.run(action) }
+      if not @shows_sheet and @listener.press(event, commands.available) is some(action) { commands.run(action) }
     }
   >
     <header class="top">
-      <h1><Icon name={icons.waves}/>"Paving and Pond Balance"</h1>
-      <IconButton
-        class="end"
-        label="Undo"
-        icon={icons.undo_2}
-        disabled={not document.can_undo}
-        on.click={commands.run(:undo)}
-      />
-      <IconButton
-        label="Redo"
-        icon={icons.redo_2}
-        disabled={not document.can_redo}
-        on.click={commands.run(:redo)}
-      />
+      <h1><Icon name={icons.waves}/><span>"Paving and Pond Balance"</span></h1>
+      if @shows_sheet { <SheetButtons/> } else { <MapButtons/> }
     </header>
-    <main class="workspace">
-      <aside class="left"><Toolbox/></aside>
-      <section class="center"><SiteMap/></section>
-      <aside class="results">
-        <Verdict/>
-        <div class="panel"><BalancePanel/></div>
-      </aside>
-    </main>
+    if @shows_sheet { <main class="desk"><Sheet/></main> } else { <Workspace/> }
     <toasts.ToastList/>
     <tooltips.Tooltips/>
   </div>
+}
+
+view Workspace() {
+  <main class="workspace">
+    <aside class="left"><Toolbox/></aside>
+    <section class="center"><SiteMap/></section>
+    <aside class="results">
+      <Verdict/>
+      <div class="panel"><BalancePanel/></div>
+    </aside>
+  </main>
+}
+
+view MapButtons() {
+  <IconButton class="push" label="Undo" icon={icons.undo_2} disabled={not document.can_undo} on.click={commands.run(:undo)}/>
+  <IconButton label="Redo" icon={icons.redo_2} disabled={not document.can_redo} on.click={commands.run(:redo)}/>
+  <button class="primary" on.click={@shows_sheet = true}><Icon name={icons.file_text}/>"Balance sheet"</button>
+}
+
+view SheetButtons() {
+  <button class="push" on.click={@shows_sheet = false}><Icon name={icons.arrow_left}/>"Back to the map"</button>
+  <button class="primary" autofocus on.click={Window.print()}><Icon name={icons.printer}/>"Print"</button>
 }

@@ -40,6 +40,11 @@ fn credit(item: Str, quantity: Amount, rate: Str, water: Amount) -> Line? {
   Line { item, working: "{figure(quantity)} {rate}", provided: figure(water) }
 }
 
+pub fn total(account: Account) -> Line {
+  balance = account.balance
+  Line { item: "Total", working: "", owed: figure(balance.required()), provided: figure(balance.provided()) }
+}
+
 pub fn outcome(account: Account) -> Text {
   balance = account.balance
   if balance.shortfall() > 0 { return "{square_meters(balance.shortfall())} short" }
@@ -50,7 +55,8 @@ pub fn outcome(account: Account) -> Text {
 pub fn storage(account: Account) -> Text {
   balance = account.balance
   (lost, gained) = (balance.storage(balance.required()), balance.storage(balance.provided()))
-  "At a rise of {balance.rise} m, {lost} m³ of storage is lost and {gained} m³ gained."
+  ending = if lost > gained { ", which is {lost - gained} m³ too little" } else { "" }
+  "At a rise of {balance.rise} m, {lost} m³ of storage is lost and {gained} m³ gained{ending}."
 }
 
 table describe(effect: Effect) -> Str {

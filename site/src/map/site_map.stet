@@ -14,7 +14,6 @@ import ./overlay { Overlay }
 
 pub view SiteMap() {
   task fit_to_window {
-    camera.show_all(document.plan)
     await page.watch_rect("#map", box => if box is some(rect) {
       camera.resize(rect.width, rect.height)
     })
@@ -58,7 +57,7 @@ pub view SiteMap() {
     <buttons.Buttons
       can_zoom_in={camera.can_zoom_in}
       can_zoom_out={camera.can_zoom_out}
-      on.zoom={if value == 0.0 { camera.show_all(document.plan) } else { camera.zoom(value) }}
+      on.zoom={if value == 0.0 { camera.show_all() } else { camera.zoom(value) }}
     />
   </div>
   <Key/>

@@ -62,9 +62,7 @@ view AreaCard(account: Account) {
   <details class="account" class.short={balance.shortfall() > 0}>
     <summary>
       <h3>{account.area.name}</h3>
-      <span class="badge {if balance.shortfall() > 0 { "danger" } else { "success" }}">
-        {report.outcome(account)}
-      </span>
+      <Outcome account={account}/>
       <Bar class="owed" label="Owed" amount={balance.required()} longest={longest}/>
       <Bar class="provided" label="Provided" amount={balance.provided()} longest={longest}/>
     </summary>
@@ -82,6 +80,12 @@ view AreaCard(account: Account) {
       if lines.is_empty() { "The plan changes nothing here." } else { {report.storage(account)} }
     </p>
   </details>
+}
+
+pub view Outcome(account: Account) {
+  <span class="badge {if account.balance.shortfall() > 0 { "danger" } else { "success" }}">
+    {report.outcome(account)}
+  </span>
 }
 
 view Bar(label: Str, amount: Amount, longest: Amount, ...span) {

@@ -16,7 +16,9 @@ test "the example's balance is shown for each area" {
     "New paving 765.0 m² × 10.0% 76.5 owed",
     "Isolated water 509.0 m², earns no credit 0.0 provided",
   ]
-  expect tab.is_visible("At a rise of 0.30 m, 102.15 m³ of storage is lost and 0.00 m³ gained.")
+  expect tab.is_visible(
+    "At a rise of 0.30 m, 102.15 m³ of storage is lost and 0.00 m³ gained, which is 102.15 m³ too little."
+  )
 }
 
 test "the findings say what's wrong, with the problems first" {

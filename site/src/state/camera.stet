@@ -1,7 +1,7 @@
 // Which part of the site the map shows.
 import extra/gestures { Motion, Placement }
 import ../rules/geometry { Bounds, Point }
-import ../rules/plan { Plan }
+import ./document
 
 // The limits of the zoom, in pixels to a meter.
 const least_scale = 0.1
@@ -14,7 +14,7 @@ pub var placement = Placement { scale: 3.0 }
 pub var size = (800.0, 600.0)
 
 // The whole site is kept in view as the window changes, until someone pans or zooms.
-var framed: Bounds? = none
+var framed: Bounds? = document.saved.bounds()
 
 // How many millimeters of the site one pixel covers.
 pub live pixel = F64(geometry.meter) / @placement.scale
@@ -30,7 +30,7 @@ pub fn zoom(factor: F64) {
   follow(Motion { x: @size.0 / 2.0, y: @size.1 / 2.0, scale: factor })
 }
 
-pub fn show_all(plan: Plan) { frame(plan.bounds()) }
+pub fn show_all() { frame(document.saved.bounds()) }
 
 pub fn resize(width: F64, height: F64) {
   @size = (width, height)

@@ -37,7 +37,7 @@ pub fn choose_tool(kind: Kind?) {
   if kind is some(chosen) { @stage = Stage.of(chosen) }
 }
 
-pub fn select(shape: Shape?) {
+pub fn select(shape: read Shape?) {
   choose_tool(none)
   if shape is some(chosen) { (@stage, @selected_id) = (Stage.of(chosen.kind), chosen.id) }
 }

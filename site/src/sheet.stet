@@ -1,0 +1,126 @@
+// The balance sheet that's printed for the permit file.
+import locale
+import extra/data_table { column }
+import ./map/drawing { Drawing }
+import ./map/key { Key }
+import ./panels/balance_panel { Outcome, Verdict }
+import ./report
+import ./rules/review { Account }
+import ./state/document
+import ./words
+
+pub view Sheet() {
+  var today = locale.local_date(Clock.now())
+
+  <article class="sheet light">
+    <header>
+      <h2>{document.plan.title}</h2>
+      <p>
+        "Water storage balance" if @today is some(day) { ", {locale.date(day)}" }
+      </p>
+    </header>
+    <Verdict/>
+    if not document.found.is_empty() {
+      <ul class="sheet-findings">
+        for i, finding in document.found key i {
+          <li>
+            <strong>
+              if finding.is_problem() { "Problem: " } else { "Advice: " }
+            </strong>
+            {report.sentence(finding, document.plan)}
+          </li>
+        }
+      </ul>
+    }
+    <SitePlan/>
+    for account in document.review.accounts key account.area.id { <Ledger account={account}/> }
+    <Schedule/>
+    <Method/>
+  </article>
+}
+
+view SitePlan() {
+  // The plan is drawn for a box of about 680 by 480 pixels.
+  bounds = document.plan.bounds()
+  pixel = max(max(F64(bounds.width()) / 660.0, F64(bounds.height()) / 460.0), 10.0)
+  (width, height) = (680.0 * pixel, F64(bounds.height()) + 60.0 * pixel)
+  (left, top) = (F64(bounds.center().x) - width / 2.0, F64(bounds.top) - 24.0 * pixel)
+  meters = key.round_length(pixel)
+
+  <figure>
+    <svg viewBox="{left} {top} {width} {height}" role="img" aria-label="Site plan">
+      <Drawing plan={document.plan} review={document.review} found={document.found} pixel={pixel}/>
+      <g class="sheet-scale" transform="translate({left} {top + height}) scale({pixel})">
+        <path d="M14 -18v6h{F64(meters) * 1000.0 / pixel}v-6"/>
+        <text x={20.0 + F64(meters) * 1000.0 / pixel} y="-11">"{meters} m"</text>
+      </g>
+    </svg>
+    <Key/>
+  </figure>
+}
+
+view Ledger(account: Account) {
+  live columns = [
+    column("item", "Item", sortable: false),
+    column("working", "Working", sortable: false),
+    column("owed", "Owed (m²)", sortable: false, numeric: true),
+    column("provided", "Provided (m²)", sortable: false, numeric: true),
+  ]
+  live lines = report.ledger(account, document.plan.rules) + [report.total(account)]
+  live table = data_table.table(@lines, line => line.item, @columns)
+
+  <section class="ledger">
+    <header>
+      <h3>{account.area.name}</h3>
+      <span>
+        "{words.level(account.area.levels.level)}, banks {account.area.levels.bank_height} m high"
+      </span>
+      <Outcome account={account}/>
+    </header>
+    <data_table.Table table={@table} label="Balance of {account.area.name}" cards={false}/>
+    <p>{report.storage(account)}</p>
+  </section>
+}
+
+view Schedule() {
+  live columns = [
+    column("shape", "Shape", sortable: false),
+    column("area", "Area", sortable: false),
+    column("size", "Size", sortable: false, numeric: true),
+    column("counts_as", "Counts as", sortable: false),
+  ]
+  live parts =
+    document.plan.proposals().flat_map(shape => report.parts(shape, document.plan, document.review))
+  live table = data_table.table(@parts, part => part.id, @columns, data_table.Query {
+    page_size: max(1, @parts.size),
+  })
+
+  <section class="schedule">
+    <h3>"Proposed shapes, by area"</h3>
+    <data_table.Table
+      table={@table}
+      label="Proposed shapes"
+      empty="Nothing is proposed."
+      cards={false}
+    />
+  </section>
+}
+
+view Method() {
+  rules = document.plan.rules
+
+  <section class="method">
+    <h3>"Rules applied"</h3>
+    <p>
+      "Open water is owed for {rules.roof_ratio}% of new roofs, {rules.paving_ratio}% of new paving, "
+      "and {rules.fill_ratio}% of water that is filled or cut off. "
+      "Existing banks slope at 1 in {rules.existing_slope}, and new banks at 1 in {rules.new_slope}. "
+      "Each ditch needs a mowing strip of {rules.strip_width} m, from the top of either bank."
+    </p>
+    <p>
+      "Water is measured at the waterline. A bank counts as length × slope × rise ÷ 2 of open water, "
+      "and storage is open water × rise. What is owed is rounded up, and what is provided is rounded down. "
+      "One area's surplus doesn't meet another's shortfall."
+    </p>
+  </section>
+}

@@ -1,0 +1,79 @@
+import test_tabs { BrowserTab, css, open_tab }
+import ./helpers { open_polder }
+import ./rules/sites { box }
+
+with test_tabs
+
+// The west ditch is dammed at x = 20 by a road, which starts on an existing yard.
+fn open_sheet() -> BrowserTab {
+  tab = open_polder([
+    box(:existing_paving, 10, 30, 30, 40),
+    box(:paving, 20, 0, 25, 40),
+    box(:building, 90, 50, 130, 60),
+    box(:pond, 150, 14, 160, 34),
+    box(:pond, 40, 70, 50, 75),
+  ])
+  tab.click("Balance sheet")
+  tab
+}
+
+test "the sheet has each area's working, its totals and its shortfall" {
+  tab = open_sheet()
+  expect tab.texts(css(".ledger header")) == [
+    "Water level area 0 NAP −2.00 m, banks 0.80 m high 141.3 m² short",
+    "Water level area 1 NAP −2.00 m, banks 0.80 m high 175.2 m² to spare",
+  ]
+  expect tab.texts(css(".ledger tbody tr")) == [
+    "New roofs 100.0 m² × 15.0% 15.0",
+    "New paving 150.0 m² × 10.0% 15.0",
+    "On hard ground 50.0 m², adds no demand 0.0",
+    "Water filled 20.0 m² × 100.0% 20.0",
+    "Water cut off 80.0 m² × 100.0% 80.0",
+    "Banks lost 50.0 m × 1.5 × 0.30 m ÷ 2 11.3",
+    "Isolated water 50.0 m², earns no credit 0.0",
+    "Total 141.3 0.0",
+    "New roofs 300.0 m² × 15.0% 45.0",
+    "Banks lost 10.0 m × 1.5 × 0.30 m ÷ 2 2.3",
+    "New water 200.0 m², connected 200.0",
+    "New banks 50.0 m × 3.0 × 0.30 m ÷ 2 22.5",
+    "Total 47.3 222.5",
+  ]
+  expect tab.texts(css(".ledger td:nth-child(4)"))[8..] == ["", "", "200.0", "22.5", "222.5"]
+  expect tab.texts(css(".ledger > p")) == [
+    "At a rise of 0.30 m, 42.39 m³ of storage is lost and 0.00 m³ gained, which is 42.39 m³ too little.",
+    "At a rise of 0.30 m, 14.19 m³ of storage is lost and 66.75 m³ gained.",
+  ]
+}
+
+test "the sheet lists the findings, and each shape's part in each area" {
+  tab = open_sheet()
+  expect tab.texts(css(".verdict")) == ["1 problem to resolve"]
+  expect tab.texts(css(".sheet-findings li")) == [
+    "Problem: Water level area 0 needs 141.3 m² more open water.",
+    "Advice: Pond 7 cuts into the mowing strip along Existing ditch 3, so the machine has to go round it.",
+    "Advice: Pond 8 earns no credit for 50.0 m² that isn't connected to the water of Water level area 0. A culvert or a ditch can join it up.",
+    "Advice: Water level area 0 loses 80.0 m² of existing water that the plan cuts off. A culvert can keep it connected.",
+  ]
+  expect tab.texts(css(".schedule tbody tr")) == [
+    "Paving 5 Water level area 0 200.0 m² 150.0 m² new paving, 50.0 m² on hard ground, 20.0 m² water filled",
+    "Building 6 Water level area 0 100.0 m² 100.0 m² new roof",
+    "Building 6 Water level area 1 300.0 m² 300.0 m² new roof",
+    "Pond 7 Water level area 1 200.0 m² 200.0 m² new water",
+    "Pond 8 Water level area 0 50.0 m² 50.0 m² not connected",
+  ]
+}
+
+test "a long schedule is printed whole" {
+  tab = open_polder(List.filled_by(60, i => box(:paving, i, 50, i + 1, 60)))
+  tab.click("Balance sheet")
+  expect tab.count(css(".schedule tbody tr")) == 60
+}
+
+test "keys don't edit the plan behind the sheet" {
+  tab = open_tab("/")
+  tab.click("Workshop")
+  tab.click("Balance sheet")
+  tab.press("delete")
+  tab.click("Back to the map")
+  expect tab.value("Name") == "Workshop" and tab.is_disabled("Undo")
+}
