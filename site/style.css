@@ -21,3 +21,10 @@
 .results { display: flex; flex-direction: column; min-height: 0; border-left: 1px solid var(--border) }
 .panel { flex: 1; display: flex; flex-direction: column; gap: 10px; margin: 0; padding: 12px 14px; overflow-y: auto }
 .left { min-height: 0; overflow-y: auto; border-right: 1px solid var(--border) }
+
+.top .title { flex: 0 1 320px; min-width: 0; border-color: transparent; background: none; box-shadow: none; text-overflow: ellipsis }
+.top .title:is(:hover, :focus) { border-color: var(--input) }
+
+.help { width: min(620px, 100vw - 24px); max-width: none }
+.help header { display: flex; align-items: center; justify-content: space-between }
+.help li { margin: 4px 0 }

@@ -5,9 +5,11 @@ import widgets/toasts
 import widgets/tooltips
 import ./commands
 import ./controls { IconButton }
+import ./help { Help }
 import ./map/site_map { SiteMap }
 import ./panels/balance_panel { BalancePanel, Verdict }
 import ./panels/toolbox { Toolbox }
+import ./plan_menu { PlanMenu, PlanTitle }
 import ./sheet { Sheet }
 import ./state/document
 
@@ -27,7 +29,9 @@ view Page() {
   <div
     class="app"
     on.keydown={
-      if not @shows_sheet and @listener.press(event, commands.available) is some(action) { commands.run(action) }
+      if not @shows_sheet and @listener.press(event, commands.available) is some(action) {
+        commands.run(action)
+      }
     }
   >
     <header class="top">
@@ -46,18 +50,43 @@ view Workspace() {
     <section class="center"><SiteMap/></section>
     <aside class="results">
       <Verdict/>
+      if document.is_unreadable {
+        <p class="alert warning">
+          "The plan in this browser couldn't be read, so this is the example."
+        </p>
+      }
       <div class="panel"><BalancePanel/></div>
     </aside>
   </main>
 }
 
 view MapButtons() {
-  <IconButton class="push" label="Undo" icon={icons.undo_2} disabled={not document.can_undo} on.click={commands.run(:undo)}/>
-  <IconButton label="Redo" icon={icons.redo_2} disabled={not document.can_redo} on.click={commands.run(:redo)}/>
-  <button class="primary" on.click={@shows_sheet = true}><Icon name={icons.file_text}/>"Balance sheet"</button>
+  <PlanTitle/>
+  <IconButton
+    class="push"
+    label="Undo"
+    icon={icons.undo_2}
+    disabled={not document.can_undo}
+    on.click={commands.run(:undo)}
+  />
+  <IconButton
+    label="Redo"
+    icon={icons.redo_2}
+    disabled={not document.can_redo}
+    on.click={commands.run(:redo)}
+  />
+  <PlanMenu/>
+  <Help/>
+  <button class="primary" on.click={@shows_sheet = true}>
+    <Icon name={icons.file_text}/>"Balance sheet"
+  </button>
 }
 
 view SheetButtons() {
-  <button class="push" on.click={@shows_sheet = false}><Icon name={icons.arrow_left}/>"Back to the map"</button>
-  <button class="primary" autofocus on.click={Window.print()}><Icon name={icons.printer}/>"Print"</button>
+  <button class="push" on.click={@shows_sheet = false}>
+    <Icon name={icons.arrow_left}/>"Back to the map"
+  </button>
+  <button class="primary" autofocus on.click={Window.print()}>
+    <Icon name={icons.printer}/>"Print"
+  </button>
 }

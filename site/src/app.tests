@@ -8,3 +8,11 @@ test "the page opens on the example, with its areas and its blocked strip marked
     == ["Bovenland", "NAP −1.20 m", "Middenpolder", "NAP −1.85 m", "Lage Venen", "NAP −2.40 m"]
   expect tab.texts(css(".gap")) == ["2.5 m clear"]
 }
+
+test "the help opens and closes" {
+  tab = open_tab("/")
+  tab.click("How it works")
+  expect tab.is_visible("Lay a culvert")
+  tab.press("escape")
+  expect not tab.is_visible("Lay a culvert")
+}

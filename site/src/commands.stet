@@ -30,7 +30,9 @@ const nudges: List<Command<Action>> = [
   Command { id: :nudge(0, 1), label: "Move the shape 0.5 m south", keys: "down" },
 ]
 
-pub live available = if editor.selected is none { always } else { always + nudges }
+pub const all = always + nudges
+
+pub live available = if editor.selected is none { always } else { all }
 
 // Any command ends a drag first, so that letting go afterward can't undo what the command did.
 pub fn run(action: Action) {

@@ -21,6 +21,7 @@ pub live saved = @store.value
 pub live plan = @draft else @saved
 pub live review = Review.of(@plan)
 pub live found = findings.list(@plan, @review)
+pub live is_unreadable = @store.is_unreadable
 pub live can_undo = @history.can_undo()
 pub live can_redo = @history.can_redo()
 

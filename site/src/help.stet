@@ -1,0 +1,33 @@
+// A short account of how the balance is worked out, and of the keys.
+import icons
+import widgets/dialog
+import widgets/shortcuts
+import ./commands
+import ./controls { IconButton }
+
+pub view Help() {
+  var is_open = false
+
+  <IconButton label="How it works" icon={icons.circle_help} on.click={@is_open = true}/>
+  if @is_open {
+    <dialog.Dialog class="help" aria-label="How the balance works" on.close={@is_open = false}>
+      <header>
+        <h2>"How the balance works"</h2>
+        <IconButton label="Close" icon={icons.x} on.click={@is_open = false}/>
+      </header>
+      <p>
+        "Rain runs straight off roofs and paving, so a water board asks for new open water to store it. "
+        "Each area of a polder is held at its own level, and has to balance by itself."
+      </p>
+      <ul>
+        <li>"A shape on a boundary is split between the areas. Where shapes overlap, the top one counts."</li>
+        <li>"Roofs and paving on ground that's already hard add no demand."</li>
+        <li>"Draw water at its waterline. It earns credit if it shares a side with its own area's water, or has a culvert to it."</li>
+        <li>"Water that's filled has to be replaced, and so does the smaller part of a ditch that's dammed without a culvert."</li>
+        <li>"No building may stand in the mowing strip along a ditch. Paving may."</li>
+      </ul>
+      <h3>"Keys"</h3>
+      <shortcuts.Sheet commands={commands.all}/>
+    </dialog.Dialog>
+  }
+}

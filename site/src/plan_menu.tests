@@ -1,0 +1,69 @@
+import test_tabs { BrowserTab, css, open_blank_tab, open_tab, wait }
+import ./helpers { drag, enter, open_polder, outcomes, saved_plan }
+import ./rules/sites { box }
+
+with test_tabs
+
+fn choose_file(tab: BrowserTab, text: Str) {
+  tab.add_file("plan.json", "application/json", text.bytes)
+  tab.type(css("input[type=file]"), "plan.json")
+  wait(1s)
+}
+
+test "a blank site keeps the board's rules, and Undo brings back the plan" {
+  tab = open_polder([box(:building, 20, 50, 60, 60)])
+  tab.click("Rules")
+  enter(tab, "Roofs (%)", "20")
+  tab.click("New")
+  tab.click("Blank site, same rules")
+  expect outcomes(tab) == ["In balance"] and saved_plan(tab).rules.roof_ratio == 20
+  tab.click("Undo")
+  expect outcomes(tab) == ["80.0 m² short", "In balance"]
+}
+
+test "a plan that's downloaded opens again as it was" {
+  tab = open_tab("/")
+  enter(tab, "Plan title", "Permit 27-014")
+  before = saved_plan(tab)
+  tab.click("Download")
+  [file] = tab.downloads() else panic("one file is downloaded")
+  expect file.name == "Permit 27-014.json"
+
+  tab.click("New")
+  tab.click("Blank site, same rules")
+  choose_file(tab, file.text())
+  expect saved_plan(tab) == before
+}
+
+test "a file that isn't a sound plan changes nothing" {
+  tab = open_polder([box(:building, 20, 50, 60, 60)])
+  sound = json.encode(saved_plan(tab))
+  for broken in [
+    "Dear board,",
+    "\{}",
+    sound.replace(`"id":4`, `"id":3`),
+    sound.replace(`"building"`, `"culvert"`),
+    sound.replace(`"x":60000`, `"x":60000000`),
+    sound.replace(`"roof_ratio":15`, `"roof_ratio":-15`),
+  ] {
+    choose_file(tab, broken)
+    expect tab.is_visible("“plan.json” isn't a plan from this page, so nothing was changed.")
+    expect tab.is_disabled("Undo")
+    wait(10s)
+  }
+}
+
+test "the page says so if the saved plan is damaged" {
+  tab = open_blank_tab()
+  tab.store(:local, "plan", "not a plan")
+  tab.visit("/")
+  expect tab.is_visible("The plan in this browser couldn't be read, so this is the example.")
+}
+
+test "work can go on, with a warning, when the browser's storage is full" {
+  tab = open_polder([box(:building, 20, 50, 60, 60)])
+  tab.set_storage_full(true)
+  drag(tab, (40, 55), (140, 55))
+  expect outcomes(tab) == ["In balance", "60.0 m² short"]
+  expect tab.is_visible("Your changes couldn't be saved on this device.")
+}
