@@ -20,10 +20,16 @@ pub view Help() {
         "Each area of a polder is held at its own level, and has to balance by itself."
       </p>
       <ul>
-        <li>"A shape on a boundary is split between the areas. Where shapes overlap, the top one counts."</li>
+        <li>
+          "A shape on a boundary is split between the areas. Where shapes overlap, the top one counts."
+        </li>
         <li>"Roofs and paving on ground that's already hard add no demand."</li>
-        <li>"Draw water at its waterline. It earns credit if it shares a side with its own area's water, or has a culvert to it."</li>
-        <li>"Water that's filled has to be replaced, and so does the smaller part of a ditch that's dammed without a culvert."</li>
+        <li>
+          "Draw water at its waterline. It earns credit if it shares a side with its own area's water, or has a culvert to it."
+        </li>
+        <li>
+          "Water that's filled has to be replaced, and so does the smaller part of a ditch that's dammed without a culvert."
+        </li>
         <li>"No building may stand in the mowing strip along a ditch. Paving may."</li>
       </ul>
       <h3>"Keys"</h3>

@@ -42,7 +42,12 @@ fn credit(item: Str, quantity: Amount, rate: Str, water: Amount) -> Line? {
 
 pub fn total(account: Account) -> Line {
   balance = account.balance
-  Line { item: "Total", working: "", owed: figure(balance.required()), provided: figure(balance.provided()) }
+  Line {
+    item: "Total",
+    working: "",
+    owed: figure(balance.required()),
+    provided: figure(balance.provided()),
+  }
 }
 
 pub fn outcome(account: Account) -> Text {

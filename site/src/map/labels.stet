@@ -1,5 +1,5 @@
 // The names on the map. One that wouldn't fit its shape is left out until the map is zoomed in.
-import ../rules/geometry { Bounds, Point }
+import ../rules/geometry { Bounds, Point, Segment }
 import ../rules/plan { Plan, Shape }
 import ../rules/review { Review }
 import ../rules/survey { Patch }
@@ -51,11 +51,9 @@ fn has_room_for_name(shape: Shape, pixel: F64) -> Bool {
 // The middle of the area's roomiest patch, on grass if it has any.
 fn open_spot(patches: [Patch], area: Int) -> Point? {
   roomiest = try patches.filter(patch => patch.ground.area == area).max_by(patch => {
-    (
-      patch.ground.after == :grass,
-      min(patch.right.x - patch.left.x, 3 * (patch.bottom - patch.top)),
-    )
+    height = patch.left.to.y - patch.left.from.y
+    (patch.ground.after == :grass, min(patch.size / height, 3 * height))
   })
 
-  Bounds.around(roomiest.corners()).center()
+  Segment { from: roomiest.left.point_at(0.5), to: roomiest.right.point_at(0.5) }.point_at(0.5)
 }

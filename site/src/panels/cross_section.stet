@@ -20,7 +20,12 @@ pub view CrossSection(rules: Rules, levels: Levels) {
   risen_y = water_y - (water_y - ground_y) * F64(levels.usable_rise()) / height
   strip = F64(rules.strip_width) * scale
 
-  <svg class="cross-section" viewBox="0 0 {width} {bottom_y}" role="img" aria-label="Cross-section of a ditch">
+  <svg
+    class="cross-section"
+    viewBox="0 0 {width} {bottom_y}"
+    role="img"
+    aria-label="Cross-section of a ditch"
+  >
     <path class="soil" d="M0 {ground_y}H{width}V{bottom_y}H0Z {channel.between(ground_y, bed_y)}"/>
     <path class="water" d={channel.between(water_y, bed_y)}/>
     <path class="storage" d={channel.between(risen_y, water_y)}/>
@@ -29,7 +34,9 @@ pub view CrossSection(rules: Rules, levels: Levels) {
     <text x={width / 2.0} y="10" text-anchor="middle">"stores {levels.usable_rise()} m"</text>
     <text x={width - 2.0} y="10" text-anchor="end">"strip"</text>
     <text class="slope" x="5" y="48">"old, 1 in {rules.existing_slope}"</text>
-    <text class="slope" x={width - 5.0} y="48" text-anchor="end">"new, 1 in {rules.new_slope}"</text>
+    <text class="slope" x={width - 5.0} y="48" text-anchor="end">
+      "new, 1 in {rules.new_slope}"
+    </text>
   </svg>
 }
 

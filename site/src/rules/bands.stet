@@ -6,20 +6,20 @@
 import ./geometry { Point, Segment }
 
 // Where a side of an outline crosses a band: at the band's middle, and at its top and bottom.
-pub data Cut { outline: Size, x: Int, top_x: Int, bottom_x: Int }
+pub data Cut { outline: Size, side: Size, x: Int, top_x: Int, bottom_x: Int }
 
 // The part of a band between two cuts. `is_inside` has an entry for each outline.
 pub data Slice { left: Cut, right: Cut, is_inside: List<Bool> }
 
 pub data Band { top: Int, bottom: Int, slices: List<Slice> }
 
-data Side { outline: Size, line: Segment }
+data Side { id: Size, outline: Size, line: Segment }
 
 // The bands run from north to south, and each begins where the one before it ends.
 pub fn cut_up(outlines: [List<Point>]) -> List<Band> {
   var sides = List<Side>()
   for outline, corners in outlines {
-    for line in geometry.sides(corners) { sides.push(Side { outline, line }) }
+    for line in geometry.sides(corners) { sides.push(Side { id: sides.size, outline, line }) }
   }
 
   limits = band_limits(sides)
@@ -55,6 +55,7 @@ fn Side.cut(self, top: Int, bottom: Int) -> Cut? {
 
   Cut {
     outline: @outline,
+    side: @id,
     x: x_between(@line, top, bottom),
     top_x: x_between(@line, top, top),
     bottom_x: x_between(@line, bottom, bottom),
@@ -134,3 +135,14 @@ proof fn cuts_to_the_west(cuts: [Cut], passed: Int) {
 
 // In square millimeters.
 pub fn Band.size_of(self, slice: Slice) -> Int { (slice.right.x - slice.left.x) * (@bottom - @top) }
+
+pub fn Band.line_of(self, cut: Cut) -> Segment {
+  Segment { from: Point { x: cut.top_x, y: @top }, to: Point { x: cut.bottom_x, y: @bottom } }
+}
+
+// Whether this slice lies between the same two sides, and in the same outlines, as one above it.
+pub fn Slice.carries_on(self, upper: Slice) -> Bool {
+  @left.side == upper.left.side
+    and @right.side == upper.right.side
+    and @is_inside == upper.is_inside
+}

@@ -22,15 +22,13 @@ pub fn obstructions(plan: Plan, patches: [Patch]) -> List<Obstruction> {
   var narrowest = Map<(Int, Int), Obstruction>()
   for obstacle in obstacles {
     for ditch in ditches {
-      if not (obstacle.is_new or ditch.is_new) { continue }
-
-      pair = (obstacle.shape, ditch.shape)
-      to_beat = narrowest.get(pair)?.clear_width else strip_width(plan)
-      if not obstacle.bounds.is_within(ditch.bank_width + to_beat, ditch.bounds) { continue }
+      is_near = obstacle.bounds.is_within(ditch.bank_width + strip_width(plan), ditch.bounds)
+      if not (is_near and (obstacle.is_new or ditch.is_new)) { continue }
 
       gap = shortest_line(obstacle.sides, ditch.sides)
       clear_width = max(0, geometry.rounded(gap.length()) - ditch.bank_width)
-      if clear_width < to_beat {
+      pair = (obstacle.shape, ditch.shape)
+      if clear_width < (narrowest.get(pair)?.clear_width else strip_width(plan)) {
         narrowest[pair] = Obstruction {
           obstacle: obstacle.shape,
           ditch: ditch.shape,

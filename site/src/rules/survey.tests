@@ -33,3 +33,8 @@ test "a patch holds the points on its sides, and none beyond" {
   expect patch.holds(Point.in_meters(3.0, 1.0)) and patch.holds(Point.in_meters(0.0, 3.0))
   expect not patch.holds(Point.in_meters(3.1, 1.0)) and not patch.holds(Point.in_meters(1.0, 3.1))
 }
+
+test "a patch isn't divided by the corners of shapes that lie beside it" {
+  survey = Survey.of(site([box(:pond, 0, 0, 10, 50), box(:building, 20, 10, 30, 20)]))
+  expect survey.patches.filter(patch => patch.is_under(0)).map(patch => patch.size) == [500_000_000]
+}

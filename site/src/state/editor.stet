@@ -8,9 +8,9 @@ import ./document
 
 // The proposal and the existing site are edited apart, so that the site isn't moved by accident.
 pub table Stage | label: Str {
-  proposal | "Proposal"
-  existing | "Existing site"
-  rules | "Rules"
+  proposal      | "Proposal"
+  existing      | "Existing site"
+  rules         | "Rules"
 }
 
 pub fn Stage.of(kind: Kind) -> Stage {

@@ -131,6 +131,7 @@ pub fn leave() { @aim = none }
 fn snapped(point: Point) -> Point { picking.snap(document.saved, point, @reach) }
 
 fn shape_at(point: Point) -> Shape? {
-  editable = document.saved.shapes.filter(shape => shape.kind.is_proposed != (editor.stage == :existing))
+  editable =
+    document.saved.shapes.filter(shape => shape.kind.is_proposed != (editor.stage == :existing))
   picking.shape_at(editable, point, @reach)
 }
