@@ -1,11 +1,13 @@
 // The selected shape: how it's split between the areas, and fields to place it exactly.
 import icons
 import unicode
+import widgets/toasts
 import ../controls { IconButton }
 import ../report
 import ../rules/edits
 import ../rules/geometry { Bounds }
 import ../rules/plan { Shape, Tenths }
+import ../rules/sizing
 import ../rules/split
 import ../state/document
 import ../state/editor
@@ -29,10 +31,24 @@ pub view Inspector(shape: Shape) {
     </header>
     <input aria-label="Name" value={shape.name} on.change={rename(value)}/>
     if not shape.kind.is_culvert() { <Split shape={shape}/> }
+    if sizing.area_to_help(shape, document.review) is some(account) {
+      <button on.click={grow(shape, account.area.id)}>"Grow to meet the shortfall"</button>
+    }
     if shape.kind == :area { <LevelFields area={shape}/> }
     <Placing shape={shape}/>
     <Actions shape={shape}/>
   </div>
+}
+
+fn grow(pond: Shape, area: Int) {
+  if sizing.grown_to_balance(document.saved, pond, area) is some(grown) {
+    editor.change(grown)
+  } else {
+    toasts.show(
+      "There's no room for a large enough pond here. Move it, or add another.",
+      kind: :warning,
+    )
+  }
 }
 
 view Split(shape: Shape) {

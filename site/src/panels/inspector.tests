@@ -87,3 +87,16 @@ test "a typed change and a button pressed straight after it both take effect" {
   tab.click("Delete")
   expect tab.is_visible("Nothing yet. Pick a tool above, and draw on the map.")
 }
+
+test "a connected pond grows to meet the shortfall, if it has room" {
+  tab = open_polder([
+    box(:pond, 1, 40, 11, 50), box(:culvert, 9, 12, 9, 45), box(:building, 50, 50, 90, 90),
+  ])
+  tab.click("Pond 4")
+  tab.click("Grow to meet the shortfall")
+  expect tab.is_visible("There's no room for a large enough pond here. Move it, or add another.")
+
+  enter(tab, "East (m)", "5")
+  tab.click("Grow to meet the shortfall")
+  expect outcomes(tab)[0] == "In balance" and not tab.is_visible("Grow to meet the shortfall")
+}

@@ -1,0 +1,59 @@
+// Works out how large a pond has to be to meet its area's shortfall.
+import ./edits
+import ./geometry { Bounds }
+import ./plan { Plan, Shape }
+import ./review { Account, Review }
+import ./takeoff
+
+// Scales are in thousandths. A pond is grown to at most 16 times its width.
+const as_drawn = 1000
+const largest = 16 * as_drawn
+
+// An area that's short, and in which this pond already earns credit.
+pub fn area_to_help(pond: Shape, review: Review) -> Account? {
+  if pond.kind != :pond { return none }
+
+  plots = review.plots_changed_by(pond.id)
+  review.accounts.first_where(account => {
+    account.balance.shortfall() > 0 and takeoff.measure(plots, account.area.id, :dug) > 0
+  })
+}
+
+// Grows the pond about its middle until the area balances. It's none if that would dig up a roof or
+// paving, or run outside the areas.
+pub fn grown_to_balance(plan: Plan, pond: Shape, area: Int) -> Shape? {
+  var too_small = as_drawn, enough = largest
+  while enough - too_small > 1 {
+    middle = (too_small + enough) / 2
+    if is_balanced(review_with(plan, scaled(pond, middle)), area) {
+      enough = middle
+    } else {
+      too_small = middle
+    }
+  }
+
+  grown = scaled(pond, enough)
+  after = review_with(plan, grown)
+  has_room = ground_taken(pond.id, after) <= ground_taken(pond.id, Review.of(plan))
+  if has_room and is_balanced(after, area) { grown } else { none }
+}
+
+fn scaled(pond: Shape, scale: Int) -> Shape {
+  bounds = Bounds.around(pond.corners)
+  (width, height) = (bounds.width() * scale / as_drawn, bounds.height() * scale / as_drawn)
+  shifted = edits.moved(pond, (bounds.width() - width) / 2, (bounds.height() - height) / 2)
+  edits.resized(shifted, width, height)
+}
+
+fn review_with(plan: Plan, pond: Shape) -> Review { Review.of(edits.with_shape(plan, pond)) }
+
+fn is_balanced(review: Review, area: Int) -> Bool { review.account(area)?.balance.shortfall() == 0 }
+
+// How much of the pond lies where there's no room for it.
+fn ground_taken(pond: Int, review: Review) -> takeoff.Amount {
+  takeoff.square_meters(review.survey.patches.sum(patch => {
+    is_taken =
+      patch.ground.area is none or patch.layers.any(layer => layer.kind.cover is :roof | :paving)
+    if is_taken and patch.is_under(pond) { patch.size } else { 0 }
+  }))
+}
