@@ -28,3 +28,26 @@
 .help { width: min(620px, 100vw - 24px); max-width: none }
 .help header { display: flex; align-items: center; justify-content: space-between }
 .help li { margin: 4px 0 }
+
+/* On a tablet the panels go under the map, and on a phone under each other. */
+@media screen and (width < 1040px) {
+  .app { height: auto; min-height: 100dvh }
+  .top { flex-wrap: wrap }
+  .top .title { flex: 1 1 120px }
+  .workspace { grid-template-columns: repeat(auto-fit, minmax(min(340px, 100%), 1fr)); align-content: start }
+  .center { grid-area: 1 / 1 / 2 / -1 }
+  .center .map-frame { flex: none; height: min(62dvh, 90vw) }
+  .left, .results { border: 0; border-top: 1px solid var(--border) }
+  .shapes ul { columns: 2 }
+}
+
+@media screen and (width < 640px) {
+  .top { justify-content: space-between; gap: 4px 0 }
+  .top h1 { margin-right: 4px }
+  .top h1 span { position: absolute; clip-path: inset(50%) }
+  .top .title { flex-basis: calc(100% - 50px) }
+  .top .title + .push { margin-left: 0 }
+  .top button { padding-inline: 8px }
+  .center .hint { height: 56px }
+  .center .key { flex-wrap: nowrap; overflow-x: auto; white-space: nowrap }
+}

@@ -1,4 +1,5 @@
-import test_tabs { css, open_tab }
+import test_tabs { css, open_blank_tab, open_tab }
+import ./helpers { drag, open_polder, pixel_of }
 
 with test_tabs
 
@@ -15,4 +16,58 @@ test "the help opens and closes" {
   expect tab.is_visible("Lay a culvert")
   tab.press("escape")
   expect not tab.is_visible("Lay a culvert")
+}
+
+test "the example is mended in two drags" {
+  tab = open_blank_tab()
+  tab.resize(1440, 900)
+  tab.visit("/")
+  tab.click("Culvert")
+  drag(tab, (205, 70), (229, 70))
+  drag(tab, (168, 38), (168, 42))
+  expect tab.texts(css(".verdict")) == ["The plan meets the board's rules"]
+  expect tab.count(css(".findings li")) == 0
+}
+
+test "the map zooms, and Show all brings the whole site back" {
+  tab = open_polder([])
+  (start, end) = (pixel_of(tab, 0, 0), pixel_of(tab, 200, 0))
+  tab.click("Zoom in")
+  expect (pixel_of(tab, 100, 0).0 - pixel_of(tab, 0, 0).0 - (end.0 - start.0)).abs() < 0.01
+  expect tab.texts(css(".scale-bar")) == ["10 m"]
+  expect (tab.bounding_box(css(".scale-bar")).width - (end.0 - start.0) / 10.0).abs() < 0.1
+  tab.click("Show all")
+  expect pixel_of(tab, 0, 0) == start
+}
+
+test "on a phone the page fits, and a finger draws" {
+  tab = open_blank_tab()
+  tab.add_touch_screen()
+  tab.resize(390, 800)
+  tab.visit("/")
+  tab.tap("Culvert")
+  (from, to) = (pixel_of(tab, 198, 70), pixel_of(tab, 229, 70))
+  tab.finger_down(css("#map"), from.0, from.1)
+  tab.finger_move(css("#map"), to.0, to.1)
+  tab.finger_up()
+  expect tab.texts(css(".verdict")) == ["1 problem to resolve"]
+
+  for button in ["Rules", "Balance sheet"] {
+    tab.tap(button)
+    expect not tab.overflows_horizontally(css("html"))
+  }
+}
+
+test "a plan with no shapes at all can be shown and printed" {
+  tab = open_blank_tab()
+  tab.store(:local, "plan", `{"title": "Empty", "shapes": []}`)
+  tab.visit("/")
+  expect tab.is_visible("There's no water level area. Draw one under Existing site.")
+  tab.click("Balance sheet")
+  expect tab.is_visible("Nothing is proposed.")
+}
+
+test "random use doesn't break the page" {
+  set_time_limit(120s)
+  open_tab("/").run_random_steps(120)
 }

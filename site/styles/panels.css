@@ -40,7 +40,7 @@
 
 .shapes ul { margin: 6px -6px 0; padding: 0; list-style: none }
 .shapes li { margin: 0 }
-.shapes button { display: flex; align-items: center; gap: 9px; width: 100%; padding: 5px 6px; border-radius: var(--radius); overflow-wrap: anywhere; white-space: normal }
+.shapes button { display: flex; align-items: center; justify-content: start; text-align: left; gap: 9px; width: 100%; padding: 5px 6px; border-radius: var(--radius); overflow-wrap: anywhere; white-space: normal }
 .shapes button:hover { background: var(--muted) }
 
 .inspector { display: grid; grid-template-columns: minmax(0, 1fr); gap: 10px }

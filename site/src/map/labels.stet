@@ -12,10 +12,13 @@ const line_height = 12.0
 pub view Labels(plan: Plan, review: Review, pixel: F64) {
   for account in review.accounts key account.area.id {
     spot = open_spot(review.survey.patches, account.area.id) else continue
+
+    // In a small area the name shrinks, but only so far.
+    scale = (F64(Bounds.around(account.area.corners).width()) / 260.0).clamp(0.65 * pixel, pixel)
     <g
       class="area-label"
       class.short={account.balance.shortfall() > 0}
-      transform="translate({spot.x} {spot.y}) scale({pixel})"
+      transform="translate({spot.x} {spot.y}) scale({scale})"
     >
       <text y="-2">{account.area.name}</text>
       <text y="12">{words.level(account.area.levels.level)}</text>

@@ -7,8 +7,6 @@ import ./document
 const least_scale = 0.1
 const most_scale = 80.0
 
-const margin = 32.0
-
 // The placement's unit is a meter.
 pub var placement = Placement { scale: 3.0 }
 pub var size = (800.0, 600.0)
@@ -39,6 +37,7 @@ pub fn resize(width: F64, height: F64) {
 
 fn frame(bounds: Bounds) {
   (width, height) = @size
+  margin = min(width / 30.0, 32.0)
   across = (width - 2.0 * margin) / max(in_meters(bounds.width()), 20.0)
   down = (height - 2.0 * margin) / max(in_meters(bounds.height()), 20.0)
   scale = min(across, down).clamp(least_scale, most_scale)
