@@ -12,14 +12,21 @@ import ./panels/toolbox { Toolbox }
 import ./plan_menu { PlanMenu, PlanTitle }
 import ./sheet { Sheet }
 import ./state/document
+import ./state/editor
+import ./state/pointer
 
 var shows_sheet = false
+
+fn show_sheet() {
+  pointer.forget()
+  @shows_sheet = true
+}
 
 // The browser's own Print command gets the sheet too.
 task show_sheet_for_printing {
   loop {
     await Window.wait_for(["beforeprint"])
-    @shows_sheet = true
+    show_sheet()
   }
 }
 
@@ -66,7 +73,7 @@ view MapButtons() {
     class="push"
     label="Undo"
     icon={icons.undo_2}
-    disabled={not document.can_undo}
+    disabled={not document.can_undo and editor.sketch.is_empty()}
     on.click={commands.run(:undo)}
   />
   <IconButton
@@ -77,7 +84,7 @@ view MapButtons() {
   />
   <PlanMenu/>
   <Help/>
-  <button class="primary" on.click={@shows_sheet = true}>
+  <button class="primary" on.click={show_sheet()}>
     <Icon name={icons.file_text}/>"Balance sheet"
   </button>
 }

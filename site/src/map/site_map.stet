@@ -95,7 +95,7 @@ fn hint() -> Str {
       return "Drag a rectangle, or click out the corners one by one."
     }
 
-    return "Click the next corner, or the first one to finish. Backspace takes one back."
+    return "Click the next corner, or the first one to finish. Undo takes one back."
   }
 
   match editor.selected?.kind {
@@ -104,6 +104,7 @@ fn hint() -> Str {
       "Drag a corner to move it, or a side's dot to add one. Double-click a corner to remove it."
     none if editor.stage == :existing =>
       "This is the site as it is today. Click a shape to change it."
+    none if editor.stage == :rules => "Enter your board's numbers. The balance follows."
     none => "Drag a proposed shape, or pick a tool to draw one. The balance follows."
   }
 }

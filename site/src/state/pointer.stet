@@ -83,7 +83,7 @@ fn with_handle_dragged(shape: Shape, handle: Handle, point: Point) -> Plan {
 pub fn lift(event: PointerEvent) {
   point = camera.point_under(event.x, event.y)
   if @pointers.lift(event) {
-    if event.button == 0 { tap(point, @taps.is_double(event)) }
+    if event.button == 0 { tap(point, event) }
   } else if @grip is :new_shape(from) and editor.tool is some(kind) {
     editor.add_shape(editor.corners_between(kind, from, snapped(point)))
   } else {
@@ -93,11 +93,14 @@ pub fn lift(event: PointerEvent) {
   let_go()
 }
 
-fn tap(point: Point, is_double: Bool) {
+fn tap(point: Point, event: PointerEvent) {
   if editor.tool is not none { return tap_with_tool(point) }
 
   if @grip is :handle(shape, handle) {
-    if is_double and handle.side is none { editor.change(edits.without_corner(shape, handle.at)) }
+    // Only taps on a handle are counted, so that the one which selected the shape isn't.
+    if @taps.is_double(event) and handle.side is none {
+      editor.change(edits.without_corner(shape, handle.at))
+    }
   } else {
     editor.select(shape_at(point))
   }
@@ -108,10 +111,11 @@ fn tap(point: Point, is_double: Bool) {
 fn tap_with_tool(point: Point) {
   corner = snapped(point)
   ends = [editor.sketch.first(), editor.sketch.last()].filter_map(end => end)
-  if not ends.any(end => end == corner or end.distance_to(point) <= @reach) {
-    editor.add_corner(corner)
-  } else if editor.can_finish {
+  if editor.can_finish
+      and ends.any(end => end == corner or end.distance_to(point) <= @reach * 0.6) {
     editor.finish_sketch()
+  } else if not ends.has(corner) {
+    editor.add_corner(corner)
   }
 }
 
@@ -124,6 +128,12 @@ pub fn cancel(event: PointerEvent) {
 pub fn let_go() -> ignorable Bool {
   document.drop_preview()
   replace(edit @grip, :map) != :map
+}
+
+// Once the map is gone, it won't hear the pointers that are down being lifted.
+pub fn forget() {
+  @pointers = gestures.Pointers.new()
+  let_go()
 }
 
 pub fn leave() { @aim = none }

@@ -107,3 +107,37 @@ test "a change from another tab ends a drag, and can't be undone from this one" 
   tab.pointer_up()
   expect tab.is_visible("Nothing is proposed yet") and tab.is_disabled("Undo")
 }
+
+test "a double click that closes an outline, or selects a shape, removes no corner" {
+  tab = open_polder([])
+  tab.click("Paving")
+  for (x, y) in [(20, 50), (60, 50), (60, 70), (20, 70), (20, 50), (20, 50)] { click_at(tab, x, y) }
+  expect outcomes(tab)[0] == "80.0 m² short"
+
+  tab.press("escape")
+  wait(1s)
+  for _ in 0..2 { click_at(tab, 59, 69) }
+  expect outcomes(tab)[0] == "80.0 m² short"
+}
+
+test "a narrow outline can be clicked out, and Undo takes a corner back" {
+  tab = open_polder([])
+  tab.click("Paving")
+  for (x, y) in [(20, 50), (22, 50), (22, 90), (70, 90)] { click_at(tab, x, y) }
+  tab.click("Undo")
+  click_at(tab, 20, 90)
+  tab.click("Finish")
+  expect outcomes(tab)[0] == "8.0 m² short"
+}
+
+test "a drag that the sheet interrupts is dropped, and the next one works" {
+  tab = open_polder([box(:building, 20, 50, 60, 60)])
+  start_drag(tab, (40, 55), (140, 55))
+  tab.press_in("Balance sheet", "enter")
+  tab.pointer_up()
+  expect tab.texts(css(".ledger .badge")) == ["60.0 m² short", "In balance"]
+
+  tab.click("Back to the map")
+  drag(tab, (40, 55), (140, 55))
+  expect outcomes(tab) == ["In balance", "60.0 m² short"]
+}
