@@ -126,6 +126,7 @@ pub fn sentence(finding: Finding, plan: Plan) -> Text {
     :strip_cut(it) => "{subject} cuts into the mowing strip along {name(plan, it.ditch)}, so the machine has to go round it."
     :levels_meet(_) =>
       "{subject} meets water of another area, so it needs a dam or a weir on the boundary."
+    :shared_water(_) => "{subject} crosses a boundary. Each part counts as its own area's water, as if a weir stood there."
     :dry_culvert(_) => "{subject} connects nothing, since an end of it isn't in water."
   }
 }

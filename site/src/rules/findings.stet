@@ -15,6 +15,7 @@ pub type Finding =
   | cut_off(area: Int, size: Amount)
   | strip_cut(Obstruction)
   | levels_meet(shape: Int)
+  | shared_water(shape: Int)
   | dry_culvert(culvert: Int)
 
 // A plan can't be approved while it has a problem. Any other finding is advice.
@@ -26,7 +27,7 @@ pub fn Finding.is_problem(self) -> Bool {
 pub fn Finding.subject(self) -> Int {
   match self {
     :short(id, _) | :outside_areas(id, _) | :isolated(id, _, _) | :cut_off(id, _) => id
-    :culvert_between_areas(id) | :levels_meet(id) | :dry_culvert(id) => id
+    :culvert_between_areas(id) | :levels_meet(id) | :shared_water(id) | :dry_culvert(id) => id
     :strip_blocked(found) | :strip_cut(found) => found.obstacle
   }
 }
@@ -43,6 +44,7 @@ pub fn list(plan: Plan, review: Review) -> List<Finding> {
   others = in_strips(plan, review)
     + plan.proposals().flat_map(shape => about(shape, review))
     + cut_off_water(review)
+    + shared_water(plan, review)
   shortfalls(review) + others.sorted_by(finding => not finding.is_problem())
 }
 
@@ -54,6 +56,19 @@ fn shortfalls(review: Review) -> List<Finding> {
 fn cut_off_water(review: Review) -> List<Finding> {
   affected = review.accounts.filter(account => account.measured.cut_off > 0)
   affected.map(account => Finding.cut_off(account.area.id, account.measured.cut_off))
+}
+
+// If a ditch strays over a boundary by mistake, it lends its water to the wrong area.
+fn shared_water(plan: Plan, review: Review) -> List<Finding> {
+  waters = plan.shapes.filter(shape => shape.kind is :existing_ditch | :existing_pond)
+  shared = waters.filter(shape => {
+    under = review.survey.patches.filter(
+      patch => patch.is_under(shape.id) and patch.ground.is_kept_water()
+    )
+    Set.of(under.filter_map(patch => patch.ground.area)).size > 1
+  })
+
+  shared.map(shape => Finding.shared_water(shape.id))
 }
 
 fn in_strips(plan: Plan, review: Review) -> List<Finding> {

@@ -35,3 +35,8 @@ test "a building in a strip is a problem, and comes before a pond there, which i
 test "a dam is charged for the water that it cuts off" {
   expect found([box(:fill, 20, 0, 25, 30)]) == [:short(west, 110.4), :cut_off(west, 80)]
 }
+
+test "an existing ditch that strays over a boundary is pointed out" {
+  expect found([box(:existing_ditch, 97, 30, 101, 90)]) == [:shared_water(4)]
+  expect found([box(:existing_ditch, 96, 30, 100, 90)]) == []
+}
