@@ -10,9 +10,17 @@ pub data Ground { area: Int?, before: Cover, after: Cover, changed_by: Int? }
 
 // The layers are listed from the bottom up.
 pub fn Ground.under(layers: [Layer]) -> Ground {
-  // Only a proposal changes the ground, and no proposal changes what's there today.
+  // The ground is hard today just if its top existing surface is a roof or paving, whatever is
+  // proposed. That's what keeps paving over paving from being charged.
+  spec surface = layers.last_where(layer => {
+    layer.kind is :existing_paving | :existing_roof | :existing_ditch | :existing_pond
+  })
+
+  claim (result.before is :paving | :roof)
+    == (surface?.kind is some(:existing_paving | :existing_roof))
+
+  // Only a proposal changes the ground.
   claim if layers.all(layer => not layer.kind.is_proposed) { result.after == result.before }
-  claim result.before == cover_today(layers)
 
   area = layers.last_where(layer => layer.kind == :area)?.id
   before = cover_today(layers)
@@ -63,5 +71,3 @@ pub fn Ground.has(self, effect: Effect, is_connected: Bool) -> Bool {
     :isolated => @is_new_water() and not is_connected
   }
 }
-
-pub fn Effect.is_charged(self) -> Bool { self is :new_roof | :new_paving | :filled | :cut_off }

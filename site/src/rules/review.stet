@@ -19,6 +19,12 @@ pub fn Review.of(plan: Plan) -> Review {
     water.has_own_water(result.survey.patches, account.area.id) or account.balance.provided() == 0
   }
 
+  // Each area is judged on its own ground and its own levels.
+  claim every account in result.accounts {
+    account.measured == Takeoff.of(result.plots, result.survey.contacts, account.area.id)
+      and account.balance == Balance.of(account.measured, plan.rules, account.area.levels)
+  }
+
   surveyed = Survey.of(plan)
   is_connected = water.find_connected(plan, surveyed)
   plots = List.filled_by(surveyed.patches.size, i => {

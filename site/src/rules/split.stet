@@ -12,6 +12,9 @@ pub fn shares(patches: [Patch], shape: Int) -> List<Share> {
     result.sum(share => share.size),
     patches.sum(patch => size_under(patch, shape)),
   )
+  claim every i in 0..result.size {
+    every j in 0..i { result[i].area != result[j].area }
+  }
 
   // Each area's share is within 0.1 m² of the part that lies in it.
   claim every share in result {
@@ -23,6 +26,7 @@ pub fn shares(patches: [Patch], shape: Int) -> List<Share> {
   var found = List<Share>(), so_far = 0
   for i, part in parts {
     invariant so_far == parts[..i].sum() and so_far >= 0
+    invariant found.map(share => share.area) == areas[..i]
     invariant found.sum(share => share.size).units == (so_far + 50_000) / 100_000
 
     before = takeoff.square_meters(so_far)
