@@ -1,4 +1,6 @@
 import test_tabs { css, open_tab }
+import ../helpers { open_polder }
+import ../rules/sites { box }
 
 with test_tabs
 
@@ -29,4 +31,13 @@ test "the findings say what's wrong, with the problems first" {
     "Heron pond earns no credit for 509.0 m² that isn't connected to the water of Middenpolder. A culvert or a ditch can join it up.",
   ]
   expect tab.count(css(".findings .problem")) == 2
+}
+
+test "the bars are to scale with each other" {
+  tab = open_polder([
+    box(:building, 10, 50, 90, 90), box(:pond, 20, 30, 30, 40), box(:culvert, 25, 12, 25, 35),
+  ])
+  owed = tab.bounding_box(css(".short .owed .track span")).width
+  provided = tab.bounding_box(css(".short .provided .track span")).width
+  expect (provided / owed - 118.0 / 480.0).abs() < 0.01
 }

@@ -1,0 +1,45 @@
+import test_tabs { BrowserTab, css }
+import ../helpers { open_polder }
+import ../rules/sites { box }
+
+with test_tabs
+
+fn path_of(tab: BrowserTab, paint: Str) -> Text {
+  tab.attribute(css("path[data-paint={paint}]"), "d") else ""
+}
+
+fn rectangle(left: Int, top: Int, right: Int, bottom: Int) -> Text {
+  "M{left}000 {top}000L{right}000 {top}000L{right}000 {bottom}000L{left}000 {bottom}000Z"
+}
+
+test "each piece of ground is painted as what it counts for" {
+  tab = open_polder([
+    box(:existing_paving, 10, 50, 40, 60),
+    box(:building, 5, 50, 20, 60),
+    box(:paving, 30, 50, 50, 60),
+    box(:existing_roof, 60, 50, 70, 60),
+    box(:fill, 90, 5, 98, 20),
+    box(:pond, 120, 14, 130, 30),
+  ])
+  expect path_of(tab, "new_roof") == rectangle(5, 50, 10, 60)
+  expect path_of(tab, "rebuilt") == rectangle(10, 50, 20, 60)
+  expect path_of(tab, "paving") == rectangle(20, 50, 30, 60)
+  expect path_of(tab, "repaved") == rectangle(30, 50, 40, 60)
+  expect path_of(tab, "new_paving") == rectangle(40, 50, 50, 60)
+  expect path_of(tab, "roof") == rectangle(60, 50, 70, 60)
+  expect path_of(tab, "filled") == rectangle(90, 10, 96, 14)
+  expect path_of(tab, "dug") == rectangle(120, 14, 130, 30)
+
+  tab.click("Existing site")
+  expect path_of(tab, "paving") == rectangle(10, 50, 40, 60)
+  expect tab.count(css("path[data-paint=dug]")) == 0
+}
+
+// Old banks are 1.2 m wide and new ones 2.4 m, and a stroke reaches half its width each way.
+test "banks and strips are drawn at their true widths, and a pond has no strip" {
+  tab = open_polder([box(:pond, 20, 40, 30, 50), box(:building, 50, 18, 60, 30)])
+  expect tab.attribute(css(".bank path:first-child"), "stroke-width") == "2400"
+  expect tab.attribute(css(".bank path:last-child"), "stroke-width") == "4800"
+  expect tab.attribute(css(".strip path"), "stroke-width") == "12400"
+  expect tab.attribute(css("#obstacles path"), "d") == rectangle(50, 18, 60, 30)
+}
