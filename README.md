@@ -43,7 +43,7 @@ against its own policy.
   is open water × the area's allowed rise, which only counts up to the top of the banks. Quantities
   are measured to 0.1 m² or 0.1 m. Then debts are rounded up, and credits down.
 - **Overlaps.** The top shape counts, and so does the top area. A fill only affects water. Paving or
-  a roof over a ditch also fills it. Anything hard over anything hard adds no demand, and taking
+  a roof over a ditch also fills it. A roof on hard ground adds no demand either, and taking
   paving away earns nothing.
 - **Connecting** means sharing a side, however short, or having a culvert with both ends in water.
   A corner isn't enough, and nor is a way round through another area.
@@ -81,6 +81,7 @@ one in the plan. The balance and the map's colors both come from those patches.
   against plain clipping, to within 0.09 m².
 - Which proposal ends up on top, which part of a dammed ditch is kept, and the amounts of filled
   water, cut-off water and banks. Generated sites are checked against a model that counts squares.
+- That review.stet hands each step the right answers from the one before.
 - The mowing strips, the other findings, the cubic meters, growing a pond, and editing.
 - All that the page shows and does. Page tests read back its figures, lists and drawing.
 

@@ -77,3 +77,10 @@ test "keys don't edit the plan behind the sheet" {
   tab.click("Back to the map")
   expect tab.value("Name") == "Workshop" and tab.is_disabled("Undo")
 }
+
+test "the sheet states the rules that it applied" {
+  expect open_sheet().texts(css(".method p"))[0]
+    == "Open water is owed for 15.0% of new roofs, 10.0% of new paving, and 100.0% of water that is "
+      + "filled or cut off. Existing banks slope at 1 in 1.5, and new banks at 1 in 3.0. "
+      + "Each ditch needs a mowing strip of 5.0 m, from the top of either bank."
+}

@@ -47,3 +47,8 @@ test "the strip is as wide as the board says" {
   expect found(Plan { ..drawn, rules: Rules { strip_width: 6 } }) == [(4, 2, 5800)]
   expect found(Plan { ..drawn, rules: Rules { existing_slope: 3 } }) == [(4, 2, 4600)]
 }
+
+test "the corner of a ditch can be nearest to the middle of a wall" {
+  ditch = polygon(:existing_ditch, [(50.0, 45.0), (54.0, 30.0), (46.0, 30.0)])
+  expect found(polder([ditch, box(:building, 30, 50, 70, 60)])) == [(5, 4, 3800)]
+}
