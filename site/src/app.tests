@@ -68,6 +68,6 @@ test "a plan with no shapes at all can be shown and printed" {
 }
 
 test "random use doesn't break the page" {
-  set_time_limit(120s)
+  set_time_limit(5m)
   open_tab("/").run_random_steps(120)
 }

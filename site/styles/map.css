@@ -59,7 +59,7 @@
 
 .scale-bar {
   position: absolute; left: 14px; bottom: 10px; pointer-events: none;
-  border: solid var(--ink); border-width: 0 1.5px 1.5px; font-size: 11px; text-align: center;
+  border: solid var(--ink); border-width: 0 1.5px 1.5px; font-size: 11px; text-align: center; background: #ffffffb0;
 }
 
 .key { display: flex; flex-wrap: wrap; gap: 3px 14px; margin: 0; padding: 8px 14px; list-style: none; font-size: 12px }
