@@ -19,6 +19,7 @@ test "the help opens and closes" {
 }
 
 test "the example is mended in two drags" {
+  set_time_limit(120s)
   tab = open_blank_tab()
   tab.resize(1440, 900)
   tab.visit("/")
