@@ -6,10 +6,12 @@ import ./rules/sites { Sketch }
 
 // Opens two areas of 100 by 100 m, "Water level area 0" and 1, with a ditch at y = 10 to 14 in
 // each.
-pub fn open_polder(sketches: [Sketch]) -> BrowserTab {
+pub fn open_polder(sketches: [Sketch]) -> BrowserTab { open_plan(sites.polder(sketches)) }
+
+pub fn open_plan(plan: Plan) -> BrowserTab {
   tab = open_blank_tab()
   tab.resize(1440, 900)
-  tab.store(:local, "plan", json.encode(sites.polder(sketches)))
+  tab.store(:local, "plan", json.encode(plan))
   tab.visit("/")
   wait(100ms)
   tab
