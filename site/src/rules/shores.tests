@@ -1,0 +1,186 @@
+// Checks the banks against a slow model, which knows nothing of bands or patches: it walks along
+// every side that's drawn, and looks at the ground to its left and to its right.
+import ./geometry { Point, Segment }
+import ./plan { Kind }
+import ./review { Review }
+import ./sites { Sketch }
+import ./takeoff { Plot, Takeoff }
+
+type Place = (F64, F64)
+data Soil { area: Int?, was_water: Bool, was_grass: Bool, is_water: Bool, is_grass: Bool }
+
+fn place(point: Point) -> Place { (F64(point.x), F64(point.y)) }
+
+fn part_way(side: Segment, fraction: F64) -> Place {
+  ((x1, y1), (x2, y2)) = (place(side.from), place(side.to))
+  (x1 + fraction * (x2 - x1), y1 + fraction * (y2 - y1))
+}
+
+// Twice the size of the triangle that a side makes with a point, whose sign tells left from right.
+fn turn(side: Segment, point: Point) -> Int {
+  (from, to) = (side.from, side.to)
+  (to.x - from.x) * (point.y - from.y) - (to.y - from.y) * (point.x - from.x)
+}
+
+fn fraction_along(side: Segment, at: Place) -> F64 {
+  ((x1, y1), (x2, y2)) = (place(side.from), place(side.to))
+  ((at.0 - x1) * (x2 - x1) + (at.1 - y1) * (y2 - y1)) / side.length().powi(2)
+}
+
+fn is_over(sketch: Sketch, at: Place) -> Bool {
+  crossed = geometry.sides(sketch.corners).count(side => {
+    ((x1, y1), (x2, y2)) = (place(side.from), place(side.to))
+    (x1 < at.0) != (x2 < at.0) and y1 + (at.0 - x1) * (y2 - y1) / (x2 - x1) < at.1
+  })
+
+  crossed % 2 == 1
+}
+
+fn soil_at(sketches: [Sketch], at: Place) -> Soil {
+  var area: Int? = none, kinds = List<Kind>()
+  for id, sketch in sketches {
+    if not is_over(sketch, at) { continue }
+    if sketch.kind == :area { area = id } else { kinds.push(sketch.kind) }
+  }
+
+  today = kinds.last_where(kind => not kind.is_proposed)
+  (was_water, was_grass) = (today is some(:existing_ditch | :existing_pond), today is none)
+  var is_water = was_water, is_grass = was_grass
+  for kind in kinds {
+    match kind {
+      :pond | :ditch => (is_water, is_grass) = (true, false)
+      :building | :paving => (is_water, is_grass) = (false, false)
+      :fill if is_water => (is_water, is_grass) = (false, true)
+      else => {}
+    }
+  }
+
+  Soil { area, was_water, was_grass, is_water, is_grass }
+}
+
+// A stretch of a side that no other side crosses, with the ground on either hand.
+data Stretch { meters: F64, water: Soil, land: Soil }
+
+fn stretches(sketches: [Sketch]) -> List<Stretch> {
+  sides = sketches.flat_map(sketch => geometry.sides(sketch.corners))
+  var found = List<Stretch>()
+  for i, side in sides {
+    var stops: List<F64> = [0.0, 1.0]
+    for other in sides {
+      (start, end) = (turn(other, side.from), turn(other, side.to))
+      if start != end { stops.push((F64(start) / F64(start - end)).clamp(0.0, 1.0)) }
+    }
+
+    stops.sort_with((a, b) => a < b)
+    in_line = sides[..i].filter(other => turn(side, other.from) == 0 and turn(side, other.to) == 0)
+    for stop in 1..stops.size {
+      meters = (stops[stop] - stops[stop - 1]) * side.length() / 1000.0
+      (x, y) = part_way(side, (stops[stop - 1] + stops[stop]) / 2.0)
+      was_walked = in_line.any(other => 0.0 < fraction_along(other, (x, y)) < 1.0)
+      if meters == 0.0 or was_walked { continue }
+
+      step = 1e-8 / side.length()
+      (east, south) = (F64(side.to.y - side.from.y) * step, F64(side.from.x - side.to.x) * step)
+      left = soil_at(sketches, (x + east, y + south))
+      right = soil_at(sketches, (x - east, y - south))
+      found.push(Stretch { meters, water: left, land: right })
+      found.push(Stretch { meters, water: right, land: left })
+    }
+  }
+
+  found
+}
+
+// The meters of new and of lost bank in an area, if all its water is connected.
+fn walked_banks(all: [Stretch], area: Int) -> (F64, F64) {
+  var new = 0.0, lost = 0.0
+  for stretch in all {
+    Stretch { meters, water, land } = stretch
+    if water.area != area or land.area is none { continue }
+
+    if water.was_water and land.was_grass { lost += meters }
+    if water.is_water and land.is_grass {
+      if water.was_water { lost -= meters } else { new += meters }
+    }
+  }
+
+  (new, max(lost, 0.0))
+}
+
+// Whether a corner is within 2 mm of a side without being on it, so that it's unclear what's drawn.
+fn is_unsettled(sketches: [Sketch]) -> Bool {
+  sides = sketches.flat_map(sketch => geometry.sides(sketch.corners))
+  sides.any(side => sides.any(other => {
+    corner = place(other.from)
+    (x, y) = part_way(side, fraction_along(side, corner).clamp(0.0, 1.0))
+    1e-8 < (x - corner.0).hypot(y - corner.1) < 2.001
+  }))
+}
+
+type Step = Int where 0 <= it <= 5
+
+// Shapes in one lane share sides and corners, and cross each other at very small angles.
+type Lane = Int where 0 <= it <= 2
+
+table Tilt | millimeters: Int {
+  level    | 0
+  hair     | 1
+  slight   | -3
+  small    | 5
+  finger   | -17
+  hand     | 100
+  pace     | -900
+  steep    | 23_000
+}
+
+table Scale | millimeters: Int {
+  yard      | 7000
+  field     | 40_000
+  polder    | 640_000
+}
+
+// A rectangle whose east end is moved south by `tilt`, and whose south end is moved east by `lean`.
+data Block { kind: Kind, from: (Step, Step), to: (Step, Step), lane: Lane, tilt: Tilt, lean: Tilt }
+
+fn Block.sketch(self, scale: Scale) -> Sketch {
+  (left, right) = (min(@from.0, @to.0), max(@from.0, @to.0) + 1)
+  (top, bottom) = (min(@from.1, @to.1), max(@from.1, @to.1) + 1)
+  corners = [(left, top), (right, top), (right, bottom), (left, bottom)].map(((x, y)) => Point {
+    x: (x - 3) * scale.millimeters + @lane * 1300 + if y == bottom { @lean.millimeters } else { 0 },
+    y: (y - 3) * scale.millimeters + @lane * 2100 + if x == right { @tilt.millimeters } else { 0 },
+  })
+
+  Sketch { kind: @kind, corners }
+}
+
+test "each bank is as long as a walk along the sides finds it" (
+  scale: Scale,
+  ditch: Block,
+  pond: Block,
+  others: [Block; 4],
+) {
+  field = Block { kind: :area, from: (0, 0), to: (5, 5), lane: 0, tilt: :level, lean: :level }
+  blocks = [
+    field,
+    Block { ..field, from: (3, 0), lane: 1, lean: :hand },
+    Block { ..ditch, kind: :existing_ditch },
+    Block { ..pond, kind: :pond },
+  ] + others.filter(block => not block.kind.is_culvert())
+
+  var sketches = List<Sketch>()
+  for block in blocks {
+    if not is_unsettled(sketches + [block.sketch(scale)]) { sketches.push(block.sketch(scale)) }
+  }
+
+  review = Review.of(sites.site(sketches))
+  all_connected = review.plots.map(plot => Plot { ..plot, is_connected: true })
+  walked = stretches(sketches)
+  for account in review.accounts {
+    measured = Takeoff.of(all_connected, review.survey.contacts, account.area.id)
+    (new, lost) = walked_banks(walked, account.area.id)
+
+    // Rounding to 0.1 m takes up 0.05 m of this.
+    expect (F64(measured.banks_dug) - new).abs() < 0.06
+    expect (F64(measured.banks_lost) - lost).abs() < 0.06
+  }
+}
