@@ -81,6 +81,7 @@ one in the plan. The balance and the map's colors both come from those patches.
   against plain clipping, to within 0.09 m².
 - Which proposal ends up on top, which part of a dammed ditch is kept, and the amounts of filled
   water, cut-off water and banks. Generated sites are checked against a model that counts squares.
+  The banks of slanting and almost level sides are checked against one that walks along the sides.
 - That review.stet hands each step the right answers from the one before.
 - The mowing strips, the other findings, the cubic meters, growing a pond, and editing.
 - All that the page shows and does. Page tests read back its figures, lists and drawing.

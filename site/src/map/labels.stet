@@ -1,5 +1,5 @@
 // The names on the map. One that wouldn't fit its shape is left out until the map is zoomed in.
-import ../rules/geometry { Bounds, Point, Segment }
+import ../rules/geometry { Bounds, Point }
 import ../rules/plan { Plan, Shape }
 import ../rules/review { Review }
 import ../rules/survey { Patch }
@@ -54,9 +54,10 @@ fn has_room_for_name(shape: Shape, pixel: F64) -> Bool {
 // The middle of the area's roomiest patch, on grass if it has any.
 fn open_spot(patches: [Patch], area: Int) -> Point? {
   roomiest = try patches.filter(patch => patch.ground.area == area).max_by(patch => {
-    height = patch.left.to.y - patch.left.from.y
-    (patch.ground.after == :grass, min(patch.size / height, 3 * height))
+    height = patch.bottom - patch.top
+    (patch.ground.after == :grass, geometry.rounded(min(F64(patch.size) / height, 3.0 * height)))
   })
 
-  Segment { from: roomiest.left.point_at(0.5), to: roomiest.right.point_at(0.5) }.point_at(0.5)
+  y = (roomiest.top + roomiest.bottom) / 2.0
+  Point.nearest((roomiest.left.x_at(y) + roomiest.right.x_at(y)) / 2.0, y)
 }

@@ -5,27 +5,32 @@
 // cut it into trapezoids, each of which is wholly inside or wholly outside each outline.
 import ./geometry { Point, Segment }
 
-// Where a side of an outline crosses a band: at the band's middle, and at its top and bottom.
-pub data Cut { outline: Size, side: Size, x: Int, top_x: Int, bottom_x: Int }
+// Where a side of an outline crosses a band. `x` is at the band's middle, and is in picometers, so
+// that it tells two sides apart even in the thinnest wedge.
+pub data Cut { outline: Size, line: Segment, x: Int }
+
+const picometers_per_millimeter = 1e9
 
 // The part of a band between two cuts. `is_inside` has an entry for each outline.
 pub data Slice { left: Cut, right: Cut, is_inside: List<Bool> }
 
-pub data Band { top: Int, bottom: Int, slices: List<Slice> }
+pub data Band { top: F64, bottom: F64, slices: List<Slice> }
 
-data Side { id: Size, outline: Size, line: Segment }
+data Side { outline: Size, line: Segment }
 
 // The bands run from north to south, and each begins where the one before it ends.
 pub fn cut_up(outlines: [List<Point>]) -> List<Band> {
   var sides = List<Side>()
   for outline, corners in outlines {
-    for line in geometry.sides(corners) { sides.push(Side { id: sides.size, outline, line }) }
+    for line in geometry.sides(corners) { sides.push(Side { outline, line }) }
   }
 
   limits = band_limits(sides)
   var bands = List<Band>()
   for i in 1..limits.size {
     (top, bottom) = (limits[i - 1], limits[i])
+    if top == bottom { continue }
+
     cuts = sides.filter_map(side => side.cut(top, bottom))
     bands.push(Band {
       top,
@@ -37,37 +42,26 @@ pub fn cut_up(outlines: [List<Point>]) -> List<Band> {
   bands
 }
 
-fn band_limits(sides: [Side]) -> List<Int> {
-  var limits = Set<Int>()
+// They're in order, and may repeat.
+fn band_limits(sides: [Side]) -> List<F64> {
+  var limits = List<F64>()
   for i, side in sides {
-    limits.add(side.line.from.y)
+    limits.push(F64(side.line.from.y))
     for earlier in sides[..i] {
-      if side.line.crossing(earlier.line) is some(point) { limits.add(point.y) }
+      if side.line.crossing_y(earlier.line) is some(y) { limits.push(y) }
     }
   }
 
-  limits.keys().sorted()
+  limits.sort_with((a, b) => a < b)
+  limits
 }
 
-fn Side.cut(self, top: Int, bottom: Int) -> Cut? {
+fn Side.cut(self, top: F64, bottom: F64) -> Cut? {
   (from, to) = (@line.from, @line.to)
-  if min(from.y, to.y) > top or max(from.y, to.y) < bottom { return none }
+  if F64(min(from.y, to.y)) > top or F64(max(from.y, to.y)) < bottom { return none }
 
-  Cut {
-    outline: @outline,
-    side: @id,
-    x: x_between(@line, top, bottom),
-    top_x: x_between(@line, top, top),
-    bottom_x: x_between(@line, bottom, bottom),
-  }
-}
-
-// The line's x halfway between two values of y, to the nearest millimeter. The sum is done in whole
-// numbers, so that sides which lie along the same line get the same answer and leave no sliver.
-fn x_between(line: Segment, top: Int, bottom: Int) -> Int {
-  (upper, lower) = if line.from.y < line.to.y { (line.from, line.to) } else { (line.to, line.from) }
-  (across, down) = (lower.x - upper.x, lower.y - upper.y)
-  upper.x + (across * (top + bottom - 2 * upper.y) + down).floor_div(2 * down)
+  x = geometry.rounded(@line.x_at((top + bottom) / 2.0) * picometers_per_millimeter)
+  Cut { outline: @outline, line: @line, x }
 }
 
 // Walks along a band from west to east. Each cut leads into its outline, or out of it again.
@@ -134,15 +128,13 @@ proof fn cuts_to_the_west(cuts: [Cut], passed: Int) {
 }
 
 // In square millimeters.
-pub fn Band.size_of(self, slice: Slice) -> Int { (slice.right.x - slice.left.x) * (@bottom - @top) }
-
-pub fn Band.line_of(self, cut: Cut) -> Segment {
-  Segment { from: Point { x: cut.top_x, y: @top }, to: Point { x: cut.bottom_x, y: @bottom } }
+pub fn Band.size_of(self, slice: Slice) -> Int {
+  geometry.rounded(F64(slice.right.x - slice.left.x) / picometers_per_millimeter * (@bottom - @top))
 }
 
 // Whether this slice lies between the same two sides, and in the same outlines, as one above it.
 pub fn Slice.carries_on(self, upper: Slice) -> Bool {
-  @left.side == upper.left.side
-    and @right.side == upper.right.side
+  @left.line == upper.left.line
+    and @right.line == upper.right.line
     and @is_inside == upper.is_inside
 }

@@ -61,9 +61,9 @@ test "a slice is in the outlines that enclose its middle" (triangles: [Triangle;
   for band in cut_up(outlines) {
     for slice in band.slices {
       // The middle of a thinner slice may round to a point outside it.
-      if band.bottom - band.top < 10 or slice.right.x - slice.left.x < 100 { continue }
-      middle =
-        Point.nearest(F64(slice.left.x + slice.right.x) / 2.0, F64(band.top + band.bottom) / 2.0)
+      (left, right) = (F64(slice.left.x) / 1e9, F64(slice.right.x) / 1e9)
+      if band.bottom - band.top < 10.0 or right - left < 100.0 { continue }
+      middle = Point.nearest((left + right) / 2.0, (band.top + band.bottom) / 2.0)
       expect slice.is_inside == outlines.map(corners => geometry.encloses(corners, middle))
     }
   }

@@ -15,7 +15,7 @@ pub Point is Json
 pub data Segment { from: Point, to: Point }
 pub data Bounds { left: Int, top: Int, right: Int, bottom: Int }
 
-// The nearest whole millimeter to a length that has been calculated.
+// The nearest whole number to a length that has been calculated.
 pub fn rounded(length: F64) -> Int { length.round().to_int() else panic("a length is finite") }
 
 // The nearest point on the site to a position that has been calculated.
@@ -50,14 +50,25 @@ pub fn Segment.point_nearest(self, point: Point) -> Point {
   @point_at((F64(along) / F64(across * across + down * down)).clamp(0.0, 1.0))
 }
 
-// Where two segments cross. It's none if they're parallel, or if one only ends on the other.
-pub fn Segment.crossing(self, other: Segment) -> Point? {
+// The y at which two segments cross, or none if they're parallel or one only ends on the other. It
+// isn't rounded, since along a side that's almost level, a millimeter of y is many meters of x.
+pub fn Segment.crossing_y(self, other: Segment) -> F64? {
   (start, end) = (other.side_of(@from), other.side_of(@to))
   if not (are_opposite(start, end) and are_opposite(@side_of(other.from), @side_of(other.to))) {
     return none
   }
 
-  @point_at(F64(start) / F64(start - end))
+  // The whole millimeters are divided out first, so that sides which cross at one point all agree.
+  (dividend, divisor) = (i128(start.abs()) * i128(@to.y - @from.y), i128((start - end).abs()))
+  whole = @from.y + Int(dividend.floor_div(divisor))
+  F64(whole) + F64(Int(dividend.floor_mod(divisor))) / F64(Int(divisor))
+}
+
+// Where the line of a segment that isn't level has this y. The sum is exact as far as the last
+// whole millimeter, so that segments along the same line get the same answer and leave no sliver.
+pub fn Segment.x_at(self, y: F64) -> F64 {
+  (across, down, whole) = (F64(@to.x - @from.x), F64(@to.y - @from.y), y.floor())
+  (F64(@from.x) * down + across * (whole - F64(@from.y))) / down + across / down * (y - whole)
 }
 
 // This is positive on one side of the segment's line, negative on the other, and zero on it.

@@ -5,10 +5,16 @@ fn line(x1: Int, y1: Int, x2: Int, y2: Int) -> Segment {
 }
 
 test "segments cross only where each passes through the other" {
-  expect line(0, 0, 8, 4).crossing(line(2, 5, 2, -5)) == at(2, 1)
-  expect line(0, 0, 8, 4).crossing(line(2, 5, 2, 1)) is none
-  expect line(0, 0, 8, 4).crossing(line(0, 1, 8, 5)) is none
-  expect line(0, 0, 8, 4).crossing(line(9, 9, 9, -9)) is none
+  expect line(0, 0, 8, 4).crossing_y(line(2, 5, 2, -5)) == 1000.0
+  expect line(0, 0, 8, 4).crossing_y(line(2, 5, 2, 1)) is none
+  expect line(0, 0, 8, 4).crossing_y(line(0, 1, 8, 5)) is none
+  expect line(0, 0, 8, 4).crossing_y(line(9, 9, 9, -9)) is none
+}
+
+test "sides that cross at one point agree on where it is, between two millimeters" {
+  (a, b, c) = (line(0, 0, 1, 1), line(0, 1, 1, -1), line(-1, 0, 3, 1))
+  expect (a.crossing_y(b) else 0.0).is_near(1000.0 / 3.0, 1e-9)
+  expect a.crossing_y(b) == b.crossing_y(c) and b.crossing_y(c) == c.crossing_y(a)
 }
 
 test "the nearest point of a segment stops at its ends" {

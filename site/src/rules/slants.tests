@@ -84,8 +84,8 @@ test "a pond is credited if it overlaps a ditch, and not if it's apart" (
   ])).accounts[0].measured
 
   (a, b) = (old_water.corners, new_water.corners)
-  cross =
-    geometry.sides(a).any(side => geometry.sides(b).any(other => side.crossing(other) is not none))
+  cross = geometry.sides(a)
+    .any(side => geometry.sides(b).any(other => side.crossing_y(other) is not none))
   if cross and not geometry.is_flat(a) { expect measured.isolated == 0 }
   if not (cross or reaches(a, b) or reaches(b, a)) { expect measured.dug == 0 }
   expect measured.cut_off == 0

@@ -4,13 +4,25 @@ import ./geometry { Point, Segment }
 import ./ground { Ground, Layer }
 import ./plan { Plan }
 
-// A trapezoid of ground, between two sides that each run from its top to its bottom. Its `size` is
-// in square millimeters, and `layers` has the shapes that lie over it.
-pub data Patch { left: Segment, right: Segment, size: Size, layers: List<Layer>, ground: Ground }
+// A trapezoid of ground, between two sides that may run on past its top and its bottom. Its `size`
+// is in square millimeters, and `layers` has the shapes that lie over it.
+pub data Patch {
+  left: Segment,
+  right: Segment,
+  top: F64,
+  bottom: F64,
+  size: Size,
+  layers: List<Layer>,
+  ground: Ground,
+}
 
-// Two patches, by their positions in the survey, that share a side of this many millimeters.
-// Patches that meet only at a corner aren't in contact.
+// Two patches, by their positions in the survey, that share a side of this many micrometers. A bank
+// is the sum of many contacts. Patches that meet only at a corner aren't in contact.
 pub data Contact { a: Size, b: Size, length: Size }
+
+// In millimeters. A corner can come out as a side, through the rounding of floats, but the flattest
+// sides that fit on the site only make it a tenth of this.
+const shortest_contact = 0.01
 
 // Contacts are only listed if one of the two patches is water, today or in the plan.
 pub data Survey { patches: List<Patch>, contacts: List<Contact> }
@@ -26,8 +38,8 @@ pub fn Survey.of(plan: Plan) -> Survey {
   var survey = Survey { patches: [], contacts: [] }, above = Row { slices: [], patches: [] }
   for band in all_bands {
     row = Row { slices: band.slices, patches: survey.add_band(band, above, layers) }
-    survey.add_contacts_along(row, band.bottom - band.top)
-    survey.add_contacts_between(above, row)
+    survey.add_contacts_along(row, band)
+    survey.add_contacts_between(above, row, band.top)
     above = row
   }
 
@@ -57,8 +69,10 @@ fn Patch.of(slice: Slice, band: Band, all_layers: [Layer]) -> Patch {
   }
 
   Patch {
-    left: band.line_of(slice.left),
-    right: band.line_of(slice.right),
+    left: slice.left.line,
+    right: slice.right.line,
+    top: band.top,
+    bottom: band.bottom,
     size: band.size_of(slice),
     ground: Ground.under(layers),
     layers,
@@ -66,37 +80,35 @@ fn Patch.of(slice: Slice, band: Band, all_layers: [Layer]) -> Patch {
 }
 
 fn Patch.lengthen(edit self, slice: Slice, band: Band) {
-  @left.to = band.line_of(slice.left).to
-  @right.to = band.line_of(slice.right).to
+  @bottom = band.bottom
   @size += band.size_of(slice)
 }
 
 // Each slice of a band touches the next one along the cut between them.
-fn Survey.add_contacts_along(edit self, row: Row, height: Int) {
+fn Survey.add_contacts_along(edit self, row: Row, band: Band) {
   for i in 1..row.slices.size {
-    cut = row.slices[i].left
-    length = F64(cut.bottom_x - cut.top_x).hypot(F64(height))
-    @add_contact(row.patches[i - 1], row.patches[i], geometry.rounded(length))
+    line = row.slices[i].left.line
+    length = line.length() * (band.bottom - band.top) / F64((line.to.y - line.from.y).abs())
+    @add_contact(row.patches[i - 1], row.patches[i], length)
   }
 }
 
 // A band touches the one above it wherever their slices overlap from west to east.
-fn Survey.add_contacts_between(edit self, above: Row, below: Row) {
+fn Survey.add_contacts_between(edit self, above: Row, below: Row, y: F64) {
   var i = 0, j = 0
   while above.slices.get(i) is some(upper) and below.slices.get(j) is some(lower) {
-    east_end = min(upper.right.bottom_x, lower.right.top_x)
-    @add_contact(
-      above.patches[i],
-      below.patches[j],
-      east_end - max(upper.left.bottom_x, lower.left.top_x),
-    )
-    if upper.right.bottom_x == east_end { i += 1 } else { j += 1 }
+    west_end = max(upper.left.line.x_at(y), lower.left.line.x_at(y))
+    (upper_end, lower_end) = (upper.right.line.x_at(y), lower.right.line.x_at(y))
+    @add_contact(above.patches[i], below.patches[j], min(upper_end, lower_end) - west_end)
+    if upper_end <= lower_end { i += 1 } else { j += 1 }
   }
 }
 
-fn Survey.add_contact(edit self, a: Size, b: Size, length: Int) {
-  if a != b and length > 0 and (@patches[a].is_ever_water() or @patches[b].is_ever_water()) {
-    @contacts.push(Contact { a, b, length })
+fn Survey.add_contact(edit self, a: Size, b: Size, millimeters: F64) {
+  if a == b or millimeters < shortest_contact { return }
+
+  if @patches[a].is_ever_water() or @patches[b].is_ever_water() {
+    @contacts.push(Contact { a, b, length: geometry.rounded(millimeters * 1000.0) })
   }
 }
 
@@ -104,13 +116,15 @@ fn Patch.is_ever_water(self) -> Bool { @ground.before.is_water() or @ground.afte
 
 pub fn Patch.is_under(self, shape: Int) -> Bool { @layers.any(layer => layer.id == shape) }
 
-pub fn Patch.corners(self) -> List<Point> { [@left.from, @right.from, @right.to, @left.to] }
+// To the nearest millimeter, clockwise from the northwest.
+pub fn Patch.corners(self) -> List<Point> {
+  [(@left, @top), (@right, @top), (@right, @bottom), (@left, @bottom)].map(
+    ((side, y)) => Point.nearest(side.x_at(y), y)
+  )
+}
 
 // Whether the point is in the patch, or within a millimeter of its sides.
 pub fn Patch.holds(self, point: Point) -> Bool {
-  (top, bottom) = (@left.from.y, @left.to.y)
-  if point.y < top or point.y > bottom { return false }
-
-  fraction = F64(point.y - top) / F64(bottom - top)
-  @left.point_at(fraction).x - 1 <= point.x <= @right.point_at(fraction).x + 1
+  (x, y) = (F64(point.x), F64(point.y))
+  @top <= y <= @bottom and @left.x_at(y) - 1.0 <= x <= @right.x_at(y) + 1.0
 }

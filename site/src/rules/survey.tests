@@ -1,6 +1,6 @@
 import ./sites { box, polygon, site }
 
-// The length in millimeters along which water meets land.
+// The length in micrometers along which water meets land.
 fn shore(plan: Plan) -> Int {
   survey = Survey.of(plan)
   wet = survey.patches.map(patch => patch.ground.after.is_water())
@@ -9,13 +9,13 @@ fn shore(plan: Plan) -> Int {
 
 test "a slanting shore is measured along its slant" {
   triangle = polygon(:pond, [(10.0, 10.0), (50.0, 10.0), (10.0, 40.0)])
-  expect shore(site([box(:area, 0, 0, 100, 100), triangle])) == 120_000
+  expect shore(site([box(:area, 0, 0, 100, 100), triangle])) == 120_000_000
 }
 
 test "ponds that overlap or share a side have one shore" {
   area = box(:area, 0, 0, 100, 100)
-  expect shore(site([area, box(:pond, 10, 10, 30, 20), box(:pond, 20, 15, 40, 30)])) == 100_000
-  expect shore(site([area, box(:pond, 10, 10, 30, 20), box(:pond, 10, 20, 30, 30)])) == 80_000
+  expect shore(site([area, box(:pond, 10, 10, 30, 20), box(:pond, 20, 15, 40, 30)])) == 100_000_000
+  expect shore(site([area, box(:pond, 10, 10, 30, 20), box(:pond, 10, 20, 30, 30)])) == 80_000_000
 }
 
 test "ponds that meet at a corner aren't in contact" {

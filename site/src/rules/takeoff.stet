@@ -59,8 +59,8 @@ pub fn Takeoff.of(plots: [Plot], contacts: [Contact], area: Int) -> Takeoff {
     isolated: square_meters(measure(plots, area, :isolated)),
 
     // The face of a dam makes up for banks that were lost, but filling never earns credit.
-    banks_lost: meters(max(0, banks_today - banks_kept)),
-    banks_dug: meters(contacts.sum(contact => bank_length(plots, contact, area, :dug))),
+    banks_lost: meters(max(0, banks_today - banks_kept) / 1000),
+    banks_dug: meters(contacts.sum(contact => bank_length(plots, contact, area, :dug)) / 1000),
   }
 }
 
@@ -77,6 +77,7 @@ pub fn measure(plots: [Plot], area: Int, effect: Effect) -> Int {
 
 type Bank = today | kept | dug
 
+// In micrometers.
 fn bank_length(plots: [Plot], contact: Contact, area: Int, bank: Bank) -> Size {
   (a, b) = (plots[contact.a], plots[contact.b])
   if is_bank(a, b.ground, area, bank) or is_bank(b, a.ground, area, bank) {
