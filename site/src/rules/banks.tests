@@ -1,9 +1,8 @@
 // The lengths of the banks, on sites whose sides aren't quite square to the map.
 import ./edits
-import ./geometry { Point }
-import ./plan { Plan, Shape, Tenths }
+import ./plan { Plan, Tenths }
 import ./review { Review }
-import ./sites { box, polygon, site }
+import ./sites { box, polder, polygon, site }
 
 data Banks { new: Tenths, lost: Tenths }
 
@@ -18,15 +17,7 @@ fn turned_and_back(plan: Plan, id: Int) -> Plan {
   edits.with_shape(plan, edits.turned(edits.turned(plan.shapes[id], -5.0), 5.0))
 }
 
-fn east_for_south(plan: Plan) -> Plan {
-  Plan {
-    ..plan,
-    shapes: plan.shapes.map(shape => Shape {
-      ..shape,
-      corners: shape.corners.map(corner => Point { x: corner.y, y: corner.x }),
-    }),
-  }
-}
+fn east_for_south(plan: Plan) -> Plan { sites.redrawn(plan, (x, y) => (y, x)) }
 
 test "a ditch that's turned and turned back keeps its banks, and its area stays short" {
   drawn = site([
@@ -80,4 +71,10 @@ test "a ditch that's a few millimeters out of level has the banks of a level one
   ])
   expect banks(each(drawn, east_for_south(drawn)))
     == [Banks { new: 156, lost: 8 }, Banks { new: 0, lost: 0 }]
+}
+
+test "a dam in the very middle of a ditch keeps the half with the pond, at either end" {
+  drawn = polder([box(:fill, 46, 5, 50, 20), box(:pond, 60, 14, 70, 34)])
+  expect banks(each(drawn, sites.redrawn(drawn, (x, y) => (-x, y))))[0]
+    == Banks { new: 50, lost: 106 }
 }

@@ -32,6 +32,20 @@ pub fn site(sketches: [Sketch]) -> Plan {
   Plan { title: "Test", shapes }
 }
 
+// Moves every corner of every shape. Here positions are in millimeters.
+pub fn redrawn(plan: Plan, move: fn(F64, F64) -> (F64, F64)) -> Plan {
+  Plan {
+    ..plan,
+    shapes: plan.shapes.map(shape => Shape {
+      ..shape,
+      corners: shape.corners.map(corner => {
+        (x, y) = move(F64(corner.x), F64(corner.y))
+        Point.nearest(x, y)
+      }),
+    }),
+  }
+}
+
 pub const west = 0
 pub const east = 1
 
