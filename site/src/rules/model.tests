@@ -1,6 +1,6 @@
 // Checks the review against a slow model, which shares none of its code: it goes over a small site
 // one square meter at a time.
-import ./plan { Cover, Kind, Tenths }
+import ./plan { Cover, Kind, Plan, Tenths }
 import ./review { Review }
 import ./sites { Sketch }
 import ./takeoff { Takeoff }
@@ -130,14 +130,33 @@ fn count_by_hand(blocks: [Block], area: Int) -> Takeoff {
   Takeoff { ..total, banks_lost: Tenths(max(0, banks_lost)) }
 }
 
-test "every quantity matches a count of the squares" (drawn: [Block; 7]) {
-  blocks = [
+fn on_site(drawn: [Block]) -> List<Block> {
+  [
     Block { kind: :area, from: (0, 0), to: (4, 8) },
     Block { kind: :area, from: (5, 0), to: (8, 7) },
     Block { kind: :existing_ditch, from: (0, 2), to: (8, 2) },
-  ] + drawn[..]
+  ] + drawn
+}
 
-  for account in Review.of(sites.site(blocks.map(block => block.sketch()))).accounts {
+fn plan_of(blocks: [Block]) -> Plan { sites.site(blocks.map(block => block.sketch())) }
+
+test "every quantity matches a count of the squares" (drawn: [Block; 7]) {
+  blocks = on_site(drawn)
+  for account in Review.of(plan_of(blocks)).accounts {
     expect Takeoff { ..account.measured, already_hard: 0 } == count_by_hand(blocks, account.area.id)
   }
+}
+
+fn banks(plan: Plan) -> List<(Tenths, Tenths)> {
+  Review.of(plan).accounts.map(it => (it.measured.banks_dug, it.measured.banks_lost))
+}
+
+// It lies across the middle of the first area's ditch, and so tends to leave two equal parts.
+const dam = Block { kind: :fill, from: (2, 1), to: (2, 3) }
+
+test "a site has the same banks when it's flipped over" (drawn: [Block; 5], is_dammed: Bool) {
+  plan = plan_of(on_site(if is_dammed { drawn[..] + [dam] } else { drawn[..] }))
+  expect banks(sites.redrawn(plan, (x, y) => (-x, y))) == banks(plan)
+  expect banks(sites.redrawn(plan, (x, y) => (x, -y))) == banks(plan)
+  expect banks(sites.redrawn(plan, (x, y) => (y, x))) == banks(plan)
 }
