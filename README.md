@@ -48,7 +48,8 @@ against its own policy.
 - **Connecting** means sharing a side, however short, or having a culvert with both ends in water.
   A corner isn't enough, and nor is a way round through another area.
 - **An area's own water** is all the existing water that's drawn in it. If the plan cuts a body of
-  water in two, the smaller part is lost unless it's joined up again.
+  water in two, the smaller part is lost unless it's joined up again. Of two parts that differ by
+  less than 0.1 m², the one with more new water joined to it is kept, or else the one with more bank.
 - **Banks** count where water meets grass, however narrow the grass is. Against paving or a building
   there's taken to be a wall. The face of a dam makes up for lost banks, but never earns credit.
 - **Mowing strips** run all round a ditch, from the top of its bank. Paving may lie in one. A pond

@@ -90,7 +90,12 @@ fn connected_squares(blocks: [Block], spots: [Spot]) -> Set<Spot> {
     for wet in today { seen.add(wet) }
 
     parts = spots.filter(wet => today.has(wet)).map(wet => body_at(blocks, wet, true))
-    largest = parts.max_by(part => today.keys().count(wet => part.has(wet))) else continue
+    largest = parts.max_by(part => {
+      total = count_squares(blocks, spots, part)
+      ties = (total.dug.units, total.banks_dug.units, -total.banks_lost.units, -total.cut_off.units)
+      (today.keys().count(wet => part.has(wet)), ties)
+    }) else continue
+
     for wet in largest { connected.add(wet) }
   }
 
@@ -101,8 +106,10 @@ fn count_by_hand(blocks: [Block], area: Int) -> Takeoff {
   spots = List
     .filled_by(side * side, i => (i % side, i / side))
     .filter(spot => square_at(blocks, spot).area == area)
-  connected = connected_squares(blocks, spots)
+  count_squares(blocks, spots, connected_squares(blocks, spots))
+}
 
+fn count_squares(blocks: [Block], spots: [Spot], connected: Set<Spot>) -> Takeoff {
   var total = Takeoff {}, banks_lost = 0
   for spot in spots {
     Square { before, after, .. } = square_at(blocks, spot)
@@ -130,18 +137,22 @@ fn count_by_hand(blocks: [Block], area: Int) -> Takeoff {
   Takeoff { ..total, banks_lost: Tenths(max(0, banks_lost)) }
 }
 
-fn on_site(drawn: [Block]) -> List<Block> {
+// A dam across the middle of the first area's ditch tends to leave two equal parts.
+fn on_site(drawn: [Block], is_dammed: Bool) -> List<Block> {
+  dams: List<Block> = if is_dammed { [Block { kind: :fill, from: (2, 1), to: (2, 3) }] } else { [] }
   [
     Block { kind: :area, from: (0, 0), to: (4, 8) },
     Block { kind: :area, from: (5, 0), to: (8, 7) },
     Block { kind: :existing_ditch, from: (0, 2), to: (8, 2) },
-  ] + drawn
+  ]
+    + drawn
+    + dams
 }
 
 fn plan_of(blocks: [Block]) -> Plan { sites.site(blocks.map(block => block.sketch())) }
 
-test "every quantity matches a count of the squares" (drawn: [Block; 7]) {
-  blocks = on_site(drawn)
+test "every quantity matches a count of the squares" (drawn: [Block; 7], is_dammed: Bool) {
+  blocks = on_site(drawn, is_dammed)
   for account in Review.of(plan_of(blocks)).accounts {
     expect Takeoff { ..account.measured, already_hard: 0 } == count_by_hand(blocks, account.area.id)
   }
@@ -151,11 +162,8 @@ fn banks(plan: Plan) -> List<(Tenths, Tenths)> {
   Review.of(plan).accounts.map(it => (it.measured.banks_dug, it.measured.banks_lost))
 }
 
-// It lies across the middle of the first area's ditch, and so tends to leave two equal parts.
-const dam = Block { kind: :fill, from: (2, 1), to: (2, 3) }
-
 test "a site has the same banks when it's flipped over" (drawn: [Block; 5], is_dammed: Bool) {
-  plan = plan_of(on_site(if is_dammed { drawn[..] + [dam] } else { drawn[..] }))
+  plan = plan_of(on_site(drawn, is_dammed))
   expect banks(sites.redrawn(plan, (x, y) => (-x, y))) == banks(plan)
   expect banks(sites.redrawn(plan, (x, y) => (x, -y))) == banks(plan)
   expect banks(sites.redrawn(plan, (x, y) => (y, x))) == banks(plan)

@@ -26,12 +26,7 @@ pub fn Review.of(plan: Plan) -> Review {
   }
 
   surveyed = Survey.of(plan)
-  is_connected = water.find_connected(plan, surveyed)
-  plots = List.filled_by(surveyed.patches.size, i => {
-    patch = surveyed.patches[i]
-    Plot { size: patch.size, ground: patch.ground, is_connected: is_connected[i] }
-  })
-
+  plots = takeoff.plots_of(surveyed.patches, water.find_connected(plan, surveyed))
   accounts = plan.areas().map(area => {
     measured = Takeoff.of(plots, surveyed.contacts, area.id)
     Account { area, measured, balance: Balance.of(measured, plan.rules, area.levels) }

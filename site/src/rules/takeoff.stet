@@ -1,12 +1,18 @@
 // The quantities that a plan changes in each area, measured to a tenth of a meter or square meter.
 import ./ground { Effect, Ground }
 import ./plan { Tenths }
-import ./survey { Contact }
+import ./survey { Contact, Patch }
 
 pub type Amount = Tenths where it >= 0
 
 // A patch of the survey, once it's known whether water there would be connected.
 pub data Plot { size: Size, ground: Ground, is_connected: Bool }
+
+pub fn plots_of(patches: [Patch], is_connected: [Bool]) -> List<Plot> {
+  List.filled_by(patches.size, i => {
+    Plot { size: patches[i].size, ground: patches[i].ground, is_connected: is_connected[i] }
+  })
+}
 
 // The banks are lengths, and the others are surfaces.
 pub data Takeoff {

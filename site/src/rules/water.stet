@@ -4,6 +4,7 @@ import ./geometry { Point }
 import ./ground { Ground }
 import ./plan { Plan, Shape }
 import ./survey { Patch, Survey }
+import ./takeoff { Takeoff }
 
 pub type Time = today | planned
 
@@ -25,7 +26,7 @@ pub fn find_connected(plan: Plan, survey: Survey) -> List<Bool> {
 
   planned_joins = joins(plan, survey, :planned)
   is_main = main_water(
-    survey.patches,
+    survey,
     open_links(survey.patches, joins(plan, survey, :today), :today),
     open_links(survey.patches, planned_joins, :planned),
   )
@@ -127,16 +128,49 @@ fn is_open(patches: [Patch], join: Link, time: Time) -> Bool {
 
 // Each body of water that an area has today is its own water. If the plan cuts one in two, the part
 // that keeps the most of it stays so, and the other part has to be joined up again to count.
-fn main_water(patches: [Patch], links_today: [Link], links_planned: [Link]) -> List<Bool> {
+fn main_water(survey: Survey, links_today: [Link], links_planned: [Link]) -> List<Bool> {
+  patches = survey.patches
   var is_main = List.filled(patches.size, false)
   wet_today =
     List.filled_by(patches.size, i => Size(i)).filter(i => patches[i].ground.before.is_water())
   for body in flow.groups(wet_today, patches.size, links_today) {
     kept = body.filter(i => patches[i].ground.is_kept_water())
     parts = flow.groups(kept, patches.size, links_planned)
-    largest = parts.max_by(part => part.sum(i => patches[i].size)) else continue
-    for i in largest { is_main[i] = true }
+    main = main_part(parts, survey, links_planned) else continue
+    for i in main { is_main[i] = true }
   }
 
   is_main
+}
+
+// Parts that are less than 0.1 m² apart in size are told apart by the water and the banks that each
+// would keep connected. Their order can't decide, since that depends on which way the site faces.
+fn main_part(parts: [List<Size>], survey: Survey, links: [Link]) -> List<Size>? {
+  most = try parts.map(part => size_of(part, survey)).max()
+  largest = parts.filter(part => most - size_of(part, survey) < 100_000)
+  if largest is [only] { return only }
+
+  largest.max_by(part => {
+    measured = measured_from(part, survey, links)
+    (
+      measured.dug.units,
+      measured.banks_dug.units,
+      -measured.banks_lost.units,
+      -measured.cut_off.units,
+    )
+  })
+}
+
+fn size_of(part: [Size], survey: Survey) -> Int { part.sum(i => survey.patches[i].size) }
+
+// What the part's area would measure, if the part were all the water of its own that it had.
+fn measured_from(part: [Size], survey: Survey, links: [Link]) -> Takeoff {
+  require every link in links {
+    link.a < survey.patches.size and link.b < survey.patches.size
+  }
+
+  area = survey.patches[part[0]].ground.area else return Takeoff {}
+  steps = flow.spread(List.filled_by(survey.patches.size, i => i == part[0]), links)
+  plots = takeoff.plots_of(survey.patches, steps.map(count => count is not none))
+  Takeoff.of(plots, survey.contacts, area)
 }
