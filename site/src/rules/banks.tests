@@ -1,8 +1,8 @@
 // The lengths of the banks, on sites whose sides aren't quite square to the map.
 import ./edits
-import ./plan { Plan, Tenths }
+import ./plan { Kind, Plan, Tenths }
 import ./review { Review }
-import ./sites { box, polder, polygon, site }
+import ./sites { Sketch, box, polder, polygon, site }
 
 data Banks { new: Tenths, lost: Tenths }
 
@@ -77,4 +77,52 @@ test "a dam in the very middle of a ditch keeps the half with the pond, at eithe
   drawn = polder([box(:fill, 46, 5, 50, 20), box(:pond, 60, 14, 70, 34)])
   expect banks(each(drawn, sites.redrawn(drawn, (x, y) => (-x, y))))[0]
     == Banks { new: 50, lost: 106 }
+}
+
+// The banks of the polder's west area, which have to be the same with east and south swapped.
+fn west_banks(sketches: [Sketch]) -> Banks {
+  expect banks(east_for_south(polder(sketches))) == banks(polder(sketches))
+  banks(polder(sketches))[0]
+}
+
+fn rectangle(kind: Kind, left: F64, top: F64, right: F64, bottom: F64) -> Sketch {
+  polygon(kind, [(left, top), (right, top), (right, bottom), (left, bottom)])
+}
+
+test "a pond that shares a side with a ditch still does when it's turned and turned back" {
+  drawn = polder([box(:pond, 10, 14, 30, 44)])
+  expect banks(each(drawn, turned_and_back(drawn, 4)))[0] == Banks { new: 80, lost: 20 }
+}
+
+test "a pond touches a ditch that's 2 mm away, and not one that's 3 mm away" {
+  expect west_banks([rectangle(:pond, 20.0, each(14.001, 14.002), 30.0, 34.0)])
+    == Banks { new: 50, lost: 10 }
+  expect west_banks([rectangle(:pond, 20.0, 14.003, 30.0, 34.0)]) == Banks { new: 0, lost: 0 }
+}
+
+test "grass between water and paving is a bank if it's 3 mm wide, and not if it's 2 mm" {
+  pond = box(:pond, 20, 14, 30, 34)
+  expect west_banks([pond, rectangle(:existing_paving, 30.002, 20.0, 40.0, 40.0)]).new == 36
+  expect west_banks([pond, rectangle(:existing_paving, 30.003, 20.0, 40.0, 40.0)]).new == 50
+}
+
+test "a pond that strays 1 mm over a boundary keeps its bank in its own area" {
+  expect banks(polder([rectangle(:pond, 99.999, 14.0, 110.0, 34.0)]))
+    == [Banks { new: 0, lost: 0 }, Banks { new: 50, lost: 10 }]
+}
+
+test "a corner that's 1 mm into a ditch is still only a corner" {
+  expect west_banks([polygon(:pond, [(50.0, 13.999), (60.0, 30.0), (40.0, 30.0)])]).new == 0
+}
+
+test "a culvert reaches a pond that's 2 mm from its end, and not one that's 3 mm away" {
+  pipe = box(:culvert, 85, 12, 85, 30)
+  expect west_banks([pipe, rectangle(:pond, 80.0, 30.002, 90.0, 40.0)]).new == 40
+  expect west_banks([pipe, rectangle(:pond, 80.0, 30.003, 90.0, 40.0)]).new == 0
+}
+
+test "a culvert that ends where two areas' water meets joins the water of its own" {
+  drawn = polder([box(:pond, 90, 50, 110, 60), box(:culvert, 105, 12, 100, 55)])
+  expect banks(each(drawn, sites.redrawn(drawn, (x, y) => (-x, y))))
+    == [Banks { new: 0, lost: 0 }, Banks { new: 30, lost: 0 }]
 }
