@@ -1,5 +1,7 @@
 // Checks the review against a slow model, which shares none of its code: it goes over a small site
 // one square meter at a time.
+import ./edits
+import ./geometry { Point }
 import ./plan { Cover, Kind, Plan, Tenths }
 import ./review { Review }
 import ./sites { Sketch }
@@ -167,4 +169,44 @@ test "a site has the same banks when it's flipped over" (drawn: [Block; 5], is_d
   expect banks(sites.redrawn(plan, (x, y) => (-x, y))) == banks(plan)
   expect banks(sites.redrawn(plan, (x, y) => (x, -y))) == banks(plan)
   expect banks(sites.redrawn(plan, (x, y) => (y, x))) == banks(plan)
+}
+
+// Rounding its corners parts the sides that a turned site had in common, by a millimeter or so.
+fn turned(plan: Plan, degrees: F64) -> Plan {
+  (cos, sin) = (degrees.to_radians().cos(), degrees.to_radians().sin())
+  sites.redrawn(plan, (x, y) => (x * cos - y * sin, x * sin + y * cos))
+}
+
+type Quarters = Int where 0 <= it < 4
+type Thousandths = Int where -45_000 <= it <= 45_000
+
+test "a site has the same banks at any angle" (
+  drawn: [Block; 6],
+  is_dammed: Bool,
+  quarters: Quarters,
+  degrees: Thousandths,
+) {
+  // This moves the ends of the culverts from the middles of the squares to their corners.
+  plan = sites.redrawn(plan_of(on_site(drawn, is_dammed)), (x, y) => {
+    ((x / 1000.0).floor() * 3000.0, (y / 1000.0).floor() * 3000.0)
+  })
+
+  expect banks(turned(plan, F64(90 * quarters) + F64(degrees) / 1000.0)) == banks(plan)
+}
+
+type Choice = Int where 0 <= it < 8
+type Nudge = Int where -1 <= it <= 1
+
+test "a shape whose corners are each 1 mm out leaves the banks as they were" (
+  drawn: [Block; 5],
+  chosen: Choice,
+  nudges: [(Nudge, Nudge); 4],
+) {
+  plan = plan_of(on_site(drawn, false))
+  var shape = copy plan.shapes[chosen]
+  for i, edit corner in shape.corners {
+    corner = Point { x: corner.x + nudges[i].0, y: corner.y + nudges[i].1 }
+  }
+
+  expect banks(edits.with_shape(plan, shape)) == banks(plan)
 }

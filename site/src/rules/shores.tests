@@ -153,23 +153,24 @@ fn Block.sketch(self, scale: Scale) -> Sketch {
   Sketch { kind: @kind, corners }
 }
 
-test "each bank is as long as a walk along the sides finds it" (
-  scale: Scale,
-  ditch: Block,
-  pond: Block,
-  others: [Block; 4],
-) {
+data Site { scale: Scale, ditch: Block, pond: Block, others: [Block; 4] }
+
+fn Site.sketches(self) -> List<Sketch> {
   field = Block { kind: :area, from: (0, 0), to: (5, 5), lane: 0, tilt: :level, lean: :level }
   blocks = [
     field,
     Block { ..field, from: (3, 0), lane: 1, lean: :hand },
-    Block { ..ditch, kind: :existing_ditch },
-    Block { ..pond, kind: :pond },
-  ] + others.filter(block => not block.kind.is_culvert())
+    Block { ..@ditch, kind: :existing_ditch },
+    Block { ..@pond, kind: :pond },
+  ] + @others.filter(block => not block.kind.is_culvert())
 
+  blocks.map(block => block.sketch(@scale))
+}
+
+test "each bank is as long as a walk along the sides finds it" (site: Site) {
   var sketches = List<Sketch>()
-  for block in blocks {
-    if not is_unsettled(sketches + [block.sketch(scale)]) { sketches.push(block.sketch(scale)) }
+  for sketch in site.sketches() {
+    if not is_unsettled(sketches + [sketch]) { sketches.push(sketch) }
   }
 
   review = Review.of(sites.site(sketches))
@@ -182,5 +183,15 @@ test "each bank is as long as a walk along the sides finds it" (
     // Rounding to 0.1 m takes up 0.05 m of this.
     expect (F64(measured.banks_dug) - new).abs() < 0.06
     expect (F64(measured.banks_lost) - lost).abs() < 0.06
+  }
+}
+
+test "swapping east and south changes no bank, however close the outlines run" (site: Site) {
+  plan = sites.site(site.sketches())
+  swapped = Review.of(sites.redrawn(plan, (x, y) => (y, x)))
+  for i, account in Review.of(plan).accounts {
+    // A length that's halfway between two tenths may be rounded either way.
+    expect (account.measured.banks_dug - swapped.accounts[i].measured.banks_dug).abs() <= 0.1
+    expect (account.measured.banks_lost - swapped.accounts[i].measured.banks_lost).abs() <= 0.1
   }
 }
