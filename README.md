@@ -45,13 +45,20 @@ against its own policy.
 - **Overlaps.** The top shape counts, and so does the top area. A fill only affects water. Paving or
   a roof over a ditch also fills it. A roof on hard ground adds no demand either, and taking
   paving away earns nothing.
+- **Touching.** A point touches whatever is within 2 mm of it, in any direction. So a corner that
+  close to another corner or to a side is taken to lie on it, and so is a culvert's end. Two sides
+  that run that close from corner to corner are one, with no grass between them. Anything else is
+  measured as it's drawn, including the thin wedge where two sides part or cross at a small angle.
 - **Connecting** means sharing a side, however short, or having a culvert with both ends in water.
-  A corner isn't enough, and nor is a way round through another area.
+  A corner isn't enough, and nor is a way round through another area. A culvert that ends on a
+  boundary hasn't crossed it.
 - **An area's own water** is all the existing water that's drawn in it. If the plan cuts a body of
   water in two, the smaller part is lost unless it's joined up again. Of two parts that differ by
   less than 0.1 m², the one with more new water joined to it is kept, or else the one with more bank.
 - **Banks** count where water meets grass, however narrow the grass is. Against paving or a building
   there's taken to be a wall. The face of a dam makes up for lost banks, but never earns credit.
+  Each stretch counts once, for the area that its water is in. New banks and Banks lost are within
+  0.1 m of what's drawn, whichever way the site faces.
 - **Mowing strips** run all round a ditch, from the top of its bank. Paving may lie in one. A pond
   there gets advice, and an existing building is only a problem beside a new ditch.
 - A plan also fails if it changes ground outside every area, or lays a culvert between two areas.
@@ -77,12 +84,13 @@ one in the plan. The balance and the map's colors both come from those patches.
 
 **Only tested:**
 
-- The geometry that feeds those proofs: where the bands and crossings fall, joining slices into
-  patches, and which patches touch or have a culvert between them. Generated triangles are checked
-  against plain clipping, to within 0.09 m².
+- The geometry that feeds those proofs: the 2 mm rule, where the bands and crossings fall, joining
+  slices into patches, and which patches touch or have a culvert between them. Generated triangles
+  are checked against plain clipping, to within 0.09 m².
 - Which proposal ends up on top, which part of a dammed ditch is kept, and the amounts of filled
   water, cut-off water and banks. Generated sites are checked against a model that counts squares.
   The banks of slanting and almost level sides are checked against one that walks along the sides.
+  Sites have to keep their banks when they're flipped, turned by any angle, or drawn 1 mm out.
 - That review.stet hands each step the right answers from the one before.
 - The mowing strips, the other findings, the cubic meters, growing a pond, and editing.
 - All that the page shows and does. Page tests read back its figures, lists and drawing.

@@ -7,7 +7,7 @@ import ./geometry { Point, Segment }
 
 // Where a side of an outline crosses a band. `x` is at the band's middle, and is in picometers, so
 // that it tells two sides apart even in the thinnest wedge.
-pub data Cut { outline: Size, line: Segment, x: Int }
+pub data Cut { outline: Size, side: Size, line: Segment, x: Int }
 
 const picometers_per_millimeter = 1e9
 
@@ -16,13 +16,13 @@ pub data Slice { left: Cut, right: Cut, is_inside: List<Bool> }
 
 pub data Band { top: F64, bottom: F64, slices: List<Slice> }
 
-data Side { outline: Size, line: Segment }
+data Side { id: Size, outline: Size, line: Segment }
 
 // The bands run from north to south, and each begins where the one before it ends.
 pub fn cut_up(outlines: [List<Point>]) -> List<Band> {
   var sides = List<Side>()
   for outline, corners in outlines {
-    for line in geometry.sides(corners) { sides.push(Side { outline, line }) }
+    for line in geometry.sides(corners) { sides.push(Side { id: sides.size, outline, line }) }
   }
 
   limits = band_limits(sides)
@@ -61,7 +61,7 @@ fn Side.cut(self, top: F64, bottom: F64) -> Cut? {
   if F64(min(from.y, to.y)) > top or F64(max(from.y, to.y)) < bottom { return none }
 
   x = geometry.rounded(@line.x_at((top + bottom) / 2.0) * picometers_per_millimeter)
-  Cut { outline: @outline, line: @line, x }
+  Cut { outline: @outline, side: @id, line: @line, x }
 }
 
 // Walks along a band from west to east. Each cut leads into its outline, or out of it again.
@@ -134,7 +134,7 @@ pub fn Band.size_of(self, slice: Slice) -> Int {
 
 // Whether this slice lies between the same two sides, and in the same outlines, as one above it.
 pub fn Slice.carries_on(self, upper: Slice) -> Bool {
-  @left.line == upper.left.line
-    and @right.line == upper.right.line
+  @left.side == upper.left.side
+    and @right.side == upper.right.side
     and @is_inside == upper.is_inside
 }

@@ -112,9 +112,13 @@ fn opens_into_another_area(shape: Shape, review: Review) -> Bool {
 }
 
 fn about_culvert(culvert: Shape, review: Review) -> List<Finding> {
-  join = water.culvert_join(culvert, review.survey.patches, :planned)
-    else return [:dry_culvert(culvert.id)]
-  if review.plots[join.a].ground.area == review.plots[join.b].ground.area { return [] }
+  joins = water.culvert_joins(culvert, review.survey.patches, :planned)
+  if joins.is_empty() { return [:dry_culvert(culvert.id)] }
+
+  // An end that's on a boundary has water in both areas, and opens into the one that it comes from.
+  if joins.any(join => review.plots[join.a].ground.area == review.plots[join.b].ground.area) {
+    return []
+  }
 
   [:culvert_between_areas(culvert.id)]
 }

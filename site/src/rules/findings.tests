@@ -21,6 +21,13 @@ test "a culvert has to end in water, and to stay in one area" {
   expect found([box(:culvert, 90, 12, 110, 12)]) == [:culvert_between_areas(4)]
 }
 
+test "a culvert that ends on a boundary hasn't crossed it" {
+  pond = box(:existing_pond, 90, 50, 110, 60)
+  expect found([pond, box(:culvert, each(95, 105), 12, 100, 55)]) == [:shared_water(4)]
+  expect found([pond, box(:culvert, 105, 12, 99, 55)])
+    == [:culvert_between_areas(5), :shared_water(4)]
+}
+
 test "a pond on the boundary needs a dam" {
   expect found([box(:pond, 90, 50, 120, 60)])
     == [:isolated(4, west, 100), :isolated(4, east, 200), :levels_meet(4)]

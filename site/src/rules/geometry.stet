@@ -28,6 +28,8 @@ pub fn Point.nearest(x: F64, y: F64) -> Point {
 
 pub fn Point.in_meters(x: F64, y: F64) -> Point { Point.nearest(x * F64(meter), y * F64(meter)) }
 
+pub fn Point.position(self) -> (F64, F64) { (F64(@x), F64(@y)) }
+
 pub fn Point.distance_to(self, other: Point) -> F64 {
   (across, down) = (F64(other.x - @x), F64(other.y - @y))
   (across * across + down * down).sqrt()
@@ -46,8 +48,12 @@ pub fn Segment.point_nearest(self, point: Point) -> Point {
   if @from == @to { return @from }
 
   (across, down) = (@to.x - @from.x, @to.y - @from.y)
-  along = (point.x - @from.x) * across + (point.y - @from.y) * down
-  @point_at((F64(along) / F64(across * across + down * down)).clamp(0.0, 1.0))
+  @point_at((F64(@progress_of(point)) / F64(across * across + down * down)).clamp(0.0, 1.0))
+}
+
+// How far along the segment a point lies, times the segment's length.
+pub fn Segment.progress_of(self, point: Point) -> Int {
+  (point.x - @from.x) * (@to.x - @from.x) + (point.y - @from.y) * (@to.y - @from.y)
 }
 
 // The y at which two segments cross, or none if they're parallel or one only ends on the other. It
@@ -72,8 +78,12 @@ pub fn Segment.x_at(self, y: F64) -> F64 {
 }
 
 // This is positive on one side of the segment's line, negative on the other, and zero on it.
-fn Segment.side_of(self, point: Point) -> Int {
+pub fn Segment.side_of(self, point: Point) -> Int {
   (@to.x - @from.x) * (point.y - @from.y) - (@to.y - @from.y) * (point.x - @from.x)
+}
+
+pub fn Segment.is_in_line_with(self, other: Segment) -> Bool {
+  @side_of(other.from) == 0 and @side_of(other.to) == 0
 }
 
 fn are_opposite(a: Int, b: Int) -> Bool { (a < 0 and b > 0) or (a > 0 and b < 0) }

@@ -186,12 +186,38 @@ test "each bank is as long as a walk along the sides finds it" (site: Site) {
   }
 }
 
-test "swapping east and south changes no bank, however close the outlines run" (site: Site) {
-  plan = sites.site(site.sketches())
+fn check_swapped(sketches: [Sketch]) {
+  plan = sites.site(sketches)
   swapped = Review.of(sites.redrawn(plan, (x, y) => (y, x)))
   for i, account in Review.of(plan).accounts {
     // A length that's halfway between two tenths may be rounded either way.
     expect (account.measured.banks_dug - swapped.accounts[i].measured.banks_dug).abs() <= 0.1
     expect (account.measured.banks_lost - swapped.accounts[i].measured.banks_lost).abs() <= 0.1
   }
+}
+
+test "swapping east and south changes no bank, however close the outlines run" (site: Site) {
+  check_swapped(site.sketches())
+}
+
+fn block(kind: Kind, from: (Step, Step), to: (Step, Step), tilt: Tilt, lean: Tilt) -> Block {
+  Block { kind, from, to, lane: 0, tilt, lean }
+}
+
+test "water stays connected through a neck that's far thinner than a millimeter" {
+  field = block(:area, (0, 0), (5, 5), :level, :level)
+  blocks: List<Block> = each(
+    [
+      block(:existing_ditch, (0, 1), (1, 1), :pace, :hair),
+      block(:paving, (0, 0), (1, 3), :finger, :slight),
+      Block { ..block(:existing_pond, (0, 1), (1, 1), :small, :hand), lane: 2 },
+    ],
+    [
+      block(:existing_ditch, (4, 0), (4, 3), :pace, :slight),
+      block(:pond, (0, 4), (5, 4), :slight, :hand),
+      block(:existing_pond, (0, 4), (3, 4), :finger, :small),
+      block(:area, (0, 0), (3, 3), :level, :steep),
+    ],
+  )
+  check_swapped(([field] + blocks).map(block => block.sketch(:polder)))
 }

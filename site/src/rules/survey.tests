@@ -1,3 +1,4 @@
+import ./flow
 import ./sites { box, polygon, site }
 
 // The length in micrometers along which water meets land.
@@ -37,4 +38,28 @@ test "a patch holds the points on its sides, and none beyond" {
 test "a patch isn't divided by the corners of shapes that lie beside it" {
   survey = Survey.of(site([box(:pond, 0, 0, 10, 50), box(:building, 20, 10, 30, 20)]))
   expect survey.patches.filter(patch => patch.is_under(0)).map(patch => patch.size) == [500_000_000]
+}
+
+type Reach = Int where 1000 <= it <= 1_900_000
+type Rise = Int where 5 <= it <= 50
+
+test "the loops of an outline that crosses itself aren't in contact, however flat it is" (
+  west: Reach,
+  east: Reach,
+  south: Reach,
+  rises: (Rise, Rise),
+) {
+  bow_tie = [
+    Point { x: -west, y: south },
+    Point { x: east, y: south + rises.0 },
+    Point { x: east, y: south },
+    Point { x: -west, y: south + rises.1 },
+  ]
+  drawn = site([sites.Sketch { kind: :pond, corners: bow_tie }])
+  survey = Survey.of(each(drawn, sites.redrawn(drawn, (x, y) => (y, x))))
+  wet = survey.patches.map(patch => patch.is_under(0))
+  links =
+    survey.contacts.filter(it => wet[it.a] and wet[it.b]).map(it => flow.Link { a: it.a, b: it.b })
+  places = List.filled_by(wet.size, i => Size(i)).filter(i => wet[i])
+  expect flow.groups(places, wet.size, links).size == 2
 }

@@ -101,19 +101,22 @@ fn joins(plan: Plan, survey: Survey, time: Time) -> List<Link> {
   })
 
   survey.contacts.map(contact => Link { a: contact.a, b: contact.b })
-    + culverts.filter_map(culvert => culvert_join(culvert, survey.patches, time))
+    + culverts.flat_map(culvert => culvert_joins(culvert, survey.patches, time))
 }
 
-// It's none unless both ends of the culvert lie in water.
-pub fn culvert_join(culvert: Shape, patches: [Patch], time: Time) -> Link? {
-  Link {
-    a: try water_at(culvert.corners[0], patches, time),
-    b: try water_at(culvert.corners[1], patches, time),
+// A culvert joins all the water at one of its ends to all the water at the other.
+pub fn culvert_joins(culvert: Shape, patches: [Patch], time: Time) -> List<Link> {
+  outlets = water_at(culvert.corners[1], patches, time)
+  water_at(culvert.corners[0], patches, time).flat_map(a => outlets.map(b => Link { a, b }))
+}
+
+fn water_at(point: Point, patches: [Patch], time: Time) -> List<Size> {
+  var found = List<Size>()
+  for i, patch in patches {
+    if is_wet(patch.ground, time) and patch.holds(point) { found.push(i) }
   }
-}
 
-fn water_at(point: Point, patches: [Patch], time: Time) -> Size? {
-  patches.find_where(patch => is_wet(patch.ground, time) and patch.holds(point))
+  found
 }
 
 fn open_links(patches: [Patch], joins: [Link], time: Time) -> List<Link> {
