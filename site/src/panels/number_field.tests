@@ -12,3 +12,65 @@ test "a refused entry is told the field's range and decimals, and changes nothin
   expect tab.is_visible("Old slope takes a number from 0 to 20, with at most one decimal.")
   expect not tab.has_text(css("body"), "This isn't valid") and tab.is_disabled("Undo")
 }
+
+// A field, the ends of its range, and the entries that are just past those or a decimal too fine.
+data Case { label: Str, low: Str, high: Str, decimals: Str, refused: [Str; 3] }
+
+fn in_tenths(label: Str, low: Str, high: Str, below: Str, above: Str) -> Case {
+  Case { label, low, high, decimals: "one decimal", refused: [below, above, "1.25"] }
+}
+
+fn in_hundredths(label: Str, low: Str, high: Str, below: Str, above: Str) -> Case {
+  Case { label, low, high, decimals: "two decimals", refused: [below, above, "1.125"] }
+}
+
+fn check(tab: BrowserTab, case: Case) {
+  Case { label, low, high, decimals, refused } = case
+  message = "{label} takes a number from {low} to {high}, with at most {decimals}."
+  for taken in [low, high] {
+    before = tab.stored(:local, "plan")
+    enter(tab, label, taken)
+    expect not tab.is_visible(message) and tab.stored(:local, "plan") != before
+  }
+
+  plan = tab.stored(:local, "plan")
+  for typed in refused[..] + ["lots", ""] {
+    enter(tab, label, typed)
+    expect tab.is_visible(message) and tab.stored(:local, "plan") == plan
+    tab.click("Dismiss")
+  }
+}
+
+test "each of the board's numbers takes just what its message says" {
+  set_time_limit(120s)
+  tab = open_polder([])
+  tab.click("Rules")
+  for case in [
+    in_tenths("Roofs (%)", "0", "1000", "-0.1", "1000.1"),
+    in_tenths("Paving (%)", "0", "1000", "-0.1", "1000.1"),
+    in_tenths("Filling (%)", "0", "1000", "-0.1", "1000.1"),
+    in_tenths("Old slope", "0", "20", "-0.1", "20.1"),
+    in_tenths("New slope", "0", "20", "-0.1", "20.1"),
+    in_tenths("Strip (m)", "0", "50", "-0.1", "50.1"),
+  ] {
+    check(tab, case)
+  }
+}
+
+test "each of a shape's numbers takes just what its message says" {
+  set_time_limit(120s)
+  tab = open_polder([])
+  tab.click("Existing site")
+  tab.click("Water level area 0")
+  for case in [
+    in_hundredths("Water level (m NAP)", "-20", "400", "-20.01", "400.01"),
+    in_hundredths("Bank height (m)", "0.01", "10", "0", "10.01"),
+    in_hundredths("Allowed rise (m)", "0.01", "10", "0", "10.01"),
+    in_tenths("East (m)", "-2000", "2000", "-2000.1", "2000.1"),
+    in_tenths("South (m)", "-2000", "2000", "-2000.1", "2000.1"),
+    in_tenths("Width (m)", "0.1", "4000", "0", "4000.1"),
+    in_tenths("Depth (m)", "0.1", "4000", "0", "4000.1"),
+  ] {
+    check(tab, case)
+  }
+}
