@@ -22,7 +22,8 @@ ditch beside it, and drag the workshop out of the mowing strip, and the plan pas
   A connected pond can be grown by just enough to meet a shortfall.
 - **Existing site** has the water level areas and what's there today. **New** starts a blank site.
 - **Rules** has the board's ratios, bank slopes and strip width, and each area's levels. The numbers
-  that it starts with are examples, and aren't any real board's.
+  that it starts with are examples, and aren't any real board's. A number field that refuses an
+  entry, here or for a shape, gives its range and how many decimals it takes.
 - **Balance sheet** prints the map, the findings and every line of the working.
 
 ## The rules

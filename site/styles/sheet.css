@@ -32,7 +32,7 @@
 }
 
 @media print {
-  .top { display: none !important }
+  .top, .refusals { display: none !important }
 }
 
 @page { size: A4; margin: 16mm }

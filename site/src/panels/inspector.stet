@@ -12,10 +12,11 @@ import ../rules/split
 import ../state/document
 import ../state/editor
 import ../words
+import ./number_field { NumberField }
 import ./rules_form { LevelFields }
 
-type Position = Tenths where -2000 <= it <= 2000, "Enter a position from -2000 to 2000 m."
-type Extent = Tenths where 0.1 <= it <= 4000, "Enter a size from 0.1 to 4000 m."
+type Position = Tenths where -2000 <= it <= 2000
+type Extent = Tenths where 0.1 <= it <= 4000
 
 pub view Inspector(shape: Shape) {
   fn rename(typed: Str) {
@@ -68,37 +69,27 @@ view Placing(shape: Shape) {
   (width, depth) = (extent(bounds.width()), extent(bounds.height()))
 
   <div class="fields">
-    <label>
-      "East (m)"
-      <input
-        value={west}
-        on.change={editor.change(edits.moved(shape, millimeters(value) - bounds.left, 0))}
-      />
-    </label>
-    <label>
-      "South (m)"
-      <input
-        value={north}
-        on.change={editor.change(edits.moved(shape, 0, millimeters(value) - bounds.top))}
-      />
-    </label>
+    <NumberField
+      field={:east}
+      value={west}
+      on.change={editor.change(edits.moved(shape, millimeters(value) - bounds.left, 0))}
+    />
+    <NumberField
+      field={:south}
+      value={north}
+      on.change={editor.change(edits.moved(shape, 0, millimeters(value) - bounds.top))}
+    />
     if not shape.kind.is_culvert() {
-      <label>
-        "Width (m)"
-        <input
-          inputmode="decimal"
-          value={width}
-          on.change={editor.change(edits.resized(shape, millimeters(value), bounds.height()))}
-        />
-      </label>
-      <label>
-        "Depth (m)"
-        <input
-          inputmode="decimal"
-          value={depth}
-          on.change={editor.change(edits.resized(shape, bounds.width(), millimeters(value)))}
-        />
-      </label>
+      <NumberField
+        field={:width}
+        value={width}
+        on.change={editor.change(edits.resized(shape, millimeters(value), bounds.height()))}
+      />
+      <NumberField
+        field={:depth}
+        value={depth}
+        on.change={editor.change(edits.resized(shape, bounds.width(), millimeters(value)))}
+      />
     }
   </div>
 }

@@ -3,6 +3,7 @@ import ../rules/plan { Levels, Plan, Rules, Shape }
 import ../state/document
 import ../state/editor
 import ./cross_section { CrossSection }
+import ./number_field { NumberField }
 
 pub view RulesForm() {
   live rules = document.saved.rules
@@ -13,60 +14,42 @@ pub view RulesForm() {
     <h2>"Open water owed"</h2>
     <p>"As a share of the surface that's added or filled."</p>
     <div class="fields three">
-      <label>
-        "Roofs (%)"
-        <input
-          inputmode="decimal"
-          value={@rules.roof_ratio}
-          on.change={set(Rules { ..@rules, roof_ratio: value })}
-        />
-      </label>
-      <label>
-        "Paving (%)"
-        <input
-          inputmode="decimal"
-          value={@rules.paving_ratio}
-          on.change={set(Rules { ..@rules, paving_ratio: value })}
-        />
-      </label>
-      <label>
-        "Filling (%)"
-        <input
-          inputmode="decimal"
-          value={@rules.fill_ratio}
-          on.change={set(Rules { ..@rules, fill_ratio: value })}
-        />
-      </label>
+      <NumberField
+        field={:roof_ratio}
+        value={@rules.roof_ratio}
+        on.change={set(Rules { ..@rules, roof_ratio: value })}
+      />
+      <NumberField
+        field={:paving_ratio}
+        value={@rules.paving_ratio}
+        on.change={set(Rules { ..@rules, paving_ratio: value })}
+      />
+      <NumberField
+        field={:fill_ratio}
+        value={@rules.fill_ratio}
+        on.change={set(Rules { ..@rules, fill_ratio: value })}
+      />
     </div>
   </div>
   <div class="group">
     <h2>"Banks and mowing"</h2>
     <p>"A slope of 3 climbs 1 m over 3 m. The mowing strip starts at the top of the bank."</p>
     <div class="fields three">
-      <label>
-        "Old slope"
-        <input
-          inputmode="decimal"
-          value={@rules.existing_slope}
-          on.change={set(Rules { ..@rules, existing_slope: value })}
-        />
-      </label>
-      <label>
-        "New slope"
-        <input
-          inputmode="decimal"
-          value={@rules.new_slope}
-          on.change={set(Rules { ..@rules, new_slope: value })}
-        />
-      </label>
-      <label>
-        "Strip (m)"
-        <input
-          inputmode="decimal"
-          value={@rules.strip_width}
-          on.change={set(Rules { ..@rules, strip_width: value })}
-        />
-      </label>
+      <NumberField
+        field={:existing_slope}
+        value={@rules.existing_slope}
+        on.change={set(Rules { ..@rules, existing_slope: value })}
+      />
+      <NumberField
+        field={:new_slope}
+        value={@rules.new_slope}
+        on.change={set(Rules { ..@rules, new_slope: value })}
+      />
+      <NumberField
+        field={:strip_width}
+        value={@rules.strip_width}
+        on.change={set(Rules { ..@rules, strip_width: value })}
+      />
     </div>
   </div>
   for area in document.saved.areas() {
@@ -82,26 +65,21 @@ pub view LevelFields(area: Shape) {
   fn set(levels: Levels) { editor.change(Shape { ..area, levels }) }
 
   <div class="fields three">
-    <label>
-      "Water level (m NAP)"
-      <input value={area.levels.level} on.change={set(Levels { ..area.levels, level: value })}/>
-    </label>
-    <label>
-      "Bank height (m)"
-      <input
-        inputmode="decimal"
-        value={area.levels.bank_height}
-        on.change={set(Levels { ..area.levels, bank_height: value })}
-      />
-    </label>
-    <label>
-      "Allowed rise (m)"
-      <input
-        inputmode="decimal"
-        value={area.levels.rise}
-        on.change={set(Levels { ..area.levels, rise: value })}
-      />
-    </label>
+    <NumberField
+      field={:level}
+      value={area.levels.level}
+      on.change={set(Levels { ..area.levels, level: value })}
+    />
+    <NumberField
+      field={:bank_height}
+      value={area.levels.bank_height}
+      on.change={set(Levels { ..area.levels, bank_height: value })}
+    />
+    <NumberField
+      field={:rise}
+      value={area.levels.rise}
+      on.change={set(Levels { ..area.levels, rise: value })}
+    />
   </div>
   if area.levels.usable_rise() < area.levels.rise {
     <p class="warning">
