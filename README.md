@@ -46,16 +46,18 @@ against its own policy.
 - **Overlaps.** The top shape counts, and so does the top area. A fill only affects water. Paving or
   a roof over a ditch also fills it. A roof on hard ground adds no demand either, and taking
   paving away earns nothing.
-- **Touching.** A point touches whatever is within 2 mm of it, in any direction. So a corner that
-  close to another corner or to a side is taken to lie on it, and so is a culvert's end. Two sides
-  that run that close from corner to corner are one, with no grass between them. Anything else is
-  measured as it's drawn, including the thin wedge where two sides part or cross at a small angle.
+- **Touching.** A point touches whatever is within 2 mm of it, in any direction. A corner that
+  close to another becomes one with it, a side is bent through a corner that close to it, and a
+  culvert reaches water that close to its end. That closes the hairline gaps that turning a shape
+  can leave. What's left is measured as it lies, even the thin wedge where two sides part or cross
+  at a small angle.
 - **Connecting** means sharing a side, however short, or having a culvert with both ends in water.
   A corner isn't enough, and nor is a way round through another area. A culvert that ends on a
   boundary hasn't crossed it.
 - **An area's own water** is all the existing water that's drawn in it. If the plan cuts a body of
   water in two, the smaller part is lost unless it's joined up again. Of two parts that differ by
-  less than 0.1 m², the one with more new water joined to it is kept, or else the one with more bank.
+  less than 0.1 m², the one with more new water joined to it is kept, or else the one with more
+  bank.
 - **Banks** count where water meets grass, however narrow the grass is. Against paving or a building
   there's taken to be a wall. The face of a dam makes up for lost banks, but never earns credit.
   Each stretch counts once, for the area that its water is in. New banks and Banks lost are within
