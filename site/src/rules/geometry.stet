@@ -59,6 +59,10 @@ pub fn Segment.progress_of(self, point: Point) -> Int {
 // The y at which two segments cross, or none if they're parallel or one only ends on the other. It
 // isn't rounded, since along a side that's almost level, a millimeter of y is many meters of x.
 pub fn Segment.crossing_y(self, other: Segment) -> F64? {
+  // Most pairs are far apart, and this is the quickest way to tell.
+  if max(@from.y, @to.y) < min(other.from.y, other.to.y) { return none }
+  if min(@from.y, @to.y) > max(other.from.y, other.to.y) { return none }
+
   (start, end) = (other.side_of(@from), other.side_of(@to))
   if not (are_opposite(start, end) and are_opposite(@side_of(other.from), @side_of(other.to))) {
     return none
