@@ -58,10 +58,10 @@ against its own policy.
   water in two, the smaller part is lost unless it's joined up again. Of two parts that differ by
   less than 0.1 m², the one with more new water joined to it is kept, or else the one with more
   bank.
-- **Banks** count where water meets grass, however narrow the grass is. Against paving or a building
-  there's taken to be a wall. The face of a dam makes up for lost banks, but never earns credit.
-  Each stretch counts once, for the area that its water is in. New banks and Banks lost are within
-  0.1 m of what's drawn, whichever way the site faces.
+- **Banks** count where water meets grass, however narrow the grass is, unless the 2 mm rule has
+  closed it up. Against paving or a building there's taken to be a wall. The face of a dam makes up
+  for lost banks, but never earns credit. Each stretch counts once, for the area that its water is
+  in. New banks and Banks lost are within 0.1 m of what's drawn, whichever way the site faces.
 - **Mowing strips** run all round a ditch, from the top of its bank. Paving may lie in one. A pond
   there gets advice, and an existing building is only a problem beside a new ditch.
 - A plan also fails if it changes ground outside every area, or lays a culvert between two areas.
