@@ -10,6 +10,17 @@ pub data Ground { area: Int?, before: Cover, after: Cover, changed_by: Int? }
 
 // The layers are listed from the bottom up.
 pub fn Ground.under(layers: [Layer]) -> Ground {
+  // The spot is in the top area that's drawn over it, and in none if there's no such area.
+  claim (result.area is none) == layers.all(layer => layer.kind != :area)
+  claim every i, layer in layers {
+    if layer.kind == :area and layers[i + 1..].all(above => above.kind != :area) {
+      result.area == layer.id
+    }
+  }
+
+  claim result.before == existing_cover(layers)
+  claim result.after == planned_cover(layers, result.before)
+
   // The ground is hard today just if its top existing surface is a roof or paving, whatever is
   // proposed. That's what keeps paving over paving from being charged.
   spec surface = layers.last_where(layer => {
@@ -19,8 +30,23 @@ pub fn Ground.under(layers: [Layer]) -> Ground {
   claim (result.before is :paving | :roof)
     == (surface?.kind is some(:existing_paving | :existing_roof))
 
-  // Only a proposal changes the ground.
+  // Only a proposal changes the ground, and one that lies over the spot answers for the change.
   claim if layers.all(layer => not layer.kind.is_proposed) { result.after == result.before }
+  claim if result.changed_by is some(id) {
+    layers.any(layer => layer.id == id and layer.kind.is_proposed)
+  } else {
+    result.after == result.before
+  }
+
+  // No water appears unless it's dug. A building stays, and so does its debt, unless paving or
+  // water is drawn over it, so a fill can't hide one.
+  claim if result.is_new_water() { layers.any(layer => layer.kind is :pond | :ditch) }
+  claim every i, layer in layers {
+    if layer.kind == :building
+        and layers[i + 1..].all(above => above.kind is not :paving | :pond | :ditch) {
+      result.after == :roof
+    }
+  }
 
   area = layers.last_where(layer => layer.kind == :area)?.id
   before = cover_today(layers)
@@ -32,6 +58,33 @@ pub fn Ground.under(layers: [Layer]) -> Ground {
   }
 
   Ground { area, before, after, changed_by }
+}
+
+// The top existing surface counts, except that a ditch stays a ditch under a pond.
+spec fn existing_cover(layers: [Layer]) -> Cover {
+  top = layers.last() else return :grass
+  beneath = existing_cover(layers[..layers.size - 1])
+  match top.kind {
+    :existing_roof => :roof
+    :existing_paving => :paving
+    :existing_ditch => :ditch
+    :existing_pond => if beneath == :ditch { :ditch } else { :pond }
+    else => beneath
+  }
+}
+
+// The proposals lie over all that exists, in the same way. A fill turns water into grass.
+spec fn planned_cover(layers: [Layer], today: Cover) -> Cover {
+  top = layers.last() else return today
+  beneath = planned_cover(layers[..layers.size - 1], today)
+  match top.kind {
+    :building => :roof
+    :paving => :paving
+    :ditch => :ditch
+    :pond => if beneath == :ditch { :ditch } else { :pond }
+    :fill => if beneath is :ditch | :pond { :grass } else { beneath }
+    else => beneath
+  }
 }
 
 fn cover_today(layers: [Layer]) -> Cover {
