@@ -49,6 +49,45 @@ pub fn Takeoff.of(plots: [Plot], contacts: [Contact], area: Int) -> Takeoff {
     if plot.ground.area == area and is_new and plot.is_connected { plot.size } else { 0 }
   }))
 
+  // Water that's there today is filled if it's gone, and cut off if it stays but isn't connected.
+  claim is_rounded(result.filled, plots.sum(plot => {
+    is_gone = plot.ground.before is :ditch | :pond and plot.ground.after is :grass | :paving | :roof
+    if plot.ground.area == area and is_gone { plot.size } else { 0 }
+  }))
+
+  claim is_rounded(result.cut_off, plots.sum(plot => {
+    stays = plot.ground.before is :ditch | :pond and plot.ground.after is :ditch | :pond
+    if plot.ground.area == area and stays and not plot.is_connected { plot.size } else { 0 }
+  }))
+
+  // So what's dug, less what's filled or cut off, is the real change in the water that the area can
+  // use, give or take the three roundings.
+  spec gain = plots.sum(plot => usable_water_gained(plot, area))
+  claim -150_000
+    <= (result.dug.units - result.filled.units - result.cut_off.units) * 100_000 - gain
+    <= 150_000
+
+  // These two are only shown, and don't enter the balance.
+  claim is_rounded(result.isolated, plots.sum(plot => {
+    is_new = plot.ground.after is :ditch | :pond and plot.ground.before is :grass | :paving | :roof
+    if plot.ground.area == area and is_new and not plot.is_connected { plot.size } else { 0 }
+  }))
+
+  claim is_rounded(result.already_hard, plots.sum(plot => {
+    is_relaid = plot.ground.before is :paving | :roof
+      and plot.ground.after is :paving | :roof
+      and plot.ground.changed_by is not none
+    if plot.ground.area == area and is_relaid { plot.size } else { 0 }
+  }))
+
+  // New banks are those of the new water that's connected. Banks lost are today's, less those that
+  // the water which stays connected will have.
+  claim is_rounded_length(result.banks_dug, shore(plots, contacts, area, :dug))
+  claim is_rounded_length(
+    result.banks_lost,
+    max(0, shore(plots, contacts, area, :today) - shore(plots, contacts, area, :kept)),
+  )
+
   claim if plots.all(plot => plot.ground.area != area or not plot.is_connected) {
     result.dug == 0 and result.banks_dug == 0
   }
@@ -67,6 +106,35 @@ pub fn Takeoff.of(plots: [Plot], contacts: [Contact], area: Int) -> Takeoff {
     // The face of a dam makes up for banks that were lost, but filling never earns credit.
     banks_lost: meters(max(0, banks_today - banks_kept) / 1000),
     banks_dug: meters(contacts.sum(contact => bank_length(plots, contact, area, :dug)) / 1000),
+  }
+}
+
+spec fn usable_water_gained(plot: Plot, area: Int) -> Int {
+  if plot.ground.area != area { return 0 }
+
+  today = if plot.ground.before is :ditch | :pond { plot.size } else { 0 }
+  planned = if plot.ground.after is :ditch | :pond and plot.is_connected { plot.size } else { 0 }
+  planned - today
+}
+
+// The micrometers along which the area's water meets grass, with each contact seen from both sides.
+spec fn shore(plots: [Plot], contacts: [Contact], area: Int, bank: Bank) -> Int {
+  contacts.sum(contact => {
+    if contact.a >= plots.size or contact.b >= plots.size { return 0 }
+
+    (a, b) = (plots[contact.a], plots[contact.b])
+    (if faces_grass(a, b, area, bank) { contact.length } else { 0 })
+      + (if faces_grass(b, a, area, bank) { contact.length } else { 0 })
+  })
+}
+
+spec fn faces_grass(water: Plot, land: Plot, area: Int, bank: Bank) -> Bool {
+  was_wet = water.ground.before is :ditch | :pond
+  is_usable = water.ground.after is :ditch | :pond and water.is_connected
+  water.ground.area == area and land.ground.area is not none and match bank {
+    :today => was_wet and land.ground.before == :grass
+    :kept => was_wet and is_usable and land.ground.after == :grass
+    :dug => not was_wet and is_usable and land.ground.after == :grass
   }
 }
 
@@ -113,4 +181,8 @@ pub fn meters(millimeters: Int) -> Amount { Tenths.units((millimeters + 50) / 10
 
 pub spec fn is_rounded(amount: Amount, square_millimeters: Int) -> Bool {
   -50_000 <= amount.units * 100_000 - square_millimeters <= 50_000
+}
+
+spec fn is_rounded_length(amount: Amount, micrometers: Int) -> Bool {
+  -50_000 <= amount.units * 100_000 - micrometers <= 50_000
 }
