@@ -20,6 +20,19 @@ pub fn Balance.of(measured: Takeoff, rules: Rules, levels: Levels) -> Balance {
   spec exact = exact_surplus(measured, rules, min(levels.rise, levels.bank_height))
   claim exact - 6 * 2000 < (result.provided().units - result.required().units) * 2000 <= exact
   claim if result.shortfall() == 0 { exact >= 0 }
+  claim max(0, -exact) <= result.shortfall().units * 2000 < max(0, -exact) + 6 * 2000
+  claim max(0, exact) - 6 * 2000 < result.surplus().units * 2000 <= max(0, exact)
+
+  // Each line is what the working that's printed beside it comes to.
+  claim result.rise == min(levels.rise, levels.bank_height) and result.dug == measured.dug
+  claim is_rounded_up(result.roofs, measured.new_roof.units * rules.roof_ratio.units, 1000)
+  claim is_rounded_up(result.paving, measured.new_paving.units * rules.paving_ratio.units, 1000)
+  claim is_rounded_up(result.filled, measured.filled.units * rules.fill_ratio.units, 1000)
+  claim is_rounded_up(result.cut_off, measured.cut_off.units * rules.fill_ratio.units, 1000)
+  spec old_banks = measured.banks_lost.units * rules.existing_slope.units * result.rise.units
+  spec new_banks = measured.banks_dug.units * rules.new_slope.units * result.rise.units
+  claim is_rounded_up(result.banks_lost, old_banks, 2000)
+  claim new_banks - 2000 < result.banks_dug.units * 2000 <= new_banks
 
   // A plan that adds nothing hard and takes no water away owes nothing.
   claim if [
@@ -65,6 +78,10 @@ spec fn exact_surplus(measured: Takeoff, rules: Rules, rise: Height) -> Int {
   2000 * measured.dug.units - 2 * (hard + water_lost) + banks_gained - banks_lost
 }
 
+spec fn is_rounded_up(amount: Amount, dividend: Int, divisor: Int) -> Bool {
+  dividend <= amount.units * divisor < dividend + divisor
+}
+
 pub fn Balance.required(self) -> Amount { @roofs + @paving + @filled + @cut_off + @banks_lost }
 pub fn Balance.provided(self) -> Amount { @dug + @banks_dug }
 pub fn Balance.shortfall(self) -> Amount { max(@required() - @provided(), 0) }
@@ -72,5 +89,7 @@ pub fn Balance.surplus(self) -> Amount { max(@provided() - @required(), 0) }
 
 // The cubic meters that this much open water holds as it rises.
 pub fn Balance.storage(self, water: Amount) -> Hundredths {
+  claim -5 <= result.units * 10 - water.units * @rise.units <= 5
+
   Hundredths.units((water.units * @rise.units + 5) / 10)
 }
