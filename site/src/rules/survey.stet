@@ -7,15 +7,16 @@ import ./touching
 
 // A trapezoid of ground, between two sides that may run on past its top and its bottom. Its `size`
 // is in square millimeters, and `layers` has the shapes that lie over it.
-pub data Patch {
-  left: Segment,
-  right: Segment,
-  top: F64,
-  bottom: F64,
-  size: Size,
-  layers: List<Layer>,
-  ground: Ground,
+pub type Patch {
+  pub readonly left: Segment,
+  pub readonly right: Segment,
+  pub readonly top: F64,
+  pub readonly bottom: F64,
+  pub readonly size: Size,
+  pub readonly layers: List<Layer>,
+  pub readonly ground: Ground,
 }
+  claim @ground == Ground.under(@layers)
 
 // Two patches, by their positions in the survey, that share a side of this many micrometers. A bank
 // is the sum of many contacts. Patches that meet only at a corner aren't in contact.
@@ -28,12 +29,32 @@ pub data Survey { patches: List<Patch>, contacts: List<Contact> }
 data Row { slices: [Slice], patches: List<Size> }
 
 pub fn Survey.of(plan: Plan) -> Survey {
+  spec drawn = plan.shapes.filter(shape => not shape.kind.is_culvert())
+  spec drawn_layers = drawn.map(shape => Layer { id: shape.id, kind: shape.kind })
+  spec drawn_bands = bands.cut_up(touching.welded(drawn.map(shape => shape.corners)))
+
+  // Joining slices into patches loses nothing, counts nothing twice, and moves no ground from under
+  // one stack of shapes to another.
+  claim every stack: List<Layer> {
+    size_of_patches(result.patches, stack)
+      == drawn_bands.sum(band => size_of_slices(band.slices, band, drawn_layers, stack))
+  }
+
+  claim lie_under(result.patches, drawn_layers)
+
   surfaces = plan.shapes.filter(shape => not shape.kind.is_culvert())
   layers = surfaces.map(shape => Layer { id: shape.id, kind: shape.kind })
   all_bands = bands.cut_up(touching.welded(surfaces.map(shape => shape.corners)))
 
   var survey = Survey { patches: [], contacts: [] }, above = Row { slices: [], patches: [] }
-  for band in all_bands {
+  for at, band in all_bands {
+    invariant is_filed(above.slices, above.patches, survey.patches, layers)
+    invariant lie_under(survey.patches, layers)
+    invariant every stack: List<Layer> {
+      size_of_patches(survey.patches, stack)
+        == all_bands[..at].sum(done => size_of_slices(done.slices, done, layers, stack))
+    }
+
     row = Row { slices: band.slices, patches: survey.add_band(band, above, layers) }
     survey.add_contacts_along(row, band)
     survey.add_contacts_between(above, row, band.top)
@@ -43,10 +64,62 @@ pub fn Survey.of(plan: Plan) -> Survey {
   survey
 }
 
+// Whether the patches lie under these shapes and no others.
+spec fn lie_under(patches: [Patch], layers: [Layer]) -> Bool {
+  every patch in patches {
+    every layer in patch.layers { layers.has(layer) }
+  }
+}
+
+spec fn size_of_patches(patches: [Patch], stack: [Layer]) -> Int {
+  patches.sum(patch => if patch.layers == stack { patch.size } else { 0 })
+}
+
+spec fn size_of_slices(slices: [Slice], band: Band, layers: [Layer], stack: [Layer]) -> Int {
+  slices.sum(slice => if layers_over(slice.is_inside, layers) == stack {
+    band.size_of(slice)
+  } else {
+    0
+  })
+}
+
+// The shapes whose outlines a slice is in, from the bottom up.
+spec fn layers_over(is_inside: [Bool], layers: [Layer]) -> [Layer] {
+  claim every layer in result { layers.has(layer) }
+
+  top = layers.last() else return []
+  beneath = layers_over(is_inside, layers[..layers.size - 1])
+  if is_inside.get(layers.size - 1) == true { beneath + [top] } else { beneath }
+}
+
+// Whether each slice has become part of a patch that lies under just the same shapes.
+spec fn is_filed(slices: [Slice], row: [Size], patches: [Patch], layers: [Layer]) -> Bool {
+  row.size == slices.size and every i in 0..row.size {
+    row[i] < patches.size and patches[row[i]].layers == layers_over(slices[i].is_inside, layers)
+  }
+}
+
 // Most slices just carry on the one above them. Adding those to its patch keeps a large plan quick.
 fn Survey.add_band(edit self, band: Band, above: Row, layers: [Layer]) -> List<Size> {
+  proved require is_filed(above.slices, above.patches, @patches, layers)
+  claim is_filed(band.slices, result, @patches, layers)
+  claim if lie_under(old @patches, layers) { lie_under(@patches, layers) }
+  claim every stack: List<Layer> {
+    size_of_patches(@patches, stack)
+      == size_of_patches(old @patches, stack) + size_of_slices(band.slices, band, layers, stack)
+  }
+
   var row = List<Size>()
-  for slice in band.slices {
+  for at, slice in band.slices {
+    invariant is_filed(above.slices, above.patches, @patches, layers)
+    invariant is_filed(band.slices[..at], row, @patches, layers)
+    invariant if lie_under(old @patches, layers) { lie_under(@patches, layers) }
+    invariant every stack: List<Layer> {
+      size_of_patches(@patches, stack)
+        == size_of_patches(old @patches, stack)
+          + size_of_slices(band.slices[..at], band, layers, stack)
+    }
+
     if above.slices.find_where(upper => slice.carries_on(upper)) is some(i) {
       @patches[above.patches[i]].lengthen(slice, band)
       row.push(above.patches[i])
@@ -60,8 +133,13 @@ fn Survey.add_band(edit self, band: Band, above: Row, layers: [Layer]) -> List<S
 }
 
 fn Patch.of(slice: Slice, band: Band, all_layers: [Layer]) -> Patch {
+  claim result.layers == layers_over(slice.is_inside, all_layers)
+  claim result.size == band.size_of(slice)
+
   var layers = List<Layer>()
   for i, layer in all_layers {
+    invariant layers == layers_over(slice.is_inside, all_layers[..i])
+
     if slice.is_inside[i] { layers.push(layer) }
   }
 
