@@ -13,6 +13,25 @@ pub data Review { survey: Survey, plots: List<Plot>, accounts: List<Account> }
 pub fn Review.of(plan: Plan) -> Review {
   claim result.accounts.map(account => account.area) == plan.areas()
 
+  // The plots are the patches of this plan's survey, in order.
+  claim identical(result.survey, Survey.of(plan))
+  claim result.plots.size == result.survey.patches.size and every i, plot in result.plots {
+    plot.size == result.survey.patches[i].size and plot.ground == result.survey.patches[i].ground
+  }
+
+  // A plot is connected only by a chain of joins back to its area's own water, and all the water
+  // that's joined to a connected plot is connected too.
+  claim result.plots.map(plot => plot.is_connected) == water.find_connected(plan, result.survey)
+  claim every i, plot in result.plots {
+    if plot.is_connected { water.reaches_own_water(plan, result.survey, i) }
+  }
+
+  claim every a, from in result.plots {
+    every b, to in result.plots {
+      if water.can_flow(plan, result.survey, a, b) { from.is_connected == to.is_connected }
+    }
+  }
+
   // An area that's left with none of its own water gets no credit, whatever is dug in it or next
   // door.
   claim every account in result.accounts {

@@ -19,6 +19,18 @@ fn is_wet(ground: Ground, time: Time) -> Bool {
 pub fn find_connected(plan: Plan, survey: Survey) -> List<Bool> {
   claim result.size == survey.patches.size
 
+  // Water is connected only by a chain of joins back to its area's own water, and all the water
+  // that's joined to connected water is connected too.
+  claim every i in 0..result.size {
+    if result[i] { reaches_own_water(plan, survey, i) }
+  }
+
+  claim every a in 0..result.size {
+    every b in 0..result.size {
+      if can_flow(plan, survey, a, b) { result[a] == result[b] }
+    }
+  }
+
   // Another area's ditch can't stand in for an area's own, however the plan is drawn.
   claim every i in 0..result.size {
     if result[i] { has_own_water(survey.patches, survey.patches[i].ground.area) }
@@ -32,12 +44,87 @@ pub fn find_connected(plan: Plan, survey: Survey) -> List<Bool> {
   )
   steps = spread_from(is_main, survey.patches, planned_joins)
   prove every i in 0..steps.size {
-    if steps[i] is not none { has_own_water(survey.patches, survey.patches[i].ground.area) }
+    if steps[i] is not none {
+      reaches_own_water(plan, survey, i)
+        and has_own_water(survey.patches, survey.patches[i].ground.area)
+    }
   } by {
     leads_to_own_water(i, steps, survey.patches, planned_joins)
+    chain_from(i, steps, plan, survey, planned_joins)
   }
 
   steps.map(count => count is not none)
+}
+
+// Patches, by their positions in the survey.
+pub spec data Chain { patches: [Int] }
+
+pub spec fn reaches_own_water(plan: Plan, survey: Survey, patch: Int) -> Bool {
+  any chain: Chain { leads_home(chain, plan, survey, patch) }
+}
+
+// The chain runs from this patch to water of an area that's there today and stays, and water can
+// flow along each of its steps.
+pub spec fn leads_home(chain: Chain, plan: Plan, survey: Survey, patch: Int) -> Bool {
+  way = chain.patches
+  last = way.last() else return false
+  home = survey.patches.get(last)?.ground else return false
+  way[0] == patch
+    and home.area is not none
+    and home.before is :ditch | :pond
+    and home.after is :ditch | :pond
+    and every i in 1..way.size { can_flow(plan, survey, way[i - 1], way[i]) }
+}
+
+// Whether two patches will be water of one area, with a side in common or a culvert between them.
+pub spec fn can_flow(plan: Plan, survey: Survey, a: Int, b: Int) -> Bool {
+  from = survey.patches.get(a)?.ground else return false
+  to = survey.patches.get(b)?.ground else return false
+  from.after is :ditch | :pond
+    and to.after is :ditch | :pond
+    and from.area == to.area
+    and (is_joined(plan, survey, a, b, :planned) or is_joined(plan, survey, b, a, :planned))
+}
+
+pub spec fn is_joined(plan: Plan, survey: Survey, a: Int, b: Int, time: Time) -> Bool {
+  (any contact in survey.contacts { contact.a == a and contact.b == b })
+    or any shape in plan.shapes {
+      (shape.kind == :existing_culvert or (shape.kind == :culvert and time == :planned))
+        and opens_into(shape.corners[0], survey.patches, a, time)
+        and opens_into(shape.corners[1], survey.patches, b, time)
+    }
+}
+
+// Whether this end of a culvert lies in the patch, and the patch is water.
+pub spec fn opens_into(end: Point, patches: [Patch], i: Int, time: Time) -> Bool {
+  patch = patches.get(i) else return false
+  cover = if time == :today { patch.ground.before } else { patch.ground.after }
+  cover is :ditch | :pond and patch.holds(end)
+}
+
+// Follows the steps back from a connected patch.
+proof fn chain_from(i: Int, steps: [Int?], plan: Plan, survey: Survey, joins: [Link]) {
+  require steps.size == survey.patches.size and 0 <= i < steps.size
+  require every other in 0..steps.size { is_fed(other, steps, survey.patches, joins) }
+  require every join in joins { is_joined(plan, survey, join.a, join.b, :planned) }
+  claim if steps[i] is not none { reaches_own_water(plan, survey, i) }
+  decreases steps[i] else 0
+
+  if steps[i] is none { return }
+  if is_own_water(survey.patches[i].ground) {
+    prove leads_home(Chain { patches: [i] }, plan, survey, i)
+  } else if joins.first_where(
+    join => flow.is_step_back(join, i, steps) and can_pass(survey.patches, join)
+  ) is some(join) {
+    next = if join.a == i { join.b } else { join.a }
+    chain_from(next, steps, plan, survey, joins)
+    prove can_flow(plan, survey, i, next)
+    prove every rest: Chain {
+      if leads_home(rest, plan, survey, next) { reaches_own_water(plan, survey, i) }
+    } by {
+      prove leads_home(Chain { patches: [i] + rest.patches }, plan, survey, i)
+    }
+  }
 }
 
 // Says for each patch how many joins lie between it and its area's main water, if it gets there.
@@ -96,23 +183,53 @@ proof fn leads_to_own_water(i: Int, steps: [Int?], patches: [Patch], joins: [Lin
 
 // The pairs of patches that touch, or that have a culvert between them.
 fn joins(plan: Plan, survey: Survey, time: Time) -> List<Link> {
+  claim every join in result { is_joined(plan, survey, join.a, join.b, time) }
+  claim every a: Size {
+    every b: Size {
+      if is_joined(plan, survey, a, b, time) { result.has(Link { a, b }) }
+    }
+  }
+
   culverts = plan.shapes.filter(shape => {
     shape.kind == :existing_culvert or (shape.kind == :culvert and time == :planned)
   })
 
-  survey.contacts.map(contact => Link { a: contact.a, b: contact.b })
-    + culverts.flat_map(culvert => culvert_joins(culvert, survey.patches, time))
+  touching = survey.contacts.map(contact => Link { a: contact.a, b: contact.b })
+  piped = culverts.flat_map(culvert => culvert_joins(culvert, survey.patches, time))
+  prove every contact in survey.contacts { touching.has(Link { a: contact.a, b: contact.b }) }
+  prove every culvert in culverts {
+    every link: Link {
+      if opens_into(culvert.corners[0], survey.patches, link.a, time)
+          and opens_into(culvert.corners[1], survey.patches, link.b, time) {
+        piped.has(link)
+      }
+    }
+  }
+
+  touching + piped
 }
 
 // A culvert joins all the water at one of its ends to all the water at the other.
 pub fn culvert_joins(culvert: Shape, patches: [Patch], time: Time) -> List<Link> {
+  claim every link: Link {
+    result.has(link)
+      == (opens_into(culvert.corners[0], patches, link.a, time)
+        and opens_into(culvert.corners[1], patches, link.b, time))
+  }
+
   outlets = water_at(culvert.corners[1], patches, time)
   water_at(culvert.corners[0], patches, time).flat_map(a => outlets.map(b => Link { a, b }))
 }
 
 fn water_at(point: Point, patches: [Patch], time: Time) -> List<Size> {
+  claim every i: Size { result.has(i) == opens_into(point, patches, i, time) }
+
   var found = List<Size>()
   for i, patch in patches {
+    invariant every done: Size {
+      found.has(done) == (done < i and opens_into(point, patches, done, time))
+    }
+
     if is_wet(patch.ground, time) and patch.holds(point) { found.push(i) }
   }
 
