@@ -1,5 +1,7 @@
 // Where water can get to, in a network of numbered places.
 
+part proofs/flow
+
 // Water flows both ways through a link.
 pub data Link { a: Size, b: Size }
 
@@ -54,13 +56,46 @@ pub spec fn is_step_back(link: Link, place: Int, steps: [Int?]) -> Bool {
 // Sorts some of the places into groups, within which water can get from each to each.
 pub fn groups(places: [Size], place_count: Size, links: [Link]) -> List<List<Size>> {
   require every link in links { link.a < place_count and link.b < place_count }
+  claim every place in places { result.any(group => group.has(place)) }
+  claim every group in result { is_group(group, places, links) }
 
   var found = List<List<Size>>(), rest: List<Size> = places
   while rest.first() is some(first) {
-    steps = spread(List.filled_by(place_count, place => place == first), links)
+    invariant every place in places { rest.has(place) or found.any(group => group.has(place)) }
+    invariant every place in rest { places.has(place) }
+    invariant every group in found { is_group(group, places, links) }
+
+    is_source = List.filled_by(place_count, place => place == first)
+    steps = spread(is_source, links)
+    prove every place in 0..steps.size {
+      if steps[place] is not none { are_linked(place, first, links) }
+    } by {
+      linked_to_source(place, first, steps, is_source, links)
+    }
+
     found.push(rest.filter(place => steps[place] is not none))
     rest.retain(place => steps[place] is none)
   }
 
   found
+}
+
+pub spec fn is_group(group: [Size], places: [Size], links: [Link]) -> Bool {
+  not group.is_empty() and every a in group {
+    places.has(a) and every b in group { are_linked(a, b, links) }
+  }
+}
+
+// Says for each place which side of a fence it's on.
+pub spec data Fence { is_inside: [Bool] }
+
+// Two places are linked if no fence can part them without crossing a link.
+pub spec fn are_linked(a: Int, b: Int, links: [Link]) -> Bool {
+  every fence: Fence {
+    if crosses_no_link(fence, links) { fence.is_inside.get(a) == fence.is_inside.get(b) }
+  }
+}
+
+pub spec fn crosses_no_link(fence: Fence, links: [Link]) -> Bool {
+  every link in links { fence.is_inside.get(link.a) == fence.is_inside.get(link.b) }
 }

@@ -38,6 +38,11 @@ pub fn Review.of(plan: Plan) -> Review {
     water.has_own_water(result.survey.patches, account.area.id) or account.balance.provided() == 0
   }
 
+  // An area is only charged for cut-off water if some of its water is filled.
+  claim every account in result.accounts {
+    water.has_filled_water(result.survey.patches, account.area.id) or account.measured.cut_off == 0
+  }
+
   // Each area is judged on its own ground and its own levels.
   claim every account in result.accounts {
     account.measured == Takeoff.of(result.plots, result.survey.contacts, account.area.id)
@@ -46,6 +51,12 @@ pub fn Review.of(plan: Plan) -> Review {
 
   surveyed = Survey.of(plan)
   plots = takeoff.plots_of(surveyed.patches, water.find_connected(plan, surveyed))
+  prove every plot in plots {
+    if plot.ground.area is not none and plot.ground.is_kept_water() and not plot.is_connected {
+      water.has_filled_water(surveyed.patches, plot.ground.area)
+    }
+  }
+
   accounts = plan.areas().map(area => {
     measured = Takeoff.of(plots, surveyed.contacts, area.id)
     Account { area, measured, balance: Balance.of(measured, plan.rules, area.levels) }

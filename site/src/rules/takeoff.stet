@@ -60,6 +60,12 @@ pub fn Takeoff.of(plots: [Plot], contacts: [Contact], area: Int) -> Takeoff {
     if plot.ground.area == area and stays and not plot.is_connected { plot.size } else { 0 }
   }))
 
+  claim if plots.all(plot => {
+    plot.ground.area != area or not plot.ground.is_kept_water() or plot.is_connected
+  }) {
+    result.cut_off == 0
+  }
+
   // So what's dug, less what's filled or cut off, is the real change in the water that the area can
   // use, give or take the three roundings.
   spec gain = plots.sum(plot => usable_water_gained(plot, area))
@@ -92,6 +98,7 @@ pub fn Takeoff.of(plots: [Plot], contacts: [Contact], area: Int) -> Takeoff {
     result.dug == 0 and result.banks_dug == 0
   }
 
+  proof gain_adds_up(plots, area)
   banks_today = contacts.sum(contact => bank_length(plots, contact, area, :today))
   banks_kept = contacts.sum(contact => bank_length(plots, contact, area, :kept))
   Takeoff {
@@ -115,6 +122,13 @@ spec fn usable_water_gained(plot: Plot, area: Int) -> Int {
   today = if plot.ground.before is :ditch | :pond { plot.size } else { 0 }
   planned = if plot.ground.after is :ditch | :pond and plot.is_connected { plot.size } else { 0 }
   planned - today
+}
+
+proof fn gain_adds_up(plots: [Plot], area: Int) {
+  claim plots.sum(plot => usable_water_gained(plot, area))
+    == measure(plots, area, :dug) - measure(plots, area, :filled) - measure(plots, area, :cut_off)
+
+  if plots.size > 0 { gain_adds_up(plots[..plots.size - 1], area) }
 }
 
 // The micrometers along which the area's water meets grass, with each contact seen from both sides.

@@ -6,6 +6,8 @@ import ./plan { Plan, Shape }
 import ./survey { Patch, Survey }
 import ./takeoff { Takeoff }
 
+part proofs/water
+
 pub type Time = today | planned
 
 fn is_wet(ground: Ground, time: Time) -> Bool {
@@ -31,17 +33,24 @@ pub fn find_connected(plan: Plan, survey: Survey) -> List<Bool> {
     }
   }
 
+  // An area that's left with water of its own has some that's connected, and one that has had none
+  // filled has none cut off.
+  claim every i, patch in survey.patches {
+    if is_own_water(patch.ground) {
+      (any j, other in survey.patches {
+        result[j] and is_own_water(other.ground) and other.ground.area == patch.ground.area
+      }) and (result[i] or has_filled_water(survey.patches, patch.ground.area))
+    }
+  }
+
   // Another area's ditch can't stand in for an area's own, however the plan is drawn.
   claim every i in 0..result.size {
     if result[i] { has_own_water(survey.patches, survey.patches[i].ground.area) }
   }
 
   planned_joins = joins(plan, survey, :planned)
-  is_main = main_water(
-    survey,
-    open_links(survey.patches, joins(plan, survey, :today), :today),
-    open_links(survey.patches, planned_joins, :planned),
-  )
+  links_today = open_links(survey.patches, joins(plan, survey, :today), :today)
+  is_main = main_water(survey, links_today, open_links(survey.patches, planned_joins, :planned))
   steps = spread_from(is_main, survey.patches, planned_joins)
   prove every i in 0..steps.size {
     if steps[i] is not none {
@@ -53,7 +62,34 @@ pub fn find_connected(plan: Plan, survey: Survey) -> List<Bool> {
     chain_from(i, steps, plan, survey, planned_joins)
   }
 
-  steps.map(count => count is not none)
+  is_connected = steps.map(count => count is not none)
+  prove every a in 0..steps.size {
+    every b in 0..steps.size {
+      if can_flow(plan, survey, a, b) { is_connected[a] == is_connected[b] }
+    }
+  }
+
+  prove every i in 0..steps.size {
+    every j in 0..steps.size {
+      if flow.are_linked(i, j, links_today) {
+        survey.patches[i].ground.area == survey.patches[j].ground.area
+          and (is_connected[i] == is_connected[j]
+            or has_filled_water(survey.patches, survey.patches[i].ground.area))
+      }
+    }
+  } by {
+    stays_one_body(i, j, is_connected, plan, survey, links_today)
+  }
+
+  is_connected
+}
+
+pub spec fn has_filled_water(patches: [Patch], area: Int?) -> Bool {
+  any patch in patches {
+    patch.ground.area == area
+      and patch.ground.before is :ditch | :pond
+      and patch.ground.after is :grass | :paving | :roof
+  }
 }
 
 // Patches, by their positions in the survey.
@@ -102,31 +138,6 @@ pub spec fn opens_into(end: Point, patches: [Patch], i: Int, time: Time) -> Bool
   cover is :ditch | :pond and patch.holds(end)
 }
 
-// Follows the steps back from a connected patch.
-proof fn chain_from(i: Int, steps: [Int?], plan: Plan, survey: Survey, joins: [Link]) {
-  require steps.size == survey.patches.size and 0 <= i < steps.size
-  require every other in 0..steps.size { is_fed(other, steps, survey.patches, joins) }
-  require every join in joins { is_joined(plan, survey, join.a, join.b, :planned) }
-  claim if steps[i] is not none { reaches_own_water(plan, survey, i) }
-  decreases steps[i] else 0
-
-  if steps[i] is none { return }
-  if is_own_water(survey.patches[i].ground) {
-    prove leads_home(Chain { patches: [i] }, plan, survey, i)
-  } else if joins.first_where(
-    join => flow.is_step_back(join, i, steps) and can_pass(survey.patches, join)
-  ) is some(join) {
-    next = if join.a == i { join.b } else { join.a }
-    chain_from(next, steps, plan, survey, joins)
-    prove can_flow(plan, survey, i, next)
-    prove every rest: Chain {
-      if leads_home(rest, plan, survey, next) { reaches_own_water(plan, survey, i) }
-    } by {
-      prove leads_home(Chain { patches: [i] + rest.patches }, plan, survey, i)
-    }
-  }
-}
-
 // Says for each patch how many joins lie between it and its area's main water, if it gets there.
 fn spread_from(is_main: [Bool], patches: [Patch], joins: [Link]) -> List<Int?> {
   claim result.size == patches.size
@@ -167,18 +178,6 @@ spec fn is_fed(i: Int, steps: [Int?], patches: [Patch], joins: [Link]) -> Bool {
     and (is_own_water(patches[i].ground) or any join in joins {
       flow.is_step_back(join, i, steps) and can_pass(patches, join)
     })
-}
-
-proof fn leads_to_own_water(i: Int, steps: [Int?], patches: [Patch], joins: [Link]) {
-  require steps.size == patches.size and 0 <= i < steps.size
-  require every other in 0..patches.size { is_fed(other, steps, patches, joins) }
-  claim if steps[i] is not none { has_own_water(patches, patches[i].ground.area) }
-  decreases steps[i] else 0
-
-  if joins.first_where(join => flow.is_step_back(join, i, steps) and can_pass(patches, join))
-      is some(join) {
-    leads_to_own_water(if join.a == i { join.b } else { join.a }, steps, patches, joins)
-  }
 }
 
 // The pairs of patches that touch, or that have a culvert between them.
@@ -249,23 +248,59 @@ fn is_open(patches: [Patch], join: Link, time: Time) -> Bool {
 // Each body of water that an area has today is its own water. If the plan cuts one in two, the part
 // that keeps the most of it stays so, and the other part has to be joined up again to count.
 fn main_water(survey: Survey, links_today: [Link], links_planned: [Link]) -> List<Bool> {
+  claim result.size == survey.patches.size
+  claim every i, patch in survey.patches {
+    if patch.ground.is_kept_water() { has_main_part(i, result, survey.patches, links_today) }
+  }
+
   patches = survey.patches
   var is_main = List.filled(patches.size, false)
   wet_today =
     List.filled_by(patches.size, i => Size(i)).filter(i => patches[i].ground.before.is_water())
-  for body in flow.groups(wet_today, patches.size, links_today) {
+  bodies = flow.groups(wet_today, patches.size, links_today)
+  for at, body in bodies {
+    invariant is_main.size == patches.size
+    invariant every done in bodies[..at] {
+      every i in done {
+        if patches[i].ground.is_kept_water() { has_main_part(i, is_main, patches, links_today) }
+      }
+    }
+
     kept = body.filter(i => patches[i].ground.is_kept_water())
     parts = flow.groups(kept, patches.size, links_planned)
     main = main_part(parts, survey, links_planned) else continue
-    for i in main { is_main[i] = true }
+    spec before = is_main
+    for marked, i in main {
+      invariant is_main.size == patches.size
+        and every j in 0..patches.size { is_main[j] == (before[j] or main[..marked].has(j)) }
+
+      is_main[i] = true
+    }
+
+    prove is_main[main[0]] and body.has(main[0]) and patches[main[0]].ground.is_kept_water()
   }
 
   is_main
 }
 
+// Whether some of the body of water that this patch belongs to today stays, and is marked as main.
+spec fn has_main_part(i: Int, is_main: [Bool], patches: [Patch], links_today: [Link]) -> Bool {
+  any j, patch in patches {
+    is_main.get(j) == true and patch.ground.is_kept_water() and flow.are_linked(i, j, links_today)
+  }
+}
+
 // Parts that are less than 0.1 m² apart in size are told apart by the water and the banks that each
 // would keep connected. Their order can't decide, since that depends on which way the site faces.
 fn main_part(parts: [List<Size>], survey: Survey, links: [Link]) -> List<Size>? {
+  // No part is larger than the one that's kept, by 0.1 m² or more.
+  claim if result is some(main) {
+    parts.has(main)
+      and every part in parts { size_of(part, survey) < size_of(main, survey) + 100_000 }
+  } else {
+    parts.is_empty()
+  }
+
   most = try parts.map(part => size_of(part, survey)).max()
   largest = parts.filter(part => most - size_of(part, survey) < 100_000)
   if largest is [only] { return only }

@@ -1,0 +1,82 @@
+// The lemmas behind the claims on connected water.
+part of water
+
+proof fn leads_to_own_water(i: Int, steps: [Int?], patches: [Patch], joins: [Link]) {
+  require steps.size == patches.size and 0 <= i < steps.size
+  require every other in 0..patches.size { is_fed(other, steps, patches, joins) }
+  claim if steps[i] is not none { has_own_water(patches, patches[i].ground.area) }
+  decreases steps[i] else 0
+
+  if joins.first_where(join => flow.is_step_back(join, i, steps) and can_pass(patches, join))
+      is some(join) {
+    leads_to_own_water(if join.a == i { join.b } else { join.a }, steps, patches, joins)
+  }
+}
+
+// Follows the steps back from a connected patch.
+proof fn chain_from(i: Int, steps: [Int?], plan: Plan, survey: Survey, joins: [Link]) {
+  require steps.size == survey.patches.size and 0 <= i < steps.size
+  require every other in 0..steps.size { is_fed(other, steps, survey.patches, joins) }
+  require every join in joins { is_joined(plan, survey, join.a, join.b, :planned) }
+  claim if steps[i] is not none { reaches_own_water(plan, survey, i) }
+  decreases steps[i] else 0
+
+  if steps[i] is none { return }
+  if is_own_water(survey.patches[i].ground) {
+    prove leads_home(Chain { patches: [i] }, plan, survey, i)
+  } else if joins.first_where(
+    join => flow.is_step_back(join, i, steps) and can_pass(survey.patches, join)
+  ) is some(join) {
+    next = if join.a == i { join.b } else { join.a }
+    chain_from(next, steps, plan, survey, joins)
+    prove can_flow(plan, survey, i, next)
+    prove every rest: Chain {
+      if leads_home(rest, plan, survey, next) { reaches_own_water(plan, survey, i) }
+    } by {
+      prove leads_home(Chain { patches: [i] + rest.patches }, plan, survey, i)
+    }
+  }
+}
+
+// A body of today's water lies in one area, and stays in one piece if none of that area's is
+// filled.
+proof fn stays_one_body(
+  i: Int,
+  j: Int,
+  is_connected: [Bool],
+  plan: Plan,
+  survey: Survey,
+  links_today: [Link],
+) {
+  require is_connected.size == survey.patches.size
+  require 0 <= i < is_connected.size and 0 <= j < is_connected.size
+  require every link in links_today {
+    link.a < is_connected.size
+      and link.b < is_connected.size
+      and is_open(survey.patches, link, :today)
+      and is_joined(plan, survey, link.a, link.b, :today)
+  }
+
+  require every a in 0..is_connected.size {
+    every b in 0..is_connected.size {
+      if can_flow(plan, survey, a, b) { is_connected[a] == is_connected[b] }
+    }
+  }
+
+  spec area = survey.patches[i].ground.area
+  claim if flow.are_linked(i, j, links_today) {
+    survey.patches[j].ground.area == area
+      and (is_connected[i] == is_connected[j] or has_filled_water(survey.patches, area))
+  }
+
+  in_area = survey.patches.map(patch => patch.ground.area == area)
+  prove flow.crosses_no_link(flow.Fence { is_inside: in_area }, links_today)
+  if not has_filled_water(survey.patches, area) {
+    prove every link in links_today {
+      if in_area[link.a] { can_flow(plan, survey, link.a, link.b) }
+    }
+
+    is_inside = range_list(0, in_area.size).map(k => in_area[k] and is_connected[k])
+    prove flow.crosses_no_link(flow.Fence { is_inside }, links_today)
+  }
+}
