@@ -171,12 +171,6 @@ test "a site has the same banks when it's flipped over" (drawn: [Block; 5], is_d
   expect banks(sites.redrawn(plan, (x, y) => (y, x))) == banks(plan)
 }
 
-// Rounding its corners parts the sides that a turned site had in common, by a millimeter or so.
-fn turned(plan: Plan, degrees: F64) -> Plan {
-  (cos, sin) = (degrees.to_radians().cos(), degrees.to_radians().sin())
-  sites.redrawn(plan, (x, y) => (x * cos - y * sin, x * sin + y * cos))
-}
-
 type Quarters = Int where 0 <= it < 4
 type Thousandths = Int where -45_000 <= it <= 45_000
 
@@ -191,7 +185,7 @@ test "a site has the same banks at any angle" (
     ((x / 1000.0).floor() * 3000.0, (y / 1000.0).floor() * 3000.0)
   })
 
-  expect banks(turned(plan, F64(90 * quarters) + F64(degrees) / 1000.0)) == banks(plan)
+  expect banks(sites.turned(plan, F64(90 * quarters) + F64(degrees) / 1000.0)) == banks(plan)
 }
 
 type Choice = Int where 0 <= it < 8

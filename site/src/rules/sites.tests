@@ -46,6 +46,12 @@ pub fn redrawn(plan: Plan, move: fn(F64, F64) -> (F64, F64)) -> Plan {
   }
 }
 
+// Rounding its corners parts the sides that a turned site had in common, by a millimeter or so.
+pub fn turned(plan: Plan, degrees: F64) -> Plan {
+  (cos, sin) = (degrees.to_radians().cos(), degrees.to_radians().sin())
+  redrawn(plan, (x, y) => (x * cos - y * sin, x * sin + y * cos))
+}
+
 pub const west = 0
 pub const east = 1
 

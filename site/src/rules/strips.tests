@@ -1,0 +1,175 @@
+// Checks the mowing strips against a slow model, which knows nothing of patches: it lays a site out
+// in cells, and measures from every cell of an obstacle to every cell of a ditch.
+import random { Rng }
+import ./findings
+import ./geometry { Point }
+import ./plan { Cover, Hundredths, Kind, Levels, Plan, Rules, Tenths }
+import ./review { Review }
+import ./sites { Sketch }
+
+const side = 9
+
+// A rectangle of whole cells, which doesn't take in `right` or `bottom`.
+data Block { kind: Kind, left: Int, top: Int, right: Int, bottom: Int }
+
+// `xs` and `ys` are the lines between the cells. Each block has a bank height, in case it's an
+// area.
+data Site { xs: List<Int>, ys: List<Int>, blocks: List<Block>, heights: List<Int>, rules: Rules }
+
+fn random_site(edit rng: Rng) -> Site {
+  var blocks: List<Block> = [
+    Block { kind: :area, left: 0, top: 0, right: 5, bottom: side },
+    Block { kind: :area, left: 5, top: 0, right: side, bottom: side - 1 },
+  ]
+  usual: List<Kind> = [:existing_ditch, :ditch, :building, :existing_roof, :pond]
+  others = Kind.all.filter(kind => not kind.is_culvert())
+  var kinds = usual + List.filled_by(4, _ => others[rng.below(others.size)])
+  rng.shuffle(edit kinds)
+  for kind in kinds {
+    (left, top) = (rng.below(side), rng.below(side))
+    (right, bottom) = (min(left + 1 + rng.below(4), side), min(top + 1 + rng.below(4), side))
+    blocks.push(Block { kind, left, top, right, bottom })
+  }
+
+  Site {
+    xs: random_lines(edit rng),
+    ys: random_lines(edit rng),
+    heights: blocks.map(_ => 1 + rng.below(200)),
+    rules: Rules {
+      existing_slope: Tenths.units(rng.below(40)),
+      new_slope: Tenths.units(rng.below(40)),
+      strip_width: Tenths.units(rng.below(120)),
+    },
+    blocks,
+  }
+}
+
+// Most cells are narrower than a strip. The wide ones make long sides, far from the origin.
+fn random_lines(edit rng: Rng) -> List<Int> {
+  var lines: List<Int> = [-rng.below(1_300_000)]
+  for i in 0..side {
+    lines.push(lines[i] + 500 + rng.below(if rng.chance(0.15) { 140_000 } else { 4000 }))
+  }
+
+  lines
+}
+
+fn Site.plan(self) -> Plan {
+  drawn = sites.site(@blocks.map(block => Sketch {
+    kind: block.kind,
+    corners: geometry.rectangle(
+      Point { x: @xs[block.left], y: @ys[block.top] },
+      Point { x: @xs[block.right], y: @ys[block.bottom] },
+    ),
+  }))
+
+  var shapes = copy drawn.shapes
+  for i, edit shape in shapes {
+    shape.levels = Levels { bank_height: Hundredths.units(@heights[i]) }
+  }
+
+  Plan { ..drawn, shapes, rules: @rules }
+}
+
+// A cover, and the shape that it belongs to.
+data Surface { cover: Cover, shape: Int }
+data Cell { x: Int, y: Int, surface: Surface, is_new: Bool, bank_width: Int }
+
+fn Site.cell(self, x: Int, y: Int) -> Cell {
+  var height = 0, today = Surface { cover: :grass, shape: -1 }, proposals = List<(Int, Kind)>()
+  for shape, block in @blocks {
+    if not (block.left <= x < block.right and block.top <= y < block.bottom) { continue }
+    match block.kind {
+      :area => height = @heights[shape]
+      :existing_roof => today = Surface { cover: :roof, shape }
+      :existing_paving => today = Surface { cover: :paving, shape }
+      :existing_ditch => today = Surface { cover: :ditch, shape }
+      :existing_pond => if today.cover != :ditch { today = Surface { cover: :pond, shape } }
+      else => proposals.push((shape, block.kind))
+    }
+  }
+
+  var surface = today
+  for (shape, kind) in proposals {
+    match kind {
+      :building => surface = Surface { cover: :roof, shape }
+      :paving => surface = Surface { cover: :paving, shape }
+      :ditch => surface = if today.cover == :ditch {
+        today
+      } else {
+        Surface { cover: :ditch, shape }
+      }
+      :pond if surface.cover != :ditch => surface = Surface { cover: :pond, shape }
+      :fill if surface.cover is :ditch | :pond => surface = Surface { cover: :grass, shape }
+      else => {}
+    }
+  }
+
+  was_wet = today.cover is :ditch | :pond
+  is_new = surface != today and not (surface.cover == :pond and was_wet)
+  slope = if was_wet { @rules.existing_slope } else { @rules.new_slope }
+  Cell { x, y, surface, is_new, bank_width: slope.units * height }
+}
+
+// The millimeters between two columns, or two rows.
+fn between(lines: [Int], a: Int, b: Int) -> F64 {
+  F64(max(0, lines[max(a, b)] - lines[min(a, b) + 1]))
+}
+
+// An obstacle, a ditch, and whether the obstacle is a building.
+type Pair = (Int, Int, Bool)
+
+// How much room there is between each obstacle and the top of each ditch's bank, however much.
+fn Site.room(self) -> Map<Pair, Int> {
+  cells = List.filled_by(side * side, i => @cell(i % side, i / side))
+  var room = Map<Pair, Int>()
+  for ditch in cells.filter(cell => cell.surface.cover == :ditch) {
+    for cell in cells {
+      is_building = cell.surface.cover == :roof
+      is_in_the_way = is_building or (cell.surface.cover == :pond and cell.is_new)
+      if not (is_in_the_way and (cell.is_new or ditch.is_new)) { continue }
+
+      distance = between(@xs, cell.x, ditch.x).hypot(between(@ys, cell.y, ditch.y))
+      clear = max(0, geometry.rounded(distance) - ditch.bank_width)
+      pair = (cell.surface.shape, ditch.surface.shape, is_building)
+      room[pair] = min(clear, room.get(pair) else clear)
+    }
+  }
+
+  room
+}
+
+fn reported(plan: Plan) -> Map<Pair, Int> {
+  var room = Map<Pair, Int>()
+  for finding in findings.list(plan, Review.of(plan)) {
+    if finding is :strip_blocked(it) | :strip_cut(it) {
+      pair = (it.obstacle, it.ditch, finding.is_problem())
+      expect not room.has(pair)
+      room[pair] = it.clear_width
+    }
+  }
+
+  room
+}
+
+test "just what stands in a strip is reported, with the room that it leaves" (seed: Int) {
+  var rng = random.new(seed)
+  site = random_site(edit rng)
+  var blocked = site.room()
+  blocked.retain((_, clear) => clear < site.rules.strip_width.units * 100)
+  expect reported(site.plan()) == blocked
+}
+
+test "a site has the same strips at any angle, to within 3 mm" (seed: Int) {
+  var rng = random.new(seed)
+  site = random_site(edit rng)
+
+  // Half of the sites are left almost square to the map, so that their sides are almost level.
+  angle = rng.float() * if rng.chance(0.5) { 360.0 } else { 0.01 }
+  (room, found) = (site.room(), reported(sites.turned(site.plan(), angle)))
+  strip = site.rules.strip_width.units * 100
+  for pair, _ in found { expect room.has(pair) }
+  for pair, clear in room {
+    expect ((found.get(pair) else strip) - min(clear, strip)).abs() <= 3
+  }
+}
