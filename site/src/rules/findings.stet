@@ -72,13 +72,9 @@ fn shared_water(plan: Plan, review: Review) -> List<Finding> {
 }
 
 fn in_strips(plan: Plan, review: Review) -> List<Finding> {
-  mowing.obstructions(plan, review.survey.patches).map(found => {
-    if plan.shape(found.obstacle)?.kind == :pond {
-      Finding.strip_cut(found)
-    } else {
-      Finding.strip_blocked(found)
-    }
-  })
+  patches = review.survey.patches
+  mowing.obstructions(plan, patches, :building).map(found => Finding.strip_blocked(found))
+    + mowing.obstructions(plan, patches, :new_pond).map(found => Finding.strip_cut(found))
 }
 
 fn about(shape: Shape, review: Review) -> List<Finding> {

@@ -16,7 +16,11 @@ pub data Segment { from: Point, to: Point }
 pub data Bounds { left: Int, top: Int, right: Int, bottom: Int }
 
 // The nearest whole number to a length that has been calculated.
-pub fn rounded(length: F64) -> Int { length.round().to_int() else panic("a length is finite") }
+pub fn rounded(length: F64) -> Int {
+  claim if 0.0 <= length <= 1e9 { F64(result) >= length - 0.6 }
+
+  length.round().to_int() else panic("a length is finite")
+}
 
 // The nearest point on the site to a position that has been calculated.
 pub fn Point.nearest(x: F64, y: F64) -> Point {
@@ -31,24 +35,46 @@ pub fn Point.in_meters(x: F64, y: F64) -> Point { Point.nearest(x * F64(meter), 
 pub fn Point.position(self) -> (F64, F64) { (F64(@x), F64(@y)) }
 
 pub fn Point.distance_to(self, other: Point) -> F64 {
+  claim result >= F64((other.x - @x).abs()) - 0.01
+  claim result >= F64((other.y - @y).abs()) - 0.01
+  claim 0.0 <= result <= 1e7
+
   (across, down) = (F64(other.x - @x), F64(other.y - @y))
   (across * across + down * down).sqrt()
 }
 
 pub fn Segment.length(self) -> F64 { @from.distance_to(@to) }
 
+pub fn Segment.millimeters(self) -> Int {
+  claim result >= (@to.x - @from.x).abs() and result >= (@to.y - @from.y).abs()
+
+  rounded(@length())
+}
+
+// The fraction is from 0 to 1.
 pub fn Segment.point_at(self, fraction: F64) -> Point {
-  Point.nearest(
-    F64(@from.x) + fraction * F64(@to.x - @from.x),
-    F64(@from.y) + fraction * F64(@to.y - @from.y),
-  )
+  claim @spans(result)
+
+  Point { x: part_way(@from.x, @to.x, fraction), y: part_way(@from.y, @to.y, fraction) }
+}
+
+fn part_way(from: Coordinate, to: Coordinate, fraction: F64) -> Coordinate {
+  (F64(from) + fraction * F64(to - from)).round().to_int_clamped(min(from, to), max(from, to))
 }
 
 pub fn Segment.point_nearest(self, point: Point) -> Point {
+  claim @spans(result)
+
   if @from == @to { return @from }
 
   (across, down) = (@to.x - @from.x, @to.y - @from.y)
   @point_at((F64(@progress_of(point)) / F64(across * across + down * down)).clamp(0.0, 1.0))
+}
+
+// Whether the point is in the rectangle that has the segment as a diagonal.
+pub spec fn Segment.spans(self, point: Point) -> Bool {
+  min(@from.x, @to.x) <= point.x <= max(@from.x, @to.x)
+    and min(@from.y, @to.y) <= point.y <= max(@from.y, @to.y)
 }
 
 // How far along the segment a point lies, times the segment's length.
@@ -121,6 +147,8 @@ pub fn is_flat(corners: [Point]) -> Bool {
 }
 
 pub fn Bounds.around(points: [Point]) -> Bounds {
+  claim every point in points { result.holds(point) }
+
   (xs, ys) = (points.map(point => point.x), points.map(point => point.y))
   Bounds {
     left: xs.min() else 0,
@@ -128,6 +156,10 @@ pub fn Bounds.around(points: [Point]) -> Bounds {
     right: xs.max() else 0,
     bottom: ys.max() else 0,
   }
+}
+
+pub spec fn Bounds.holds(self, point: Point) -> Bool {
+  @left <= point.x <= @right and @top <= point.y <= @bottom
 }
 
 pub fn Bounds.width(self) -> Int { @right - @left }

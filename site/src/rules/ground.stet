@@ -38,6 +38,10 @@ pub fn Ground.under(layers: [Layer]) -> Ground {
     result.after == result.before
   }
 
+  claim if layers.any(layer => layer.kind is :building | :paving | :pond | :ditch) {
+    result.changed_by is not none
+  }
+
   // No water appears unless it's dug. A building stays, and so does its debt, unless paving or
   // water is drawn over it, so a fill can't hide one.
   claim if result.is_new_water() { layers.any(layer => layer.kind is :pond | :ditch) }

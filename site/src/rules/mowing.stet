@@ -1,34 +1,131 @@
 // A mowing machine drives along a strip on each side of a ditch, which starts at the top of the
 // bank.
-import ./geometry { Bounds, Segment }
+import ./geometry { Bounds, Point, Segment }
 import ./ground { Ground }
 import ./plan { Plan }
 import ./survey { Patch }
+
+part proofs/mowing
 
 // A building or a new pond that lies in a ditch's strip. `gap` is the shortest line from it to the
 // water, and `clear_width` is how many millimeters of the strip are left there.
 pub data Obstruction { obstacle: Int, ditch: Int, gap: Segment, clear_width: Int }
 
-// A piece of a ditch or of an obstacle.
-data Piece { shape: Int, is_new: Bool, sides: List<Segment>, bounds: Bounds, bank_width: Int }
+pub type Obstacle = building | new_pond
 
-// Gives the narrowest place between each obstacle and each ditch. Paving can be driven on, a ditch
-// that's filled needs no mowing, and the plan isn't blamed for what's already in the way.
-pub fn obstructions(plan: Plan, patches: [Patch]) -> List<Obstruction> {
-  ditches =
-    patches.filter(patch => patch.ground.after == :ditch).map(patch => Piece.of(patch, plan))
-  obstacles = patches.filter(patch => is_obstacle(patch.ground)).map(patch => Piece.of(patch, plan))
+// A piece of a ditch or of an obstacle.
+type Piece { shape: Int, is_new: Bool, sides: List<Segment>, bounds: Bounds, bank_width: Int }
+  claim @sides.size == 4
+  claim every side in @sides { @bounds.holds(side.from) and @bounds.holds(side.to) }
+
+// Gives the narrowest place between each obstacle of this kind and each ditch. Paving can be driven
+// on, a ditch that's filled needs no mowing, and the plan isn't blamed for what's already in the
+// way.
+pub fn obstructions(plan: Plan, patches: [Patch], kind: Obstacle) -> List<Obstruction> {
+  // All that stands in a strip is reported, with no more room than it leaves anywhere.
+  claim every obstacle in patches {
+    every ditch in patches {
+      if is_in_strip(plan, kind, obstacle, ditch) {
+        any found in result {
+          names(found, obstacle, ditch) and found.clear_width <= room_between(plan, obstacle, ditch)
+        }
+      }
+    }
+  }
+
+  // Nothing else is reported.
+  claim every found in result {
+    any obstacle in patches {
+      any ditch in patches {
+        is_in_strip(plan, kind, obstacle, ditch)
+          and names(found, obstacle, ditch)
+          and found.clear_width == room_between(plan, obstacle, ditch)
+      }
+    }
+  }
+
+  ditches = pieces(plan, patches, ground => ground.after == :ditch)
+  obstacles = pieces(plan, patches, ground => is_obstacle(ground, kind))
+  narrowest_places(obstacles, ditches, strip_width(plan))
+}
+
+// Whether the first patch is such an obstacle and the second is a ditch, the plan makes at least
+// one of them, and there's less room between them than the board asks for.
+pub spec fn is_in_strip(plan: Plan, kind: Obstacle, obstacle: Patch, ditch: Patch) -> Bool {
+  is_that_kind = match kind {
+    :building => obstacle.ground.after == :roof
+    :new_pond =>
+      obstacle.ground.after == :pond and obstacle.ground.before is :grass | :paving | :roof
+  }
+
+  is_that_kind
+    and ditch.ground.after == :ditch
+    and (obstacle.ground.changed_by is not none or ditch.ground.before != :ditch)
+    and room_between(plan, obstacle, ditch) < plan.rules.strip_width.units * 100
+}
+
+// The millimeters from an obstacle to the top of a ditch's bank.
+pub spec fn room_between(plan: Plan, obstacle: Patch, ditch: Patch) -> Int {
+  gap = shortest_line(geometry.sides(obstacle.corners()), geometry.sides(ditch.corners()))
+  max(0, gap.millimeters() - bank_width(plan, ditch.ground))
+}
+
+// Whether the obstruction blames shapes that lie over these two patches and give them their covers.
+pub spec fn names(found: Obstruction, obstacle: Patch, ditch: Patch) -> Bool {
+  gives_cover(found.obstacle, obstacle) and gives_cover(found.ditch, ditch)
+}
+
+pub spec fn gives_cover(shape: Int, patch: Patch) -> Bool {
+  any layer in patch.layers { layer.id == shape and layer.kind.cover == patch.ground.after }
+}
+
+fn narrowest_places(obstacles: [Piece], ditches: [Piece], strip: Int) -> List<Obstruction> {
+  claim every obstacle in obstacles {
+    every ditch in ditches {
+      if blocks(obstacle, ditch, strip) {
+        any found in result {
+          found.obstacle == obstacle.shape
+            and found.ditch == ditch.shape
+            and found.clear_width <= room(obstacle, ditch)
+        }
+      }
+    }
+  }
+
+  claim every found in result { is_real(found, obstacles, ditches, strip) }
 
   var narrowest = Map<(Int, Int), Obstruction>()
-  for obstacle in obstacles {
-    for ditch in ditches {
-      is_near = obstacle.bounds.is_within(ditch.bank_width + strip_width(plan), ditch.bounds)
+  for i, obstacle in obstacles {
+    invariant every pair, found in narrowest {
+      pair == (found.obstacle, found.ditch) and is_real(found, obstacles, ditches, strip)
+    }
+
+    invariant every done in obstacles[..i] {
+      every ditch in ditches { is_noted(done, ditch, strip, narrowest) }
+    }
+
+    for j, ditch in ditches {
+      invariant every pair, found in narrowest {
+        pair == (found.obstacle, found.ditch) and is_real(found, obstacles, ditches, strip)
+      }
+
+      invariant every done in obstacles[..i] {
+        every other in ditches { is_noted(done, other, strip, narrowest) }
+      }
+
+      invariant every done in ditches[..j] { is_noted(obstacle, done, strip, narrowest) }
+
+      is_near = obstacle.bounds.is_within(ditch.bank_width + strip, ditch.bounds)
+      prove if not is_near { room(obstacle, ditch) >= strip } by {
+        far_apart(obstacle, ditch, ditch.bank_width + strip)
+      }
+
       if not (is_near and (obstacle.is_new or ditch.is_new)) { continue }
 
       gap = shortest_line(obstacle.sides, ditch.sides)
-      clear_width = max(0, geometry.rounded(gap.length()) - ditch.bank_width)
+      clear_width = max(0, gap.millimeters() - ditch.bank_width)
       pair = (obstacle.shape, ditch.shape)
-      if clear_width < (narrowest.get(pair)?.clear_width else strip_width(plan)) {
+      if clear_width < (narrowest.get(pair)?.clear_width else strip) {
         narrowest[pair] = Obstruction {
           obstacle: obstacle.shape,
           ditch: ditch.shape,
@@ -42,11 +139,35 @@ pub fn obstructions(plan: Plan, patches: [Patch]) -> List<Obstruction> {
   narrowest.values()
 }
 
-fn is_obstacle(ground: Ground) -> Bool {
-  ground.after == :roof or (ground.after == :pond and ground.is_new_water())
+fn is_obstacle(ground: Ground, kind: Obstacle) -> Bool {
+  match kind {
+    :building => ground.after == :roof
+    :new_pond => ground.after == :pond and ground.is_new_water()
+  }
+}
+
+fn pieces(plan: Plan, patches: [Patch], is_wanted: fn(Ground) -> Bool) -> List<Piece> {
+  claim every patch in patches {
+    if is_wanted(patch.ground) {
+      any piece in result { stands_for(piece, patch, plan) }
+    }
+  }
+
+  claim every piece in result {
+    any patch in patches { is_wanted(patch.ground) and stands_for(piece, patch, plan) }
+  }
+
+  var found = List<Piece>()
+  for patch in patches {
+    if is_wanted(patch.ground) { found.push(Piece.of(patch, plan)) }
+  }
+
+  found
 }
 
 fn Piece.of(patch: Patch, plan: Plan) -> Piece {
+  claim stands_for(result, patch, plan)
+
   ground = patch.ground
   is_new = if ground.after == :ditch {
     ground.before != :ditch
@@ -69,11 +190,26 @@ fn Piece.of(patch: Patch, plan: Plan) -> Piece {
 
 // Pieces don't overlap, so the shortest line between two of them ends at a corner of one.
 fn shortest_line(a: [Segment], b: [Segment]) -> Segment {
+  require a.size == 4 and b.size == 4
+  claim never panics
+  claim runs_from_corner(result, a, b) or runs_from_corner(result, b, a)
+  claim every own in a {
+    every other in b {
+      result.millimeters() <= line_to(other, own.from).millimeters()
+        and result.millimeters() <= line_to(own, other.from).millimeters()
+    }
+  }
+
   lines = lines_from_corners(a, b) + lines_from_corners(b, a)
-  lines.min_by(line => geometry.rounded(line.length())) else panic("a piece has sides")
+  lines.min_by(line => line.millimeters()) else panic("a piece has sides")
 }
 
 fn lines_from_corners(own: [Segment], other: [Segment]) -> List<Segment> {
+  claim every line in result { runs_from_corner(line, own, other) }
+  claim every start in own {
+    every side in other { result.has(line_to(side, start.from)) }
+  }
+
   own.flat_map(start => other.map(side => Segment {
     from: start.from,
     to: side.point_nearest(start.from),
@@ -86,6 +222,20 @@ pub fn strip_width(plan: Plan) -> Int { plan.rules.strip_width.units * 100 }
 // The millimeters from this water's edge to the top of its bank. Outside the areas, no height is
 // known.
 pub fn bank_width(plan: Plan, water: Ground) -> Int {
+  // The bank has the height of its own area, and the slope of a new bank only where the water is
+  // new.
+  claim if plan.shapes.first_where(shape => shape.id == water.area) is some(own) {
+    result
+      == own.levels.bank_height.units
+        * if water.before is :ditch | :pond {
+          plan.rules.existing_slope.units
+        } else {
+          plan.rules.new_slope.units
+        }
+  } else {
+    result == 0
+  }
+
   area = plan.shape(water.area else return 0) else return 0
   slope = if water.before.is_water() { plan.rules.existing_slope } else { plan.rules.new_slope }
   slope.units * area.levels.bank_height.units

@@ -5,7 +5,9 @@ import ./survey { Survey }
 // The west ditch's water ends at y = 14. Its bank is 0.8 × 1.5 = 1.2 m wide, so its strip runs
 // from 15.2 to 20.2.
 fn found(drawn: Plan) -> List<(Int, Int, Int)> {
-  obstructions(drawn, Survey.of(drawn).patches).map(it => (it.obstacle, it.ditch, it.clear_width))
+  patches = Survey.of(drawn).patches
+  all = Obstacle.all.flat_map(kind => obstructions(drawn, patches, kind))
+  all.map(it => (it.obstacle, it.ditch, it.clear_width))
 }
 
 fn wedge(tip: F64) -> Sketch {
