@@ -1,5 +1,6 @@
 // The sentences and ledger lines that the side panel and the printed sheet have in common.
 import fields
+import ./rules/assessment { Verdict }
 import ./rules/findings { Finding }
 import ./rules/ground { Effect }
 import ./rules/plan { Plan, Rules, Shape }
@@ -102,14 +103,12 @@ fn counts_as(plots: [Plot], area: Int) -> Text {
   if effects.is_empty() { "changes nothing" } else { effects.join(", ") }
 }
 
-pub fn verdict(plan: Plan, found: [Finding]) -> Text {
-  problems = found.count(finding => finding.is_problem())
-  if problems > 0 {
-    return "{problems.with_noun("problem", "problems")} to resolve"
+pub fn headline(verdict: Verdict) -> Text {
+  match verdict {
+    :problems(count) => "{count.with_noun("problem", "problems")} to resolve"
+    :nothing_proposed => "Nothing is proposed yet"
+    :passes => "The plan meets the board's rules"
   }
-
-  if plan.proposals().is_empty() { return "Nothing is proposed yet" }
-  "The plan meets the board's rules"
 }
 
 pub fn sentence(finding: Finding, plan: Plan) -> Text {

@@ -9,22 +9,21 @@ import ../state/editor
 import ../words
 
 pub view Verdict() {
-  live has_problems = document.found.any(finding => finding.is_problem())
-  live passes = not @has_problems and not document.plan.proposals().is_empty()
+  verdict = document.verdict
+  icon = match verdict {
+    :problems(_) => icons.triangle_alert
+    :nothing_proposed => icons.pencil_ruler
+    :passes => icons.circle_check
+  }
 
-  <p class="verdict" class.fails={@has_problems} class.passes={@passes} role="status">
-    <Icon
-      name={
-        if @has_problems {
-          icons.triangle_alert
-        } else if @passes {
-          icons.circle_check
-        } else {
-          icons.pencil_ruler
-        }
-      }
-    />
-    {report.verdict(document.plan, document.found)}
+  <p
+    class="verdict"
+    class.fails={verdict is :problems(_)}
+    class.passes={verdict == :passes}
+    role="status"
+  >
+    <Icon name={icon}/>
+    {report.headline(verdict)}
   </p>
 }
 

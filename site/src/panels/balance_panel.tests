@@ -41,3 +41,42 @@ test "the bars are to scale with each other" {
   provided = tab.bounding_box(css(".short .provided .track span")).width
   expect (provided / owed - 118.0 / 480.0).abs() < 0.01
 }
+
+test "each kind of problem fails the plan by itself" {
+  (shape, sentence) = each(
+    (box(:paving, 10, 50, 20, 60), "Water level area 0 needs 10.0 m² more open water."),
+    (
+      box(:building, 20, 20, 30, 30),
+      "Building 6 leaves 4.8 m of the 5.0 m mowing strip along Existing ditch 2.",
+    ),
+    (
+      box(:paving, 10, 110, 20, 120),
+      "Paving 6 has 100.0 m² outside every water level area, which can't be balanced.",
+    ),
+    (
+      box(:culvert, 90, 12, 110, 12),
+      "Culvert 6 joins two water level areas, which have to be kept apart.",
+    ),
+  )
+
+  // The building stands on an old yard, so it owes nothing. The pond is to spare, in the east.
+  tab = open_polder([box(:existing_paving, 20, 20, 30, 30), box(:pond, 150, 14, 170, 40), shape])
+  expect tab.texts(css(".findings .problem")) == [sentence]
+  expect tab.texts(css(".verdict.fails")) == ["1 problem to resolve"]
+  expect tab.count(css(".verdict.passes")) == 0
+}
+
+test "advice doesn't stop a plan from passing" {
+  tab = open_polder([
+    box(:pond, 20, 14, 30, 30), box(:pond, 90, 50, 110, 60), box(:culvert, 50, 12, 50, 30),
+  ])
+  expect (tab.count(css(".findings li")), tab.count(css(".findings .problem"))) == (5, 0)
+  expect tab.texts(css(".verdict.passes")) == ["The plan meets the board's rules"]
+  expect tab.count(css(".verdict.fails")) == 0
+}
+
+test "a site with no proposals neither passes nor fails" {
+  tab = open_polder([])
+  expect tab.texts(css(".verdict")) == ["Nothing is proposed yet"]
+  expect tab.count(css(".verdict.passes, .verdict.fails")) == 0
+}

@@ -69,7 +69,7 @@ fn wedge(length: Amount, slope: Slope, rise: Height) -> Int {
 }
 
 // What's provided less what's owed, with no rounding, in 20,000ths of a square meter.
-spec fn exact_surplus(measured: Takeoff, rules: Rules, rise: Height) -> Int {
+pub spec fn exact_surplus(measured: Takeoff, rules: Rules, rise: Height) -> Int {
   hard = measured.new_roof.units * rules.roof_ratio.units
     + measured.new_paving.units * rules.paving_ratio.units
   water_lost = (measured.filled.units + measured.cut_off.units) * rules.fill_ratio.units

@@ -1,7 +1,9 @@
 // What an officer needs to be told about a plan, beyond its figures.
+import ./flow { Link }
 import ./mowing { Obstruction }
 import ./plan { Plan, Shape }
 import ./review { Review }
+import ./survey { Patch }
 import ./takeoff { Amount }
 import ./water
 
@@ -32,6 +34,40 @@ pub fn Finding.subject(self) -> Int {
   }
 }
 
+// What stops a plan from being approved.
+pub spec fn breaks_a_rule(plan: Plan, review: Review) -> Bool {
+  (any account in review.accounts { account.balance.required() > account.balance.provided() })
+    or has_building_in_strip(plan, review.survey.patches)
+    or any shape in plan.proposals() { is_misplaced(shape, review) }
+}
+
+pub spec fn has_building_in_strip(plan: Plan, patches: [Patch]) -> Bool {
+  any building in patches {
+    any ditch in patches { mowing.is_in_strip(plan, :building, building, ditch) }
+  }
+}
+
+// A culvert that can only join different areas, or a shape with 0.05 m² or more outside them all.
+pub spec fn is_misplaced(shape: Shape, review: Review) -> Bool {
+  if shape.kind.is_culvert() {
+    return joins_only_different_areas(shape, review.survey.patches)
+  }
+
+  outside = review.plots.sum(plot => {
+    if plot.ground.changed_by == shape.id and plot.ground.area is none { plot.size } else { 0 }
+  })
+
+  outside >= 50_000
+}
+
+pub spec fn joins_only_different_areas(culvert: Shape, patches: [Patch]) -> Bool {
+  (any link: Link { water.is_piped(culvert, patches, link, :planned) }) and every link: Link {
+    if water.is_piped(culvert, patches, link, :planned) {
+      patches[link.a].ground.area != patches[link.b].ground.area
+    }
+  }
+}
+
 // The problems come first.
 pub fn list(plan: Plan, review: Review) -> List<Finding> {
   // No plan passes while one of its areas is short, whatever the others have to spare.
@@ -41,16 +77,38 @@ pub fn list(plan: Plan, review: Review) -> List<Finding> {
     }
   }
 
-  others = in_strips(plan, review)
-    + plan.proposals().flat_map(shape => about(shape, review))
-    + cut_off_water(review)
-    + shared_water(plan, review)
-  shortfalls(review) + others.sorted_by(finding => not finding.is_problem())
+  claim every found in mowing.obstructions(plan, review.survey.patches, :building) {
+    result.has(:strip_blocked(found))
+  }
+
+  // There's a problem just if a rule is broken.
+  claim has_problem(result) == breaks_a_rule(plan, review)
+
+  advice = cut_off_water(review) + shared_water(plan, review)
+  prove not has_problem(advice)
+  others = in_strips(plan, review) + about_proposals(plan, review) + advice
+  prove has_problem(others)
+    == (has_problem(in_strips(plan, review)) or has_problem(about_proposals(plan, review)))
+  spec has_other = has_problem(others)
+  sorted = others.sorted_by(finding => not finding.is_problem())
+  prove has_problem(sorted) == has_other
+  shortfalls(review) + sorted
 }
 
+pub spec fn has_problem(found: [Finding]) -> Bool { found.any(finding => finding.is_problem()) }
+
 fn shortfalls(review: Review) -> List<Finding> {
+  claim has_problem(result)
+    == any account in review.accounts { account.balance.required() > account.balance.provided() }
+
   short = review.accounts.filter(account => account.balance.shortfall() > 0)
   short.map(account => Finding.short(account.area.id, account.balance.shortfall()))
+}
+
+fn about_proposals(plan: Plan, review: Review) -> List<Finding> {
+  claim has_problem(result) == any shape in plan.proposals() { is_misplaced(shape, review) }
+
+  plan.proposals().flat_map(shape => about(shape, review))
 }
 
 fn cut_off_water(review: Review) -> List<Finding> {
@@ -72,13 +130,20 @@ fn shared_water(plan: Plan, review: Review) -> List<Finding> {
 }
 
 fn in_strips(plan: Plan, review: Review) -> List<Finding> {
+  claim has_problem(result) == has_building_in_strip(plan, review.survey.patches)
+  claim every found in mowing.obstructions(plan, review.survey.patches, :building) {
+    result.has(:strip_blocked(found))
+  }
+
   patches = review.survey.patches
   mowing.obstructions(plan, patches, :building).map(found => Finding.strip_blocked(found))
     + mowing.obstructions(plan, patches, :new_pond).map(found => Finding.strip_cut(found))
 }
 
 fn about(shape: Shape, review: Review) -> List<Finding> {
-  if shape.kind.is_culvert() { return about_culvert(shape, review) }
+  claim has_problem(result) == is_misplaced(shape, review)
+
+  if shape.kind.is_culvert() { return about_culvert(shape, review.survey.patches) }
 
   var found = List<Finding>()
   plots = review.plots_changed_by(shape.id)
@@ -107,14 +172,14 @@ fn opens_into_another_area(shape: Shape, review: Review) -> Bool {
   })
 }
 
-fn about_culvert(culvert: Shape, review: Review) -> List<Finding> {
-  joins = water.culvert_joins(culvert, review.survey.patches, :planned)
+fn about_culvert(culvert: Shape, patches: [Patch]) -> List<Finding> {
+  claim has_problem(result) == joins_only_different_areas(culvert, patches)
+
+  joins = water.culvert_joins(culvert, patches, :planned)
   if joins.is_empty() { return [:dry_culvert(culvert.id)] }
 
   // An end that's on a boundary has water in both areas, and opens into the one that it comes from.
-  if joins.any(join => review.plots[join.a].ground.area == review.plots[join.b].ground.area) {
-    return []
-  }
+  if joins.any(join => patches[join.a].ground.area == patches[join.b].ground.area) { return [] }
 
   [:culvert_between_areas(culvert.id)]
 }

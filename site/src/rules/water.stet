@@ -131,6 +131,11 @@ pub spec fn is_joined(plan: Plan, survey: Survey, a: Int, b: Int, time: Time) ->
     }
 }
 
+pub spec fn is_piped(culvert: Shape, patches: [Patch], link: Link, time: Time) -> Bool {
+  opens_into(culvert.corners[0], patches, link.a, time)
+    and opens_into(culvert.corners[1], patches, link.b, time)
+}
+
 // Whether this end of a culvert lies in the patch, and the patch is water.
 pub spec fn opens_into(end: Point, patches: [Patch], i: Int, time: Time) -> Bool {
   patch = patches.get(i) else return false
@@ -198,10 +203,7 @@ fn joins(plan: Plan, survey: Survey, time: Time) -> List<Link> {
   prove every contact in survey.contacts { touching.has(Link { a: contact.a, b: contact.b }) }
   prove every culvert in culverts {
     every link: Link {
-      if opens_into(culvert.corners[0], survey.patches, link.a, time)
-          and opens_into(culvert.corners[1], survey.patches, link.b, time) {
-        piped.has(link)
-      }
+      if is_piped(culvert, survey.patches, link, time) { piped.has(link) }
     }
   }
 
@@ -210,11 +212,7 @@ fn joins(plan: Plan, survey: Survey, time: Time) -> List<Link> {
 
 // A culvert joins all the water at one of its ends to all the water at the other.
 pub fn culvert_joins(culvert: Shape, patches: [Patch], time: Time) -> List<Link> {
-  claim every link: Link {
-    result.has(link)
-      == (opens_into(culvert.corners[0], patches, link.a, time)
-        and opens_into(culvert.corners[1], patches, link.b, time))
-  }
+  claim every link: Link { result.has(link) == is_piped(culvert, patches, link, time) }
 
   outlets = water_at(culvert.corners[1], patches, time)
   water_at(culvert.corners[0], patches, time).flat_map(a => outlets.map(b => Link { a, b }))

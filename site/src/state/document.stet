@@ -1,10 +1,9 @@
 // The plan that's open, which is saved in the browser, and all that follows from it.
 import storage
 import extra/undo
+import ../rules/assessment { Assessment }
 import ../rules/example
-import ../rules/findings
 import ../rules/plan { Plan }
-import ../rules/review { Review }
 
 var history = undo.History<Plan>.new()
 
@@ -19,8 +18,10 @@ live store = storage.slot("plan", example.business_park(), on.outside_change: {
 
 pub live saved = @store.value
 pub live plan = @draft else @saved
-pub live review = Review.of(@plan)
-pub live found = findings.list(@plan, @review)
+live assessment = Assessment.of(@plan)
+pub live review = @assessment.review
+pub live found = @assessment.found
+pub live verdict = @assessment.verdict
 pub live is_unreadable = @store.is_unreadable
 pub live can_undo = @history.can_undo()
 pub live can_redo = @history.can_redo()

@@ -1,0 +1,52 @@
+// All that follows from a plan: its review, its findings and its verdict.
+import ./balance
+import ./findings { Finding }
+import ./plan { Plan }
+import ./review { Review }
+import ./takeoff { Takeoff }
+
+pub type Verdict = problems(count: Int) | nothing_proposed | passes
+
+pub data Assessment { review: Review, found: List<Finding>, verdict: Verdict }
+
+pub fn Assessment.of(plan: Plan) -> Assessment {
+  claim identical(result.review, Review.of(plan))
+  claim result.found == findings.list(plan, result.review)
+
+  // A plan fails just if it breaks a rule. Otherwise it passes, once it proposes something.
+  spec is_broken = findings.breaks_a_rule(plan, result.review)
+  claim (result.verdict is :problems(_)) == is_broken
+  claim (result.verdict == :passes)
+    == (not is_broken and plan.shapes.any(shape => shape.kind.is_proposed))
+
+  // Each area of a plan that passes gains at least the storage that it loses, with no help from the
+  // others or from the rounding of the sum.
+  claim if result.verdict == :passes {
+    every area in plan.areas() {
+      balance.exact_surplus(
+        Takeoff.of(result.review.plots, result.review.survey.contacts, area.id),
+        plan.rules,
+        min(area.levels.rise, area.levels.bank_height),
+      ) >= 0
+    }
+  }
+
+  reviewed = Review.of(plan)
+  found = findings.list(plan, reviewed)
+  verdict = Verdict.of(plan, found)
+  Assessment { review: reviewed, found, verdict }
+}
+
+fn Verdict.of(plan: Plan, found: [Finding]) -> Verdict {
+  spec problem_count = found.count(finding => {
+    finding is :short(_, _) | :strip_blocked(_) | :outside_areas(_, _) | :culvert_between_areas(_)
+  })
+
+  claim if result is :problems(count) { count == problem_count } else { problem_count == 0 }
+  claim (result is :problems(_)) == findings.has_problem(found)
+
+  problems = found.count(finding => finding.is_problem())
+  if problems > 0 { return :problems(problems) }
+
+  if plan.proposals().is_empty() { :nothing_proposed } else { :passes }
+}
