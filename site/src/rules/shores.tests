@@ -108,7 +108,7 @@ fn walked_banks(all: [Stretch], area: Int) -> (F64, F64) {
 }
 
 // Whether a corner is within 2 mm of a side without being on it, so that it's unclear what's drawn.
-fn is_unsettled(sketches: [Sketch]) -> Bool {
+pub fn is_unsettled(sketches: [Sketch]) -> Bool {
   sides = sketches.flat_map(sketch => geometry.sides(sketch.corners))
   sides.any(side => sides.any(other => {
     corner = place(other.from)

@@ -54,6 +54,8 @@ fn random_lines(edit rng: Rng) -> List<Int> {
   lines
 }
 
+fn Site.strip(self) -> Int { @rules.strip_width.units * 100 }
+
 fn Site.plan(self) -> Plan {
   drawn = sites.site(@blocks.map(block => Sketch {
     kind: block.kind,
@@ -156,7 +158,7 @@ test "just what stands in a strip is reported, with the room that it leaves" (se
   var rng = random.new(seed)
   site = random_site(edit rng)
   var blocked = site.room()
-  blocked.retain((_, clear) => clear < site.rules.strip_width.units * 100)
+  blocked.retain((_, clear) => clear < site.strip())
   expect reported(site.plan()) == blocked
 }
 
@@ -167,9 +169,18 @@ test "a site has the same strips at any angle, to within 3 mm" (seed: Int) {
   // Half of the sites are left almost square to the map, so that their sides are almost level.
   angle = rng.float() * if rng.chance(0.5) { 360.0 } else { 0.01 }
   (room, found) = (site.room(), reported(sites.turned(site.plan(), angle)))
-  strip = site.rules.strip_width.units * 100
+  strip = site.strip()
   for pair, _ in found { expect room.has(pair) }
   for pair, clear in room {
     expect ((found.get(pair) else strip) - min(clear, strip)).abs() <= 3
   }
+}
+
+// A change to the generator could leave the tests above passing on sites that show nothing.
+test "the generated sites often have a building partway into a strip, and one that's clear of it" {
+  var rng = random.new(1)
+  all = List.filled_by(100, _ => random_site(edit rng))
+  expect all.count(site => site.room().any((pair, clear) => pair.2 and 0 < clear < site.strip()))
+    > 30
+  expect all.count(site => site.room().any((pair, clear) => pair.2 and clear >= site.strip())) > 30
 }
