@@ -16,7 +16,14 @@ pub fn shares(patches: [Patch], shape: Int) -> List<Share> {
     every j in 0..i { result[i].area != result[j].area }
   }
 
-  // Each area's share is within 0.1 m² of the part that lies in it.
+  // Each area that the shape reaches gets a share, which is within 0.1 m² of the part that lies in
+  // it.
+  claim every patch in patches {
+    if patch.layers.any(layer => layer.id == shape) {
+      result.any(share => share.area == patch.ground.area)
+    }
+  }
+
   claim every share in result {
     -100_000 < share.size.units * 100_000 - size_in(patches, shape, share.area) < 100_000
   }
@@ -39,6 +46,10 @@ pub fn shares(patches: [Patch], shape: Int) -> List<Share> {
 
 fn sizes_by_area(patches: [Patch], shape: Int) -> Map<Int?, Int> {
   claim result.values().sum() == patches.sum(patch => size_under(patch, shape))
+  claim every patch in patches {
+    if patch.is_under(shape) { result.has(patch.ground.area) }
+  }
+
   claim every area, size in result { size >= 0 and size == size_in(patches, shape, area) }
 
   var sizes = Map<Int?, Int>()
