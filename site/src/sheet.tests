@@ -1,24 +1,29 @@
 import test_tabs { BrowserTab, css, open_tab }
 import ./helpers { open_plan, open_polder }
+import ./rules/plan { Levels, Plan, Rules, Shape }
 import ./rules/sites { box, site }
 
 with test_tabs
 
 // The west ditch is dammed at x = 20 by a road, which starts on an existing yard.
-fn open_sheet() -> BrowserTab {
-  tab = open_polder([
+fn dammed_site() -> Plan {
+  sites.polder([
     box(:existing_paving, 10, 30, 30, 40),
     box(:paving, 20, 0, 25, 40),
     box(:building, 90, 50, 130, 60),
     box(:pond, 150, 14, 160, 34),
     box(:pond, 40, 70, 50, 75),
   ])
+}
+
+fn open_sheet(plan: Plan) -> BrowserTab {
+  tab = open_plan(plan)
   tab.click("Balance sheet")
   tab
 }
 
 test "the sheet has each area's working, its totals and its shortfall" {
-  tab = open_sheet()
+  tab = open_sheet(dammed_site())
   expect tab.texts(css(".ledger header")) == [
     "Water level area 0 NAP −2.00 m, banks 0.80 m high 141.3 m² short",
     "Water level area 1 NAP −2.00 m, banks 0.80 m high 175.2 m² to spare",
@@ -45,8 +50,43 @@ test "the sheet has each area's working, its totals and its shortfall" {
   ]
 }
 
+// No two rates are the same, none is 100%, and the water may rise further than its banks go.
+test "the working uses the board's own rates, and only the rise that the banks can hold" {
+  var plan = dammed_site()
+  plan.rules = Rules {
+    roof_ratio: 20,
+    paving_ratio: 5,
+    fill_ratio: 150,
+    existing_slope: 2,
+    new_slope: 4,
+  }
+
+  shapes =
+    plan.shapes.map(shape => Shape { ..shape, levels: Levels { bank_height: 0.2, rise: 0.5 } })
+  tab = open_sheet(Plan { ..plan, shapes })
+  expect tab.texts(css(".ledger tbody tr")) == [
+    "New roofs 100.0 m² × 20.0% 20.0",
+    "New paving 150.0 m² × 5.0% 7.5",
+    "On hard ground 50.0 m², adds no demand 0.0",
+    "Water filled 20.0 m² × 150.0% 30.0",
+    "Water cut off 80.0 m² × 150.0% 120.0",
+    "Banks lost 50.0 m × 2.0 × 0.20 m ÷ 2 10.0",
+    "Isolated water 50.0 m², earns no credit 0.0",
+    "Total 187.5 0.0",
+    "New roofs 300.0 m² × 20.0% 60.0",
+    "Banks lost 10.0 m × 2.0 × 0.20 m ÷ 2 2.0",
+    "New water 200.0 m², connected 200.0",
+    "New banks 50.0 m × 4.0 × 0.20 m ÷ 2 20.0",
+    "Total 62.0 220.0",
+  ]
+  expect tab.texts(css(".ledger > p")) == [
+    "At a rise of 0.20 m, 37.50 m³ of storage is lost and 0.00 m³ gained, which is 37.50 m³ too little.",
+    "At a rise of 0.20 m, 12.40 m³ of storage is lost and 44.00 m³ gained.",
+  ]
+}
+
 test "the sheet lists the findings, and each shape's part in each area" {
-  tab = open_sheet()
+  tab = open_sheet(dammed_site())
   expect tab.texts(css(".verdict")) == ["1 problem to resolve"]
   expect tab.texts(css(".sheet-findings li")) == [
     "Problem: Water level area 0 needs 141.3 m² more open water.",
@@ -92,7 +132,7 @@ test "keys don't edit the plan behind the sheet" {
 }
 
 test "the sheet states the rules that it applied" {
-  expect open_sheet().texts(css(".method p"))[0]
+  expect open_sheet(dammed_site()).texts(css(".method p"))[0]
     == "Open water is owed for 15.0% of new roofs, 10.0% of new paving, and 100.0% of water that is "
       + "filled or cut off. Existing banks slope at 1 in 1.5, and new banks at 1 in 3.0. "
       + "Each ditch needs a mowing strip of 5.0 m, from the top of either bank."

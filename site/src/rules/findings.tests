@@ -1,4 +1,5 @@
-import ./sites { Sketch, box, east, polder, west }
+import ./plan { Rules }
+import ./sites { Sketch, box, east, polder, polygon, west }
 
 fn found(sketches: [Sketch]) -> List<Finding> {
   drawn = polder(sketches)
@@ -46,4 +47,34 @@ test "a dam is charged for the water that it cuts off" {
 test "an existing ditch that strays over a boundary is pointed out" {
   expect found([box(:existing_ditch, 97, 30, 101, 90)]) == [:shared_water(4)]
   expect found([box(:existing_ditch, 96, 30, 100, 90)]) == []
+}
+
+test "a ditch that strays over a boundary isn't pointed out once that part is filled" {
+  findings = found([box(:existing_ditch, 97, 30, 101, 90), box(:fill, 100, 20, 105, 95)])
+  expect findings.map(finding => finding.subject()) == [east]
+}
+
+test "a pond that only reaches the boundary needs no dam" {
+  expect found([box(:pond, 90, 50, 100, 60)]) == [:isolated(4, west, 100)]
+  expect found([box(:pond, 100, 50, 110, 60)]) == [:isolated(4, east, 100)]
+}
+
+test "a new ditch over the boundary needs a dam, and the other new water doesn't" {
+  expect found([box(:ditch, 90, 50, 120, 52), box(:pond, 10, 70, 20, 80)])
+    == [:isolated(4, west, 20), :isolated(4, east, 40), :levels_meet(4), :isolated(5, west, 100)]
+}
+
+test "the water that's cut off is reported at its own size, whatever is owed for it" {
+  drawn = Plan { ..polder([box(:fill, 20, 0, 25, 30)]), rules: Rules { fill_ratio: 150 } }
+  expect list(drawn, Review.of(drawn)) == [:short(west, 160.4), :cut_off(west, 80)]
+}
+
+// A strip of paving that's a meter long, along the outside of the west area.
+fn overhanging(depth: F64) -> Sketch {
+  polygon(:paving, [(10.0, 100.0), (11.0, 100.0), (11.0, 100.0 + depth), (10.0, 100.0 + depth)])
+}
+
+test "a shape may have less than 0.05 m² outside the areas, and no more" {
+  expect found([overhanging(0.049)]) == []
+  expect found([overhanging(0.05)]) == [:outside_areas(4, 0.1)]
 }

@@ -44,3 +44,11 @@ test "a surplus next door doesn't meet a shortfall" {
   review = Review.of(polder([box(:building, 10, 50, 50, 60), box(:pond, 100, 14, 150, 60)]))
   expect review.accounts.map(account => account.balance.shortfall()) == [60, 0]
 }
+
+test "of two parts that only differ by a little water, the larger is kept" {
+  // The ditch has walls for banks. The dam leaves 10.04 m² on one side, and 10.06 m² on the other.
+  left = each(20.04, 20.06)
+  dam = polygon(:paving, [(left, 45.0), (left + 0.9, 45.0), (left + 0.9, 55.0), (left, 55.0)])
+  yard = [box(:existing_paving, 0, 40, 50, 60), box(:existing_ditch, 10, 50, 31, 51), dam]
+  expect measured(west, yard).cut_off == 10.0
+}

@@ -25,3 +25,19 @@ test "a pond that isn't connected can't help" {
   drawn = short_site([box(:pond, 10, 70, 20, 80)])
   expect area_to_help(drawn.shapes[7], Review.of(drawn)) is none
 }
+
+test "a pond doesn't grow over a building, or out of the areas" {
+  beside_a_barn = short_site([box(:existing_roof, 31, 30, 35, 60)])
+  expect grown_to_balance(beside_a_barn, beside_a_barn.shapes[4], west) is none
+
+  at_the_edge = short_site([box(:pond, 0, 70, 2, 80), box(:culvert, 1, 12, 1, 75)])
+  expect grown_to_balance(at_the_edge, at_the_edge.shapes[7], west) is none
+}
+
+test "a pond that would still be too small at 16 times its width isn't grown" {
+  drawn = short_site([box(:pond, 60, 30, 61, 31), box(:culvert, 60, 12, 60, 30)])
+  expect grown_to_balance(drawn, drawn.shapes[7], west) is not none
+
+  demanding = Plan { ..drawn, rules: plan.Rules { roof_ratio: 50 } }
+  expect grown_to_balance(demanding, drawn.shapes[7], west) is none
+}
