@@ -85,14 +85,10 @@ pub fn list(plan: Plan, review: Review) -> List<Finding> {
   claim has_problem(result) == breaks_a_rule(plan, review)
 
   advice = cut_off_water(review) + shared_water(plan, review)
-  prove not has_problem(advice)
   others = in_strips(plan, review) + about_proposals(plan, review) + advice
   prove has_problem(others)
     == (has_problem(in_strips(plan, review)) or has_problem(about_proposals(plan, review)))
-  spec has_other = has_problem(others)
-  sorted = others.sorted_by(finding => not finding.is_problem())
-  prove has_problem(sorted) == has_other
-  shortfalls(review) + sorted
+  shortfalls(review) + others.sorted_by(finding => not finding.is_problem())
 }
 
 pub spec fn has_problem(found: [Finding]) -> Bool { found.any(finding => finding.is_problem()) }

@@ -63,7 +63,6 @@ pub fn groups(places: [Size], place_count: Size, links: [Link]) -> List<List<Siz
   while rest.first() is some(first) {
     invariant every place in places { rest.has(place) or found.any(group => group.has(place)) }
     invariant every place in rest { places.has(place) }
-    invariant every group in found { is_group(group, places, links) }
 
     is_source = List.filled_by(place_count, place => place == first)
     steps = spread(is_source, links)

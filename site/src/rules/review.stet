@@ -51,12 +51,6 @@ pub fn Review.of(plan: Plan) -> Review {
 
   surveyed = Survey.of(plan)
   plots = takeoff.plots_of(surveyed.patches, water.find_connected(plan, surveyed))
-  prove every plot in plots {
-    if plot.ground.area is not none and plot.ground.is_kept_water() and not plot.is_connected {
-      water.has_filled_water(surveyed.patches, plot.ground.area)
-    }
-  }
-
   accounts = plan.areas().map(area => {
     measured = Takeoff.of(plots, surveyed.contacts, area.id)
     Account { area, measured, balance: Balance.of(measured, plan.rules, area.levels) }

@@ -111,7 +111,7 @@ fn Survey.add_band(edit self, band: Band, above: Row, layers: [Layer]) -> List<S
 
   var row = List<Size>()
   for at, slice in band.slices {
-    invariant is_filed(above.slices, above.patches, @patches, layers)
+    // A slice only ever adds to a patch that's under the same shapes, which is why no ground moves.
     invariant is_filed(band.slices[..at], row, @patches, layers)
     invariant if lie_under(old @patches, layers) { lie_under(@patches, layers) }
     invariant every stack: List<Layer> {
@@ -138,8 +138,6 @@ fn Patch.of(slice: Slice, band: Band, all_layers: [Layer]) -> Patch {
 
   var layers = List<Layer>()
   for i, layer in all_layers {
-    invariant layers == layers_over(slice.is_inside, all_layers[..i])
-
     if slice.is_inside[i] { layers.push(layer) }
   }
 

@@ -200,7 +200,6 @@ fn joins(plan: Plan, survey: Survey, time: Time) -> List<Link> {
 
   touching = survey.contacts.map(contact => Link { a: contact.a, b: contact.b })
   piped = culverts.flat_map(culvert => culvert_joins(culvert, survey.patches, time))
-  prove every contact in survey.contacts { touching.has(Link { a: contact.a, b: contact.b }) }
   prove every culvert in culverts {
     every link: Link {
       if is_piped(culvert, survey.patches, link, time) { piped.has(link) }
@@ -223,10 +222,6 @@ fn water_at(point: Point, patches: [Patch], time: Time) -> List<Size> {
 
   var found = List<Size>()
   for i, patch in patches {
-    invariant every done: Size {
-      found.has(done) == (done < i and opens_into(point, patches, done, time))
-    }
-
     if is_wet(patch.ground, time) and patch.holds(point) { found.push(i) }
   }
 

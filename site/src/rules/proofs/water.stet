@@ -72,6 +72,7 @@ proof fn stays_one_body(
   in_area = survey.patches.map(patch => patch.ground.area == area)
   prove flow.crosses_no_link(flow.Fence { is_inside: in_area }, links_today)
   if not has_filled_water(survey.patches, area) {
+    // With nothing filled, water still flows through every link that the area has today.
     prove every link in links_today {
       if in_area[link.a] { can_flow(plan, survey, link.a, link.b) }
     }
