@@ -77,18 +77,39 @@ pub fn list(plan: Plan, review: Review) -> List<Finding> {
     }
   }
 
-  claim every found in mowing.obstructions(plan, review.survey.patches, :building) {
-    result.has(:strip_blocked(found))
-  }
+  claim lists_the_obstructions(result, plan, review.survey.patches)
 
   // There's a problem just if a rule is broken.
   claim has_problem(result) == breaks_a_rule(plan, review)
 
-  advice = cut_off_water(review) + shared_water(plan, review)
-  others = in_strips(plan, review) + about_proposals(plan, review) + advice
-  prove has_problem(others)
-    == (has_problem(in_strips(plan, review)) or has_problem(about_proposals(plan, review)))
-  shortfalls(review) + others.sorted_by(finding => not finding.is_problem())
+  problems_first([
+    shortfalls(review),
+    in_strips(plan, review),
+    about_proposals(plan, review),
+    about_existing_water(plan, review),
+  ])
+}
+
+fn problems_first(lists: [List<Finding>; 4]) -> List<Finding> {
+  claim every finding: Finding {
+    result.has(finding) == lists.any(found => found.has(finding))
+  }
+
+  claim has_problem(result) == any found in lists { has_problem(found) }
+
+  (lists[0] + lists[1] + lists[2] + lists[3]).sorted_by(finding => not finding.is_problem())
+}
+
+// Whether the findings about strips are just the buildings and the new ponds that stand in one.
+pub spec fn lists_the_obstructions(found: [Finding], plan: Plan, patches: [Patch]) -> Bool {
+  every it: Obstruction {
+    found.has(:strip_blocked(it)) == mowing.obstructions(plan, patches, :building).has(it)
+      and found.has(:strip_cut(it)) == mowing.obstructions(plan, patches, :new_pond).has(it)
+  }
+}
+
+spec fn is_about_no_strip(found: [Finding]) -> Bool {
+  every finding in found { finding is not :strip_blocked(_) | :strip_cut(_) }
 }
 
 pub spec fn has_problem(found: [Finding]) -> Bool { found.any(finding => finding.is_problem()) }
@@ -96,6 +117,7 @@ pub spec fn has_problem(found: [Finding]) -> Bool { found.any(finding => finding
 fn shortfalls(review: Review) -> List<Finding> {
   claim has_problem(result)
     == any account in review.accounts { account.balance.required() > account.balance.provided() }
+  claim is_about_no_strip(result)
 
   short = review.accounts.filter(account => account.balance.shortfall() > 0)
   short.map(account => Finding.short(account.area.id, account.balance.shortfall()))
@@ -103,8 +125,15 @@ fn shortfalls(review: Review) -> List<Finding> {
 
 fn about_proposals(plan: Plan, review: Review) -> List<Finding> {
   claim has_problem(result) == any shape in plan.proposals() { is_misplaced(shape, review) }
+  claim is_about_no_strip(result)
 
   plan.proposals().flat_map(shape => about(shape, review))
+}
+
+fn about_existing_water(plan: Plan, review: Review) -> List<Finding> {
+  claim not has_problem(result) and is_about_no_strip(result)
+
+  cut_off_water(review) + shared_water(plan, review)
 }
 
 fn cut_off_water(review: Review) -> List<Finding> {
@@ -127,9 +156,7 @@ fn shared_water(plan: Plan, review: Review) -> List<Finding> {
 
 fn in_strips(plan: Plan, review: Review) -> List<Finding> {
   claim has_problem(result) == has_building_in_strip(plan, review.survey.patches)
-  claim every found in mowing.obstructions(plan, review.survey.patches, :building) {
-    result.has(:strip_blocked(found))
-  }
+  claim lists_the_obstructions(result, plan, review.survey.patches)
 
   patches = review.survey.patches
   mowing.obstructions(plan, patches, :building).map(found => Finding.strip_blocked(found))
@@ -138,6 +165,7 @@ fn in_strips(plan: Plan, review: Review) -> List<Finding> {
 
 fn about(shape: Shape, review: Review) -> List<Finding> {
   claim has_problem(result) == is_misplaced(shape, review)
+  claim is_about_no_strip(result)
 
   if shape.kind.is_culvert() { return about_culvert(shape, review.survey.patches) }
 
