@@ -45,58 +45,95 @@ against its own policy.
   are measured to 0.1 m² or 0.1 m. Then debts are rounded up, and credits down.
 - **Overlaps.** The top shape counts, and so does the top area. A fill only affects water. Paving or
   a roof over a ditch also fills it. A roof on hard ground adds no demand either, and taking
-  paving away earns nothing.
+  paving away earns nothing. A ditch that a pond is drawn over stays a ditch, and keeps its strips.
 - **Touching.** A point touches whatever is within 2 mm of it, in any direction. A corner that
   close to another becomes one with it, a side is bent through a corner that close to it, and a
   culvert reaches water that close to its end. That closes the hairline gaps that turning a shape
   can leave. What's left is measured as it lies, even the thin wedge where two sides part or cross
-  at a small angle.
+  at a small angle. Bending a long side moves a little ground: 1 or 2 m² for each kilometer of it.
 - **Connecting** means sharing a side, however short, or having a culvert with both ends in water.
   A corner isn't enough, and nor is a way round through another area. A culvert that ends on a
   boundary hasn't crossed it.
 - **An area's own water** is all the existing water that's drawn in it. If the plan cuts a body of
   water in two, the smaller part is lost unless it's joined up again. Of two parts that differ by
   less than 0.1 m², the one with more new water joined to it is kept, or else the one with more
-  bank.
+  bank, or else the larger.
 - **Banks** count where water meets grass, however narrow the grass is, unless the 2 mm rule has
   closed it up. Against paving or a building there's taken to be a wall. The face of a dam makes up
   for lost banks, but never earns credit. Each stretch counts once, for the area that its water is
   in. New banks and Banks lost are within 0.1 m of what's drawn, whichever way the site faces.
 - **Mowing strips** run all round a ditch, from the top of its bank. Paving may lie in one. A pond
-  there gets advice, and an existing building is only a problem beside a new ditch.
-- A plan also fails if it changes ground outside every area, or lays a culvert between two areas.
+  there gets advice, and an existing building is only a problem beside a new ditch. A building on the
+  bank counts as in the strip, but a strip width of 0 turns the whole check off. Outside every area
+  no bank height is known, so there the strip starts at the waterline.
+- **The verdict.** A plan fails if an area is short, or a building is in a strip. It also fails if a
+  proposed shape is on top for 0.05 m² or more outside every area, or a new culvert leads from an
+  area's water to water that isn't in that area. Any other finding is advice.
 
 ## What's proved, and what's tested
 
 The site is cut into bands, and those into *patches*, each of which has one area, one cover today and
 one in the plan. The balance and the map's colors both come from those patches.
 
-**Proved,** for every input on which the code returns:
+### Proved
 
-- Along a band, the slices leave no gap and don't overlap, and each knows just which outlines it's
-  in, given where the sides cross that band.
-- A shape's shares add up to the patches under it, rounded to 0.1 m². No area gets two shares, and
-  each is within 0.1 m² of the shape's patches in that area.
-- Ground is hard today just if its top existing surface is a roof or paving. An area is charged for
-  all its patches of new roof and paving on ground that wasn't hard, and for no others.
-- An area is credited with all its new water that's connected, and no other. Water is connected only
-  by a chain of joins, all in water of that area, back to water that's there today and stays. An area
-  that has no such water left gets no credit at all.
-- Given the measured quantities, rounding never hides a shortfall, and adds less than 0.6 m² to one.
-- Each area's shortfall is among the findings.
+These hold for every plan on which the code returns. They start from the patches' outlines and sizes,
+and from which patches touch, and finding those is only tested. They stop at the figures, findings
+and verdict that the page is given to show.
 
-**Only tested:**
+- **The verdict.** A plan fails just if one of the things under The verdict, above, is true of its
+  patches. Otherwise it passes, once it proposes something. Given the measured quantities, each area
+  of a plan that passes gains at least the storage that it loses, by itself and with no rounding.
+  Each shortfall is among the findings, and so is each blocked strip.
+- **Splitting.** Along a band, the slices leave no gap and don't overlap, and each knows just which
+  outlines it's in, given where the sides cross that band. Joining slices into patches keeps every
+  square millimeter under the same shapes. A shape's shares add up to the patches under it, rounded to
+  0.1 m². Each area that it reaches gets just one share, within 0.1 m² of its patches there.
+- **Area and cover.** A patch is in the top area that's over it. Its cover today and in the plan
+  follow from the shapes over it, as Overlaps says. No water appears unless it's dug, and a fill
+  never removes a building.
+- **Demand.** An area is charged for all its patches of new roof and paving on ground that wasn't
+  hard, and for no others. So paving over paving adds nothing.
+- **Connecting.** Water is connected only by a chain of shared sides and culverts, all in water of one
+  area, back to water that's there today and stays. All the water that's joined to connected water in
+  this way is connected too. An area that has none of its own water left gets no credit. One that has
+  some left has some connected, and one that has had none filled has none cut off.
+- **The quantities.** An area is credited with all its new water that's connected, and no other.
+  Filled water is its water that's gone, and cut-off water is what stays but isn't connected. New
+  banks add up the sides where its connected new water meets grass in some area. Banks lost are
+  today's, less those of the water that stays connected, and never below 0. Each is rounded to the
+  nearest 0.1, and each area's come from this plan's own patches and connections.
+- **The sum.** Each line is its quantity at its own rate, with debts rounded up and credits down. That
+  never hides a shortfall, and adds less than 0.6 m² to one. Cubic meters are right to the nearest 0.01.
+- **Mowing strips.** A building or a new pond is reported just if one of its patches is nearer to a
+  patch of ditch than the bank and the strip allow, and one of the two is new. It's never said to
+  leave more room than it does. The bank has its own area's height, and the new slope only where the
+  water is new. Measuring the distance between two patches is only tested.
 
-- The geometry that feeds those proofs: the 2 mm rule, where the bands and crossings fall, joining
-  slices into patches, and which patches touch or have a culvert between them. Generated triangles
-  are checked against plain clipping, to within 0.09 m².
-- Which proposal ends up on top, which part of a dammed ditch is kept, and the amounts of filled
-  water, cut-off water and banks. Generated sites are checked against a model that counts squares.
-  The banks of slanting and almost level sides are checked against one that walks along the sides.
-  Sites have to keep their banks when they're flipped, turned by any angle, or drawn 1 mm out.
-- That review.stet hands each step the right answers from the one before.
-- The mowing strips, the other findings, the cubic meters, growing a pond, and editing.
-- All that the page shows and does. Page tests read back its figures, lists and drawing.
+### Checked as it runs
+
+- A plan that's loaded or edited has to have different ids for its shapes, enough corners for each,
+  and all its numbers in range.
+- A pond that's grown is reviewed again, and is only kept if it meets the shortfall and has room.
+
+### Only tested
+
+- **The geometry that feeds the proofs:** the 2 mm rule, where the bands and crossings fall, the
+  patches' outlines, which of them touch and for how long, and which hold a culvert's end. Slanting
+  shapes, from slivers to several kilometers across and anywhere on the site, are checked against
+  plain clipping. Their charges and credits are right to the rounding, and their shares to 0.1 m².
+  Where a corner is within 2 mm of a side, the split is allowed 4 mm × the shape's perimeter more.
+- **Which part of a dammed ditch is kept,** and that the rest is lost. Generated sites are checked
+  against a model that counts squares, for every quantity that enters the balance.
+- **The lengths of the sides that make up the banks.** Slanting and almost level sides are checked
+  against a model that walks along them. Sites have to keep their banks when they're flipped, turned
+  by any angle, or drawn 1 mm out.
+- **The distance from an obstacle to a ditch,** and which of several stacked shapes is named.
+  Generated sites, with generated rules, match a model that measures between cells: exactly when
+  they're square to the map, and to within 3 mm at any other angle.
+- Advice other than a pond in a strip, the size given for ground outside the areas, the order of the
+  findings, that a pond is grown by no more than it needs, and editing.
+- All that the page shows and does. Page tests read back its figures, lists, verdict and drawing.
 
 Printing was checked by eye. The site reaches 2 km each way from its origin. An edit to the example
 took one frame, and an edit to a plan of 220 overlapping shapes took about a third of a second.
@@ -105,7 +142,8 @@ took one frame, and an edit to a plan of 220 overlapping shapes took about a thi
 
 | In site/src | |
 |-|-|
-| rules/ | Plain functions, with the claims. review.stet ties the steps together, so start there. |
+| rules/ | Plain functions, with the claims. assessment.stet and review.stet tie the steps together, so start there. |
+| rules/proofs/ | Lemmas, which a reader of the rules can skip. |
 | state/ | The saved plan and its history, the camera, the tools and the pointer. |
 | map/, panels/, sheet.stet | The views. report.stet has the words that they share. |
 
