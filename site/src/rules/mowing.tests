@@ -54,3 +54,9 @@ test "the corner of a ditch can be nearest to the middle of a wall" {
   ditch = polygon(:existing_ditch, [(50.0, 45.0), (54.0, 30.0), (46.0, 30.0)])
   expect found(polder([ditch, box(:building, 30, 50, 70, 60)])) == [(5, 4, 3800)]
 }
+
+test "a ditch that's covered and then dug out again as a pond keeps its strip" {
+  cover = box(each(:fill, :paving, :building), 0, 10, 60, 14)
+  expect found(polder([box(:building, 20, 15, 30, 30), cover, box(:pond, 0, 10, 60, 14)]))
+    == [(4, 2, 0)]
+}
