@@ -52,6 +52,9 @@ pub fn Ground.under(layers: [Layer]) -> Ground {
     }
   }
 
+  // A ditch has to be mown for as long as it holds water, whatever is drawn over it.
+  claim if result.before == :ditch and result.after.is_water() { result.after == :ditch }
+
   area = layers.last_where(layer => layer.kind == :area)?.id
   before = cover_today(layers)
   var after = before, changed_by: Int? = none
