@@ -45,7 +45,8 @@ against its own policy.
   are measured to 0.1 m² or 0.1 m. Then debts are rounded up, and credits down.
 - **Overlaps.** The top shape counts, and so does the top area. A fill only affects water. Paving or
   a roof over a ditch also fills it. A roof on hard ground adds no demand either, and taking
-  paving away earns nothing. A ditch that a pond is drawn over stays a ditch, and keeps its strips.
+  paving away earns nothing. A ditch that a pond is drawn over stays a ditch, and keeps its strips,
+  even with a fill or another shape between an existing ditch and the pond.
 - **Touching.** A point touches whatever is within 2 mm of it, in any direction. A corner that
   close to another becomes one with it, a side is bent through a corner that close to it, and a
   culvert reaches water that close to its end. That closes the hairline gaps that turning a shape

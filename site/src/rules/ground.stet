@@ -59,7 +59,7 @@ pub fn Ground.under(layers: [Layer]) -> Ground {
   before = cover_today(layers)
   var after = before, changed_by: Int? = none
   for layer in layers {
-    if layer.kind.is_proposed and cover_left_by(layer.kind, after) is some(cover) {
+    if layer.kind.is_proposed and cover_left_by(layer.kind, after, before) is some(cover) {
       (after, changed_by) = (cover, layer.id)
     }
   }
@@ -88,7 +88,7 @@ spec fn planned_cover(layers: [Layer], today: Cover) -> Cover {
     :building => :roof
     :paving => :paving
     :ditch => :ditch
-    :pond => if beneath == :ditch { :ditch } else { :pond }
+    :pond => if beneath == :ditch or today == :ditch { :ditch } else { :pond }
     :fill => if beneath is :ditch | :pond { :grass } else { beneath }
     else => beneath
   }
@@ -97,18 +97,19 @@ spec fn planned_cover(layers: [Layer], today: Cover) -> Cover {
 fn cover_today(layers: [Layer]) -> Cover {
   var cover = Cover.grass
   for layer in layers {
-    if not layer.kind.is_proposed { cover = cover_left_by(layer.kind, cover) else cover }
+    if not layer.kind.is_proposed { cover = cover_left_by(layer.kind, cover, cover) else cover }
   }
 
   cover
 }
 
 // It's none if a shape of this kind does nothing here. A fill may be drawn loosely, since it only
-// affects water. A ditch that a pond is dug across still has to be mown.
-fn cover_left_by(kind: Kind, beneath: Cover) -> Cover? {
+// affects water. A ditch that a pond is dug across still has to be mown, even if another shape lies
+// between the two.
+fn cover_left_by(kind: Kind, beneath: Cover, today: Cover) -> Cover? {
   match kind {
     :fill => if beneath.is_water() { :grass } else { none }
-    :pond | :existing_pond if beneath == :ditch => :ditch
+    :pond | :existing_pond if beneath == :ditch or today == :ditch => :ditch
     else => kind.cover
   }
 }

@@ -96,11 +96,8 @@ fn Site.cell(self, x: Int, y: Int) -> Cell {
     match kind {
       :building => surface = Surface { cover: :roof, shape }
       :paving => surface = Surface { cover: :paving, shape }
-      :ditch => surface = if today.cover == :ditch {
-        today
-      } else {
-        Surface { cover: :ditch, shape }
-      }
+      :ditch | :pond if today.cover == :ditch => surface = today
+      :ditch => surface = Surface { cover: :ditch, shape }
       :pond if surface.cover != :ditch => surface = Surface { cover: :pond, shape }
       :fill if surface.cover is :ditch | :pond => surface = Surface { cover: :grass, shape }
       else => {}
