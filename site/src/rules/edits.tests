@@ -39,3 +39,8 @@ test "a new corner goes between the ends of its side" {
   expect with_corner_added(shed(), 1, at(40, 25)).corners
     == [at(10, 20), at(30, 20), at(40, 25), at(30, 30), at(10, 30)]
 }
+
+test "a corner can't be dropped on the opposite one, which would leave only two lines" {
+  drawn = site([box(:building, 10, 20, 30, 30)])
+  expect with_corner_moved(drawn, shed(), at(30, 30), at(10, 20)) == drawn
+}
