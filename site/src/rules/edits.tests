@@ -44,3 +44,14 @@ test "a corner can't be dropped on the opposite one, which would leave only two 
   drawn = site([box(:building, 10, 20, 30, 30)])
   expect with_corner_moved(drawn, shed(), at(30, 30), at(10, 20)) == drawn
 }
+
+// With only nine places for them, corners often repeat and sides often run back along each other.
+type Step = Int where 0 <= it <= 2
+
+test "an outline is taken just if there's some ground inside it" (steps: [(Step, Step); 5]) {
+  corners = steps.map(((x, y)) => at(x, y))
+  spots = List.filled_by(400, i => Point { x: i % 20 * 100 + 37, y: i / 20 * 100 + 51 })
+  has_ground = spots.any(spot => geometry.encloses(corners, spot))
+  expect (new_shape(polder([]), :building, corners) is not none) == has_ground
+  expect (reshaped(shed(), corners) != shed()) == has_ground
+}
