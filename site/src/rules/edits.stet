@@ -1,11 +1,16 @@
 // The changes that can be made to a plan's shapes.
+import ./bands
 import ./geometry { Bounds, Point, site_limit }
 import ./plan { Kind, Plan, Shape }
+import ./touching
 
 // Whether the corners make a shape of this kind that has some size.
 pub fn is_drawable(kind: Kind, corners: [Point]) -> Bool {
   if kind.is_culvert() { return corners.size == 2 and corners[0] != corners[1] }
-  corners.size >= 3 and not geometry.is_flat(corners)
+
+  // It's cut up as the survey will cut it, so that nothing is taken which would measure nothing.
+  corners.size >= 3 and bands.cut_up(touching.welded([corners]))
+    .any(band => { band.slices.any(slice => slice.is_inside[0]) })
 }
 
 // A shape for this plan, with an id and a name that no other has.

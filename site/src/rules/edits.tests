@@ -55,3 +55,9 @@ test "an outline is taken just if there's some ground inside it" (steps: [(Step,
   expect (new_shape(polder([]), :building, corners) is not none) == has_ground
   expect (reshaped(shed(), corners) != shed()) == has_ground
 }
+
+test "corners that lie on one line make no shape, even if some repeat" {
+  expect not is_drawable(:pond, [at(1, 1), at(1, 1), at(2, 3), at(3, 5)])
+  expect not is_drawable(:pond, geometry.rectangle(at(0, 0), at(0, 5)))
+  expect is_drawable(:pond, [at(1, 1), at(1, 1), at(2, 3), at(3, 4)])
+}

@@ -140,12 +140,6 @@ pub fn encloses(corners: [Point], point: Point) -> Bool {
   crossed % 2 == 1
 }
 
-// Whether the points all lie on one line, so that they enclose nothing.
-pub fn is_flat(corners: [Point]) -> Bool {
-  line = sides(corners).first_where(side => side.from != side.to) else return true
-  corners.all(corner => line.side_of(corner) == 0)
-}
-
 pub fn Bounds.around(points: [Point]) -> Bounds {
   claim every point in points { result.holds(point) }
 

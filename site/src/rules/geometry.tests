@@ -31,12 +31,6 @@ test "an L encloses its arms but not its notch, whichever way it was drawn" {
   }
 }
 
-test "points on one line are flat" {
-  expect is_flat([at(1, 1), at(1, 1), at(2, 3), at(3, 5)])
-  expect is_flat(rectangle(at(0, 0), at(0, 5)))
-  expect not is_flat([at(1, 1), at(1, 1), at(2, 3), at(3, 4)])
-}
-
 test "a calculated position stays on the site" {
   expect at(9000, -9000) == Point { x: site_limit, y: -site_limit }
 }
