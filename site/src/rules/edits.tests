@@ -61,3 +61,11 @@ test "corners that lie on one line make no shape, even if some repeat" {
   expect not is_drawable(:pond, geometry.rectangle(at(0, 0), at(0, 5)))
   expect is_drawable(:pond, [at(1, 1), at(1, 1), at(2, 3), at(3, 4)])
 }
+
+test "a shape that's turned or stretched at the edge of the site slides in, and keeps its form" {
+  at_the_edge = moved(shed(), 9_000_000, 9_000_000)
+  expect turned(at_the_edge, 90.0).corners
+    == [at(1995, 1980), at(1995, 2000), at(1985, 2000), at(1985, 1980)]
+  expect resized(at_the_edge, 50_000, 10_000).corners
+    == geometry.rectangle(at(1950, 1990), at(2000, 2000))
+}
