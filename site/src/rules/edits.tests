@@ -69,3 +69,18 @@ test "a shape that's turned or stretched at the edge of the site slides in, and 
   expect resized(at_the_edge, 50_000, 10_000).corners
     == geometry.rectangle(at(1950, 1990), at(2000, 2000))
 }
+
+type Meters = Int where 1 <= it <= 2800
+type Degrees = Int where -180 <= it <= 180
+
+test "anywhere on the site, a shape takes the size it's given, and keeps it when it's turned" (
+  place: Point,
+  width: Meters,
+  depth: Meters,
+  degrees: Degrees,
+) {
+  sized = resized(moved(shed(), place.x, place.y), width * 1000, depth * 1000)
+  for i, side in geometry.sides(turned(sized, F64(degrees)).corners) {
+    expect (side.millimeters() - [width, depth][i % 2] * 1000).abs() <= 1
+  }
+}
