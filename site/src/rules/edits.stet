@@ -67,12 +67,9 @@ pub fn turned(shape: Shape, degrees: F64) -> Shape {
   count = F64(shape.corners.size)
   middle_x = F64(shape.corners.sum(corner => Int(corner.x))) / count
   middle_y = F64(shape.corners.sum(corner => Int(corner.y))) / count
-  reshaped(shape, shape.corners.map(corner => {
+  placed(shape, shape.corners.map(corner => {
     (x, y) = (F64(corner.x) - middle_x, F64(corner.y) - middle_y)
-    Point.nearest(
-      middle_x + x * angle.cos() - y * angle.sin(),
-      middle_y + x * angle.sin() + y * angle.cos(),
-    )
+    (middle_x + x * angle.cos() - y * angle.sin(), middle_y + x * angle.sin() + y * angle.cos())
   }))
 }
 
@@ -81,15 +78,26 @@ pub fn resized(shape: Shape, width: Int, height: Int) -> Shape {
   bounds = Bounds.around(shape.corners)
   across = F64(width) / F64(max(bounds.width(), 1))
   down = F64(height) / F64(max(bounds.height(), 1))
-  reshaped(
-    shape,
-    shape.corners.map(
-      corner => Point.nearest(
-        F64(bounds.left) + F64(corner.x - bounds.left) * across,
-        F64(bounds.top) + F64(corner.y - bounds.top) * down,
-      )
-    ),
-  )
+  placed(shape, shape.corners.map(corner => {
+    (x, y) = (F64(corner.x - bounds.left), F64(corner.y - bounds.top))
+    (F64(bounds.left) + x * across, F64(bounds.top) + y * down)
+  }))
+}
+
+// Gives the shape corners at these positions, all slid as far as it takes to lie on the site. One
+// that's too large for the site is left as it was.
+fn placed(shape: Shape, positions: [(F64, F64)]) -> Shape {
+  xs = slid_onto_site(positions.map(((x, _)) => geometry.rounded(x))) else return shape
+  ys = slid_onto_site(positions.map(((_, y)) => geometry.rounded(y))) else return shape
+  reshaped(shape, List.filled_by(positions.size, i => Point { x: xs[i], y: ys[i] }))
+}
+
+fn slid_onto_site(coordinates: [Int]) -> List<Int>? {
+  (low, high) = (try coordinates.min(), try coordinates.max())
+  if high - low > 2 * site_limit { return none }
+
+  slide = max(0, -site_limit - low) + min(0, site_limit - high)
+  coordinates.map(coordinate => coordinate + slide)
 }
 
 // A corner that several areas share moves in all of them, so that no gap opens along their

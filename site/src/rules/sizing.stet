@@ -40,7 +40,8 @@ pub fn grown_to_balance(plan: Plan, pond: Shape, area: Int) -> Shape? {
 
 fn scaled(pond: Shape, scale: Int) -> Shape {
   bounds = Bounds.around(pond.corners)
-  (width, height) = (bounds.width() * scale / as_drawn, bounds.height() * scale / as_drawn)
+  width = min(bounds.width() * scale / as_drawn, 2 * geometry.site_limit)
+  height = min(bounds.height() * scale / as_drawn, 2 * geometry.site_limit)
   shifted = edits.moved(pond, (bounds.width() - width) / 2, (bounds.height() - height) / 2)
   edits.resized(shifted, width, height)
 }
