@@ -80,3 +80,9 @@ test "a site with no proposals neither passes nor fails" {
   expect tab.texts(css(".verdict")) == ["Nothing is proposed yet"]
   expect tab.count(css(".verdict.passes, .verdict.fails")) == 0
 }
+
+test "a culvert to water outside every area isn't said to join two areas" {
+  tab = open_polder([box(:existing_ditch, 0, 104, 96, 108), box(:culvert, 20, 12, 20, 106)])
+  expect tab.texts(css(".findings li"))
+    == ["Culvert 5 joins an area's water to water outside that area, which has to be kept apart."]
+}
