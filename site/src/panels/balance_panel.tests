@@ -55,7 +55,7 @@ test "each kind of problem fails the plan by itself" {
     ),
     (
       box(:culvert, 90, 12, 110, 12),
-      "Culvert 6 joins two water level areas, which have to be kept apart.",
+      "Culvert 6 joins an area's water to water outside that area, which has to be kept apart.",
     ),
   )
 
