@@ -1,4 +1,4 @@
-import ./sites { Sketch, box, polder, west }
+import ./sites { Sketch, box, polder, polygon, west }
 
 // The hall owes 240 m². A square pond of side s provides s² + 4 × s × 0.45, so s has to be 14.62 m.
 fn short_site(more: [Sketch]) -> Plan {
@@ -40,4 +40,26 @@ test "a pond that would still be too small at 16 times its width isn't grown" {
 
   demanding = Plan { ..drawn, rules: plan.Rules { roof_ratio: 50 } }
   expect grown_to_balance(demanding, drawn.shapes[7], west) is none
+}
+
+test "a pond doesn't grow through the boundary into the next area" {
+  drawn = short_site([box(:pond, 97, 30, 99, 40), box(:culvert, 95, 12, 98, 35)])
+  expect grown_to_balance(drawn, drawn.shapes[7], west) is none
+}
+
+// An L with arms of 20 m, whose middle lies outside it. A culvert ends `inset` m into its north
+// arm.
+fn bent_pond(arm_width: F64, inset: F64, hall_depth: Int) -> Plan {
+  (x, y) = (20.0 + arm_width, 30.0 + arm_width)
+  polder([
+    polygon(:pond, [(20.0, 30.0), (40.0, 30.0), (40.0, y), (x, y), (x, 50.0), (20.0, 50.0)]),
+    polygon(:culvert, [(30.0, 12.0), (30.0, 30.0 + inset)]),
+    box(:building, 55, 30, 90, 30 + hall_depth),
+  ])
+}
+
+test "a bent pond grows a little, though growing a lot would take it off its culvert" {
+  drawn = bent_pond(4.0, 1.0, 38)
+  grown = grown_to_balance(drawn, drawn.shapes[4], west)
+  expect 21_000 < Bounds.around(grown?.corners else []).width() < 21_300
 }
