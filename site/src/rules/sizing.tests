@@ -63,3 +63,33 @@ test "a bent pond grows a little, though growing a lot would take it off its cul
   grown = grown_to_balance(drawn, drawn.shapes[4], west)
   expect 21_000 < Bounds.around(grown?.corners else []).width() < 21_300
 }
+
+type Offset = Int where 0 <= it <= 8
+type HallDepth = Int where 35 <= it <= 65
+type ArmWidth = Int where 2 <= it <= 4
+
+test "a pond near a boundary is grown just if it can stay in its area" (gap: Offset) {
+  // The hall owes 240 m², so the pond has to reach 7.31 m from its middle.
+  middle = 95 - gap
+  drawn = polder([
+    box(:pond, middle - 5, 30, middle + 5, 40),
+    box(:culvert, middle, 12, middle, 35),
+    box(:building, 10, 50, 50, 90),
+  ])
+  expect (grown_to_balance(drawn, drawn.shapes[4], west) is not none) == (100 - middle >= 8)
+}
+
+test "a bent pond is grown no more than trying each size in turn would grow it" (
+  arm_width: ArmWidth,
+  inset: Offset,
+  hall_depth: HallDepth,
+) {
+  drawn = bent_pond(F64(arm_width), F64(inset) / 5.0, hall_depth)
+  sizes = List.filled_by(20, i => scaled(drawn.shapes[4], as_drawn + 25 * (i + 1)))
+  if sizes.first_where(pond => is_balanced(review_with(drawn, pond), west)) is some(first) {
+    grown = grown_to_balance(drawn, drawn.shapes[4], west)
+    expect 20_000
+      < Bounds.around(grown?.corners else []).width()
+      <= Bounds.around(first.corners).width()
+  }
+}
