@@ -115,7 +115,8 @@ and verdict that the page is given to show.
 
 - A plan that's loaded or edited has to have different ids for its shapes, enough corners for each,
   and all its numbers in range.
-- A pond that's grown is reviewed again, and is only kept if it meets the shortfall and has room.
+- A pond that's grown is reviewed again, and is only kept if it meets the shortfall. In all, it
+  may take no more than it did of roofs, paving and ground outside the areas that it was in.
 
 ### Only tested
 
