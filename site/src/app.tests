@@ -1,5 +1,6 @@
 import test_tabs { css, open_blank_tab, open_tab }
 import ./helpers { drag, open_polder, pixel_of }
+import ./rules/sites { box }
 
 with test_tabs
 
@@ -71,4 +72,12 @@ test "a plan with no shapes at all can be shown and printed" {
 test "random use doesn't break the page" {
   set_time_limit(5m)
   open_tab("/").run_random_steps(120)
+}
+
+test "the browser's Print command prints with the ratio that has just been typed" {
+  tab = open_polder([box(:building, 20, 50, 60, 60)])
+  tab.click("Rules")
+  tab.type("Roofs (%)", "20")
+  tab.set_printing(true)
+  expect tab.texts(css(".ledger .badge")) == ["80.0 m² short", "In balance"]
 }
