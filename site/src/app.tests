@@ -1,4 +1,4 @@
-import test_tabs { css, open_blank_tab, open_tab }
+import test_tabs { css, open_blank_tab, open_tab, wait }
 import ./helpers { drag, open_polder, pixel_of }
 import ./rules/sites { box }
 
@@ -80,4 +80,37 @@ test "the browser's Print command prints with the ratio that has just been typed
   tab.type("Roofs (%)", "20")
   tab.set_printing(true)
   expect tab.texts(css(".ledger .badge")) == ["80.0 m² short", "In balance"]
+}
+
+type Leaving = enter | tap_the_map | print | reload | hide
+
+fn saved_after(button: Str, field: Str, leaving: Leaving) -> Text? {
+  tab = open_blank_tab(browser: leaving.name)
+  if leaving == :tap_the_map { tab.add_touch_screen() }
+  tab.visit("/")
+  tab.click(button)
+  tab.type(field, "17")
+  match leaving {
+    :enter => tab.press("enter")
+    :tap_the_map => {
+      tab.finger_down(css("#map"), 5.0, 5.0)
+      tab.finger_up()
+    }
+    :print => tab.set_printing(true)
+    :reload => tab.reload()
+    :hide => tab.hide()
+  }
+
+  wait(100ms)
+  tab.stored(:local, "plan")
+}
+
+test "an entry is saved as Enter would save it, however its field is left" {
+  set_time_limit(5m)
+  (button, field) =
+    each(("Rules", "Plan title"), ("Rules", "Strip (m)"), ("Lane", "Name"), ("Lane", "Width (m)"))
+  entered = saved_after(button, field, :enter)
+  expect entered is not none
+  lost = Leaving.all.filter(way => way != :enter and saved_after(button, field, way) != entered)
+  expect lost == []
 }
