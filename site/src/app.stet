@@ -15,6 +15,7 @@ import ./sheet { Sheet }
 import ./state/document
 import ./state/editor
 import ./state/pointer
+import ./state/typing
 
 var shows_sheet = false
 
@@ -27,6 +28,10 @@ fn show_sheet() {
 task show_sheet_for_printing {
   loop {
     await Window.wait_for(["beforeprint"])
+
+    // The field has to be still there when its change is handled.
+    typing.finish()
+    await next_draw()
     show_sheet()
   }
 }

@@ -7,6 +7,7 @@ import ../rules/plan { Plan, Shape }
 import ./camera
 import ./document
 import ./editor
+import ./typing
 
 // What a press took hold of. A shape is kept as it was then, so that rounding doesn't build up.
 type Grip = map | body(Shape, from: Point) | handle(Shape, Handle) | new_shape(from: Point)
@@ -24,6 +25,7 @@ pub live reach = camera.pixel * if @is_touch { 16.0 } else { 8.0 }
 pub live drag_start: Point? = if @grip is :new_shape(from) { from } else { none }
 
 pub fn press(event: PointerEvent) {
+  typing.finish()
   @pointers.press(event)
   @is_touch = event.touch
   @aim = none
