@@ -67,3 +67,13 @@ test "work can go on, with a warning, when the browser's storage is full" {
   expect outcomes(tab) == ["In balance", "60.0 m² short"]
   expect tab.is_visible("Your changes couldn't be saved on this device.")
 }
+
+test "a plan that New replaced can be had back after a reload" {
+  tab = open_polder([box(:building, 20, 50, 60, 60)])
+  tab.click("New")
+  tab.click("The example")
+  tab.reload()
+  tab.click("New")
+  tab.click("Back to “Test”, 5 shapes")
+  expect outcomes(tab) == ["60.0 m² short", "In balance"]
+}
