@@ -77,3 +77,28 @@ test "a plan that New replaced can be had back after a reload" {
   tab.click("Back to “Test”, 5 shapes")
   expect outcomes(tab) == ["60.0 m² short", "In balance"]
 }
+
+type Replacement = blank | example | file
+
+test "however plans are replaced, another tab can get each of them back" {
+  set_time_limit(120s)
+  tab = open_tab("/")
+  var made = List<Plan>()
+  for i, way in [each(Replacement.blank, :example, :file), each(Replacement.blank, :file)] {
+    enter(tab, "Plan title", "Permit {i}")
+    made.push(saved_plan(tab))
+    if way == :file {
+      choose_file(tab, json.encode(sites.polder([])))
+    } else {
+      tab.click("New")
+      tab.click(if way == :blank { "Blank site, same rules" } else { "The example" })
+    }
+  }
+
+  other = open_tab("/")
+  for wanted in made + made {
+    other.click("New")
+    other.click("Back to “{wanted.title}”, {wanted.shapes.size.with_noun("shape", "shapes")}")
+    expect saved_plan(other) == wanted
+  }
+}
