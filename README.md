@@ -21,6 +21,7 @@ ditch beside it, and drag the workshop out of the mowing strip, and the plan pas
   click out any outline. Select a shape to see how it's split, to reshape it or to type its size.
   A connected pond can be grown by just enough to meet a shortfall.
 - **Existing site** has the water level areas and what's there today. **New** starts a blank site.
+  Its menu also has the last ten plans that New or Open replaced.
 - **Rules** has the board's ratios, bank slopes and strip width, and each area's levels. The numbers
   that it starts with are examples, and aren't any real board's. A number field that refuses an
   entry, here or for a shape, gives its range and how many decimals it takes.

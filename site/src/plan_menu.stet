@@ -37,6 +37,11 @@ pub view PlanMenu() {
       "Blank site, same rules"
     </MenuItem>
     <MenuItem on.click={switch_to(example.business_park(), :proposal)}>"The example"</MenuItem>
+    for i, earlier in document.replaced key i {
+      <MenuItem on.click={switch_to(earlier, :proposal)}>
+        "Back to “{earlier.title}”, {earlier.shapes.size.with_noun("shape", "shapes")}"
+      </MenuItem>
+    }
   </Menu>
   <uploads.FileButton
     class="ghost"
@@ -55,7 +60,7 @@ pub view PlanMenu() {
 fn switch_to(other: Plan, stage: Stage) {
   is_different = other != document.saved
   editor.choose_stage(stage)
-  document.commit(other)
+  document.replace_with(other)
   camera.show_all()
   if is_different {
     toasts.show("Opened “{other.title}”. Undo brings back the plan you had.")

@@ -102,3 +102,14 @@ test "however plans are replaced, another tab can get each of them back" {
     expect saved_plan(other) == wanted
   }
 }
+
+test "the last ten plans are kept, newest first" {
+  tab = open_tab("/")
+  for i in 0..12 {
+    choose_file(tab, json.encode(Plan { title: "{i}", shapes: [] }))
+  }
+
+  tab.click("New")
+  expect tab.texts(css("[role=menuitem]"))[2..]
+    == List.filled_by(10, i => "Back to “{10 - i}”, 0 shapes")
+}

@@ -16,6 +16,12 @@ live store = storage.slot("plan", example.business_park(), on.outside_change: {
   @draft = none
 })
 
+// Undo doesn't outlast the tab, so the last few plans that were replaced are saved too, newest
+// first.
+const max_replaced = 10
+live shelf = storage.slot("replaced plans", List<Plan>())
+
+pub live replaced = @shelf.value
 pub live saved = @store.value
 pub live plan = @draft else @saved
 live assessment = Assessment.of(@plan)
@@ -34,6 +40,20 @@ pub fn commit(changed: Plan) {
   }
 
   @draft = none
+}
+
+// Opens another plan in place of this one. The example can always be had again, so it isn't kept.
+pub fn replace_with(other: Plan) {
+  current = copy @saved
+  if current != other and current != example.business_park() {
+    @shelf.change(plans => {
+      plans.retain(kept => kept != current)
+      plans.insert(0, current)
+      plans.truncate(max_replaced)
+    })
+  }
+
+  commit(other)
 }
 
 pub fn preview(changed: Plan) {
