@@ -114,3 +114,13 @@ test "an entry is saved as Enter would save it, however its field is left" {
   lost = Leaving.all.filter(way => way != :enter and saved_after(button, field, way) != entered)
   expect lost == []
 }
+
+test "with nothing selected, the arrow keys pan the map" {
+  tab = open_polder([])
+  (key, right, down) =
+    each(("left", 80.0, 0.0), ("right", -80.0, 0.0), ("up", 0.0, 80.0), ("down", 0.0, -80.0))
+  before = pixel_of(tab, 0, 0)
+  tab.press_in(css("#map"), key)
+  after = pixel_of(tab, 0, 0)
+  expect (after.0 - before.0 - right).hypot(after.1 - before.1 - down) < 0.01
+}

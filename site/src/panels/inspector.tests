@@ -100,3 +100,16 @@ test "a connected pond grows to meet the shortfall, if it has room" {
   tab.click("Grow to meet the shortfall")
   expect outcomes(tab)[0] == "In balance" and not tab.is_visible("Grow to meet the shortfall")
 }
+
+test "a culvert's ends are placed by the keyboard alone" {
+  tab = open_polder([box(:pond, 60, 70, 70, 80)])
+  tab.press("c")
+  tab.press("enter")
+  for (corner, south) in [("1", "12"), ("2", "75")] {
+    tab.type("Corner", corner)
+    enter(tab, "Its east (m)", "65")
+    enter(tab, "Its south (m)", south)
+  }
+
+  expect outcomes(tab)[0] == "118.0 m² to spare"
+}
