@@ -113,3 +113,22 @@ test "a culvert's ends are placed by the keyboard alone" {
 
   expect outcomes(tab)[0] == "118.0 m² to spare"
 }
+
+test "outlines with fewer or more corners than a rectangle can be typed" {
+  set_time_limit(120s)
+
+  // The first corner passes over the last as it's typed, and mustn't take that one along.
+  wanted = [(20.0, 60.0), (20.0, 30.0), (70.5, 20.0), (90.0, 55.5), (70.0, 90.0), (40.0, 95.0)]
+  count = each(3..=6)
+  tab = open_polder([box(:paving, 20, 50, 60, 60)])
+  tab.click("Paving 4")
+  if count == 3 { tab.press_in("Remove this corner", "enter") }
+  for _ in 4..count { tab.press_in("Add a corner after this one", "enter") }
+  for i, (east, south) in wanted[..count] {
+    tab.type("Corner", "{i + 1}")
+    enter(tab, "Its east (m)", east.to_fixed(1))
+    enter(tab, "Its south (m)", south.to_fixed(1))
+  }
+
+  expect saved_plan(tab).shapes[4].corners == sites.polygon(:paving, wanted[..count]).corners
+}
