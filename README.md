@@ -19,7 +19,8 @@ ditch beside it, and drag the workshop out of the mowing strip, and the plan pas
 
 - **Proposal** has buildings, paving, ponds, new ditches, fills and culverts. Drag a rectangle, or
   click out any outline. Select a shape to see how it's split, to reshape it or to type its size.
-  A connected pond can be grown by just enough to meet a shortfall.
+  A connected pond can be grown by just enough to meet a shortfall. Without a mouse, pick a tool and
+  press Enter on the map, and then type the corners. With nothing selected, the arrows pan the map.
 - **Existing site** has the water level areas and what's there today. **New** starts a blank site.
   Its menu also has the last ten plans that New or Open replaced.
 - **Rules** has the board's ratios, bank slopes and strip width, and each area's levels. The numbers

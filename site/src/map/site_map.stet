@@ -33,6 +33,7 @@ pub view SiteMap() {
       on.pointercancel={pointer.cancel(event)}
       on.pointerleave={pointer.leave()}
       on.wheel.prevent={camera.follow(gestures.wheel(event, always_zooms: true))}
+      on.keydown={pan_by_key(event)}
       on.keydown.enter={
         if editor.sketch.is_empty() { editor.add_in_middle() } else { editor.finish_sketch() }
       }
@@ -61,6 +62,21 @@ pub view SiteMap() {
     />
   </div>
   <Key/>
+}
+
+// While a shape is selected, the arrows move that instead.
+fn pan_by_key(event: KeyEvent) {
+  if editor.selected is not none or event.alt or event.ctrl or event.meta { return }
+
+  match event.key {
+    "ArrowLeft" => camera.pan(-1.0, 0.0)
+    "ArrowRight" => camera.pan(1.0, 0.0)
+    "ArrowUp" => camera.pan(0.0, -1.0)
+    "ArrowDown" => camera.pan(0.0, 1.0)
+    else => return
+  }
+
+  event.prevent_default()
 }
 
 view SiteToday() {

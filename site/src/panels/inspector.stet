@@ -5,7 +5,7 @@ import widgets/toasts
 import ../controls { IconButton }
 import ../report
 import ../rules/edits
-import ../rules/geometry { Bounds }
+import ../rules/geometry { Bounds, Point }
 import ../rules/plan { Shape, Tenths }
 import ../rules/sizing
 import ../rules/split
@@ -37,6 +37,7 @@ pub view Inspector(shape: Shape) {
     }
     if shape.kind == :area { <LevelFields area={shape}/> }
     <Placing shape={shape}/>
+    <Corners shape={shape}/>
     <Actions shape={shape}/>
   </div>
 }
@@ -92,6 +93,62 @@ view Placing(shape: Shape) {
       />
     }
   </div>
+}
+
+// All that the handles on the map do, for the keyboard.
+view Corners(shape: Shape) {
+  var chosen = 0
+  live index = min(@chosen, shape.corners.size - 1)
+  live corner = shape.corners[@index]
+
+  fn move_to(point: Point) {
+    if edits.with_one_corner_moved(document.saved, shape, @index, point) is some(changed) {
+      document.commit(changed)
+    } else {
+      toasts.show("That would leave the shape with no size.", kind: :warning)
+    }
+  }
+
+  fn add_next() {
+    side = Size(@index)
+    middle = geometry.sides(shape.corners)[side].point_at(0.5)
+    editor.change(edits.with_corner_added(shape, side, middle))
+    @chosen = side + 1
+  }
+
+  <div class="fields three">
+    <label>
+      "Corner"
+      <select value={@index} on.change={@chosen = value}>
+        for i in 0..shape.corners.size { <option value={i}>"{i + 1}"</option> }
+      </select>
+    </label>
+    <NumberField
+      field={:corner_east}
+      value={position(@corner.x)}
+      on.change={move_to(Point { ..@corner, x: millimeters(value) })}
+    />
+    <NumberField
+      field={:corner_south}
+      value={position(@corner.y)}
+      on.change={move_to(Point { ..@corner, y: millimeters(value) })}
+    />
+  </div>
+  if not shape.kind.is_culvert() {
+    <div class="fields">
+      <button class="small" aria-label="Add a corner after this one" on.click={add_next()}>
+        "Add a corner"
+      </button>
+      <button
+        class="small"
+        aria-label="Remove this corner"
+        disabled={shape.corners.size <= 3}
+        on.click={editor.change(edits.without_one_corner(shape, @index))}
+      >
+        "Remove"
+      </button>
+    </div>
+  }
 }
 
 fn position(length: Int) -> Position { Tenths.units((length + 50).floor_div(100)) }

@@ -122,7 +122,6 @@ test "outlines with fewer or more corners than a rectangle can be typed" {
   count = each(3..=6)
   tab = open_polder([box(:paving, 20, 50, 60, 60)])
   tab.click("Paving 4")
-  if count == 3 { tab.press_in("Remove this corner", "enter") }
   for _ in 4..count { tab.press_in("Add a corner after this one", "enter") }
   for i, (east, south) in wanted[..count] {
     tab.type("Corner", "{i + 1}")
@@ -130,5 +129,18 @@ test "outlines with fewer or more corners than a rectangle can be typed" {
     enter(tab, "Its south (m)", south.to_fixed(1))
   }
 
+  if count == 3 {
+    tab.type("Corner", "4")
+    tab.press_in("Remove this corner", "enter")
+  }
+
   expect saved_plan(tab).shapes[4].corners == sites.polygon(:paving, wanted[..count]).corners
+}
+
+test "a typed corner that would flatten its shape is refused, with the reason" {
+  tab = open_polder([sites.polygon(:paving, [(20.0, 50.0), (60.0, 60.0), (20.0, 60.0)])])
+  tab.click("Paving 4")
+  enter(tab, "Its south (m)", "60")
+  expect tab.is_visible("That would leave the shape with no size.") and tab.is_disabled("Undo")
+  expect tab.value("Its south (m)") == "50.0" and tab.is_disabled("Remove this corner")
 }

@@ -15,6 +15,8 @@ pub table Field  | label: Str            | range: Str      | decimals: Str {
   rise           | "Allowed rise (m)"    | "0.01 to 10"    | "two decimals"
   east           | "East (m)"            | "-2000 to 2000" | "one decimal"
   south          | "South (m)"           | "-2000 to 2000" | "one decimal"
+  corner_east    | "Its east (m)"        | "-2000 to 2000" | "one decimal"
+  corner_south   | "Its south (m)"       | "-2000 to 2000" | "one decimal"
   width          | "Width (m)"           | "0.1 to 4000"   | "one decimal"
   depth          | "Depth (m)"           | "0.1 to 4000"   | "one decimal"
 }

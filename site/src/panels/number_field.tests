@@ -74,3 +74,13 @@ test "each of a shape's numbers takes just what its message says" {
     check(tab, case)
   }
 }
+
+test "each of a corner's numbers takes just what its message says" {
+  set_time_limit(120s)
+  tab = open_polder([])
+  tab.click("Existing site")
+  tab.click("Water level area 0")
+  for label in ["Its east (m)", "Its south (m)"] {
+    check(tab, in_tenths(label, "-2000", "2000", "-2000.1", "2000.1"))
+  }
+}

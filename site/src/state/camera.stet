@@ -28,6 +28,11 @@ pub fn zoom(factor: F64) {
   follow(Motion { x: @size.0 / 2.0, y: @size.1 / 2.0, scale: factor })
 }
 
+// Looks a step further east or south. A step is 80 pixels.
+pub fn pan(east: F64, south: F64) {
+  follow(Motion { x: 0.0, y: 0.0, dx: -80.0 * east, dy: -80.0 * south })
+}
+
 pub fn show_all() { frame(document.saved.bounds()) }
 
 pub fn resize(width: F64, height: F64) {
