@@ -5,12 +5,38 @@ much open water the new roofs and paving require, separately for each water leve
 checks the mowing strips along the ditches, and prints the balance with any shortfall.
 
 It's written in Stet, whose pages are experimental, and it has only been tried in Chromium. There's
-no server: the plan is saved in the browser, and in any file that you download.
+no server: the plan is saved in the browser, and in any file that you download. An outline isn't
+saved until it's finished, and a browser that's killed can lose the last minute of work.
 
     stet run --watch    # serves it at http://127.0.0.1:8080 (needs Node 22.15 or later)
     stet test           # the page tests need Chromium
     stet prove
     stet release        # writes the site to site/dist
+
+## Questions for the board
+
+The brief doesn't settle these, and in each the page says "The plan meets the board's rules" of a
+plan that a board might refuse. They need answers before it's used for permits. The figures are for
+the rules that it starts with.
+
+1. **May paving hide a building?** Draw a yard over a building that's in a strip, and the building is
+   charged as paving and no longer blocks the strip, since the top shape counts. Its name stays on the
+   map, and there's no finding. Instead, a proposed building could always count.
+2. **Is any existing water an area's own?** A 400 m² pond earns full credit by touching a lone puddle
+   of 1 m², or the 1 cm of the next area's ditch that was drawn over the boundary. Only the second
+   gets advice. Instead, the officer could mark which water is the area's.
+3. **May a pond take a ditch's strip?** With a pond 7 m wide all along a ditch, a building can stand
+   at the water's edge, and the machine has no way round. That's only advice. Instead, it could fail,
+   or the strip could move to the pond's bank.
+4. **May open water join two levels?** A new culvert between areas fails. A pond across the boundary
+   only gets advice. There's no finding for a pond that an existing culvert joins to another area, or
+   for a new ditch that opens onto water outside every area. Instead, all of these could fail.
+5. **Does a bank need room?** Fifty channels of 0.1 by 10 m, 0.1 m apart, earn some 500 m² on 100 m² of
+   ground. Instead, a bank could count only as far as there's grass for it.
+6. **How wide is a bank outside the areas?** If an area is drawn up to a ditch's waterline, a building
+   in it may stand 5.0 m from that water, and not 6.2 m. Instead, the building's area could give the
+   bank's height.
+7. **With a strip of 0 m, may a building stand on the bank?** It may now, and with 0.1 m it may not.
 
 ## Using it
 
@@ -94,7 +120,7 @@ and verdict that the page is given to show.
   0.1 m². Each area that it reaches gets just one share, within 0.1 m² of its patches there.
 - **Area and cover.** A patch is in the top area that's over it. Its cover today and in the plan
   follow from the shapes over it, as Overlaps says. No water appears unless it's dug, and a fill
-  never removes a building.
+  never removes a building. A ditch that's there today stays a ditch wherever it still holds water.
 - **Demand.** An area is charged for all its patches of new roof and paving on ground that wasn't
   hard, and for no others. So paving over paving adds nothing.
 - **Connecting.** Water is connected only by a chain of shared sides and culverts, all in water of one
@@ -116,7 +142,7 @@ and verdict that the page is given to show.
 ### Checked as it runs
 
 - A plan that's loaded or edited has to have different ids for its shapes, enough corners for each,
-  and all its numbers in range.
+  and all its numbers in range. An outline that's drawn or edited has to have ground inside it.
 - A pond that's grown is reviewed again, and is only kept if it meets the shortfall. In all, it
   may take no more than it did of roofs, paving and ground outside the areas that it was in.
 
@@ -136,7 +162,8 @@ and verdict that the page is given to show.
   Generated sites, with generated rules, match a model that measures between cells: exactly when
   they're square to the map, and to within 3 mm at any other angle.
 - Advice other than a pond in a strip, the size given for ground outside the areas, the order of the
-  findings, that a pond is grown by no more than it needs, and editing.
+  findings, that a pond is grown by no more than it needs, and editing. A pond is only grown about
+  its middle, so one that has to grow off its culvert is said to have no room.
 - All that the page shows and does. Page tests read back its figures, lists, verdict and drawing.
 
 Printing was checked by eye. The site reaches 2 km each way from its origin. An edit to the example
