@@ -144,3 +144,10 @@ test "a typed corner that would flatten its shape is refused, with the reason" {
   expect tab.is_visible("That would leave the shape with no size.") and tab.is_disabled("Undo")
   expect tab.value("Its south (m)") == "50.0" and tab.is_disabled("Remove this corner")
 }
+
+test "the arrows choose a corner, and don't move the shape" {
+  tab = open_polder([box(:paving, 20, 50, 60, 60)])
+  click_at(tab, 30, 55)
+  tab.press_in("Corner", "down")
+  expect tab.is_disabled("Undo") and tab.value("Its east (m)") == "60.0"
+}
