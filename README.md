@@ -13,31 +13,6 @@ saved until it's finished, and a browser that's killed can lose the last minute 
     stet prove
     stet release        # writes the site to site/dist
 
-## Questions for the board
-
-The brief doesn't settle these, and in each the page says "The plan meets the board's rules" of a
-plan that a board might refuse. They need answers before it's used for permits. The figures are for
-the rules that it starts with.
-
-1. **May paving hide a building?** Draw a yard over a building that's in a strip, and the building is
-   charged as paving and no longer blocks the strip, since the top shape counts. Its name stays on the
-   map, and there's no finding. Instead, a proposed building could always count.
-2. **Is any existing water an area's own?** A 400 m² pond earns full credit by touching a lone puddle
-   of 1 m², or the 1 cm of the next area's ditch that was drawn over the boundary. Only the second
-   gets advice. Instead, the officer could mark which water is the area's.
-3. **May a pond take a ditch's strip?** With a pond 7 m wide all along a ditch, a building can stand
-   at the water's edge, and the machine has no way round. That's only advice. Instead, it could fail,
-   or the strip could move to the pond's bank.
-4. **May open water join two levels?** A new culvert between areas fails. A pond across the boundary
-   only gets advice. There's no finding for a pond that an existing culvert joins to another area, or
-   for a new ditch that opens onto water outside every area. Instead, all of these could fail.
-5. **Does a bank need room?** Fifty channels of 0.1 by 10 m, 0.1 m apart, earn some 500 m² on 100 m² of
-   ground. Instead, a bank could count only as far as there's grass for it.
-6. **How wide is a bank outside the areas?** If an area is drawn up to a ditch's waterline, a building
-   in it may stand 5.0 m from that water, and not 6.2 m. Instead, the building's area could give the
-   bank's height.
-7. **With a strip of 0 m, may a building stand on the bank?** It may now, and with 0.1 m it may not.
-
 ## Using it
 
 It opens on an invented business park that has two problems. Lay a culvert from Heron pond to the
@@ -64,17 +39,19 @@ From the brief:
 4. Paving over existing paving adds no demand.
 5. No building may stand in a mowing strip.
 
-The brief leaves the rest open, so these are the page's own choices. A board should check them
-against its own policy.
+The brief leaves the rest open, and the owner has settled it as follows. Saved plans and plan files
+are judged by today's rules, whenever they were drawn.
 
 - **The sum.** New roofs, new paving and filled water are each owed at their own ratio, as open
   water. Water is drawn at its waterline, and a bank adds length × slope × rise ÷ 2 to it. Storage
   is open water × the area's allowed rise, which only counts up to the top of the banks. Quantities
   are measured to 0.1 m² or 0.1 m. Then debts are rounded up, and credits down.
-- **Overlaps.** The top shape counts, and so does the top area. A fill only affects water. Paving or
-  a roof over a ditch also fills it. A roof on hard ground adds no demand either, and taking
-  paving away earns nothing. A ditch that a pond is drawn over stays a ditch, and keeps its strips,
-  even with a fill or another shape between an existing ditch and the pond.
+- **Overlaps.** A proposed building always counts, as a roof and in a strip, whatever is drawn over
+  it, and the map shows it on top. Otherwise the top shape counts, and so does the top area, so
+  paving or water replaces an existing building. A fill only affects water. Paving or a roof over a
+  ditch also fills it. A roof on hard ground adds no demand either, and taking paving away earns
+  nothing. A ditch that a pond is drawn over stays a ditch, and keeps its strips, even with a fill or
+  paving between an existing ditch and the pond.
 - **Touching.** A point touches whatever is within 2 mm of it, in any direction. A corner that
   close to another becomes one with it, a side is bent through a corner that close to it, and a
   culvert reaches water that close to its end. That closes the hairline gaps that turning a shape
@@ -83,21 +60,38 @@ against its own policy.
 - **Connecting** means sharing a side, however short, or having a culvert with both ends in water.
   A corner isn't enough, and nor is a way round through another area. A culvert that ends on a
   boundary hasn't crossed it.
-- **An area's own water** is all the existing water that's drawn in it. If the plan cuts a body of
-  water in two, the smaller part is lost unless it's joined up again. Of two parts that differ by
-  less than 0.1 m², the one with more new water joined to it is kept, or else the one with more
-  bank, or else the larger.
-- **Banks** count where water meets grass, however narrow the grass is, unless the 2 mm rule has
-  closed it up. Against paving or a building there's taken to be a wall. The face of a dam makes up
-  for lost banks, but never earns credit. Each stretch counts once, for the area that its water is
-  in. New banks and Banks lost are within 0.1 m of what's drawn, whichever way the site faces.
-- **Mowing strips** run all round a ditch, from the top of its bank. Paving may lie in one. A pond
-  there gets advice, and an existing building is only a problem beside a new ditch. A building on the
-  bank counts as in the strip, but a strip width of 0 turns the whole check off. Outside every area
-  no bank height is known, so there the strip starts at the waterline.
-- **The verdict.** A plan fails if an area is short, or a building is in a strip. It also fails if a
-  proposed shape is on top for 0.05 m² or more outside every area, or a new culvert leads from an
-  area's water to water that isn't in that area. Any other finding is advice.
+- **An area's own water** is each body of today's water that has **25 m² or more** in it, even one
+  that leads nowhere. A body is measured inside that one area, with all that's joined to it there
+  today, to 0.1 m². A smaller one connects nothing by itself, and is never cut off. Leaving it alone
+  costs nothing, and filling it or taking its banks is owed as for any water.
+- **Dams.** If the plan cuts a body of an area's own water in two, the smaller part is lost unless
+  it's joined up again. Of two parts that differ by less than 0.1 m², the one with more new water
+  joined to it is kept, or else the one with more bank, or else the larger, or else the one whose new
+  banks have more room.
+- **New water may not join two levels.** It needs a dam if it shares a side with water in another
+  area, or with existing water outside every area, or if an existing culvert joins it to either. It
+  also does if it crosses a gap between two areas' water, however narrow. Its ground is still split
+  and credited. Existing water that crosses a boundary only gets advice.
+- **Banks** lie where water meets grass in the areas. Against paving or a building there's taken to
+  be a wall. The face of a dam makes up for lost banks, but never earns credit. Each stretch counts
+  once, for the area that its water is in. Their lengths are within 0.1 m of what's drawn, whichever
+  way the site faces.
+- **A new bank needs room.** A stretch is in New banks only if the ground straight out from it, square
+  to the waterline, is grass in the plan and inside the areas for the bank's whole width. That's the
+  new slope × the bank height of the water's area, less 2 mm. Two banks may face each other over the
+  same grass. The rest is shown as Banks without room, and earns nothing. Banks lost count however
+  narrow their grass is, unless the 2 mm rule has closed it up.
+- **Mowing strips** run all round a ditch, from the top of its bank. Paving may lie in one, and an
+  existing building is only a problem beside new water. A building on the bank counts as in the
+  strip, but a strip width of 0 turns the whole check off. A ditch outside every area takes its bank
+  height from the area that the building or pond is in. Where that's outside too, the strip starts at
+  the waterline.
+- **A new pond in a ditch's strip** gets advice, and a strip of its own all round, as a new ditch has.
+  That takes in all of the pond's new water, even beyond a road that divides it, and all new pond
+  water that's joined to that by shared sides. Other ponds have no strip.
+- **The verdict.** A plan fails if an area is short, a building is in a strip, or new water joins two
+  levels. It also fails if a proposed shape counts for 0.05 m² or more outside every area, or a new
+  culvert leads from an area's water to water that isn't in that area. Any other finding is advice.
 
 ## What's proved, and what's tested
 
