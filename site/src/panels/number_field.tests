@@ -1,5 +1,5 @@
-import test_tabs { BrowserTab, css }
-import ../helpers { enter, open_polder }
+import test_tabs { BrowserTab, css, open_blank_tab }
+import ../helpers { enter, open_polder, saved_plan }
 
 with test_tabs
 
@@ -82,5 +82,31 @@ test "each of a corner's numbers takes just what its message says" {
   tab.click("Water level area 0")
   for label in ["Its east (m)", "Its south (m)"] {
     check(tab, in_tenths(label, "-2000", "2000", "-2000.1", "2000.1"))
+  }
+}
+
+fn open_example(language: Str) -> BrowserTab {
+  tab = open_blank_tab()
+  tab.set_language(language)
+  tab.visit("/")
+  tab
+}
+
+test "a comma or a point is a ratio's decimal mark, and neither marks its thousands" {
+  set_time_limit(120s)
+  tab = open_example(each("en", "nl"))
+  tab.click("Rules")
+  for typed in ["12,5", "12.5"] {
+    enter(tab, "Roofs (%)", "1000")
+    expect saved_plan(tab).rules.roof_ratio == 1000
+    enter(tab, "Roofs (%)", typed)
+    expect saved_plan(tab).rules.roof_ratio == 12.5
+  }
+
+  for typed in ["1,000", "1.000"] {
+    enter(tab, "Roofs (%)", typed)
+    expect tab.is_visible("Roofs (%) takes a number from 0 to 1000, with at most one decimal.")
+    expect saved_plan(tab).rules.roof_ratio == 12.5
+    tab.click("Dismiss")
   }
 }
