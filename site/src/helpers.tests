@@ -8,8 +8,9 @@ import ./rules/sites { Sketch }
 // each.
 pub fn open_polder(sketches: [Sketch]) -> BrowserTab { open_plan(sites.polder(sketches)) }
 
-pub fn open_plan(plan: Plan) -> BrowserTab {
+pub fn open_plan(plan: Plan, language: Str = "en") -> BrowserTab {
   tab = open_blank_tab()
+  tab.set_language(language)
   tab.resize(1440, 900)
   tab.store(:local, "plan", json.encode(plan))
   tab.visit("/")

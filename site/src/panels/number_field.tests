@@ -1,5 +1,7 @@
-import test_tabs { BrowserTab, css, open_blank_tab }
-import ../helpers { enter, open_polder, saved_plan }
+import test_tabs { BrowserTab, css }
+import ../helpers { enter, open_plan, open_polder, saved_plan }
+import ../rules/plan { Plan }
+import ../rules/sites { box }
 
 with test_tabs
 
@@ -85,16 +87,9 @@ test "each of a corner's numbers takes just what its message says" {
   }
 }
 
-fn open_example(language: Str) -> BrowserTab {
-  tab = open_blank_tab()
-  tab.set_language(language)
-  tab.visit("/")
-  tab
-}
-
 test "a comma or a point is a ratio's decimal mark, and neither marks its thousands" {
   set_time_limit(120s)
-  tab = open_example(each("en", "nl"))
+  tab = open_plan(sites.polder([]), language: each("en", "nl"))
   tab.click("Rules")
   for typed in ["12,5", "12.5"] {
     enter(tab, "Roofs (%)", "1000")
@@ -109,4 +104,35 @@ test "a comma or a point is a ratio's decimal mark, and neither marks its thousa
     expect saved_plan(tab).rules.roof_ratio == 12.5
     tab.click("Dismiss")
   }
+}
+
+// The plan that an entry leaves, which is then undone.
+fn plan_after(tab: BrowserTab, label: Str, typed: Str) -> Plan {
+  before = saved_plan(tab)
+  enter(tab, label, typed)
+  after = saved_plan(tab)
+  if after != before { tab.click("Undo") } else { tab.click("Dismiss") }
+
+  after
+}
+
+// The fields are found on the page, so that one which is added later is tried too.
+test "every number field reads both marks alike, in any language" {
+  set_time_limit(5m)
+  drawn = sites.site([box(:area, 0, 0, 100, 100)])
+  tab = open_plan(drawn, language: each("en", "nl", "ar"))
+  var tried = Set<Text>()
+  for buttons in [["Rules"][..], ["Existing site", "Water level area 0"]] {
+    for button in buttons { tab.click(button) }
+    for label in tab.texts(css("label:has(input:not([type]))")) {
+      if tried.has(label) { continue }
+
+      tried.add(label)
+      with_point = plan_after(tab, label, "2.5")
+      expect with_point != drawn and plan_after(tab, label, "2,5") == with_point
+      expect ["1,000", "1.000"].all(typed => plan_after(tab, label, typed) == drawn)
+    }
+  }
+
+  expect Field.all.all(field => tried.has(field.label))
 }
