@@ -25,8 +25,9 @@ ditch beside it, and drag the workshop out of the mowing strip, and the plan pas
 - **Existing site** has the water level areas and what's there today. **New** starts a blank site.
   Its menu also has the last ten plans that New or Open replaced.
 - **Rules** has the board's ratios, bank slopes and strip width, and each area's levels. The numbers
-  that it starts with are examples, and aren't any real board's. A number field that refuses an
-  entry, here or for a shape, gives its range and how many decimals it takes.
+  that it starts with are examples, and aren't any real board's. Every number field, here or for a
+  shape, takes a comma or a point as the decimal mark, and neither as a thousands mark. One that
+  refuses an entry gives its range and how many decimals it takes.
 - **Balance sheet** prints the map, the findings and every line of the working.
 
 ## The rules

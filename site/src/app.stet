@@ -8,7 +8,6 @@ import ./controls { IconButton }
 import ./help { Help }
 import ./map/site_map { SiteMap }
 import ./panels/balance_panel { BalancePanel, Verdict }
-import ./panels/number_field { Refusals }
 import ./panels/toolbox { Toolbox }
 import ./plan_menu { PlanMenu, PlanTitle }
 import ./sheet { Sheet }
@@ -52,7 +51,6 @@ view Page() {
       if @shows_sheet { <SheetButtons/> } else { <MapButtons/> }
     </header>
     if @shows_sheet { <main class="desk"><Sheet/></main> } else { <Workspace/> }
-    <Refusals/>
     <toasts.ToastList/>
     <tooltips.Tooltips/>
   </div>

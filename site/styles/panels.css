@@ -54,10 +54,6 @@
 .fields { display: grid; grid-template-columns: repeat(auto-fit, minmax(var(--field-width, 100px), 1fr)); gap: 8px }
 .fields label { margin: 0; gap: 2px; font-size: 12.5px; font-weight: 400 }
 .fields :is(input, select) { width: 100%; min-width: 0 }
-.fields input:invalid { border-color: var(--bad) }
-.refusals { position: fixed; inset: auto 16px 16px; z-index: 10; width: fit-content; margin: 0 auto; padding: 6px 16px; border-radius: var(--radius); background: var(--foreground); color: var(--background) }
-.refusals p { display: flex; align-items: center; gap: 14px; margin: 6px 0 }
-.refusals button { flex: none; height: auto; padding: 0; border: 0; background: none; box-shadow: none; color: inherit; text-decoration: underline }
 .findings button { flex: 1; height: auto; font: inherit; text-align: left; white-space: normal }
 .findings button:hover { text-decoration: underline }
 

@@ -32,7 +32,7 @@
 }
 
 @media print {
-  .top, .refusals { display: none !important }
+  .top { display: none !important }
 }
 
 @page { size: A4; margin: 16mm }

@@ -72,23 +72,23 @@ view Placing(shape: Shape) {
   <div class="fields">
     <NumberField
       field={:east}
-      value={west}
+      number={west}
       on.change={editor.change(edits.moved(shape, millimeters(value) - bounds.left, 0))}
     />
     <NumberField
       field={:south}
-      value={north}
+      number={north}
       on.change={editor.change(edits.moved(shape, 0, millimeters(value) - bounds.top))}
     />
     if not shape.kind.is_culvert() {
       <NumberField
         field={:width}
-        value={width}
+        number={width}
         on.change={editor.change(edits.resized(shape, millimeters(value), bounds.height()))}
       />
       <NumberField
         field={:depth}
-        value={depth}
+        number={depth}
         on.change={editor.change(edits.resized(shape, bounds.width(), millimeters(value)))}
       />
     }
@@ -125,12 +125,12 @@ view Corners(shape: Shape) {
     </label>
     <NumberField
       field={:corner_east}
-      value={position(@corner.x)}
+      number={position(@corner.x)}
       on.change={move_to(Point { ..@corner, x: millimeters(value) })}
     />
     <NumberField
       field={:corner_south}
-      value={position(@corner.y)}
+      number={position(@corner.y)}
       on.change={move_to(Point { ..@corner, y: millimeters(value) })}
     />
   </div>

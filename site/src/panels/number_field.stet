@@ -1,53 +1,67 @@
 // The fields that take a number, and what each one says when it refuses an entry.
-import notices { Notices }
+import unicode
 import widgets/toasts
 
-// The type of a field's value decides what it takes, and these are the words for that.
-pub table Field  | label: Str            | range: Str      | decimals: Str {
-  roof_ratio     | "Roofs (%)"           | "0 to 1000"     | "one decimal"
-  paving_ratio   | "Paving (%)"          | "0 to 1000"     | "one decimal"
-  fill_ratio     | "Filling (%)"         | "0 to 1000"     | "one decimal"
-  existing_slope | "Old slope"           | "0 to 20"       | "one decimal"
-  new_slope      | "New slope"           | "0 to 20"       | "one decimal"
-  strip_width    | "Strip (m)"           | "0 to 50"       | "one decimal"
-  level          | "Water level (m NAP)" | "-20 to 400"    | "two decimals"
-  bank_height    | "Bank height (m)"     | "0.01 to 10"    | "two decimals"
-  rise           | "Allowed rise (m)"    | "0.01 to 10"    | "two decimals"
-  east           | "East (m)"            | "-2000 to 2000" | "one decimal"
-  south          | "South (m)"           | "-2000 to 2000" | "one decimal"
-  corner_east    | "Its east (m)"        | "-2000 to 2000" | "one decimal"
-  corner_south   | "Its south (m)"       | "-2000 to 2000" | "one decimal"
-  width          | "Width (m)"           | "0.1 to 4000"   | "one decimal"
-  depth          | "Depth (m)"           | "0.1 to 4000"   | "one decimal"
+// Each range is that of the type which the field's number goes into.
+pub table Field  | label: Str            | low: F64 | high: F64 {
+  roof_ratio     | "Roofs (%)"           | 0.0      | 1000.0
+  paving_ratio   | "Paving (%)"          | 0.0      | 1000.0
+  fill_ratio     | "Filling (%)"         | 0.0      | 1000.0
+  existing_slope | "Old slope"           | 0.0      | 20.0
+  new_slope      | "New slope"           | 0.0      | 20.0
+  strip_width    | "Strip (m)"           | 0.0      | 50.0
+  level          | "Water level (m NAP)" | -20.0    | 400.0
+  bank_height    | "Bank height (m)"     | 0.01     | 10.0
+  rise           | "Allowed rise (m)"    | 0.01     | 10.0
+  east           | "East (m)"            | -2000.0  | 2000.0
+  south          | "South (m)"           | -2000.0  | 2000.0
+  corner_east    | "Its east (m)"        | -2000.0  | 2000.0
+  corner_south   | "Its south (m)"       | -2000.0  | 2000.0
+  width          | "Width (m)"           | 0.1      | 4000.0
+  depth          | "Depth (m)"           | 0.1      | 4000.0
 }
 
-fn Field.refusal(self) -> Text {
-  "{@label} takes a number from {@range}, with at most {@decimals}."
+fn Field.refusal(self, places: Int) -> Text {
+  decimals = if places == 1 { "one decimal" } else { "two decimals" }
+  "{@label} takes a number from {@low} to {@high}, with at most {decimals}."
 }
 
-// The caller gives the input its `value` and `on.change`, and so its type. That handler isn't run
-// for a blank entry, and no notice is raised, so a blank is answered here.
-pub view NumberField(field: Field, ...input) {
+// The input holds text, since one that's given a number is read by the browser's language.
+pub view NumberField<D: Decimal>(field: Field, number: D, on.change: D) {
+  fn enter(typed: Str) {
+    if read_number<D>(typed) is some(entry) and field.low <= F64(entry) <= field.high {
+      on.change(entry)
+    } else {
+      toasts.show(field.refusal(D.places), kind: :warning)
+    }
+  }
+
   <label>
     {field.label}
     <input
       // A phone's decimal keypad has no minus sign.
-      inputmode={if field.range.starts_with("-") { none } else { some("decimal") }}
-      on.change={if value.is_blank() { toasts.show(field.refusal(), kind: :warning) }}
-      ...
+      inputmode={if field.low < 0.0 { none } else { some("decimal") }}
+      value={number.text()}
+      on.change={enter(value)}
     />
   </label>
 }
 
-// Text that doesn't read as a field's type never reaches its handler. Stet raises a notice instead,
-// which starts with the field's label, and this rewords it. Draw it once on the page.
-pub view Refusals() {
-  <Notices class="refusals">
-    view show(notice) {
-      if notice.kind == :invalid
-          and Field.all.first_where(field => notice.text.starts_with(field.label)) is some(field) {
-        <p><span>{field.refusal()}</span><notices.Buttons notice={notice}/></p>
-      }
-    }
-  </Notices>
+// A comma or a point is the decimal mark. Zeros count as decimals too, so that "1,000" is refused,
+// and isn't taken for either of the numbers that it could mean.
+fn read_number<D: Decimal>(typed: Str) -> D? {
+  var plain = ""
+  for char in unicode.trim(typed).chars { plain.add(in_ascii(char)) }
+
+  (decimals, _) = unicode.split_prefix_where(plain.cut('.').1 else "", char => char.is_digit())
+  if decimals.size > D.places { none } else { D.read(plain) }
+}
+
+// Some keyboards have digits and signs of their own.
+fn in_ascii(char: Char) -> Text {
+  match char {
+    ',' | '٫' | '，' | '．' => "."
+    '−' | '－' => "-"
+    else => if unicode.digit_value(char) is some(digit) { "{digit}" } else { "{char}" }
+  }
 }

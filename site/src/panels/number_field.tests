@@ -1,6 +1,6 @@
 import test_tabs { BrowserTab, css }
 import ../helpers { enter, open_plan, open_polder, saved_plan }
-import ../rules/plan { Plan }
+import ../rules/plan { Hundredths, Plan, Tenths }
 import ../rules/sites { box }
 
 with test_tabs
@@ -135,4 +135,11 @@ test "every number field reads both marks alike, in any language" {
   }
 
   expect Field.all.all(field => tried.has(field.label))
+}
+
+test "a number is read however its digits, its mark and its sign are typed" {
+  expect read_number<Tenths>(each(" 12,5 ", "+12.5", "012,5", "١٢٫٥", "１２．５")) == 12.5
+  expect read_number<Hundredths>(each("-,05", "−0.05")) == -0.05
+  expect read_number<Tenths>(each("5,", "5.", "5")) == 5
+  expect read_number<Tenths>(each("1,000.5", "1.000,5", "1,0,0", "1 000", "12,50", ",", "")) is none
 }

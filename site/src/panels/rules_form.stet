@@ -16,17 +16,17 @@ pub view RulesForm() {
     <div class="fields three">
       <NumberField
         field={:roof_ratio}
-        value={@rules.roof_ratio}
+        number={@rules.roof_ratio}
         on.change={set(Rules { ..@rules, roof_ratio: value })}
       />
       <NumberField
         field={:paving_ratio}
-        value={@rules.paving_ratio}
+        number={@rules.paving_ratio}
         on.change={set(Rules { ..@rules, paving_ratio: value })}
       />
       <NumberField
         field={:fill_ratio}
-        value={@rules.fill_ratio}
+        number={@rules.fill_ratio}
         on.change={set(Rules { ..@rules, fill_ratio: value })}
       />
     </div>
@@ -37,17 +37,17 @@ pub view RulesForm() {
     <div class="fields three">
       <NumberField
         field={:existing_slope}
-        value={@rules.existing_slope}
+        number={@rules.existing_slope}
         on.change={set(Rules { ..@rules, existing_slope: value })}
       />
       <NumberField
         field={:new_slope}
-        value={@rules.new_slope}
+        number={@rules.new_slope}
         on.change={set(Rules { ..@rules, new_slope: value })}
       />
       <NumberField
         field={:strip_width}
-        value={@rules.strip_width}
+        number={@rules.strip_width}
         on.change={set(Rules { ..@rules, strip_width: value })}
       />
     </div>
@@ -67,17 +67,17 @@ pub view LevelFields(area: Shape) {
   <div class="fields three">
     <NumberField
       field={:level}
-      value={area.levels.level}
+      number={area.levels.level}
       on.change={set(Levels { ..area.levels, level: value })}
     />
     <NumberField
       field={:bank_height}
-      value={area.levels.bank_height}
+      number={area.levels.bank_height}
       on.change={set(Levels { ..area.levels, bank_height: value })}
     />
     <NumberField
       field={:rise}
-      value={area.levels.rise}
+      number={area.levels.rise}
       on.change={set(Levels { ..area.levels, rise: value })}
     />
   </div>
