@@ -113,3 +113,16 @@ test "the last ten plans are kept, newest first" {
   expect tab.texts(css("[role=menuitem]"))[2..]
     == List.filled_by(10, i => "Back to “{10 - i}”, 0 shapes")
 }
+
+test "Backspace and Delete leave the selected shape alone while the New menu is open" {
+  key = each("backspace", "delete")
+  tab = open_polder([box(:building, 20, 50, 60, 60)])
+  tab.click("Building 4")
+  tab.click("New")
+  tab.press(key)
+  expect saved_plan(tab).proposals().size == 1
+
+  tab.press("escape")
+  tab.press(key)
+  expect saved_plan(tab).proposals().size == 0
+}
