@@ -1,4 +1,5 @@
 // What the keyboard can do.
+import browser
 import widgets/shortcuts { Command }
 import ./rules/edits
 import ./rules/geometry
@@ -36,6 +37,9 @@ pub live available = if editor.selected is none { always } else { all }
 
 // Any command ends a drag first, so that letting go afterward can't undo what the command did.
 pub fn run(action: Action) {
+  // A menu keeps the arrows and the letters to itself, but lets Backspace and Delete through.
+  if action == :delete and browser.document.query_selector("[role=menu]") is not none { return }
+
   was_dragging = pointer.let_go()
   match action {
     :undo => if editor.sketch.is_empty() { document.step_back() } else { editor.delete() }
