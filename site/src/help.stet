@@ -21,7 +21,7 @@ pub view Help() {
       </p>
       <ul>
         <li>
-          "A shape on a boundary is split between the areas. Where shapes overlap, the top one counts."
+          "A shape on a boundary is split between the areas. Where shapes overlap, the top one counts, but a proposed building always does."
         </li>
         <li>"Roofs and paving on ground that's already hard add no demand."</li>
         <li>

@@ -43,3 +43,9 @@ test "banks and strips are drawn at their true widths, and a pond has no strip" 
   expect tab.attribute(css(".strip path"), "stroke-width") == "12400"
   expect tab.attribute(css("#obstacles path"), "d") == rectangle(50, 18, 60, 30)
 }
+
+test "a proposed building is painted over whatever is drawn on it" {
+  tab = open_polder([box(:building, 20, 50, 30, 60), box(:paving, 20, 50, 50, 60)])
+  expect path_of(tab, "new_roof") == rectangle(20, 50, 30, 60)
+  expect path_of(tab, "new_paving") == rectangle(30, 50, 50, 60)
+}

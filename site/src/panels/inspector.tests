@@ -68,14 +68,22 @@ test "an entry that's left for another shape goes to the shape that it was typed
 }
 
 test "the shape on top is the one that counts" {
-  tab = open_polder([box(:building, 20, 50, 60, 60), box(:paving, 20, 50, 60, 60)])
-  tab.click("Building 4")
+  tab = open_polder([box(:paving, 20, 50, 60, 60), box(:pond, 20, 50, 60, 60)])
+  tab.click("Paving 4")
   expect split_of(tab)[0] == "Water level area 0 changes nothing 400.0 m²"
-  expect outcomes(tab)[0] == "40.0 m² short"
+  expect outcomes(tab)[0] == "In balance"
   tab.click("Bring to front")
-  expect outcomes(tab)[0] == "60.0 m² short"
-  tab.click("Send to back")
   expect outcomes(tab)[0] == "40.0 m² short"
+  tab.click("Send to back")
+  expect outcomes(tab)[0] == "In balance"
+}
+
+test "a building that's sent to the back still counts" {
+  tab = open_polder([box(:paving, 20, 50, 60, 60), box(:building, 20, 50, 60, 60)])
+  tab.click("Building 5")
+  tab.click("Send to back")
+  expect split_of(tab)[0] == "Water level area 0 400.0 m² new roof 400.0 m²"
+  expect outcomes(tab)[0] == "60.0 m² short"
 }
 
 test "a typed change and a button pressed straight after it both take effect" {

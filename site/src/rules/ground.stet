@@ -42,14 +42,13 @@ pub fn Ground.under(layers: [Layer]) -> Ground {
     result.changed_by is not none
   }
 
-  // No water appears unless it's dug. A building stays, and so does its debt, unless paving or
-  // water is drawn over it, so a fill can't hide one.
+  // No water appears unless it's dug.
   claim if result.is_new_water() { layers.any(layer => layer.kind is :pond | :ditch) }
-  claim every i, layer in layers {
-    if layer.kind == :building
-        and layers[i + 1..].all(above => above.kind is not :paving | :pond | :ditch) {
-      result.after == :roof
-    }
+
+  // No order of drawing hides a proposed building, and it's a building that answers for the roof.
+  claim if layers.any(layer => layer.kind == :building) {
+    result.after == :roof
+      and layers.any(layer => layer.kind == :building and result.changed_by == layer.id)
   }
 
   // A ditch has to be mown for as long as it holds water, whatever is drawn over it.
@@ -57,6 +56,10 @@ pub fn Ground.under(layers: [Layer]) -> Ground {
 
   area = layers.last_where(layer => layer.kind == :area)?.id
   before = cover_today(layers)
+  if layers.last_where(layer => layer.kind == :building) is some(building) {
+    return Ground { area, before, after: :roof, changed_by: building.id }
+  }
+
   var after = before, changed_by: Int? = none
   for layer in layers {
     if layer.kind.is_proposed and cover_left_by(layer.kind, after, before) is some(cover) {
@@ -80,12 +83,14 @@ spec fn existing_cover(layers: [Layer]) -> Cover {
   }
 }
 
-// The proposals lie over all that exists, in the same way. A fill turns water into grass.
+// The proposals lie over all that exists, in the same way, but for a building, which always counts.
+// A fill turns water into grass.
 spec fn planned_cover(layers: [Layer], today: Cover) -> Cover {
+  if layers.any(layer => layer.kind == :building) { return :roof }
+
   top = layers.last() else return today
   beneath = planned_cover(layers[..layers.size - 1], today)
   match top.kind {
-    :building => :roof
     :paving => :paving
     :ditch => :ditch
     :pond => if beneath == :ditch or today == :ditch { :ditch } else { :pond }

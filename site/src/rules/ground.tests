@@ -33,3 +33,10 @@ test "the top area has the ground where two overlap" {
   expect Ground.under([Layer { id: 4, kind: :area }, Layer { id: 2, kind: :area }]).area == 2
   expect Ground.under([Layer { id: 4, kind: :pond }]).area is none
 }
+
+test "nothing replaces a proposed building, but paving or water replaces an existing one" {
+  expect effects([:building, each(:paving, :pond, :ditch)]) == [:new_roof]
+  expect effects([:existing_ditch, :building, :pond]) == [:new_roof, :filled]
+  expect effects([:existing_roof, :paving]) == [:already_hard]
+  expect effects([:existing_roof, :pond]) == [:dug]
+}

@@ -45,7 +45,7 @@ fn square_at(blocks: [Block], spot: Spot) -> Square {
   var after = before
   for block in blocks.filter(block => block.covers(spot)) {
     match block.kind {
-      :building => after = :roof
+      :building => return Square { area, before, after: :roof }
       :paving => after = :paving
       :pond | :ditch => after = :pond
       :fill if after == :pond => after = :grass

@@ -56,7 +56,16 @@ test "the corner of a ditch can be nearest to the middle of a wall" {
 }
 
 test "a ditch that's covered and then dug out again as a pond keeps its strip" {
-  cover = box(each(:fill, :paving, :building), 0, 10, 60, 14)
+  cover = box(each(:fill, :paving), 0, 10, 60, 14)
   expect found(polder([box(:building, 20, 15, 30, 30), cover, box(:pond, 0, 10, 60, 14)]))
     == [(4, 2, 0)]
+}
+
+test "a building is in a strip whatever is drawn over it" {
+  cover = box(each(:paving, :pond, :fill), 15, 16, 35, 35)
+  expect found(polder([box(:building, 20, 18, 30, 30), cover]))[0] == (4, 2, 2800)
+}
+
+test "a building on a ditch stays there when the ditch is dug out again" {
+  expect found(polder([box(:building, 0, 10, 60, 14), box(:pond, 0, 10, 60, 14)])) == [(4, 2, 0)]
 }

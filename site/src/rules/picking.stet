@@ -22,12 +22,14 @@ pub fn handle_at(shape: Shape, point: Point, reach: F64) -> Handle? {
   near.min_by(handle => geometry.rounded(handle.at.distance_to(point)))
 }
 
-// Culverts are drawn over everything and areas under it. Between those, the top shape is picked.
+// Culverts are drawn over everything and areas under it. Between those, a proposed building is
+// picked, since it's always shown, or else the top shape.
 pub fn shape_at(shapes: [Shape], point: Point, reach: F64) -> Shape? {
   hits =
     shapes.filter(shape => geometry.encloses(shape.corners, point) or is_near(shape, point, reach))
   hits.reversed().max_by(shape => {
-    (shape.kind.is_culvert(), shape.kind != :area, geometry.encloses(shape.corners, point))
+    is_inside = geometry.encloses(shape.corners, point)
+    (shape.kind.is_culvert(), shape.kind != :area, is_inside, is_inside and shape.kind == :building)
   })
 }
 

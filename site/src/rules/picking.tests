@@ -27,3 +27,9 @@ test "a point snaps to a corner, or else to a grid that suits the zoom" {
   expect snap(polder([]), at(95.2, 14.9), reach, moving: at(96.0, 14.0)) == at(95.0, 15.0)
   expect snap(polder([]), at(-5.27, 50.14), 400.0) == at(-5.3, 50.1)
 }
+
+test "a proposed building is picked through what's drawn over it" {
+  shapes = polder([box(:building, 30, 40, 40, 50), box(:paving, 20, 30, 50, 60)]).shapes
+  expect shape_at(shapes, at(35.0, 45.0), reach)?.id == 4
+  expect shape_at(shapes, at(29.0, 45.0), reach)?.id == 5
+}

@@ -63,7 +63,7 @@ pub fn Review.account(self, area: Int) -> Account? {
   @accounts.first_where(account => account.area.id == area)
 }
 
-// The ground where this proposal has the last word, as no later one is drawn over it.
+// The ground where this proposal has the last word, as no other one covers it.
 pub fn Review.plots_changed_by(self, shape: Int) -> List<Plot> {
   @plots.filter(plot => plot.ground.changed_by == shape)
 }

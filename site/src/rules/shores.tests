@@ -49,11 +49,13 @@ fn soil_at(sketches: [Sketch], at: Place) -> Soil {
   for kind in kinds {
     match kind {
       :pond | :ditch => (is_water, is_grass) = (true, false)
-      :building | :paving => (is_water, is_grass) = (false, false)
+      :paving => (is_water, is_grass) = (false, false)
       :fill if is_water => (is_water, is_grass) = (false, true)
       else => {}
     }
   }
+
+  if kinds.has(:building) { (is_water, is_grass) = (false, false) }
 
   Soil { area, was_water, was_grass, is_water, is_grass }
 }

@@ -17,6 +17,12 @@ pub fn box(kind: Kind, left: Int, top: Int, right: Int, bottom: Int) -> Sketch {
   }
 }
 
+// A rectangle as the inspector gives it.
+pub fn placed(kind: Kind, left: F64, top: F64, width: F64, depth: F64) -> Sketch {
+  (right, bottom) = (left + width, top + depth)
+  polygon(kind, [(left, top), (right, top), (right, bottom), (left, bottom)])
+}
+
 // Each shape's id is its position.
 pub fn site(sketches: [Sketch]) -> Plan {
   var shapes = List<Shape>()

@@ -95,6 +95,7 @@ fn Site.cell(self, x: Int, y: Int) -> Cell {
   for (shape, kind) in proposals {
     match kind {
       :building => surface = Surface { cover: :roof, shape }
+      _ if surface.cover == :roof and surface != today => {}
       :paving => surface = Surface { cover: :paving, shape }
       :ditch | :pond if today.cover == :ditch => surface = today
       :ditch => surface = Surface { cover: :ditch, shape }

@@ -1,0 +1,44 @@
+// The owner's own cases, read back from the balance sheet. The first area is the west one.
+import test_tabs { css }
+import ./helpers { open_plan }
+import ./rules/sites { Sketch, box, placed }
+
+with test_tabs
+
+data Sheet { lines: List<Text>, outcomes: List<Text>, problems: List<Text> }
+
+// The sketches get the ids from 3 on.
+fn sheet_for(sketches: [Sketch], ditch_length: F64 = 95.0) -> Sheet {
+  tab = open_plan(
+    sites.site(
+      [
+        placed(:area, 0.0, 0.0, 100.0, 100.0),
+        placed(:area, 100.0, 0.0, 100.0, 100.0),
+        placed(:existing_ditch, 0.0, 10.0, ditch_length, 4.0),
+      ] + sketches
+    )
+  )
+  tab.click("Balance sheet")
+  found = tab.texts(css(".sheet-findings li"))
+  problems = found.filter(it => it.starts_with("Problem: ")).map(it => it.replace("Problem: ", ""))
+  expect tab.is_visible("The plan meets the board's rules") == problems.is_empty()
+
+  Sheet {
+    lines: tab.texts(css(".ledger tbody tr")).filter(line => not line.starts_with("Total")),
+    outcomes: tab.texts(css(".ledger .badge")),
+    problems,
+  }
+}
+
+fn pond() -> Sketch { placed(:pond, 20.0, 40.0, 20.0, 20.0) }
+fn culvert() -> Sketch { box(:culvert, 30, 50, 30, 12) }
+
+test "a building counts as a roof and in a strip, whether the paving is over it or under it" {
+  (hall, yard) =
+    (placed(:building, 50.0, 16.0, 20.0, 10.0), placed(:paving, 45.0, 15.0, 40.0, 20.0))
+  (lower, upper, name) = each((hall, yard, "Building 5"), (yard, hall, "Building 6"))
+  sheet = sheet_for([pond(), culvert(), lower, upper])
+  expect sheet.lines[..2] == ["New roofs 200.0 m² × 15.0% 30.0", "New paving 600.0 m² × 10.0% 60.0"]
+  expect sheet.outcomes[0] == "346.0 m² to spare"
+  expect sheet.problems == ["{name} leaves 0.8 m of the 5.0 m mowing strip along Existing ditch 2."]
+}
