@@ -4,6 +4,7 @@ import widgets/dialog
 import widgets/shortcuts
 import ./commands
 import ./controls { IconButton }
+import ./rules/water
 
 pub view Help() {
   var is_open = false
@@ -25,7 +26,8 @@ pub view Help() {
         </li>
         <li>"Roofs and paving on ground that's already hard add no demand."</li>
         <li>
-          "Draw water at its waterline. It earns credit if it shares a side with its own area's water, or has a culvert to it."
+          "Draw water at its waterline. It earns credit if it shares a side with its own area's water, or has a culvert to it. "
+          "Existing water under {water.least_own_water} m² isn't an area's own."
         </li>
         <li>
           "Water that's filled has to be replaced, and so does the smaller part of a ditch that's dammed without a culvert."

@@ -42,3 +42,22 @@ test "a building counts as a roof and in a strip, whether the paving is over it 
   expect sheet.outcomes[0] == "346.0 m² to spare"
   expect sheet.problems == ["{name} leaves 0.8 m of the 5.0 m mowing strip along Existing ditch 2."]
 }
+
+test "a pond earns nothing through 24.5 m² of water, and all its credit through 25 m²" {
+  small = sheet_for([placed(:existing_pond, 40.0, 50.0, 4.9, 5.0), pond()])
+  expect small.lines
+    == ["Banks lost 5.0 m × 1.5 × 0.30 m ÷ 2 1.2", "Isolated water 400.0 m², earns no credit 0.0"]
+  expect small.outcomes[0] == "1.2 m² short"
+
+  large = sheet_for([placed(:existing_pond, 40.0, 50.0, 5.0, 5.0), pond()])
+  expect large.lines[1..]
+    == ["New water 400.0 m², connected 400.0", "New banks 75.0 m × 3.0 × 0.30 m ÷ 2 33.7"]
+  expect large.outcomes[0] == "432.5 m² to spare"
+}
+
+test "a pond earns nothing through a centimeter of the next area's ditch" {
+  sheet = sheet_for([placed(:pond, 100.0, 10.0, 20.0, 20.0)], ditch_length: 100.01)
+  expect sheet.lines
+    == ["Banks lost 4.0 m × 1.5 × 0.30 m ÷ 2 0.9", "Isolated water 400.0 m², earns no credit 0.0"]
+  expect sheet.problems == ["Water level area 1 needs 0.9 m² more open water."]
+}

@@ -7,6 +7,7 @@ import ./rules/plan { Plan, Rules, Shape }
 import ./rules/review { Account, Review }
 import ./rules/split
 import ./rules/takeoff { Amount, Plot }
+import ./rules/water
 import ./words { figure, square_meters }
 
 // A line of an area's balance, with the sum that a reader needs to check it.
@@ -126,6 +127,7 @@ pub fn sentence(finding: Finding, plan: Plan) -> Text {
     :levels_meet(_) =>
       "{subject} meets water of another area, so it needs a dam or a weir on the boundary."
     :shared_water(_) => "{subject} crosses a boundary. Each part counts as its own area's water, as if a weir stood there."
+    :stray_water(_) => "{subject} crosses a boundary, as if a weir stood there. A part that's under {water.least_own_water} m² isn't its area's own water."
     :dry_culvert(_) => "{subject} connects nothing, since an end of it isn't in water."
   }
 }

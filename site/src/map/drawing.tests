@@ -49,3 +49,9 @@ test "a proposed building is painted over whatever is drawn on it" {
   expect path_of(tab, "new_roof") == rectangle(20, 50, 30, 60)
   expect path_of(tab, "new_paving") == rectangle(30, 50, 50, 60)
 }
+
+test "small water is painted as existing water, and a pond on it as not connected" {
+  tab = open_polder([box(:existing_pond, 40, 50, 44, 54), box(:pond, 44, 50, 54, 54)])
+  expect path_of(tab, "water").contains(rectangle(40, 50, 44, 54))
+  expect path_of(tab, "stranded") == rectangle(44, 50, 54, 54)
+}

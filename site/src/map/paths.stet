@@ -24,7 +24,7 @@ fn paint_of(plot: Plot) -> Paint? {
   ground = plot.ground
   match ground.after {
     :grass => if ground.before.is_water() { :filled } else { none }
-    :ditch | :pond if not plot.is_connected => :stranded
+    :ditch | :pond if plot.has(:isolated) or plot.has(:cut_off) => :stranded
     :ditch | :pond => if ground.before.is_water() { :water } else { :dug }
     :roof if ground.changed_by is none => :roof
     :roof => if ground.before.is_hard() { :rebuilt } else { :new_roof }

@@ -18,6 +18,7 @@ pub type Finding =
   | strip_cut(Obstruction)
   | levels_meet(shape: Int)
   | shared_water(shape: Int)
+  | stray_water(shape: Int)
   | dry_culvert(culvert: Int)
 
 // A plan can't be approved while it has a problem. Any other finding is advice.
@@ -29,7 +30,8 @@ pub fn Finding.is_problem(self) -> Bool {
 pub fn Finding.subject(self) -> Int {
   match self {
     :short(id, _) | :outside_areas(id, _) | :isolated(id, _, _) | :cut_off(id, _) => id
-    :culvert_between_areas(id) | :levels_meet(id) | :shared_water(id) | :dry_culvert(id) => id
+    :culvert_between_areas(id) | :levels_meet(id) | :dry_culvert(id) => id
+    :shared_water(id) | :stray_water(id) => id
     :strip_blocked(found) | :strip_cut(found) => found.obstacle
   }
 }
@@ -141,17 +143,26 @@ fn cut_off_water(review: Review) -> List<Finding> {
   affected.map(account => Finding.cut_off(account.area.id, account.measured.cut_off))
 }
 
-// If a ditch strays over a boundary by mistake, it lends its water to the wrong area.
+// If a ditch strays over a boundary by mistake, it lends its water to the wrong area, unless that
+// part is small.
 fn shared_water(plan: Plan, review: Review) -> List<Finding> {
   waters = plan.shapes.filter(shape => shape.kind is :existing_ditch | :existing_pond)
-  shared = waters.filter(shape => {
-    under = review.survey.patches.filter(
-      patch => patch.is_under(shape.id) and patch.ground.is_kept_water()
-    )
-    Set.of(under.filter_map(patch => patch.ground.area)).size > 1
-  })
+  waters.filter_map(shape => {
+    var areas = Set<Int>(), has_small_part = false
+    for i, patch in review.survey.patches {
+      if patch.is_under(shape.id)
+          and patch.ground.is_kept_water()
+          and patch.ground.area is some(area) {
+        areas.add(area)
+        if review.plots[i].is_small { has_small_part = true }
+      }
+    }
 
-  shared.map(shape => Finding.shared_water(shape.id))
+    if areas.size < 2 { return none }
+    some(
+      if has_small_part { Finding.stray_water(shape.id) } else { Finding.shared_water(shape.id) }
+    )
+  })
 }
 
 fn in_strips(plan: Plan, review: Review) -> List<Finding> {

@@ -46,6 +46,7 @@ test "a dam is charged for the water that it cuts off" {
 
 test "an existing ditch that strays over a boundary is pointed out" {
   expect found([box(:existing_ditch, 97, 30, 101, 90)]) == [:shared_water(4)]
+  expect found([box(:existing_ditch, 97, 30, 101, 50)]) == [:stray_water(4)]
   expect found([box(:existing_ditch, 96, 30, 100, 90)]) == []
 }
 

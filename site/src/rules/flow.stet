@@ -58,6 +58,11 @@ pub fn groups(places: [Size], place_count: Size, links: [Link]) -> List<List<Siz
   require every link in links { link.a < place_count and link.b < place_count }
   claim every place in places { result.any(group => group.has(place)) }
   claim every group in result { is_group(group, places, links) }
+  claim every group in result {
+    every member in group {
+      group == places.filter(place => are_linked(place, member, links))
+    }
+  }
 
   var found = List<List<Size>>(), rest: List<Size> = places
   while rest.first() is some(first) {
@@ -72,7 +77,7 @@ pub fn groups(places: [Size], place_count: Size, links: [Link]) -> List<List<Siz
       linked_to_source(place, first, steps, is_source, links)
     }
 
-    found.push(rest.filter(place => steps[place] is not none))
+    found.push(places.filter(place => steps[place] is not none))
     rest.retain(place => steps[place] is none)
   }
 

@@ -125,14 +125,15 @@ pub fn Ground.is_kept_water(self) -> Bool { @after.is_water() and @before.is_wat
 // A spot can have two effects, as when a road is laid over a ditch.
 pub type Effect = new_roof | new_paving | already_hard | filled | cut_off | dug | isolated
 
-// `is_connected` says whether water here would reach its own area's water.
-pub fn Ground.has(self, effect: Effect, is_connected: Bool) -> Bool {
+// `is_connected` says whether water here would reach its own area's water, and `is_small` whether
+// it's part of a body that's too small today to be that.
+pub fn Ground.has(self, effect: Effect, is_connected: Bool, is_small: Bool) -> Bool {
   match effect {
     :new_roof => @after == :roof and not @before.is_hard()
     :new_paving => @after == :paving and not @before.is_hard()
     :already_hard => @after.is_hard() and @before.is_hard() and @changed_by is not none
     :filled => @before.is_water() and not @after.is_water()
-    :cut_off => @is_kept_water() and not is_connected
+    :cut_off => @is_kept_water() and not is_connected and not is_small
     :dug => @is_new_water() and is_connected
     :isolated => @is_new_water() and not is_connected
   }

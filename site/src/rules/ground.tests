@@ -1,6 +1,6 @@
-fn effects(kinds: [Kind], is_connected: Bool = true) -> List<Effect> {
+fn effects(kinds: [Kind], is_connected: Bool = true, is_small: Bool = false) -> List<Effect> {
   ground = Ground.under(kinds.map(kind => Layer { id: 1, kind }))
-  Effect.all.filter(effect => ground.has(effect, is_connected))
+  Effect.all.filter(effect => ground.has(effect, is_connected, is_small))
 }
 
 test "hard surface is new only where the ground was soft" {
@@ -27,6 +27,7 @@ test "a pond is new water only where there was none" {
   expect effects([:pond], is_connected: false) == [:isolated]
   expect effects([:existing_ditch, :pond]) == []
   expect effects([:existing_ditch], is_connected: false) == [:cut_off]
+  expect effects([:existing_ditch], is_connected: false, is_small: true) == []
 }
 
 test "the top area has the ground where two overlap" {

@@ -1,5 +1,5 @@
 // Checks the review against a slow model, which shares none of its code: it goes over a small site
-// one square meter at a time.
+// one square at a time.
 import ./edits
 import ./geometry { Point }
 import ./plan { Cover, Kind, Plan, Tenths }
@@ -8,6 +8,10 @@ import ./sites { Sketch }
 import ./takeoff { Takeoff }
 
 const side = 9
+
+// A square is 3 m wide, so it takes three of them to make an area's own water.
+const meters = 3
+const square_meters = meters * meters
 
 type Position = Int where 0 <= it < side
 type Spot = (Int, Int)
@@ -19,10 +23,13 @@ data Square { area: Int?, before: Cover, after: Cover }
 fn Block.sketch(self) -> Sketch {
   ((x1, y1), (x2, y2)) = (@from, @to)
   if @kind.is_culvert() {
-    return sites.polygon(@kind, [(F64(x1) + 0.5, F64(y1) + 0.5), (F64(x2) + 0.5, F64(y2) + 0.5)])
+    ends =
+      [@from, @to].map(((x, y)) => (F64(meters) * (F64(x) + 0.5), F64(meters) * (F64(y) + 0.5)))
+    return sites.polygon(@kind, ends)
   }
 
-  sites.box(@kind, min(x1, x2), min(y1, y2), max(x1, x2) + 1, max(y1, y2) + 1)
+  (left, top, right, bottom) = (min(x1, x2), min(y1, y2), max(x1, x2) + 1, max(y1, y2) + 1)
+  sites.box(@kind, meters * left, meters * top, meters * right, meters * bottom)
 }
 
 fn Block.covers(self, spot: Spot) -> Bool {
@@ -84,10 +91,14 @@ fn body_at(blocks: [Block], start: Spot, is_planned: Bool) -> Set<Spot> {
   body
 }
 
+fn is_small(blocks: [Block], spot: Spot) -> Bool {
+  body_at(blocks, spot, false).size * square_meters < 25
+}
+
 fn connected_squares(blocks: [Block], spots: [Spot]) -> Set<Spot> {
   var connected = Set<Spot>(), seen = Set<Spot>()
   for spot in spots {
-    if seen.has(spot) { continue }
+    if seen.has(spot) or is_small(blocks, spot) { continue }
     today = body_at(blocks, spot, false)
     for wet in today { seen.add(wet) }
 
@@ -112,6 +123,7 @@ fn count_by_hand(blocks: [Block], area: Int) -> Takeoff {
 }
 
 fn count_squares(blocks: [Block], spots: [Spot], connected: Set<Spot>) -> Takeoff {
+  size = Tenths(square_meters)
   var total = Takeoff {}, banks_lost = 0
   for spot in spots {
     Square { before, after, .. } = square_at(blocks, spot)
@@ -122,21 +134,22 @@ fn count_squares(blocks: [Block], spots: [Spot], connected: Set<Spot>) -> Takeof
       banks_lost += neighbors.count(other => other.before == :grass)
     }
 
-    if before != :paving and after == :roof { total.new_roof += 1 }
-    if before != :paving and after == :paving { total.new_paving += 1 }
+    if before != :paving and after == :roof { total.new_roof += size }
+    if before != :paving and after == :paving { total.new_paving += size }
 
     match (before == :pond, after == :pond, connected.has(spot)) {
       (true, true, true) => banks_lost -= banks
-      (true, true, false) => total.cut_off += 1
-      (true, false, _) => total.filled += 1
+      (true, true, false) if is_small(blocks, spot) => banks_lost -= banks
+      (true, true, false) => total.cut_off += size
+      (true, false, _) => total.filled += size
       (false, true, true) =>
-        (total.dug, total.banks_dug) = (total.dug + 1, total.banks_dug + Tenths(banks))
-      (false, true, false) => total.isolated += 1
+        (total.dug, total.banks_dug) = (total.dug + size, total.banks_dug + Tenths(meters * banks))
+      (false, true, false) => total.isolated += size
       (false, false, _) => {}
     }
   }
 
-  Takeoff { ..total, banks_lost: Tenths(max(0, banks_lost)) }
+  Takeoff { ..total, banks_lost: Tenths(meters * max(0, banks_lost)) }
 }
 
 // A dam across the middle of the first area's ditch tends to leave two equal parts.
@@ -182,7 +195,7 @@ test "a site has the same banks at any angle" (
 ) {
   // This moves the ends of the culverts from the middles of the squares to their corners.
   plan = sites.redrawn(plan_of(on_site(drawn, is_dammed)), (x, y) => {
-    ((x / 1000.0).floor() * 3000.0, (y / 1000.0).floor() * 3000.0)
+    ((x / 3000.0).floor() * 3000.0, (y / 3000.0).floor() * 3000.0)
   })
 
   expect banks(sites.turned(plan, F64(90 * quarters) + F64(degrees) / 1000.0)) == banks(plan)

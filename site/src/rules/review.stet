@@ -19,11 +19,17 @@ pub fn Review.of(plan: Plan) -> Review {
     plot.size == result.survey.patches[i].size and plot.ground == result.survey.patches[i].ground
   }
 
+  // Today's water is small just if its body has less than 25 m² in its area.
+  spec small = water.find_small(plan, result.survey)
+  claim result.plots.map(plot => plot.is_small) == small
+  claim water.marks_small_water(small, plan, result.survey)
+
   // A plot is connected only by a chain of joins back to its area's own water, and all the water
   // that's joined to a connected plot is connected too.
-  claim result.plots.map(plot => plot.is_connected) == water.find_connected(plan, result.survey)
+  claim result.plots.map(plot => plot.is_connected)
+    == water.find_connected(plan, result.survey, small)
   claim every i, plot in result.plots {
-    if plot.is_connected { water.reaches_own_water(plan, result.survey, i) }
+    if plot.is_connected { water.reaches_own_water(plan, result.survey, small, i) }
   }
 
   claim every a, from in result.plots {
@@ -35,7 +41,8 @@ pub fn Review.of(plan: Plan) -> Review {
   // An area that's left with none of its own water gets no credit, whatever is dug in it or next
   // door.
   claim every account in result.accounts {
-    water.has_own_water(result.survey.patches, account.area.id) or account.balance.provided() == 0
+    water.has_own_water(result.survey.patches, small, account.area.id)
+      or account.balance.provided() == 0
   }
 
   // An area is only charged for cut-off water if some of its water is filled.
@@ -50,7 +57,9 @@ pub fn Review.of(plan: Plan) -> Review {
   }
 
   surveyed = Survey.of(plan)
-  plots = takeoff.plots_of(surveyed.patches, water.find_connected(plan, surveyed))
+  is_small = water.find_small(plan, surveyed)
+  is_connected = water.find_connected(plan, surveyed, is_small)
+  plots = takeoff.plots_of(surveyed.patches, is_connected, is_small)
   accounts = plan.areas().map(area => {
     measured = Takeoff.of(plots, surveyed.contacts, area.id)
     Account { area, measured, balance: Balance.of(measured, plan.rules, area.levels) }

@@ -46,9 +46,16 @@ test "a surplus next door doesn't meet a shortfall" {
 }
 
 test "of two parts that only differ by a little water, the larger is kept" {
-  // The ditch has walls for banks. The dam leaves 10.04 m² on one side, and 10.06 m² on the other.
-  left = each(20.04, 20.06)
-  dam = polygon(:paving, [(left, 45.0), (left + 0.9, 45.0), (left + 0.9, 55.0), (left, 55.0)])
-  yard = [box(:existing_paving, 0, 40, 50, 60), box(:existing_ditch, 10, 50, 31, 51), dam]
-  expect measured(west, yard).cut_off == 10.0
+  // The ditch has walls for banks. The dam leaves 20.04 m² on one side, and 20.06 m² on the other.
+  left = each(20.02, 20.03)
+  dam = polygon(:paving, [(left, 45.0), (left + 0.95, 45.0), (left + 0.95, 55.0), (left, 55.0)])
+  yard = [box(:existing_paving, 0, 40, 50, 60), box(:existing_ditch, 10, 50, 31, 52), dam]
+  expect measured(west, yard).cut_off == 20.0
+}
+
+test "small water costs nothing if it's left alone, and what any water does if it's filled" {
+  puddle = box(:existing_pond, 20, 30, 24, 34)
+  expect measured(west, [puddle]) == Takeoff {}
+  expect measured(west, [puddle, box(:fill, 22, 20, 30, 40)])
+    == Takeoff { filled: 8, banks_lost: 4 }
 }

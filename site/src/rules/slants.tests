@@ -70,7 +70,7 @@ fn reaches(a: [Point], b: [Point]) -> Bool {
   )
 }
 
-test "a pond is credited if it overlaps a ditch, and not if it's apart" (
+test "a pond is credited if it overlaps a ditch, and not if it's apart or the ditch is small" (
   ditch: Triangle,
   pond: Triangle,
   yard: Triangle,
@@ -86,12 +86,8 @@ test "a pond is credited if it overlaps a ditch, and not if it's apart" (
   (a, b) = (old_water.corners, new_water.corners)
   cross = geometry.sides(a)
     .any(side => geometry.sides(b).any(other => side.crossing_y(other) is not none))
-  if cross and not is_flat(a) { expect measured.isolated == 0 }
-  if not (cross or reaches(a, b) or reaches(b, a)) { expect measured.dug == 0 }
+  is_small = size_of(ditch.meters()) < 25.0
+  if cross and not is_small { expect measured.isolated == 0 }
+  if is_small or not (cross or reaches(a, b) or reaches(b, a)) { expect measured.dug == 0 }
   expect measured.cut_off == 0
-}
-
-fn is_flat(corners: [geometry.Point]) -> Bool {
-  line = geometry.sides(corners).first_where(side => side.from != side.to) else return true
-  corners.all(corner => line.side_of(corner) == 0)
 }

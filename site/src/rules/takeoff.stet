@@ -5,14 +5,20 @@ import ./survey { Contact, Patch }
 
 pub type Amount = Tenths where it >= 0
 
-// A patch of the survey, once it's known whether water there would be connected.
-pub data Plot { size: Size, ground: Ground, is_connected: Bool }
+// A patch of the survey, once it's known whether water there would be connected. `is_small` marks
+// today's water in a body that's too small to be its area's own.
+pub data Plot { size: Size, ground: Ground, is_connected: Bool, is_small: Bool }
 
-pub fn plots_of(patches: [Patch], is_connected: [Bool]) -> List<Plot> {
-  List.filled_by(patches.size, i => {
-    Plot { size: patches[i].size, ground: patches[i].ground, is_connected: is_connected[i] }
+pub fn plots_of(patches: [Patch], is_connected: [Bool], is_small: [Bool]) -> List<Plot> {
+  List.filled_by(patches.size, i => Plot {
+    size: patches[i].size,
+    ground: patches[i].ground,
+    is_connected: is_connected[i],
+    is_small: is_small[i],
   })
 }
+
+pub fn Plot.has(self, effect: Effect) -> Bool { @ground.has(effect, @is_connected, @is_small) }
 
 // The banks are lengths, and the others are surfaces.
 pub data Takeoff {
@@ -49,7 +55,8 @@ pub fn Takeoff.of(plots: [Plot], contacts: [Contact], area: Int) -> Takeoff {
     if plot.ground.area == area and is_new and plot.is_connected { plot.size } else { 0 }
   }))
 
-  // Water that's there today is filled if it's gone, and cut off if it stays but isn't connected.
+  // Water that's there today is filled if it's gone, and cut off if it stays but isn't connected,
+  // unless it's small.
   claim is_rounded(result.filled, plots.sum(plot => {
     is_gone = plot.ground.before is :ditch | :pond and plot.ground.after is :grass | :paving | :roof
     if plot.ground.area == area and is_gone { plot.size } else { 0 }
@@ -57,11 +64,15 @@ pub fn Takeoff.of(plots: [Plot], contacts: [Contact], area: Int) -> Takeoff {
 
   claim is_rounded(result.cut_off, plots.sum(plot => {
     stays = plot.ground.before is :ditch | :pond and plot.ground.after is :ditch | :pond
-    if plot.ground.area == area and stays and not plot.is_connected { plot.size } else { 0 }
+    is_lost = not plot.is_connected and not plot.is_small
+    if plot.ground.area == area and stays and is_lost { plot.size } else { 0 }
   }))
 
   claim if plots.all(plot => {
-    plot.ground.area != area or not plot.ground.is_kept_water() or plot.is_connected
+    plot.ground.area != area
+      or not plot.ground.is_kept_water()
+      or plot.is_connected
+      or plot.is_small
   }) {
     result.cut_off == 0
   }
@@ -87,7 +98,7 @@ pub fn Takeoff.of(plots: [Plot], contacts: [Contact], area: Int) -> Takeoff {
   }))
 
   // New banks are those of the new water that's connected. Banks lost are today's, less those that
-  // the water which stays connected will have.
+  // will be left to the water which isn't cut off.
   claim is_rounded_length(result.banks_dug, shore(plots, contacts, area, :dug))
   claim is_rounded_length(
     result.banks_lost,
@@ -120,7 +131,8 @@ spec fn usable_water_gained(plot: Plot, area: Int) -> Int {
   if plot.ground.area != area { return 0 }
 
   today = if plot.ground.before is :ditch | :pond { plot.size } else { 0 }
-  planned = if plot.ground.after is :ditch | :pond and plot.is_connected { plot.size } else { 0 }
+  counts = plot.is_connected or (plot.is_small and plot.ground.before is :ditch | :pond)
+  planned = if plot.ground.after is :ditch | :pond and counts { plot.size } else { 0 }
   planned - today
 }
 
@@ -144,22 +156,19 @@ spec fn shore(plots: [Plot], contacts: [Contact], area: Int, bank: Bank) -> Int 
 
 spec fn faces_grass(water: Plot, land: Plot, area: Int, bank: Bank) -> Bool {
   was_wet = water.ground.before is :ditch | :pond
-  is_usable = water.ground.after is :ditch | :pond and water.is_connected
+  is_wet = water.ground.after is :ditch | :pond
   water.ground.area == area and land.ground.area is not none and match bank {
     :today => was_wet and land.ground.before == :grass
-    :kept => was_wet and is_usable and land.ground.after == :grass
-    :dug => not was_wet and is_usable and land.ground.after == :grass
+    :kept =>
+      was_wet and is_wet and (water.is_connected or water.is_small) and land.ground.after == :grass
+    :dug => not was_wet and is_wet and water.is_connected and land.ground.after == :grass
   }
 }
 
 // In square millimeters.
 pub fn measure(plots: [Plot], area: Int, effect: Effect) -> Int {
   plots.sum(plot => {
-    if plot.ground.area == area and plot.ground.has(effect, plot.is_connected) {
-      plot.size
-    } else {
-      0
-    }
+    if plot.ground.area == area and plot.has(effect) { plot.size } else { 0 }
   })
 }
 
@@ -182,7 +191,7 @@ fn is_bank(water: Plot, land: Ground, area: Int, bank: Bank) -> Bool {
 
   match bank {
     :today => water.ground.before.is_water() and land.before == :grass
-    :kept => water.ground.is_kept_water() and water.is_connected and land.after == :grass
+    :kept => water.ground.is_kept_water() and not water.has(:cut_off) and land.after == :grass
     :dug => water.ground.is_new_water() and water.is_connected and land.after == :grass
   }
 }

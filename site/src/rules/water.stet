@@ -4,7 +4,7 @@ import ./geometry { Point }
 import ./ground { Ground }
 import ./plan { Plan, Shape }
 import ./survey { Patch, Survey }
-import ./takeoff { Takeoff }
+import ./takeoff { Amount, Takeoff }
 
 part proofs/water
 
@@ -17,14 +17,60 @@ fn is_wet(ground: Ground, time: Time) -> Bool {
   }
 }
 
+// In square meters. A smaller body of water isn't an area's own.
+pub const least_own_water: Amount = 25
+
+// Says for each patch whether it's water today, in a body that's too small to be its area's own.
+pub fn find_small(plan: Plan, survey: Survey) -> List<Bool> {
+  claim marks_small_water(result, plan, survey)
+
+  patches = survey.patches
+  bodies = flow.groups(wet_today(patches), patches.size, links_today(plan, survey))
+  small = bodies.filter(body => takeoff.square_meters(size_of(body, survey)) < least_own_water)
+  List.filled_by(patches.size, i => {
+    ground = patches[i].ground
+    ground.area is not none and ground.before.is_water() and small.any(body => body.has(i))
+  })
+}
+
+// A body is small if it comes to less than 25.0 m², once that's rounded to 0.1 m².
+pub spec fn marks_small_water(is_small: [Bool], plan: Plan, survey: Survey) -> Bool {
+  is_small.size == survey.patches.size and every i, patch in survey.patches {
+    is_small[i]
+      == (patch.ground.area is not none
+        and patch.ground.before is :ditch | :pond
+        and size_of_body(plan, survey, i) < 24_950_000)
+  }
+}
+
+// The square millimeters of all the water that's joined to this patch today, inside its area.
+pub spec fn size_of_body(plan: Plan, survey: Survey, patch: Int) -> Int {
+  wet_today(survey.patches)
+    .filter(other => flow.are_linked(other, patch, links_today(plan, survey)))
+    .sum(other => survey.patches[other].size)
+}
+
+fn wet_today(patches: [Patch]) -> List<Size> {
+  claim every i: Size {
+    result.has(i) == (patches.get(i)?.ground.before is some(:ditch | :pond))
+  }
+
+  List.filled_by(patches.size, i => Size(i)).filter(i => patches[i].ground.before.is_water())
+}
+
+fn links_today(plan: Plan, survey: Survey) -> List<Link> {
+  open_links(survey.patches, joins(plan, survey, :today), :today)
+}
+
 // Says for each patch whether it's water that will be connected.
-pub fn find_connected(plan: Plan, survey: Survey) -> List<Bool> {
+pub fn find_connected(plan: Plan, survey: Survey, is_small: [Bool]) -> List<Bool> {
+  proved require marks_small_water(is_small, plan, survey)
   claim result.size == survey.patches.size
 
   // Water is connected only by a chain of joins back to its area's own water, and all the water
   // that's joined to connected water is connected too.
   claim every i in 0..result.size {
-    if result[i] { reaches_own_water(plan, survey, i) }
+    if result[i] { reaches_own_water(plan, survey, is_small, i) }
   }
 
   claim every a in 0..result.size {
@@ -36,30 +82,36 @@ pub fn find_connected(plan: Plan, survey: Survey) -> List<Bool> {
   // An area that's left with water of its own has some that's connected, and one that has had none
   // filled has none cut off.
   claim every i, patch in survey.patches {
-    if is_own_water(patch.ground) {
+    if is_own_water(patch.ground, is_small[i]) {
       (any j, other in survey.patches {
-        result[j] and is_own_water(other.ground) and other.ground.area == patch.ground.area
+        result[j]
+          and is_own_water(other.ground, is_small[j])
+          and other.ground.area == patch.ground.area
       }) and (result[i] or has_filled_water(survey.patches, patch.ground.area))
     }
   }
 
-  // Another area's ditch can't stand in for an area's own, however the plan is drawn.
+  // Neither a puddle nor another area's ditch can stand in for an area's own, however the plan is
+  // drawn.
   claim every i in 0..result.size {
-    if result[i] { has_own_water(survey.patches, survey.patches[i].ground.area) }
+    if result[i] {
+      has_own_water(survey.patches, is_small, survey.patches[i].ground.area)
+    }
   }
 
   planned_joins = joins(plan, survey, :planned)
-  links_today = open_links(survey.patches, joins(plan, survey, :today), :today)
-  is_main = main_water(survey, links_today, open_links(survey.patches, planned_joins, :planned))
-  steps = spread_from(is_main, survey.patches, planned_joins)
+  old_links = links_today(plan, survey)
+  new_links = open_links(survey.patches, planned_joins, :planned)
+  is_main = main_water(survey, is_small, old_links, new_links)
+  steps = spread_from(is_main, is_small, survey.patches, planned_joins)
   prove every i in 0..steps.size {
     if steps[i] is not none {
-      reaches_own_water(plan, survey, i)
-        and has_own_water(survey.patches, survey.patches[i].ground.area)
+      reaches_own_water(plan, survey, is_small, i)
+        and has_own_water(survey.patches, is_small, survey.patches[i].ground.area)
     }
   } by {
-    leads_to_own_water(i, steps, survey.patches, planned_joins)
-    chain_from(i, steps, plan, survey, planned_joins)
+    leads_to_own_water(i, steps, is_small, survey.patches, planned_joins)
+    chain_from(i, steps, is_small, plan, survey, planned_joins)
   }
 
   is_connected = steps.map(count => count is not none)
@@ -71,14 +123,14 @@ pub fn find_connected(plan: Plan, survey: Survey) -> List<Bool> {
 
   prove every i in 0..steps.size {
     every j in 0..steps.size {
-      if flow.are_linked(i, j, links_today) {
+      if flow.are_linked(i, j, old_links) {
         survey.patches[i].ground.area == survey.patches[j].ground.area
           and (is_connected[i] == is_connected[j]
             or has_filled_water(survey.patches, survey.patches[i].ground.area))
       }
     }
   } by {
-    stays_one_body(i, j, is_connected, plan, survey, links_today)
+    stays_one_body(i, j, is_connected, plan, survey, old_links)
   }
 
   is_connected
@@ -95,13 +147,19 @@ pub spec fn has_filled_water(patches: [Patch], area: Int?) -> Bool {
 // Patches, by their positions in the survey.
 pub spec data Chain { patches: [Int] }
 
-pub spec fn reaches_own_water(plan: Plan, survey: Survey, patch: Int) -> Bool {
-  any chain: Chain { leads_home(chain, plan, survey, patch) }
+pub spec fn reaches_own_water(plan: Plan, survey: Survey, is_small: [Bool], patch: Int) -> Bool {
+  any chain: Chain { leads_home(chain, plan, survey, is_small, patch) }
 }
 
-// The chain runs from this patch to water of an area that's there today and stays, and water can
-// flow along each of its steps.
-pub spec fn leads_home(chain: Chain, plan: Plan, survey: Survey, patch: Int) -> Bool {
+// The chain runs from this patch to water of an area that's there today, isn't small and stays,
+// and water can flow along each of its steps.
+pub spec fn leads_home(
+  chain: Chain,
+  plan: Plan,
+  survey: Survey,
+  is_small: [Bool],
+  patch: Int,
+) -> Bool {
   way = chain.patches
   last = way.last() else return false
   home = survey.patches.get(last)?.ground else return false
@@ -109,6 +167,7 @@ pub spec fn leads_home(chain: Chain, plan: Plan, survey: Survey, patch: Int) -> 
     and home.area is not none
     and home.before is :ditch | :pond
     and home.after is :ditch | :pond
+    and is_small.get(last) == false
     and every i in 1..way.size { can_flow(plan, survey, way[i - 1], way[i]) }
 }
 
@@ -144,29 +203,35 @@ pub spec fn opens_into(end: Point, patches: [Patch], i: Int, time: Time) -> Bool
 }
 
 // Says for each patch how many joins lie between it and its area's main water, if it gets there.
-fn spread_from(is_main: [Bool], patches: [Patch], joins: [Link]) -> List<Int?> {
+fn spread_from(is_main: [Bool], is_small: [Bool], patches: [Patch], joins: [Link]) -> List<Int?> {
   claim result.size == patches.size
-  claim every i in 0..patches.size { is_fed(i, result, patches, joins) }
+  claim every i in 0..patches.size { is_fed(i, result, is_small, patches, joins) }
 
   // No patch that should be connected is left out.
   claim every i in 0..patches.size {
-    if is_main[i] and is_own_water(patches[i].ground) { result[i] is not none }
+    if is_main[i] and is_own_water(patches[i].ground, is_small[i]) { result[i] is not none }
   }
 
   claim every join in joins {
     if can_pass(patches, join) { (result[join.a] is none) == (result[join.b] is none) }
   }
 
-  is_source = List.filled_by(patches.size, i => is_main[i] and is_own_water(patches[i].ground))
+  is_source =
+    List.filled_by(patches.size, i => is_main[i] and is_own_water(patches[i].ground, is_small[i]))
   flow.spread(is_source, open_links(patches, joins, :planned))
 }
 
-fn is_own_water(ground: Ground) -> Bool { ground.area is not none and ground.is_kept_water() }
+fn is_own_water(ground: Ground, is_small: Bool) -> Bool {
+  ground.area is not none and ground.is_kept_water() and not is_small
+}
 
-// Whether this is an area, and some of the water that it has today is left when the plan is built.
-pub spec fn has_own_water(patches: [Patch], area: Int?) -> Bool {
-  area is not none and any patch in patches {
-    patch.ground.area == area and patch.ground.before.is_water() and patch.ground.after.is_water()
+// Whether this is an area, and some water of its own is left when the plan is built.
+pub spec fn has_own_water(patches: [Patch], is_small: [Bool], area: Int?) -> Bool {
+  area is not none and any i, patch in patches {
+    patch.ground.area == area
+      and patch.ground.before.is_water()
+      and patch.ground.after.is_water()
+      and is_small.get(i) == false
   }
 }
 
@@ -177,10 +242,10 @@ spec fn can_pass(patches: [Patch], join: Link) -> Bool {
 
 // A connected patch is its area's own water, or is joined to water in that area that's nearer to
 // it.
-spec fn is_fed(i: Int, steps: [Int?], patches: [Patch], joins: [Link]) -> Bool {
+spec fn is_fed(i: Int, steps: [Int?], is_small: [Bool], patches: [Patch], joins: [Link]) -> Bool {
   count = steps[i] else return true
   count >= 0
-    and (is_own_water(patches[i].ground) or any join in joins {
+    and (is_own_water(patches[i].ground, is_small[i]) or any join in joins {
       flow.is_step_back(join, i, steps) and can_pass(patches, join)
     })
 }
@@ -238,30 +303,33 @@ fn is_open(patches: [Patch], join: Link, time: Time) -> Bool {
   is_wet(a, time) and is_wet(b, time) and a.area == b.area
 }
 
-// Each body of water that an area has today is its own water. If the plan cuts one in two, the part
-// that keeps the most of it stays so, and the other part has to be joined up again to count.
-fn main_water(survey: Survey, links_today: [Link], links_planned: [Link]) -> List<Bool> {
+// If the plan cuts a body of today's water in two, the part that keeps the most of it is the main
+// one, and the other part has to be joined up again to count.
+fn main_water(
+  survey: Survey,
+  is_small: [Bool],
+  old_links: [Link],
+  new_links: [Link],
+) -> List<Bool> {
   claim result.size == survey.patches.size
   claim every i, patch in survey.patches {
-    if patch.ground.is_kept_water() { has_main_part(i, result, survey.patches, links_today) }
+    if patch.ground.is_kept_water() { has_main_part(i, result, survey.patches, old_links) }
   }
 
   patches = survey.patches
   var is_main = List.filled(patches.size, false)
-  wet_today =
-    List.filled_by(patches.size, i => Size(i)).filter(i => patches[i].ground.before.is_water())
-  bodies = flow.groups(wet_today, patches.size, links_today)
+  bodies = flow.groups(wet_today(patches), patches.size, old_links)
   for at, body in bodies {
     invariant is_main.size == patches.size
     invariant every done in bodies[..at] {
       every i in done {
-        if patches[i].ground.is_kept_water() { has_main_part(i, is_main, patches, links_today) }
+        if patches[i].ground.is_kept_water() { has_main_part(i, is_main, patches, old_links) }
       }
     }
 
     kept = body.filter(i => patches[i].ground.is_kept_water())
-    parts = flow.groups(kept, patches.size, links_planned)
-    main = main_part(parts, survey, links_planned) else continue
+    parts = flow.groups(kept, patches.size, new_links)
+    main = main_part(parts, survey, is_small, new_links) else continue
     spec before = is_main
     for marked, i in main {
       invariant is_main.size == patches.size
@@ -277,15 +345,15 @@ fn main_water(survey: Survey, links_today: [Link], links_planned: [Link]) -> Lis
 }
 
 // Whether some of the body of water that this patch belongs to today stays, and is marked as main.
-spec fn has_main_part(i: Int, is_main: [Bool], patches: [Patch], links_today: [Link]) -> Bool {
+spec fn has_main_part(i: Int, is_main: [Bool], patches: [Patch], old_links: [Link]) -> Bool {
   any j, patch in patches {
-    is_main.get(j) == true and patch.ground.is_kept_water() and flow.are_linked(i, j, links_today)
+    is_main.get(j) == true and patch.ground.is_kept_water() and flow.are_linked(i, j, old_links)
   }
 }
 
 // Parts that are less than 0.1 m² apart in size are told apart by the water and the banks that each
 // would keep connected. Their order can't decide, since that depends on which way the site faces.
-fn main_part(parts: [List<Size>], survey: Survey, links: [Link]) -> List<Size>? {
+fn main_part(parts: [List<Size>], survey: Survey, is_small: [Bool], links: [Link]) -> List<Size>? {
   // No part is larger than the one that's kept, by 0.1 m² or more.
   claim if result is some(main) {
     parts.has(main)
@@ -299,7 +367,7 @@ fn main_part(parts: [List<Size>], survey: Survey, links: [Link]) -> List<Size>? 
   if largest is [only] { return only }
 
   largest.max_by(part => {
-    measured = measured_from(part, survey, links)
+    measured = measured_from(part, survey, is_small, links)
     (
       measured.dug.units,
       measured.banks_dug.units,
@@ -312,13 +380,13 @@ fn main_part(parts: [List<Size>], survey: Survey, links: [Link]) -> List<Size>? 
 fn size_of(part: [Size], survey: Survey) -> Int { part.sum(i => survey.patches[i].size) }
 
 // What the part's area would measure, if the part were all the water of its own that it had.
-fn measured_from(part: [Size], survey: Survey, links: [Link]) -> Takeoff {
+fn measured_from(part: [Size], survey: Survey, is_small: [Bool], links: [Link]) -> Takeoff {
   require every link in links {
     link.a < survey.patches.size and link.b < survey.patches.size
   }
 
   area = survey.patches[part[0]].ground.area else return Takeoff {}
   steps = flow.spread(List.filled_by(survey.patches.size, i => i == part[0]), links)
-  plots = takeoff.plots_of(survey.patches, steps.map(count => count is not none))
+  plots = takeoff.plots_of(survey.patches, steps.map(count => count is not none), is_small)
   Takeoff.of(plots, survey.contacts, area)
 }

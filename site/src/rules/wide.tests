@@ -214,6 +214,7 @@ test "a pond of any size is credited just in the areas where it reaches a ditch"
 
     // If all that they share is a corner, they aren't connected.
     is_connected = shared.any(((x, y)) => (x - shared[0].0).hypot(y - shared[0].1) > 1e-3)
+      and size_of(clipped(places(ditch), account.area.corners)) >= 24.95
     (dug, isolated) = if is_connected { (new_water, 0.0) } else { (0.0, new_water) }
     expect is_near(account.measured.dug, dug, 0.051)
     expect is_near(account.measured.isolated, isolated, 0.051)
