@@ -61,3 +61,26 @@ test "a pond earns nothing through a centimeter of the next area's ditch" {
     == ["Banks lost 4.0 m × 1.5 × 0.30 m ÷ 2 0.9", "Isolated water 400.0 m², earns no credit 0.0"]
   expect sheet.problems == ["Water level area 1 needs 0.9 m² more open water."]
 }
+
+fn east_ditch() -> Sketch { placed(:existing_ditch, 105.0, 10.0, 95.0, 4.0) }
+fn outside_ditch() -> Sketch { placed(:existing_ditch, -4.0, 0.0, 4.0, 100.0) }
+
+test "a new ditch between two levels is credited, but only passes with a dam" {
+  ditches = [east_ditch(), placed(:ditch, 95.0, 10.0, 10.0, 4.0)]
+  open = sheet_for(ditches)
+  expect open.outcomes == ["23.6 m² to spare", "23.6 m² to spare"]
+  expect open.problems == ["New ditch 4 joins two water levels, so a dam is needed."]
+
+  dammed = sheet_for(ditches + [placed(:fill, 97.0, 9.0, 6.0, 6.0)])
+  expect dammed.outcomes == ["10.7 m² to spare", "10.7 m² to spare"] and dammed.problems == []
+}
+
+test "new water fails across a boundary, through an old culvert, and onto an outside ditch" {
+  cases: List<(List<Sketch>, Str)> = [
+    ([placed(:pond, 90.0, 40.0, 20.0, 20.0)], "Pond 3"),
+    ([east_ditch(), pond(), culvert(), box(:existing_culvert, 35, 50, 110, 12)], "Pond 4"),
+    ([outside_ditch(), placed(:ditch, 0.0, 50.0, 20.0, 4.0)], "New ditch 4"),
+  ]
+  (sketches, name) = cases[each(0..3)]
+  expect sheet_for(sketches).problems == ["{name} joins two water levels, so a dam is needed."]
+}

@@ -124,8 +124,7 @@ pub fn sentence(finding: Finding, plan: Plan) -> Text {
     :isolated(_, area, size) => "{subject} earns no credit for {square_meters(size)} that isn't connected to the water of {name(plan, area)}. A culvert or a ditch can join it up."
     :cut_off(_, size) => "{subject} loses {square_meters(size)} of existing water that the plan cuts off. A culvert can keep it connected."
     :strip_cut(it) => "{subject} cuts into the mowing strip along {name(plan, it.ditch)}, so the machine has to go round it."
-    :levels_meet(_) =>
-      "{subject} meets water of another area, so it needs a dam or a weir on the boundary."
+    :levels_meet(_) => "{subject} joins two water levels, so a dam is needed."
     :shared_water(_) => "{subject} crosses a boundary. Each part counts as its own area's water, as if a weir stood there."
     :stray_water(_) => "{subject} crosses a boundary, as if a weir stood there. A part that's under {water.least_own_water} m² isn't its area's own water."
     :dry_culvert(_) => "{subject} connects nothing, since an end of it isn't in water."

@@ -57,6 +57,7 @@ test "each kind of problem fails the plan by itself" {
       box(:culvert, 90, 12, 110, 12),
       "Culvert 6 joins an area's water to water outside that area, which has to be kept apart.",
     ),
+    (box(:pond, 90, 50, 110, 60), "Pond 6 joins two water levels, so a dam is needed."),
   )
 
   // The building stands on an old yard, so it owes nothing. The pond is to spare, in the east.
@@ -68,7 +69,8 @@ test "each kind of problem fails the plan by itself" {
 
 test "advice doesn't stop a plan from passing" {
   tab = open_polder([
-    box(:pond, 20, 14, 30, 30), box(:pond, 90, 50, 110, 60), box(:culvert, 50, 12, 50, 30),
+    box(:pond, 20, 14, 30, 30), box(:pond, 90, 50, 100, 60), box(:culvert, 50, 12, 50, 30),
+    box(:existing_pond, 90, 70, 110, 80), box(:existing_pond, 90, 85, 101, 90),
   ])
   expect (tab.count(css(".findings li")), tab.count(css(".findings .problem"))) == (5, 0)
   expect tab.texts(css(".verdict.passes")) == ["The plan meets the board's rules"]

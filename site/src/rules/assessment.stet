@@ -3,6 +3,7 @@ import ./balance
 import ./findings { Finding }
 import ./plan { Plan }
 import ./review { Review }
+import ./survey { Contact, Patch }
 import ./takeoff { Takeoff }
 
 pub type Verdict = problems(count: Int) | nothing_proposed | passes
@@ -31,15 +32,37 @@ pub fn Assessment.of(plan: Plan) -> Assessment {
     }
   }
 
+  // In a plan that passes, no area's water has a side in common with water at another level,
+  // unless both are there today. New water outside the areas has no level of its own.
+  claim if result.verdict == :passes {
+    every contact in result.review.survey.contacts {
+      keeps_levels_apart(result.review.survey.patches, contact)
+    }
+  }
+
   reviewed = Review.of(plan)
   found = findings.list(plan, reviewed)
   verdict = Verdict.of(plan, found)
   Assessment { review: reviewed, found, verdict }
 }
 
+spec fn keeps_levels_apart(patches: [Patch], contact: Contact) -> Bool {
+  a = patches.get(contact.a)?.ground else return true
+  b = patches.get(contact.b)?.ground else return true
+  has_level = [a, b].all(side => {
+    side.after is :ditch | :pond and (side.area is not none or side.before is :ditch | :pond)
+  })
+
+  not has_level or a.area == b.area or [a, b].all(side => side.before is :ditch | :pond)
+}
+
 fn Verdict.of(plan: Plan, found: [Finding]) -> Verdict {
   spec problem_count = found.count(finding => {
-    finding is :short(_, _) | :strip_blocked(_) | :outside_areas(_, _) | :culvert_between_areas(_)
+    finding is :short(_, _)
+      | :strip_blocked(_)
+      | :outside_areas(_, _)
+      | :culvert_between_areas(_)
+      | :levels_meet(_)
   })
 
   claim if result is :problems(count) { count == problem_count } else { problem_count == 0 }

@@ -1,5 +1,5 @@
 // What an officer needs to be told about a plan, beyond its figures.
-import ./flow { Link }
+import ./dams
 import ./mowing { Obstruction }
 import ./plan { Plan, Shape }
 import ./review { Review }
@@ -13,17 +13,21 @@ pub type Finding =
   | strip_blocked(Obstruction)
   | outside_areas(shape: Int, size: Amount)
   | culvert_between_areas(culvert: Int)
+  | levels_meet(shape: Int)
   | isolated(shape: Int, area: Int, size: Amount)
   | cut_off(area: Int, size: Amount)
   | strip_cut(Obstruction)
-  | levels_meet(shape: Int)
   | shared_water(shape: Int)
   | stray_water(shape: Int)
   | dry_culvert(culvert: Int)
 
 // A plan can't be approved while it has a problem. Any other finding is advice.
 pub fn Finding.is_problem(self) -> Bool {
-  self is :short(_, _) | :strip_blocked(_) | :outside_areas(_, _) | :culvert_between_areas(_)
+  self is :short(_, _)
+    | :strip_blocked(_)
+    | :outside_areas(_, _)
+    | :culvert_between_areas(_)
+    | :levels_meet(_)
 }
 
 // The shape to look at.
@@ -40,7 +44,8 @@ pub fn Finding.subject(self) -> Int {
 pub spec fn breaks_a_rule(plan: Plan, review: Review) -> Bool {
   (any account in review.accounts { account.balance.required() > account.balance.provided() })
     or has_building_in_strip(plan, review.survey.patches)
-    or any shape in plan.proposals() { is_misplaced(shape, review) }
+    or (any shape in plan.proposals() { is_misplaced(shape, review) })
+    or any patch: Size { dams.joins_two_levels(plan, review.survey, patch) }
 }
 
 pub spec fn has_building_in_strip(plan: Plan, patches: [Patch]) -> Bool {
@@ -52,7 +57,7 @@ pub spec fn has_building_in_strip(plan: Plan, patches: [Patch]) -> Bool {
 // A culvert that can only join different areas, or a shape with 0.05 m² or more outside them all.
 pub spec fn is_misplaced(shape: Shape, review: Review) -> Bool {
   if shape.kind.is_culvert() {
-    return joins_only_different_areas(shape, review.survey.patches)
+    return water.joins_only_different_areas(shape, review.survey.patches)
   }
 
   outside = review.plots.sum(plot => {
@@ -60,14 +65,6 @@ pub spec fn is_misplaced(shape: Shape, review: Review) -> Bool {
   })
 
   outside >= 50_000
-}
-
-pub spec fn joins_only_different_areas(culvert: Shape, patches: [Patch]) -> Bool {
-  (any link: Link { water.is_piped(culvert, patches, link, :planned) }) and every link: Link {
-    if water.is_piped(culvert, patches, link, :planned) {
-      patches[link.a].ground.area != patches[link.b].ground.area
-    }
-  }
 }
 
 // The problems come first.
@@ -88,18 +85,21 @@ pub fn list(plan: Plan, review: Review) -> List<Finding> {
     shortfalls(review),
     in_strips(plan, review),
     about_proposals(plan, review),
+    missing_dams(plan, review),
     about_existing_water(plan, review),
   ])
 }
 
-fn problems_first(lists: [List<Finding>; 4]) -> List<Finding> {
+fn problems_first(lists: [List<Finding>; 5]) -> List<Finding> {
   claim every finding: Finding {
     result.has(finding) == lists.any(found => found.has(finding))
   }
 
   claim has_problem(result) == any found in lists { has_problem(found) }
 
-  (lists[0] + lists[1] + lists[2] + lists[3]).sorted_by(finding => not finding.is_problem())
+  (lists[0] + lists[1] + lists[2] + lists[3] + lists[4]).sorted_by(
+    finding => not finding.is_problem()
+  )
 }
 
 // Whether the findings about strips are just the buildings and the new ponds that stand in one.
@@ -130,6 +130,17 @@ fn about_proposals(plan: Plan, review: Review) -> List<Finding> {
   claim is_about_no_strip(result)
 
   plan.proposals().flat_map(shape => about(shape, review))
+}
+
+fn missing_dams(plan: Plan, review: Review) -> List<Finding> {
+  claim has_problem(result) == any patch: Size { dams.joins_two_levels(plan, review.survey, patch) }
+  claim is_about_no_strip(result)
+
+  shapes = dams.needed(plan, review.survey).map(i => {
+    review.survey.patches[i].ground.changed_by else panic("new water is dug by a proposal")
+  })
+
+  Set.of(shapes).keys().map(shape => Finding.levels_meet(shape))
 }
 
 fn about_existing_water(plan: Plan, review: Review) -> List<Finding> {
@@ -191,30 +202,14 @@ fn about(shape: Shape, review: Review) -> List<Finding> {
     if isolated > 0 { found.push(:isolated(shape.id, account.area.id, isolated)) }
   }
 
-  if opens_into_another_area(shape, review) { found.push(:levels_meet(shape.id)) }
-
   found
 }
 
-fn opens_into_another_area(shape: Shape, review: Review) -> Bool {
-  shape.kind is :pond | :ditch and review.survey.contacts.any(contact => {
-    (a, b) = (review.plots[contact.a].ground, review.plots[contact.b].ground)
-    is_across = a.area is not none and b.area is not none and a.area != b.area
-    is_across
-      and a.after.is_water()
-      and b.after.is_water()
-      and [a, b].any(side => side.is_new_water() and side.changed_by == shape.id)
-  })
-}
-
 fn about_culvert(culvert: Shape, patches: [Patch]) -> List<Finding> {
-  claim has_problem(result) == joins_only_different_areas(culvert, patches)
+  claim has_problem(result) == water.joins_only_different_areas(culvert, patches)
 
   joins = water.culvert_joins(culvert, patches, :planned)
   if joins.is_empty() { return [:dry_culvert(culvert.id)] }
 
-  // An end that's on a boundary has water in both areas, and opens into the one that it comes from.
-  if joins.any(join => patches[join.a].ground.area == patches[join.b].ground.area) { return [] }
-
-  [:culvert_between_areas(culvert.id)]
+  if water.leaves_its_area(joins, patches) { [:culvert_between_areas(culvert.id)] } else { [] }
 }

@@ -31,7 +31,7 @@ test "a culvert that ends on a boundary hasn't crossed it" {
 
 test "a pond on the boundary needs a dam" {
   expect found([box(:pond, 90, 50, 120, 60)])
-    == [:isolated(4, west, 100), :isolated(4, east, 200), :levels_meet(4)]
+    == [:levels_meet(4), :isolated(4, west, 100), :isolated(4, east, 200)]
 }
 
 test "a building in a strip is a problem, and comes before a pond there, which isn't" {
@@ -62,7 +62,7 @@ test "a pond that only reaches the boundary needs no dam" {
 
 test "a new ditch over the boundary needs a dam, and the other new water doesn't" {
   expect found([box(:ditch, 90, 50, 120, 52), box(:pond, 10, 70, 20, 80)])
-    == [:isolated(4, west, 20), :isolated(4, east, 40), :levels_meet(4), :isolated(5, west, 100)]
+    == [:levels_meet(4), :isolated(4, west, 20), :isolated(4, east, 40), :isolated(5, west, 100)]
 }
 
 test "the water that's cut off is reported at its own size, whatever is owed for it" {

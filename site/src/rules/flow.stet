@@ -31,6 +31,17 @@ pub fn spread(is_source: [Bool], links: [Link]) -> List<Int?> {
   steps
 }
 
+// Says for each place whether water gets there from a source.
+pub fn reached(is_source: [Bool], links: [Link]) -> List<Bool> {
+  require every link in links { link.a < is_source.size and link.b < is_source.size }
+  claim result.size == is_source.size and every place in 0..result.size {
+    result[place]
+      == any source in 0..is_source.size { is_source[source] and are_linked(place, source, links) }
+  }
+
+  spread(is_source, links).map(steps => steps is not none)
+}
+
 fn pass_through(link: Link, edit steps: [Int?]) {
   match (steps[link.a], steps[link.b]) {
     (some(count), none) => steps[link.b] = count + 1

@@ -1,6 +1,7 @@
 // Checks the review against a slow model, which shares none of its code: it goes over a small site
 // one square at a time.
 import ./edits
+import ./findings
 import ./geometry { Point }
 import ./plan { Cover, Kind, Plan, Tenths }
 import ./review { Review }
@@ -171,6 +172,58 @@ test "every quantity matches a count of the squares" (drawn: [Block; 7], is_damm
   for account in Review.of(plan_of(blocks)).accounts {
     expect Takeoff { ..account.measured, already_hard: 0 } == count_by_hand(blocks, account.area.id)
   }
+}
+
+fn is_new_water(square: Square) -> Bool { square.after == :pond and square.before != :pond }
+
+// The water that this square opens into. A new culvert is only followed from outside the areas.
+fn openings(blocks: [Block], spot: Spot) -> List<Spot> {
+  var next = beside(spot)
+  for pipe in blocks.filter(block => block.kind.is_culvert()) {
+    ends: List<Spot> = [(pipe.from.0, pipe.from.1), (pipe.to.0, pipe.to.1)]
+    if ends.has(spot) and (pipe.kind == :existing_culvert or square_at(blocks, spot).area is none) {
+      next.extend(ends)
+    }
+  }
+
+  next.filter(other => square_at(blocks, other).after == :pond)
+}
+
+// The areas that new water outside them all leads to.
+fn areas_bridged(blocks: [Block], start: Spot) -> Set<Int> {
+  var areas = Set<Int>(), seen = Set<Spot>(), waiting: List<Spot> = [start]
+  while waiting.pop() is some(spot) {
+    square = square_at(blocks, spot)
+    if square.area is some(area) {
+      areas.add(area)
+    } else if is_new_water(square) and not seen.has(spot) {
+      seen.add(spot)
+      waiting.extend(openings(blocks, spot))
+    }
+  }
+
+  areas
+}
+
+fn needs_a_dam(blocks: [Block], spot: Spot) -> Bool {
+  own = square_at(blocks, spot)
+  is_new_water(own) and openings(blocks, spot).any(next => {
+    other = square_at(blocks, next)
+    if other.area is none { return other.before == :pond }
+    if own.area is none { areas_bridged(blocks, spot).size > 1 } else { other.area != own.area }
+  })
+}
+
+test "just the shapes that join two levels are told to have a dam" (drawn: [Block; 7]) {
+  blocks = on_site(drawn, false)
+  spots = List.filled_by(side * side, i => (i % side, i / side))
+  expected = spots.filter(spot => needs_a_dam(blocks, spot)).filter_map(spot => {
+    blocks.find_last_where(block => block.kind is :pond | :ditch and block.covers(spot))
+  })
+
+  plan = plan_of(blocks)
+  named = findings.list(plan, Review.of(plan)).filter(finding => finding is :levels_meet(_))
+  expect named.map(finding => finding.subject()).sorted() == Set.of(expected).keys().sorted()
 }
 
 fn banks(plan: Plan) -> List<(Tenths, Tenths)> {

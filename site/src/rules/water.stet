@@ -282,6 +282,20 @@ pub fn culvert_joins(culvert: Shape, patches: [Patch], time: Time) -> List<Link>
   water_at(culvert.corners[0], patches, time).flat_map(a => outlets.map(b => Link { a, b }))
 }
 
+pub spec fn joins_only_different_areas(culvert: Shape, patches: [Patch]) -> Bool {
+  (any link: Link { is_piped(culvert, patches, link, :planned) }) and every link: Link {
+    if is_piped(culvert, patches, link, :planned) {
+      patches[link.a].ground.area != patches[link.b].ground.area
+    }
+  }
+}
+
+// An end of a culvert that's on a boundary has water in both areas, and opens into the one that it
+// comes from.
+pub fn leaves_its_area(piped: [Link], patches: [Patch]) -> Bool {
+  piped.all(join => patches[join.a].ground.area != patches[join.b].ground.area)
+}
+
 fn water_at(point: Point, patches: [Patch], time: Time) -> List<Size> {
   claim every i: Size { result.has(i) == opens_into(point, patches, i, time) }
 

@@ -1,0 +1,116 @@
+// New water that joins two levels, and so needs a dam.
+import ./flow { Link }
+import ./ground { Ground }
+import ./plan { Plan, Shape }
+import ./survey { Patch, Survey }
+import ./water
+
+// Gives the patches of new water at which two levels are joined, by their positions in the survey.
+pub fn needed(plan: Plan, survey: Survey) -> List<Size> {
+  claim every i: Size { result.has(i) == joins_two_levels(plan, survey, i) }
+
+  patches = survey.patches
+  links = openings(plan, survey)
+  direct = links.filter(link => is_other_level(patches[link.a].ground, patches[link.b].ground))
+
+  // A sliver of new water is allowed outside the areas, but it mustn't bridge a gap between two.
+  through_gaps = links_outside(patches, links)
+  mouths = links.filter(link => is_mouth(patches, link))
+  bridges = mouths.filter(mouth => {
+    is_reached = flow.reached(List.filled_by(patches.size, i => i == mouth.a), through_gaps)
+    mouths.any(other => {
+      is_reached[other.a] and patches[other.b].ground.area != patches[mouth.b].ground.area
+    })
+  })
+
+  (direct + bridges).map(link => link.a)
+}
+
+// Whether this patch is new water that opens into another area's water, or into existing water
+// outside every area. Or else it's outside them all, in new water that opens into two of them.
+pub spec fn joins_two_levels(plan: Plan, survey: Survey, patch: Size) -> Bool {
+  patches = survey.patches
+  any link: Link {
+    link.a == patch and is_opening(plan, survey, link) and {
+      (own, other) = (patches[link.a].ground, patches[link.b].ground)
+      match (own.area, other.area) {
+        (_, none) => other.before is :ditch | :pond
+        (some(area), some(other_area)) => area != other_area
+        (none, some(area)) => any far: Link {
+          is_opening(plan, survey, far)
+            and is_mouth(patches, far)
+            and patches[far.b].ground.area != area
+            and flow.are_linked(far.a, patch, links_outside(patches, openings(plan, survey)))
+        }
+      }
+    }
+  }
+}
+
+// Whether the link leads from new water to any water, by a shared side or through a culvert.
+pub spec fn is_opening(plan: Plan, survey: Survey, link: Link) -> Bool {
+  from = survey.patches.get(link.a)?.ground else return false
+  to = survey.patches.get(link.b)?.ground else return false
+  back = Link { a: link.b, b: link.a }
+  shares_a_side = any contact in survey.contacts {
+    [link, back].has(Link { a: contact.a, b: contact.b })
+  }
+
+  is_piped = any shape in plan.shapes {
+    shape.kind.is_culvert()
+      and (water.is_piped(shape, survey.patches, link, :planned)
+        or water.is_piped(shape, survey.patches, back, :planned))
+      and (from.area is none
+        or (shape.kind == :existing_culvert
+          and water.joins_only_different_areas(shape, survey.patches)))
+  }
+
+  from.before is :grass | :paving | :roof
+    and from.after is :ditch | :pond
+    and to.after is :ditch | :pond
+    and (shares_a_side or is_piped)
+}
+
+fn openings(plan: Plan, survey: Survey) -> List<Link> {
+  claim every link: Link { result.has(link) == is_opening(plan, survey, link) }
+
+  patches = survey.patches
+  touching = both_ways(survey.contacts.map(contact => Link { a: contact.a, b: contact.b }))
+  culverts = plan.shapes.filter(shape => shape.kind.is_culvert())
+  (touching + culverts.flat_map(culvert => through(culvert, patches))).filter(link => {
+    patches[link.a].ground.is_new_water() and patches[link.b].ground.after.is_water()
+  })
+}
+
+// A new culvert that leaves an area is a problem of its own, and one that ends on a boundary hasn't
+// crossed it. Outside the areas, every culvert has to be followed.
+fn through(culvert: Shape, patches: [Patch]) -> List<Link> {
+  joins = water.culvert_joins(culvert, patches, :planned)
+  counts = culvert.kind == :existing_culvert and water.leaves_its_area(joins, patches)
+  both_ways(joins).filter(link => counts or patches[link.a].ground.area is none)
+}
+
+fn both_ways(links: [Link]) -> List<Link> {
+  links + links.map(link => Link { a: link.b, b: link.a })
+}
+
+fn is_other_level(new: Ground, other: Ground) -> Bool {
+  if other.area is none {
+    other.before.is_water()
+  } else {
+    new.area is not none and new.area != other.area
+  }
+}
+
+// The openings between one patch of new water and another, outside the areas.
+fn links_outside(patches: [Patch], links: [Link]) -> List<Link> {
+  links.filter(link => {
+    (from, to) = (patches[link.a].ground, patches[link.b].ground)
+    from.area is none and to.area is none and to.is_new_water()
+  })
+}
+
+// Whether the opening leads from outside the areas into one of them.
+fn is_mouth(patches: [Patch], link: Link) -> Bool {
+  patches[link.a].ground.area is none and patches[link.b].ground.area is not none
+}

@@ -1,0 +1,57 @@
+import ./sites { Sketch, box, placed, polder, site }
+
+// The shapes that need a dam.
+fn named(drawn: Plan) -> List<Int> {
+  surveyed = Survey.of(drawn)
+  ids = needed(drawn, surveyed).filter_map(i => surveyed.patches[i].ground.changed_by)
+  Set.of(ids).keys().sorted()
+}
+
+test "new water needs a dam at a side that it shares with the next area's water, and not a corner" {
+  expect named(polder([box(:ditch, 96, 10, 100, 14)])) == [4]
+  expect named(polder([box(:pond, 90, 50, 100, 60), box(:pond, 100, 55, 110, 65)])) == [4, 5]
+  expect named(polder([box(:pond, 90, 14, 100, 24)])) == []
+}
+
+test "water that's too small to be an area's own is still at that area's level" {
+  expect named(polder([box(:existing_pond, 100, 50, 101, 51), box(:pond, 90, 50, 100, 60)])) == [5]
+}
+
+test "existing water may cross a boundary, whatever is dug beside it or over it" {
+  across = box(:existing_ditch, 96, 10, 100, 14)
+  expect named(polder([across, box(:pond, 80, 14, 90, 24), box(:ditch, 90, 10, 110, 14)])) == []
+  expect named(polder([box(:existing_culvert, 90, 12, 110, 12), box(:pond, 80, 14, 90, 24)])) == []
+}
+
+test "an existing culvert joins new water to another level, from either of its ends" {
+  sketches = [box(:existing_ditch, 0, 104, 96, 108), box(:pond, 80, 50, 90, 60)]
+  (x, y) = each((110, 12), (20, 106))
+  pipe = each(box(:existing_culvert, 85, 55, x, y), box(:existing_culvert, x, y, 85, 55))
+  expect named(polder(sketches + [pipe])) == [5]
+}
+
+test "an existing culvert that ends on a boundary hasn't crossed it" {
+  sketches = [box(:existing_pond, 90, 70, 110, 80), box(:pond, 80, 50, 90, 60)]
+  expect named(polder(sketches + [box(:existing_culvert, 85, 55, 100, 75)])) == []
+  expect named(polder(sketches + [box(:existing_culvert, 85, 55, 101, 75)])) == [5]
+}
+
+test "a sliver of new water may lie outside the areas, so long as it leads nowhere" {
+  pond = placed(:pond, -0.01, 12.0, 10.0, 4.0)
+  expect named(polder([pond])) == []
+  expect named(polder([placed(:existing_ditch, -4.01, 0.0, 4.0, 100.0), pond])) == [5]
+
+  pipe = box(each(:culvert, :existing_culvert), 0, 15, -12, 15)
+  expect named(polder([box(:existing_ditch, -14, 0, -10, 100), pond, pipe])) == [5]
+}
+
+test "new water doesn't get between two levels by a crack between their areas" {
+  areas = [box(:area, 0, 0, 100, 100), placed(:area, 100.01, 0.0, 100.0, 100.0)]
+  expect named(site(areas + [box(:ditch, 90, 50, 110, 52)])) == [2]
+
+  // Here it runs along the crack, from one pond to the other.
+  ponds = [box(:pond, 90, 50, 100, 52), placed(:pond, 100.01, 54.0, 10.0, 2.0)]
+  cracks = [placed(:ditch, 100.0, 51.0, 0.01, 2.0), placed(:ditch, 100.0, 53.0, 0.01, 2.0)]
+  expect named(site(areas + ponds[..] + cracks[..])) == [4, 5]
+  expect named(site(areas + ponds[..] + cracks[..1])) == []
+}
