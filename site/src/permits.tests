@@ -84,3 +84,12 @@ test "new water fails across a boundary, through an old culvert, and onto an out
   (sketches, name) = cases[each(0..3)]
   expect sheet_for(sketches).problems == ["{name} joins two water levels, so a dam is needed."]
 }
+
+test "a ditch outside every area has the bank of the building's area" {
+  beside = [outside_ditch(), pond(), culvert()]
+  expect sheet_for(beside + [placed(:building, 5.0, 70.0, 10.0, 10.0)]).problems
+    == ["Building 6 leaves 3.8 m of the 5.0 m mowing strip along Existing ditch 3."]
+
+  clear = sheet_for(beside + [placed(:building, 6.2, 70.0, 10.0, 10.0)])
+  expect clear.outcomes[0] == "421.0 m² to spare" and clear.problems == []
+}

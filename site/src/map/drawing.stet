@@ -5,13 +5,14 @@ import ../rules/plan { Plan }
 import ../rules/review { Review }
 import ../words
 import ./labels { Labels }
-import ./paths { Paint }
+import ./paths { Bank, Paint }
 
 // `pixel` is how many millimeters one pixel covers, which keeps text the same size at any zoom.
 pub view Drawing(plan: Plan, review: Review, found: [Finding], pixel: F64) {
   live painted = paths.painted(review)
-  live banks = paths.by_bank_width(plan, review, [:ditch, :pond])
-  live ditches = paths.by_bank_width(plan, review, [:ditch])
+  live waters = review.survey.patches.filter(patch => patch.ground.after.is_water())
+  live banks = paths.by_bank(plan, @waters)
+  live ditches = paths.by_bank(plan, @waters.filter(patch => patch.ground.after == :ditch))
   live blocked =
     found.filter_map(finding => if finding is :strip_blocked(it) { some(it) } else { none })
 
@@ -23,6 +24,9 @@ pub view Drawing(plan: Plan, review: Review, found: [Finding], pixel: F64) {
     <clipPath id="areas">
       for area in plan.areas() { <path d={paths.closed(area.corners)}/> }
     </clipPath>
+    for area in Set.of(@ditches.keys().filter_map(bank => bank.area)).keys() {
+      <clipPath id="area-{area}"><path d={paths.ground_of(area, review)}/></clipPath>
+    }
     <Surrounds class="bank" water={@banks} beyond_bank={0}/>
     <Surfaces painted={@painted} paints={[:filled, :paving, :repaved, :new_paving]}/>
     <Surrounds class="strip" water={@ditches} beyond_bank={mowing.strip_width(plan)}/>
@@ -68,10 +72,15 @@ view Surfaces(painted: Map<Paint, Text>, paints: [Paint]) {
 }
 
 // All the ground that's within a distance of the top of the water's banks.
-view Surrounds(water: Map<Int, Text>, beyond_bank: Int, ...g) {
+view Surrounds(water: Map<Bank, Text>, beyond_bank: Int, ...g) {
   <g ...>
-    for bank_width, path in water {
-      <path d={path} stroke-width={2 * (bank_width + beyond_bank)}/>
+    for bank, path in water {
+      width = 2 * (bank.width + beyond_bank)
+      if bank.area is some(area) {
+        <path d={path} stroke-width={width} clip-path="url(#area-{area})"/>
+      } else {
+        <path d={path} stroke-width={width}/>
+      }
     }
   </g>
 }

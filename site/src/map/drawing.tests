@@ -1,5 +1,7 @@
 import test_tabs { BrowserTab, css }
-import ../helpers { open_polder }
+import ../helpers { open_plan, open_polder }
+import ../rules/edits
+import ../rules/plan { Levels, Shape }
 import ../rules/sites { box }
 
 with test_tabs
@@ -9,7 +11,8 @@ fn path_of(tab: BrowserTab, paint: Str) -> Text {
 }
 
 fn rectangle(left: Int, top: Int, right: Int, bottom: Int) -> Text {
-  "M{left}000 {top}000L{right}000 {top}000L{right}000 {bottom}000L{left}000 {bottom}000Z"
+  (x1, y1, x2, y2) = (1000 * left, 1000 * top, 1000 * right, 1000 * bottom)
+  "M{x1} {y1}L{x2} {y1}L{x2} {y2}L{x1} {y2}Z"
 }
 
 test "each piece of ground is painted as what it counts for" {
@@ -54,4 +57,15 @@ test "small water is painted as existing water, and a pond on it as not connecte
   tab = open_polder([box(:existing_pond, 40, 50, 44, 54), box(:pond, 44, 50, 54, 54)])
   expect path_of(tab, "water").contains(rectangle(40, 50, 44, 54))
   expect path_of(tab, "stranded") == rectangle(44, 50, 54, 54)
+}
+
+test "the strip of a ditch outside the areas is drawn in each with that area's bank" {
+  drawn = sites.site([
+    box(:area, 0, 0, 100, 100), box(:area, 60, 0, 200, 100), box(:existing_ditch, 0, 100, 200, 104),
+  ])
+  steep = Shape { ..drawn.shapes[1], levels: Levels { bank_height: 2 } }
+  tab = open_plan(edits.with_shape(drawn, steep))
+  expect tab.attribute(css(".strip [clip-path='url(#area-0)']"), "stroke-width") == "12400"
+  expect tab.attribute(css(".strip [clip-path='url(#area-1)']"), "stroke-width") == "16000"
+  expect tab.attribute(css("#area-0 path"), "d") == rectangle(0, 0, 60, 100)
 }

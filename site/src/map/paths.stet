@@ -2,8 +2,9 @@
 // picture and the figures can't disagree.
 import ../rules/geometry { Point }
 import ../rules/mowing
-import ../rules/plan { Cover, Plan }
+import ../rules/plan { Plan }
 import ../rules/review { Review }
+import ../rules/survey { Patch }
 import ../rules/takeoff { Plot }
 
 pub table Paint | label: Str {
@@ -44,17 +45,29 @@ pub fn painted(review: Review) -> Map<Paint, Text> {
   paths
 }
 
-// The paths of the water that has these covers, by the width of its banks. A bank or a mowing strip
-// is drawn as a wide stroke round such a path.
-pub fn by_bank_width(plan: Plan, review: Review, covers: [Cover]) -> Map<Int, Text> {
-  var paths = Map<Int, Text>()
-  for patch in review.survey.patches {
-    if covers.has(patch.ground.after) {
-      paths.get_or_insert(mowing.bank_width(plan, patch.ground), "").add(closed(patch.corners()))
+// A bank of this many millimeters, which only shows in one area if it has an `area`.
+pub data Bank { width: Int, area: Int? = none }
+
+// The paths of this water, by its banks. A bank or a mowing strip is drawn as a wide stroke round
+// such a path. A ditch outside every area has a different bank in each of them.
+pub fn by_bank(plan: Plan, waters: [Patch]) -> Map<Bank, Text> {
+  var paths = Map<Bank, Text>()
+  areas = plan.areas().map(area => some(area.id))
+  for patch in waters {
+    is_outside = patch.ground.area is none and patch.ground.after == :ditch
+    for area in [none] + if is_outside { areas[..] } else { [] } {
+      bank = Bank { width: mowing.bank_width(plan, patch.ground, area), area }
+      paths.get_or_insert(bank, "").add(closed(patch.corners()))
     }
   }
 
   paths
+}
+
+// Where another area lies on top of this one, the ground is that area's.
+pub fn ground_of(area: Int, review: Review) -> Text {
+  own = review.survey.patches.filter(patch => patch.ground.area == area)
+  own.map(patch => closed(patch.corners())).join("")
 }
 
 pub fn open(points: [Point]) -> Text { "M" + points.map(point => "{point.x} {point.y}").join("L") }

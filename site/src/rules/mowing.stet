@@ -2,7 +2,7 @@
 // bank.
 import ./geometry { Bounds, Point, Segment }
 import ./ground { Ground }
-import ./plan { Plan }
+import ./plan { Height, Plan, Slope }
 import ./survey { Patch }
 
 part proofs/mowing
@@ -13,8 +13,15 @@ pub data Obstruction { obstacle: Int, ditch: Int, gap: Segment, clear_width: Int
 
 pub type Obstacle = building | new_pond
 
-// A piece of a ditch or of an obstacle.
-type Piece { shape: Int, is_new: Bool, sides: List<Segment>, bounds: Bounds, bank_width: Int }
+// A piece of a ditch or of an obstacle. The bank height is its area's, if it's in one.
+type Piece {
+  shape: Int,
+  is_new: Bool,
+  sides: List<Segment>,
+  bounds: Bounds,
+  slope: Slope,
+  bank_height: Height?,
+}
   claim @sides.size == 4
   claim every side in @sides { @bounds.holds(side.from) and @bounds.holds(side.to) }
 
@@ -67,7 +74,7 @@ pub spec fn is_in_strip(plan: Plan, kind: Obstacle, obstacle: Patch, ditch: Patc
 // The millimeters from an obstacle to the top of a ditch's bank.
 pub spec fn room_between(plan: Plan, obstacle: Patch, ditch: Patch) -> Int {
   gap = shortest_line(geometry.sides(obstacle.corners()), geometry.sides(ditch.corners()))
-  max(0, gap.millimeters() - bank_width(plan, ditch.ground))
+  max(0, gap.millimeters() - bank_width(plan, ditch.ground, obstacle.ground.area))
 }
 
 // Whether the obstruction blames shapes that lie over these two patches and give them their covers.
@@ -115,15 +122,16 @@ fn narrowest_places(obstacles: [Piece], ditches: [Piece], strip: Int) -> List<Ob
 
       invariant every done in ditches[..j] { is_noted(obstacle, done, strip, narrowest) }
 
-      is_near = obstacle.bounds.is_within(ditch.bank_width + strip, ditch.bounds)
+      bank = ditch.bank_toward(obstacle)
+      is_near = obstacle.bounds.is_within(bank + strip, ditch.bounds)
       prove if not is_near { room(obstacle, ditch) >= strip } by {
-        far_apart(obstacle, ditch, ditch.bank_width + strip)
+        far_apart(obstacle, ditch, bank + strip)
       }
 
       if not (is_near and (obstacle.is_new or ditch.is_new)) { continue }
 
       gap = shortest_line(obstacle.sides, ditch.sides)
-      clear_width = max(0, gap.millimeters() - ditch.bank_width)
+      clear_width = max(0, gap.millimeters() - bank)
       pair = (obstacle.shape, ditch.shape)
       if clear_width < (narrowest.get(pair)?.clear_width else strip) {
         narrowest[pair] = Obstruction {
@@ -184,8 +192,13 @@ fn Piece.of(patch: Patch, plan: Plan) -> Piece {
     is_new,
     sides: geometry.sides(corners),
     bounds: Bounds.around(corners),
-    bank_width: bank_width(plan, ground),
+    slope: slope_of(plan, ground),
+    bank_height: height_in(plan, ground.area),
   }
+}
+
+fn Piece.bank_toward(self, obstacle: Piece) -> Int {
+  run(@slope, @bank_height, obstacle.bank_height)
 }
 
 // Pieces don't overlap, so the shortest line between two of them ends at a corner of one.
@@ -219,24 +232,35 @@ fn lines_from_corners(own: [Segment], other: [Segment]) -> List<Segment> {
 // In millimeters.
 pub fn strip_width(plan: Plan) -> Int { plan.rules.strip_width.units * 100 }
 
-// The millimeters from this water's edge to the top of its bank. Outside the areas, no height is
-// known.
-pub fn bank_width(plan: Plan, water: Ground) -> Int {
-  // The bank has the height of its own area, and the slope of a new bank only where the water is
-  // new.
+// The millimeters from this water's edge to the top of its bank, as seen from an area or from
+// outside them all.
+pub fn bank_width(plan: Plan, water: Ground, seen_from: Int?) -> Int {
+  // The bank has the slope of a new one only where the water is new. It has the height of its own
+  // area, or else of the one that it's seen from, or else none.
+  spec slope = if water.before is :ditch | :pond {
+    plan.rules.existing_slope
+  } else {
+    plan.rules.new_slope
+  }
+
   claim if plan.shapes.first_where(shape => shape.id == water.area) is some(own) {
-    result
-      == own.levels.bank_height.units
-        * if water.before is :ditch | :pond {
-          plan.rules.existing_slope.units
-        } else {
-          plan.rules.new_slope.units
-        }
+    result == own.levels.bank_height.units * slope.units
+  } else if plan.shapes.first_where(shape => shape.id == seen_from) is some(other) {
+    result == other.levels.bank_height.units * slope.units
   } else {
     result == 0
   }
 
-  area = plan.shape(water.area else return 0) else return 0
-  slope = if water.before.is_water() { plan.rules.existing_slope } else { plan.rules.new_slope }
-  slope.units * area.levels.bank_height.units
+  run(slope_of(plan, water), height_in(plan, water.area), height_in(plan, seen_from))
 }
+
+fn run(slope: Slope, own_height: Height?, other_height: Height?) -> Int {
+  height = own_height else (other_height else return 0)
+  slope.units * height.units
+}
+
+fn slope_of(plan: Plan, water: Ground) -> Slope {
+  if water.before.is_water() { plan.rules.existing_slope } else { plan.rules.new_slope }
+}
+
+fn height_in(plan: Plan, area: Int?) -> Height? { plan.shape(try area)?.levels.bank_height }

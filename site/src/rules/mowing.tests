@@ -1,4 +1,5 @@
-import ./plan { Rules }
+import ./edits
+import ./plan { Levels, Rules, Shape }
 import ./sites { Sketch, box, polder, polygon }
 import ./survey { Survey }
 
@@ -68,4 +69,15 @@ test "a building is in a strip whatever is drawn over it" {
 
 test "a building on a ditch stays there when the ditch is dug out again" {
   expect found(polder([box(:building, 0, 10, 60, 14), box(:pond, 0, 10, 60, 14)])) == [(4, 2, 0)]
+}
+
+test "a ditch outside every area has the bank height of the area that each obstacle is in" {
+  drawn = polder([
+    box(:existing_ditch, 0, 100, 250, 104),
+    box(:building, 20, 85, 30, 95),
+    box(:pond, 120, 85, 130, 95),
+    box(:building, 20, 107, 30, 117),
+  ])
+  steep = Shape { ..drawn.shapes[sites.east], levels: Levels { bank_height: 2 } }
+  expect found(edits.with_shape(drawn, steep)) == [(5, 4, 3800), (7, 4, 3000), (6, 4, 2000)]
 }

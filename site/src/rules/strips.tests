@@ -75,10 +75,12 @@ fn Site.plan(self) -> Plan {
 
 // A cover, and the shape that it belongs to.
 data Surface { cover: Cover, shape: Int }
-data Cell { x: Int, y: Int, surface: Surface, is_new: Bool, bank_width: Int }
+data Cell { x: Int, y: Int, surface: Surface, is_new: Bool, slope: Int, height: Int? }
 
 fn Site.cell(self, x: Int, y: Int) -> Cell {
-  var height = 0, today = Surface { cover: :grass, shape: -1 }, proposals = List<(Int, Kind)>()
+  var height: Int? = none
+  var today = Surface { cover: :grass, shape: -1 }
+  var proposals = List<(Int, Kind)>()
   for shape, block in @blocks {
     if not (block.left <= x < block.right and block.top <= y < block.bottom) { continue }
     match block.kind {
@@ -108,7 +110,7 @@ fn Site.cell(self, x: Int, y: Int) -> Cell {
   was_wet = today.cover is :ditch | :pond
   is_new = surface != today and not (surface.cover == :pond and was_wet)
   slope = if was_wet { @rules.existing_slope } else { @rules.new_slope }
-  Cell { x, y, surface, is_new, bank_width: slope.units * height }
+  Cell { x, y, surface, is_new, slope: slope.units, height }
 }
 
 // The millimeters between two columns, or two rows.
@@ -130,7 +132,8 @@ fn Site.room(self) -> Map<Pair, Int> {
       if not (is_in_the_way and (cell.is_new or ditch.is_new)) { continue }
 
       distance = between(@xs, cell.x, ditch.x).hypot(between(@ys, cell.y, ditch.y))
-      clear = max(0, geometry.rounded(distance) - ditch.bank_width)
+      clear =
+        max(0, geometry.rounded(distance) - ditch.slope * (ditch.height else (cell.height else 0)))
       pair = (cell.surface.shape, ditch.surface.shape, is_building)
       room[pair] = min(clear, room.get(pair) else clear)
     }

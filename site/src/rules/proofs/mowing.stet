@@ -11,11 +11,12 @@ spec fn stands_for(piece: Piece, patch: Patch, plan: Plan) -> Bool {
   gives_cover(piece.shape, patch)
     and piece.is_new == is_new
     and piece.sides == geometry.sides(patch.corners())
-    and piece.bank_width == bank_width(plan, patch.ground)
+    and piece.slope == slope_of(plan, patch.ground)
+    and piece.bank_height == height_in(plan, patch.ground.area)
 }
 
 spec fn room(obstacle: Piece, ditch: Piece) -> Int {
-  max(0, shortest_line(obstacle.sides, ditch.sides).millimeters() - ditch.bank_width)
+  max(0, shortest_line(obstacle.sides, ditch.sides).millimeters() - ditch.bank_toward(obstacle))
 }
 
 spec fn blocks(obstacle: Piece, ditch: Piece, strip: Int) -> Bool {
