@@ -33,7 +33,9 @@ pub view Help() {
           "Water that's filled has to be replaced, and so does the smaller part of a ditch that's dammed without a culvert."
         </li>
         <li>"New water may not join two levels, so it needs a dam at a boundary."</li>
-        <li>"No building may stand in the mowing strip along a ditch. Paving may."</li>
+        <li>
+          "No building may stand in the mowing strip along a ditch, or round a new pond that lies in one. Paving may."
+        </li>
       </ul>
       <h3>"Keys"</h3>
       <shortcuts.Sheet commands={commands.all}/>

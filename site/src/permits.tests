@@ -93,3 +93,14 @@ test "a ditch outside every area has the bank of the building's area" {
   clear = sheet_for(beside + [placed(:building, 6.2, 70.0, 10.0, 10.0)])
   expect clear.outcomes[0] == "421.0 m² to spare" and clear.problems == []
 }
+
+test "a pond along a ditch has a strip of its own" {
+  (south, left) = each((21.0, some("0.0")), (28.3, some("4.9")), (28.4, none))
+  sheet =
+    sheet_for([placed(:pond, 10.0, 14.0, 60.0, 7.0), placed(:building, 20.0, south, 20.0, 10.0)])
+  if left is some(width) {
+    expect sheet.problems == ["Building 4 leaves {width} m of the 5.0 m mowing strip along Pond 3."]
+  } else {
+    expect sheet.outcomes[0] == "409.8 m² to spare" and sheet.problems == []
+  }
+}

@@ -12,7 +12,9 @@ pub view Drawing(plan: Plan, review: Review, found: [Finding], pixel: F64) {
   live painted = paths.painted(review)
   live waters = review.survey.patches.filter(patch => patch.ground.after.is_water())
   live banks = paths.by_bank(plan, @waters)
-  live ditches = paths.by_bank(plan, @waters.filter(patch => patch.ground.after == :ditch))
+  live ponds_in_strips =
+    found.filter_map(finding => if finding is :strip_cut(it) { some(it) } else { none })
+  live mown = paths.by_bank(plan, mowing.mown(review.survey, @ponds_in_strips))
   live blocked =
     found.filter_map(finding => if finding is :strip_blocked(it) { some(it) } else { none })
 
@@ -24,12 +26,12 @@ pub view Drawing(plan: Plan, review: Review, found: [Finding], pixel: F64) {
     <clipPath id="areas">
       for area in plan.areas() { <path d={paths.closed(area.corners)}/> }
     </clipPath>
-    for area in Set.of(@ditches.keys().filter_map(bank => bank.area)).keys() {
+    for area in Set.of(@mown.keys().filter_map(bank => bank.area)).keys() {
       <clipPath id="area-{area}"><path d={paths.ground_of(area, review)}/></clipPath>
     }
     <Surrounds class="bank" water={@banks} beyond_bank={0}/>
     <Surfaces painted={@painted} paints={[:filled, :paving, :repaved, :new_paving]}/>
-    <Surrounds class="strip" water={@ditches} beyond_bank={mowing.strip_width(plan)}/>
+    <Surrounds class="strip" water={@mown} beyond_bank={mowing.strip_width(plan)}/>
     <Surfaces painted={@painted} paints={[:water, :dug, :stranded, :roof, :rebuilt, :new_roof]}/>
 
     <clipPath id="obstacles">
@@ -38,7 +40,7 @@ pub view Drawing(plan: Plan, review: Review, found: [Finding], pixel: F64) {
         <path d={paths.closed(obstacle.corners)}/>
       }
     </clipPath>
-    <Surrounds class="blocked" water={@ditches} beyond_bank={mowing.strip_width(plan)}/>
+    <Surrounds class="blocked" water={@mown} beyond_bank={mowing.strip_width(plan)}/>
 
     <Outlines plan={plan} pixel={pixel}/>
     <Labels plan={plan} review={review} pixel={pixel}/>

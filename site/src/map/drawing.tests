@@ -39,7 +39,7 @@ test "each piece of ground is painted as what it counts for" {
 }
 
 // Old banks are 1.2 m wide and new ones 2.4 m, and a stroke reaches half its width each way.
-test "banks and strips are drawn at their true widths, and a pond has no strip" {
+test "banks and strips are drawn at their true widths, and a pond elsewhere has no strip" {
   tab = open_polder([box(:pond, 20, 40, 30, 50), box(:building, 50, 18, 60, 30)])
   expect tab.attribute(css(".bank path:first-child"), "stroke-width") == "2400"
   expect tab.attribute(css(".bank path:last-child"), "stroke-width") == "4800"
@@ -68,4 +68,11 @@ test "the strip of a ditch outside the areas is drawn in each with that area's b
   expect tab.attribute(css(".strip [clip-path='url(#area-0)']"), "stroke-width") == "12400"
   expect tab.attribute(css(".strip [clip-path='url(#area-1)']"), "stroke-width") == "16000"
   expect tab.attribute(css("#area-0 path"), "d") == rectangle(0, 0, 60, 100)
+}
+
+test "a pond in a ditch's strip is drawn with its own, and with the building that blocks it" {
+  tab = open_polder([box(:pond, 20, 14, 30, 40), box(:building, 20, 45, 30, 55)])
+  expect tab.attribute(css(".strip path[stroke-width='14800']"), "d") == rectangle(20, 14, 30, 40)
+  expect tab.attribute(css("#obstacles path"), "d") == rectangle(20, 45, 30, 55)
+  expect tab.texts(css(".gap")) == ["2.6 m clear"]
 }

@@ -32,7 +32,7 @@ test "each of the board's numbers changes its own line" {
   }
 
   enter(tab, "Strip (m)", "35")
-  expect tab.texts(css(".gap")) == ["34.4 m clear"]
+  expect tab.texts(css(".gap")) == ["34.4 m clear", "14.8 m clear"]
 }
 
 test "an area's rise only counts up to the top of its banks" {

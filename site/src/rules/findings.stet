@@ -1,9 +1,9 @@
 // What an officer needs to be told about a plan, beyond its figures.
 import ./dams
-import ./mowing { Obstruction }
+import ./mowing { Obstruction, Obstructions }
 import ./plan { Plan, Shape }
 import ./review { Review }
-import ./survey { Patch }
+import ./survey { Patch, Survey }
 import ./takeoff { Amount }
 import ./water
 
@@ -43,14 +43,16 @@ pub fn Finding.subject(self) -> Int {
 // What stops a plan from being approved.
 pub spec fn breaks_a_rule(plan: Plan, review: Review) -> Bool {
   (any account in review.accounts { account.balance.required() > account.balance.provided() })
-    or has_building_in_strip(plan, review.survey.patches)
+    or has_building_in_strip(plan, review.survey)
     or (any shape in plan.proposals() { is_misplaced(shape, review) })
     or any patch: Size { dams.joins_two_levels(plan, review.survey, patch) }
 }
 
-pub spec fn has_building_in_strip(plan: Plan, patches: [Patch]) -> Bool {
-  any building in patches {
-    any ditch in patches { mowing.is_in_strip(plan, :building, building, ditch) }
+pub spec fn has_building_in_strip(plan: Plan, survey: Survey) -> Bool {
+  any building in survey.patches {
+    any i, patch in survey.patches {
+      mowing.has_strip(plan, survey, i) and mowing.is_in_strip(plan, :building, building, patch)
+    }
   }
 }
 
@@ -76,7 +78,7 @@ pub fn list(plan: Plan, review: Review) -> List<Finding> {
     }
   }
 
-  claim lists_the_obstructions(result, plan, review.survey.patches)
+  claim lists_the_obstructions(result, plan, review.survey)
 
   // There's a problem just if a rule is broken.
   claim has_problem(result) == breaks_a_rule(plan, review)
@@ -103,10 +105,10 @@ fn problems_first(lists: [List<Finding>; 5]) -> List<Finding> {
 }
 
 // Whether the findings about strips are just the buildings and the new ponds that stand in one.
-pub spec fn lists_the_obstructions(found: [Finding], plan: Plan, patches: [Patch]) -> Bool {
+pub spec fn lists_the_obstructions(found: [Finding], plan: Plan, survey: Survey) -> Bool {
   every it: Obstruction {
-    found.has(:strip_blocked(it)) == mowing.obstructions(plan, patches, :building).has(it)
-      and found.has(:strip_cut(it)) == mowing.obstructions(plan, patches, :new_pond).has(it)
+    found.has(:strip_blocked(it)) == Obstructions.of(plan, survey).buildings.has(it)
+      and found.has(:strip_cut(it)) == Obstructions.of(plan, survey).ponds.has(it)
   }
 }
 
@@ -177,12 +179,12 @@ fn shared_water(plan: Plan, review: Review) -> List<Finding> {
 }
 
 fn in_strips(plan: Plan, review: Review) -> List<Finding> {
-  claim has_problem(result) == has_building_in_strip(plan, review.survey.patches)
-  claim lists_the_obstructions(result, plan, review.survey.patches)
+  claim has_problem(result) == has_building_in_strip(plan, review.survey)
+  claim lists_the_obstructions(result, plan, review.survey)
 
-  patches = review.survey.patches
-  mowing.obstructions(plan, patches, :building).map(found => Finding.strip_blocked(found))
-    + mowing.obstructions(plan, patches, :new_pond).map(found => Finding.strip_cut(found))
+  Obstructions { buildings, ponds } = Obstructions.of(plan, review.survey)
+  buildings.map(found => Finding.strip_blocked(found))
+    + ponds.map(found => Finding.strip_cut(found))
 }
 
 fn about(shape: Shape, review: Review) -> List<Finding> {

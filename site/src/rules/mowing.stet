@@ -1,19 +1,21 @@
 // A mowing machine drives along a strip on each side of a ditch, which starts at the top of the
-// bank.
+// bank. A new pond that's in its way gets a strip of its own.
+import ./flow { Link }
 import ./geometry { Bounds, Point, Segment }
 import ./ground { Ground }
 import ./plan { Height, Plan, Slope }
-import ./survey { Patch }
+import ./survey { Patch, Survey }
 
 part proofs/mowing
 
-// A building or a new pond that lies in a ditch's strip. `gap` is the shortest line from it to the
-// water, and `clear_width` is how many millimeters of the strip are left there.
+// A building or a new pond that lies in the strip of `ditch`, which may be a pond that has one.
+// `gap` is the shortest line from it to the water, and `clear_width` is how many millimeters of the
+// strip are left there.
 pub data Obstruction { obstacle: Int, ditch: Int, gap: Segment, clear_width: Int }
 
 pub type Obstacle = building | new_pond
 
-// A piece of a ditch or of an obstacle. The bank height is its area's, if it's in one.
+// A piece of water or of an obstacle. The bank height is its area's, if it's in one.
 type Piece {
   shape: Int,
   is_new: Bool,
@@ -25,50 +27,147 @@ type Piece {
   claim @sides.size == 4
   claim every side in @sides { @bounds.holds(side.from) and @bounds.holds(side.to) }
 
-// Gives the narrowest place between each obstacle of this kind and each ditch. Paving can be driven
-// on, a ditch that's filled needs no mowing, and the plan isn't blamed for what's already in the
-// way.
-pub fn obstructions(plan: Plan, patches: [Patch], kind: Obstacle) -> List<Obstruction> {
-  // All that stands in a strip is reported, with no more room than it leaves anywhere.
+// The narrowest place between each obstacle and each ditch or pond in whose strip it lies. Paving
+// can be driven on, a ditch that's filled needs no mowing, and the plan isn't blamed for what's
+// already in the way.
+pub data Obstructions { buildings: List<Obstruction>, ponds: List<Obstruction> }
+
+pub fn Obstructions.of(plan: Plan, survey: Survey) -> Obstructions {
+  spec patches = survey.patches
+
+  // All that stands in a strip is reported, with no more room than it leaves anywhere. A pond is
+  // only in the way of a ditch.
   claim every obstacle in patches {
-    every ditch in patches {
-      if is_in_strip(plan, kind, obstacle, ditch) {
-        any found in result {
-          names(found, obstacle, ditch) and found.clear_width <= room_between(plan, obstacle, ditch)
-        }
-      }
+    every i, water in patches {
+      (if water.ground.after == :ditch and is_in_strip(plan, :new_pond, obstacle, water) {
+        is_reported(result.ponds, plan, obstacle, water)
+      })
+        and (if has_strip(plan, survey, i) and is_in_strip(plan, :building, obstacle, water) {
+          is_reported(result.buildings, plan, obstacle, water)
+        })
     }
   }
 
   // Nothing else is reported.
-  claim every found in result {
-    any obstacle in patches {
-      any ditch in patches {
-        is_in_strip(plan, kind, obstacle, ditch)
-          and names(found, obstacle, ditch)
-          and found.clear_width == room_between(plan, obstacle, ditch)
-      }
+  claim every found in result.ponds {
+    any water in patches {
+      water.ground.after == :ditch and is_due_to(found, plan, :new_pond, patches, water)
     }
   }
 
-  ditches = pieces(plan, patches, ground => ground.after == :ditch)
-  obstacles = pieces(plan, patches, ground => is_obstacle(ground, kind))
-  narrowest_places(obstacles, ditches, strip_width(plan))
+  claim every found in result.buildings {
+    any i, water in patches {
+      has_strip(plan, survey, i) and is_due_to(found, plan, :building, patches, water)
+    }
+  }
+
+  ditches = survey.patches.filter(patch => patch.ground.after == :ditch)
+  ponds = beside(plan, ditches, survey.patches, :new_pond)
+  Obstructions { buildings: beside(plan, mown(survey, ponds), survey.patches, :building), ponds }
 }
 
-// Whether the first patch is such an obstacle and the second is a ditch, the plan makes at least
-// one of them, and there's less room between them than the board asks for.
-pub spec fn is_in_strip(plan: Plan, kind: Obstacle, obstacle: Patch, ditch: Patch) -> Bool {
+// Whether the patch is a ditch, or new pond water that's joined by shared sides to a pond which
+// lies in a ditch's strip.
+pub spec fn has_strip(plan: Plan, survey: Survey, patch: Int) -> Bool {
+  survey.patches.get(patch)?.ground.after == :ditch or any source, pond in survey.patches {
+    is_obstacle(pond.ground, :new_pond)
+      and lies_in_a_strip(plan, survey.patches, pond.ground.changed_by)
+      and flow.are_linked(patch, source, pond_links(survey))
+  }
+}
+
+pub spec fn lies_in_a_strip(plan: Plan, patches: [Patch], pond: Int?) -> Bool {
+  any part in patches {
+    part.ground.changed_by == pond and any ditch in patches {
+      ditch.ground.after == :ditch and is_in_strip(plan, :new_pond, part, ditch)
+    }
+  }
+}
+
+// The water that has a strip, given the ponds that lie in a ditch's. The machine has to go round
+// those, and round all the new pond water that they run into.
+pub fn mown(survey: Survey, ponds: [Obstruction]) -> List<Patch> {
+  patches = survey.patches
+  is_source = patches.map(patch => {
+    is_obstacle(patch.ground, :new_pond) and ponds.any(it => patch.ground.changed_by == it.obstacle)
+  })
+
+  is_mown_pond = flow.reached(is_source, pond_links(survey))
+  var found = List<Patch>()
+  for i, patch in patches {
+    if patch.ground.after == :ditch or is_mown_pond[i] { found.push(patch) }
+  }
+
+  found
+}
+
+// The sides that one patch of new pond water shares with another.
+fn pond_links(survey: Survey) -> List<Link> {
+  links = survey.contacts.map(contact => Link { a: contact.a, b: contact.b })
+  links.filter(link => {
+    is_obstacle(survey.patches[link.a].ground, :new_pond)
+      and is_obstacle(survey.patches[link.b].ground, :new_pond)
+  })
+}
+
+// The obstacles of this kind that lie within a strip's width of this water.
+fn beside(plan: Plan, waters: [Patch], patches: [Patch], kind: Obstacle) -> List<Obstruction> {
+  claim every obstacle in patches {
+    every water in waters {
+      if is_in_strip(plan, kind, obstacle, water) { is_reported(result, plan, obstacle, water) }
+    }
+  }
+
+  claim every found in result {
+    any water in waters { is_due_to(found, plan, kind, patches, water) }
+  }
+
+  obstacles = pieces(plan, patches, ground => is_obstacle(ground, kind))
+  narrowest_places(
+    obstacles,
+    pieces(plan, waters, ground => ground.after.is_water()),
+    strip_width(plan),
+  )
+}
+
+pub spec fn is_reported(all: [Obstruction], plan: Plan, obstacle: Patch, water: Patch) -> Bool {
+  any found in all {
+    names(found, obstacle, water) and found.clear_width <= room_between(plan, obstacle, water)
+  }
+}
+
+pub spec fn is_due_to(
+  found: Obstruction,
+  plan: Plan,
+  kind: Obstacle,
+  patches: [Patch],
+  water: Patch,
+) -> Bool {
+  any obstacle in patches {
+    is_in_strip(plan, kind, obstacle, water)
+      and names(found, obstacle, water)
+      and found.clear_width == room_between(plan, obstacle, water)
+  }
+}
+
+// Whether the first patch is such an obstacle and the second is water, the plan makes at least one
+// of them, and there's less room between them than the board asks of a strip.
+pub spec fn is_in_strip(plan: Plan, kind: Obstacle, obstacle: Patch, water: Patch) -> Bool {
   is_that_kind = match kind {
     :building => obstacle.ground.after == :roof
     :new_pond =>
       obstacle.ground.after == :pond and obstacle.ground.before is :grass | :paving | :roof
   }
 
+  is_new_water = match water.ground.after {
+    :ditch => water.ground.before != :ditch
+    :pond => water.ground.changed_by is not none
+    else => return false
+  }
+
   is_that_kind
-    and ditch.ground.after == :ditch
-    and (obstacle.ground.changed_by is not none or ditch.ground.before != :ditch)
-    and room_between(plan, obstacle, ditch) < plan.rules.strip_width.units * 100
+    and (obstacle.ground.changed_by is not none or is_new_water)
+    and room_between(plan, obstacle, water) < plan.rules.strip_width.units * 100
 }
 
 // The millimeters from an obstacle to the top of a ditch's bank.

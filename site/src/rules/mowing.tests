@@ -1,14 +1,12 @@
 import ./edits
 import ./plan { Levels, Rules, Shape }
 import ./sites { Sketch, box, polder, polygon }
-import ./survey { Survey }
 
 // The west ditch's water ends at y = 14. Its bank is 0.8 × 1.5 = 1.2 m wide, so its strip runs
 // from 15.2 to 20.2.
 fn found(drawn: Plan) -> List<(Int, Int, Int)> {
-  patches = Survey.of(drawn).patches
-  all = Obstacle.all.flat_map(kind => obstructions(drawn, patches, kind))
-  all.map(it => (it.obstacle, it.ditch, it.clear_width))
+  all = Obstructions.of(drawn, Survey.of(drawn))
+  (all.buildings + all.ponds).map(it => (it.obstacle, it.ditch, it.clear_width))
 }
 
 fn wedge(tip: F64) -> Sketch {
@@ -80,4 +78,36 @@ test "a ditch outside every area has the bank height of the area that each obsta
   ])
   steep = Shape { ..drawn.shapes[sites.east], levels: Levels { bank_height: 2 } }
   expect found(edits.with_shape(drawn, steep)) == [(5, 4, 3800), (7, 4, 3000), (6, 4, 2000)]
+}
+
+// The buildings that are in a pond's strip. A new bank is 2.4 m wide.
+fn round_ponds(sketches: [Sketch]) -> List<(Int, Int, Int)> {
+  found(polder(sketches)).filter(((_, water, _)) => water >= 4)
+}
+
+test "a pond has a strip just if it lies in a ditch's, and an old building can be in its way" {
+  barn = box(each(:building, :existing_roof), 35, 40, 45, 50)
+  expect round_ponds([barn, sites.placed(:pond, 20.0, 20.1, 10.0, 30.0)]) == [(4, 5, 2600)]
+  expect round_ponds([barn, sites.placed(:pond, 20.0, 20.2, 10.0, 30.0)]) == []
+}
+
+test "a pond's strip passes on by shared sides, and not by a corner, a culvert or being near" {
+  start = [box(:building, 20, 65, 40, 75), box(:pond, 20, 14, 30, 30)]
+  expect round_ponds(start + [box(:pond, 20, 30, 30, 45), box(:pond, 25, 45, 35, 60)])
+    == [(4, 7, 2600)]
+  expect round_ponds(start + [box(:pond, 30, 30, 40, 60)]) == []
+  expect round_ponds(start + [box(:pond, 20, 31, 30, 60), box(:culvert, 25, 25, 25, 35)]) == []
+  expect round_ponds(start + [box(:pond, 20, 40, 30, 60), box(:existing_pond, 20, 30, 30, 40)])
+    == []
+}
+
+test "a pond that's divided has its strip all round" {
+  divider = box(each(:paving, :existing_pond), 10, 30, 40, 35)
+  expect round_ponds([box(:building, 20, 65, 40, 75), box(:pond, 20, 14, 30, 60), divider])
+    == [(4, 5, 2600)]
+}
+
+test "a strip of 0 m turns off the ponds' strips too" {
+  drawn = polder([box(:pond, 20, 14, 30, 30), box(:building, 30, 14, 40, 30)])
+  expect found(drawn).size == 3 and found(Plan { ..drawn, rules: Rules { strip_width: 0 } }) == []
 }

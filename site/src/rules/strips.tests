@@ -118,23 +118,49 @@ fn between(lines: [Int], a: Int, b: Int) -> F64 {
   F64(max(0, lines[max(a, b)] - lines[min(a, b) + 1]))
 }
 
-// An obstacle, a ditch, and whether the obstacle is a building.
+// An obstacle, a ditch or a pond, and whether the obstacle is a building.
 type Pair = (Int, Int, Bool)
 
-// How much room there is between each obstacle and the top of each ditch's bank, however much.
-fn Site.room(self) -> Map<Pair, Int> {
+// The millimeters from a cell to the top of the bank of a cell of water.
+fn Site.clear(self, cell: Cell, water: Cell) -> Int {
+  distance = between(@xs, cell.x, water.x).hypot(between(@ys, cell.y, water.y))
+  max(0, geometry.rounded(distance) - water.slope * (water.height else (cell.height else 0)))
+}
+
+fn Cell.is_new_pond(self) -> Bool { @surface.cover == :pond and @is_new }
+
+// The cells of the ponds that leave a ditch less than this strip, and of those joined to them.
+fn Site.mown_ponds(self, cells: [Cell], strip: Int) -> List<Cell> {
+  ponds = cells.filter(cell => cell.is_new_pond())
+  in_strips = ponds.filter(pond => {
+    cells.any(ditch => ditch.surface.cover == :ditch and @clear(pond, ditch) < strip)
+  })
+
+  var mown = ponds.filter(pond => in_strips.any(other => other.surface == pond.surface))
+  while ponds.first_where(pond => {
+    not mown.has(pond)
+      and mown.any(other => (other.x - pond.x).abs() + (other.y - pond.y).abs() == 1)
+  }) is some(next) {
+    mown.push(next)
+  }
+
+  mown
+}
+
+// How much room there is between each obstacle and the top of each bank that's mown, however much.
+// To be mown, a pond has to lie in a strip that's wider than the board's by `margin`.
+fn Site.room(self, margin: Int = 0) -> Map<Pair, Int> {
   cells = List.filled_by(side * side, i => @cell(i % side, i / side))
+  ditches = cells.filter(cell => cell.surface.cover == :ditch)
   var room = Map<Pair, Int>()
-  for ditch in cells.filter(cell => cell.surface.cover == :ditch) {
+  for water in ditches + @mown_ponds(cells, @strip() + margin) {
     for cell in cells {
       is_building = cell.surface.cover == :roof
-      is_in_the_way = is_building or (cell.surface.cover == :pond and cell.is_new)
-      if not (is_in_the_way and (cell.is_new or ditch.is_new)) { continue }
+      is_in_the_way = is_building or (cell.is_new_pond() and water.surface.cover == :ditch)
+      if not (is_in_the_way and (cell.is_new or water.is_new)) { continue }
 
-      distance = between(@xs, cell.x, ditch.x).hypot(between(@ys, cell.y, ditch.y))
-      clear =
-        max(0, geometry.rounded(distance) - ditch.slope * (ditch.height else (cell.height else 0)))
-      pair = (cell.surface.shape, ditch.surface.shape, is_building)
+      clear = @clear(cell, water)
+      pair = (cell.surface.shape, water.surface.shape, is_building)
       room[pair] = min(clear, room.get(pair) else clear)
     }
   }
@@ -169,12 +195,15 @@ test "a site has the same strips at any angle, to within 3 mm" (seed: Int) {
 
   // Half of the sites are left almost square to the map, so that their sides are almost level.
   angle = rng.float() * if rng.chance(0.5) { 360.0 } else { 0.01 }
-  (room, found) = (site.room(), reported(sites.turned(site.plan(), angle)))
+  found = reported(sites.turned(site.plan(), angle))
   strip = site.strip()
-  for pair, _ in found { expect room.has(pair) }
-  for pair, clear in room {
-    expect ((found.get(pair) else strip) - min(clear, strip)).abs() <= 3
-  }
+
+  // A pond that's within 3 mm of a strip's edge may fall on either side of it.
+  expect [0, -3, 4].any(margin => {
+    room = site.room(margin: margin)
+    found.all((pair, _) => room.has(pair))
+      and room.all((pair, clear) => ((found.get(pair) else strip) - min(clear, strip)).abs() <= 3)
+  })
 }
 
 // A change to the generator could leave the tests above passing on sites that show nothing.
@@ -184,4 +213,7 @@ test "the generated sites often have a building partway into a strip, and one th
   expect all.count(site => site.room().any((pair, clear) => pair.2 and 0 < clear < site.strip()))
     > 30
   expect all.count(site => site.room().any((pair, clear) => pair.2 and clear >= site.strip())) > 30
+  expect all.count(site => site.room()
+      .any((pair, clear) => { site.blocks[pair.1].kind == :pond and clear < site.strip() }))
+    > 20
 }
