@@ -104,3 +104,26 @@ test "a pond along a ditch has a strip of its own" {
     expect sheet.outcomes[0] == "409.8 m² to spare" and sheet.problems == []
   }
 }
+
+test "a bank earns nothing where paving leaves it too little room" {
+  cramped = sheet_for([pond(), culvert(), placed(:paving, 42.3, 45.0, 10.0, 10.0)])
+  expect cramped.lines[2..] == [
+    "New banks 70.0 m × 3.0 × 0.30 m ÷ 2 31.5",
+    "Banks without room 10.0 m, earns no credit 0.0",
+  ]
+  expect cramped.outcomes[0] == "421.5 m² to spare"
+
+  roomy = sheet_for([pond(), culvert(), placed(:paving, 42.4, 45.0, 10.0, 10.0)])
+  expect roomy.lines[2..] == ["New banks 80.0 m × 3.0 × 0.30 m ÷ 2 36.0"]
+  expect roomy.outcomes[0] == "426.0 m² to spare"
+}
+
+test "fifty thin channels only earn the banks round their outside" {
+  sheet = sheet_for(List.filled_by(50, i => placed(:pond, 10.0 + 0.2 * F64(i), 14.0, 0.1, 10.0)))
+  expect sheet.lines[1..] == [
+    "New water 50.0 m², connected 50.0",
+    "New banks 25.0 m × 3.0 × 0.30 m ÷ 2 11.2",
+    "Banks without room 980.0 m, earns no credit 0.0",
+  ]
+  expect sheet.outcomes[0] == "60.0 m² to spare"
+}

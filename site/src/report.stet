@@ -28,6 +28,7 @@ pub fn ledger(account: Account, rules: Rules) -> List<Line> {
     debt("Banks lost", measured.banks_lost, old_banks, balance.banks_lost),
     credit("New water", measured.dug, "m², connected", balance.dug),
     credit("New banks", measured.banks_dug, new_banks, balance.banks_dug),
+    credit("Banks without room", measured.banks_without_room, "m, earns no credit", 0),
     credit("Isolated water", measured.isolated, "m², earns no credit", 0),
   ].filter_map(line => line)
 }

@@ -88,3 +88,12 @@ test "a culvert to water outside every area isn't said to join two areas" {
   expect tab.texts(css(".findings li"))
     == ["Culvert 5 joins an area's water to water outside that area, which has to be kept apart."]
 }
+
+test "banks without room are shown in the balance, and provide nothing" {
+  tab = open_polder([box(:pond, 20, 14, 30, 34), box(:existing_paving, 31, 20, 40, 26)])
+  tab.click(css(".account summary", showing: "Water level area 0"))
+  expect tab.texts(css(".account .working div"))[2..] == [
+    "New banks 44.0 m × 3.0 × 0.30 m ÷ 2 19.8 provided",
+    "Banks without room 6.0 m, earns no credit 0.0 provided",
+  ]
+}

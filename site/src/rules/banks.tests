@@ -100,10 +100,11 @@ test "a pond touches a ditch that's 2 mm away, and not one that's 3 mm away" {
   expect west_banks([rectangle(:pond, 20.0, 14.003, 30.0, 34.0)]) == Banks { new: 0, lost: 0 }
 }
 
-test "grass between water and paving is a bank if it's 3 mm wide, and not if it's 2 mm" {
-  pond = box(:pond, 20, 14, 30, 34)
-  expect west_banks([pond, rectangle(:existing_paving, 30.002, 20.0, 40.0, 40.0)]).new == 36
-  expect west_banks([pond, rectangle(:existing_paving, 30.003, 20.0, 40.0, 40.0)]).new == 50
+test "grass between water and paving is a bank, with no room, if it's 3 mm wide, and not if it's 2 mm" {
+  (left, without_room) = each((30.002, 0), (30.003, 14))
+  drawn = polder([box(:pond, 20, 14, 30, 34), rectangle(:existing_paving, left, 20.0, 40.0, 40.0)])
+  measured = Review.of(each(drawn, east_for_south(drawn))).accounts[0].measured
+  expect (measured.banks_dug, measured.banks_without_room) == (36, Tenths(without_room))
 }
 
 test "a pond that strays 1 mm over a boundary keeps its bank in its own area" {

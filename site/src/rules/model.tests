@@ -3,16 +3,18 @@
 import ./edits
 import ./findings
 import ./geometry { Point }
-import ./plan { Cover, Kind, Plan, Tenths }
+import ./plan { Cover, Kind, Plan, Rules, Tenths }
 import ./review { Review }
 import ./sites { Sketch }
 import ./takeoff { Takeoff }
 
 const side = 9
 
-// A square is 3 m wide, so it takes three of them to make an area's own water.
+// A square is 3 m wide, so it takes three of them to make an area's own water. A new bank is just
+// two of them wide.
 const meters = 3
 const square_meters = meters * meters
+const rules = Rules { new_slope: 7.5 }
 
 type Position = Int where 0 <= it < side
 type Spot = (Int, Int)
@@ -106,8 +108,9 @@ fn connected_squares(blocks: [Block], spots: [Spot]) -> Set<Spot> {
     parts = spots.filter(wet => today.has(wet)).map(wet => body_at(blocks, wet, true))
     largest = parts.max_by(part => {
       total = count_squares(blocks, spots, part)
-      ties = (total.dug.units, total.banks_dug.units, -total.banks_lost.units, -total.cut_off.units)
-      (today.keys().count(wet => part.has(wet)), ties)
+      all_banks = total.banks_dug + total.banks_without_room
+      ties = (total.dug.units, all_banks.units, -total.banks_lost.units, -total.cut_off.units)
+      (today.keys().count(wet => part.has(wet)), ties, total.banks_dug.units)
     }) else continue
 
     for wet in largest { connected.add(wet) }
@@ -143,8 +146,18 @@ fn count_squares(blocks: [Block], spots: [Spot], connected: Set<Spot>) -> Takeof
       (true, true, false) if is_small(blocks, spot) => banks_lost -= banks
       (true, true, false) => total.cut_off += size
       (true, false, _) => total.filled += size
-      (false, true, true) =>
-        (total.dug, total.banks_dug) = (total.dug + size, total.banks_dug + Tenths(meters * banks))
+      (false, true, true) => {
+        with_room = beside(spot).count(next => {
+          beyond = (2 * next.0 - spot.0, 2 * next.1 - spot.1)
+          [next, beyond]
+            .map(it => square_at(blocks, it))
+            .all(it => it.area is not none and it.after == :grass)
+        })
+
+        total.dug += size
+        total.banks_dug += Tenths(meters * with_room)
+        total.banks_without_room += Tenths(meters * (banks - with_room))
+      }
       (false, true, false) => total.isolated += size
       (false, false, _) => {}
     }
@@ -165,7 +178,9 @@ fn on_site(drawn: [Block], is_dammed: Bool) -> List<Block> {
     + dams
 }
 
-fn plan_of(blocks: [Block]) -> Plan { sites.site(blocks.map(block => block.sketch())) }
+fn plan_of(blocks: [Block]) -> Plan {
+  Plan { ..sites.site(blocks.map(block => block.sketch())), rules }
+}
 
 test "every quantity matches a count of the squares" (drawn: [Block; 7], is_dammed: Bool) {
   blocks = on_site(drawn, is_dammed)
@@ -226,8 +241,9 @@ test "just the shapes that join two levels are told to have a dam" (drawn: [Bloc
   expect named.map(finding => finding.subject()).sorted() == Set.of(expected).keys().sorted()
 }
 
-fn banks(plan: Plan) -> List<(Tenths, Tenths)> {
-  Review.of(plan).accounts.map(it => (it.measured.banks_dug, it.measured.banks_lost))
+fn banks(plan: Plan) -> List<(Tenths, Tenths, Tenths)> {
+  Review.of(plan).accounts
+    .map(it => (it.measured.banks_dug, it.measured.banks_without_room, it.measured.banks_lost))
 }
 
 test "a site has the same banks when it's flipped over" (drawn: [Block; 5], is_dammed: Bool) {

@@ -1,7 +1,7 @@
 // Checks the banks against a slow model, which knows nothing of bands or patches: it walks along
 // every side that's drawn, and looks at the ground to its left and to its right.
 import ./geometry { Point, Segment }
-import ./plan { Kind }
+import ./plan { Kind, Plan, Rules, Tenths }
 import ./review { Review }
 import ./sites { Sketch }
 import ./takeoff { Plot, Takeoff }
@@ -14,6 +14,10 @@ fn place(point: Point) -> Place { (F64(point.x), F64(point.y)) }
 fn part_way(side: Segment, fraction: F64) -> Place {
   ((x1, y1), (x2, y2)) = (place(side.from), place(side.to))
   (x1 + fraction * (x2 - x1), y1 + fraction * (y2 - y1))
+}
+
+fn ahead(start: Place, step: Place, count: F64) -> Place {
+  (start.0 + count * step.0, start.1 + count * step.1)
 }
 
 // Twice the size of the triangle that a side makes with a point, whose sign tells left from right.
@@ -60,8 +64,9 @@ fn soil_at(sketches: [Sketch], at: Place) -> Soil {
   Soil { area, was_water, was_grass, is_water, is_grass }
 }
 
-// A stretch of a side that no other side crosses, with the ground on either hand.
-data Stretch { meters: F64, water: Soil, land: Soil }
+// A stretch of a side that no other side crosses, with the ground on either hand. `out` is a step
+// of 1 mm toward the land.
+data Stretch { from: Place, to: Place, out: Place, meters: F64, water: Soil, land: Soil }
 
 fn stretches(sketches: [Sketch]) -> List<Stretch> {
   sides = sketches.flat_map(sketch => geometry.sides(sketch.corners))
@@ -81,12 +86,13 @@ fn stretches(sketches: [Sketch]) -> List<Stretch> {
       was_walked = in_line.any(other => 0.0 < fraction_along(other, (x, y)) < 1.0)
       if meters == 0.0 or was_walked { continue }
 
-      step = 1e-8 / side.length()
+      step = 1.0 / side.length()
       (east, south) = (F64(side.to.y - side.from.y) * step, F64(side.from.x - side.to.x) * step)
-      left = soil_at(sketches, (x + east, y + south))
-      right = soil_at(sketches, (x - east, y - south))
-      found.push(Stretch { meters, water: left, land: right })
-      found.push(Stretch { meters, water: right, land: left })
+      left = soil_at(sketches, ahead((x, y), (east, south), 1e-8))
+      right = soil_at(sketches, ahead((x, y), (east, south), -1e-8))
+      (from, to) = (part_way(side, stops[stop - 1]), part_way(side, stops[stop]))
+      found.push(Stretch { from, to, out: (-east, -south), meters, water: left, land: right })
+      found.push(Stretch { from, to, out: (east, south), meters, water: right, land: left })
     }
   }
 
@@ -97,7 +103,7 @@ fn stretches(sketches: [Sketch]) -> List<Stretch> {
 fn walked_banks(all: [Stretch], area: Int) -> (F64, F64) {
   var new = 0.0, lost = 0.0
   for stretch in all {
-    Stretch { meters, water, land } = stretch
+    Stretch { meters, water, land, .. } = stretch
     if water.area != area or land.area is none { continue }
 
     if water.was_water and land.was_grass { lost += meters }
@@ -107,6 +113,48 @@ fn walked_banks(all: [Stretch], area: Int) -> (F64, F64) {
   }
 
   (new, max(lost, 0.0))
+}
+
+// How many steps from the start each side is crossed, whether that's ahead or behind.
+fn crossings(sketches: [Sketch], start: Place, step: Place) -> List<F64> {
+  sketches.flat_map(sketch => geometry.sides(sketch.corners)).filter_map(side => {
+    ((x1, y1), (x2, y2)) = (place(side.from), place(side.to))
+    slant = step.0 * (y2 - y1) - step.1 * (x2 - x1)
+    if slant == 0.0 {
+      none
+    } else {
+      some(((x1 - start.0) * (y2 - y1) - (y1 - start.1) * (x2 - x1)) / slant)
+    }
+  })
+}
+
+// The middle and the length of each piece that these cuts make of a line.
+fn pieces(cuts: [F64], length: F64) -> List<(F64, F64)> {
+  var stops = cuts.filter(cut => 0.0 < cut < length) + [0.0, length]
+  stops.sort_with((a, b) => a < b)
+  List
+    .filled_by(stops.size - 1, i => ((stops[i] + stops[i + 1]) / 2.0, stops[i + 1] - stops[i]))
+    .filter(((_, size)) => size > 1e-5)
+}
+
+// The meters of a stretch from which a walk of this many millimeters stays on grass in the areas.
+// There's a walk between each two places where the answer could change.
+fn Stretch.with_room(self, sketches: [Sketch], all: [Stretch], width: F64) -> F64 {
+  length = @meters * 1000.0
+  step = ((@to.0 - @from.0) / length, (@to.1 - @from.1) / length)
+  corners = all
+    .flat_map(other => [other.from, other.to])
+    .map(((x, y)) => (x - @from.0) * step.0 + (y - @from.1) * step.1)
+  cuts = corners + crossings(sketches, ahead(@from, @out, width), step)
+  pieces(cuts, length).sum(((along, size)) => {
+    start = ahead(@from, step, along)
+    has_room = pieces(crossings(sketches, start, @out), width).all(((distance, _)) => {
+      soil = soil_at(sketches, ahead(start, @out, distance))
+      soil.area is not none and soil.is_grass
+    })
+
+    if has_room { size / 1000.0 } else { 0.0 }
+  })
 }
 
 // Whether a corner is within 2 mm of a side without being on it, so that it's unclear what's drawn.
@@ -169,22 +217,52 @@ fn Site.sketches(self) -> List<Sketch> {
   blocks.map(block => block.sketch(@scale))
 }
 
-test "each bank is as long as a walk along the sides finds it" (site: Site) {
+fn Site.settled_sketches(self) -> List<Sketch> {
   var sketches = List<Sketch>()
-  for sketch in site.sketches() {
+  for sketch in @sketches() {
     if not is_unsettled(sketches + [sketch]) { sketches.push(sketch) }
   }
 
-  review = Review.of(sites.site(sketches))
-  all_connected = review.plots.map(plot => Plot { ..plot, is_connected: true })
+  sketches
+}
+
+// Each area's id, and what it would measure if all its water were connected.
+fn all_connected(sketches: [Sketch], new_slope: Tenths) -> List<(Int, Takeoff)> {
+  review = Review.of(Plan { ..sites.site(sketches), rules: Rules { new_slope } })
+  plots = review.plots.map(plot => Plot { ..plot, is_connected: true })
+  review.accounts.map(it => (it.area.id, Takeoff.of(plots, review.survey.contacts, it.area.id)))
+}
+
+test "each bank is as long as a walk along the sides finds it" (site: Site) {
+  sketches = site.settled_sketches()
   walked = stretches(sketches)
-  for account in review.accounts {
-    measured = Takeoff.of(all_connected, review.survey.contacts, account.area.id)
-    (new, lost) = walked_banks(walked, account.area.id)
+
+  // An upright bank always has room.
+  for (area, measured) in all_connected(sketches, 0) {
+    (new, lost) = walked_banks(walked, area)
 
     // Rounding to 0.1 m takes up 0.05 m of this.
     expect (F64(measured.banks_dug) - new).abs() < 0.06
     expect (F64(measured.banks_lost) - lost).abs() < 0.06
+  }
+}
+
+// A bank is 0.8 m high, so these make it from 0.8 to 16 m wide.
+type Slope = Int where 1 <= it <= 20
+
+test "a new bank has room just where a walk straight out from it stays on grass" (
+  site: Site,
+  slope: Slope,
+) {
+  sketches = site.settled_sketches()
+  walked = stretches(sketches)
+  for (area, measured) in all_connected(sketches, Tenths(slope)) {
+    banks =
+      walked.filter(it => it.water.area == area and it.water.is_water and not it.water.was_water)
+    with_room = banks.sum(bank => bank.with_room(sketches, walked, F64(800 * slope - 2)))
+    expect (F64(measured.banks_dug) - with_room).abs() < 0.06
+    expect (F64(measured.banks_without_room) - (walked_banks(walked, area).0 - with_room)).abs()
+      < 0.06
   }
 }
 

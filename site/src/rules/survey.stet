@@ -3,6 +3,7 @@ import ./bands { Band, Slice }
 import ./geometry { Point, Segment }
 import ./ground { Ground, Layer }
 import ./plan { Plan }
+import ./room
 import ./touching
 
 // A trapezoid of ground, between two sides that may run on past its top and its bottom. Its `size`
@@ -20,7 +21,9 @@ pub type Patch {
 
 // Two patches, by their positions in the survey, that share a side of this many micrometers. A bank
 // is the sum of many contacts. Patches that meet only at a corner aren't in contact.
-pub data Contact { a: Size, b: Size, length: Size }
+// `a` is to the west or the north of `b`. Where new water meets grass, `with_room` is as much of
+// the length as has room for a bank.
+pub data Contact { a: Size, b: Size, length: Size, with_room: Size = 0 } where with_room <= length
 
 // Contacts are only listed if one of the two patches is water, today or in the plan.
 pub data Survey { patches: List<Patch>, contacts: List<Contact> }
@@ -61,7 +64,18 @@ pub fn Survey.of(plan: Plan) -> Survey {
     above = row
   }
 
+  survey.contacts = room.measured(plan, survey.patches, joined_up(survey.contacts))
   survey
+}
+
+// Two patches that lie side by side get a contact in each band, and this makes those into one.
+fn joined_up(contacts: [Contact]) -> List<Contact> {
+  var lengths = Map<(Size, Size), Size>()
+  for contact in contacts {
+    lengths.get_or_insert((contact.a, contact.b), 0) += contact.length
+  }
+
+  lengths.map((pair, length) => Contact { a: pair.0, b: pair.1, length })
 }
 
 // Whether the patches lie under these shapes and no others.
@@ -205,8 +219,21 @@ fn Patch.is_ever_water(self) -> Bool { @ground.before.is_water() or @ground.afte
 
 pub fn Patch.is_under(self, shape: Int) -> Bool { @layers.any(layer => layer.id == shape) }
 
+// The ends of the side that this patch shares with one to its east or its south. The other patch is
+// on the left, going from the first end to the second.
+pub fn Patch.side_shared_with(self, other: Patch) -> ((F64, F64), (F64, F64)) {
+  (top, bottom) = (max(@top, other.top), min(@bottom, other.bottom))
+  if top < bottom {
+    return ((@right.x_at(top), top), (@right.x_at(bottom), bottom))
+  }
+
+  west = max(@left.x_at(top), other.left.x_at(top))
+  east = min(@right.x_at(top), other.right.x_at(top))
+  ((east, top), (west, top))
+}
+
 // Clockwise from the northwest.
-fn Patch.exact_corners(self) -> [(F64, F64); 4] {
+pub fn Patch.exact_corners(self) -> [(F64, F64); 4] {
   [
     (@left.x_at(@top), @top),
     (@right.x_at(@top), @top),

@@ -31,6 +31,7 @@ pub data Takeoff {
   isolated: Amount = 0,
   banks_lost: Amount = 0,
   banks_dug: Amount = 0,
+  banks_without_room: Amount = 0,
 }
 
 pub fn Takeoff.of(plots: [Plot], contacts: [Contact], area: Int) -> Takeoff {
@@ -97,9 +98,10 @@ pub fn Takeoff.of(plots: [Plot], contacts: [Contact], area: Int) -> Takeoff {
     if plot.ground.area == area and is_relaid { plot.size } else { 0 }
   }))
 
-  // New banks are those of the new water that's connected. Banks lost are today's, less those that
-  // will be left to the water which isn't cut off.
+  // New banks are those of the new water that's connected, as far as they have room. Banks lost are
+  // today's, less those that will be left to the water which isn't cut off.
   claim is_rounded_length(result.banks_dug, shore(plots, contacts, area, :dug))
+  claim is_rounded_length(result.banks_without_room, shore(plots, contacts, area, :without_room))
   claim is_rounded_length(
     result.banks_lost,
     max(0, shore(plots, contacts, area, :today) - shore(plots, contacts, area, :kept)),
@@ -112,6 +114,8 @@ pub fn Takeoff.of(plots: [Plot], contacts: [Contact], area: Int) -> Takeoff {
   proof gain_adds_up(plots, area)
   banks_today = contacts.sum(contact => bank_length(plots, contact, area, :today))
   banks_kept = contacts.sum(contact => bank_length(plots, contact, area, :kept))
+  banks_dug = contacts.sum(contact => bank_length(plots, contact, area, :dug))
+  without_room = contacts.sum(contact => bank_length(plots, contact, area, :without_room))
   Takeoff {
     new_roof: square_meters(measure(plots, area, :new_roof)),
     new_paving: square_meters(measure(plots, area, :new_paving)),
@@ -123,7 +127,8 @@ pub fn Takeoff.of(plots: [Plot], contacts: [Contact], area: Int) -> Takeoff {
 
     // The face of a dam makes up for banks that were lost, but filling never earns credit.
     banks_lost: meters(max(0, banks_today - banks_kept) / 1000),
-    banks_dug: meters(contacts.sum(contact => bank_length(plots, contact, area, :dug)) / 1000),
+    banks_dug: meters(banks_dug / 1000),
+    banks_without_room: meters(without_room / 1000),
   }
 }
 
@@ -149,8 +154,14 @@ spec fn shore(plots: [Plot], contacts: [Contact], area: Int, bank: Bank) -> Int 
     if contact.a >= plots.size or contact.b >= plots.size { return 0 }
 
     (a, b) = (plots[contact.a], plots[contact.b])
-    (if faces_grass(a, b, area, bank) { contact.length } else { 0 })
-      + (if faces_grass(b, a, area, bank) { contact.length } else { 0 })
+    length = match bank {
+      :today | :kept => contact.length
+      :dug => contact.with_room
+      :without_room => contact.length - contact.with_room
+    }
+
+    (if faces_grass(a, b, area, bank) { length } else { 0 })
+      + (if faces_grass(b, a, area, bank) { length } else { 0 })
   })
 }
 
@@ -161,7 +172,8 @@ spec fn faces_grass(water: Plot, land: Plot, area: Int, bank: Bank) -> Bool {
     :today => was_wet and land.ground.before == :grass
     :kept =>
       was_wet and is_wet and (water.is_connected or water.is_small) and land.ground.after == :grass
-    :dug => not was_wet and is_wet and water.is_connected and land.ground.after == :grass
+    :dug | :without_room =>
+      not was_wet and is_wet and water.is_connected and land.ground.after == :grass
   }
 }
 
@@ -172,15 +184,17 @@ pub fn measure(plots: [Plot], area: Int, effect: Effect) -> Int {
   })
 }
 
-type Bank = today | kept | dug
+type Bank = today | kept | dug | without_room
 
 // In micrometers.
 fn bank_length(plots: [Plot], contact: Contact, area: Int, bank: Bank) -> Size {
   (a, b) = (plots[contact.a], plots[contact.b])
-  if is_bank(a, b.ground, area, bank) or is_bank(b, a.ground, area, bank) {
-    contact.length
-  } else {
-    0
+  if not (is_bank(a, b.ground, area, bank) or is_bank(b, a.ground, area, bank)) { return 0 }
+
+  match bank {
+    :today | :kept => contact.length
+    :dug => contact.with_room
+    :without_room => contact.length - contact.with_room
   }
 }
 
@@ -192,7 +206,8 @@ fn is_bank(water: Plot, land: Ground, area: Int, bank: Bank) -> Bool {
   match bank {
     :today => water.ground.before.is_water() and land.before == :grass
     :kept => water.ground.is_kept_water() and not water.has(:cut_off) and land.after == :grass
-    :dug => water.ground.is_new_water() and water.is_connected and land.after == :grass
+    :dug | :without_room =>
+      water.ground.is_new_water() and water.is_connected and land.after == :grass
   }
 }
 

@@ -384,9 +384,10 @@ fn main_part(parts: [List<Size>], survey: Survey, is_small: [Bool], links: [Link
     measured = measured_from(part, survey, is_small, links)
     (
       measured.dug.units,
-      measured.banks_dug.units,
+      measured.banks_dug.units + measured.banks_without_room.units,
       -measured.banks_lost.units,
       -measured.cut_off.units,
+      measured.banks_dug.units,
     )
   })
 }
