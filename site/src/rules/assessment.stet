@@ -1,6 +1,9 @@
 // All that follows from a plan: its review, its findings and its verdict.
 import ./balance
+import ./dams
 import ./findings { Finding }
+import ./flow { Link }
+import ./mowing
 import ./plan { Plan }
 import ./review { Review }
 import ./survey { Contact, Patch }
@@ -32,6 +35,20 @@ pub fn Assessment.of(plan: Plan) -> Assessment {
     }
   }
 
+  // In a plan that passes, the machine can get past every proposed building, whatever is drawn over
+  // it.
+  claim if result.verdict == :passes {
+    every patch in result.review.survey.patches {
+      every i, water in result.review.survey.patches {
+        if patch.layers.any(layer => layer.kind == :building)
+            and water.ground.after is :ditch | :pond
+            and mowing.has_strip(plan, result.review.survey, i) {
+          mowing.room_between(plan, patch, water) >= plan.rules.strip_width.units * 100
+        }
+      }
+    }
+  }
+
   // In a plan that passes, no area's water has a side in common with water at another level,
   // unless both are there today. New water outside the areas has no level of its own.
   claim if result.verdict == :passes {
@@ -42,6 +59,12 @@ pub fn Assessment.of(plan: Plan) -> Assessment {
 
   reviewed = Review.of(plan)
   found = findings.list(plan, reviewed)
+  prove every contact in reviewed.survey.contacts {
+    keeps_levels_apart(reviewed.survey.patches, contact)
+      or dams.joins_two_levels(plan, reviewed.survey, Link { a: contact.a, b: contact.b })
+      or dams.joins_two_levels(plan, reviewed.survey, Link { a: contact.b, b: contact.a })
+  }
+
   verdict = Verdict.of(plan, found)
   Assessment { review: reviewed, found, verdict }
 }

@@ -5,9 +5,9 @@ import ./plan { Plan, Shape }
 import ./survey { Patch, Survey }
 import ./water
 
-// Gives the patches of new water at which two levels are joined, by their positions in the survey.
-pub fn needed(plan: Plan, survey: Survey) -> List<Size> {
-  claim every i: Size { result.has(i) == joins_two_levels(plan, survey, i) }
+// Gives the openings that join two levels. Each leads from a patch of new water.
+pub fn needed(plan: Plan, survey: Survey) -> List<Link> {
+  claim every link: Link { result.has(link) == joins_two_levels(plan, survey, link) }
 
   patches = survey.patches
   links = openings(plan, survey)
@@ -17,32 +17,29 @@ pub fn needed(plan: Plan, survey: Survey) -> List<Size> {
   through_gaps = links_outside(patches, links)
   mouths = links.filter(link => is_mouth(patches, link))
   bridges = mouths.filter(mouth => {
-    is_reached = flow.reached(List.filled_by(patches.size, i => i == mouth.a), through_gaps)
+    is_reached = flow.reached_from(mouth.a, patches.size, through_gaps)
     mouths.any(other => {
       is_reached[other.a] and patches[other.b].ground.area != patches[mouth.b].ground.area
     })
   })
 
-  (direct + bridges).map(link => link.a)
+  direct + bridges
 }
 
-// Whether this patch is new water that opens into another area's water, or into existing water
-// outside every area. Or else it's outside them all, in new water that opens into two of them.
-pub spec fn joins_two_levels(plan: Plan, survey: Survey, patch: Size) -> Bool {
+// Whether the link leads from new water into another area's water, or into existing water outside
+// every area. Or else it leads into an area, from new water outside that also opens into another.
+pub spec fn joins_two_levels(plan: Plan, survey: Survey, link: Link) -> Bool {
+  if not is_opening(plan, survey, link) { return false }
+
   patches = survey.patches
-  any link: Link {
-    link.a == patch and is_opening(plan, survey, link) and {
-      (own, other) = (patches[link.a].ground, patches[link.b].ground)
-      match (own.area, other.area) {
-        (_, none) => other.before is :ditch | :pond
-        (some(area), some(other_area)) => area != other_area
-        (none, some(area)) => any far: Link {
-          is_opening(plan, survey, far)
-            and is_mouth(patches, far)
-            and patches[far.b].ground.area != area
-            and flow.are_linked(far.a, patch, links_outside(patches, openings(plan, survey)))
-        }
-      }
+  (own, other) = (patches[link.a].ground, patches[link.b].ground)
+  match (own.area, other.area) {
+    (_, none) => other.before is :ditch | :pond
+    (some(area), some(other_area)) => area != other_area
+    (none, some(area)) => any far in openings(plan, survey) {
+      is_mouth(patches, far)
+        and patches[far.b].ground.area != area
+        and flow.are_linked(far.a, link.a, links_outside(patches, openings(plan, survey)))
     }
   }
 }
@@ -57,12 +54,7 @@ pub spec fn is_opening(plan: Plan, survey: Survey, link: Link) -> Bool {
   }
 
   is_piped = any shape in plan.shapes {
-    shape.kind.is_culvert()
-      and (water.is_piped(shape, survey.patches, link, :planned)
-        or water.is_piped(shape, survey.patches, back, :planned))
-      and (from.area is none
-        or (shape.kind == :existing_culvert
-          and water.joins_only_different_areas(shape, survey.patches)))
+    shape.kind.is_culvert() and leads_through(shape, survey.patches, link)
   }
 
   from.before is :grass | :paving | :roof
@@ -71,26 +63,46 @@ pub spec fn is_opening(plan: Plan, survey: Survey, link: Link) -> Bool {
     and (shares_a_side or is_piped)
 }
 
+// A new culvert that leaves an area is a problem of its own, and one that ends on a boundary hasn't
+// crossed it. Outside the areas, every culvert has to be followed.
+pub spec fn leads_through(culvert: Shape, patches: [Patch], link: Link) -> Bool {
+  (water.is_piped(culvert, patches, link, :planned)
+      or water.is_piped(culvert, patches, Link { a: link.b, b: link.a }, :planned))
+    and (patches[link.a].ground.area is none
+      or (culvert.kind == :existing_culvert and water.joins_only_different_areas(culvert, patches)))
+}
+
 fn openings(plan: Plan, survey: Survey) -> List<Link> {
   claim every link: Link { result.has(link) == is_opening(plan, survey, link) }
 
   patches = survey.patches
   touching = both_ways(survey.contacts.map(contact => Link { a: contact.a, b: contact.b }))
   culverts = plan.shapes.filter(shape => shape.kind.is_culvert())
-  (touching + culverts.flat_map(culvert => through(culvert, patches))).filter(link => {
+  piped = culverts.flat_map(culvert => through(culvert, patches))
+  prove every link: Link {
+    piped.has(link) == any shape in plan.shapes {
+      shape.kind.is_culvert() and leads_through(shape, patches, link)
+    }
+  }
+
+  (touching + piped).filter(link => {
     patches[link.a].ground.is_new_water() and patches[link.b].ground.after.is_water()
   })
 }
 
-// A new culvert that leaves an area is a problem of its own, and one that ends on a boundary hasn't
-// crossed it. Outside the areas, every culvert has to be followed.
 fn through(culvert: Shape, patches: [Patch]) -> List<Link> {
+  claim every link: Link { result.has(link) == leads_through(culvert, patches, link) }
+
   joins = water.culvert_joins(culvert, patches, :planned)
   counts = culvert.kind == :existing_culvert and water.leaves_its_area(joins, patches)
   both_ways(joins).filter(link => counts or patches[link.a].ground.area is none)
 }
 
 fn both_ways(links: [Link]) -> List<Link> {
+  claim every link: Link {
+    result.has(link) == (links.has(link) or links.has(Link { a: link.b, b: link.a }))
+  }
+
   links + links.map(link => Link { a: link.b, b: link.a })
 }
 

@@ -3,7 +3,7 @@ import ./sites { Sketch, box, placed, polder, site }
 // The shapes that need a dam.
 fn named(drawn: Plan) -> List<Int> {
   surveyed = Survey.of(drawn)
-  ids = needed(drawn, surveyed).filter_map(i => surveyed.patches[i].ground.changed_by)
+  ids = needed(drawn, surveyed).filter_map(link => surveyed.patches[link.a].ground.changed_by)
   Set.of(ids).keys().sorted()
 }
 

@@ -1,5 +1,6 @@
 // What an officer needs to be told about a plan, beyond its figures.
 import ./dams
+import ./flow { Link }
 import ./mowing { Obstruction, Obstructions }
 import ./plan { Plan, Shape }
 import ./review { Review }
@@ -45,7 +46,7 @@ pub spec fn breaks_a_rule(plan: Plan, review: Review) -> Bool {
   (any account in review.accounts { account.balance.required() > account.balance.provided() })
     or has_building_in_strip(plan, review.survey)
     or (any shape in plan.proposals() { is_misplaced(shape, review) })
-    or any patch: Size { dams.joins_two_levels(plan, review.survey, patch) }
+    or any link: Link { dams.joins_two_levels(plan, review.survey, link) }
 }
 
 pub spec fn has_building_in_strip(plan: Plan, survey: Survey) -> Bool {
@@ -135,11 +136,11 @@ fn about_proposals(plan: Plan, review: Review) -> List<Finding> {
 }
 
 fn missing_dams(plan: Plan, review: Review) -> List<Finding> {
-  claim has_problem(result) == any patch: Size { dams.joins_two_levels(plan, review.survey, patch) }
+  claim has_problem(result) == any link: Link { dams.joins_two_levels(plan, review.survey, link) }
   claim is_about_no_strip(result)
 
-  shapes = dams.needed(plan, review.survey).map(i => {
-    review.survey.patches[i].ground.changed_by else panic("new water is dug by a proposal")
+  shapes = dams.needed(plan, review.survey).map(link => {
+    review.survey.patches[link.a].ground.changed_by else panic("new water is dug by a proposal")
   })
 
   Set.of(shapes).keys().map(shape => Finding.levels_meet(shape))

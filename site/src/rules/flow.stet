@@ -35,11 +35,33 @@ pub fn spread(is_source: [Bool], links: [Link]) -> List<Int?> {
 pub fn reached(is_source: [Bool], links: [Link]) -> List<Bool> {
   require every link in links { link.a < is_source.size and link.b < is_source.size }
   claim result.size == is_source.size and every place in 0..result.size {
-    result[place]
-      == any source in 0..is_source.size { is_source[source] and are_linked(place, source, links) }
+    result[place] == is_linked_to_a_source(place, is_source, links)
   }
 
-  spread(is_source, links).map(steps => steps is not none)
+  steps = spread(is_source, links)
+  is_reached = steps.map(count => count is not none)
+  prove crosses_no_link(Fence { is_inside: is_reached }, links)
+  prove every place in 0..steps.size {
+    if is_reached[place] { is_linked_to_a_source(place, is_source, links) }
+  } by {
+    linked_to_a_source(place, steps, is_source, links)
+  }
+
+  is_reached
+}
+
+pub spec fn is_linked_to_a_source(place: Int, is_source: [Bool], links: [Link]) -> Bool {
+  any source in 0..is_source.size { is_source[source] and are_linked(place, source, links) }
+}
+
+// Says for each place whether water gets there from this one.
+pub fn reached_from(source: Size, place_count: Size, links: [Link]) -> List<Bool> {
+  require source < place_count
+  require every link in links { link.a < place_count and link.b < place_count }
+  claim result.size == place_count
+    and every place in 0..result.size { result[place] == are_linked(place, source, links) }
+
+  reached(List.filled_by(place_count, place => place == source), links)
 }
 
 fn pass_through(link: Link, edit steps: [Int?]) {
@@ -67,6 +89,7 @@ pub spec fn is_step_back(link: Link, place: Int, steps: [Int?]) -> Bool {
 // Sorts some of the places into groups, within which water can get from each to each.
 pub fn groups(places: [Size], place_count: Size, links: [Link]) -> List<List<Size>> {
   require every link in links { link.a < place_count and link.b < place_count }
+  require every place in places { place < place_count }
   claim every place in places { result.any(group => group.has(place)) }
   claim every group in result { is_group(group, places, links) }
   claim every group in result {
@@ -79,17 +102,22 @@ pub fn groups(places: [Size], place_count: Size, links: [Link]) -> List<List<Siz
   while rest.first() is some(first) {
     invariant every place in places { rest.has(place) or found.any(group => group.has(place)) }
     invariant every place in rest { places.has(place) }
-
-    is_source = List.filled_by(place_count, place => place == first)
-    steps = spread(is_source, links)
-    prove every place in 0..steps.size {
-      if steps[place] is not none { are_linked(place, first, links) }
-    } by {
-      linked_to_source(place, first, steps, is_source, links)
+    invariant every group in found {
+      every member in group {
+        group == places.filter(place => are_linked(place, member, links))
+      }
     }
 
-    found.push(places.filter(place => steps[place] is not none))
-    rest.retain(place => steps[place] is none)
+    is_reached = reached_from(first, place_count, links)
+    joined = places.filter(place => is_reached[place])
+    prove every member in joined {
+      joined == places.filter(place => are_linked(place, member, links))
+    } by {
+      filter_same(places, place => is_reached[place], place => are_linked(place, member, links))
+    }
+
+    found.push(joined)
+    rest.retain(place => not is_reached[place])
   }
 
   found

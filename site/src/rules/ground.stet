@@ -42,8 +42,12 @@ pub fn Ground.under(layers: [Layer]) -> Ground {
     result.changed_by is not none
   }
 
-  // No water appears unless it's dug.
+  // No water appears unless it's dug, and the top pond answers for new pond water.
   claim if result.is_new_water() { layers.any(layer => layer.kind is :pond | :ditch) }
+
+  claim if result.is_new_water() and result.after == :pond {
+    result.changed_by == layers.last_where(layer => layer.kind == :pond)?.id
+  }
 
   // No order of drawing hides a proposed building, and it's a building that answers for the roof.
   claim if layers.any(layer => layer.kind == :building) {

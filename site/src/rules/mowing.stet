@@ -35,23 +35,27 @@ pub data Obstructions { buildings: List<Obstruction>, ponds: List<Obstruction> }
 pub fn Obstructions.of(plan: Plan, survey: Survey) -> Obstructions {
   spec patches = survey.patches
 
-  // All that stands in a strip is reported, with no more room than it leaves anywhere. A pond is
-  // only in the way of a ditch.
+  // All that stands in a strip is reported, with no more room than it leaves anywhere, and nothing
+  // else is. A pond is only in the way of a ditch.
   claim every obstacle in patches {
-    every i, water in patches {
-      (if water.ground.after == :ditch and is_in_strip(plan, :new_pond, obstacle, water) {
-        is_reported(result.ponds, plan, obstacle, water)
-      })
-        and (if has_strip(plan, survey, i) and is_in_strip(plan, :building, obstacle, water) {
-          is_reported(result.buildings, plan, obstacle, water)
-        })
+    every ditch in patches {
+      if ditch.ground.after == :ditch and is_in_strip(plan, :new_pond, obstacle, ditch) {
+        is_reported(result.ponds, plan, obstacle, ditch)
+      }
     }
   }
 
-  // Nothing else is reported.
   claim every found in result.ponds {
-    any water in patches {
-      water.ground.after == :ditch and is_due_to(found, plan, :new_pond, patches, water)
+    any ditch in patches {
+      ditch.ground.after == :ditch and is_due_to(found, plan, :new_pond, patches, ditch)
+    }
+  }
+
+  claim every obstacle in patches {
+    every i, water in patches {
+      if has_strip(plan, survey, i) and is_in_strip(plan, :building, obstacle, water) {
+        is_reported(result.buildings, plan, obstacle, water)
+      }
     }
   }
 
@@ -63,6 +67,14 @@ pub fn Obstructions.of(plan: Plan, survey: Survey) -> Obstructions {
 
   ditches = survey.patches.filter(patch => patch.ground.after == :ditch)
   ponds = beside(plan, ditches, survey.patches, :new_pond)
+  prove every pond: Int? {
+    ponds.any(it => pond == it.obstacle) == lies_in_a_strip(plan, survey.patches, pond)
+  }
+
+  prove every i in 0..survey.patches.size {
+    is_mown(survey, ponds, i) == has_strip(plan, survey, i)
+  }
+
   Obstructions { buildings: beside(plan, mown(survey, ponds), survey.patches, :building), ponds }
 }
 
@@ -87,14 +99,38 @@ pub spec fn lies_in_a_strip(plan: Plan, patches: [Patch], pond: Int?) -> Bool {
 // The water that has a strip, given the ponds that lie in a ditch's. The machine has to go round
 // those, and round all the new pond water that they run into.
 pub fn mown(survey: Survey, ponds: [Obstruction]) -> List<Patch> {
+  claim every i, patch in survey.patches {
+    if is_mown(survey, ponds, i) {
+      any water in result { identical(water, patch) }
+    }
+  }
+
+  claim every water in result {
+    any i, patch in survey.patches { identical(water, patch) and is_mown(survey, ponds, i) }
+  }
+
   patches = survey.patches
   is_source = patches.map(patch => {
     is_obstacle(patch.ground, :new_pond) and ponds.any(it => patch.ground.changed_by == it.obstacle)
   })
 
   is_mown_pond = flow.reached(is_source, pond_links(survey))
+  prove every i, patch in patches {
+    is_mown(survey, ponds, i) == (patch.ground.after == :ditch or is_mown_pond[i])
+  }
+
   var found = List<Patch>()
   for i, patch in patches {
+    invariant every j in 0..i {
+      if is_mown(survey, ponds, j) {
+        any water in found { identical(water, patches[j]) }
+      }
+    }
+
+    invariant every water in found {
+      any j in 0..i { identical(water, patches[j]) and is_mown(survey, ponds, j) }
+    }
+
     if patch.ground.after == :ditch or is_mown_pond[i] { found.push(patch) }
   }
 
@@ -103,6 +139,15 @@ pub fn mown(survey: Survey, ponds: [Obstruction]) -> List<Patch> {
 
 // The sides that one patch of new pond water shares with another.
 fn pond_links(survey: Survey) -> List<Link> {
+  claim every link: Link {
+    result.has(link)
+      == ((any contact in survey.contacts { contact.a == link.a and contact.b == link.b })
+        and [link.a, link.b].all(i => {
+          survey.patches.get(i)?.ground.after == :pond
+            and survey.patches.get(i)?.ground.before is some(:grass | :paving | :roof)
+        }))
+  }
+
   links = survey.contacts.map(contact => Link { a: contact.a, b: contact.b })
   links.filter(link => {
     is_obstacle(survey.patches[link.a].ground, :new_pond)
@@ -182,7 +227,8 @@ pub spec fn names(found: Obstruction, obstacle: Patch, ditch: Patch) -> Bool {
 }
 
 pub spec fn gives_cover(shape: Int, patch: Patch) -> Bool {
-  any layer in patch.layers { layer.id == shape and layer.kind.cover == patch.ground.after }
+  (any layer in patch.layers { layer.id == shape and layer.kind.cover == patch.ground.after })
+    and if is_obstacle(patch.ground, :new_pond) { patch.ground.changed_by == shape }
 }
 
 fn narrowest_places(obstacles: [Piece], ditches: [Piece], strip: Int) -> List<Obstruction> {

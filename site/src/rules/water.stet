@@ -27,6 +27,10 @@ pub fn find_small(plan: Plan, survey: Survey) -> List<Bool> {
   patches = survey.patches
   bodies = flow.groups(wet_today(patches), patches.size, links_today(plan, survey))
   small = bodies.filter(body => takeoff.square_meters(size_of(body, survey)) < least_own_water)
+  prove every body in bodies {
+    every i in body { size_of(body, survey) == size_of_body(plan, survey, i) }
+  }
+
   List.filled_by(patches.size, i => {
     ground = patches[i].ground
     ground.area is not none and ground.before.is_water() and small.any(body => body.has(i))
@@ -59,6 +63,13 @@ fn wet_today(patches: [Patch]) -> List<Size> {
 }
 
 fn links_today(plan: Plan, survey: Survey) -> List<Link> {
+  claim every link: Link {
+    result.has(link)
+      == (is_joined(plan, survey, link.a, link.b, :today)
+        and survey.patches.get(link.a)?.ground.area == survey.patches.get(link.b)?.ground.area
+        and [link.a, link.b].all(i => survey.patches.get(i)?.ground.before is some(:ditch | :pond)))
+  }
+
   open_links(survey.patches, joins(plan, survey, :today), :today)
 }
 
@@ -204,6 +215,7 @@ pub spec fn opens_into(end: Point, patches: [Patch], i: Int, time: Time) -> Bool
 
 // Says for each patch how many joins lie between it and its area's main water, if it gets there.
 fn spread_from(is_main: [Bool], is_small: [Bool], patches: [Patch], joins: [Link]) -> List<Int?> {
+  require is_small.size == patches.size
   claim result.size == patches.size
   claim every i in 0..patches.size { is_fed(i, result, is_small, patches, joins) }
 

@@ -59,3 +59,12 @@ proof fn far_apart(obstacle: Piece, ditch: Piece, reach: Int) {
   require not obstacle.bounds.is_within(reach, ditch.bounds)
   claim shortest_line(obstacle.sides, ditch.sides).millimeters() > reach
 }
+
+// Like `has_strip`, given the ponds that were found in a ditch's strip.
+spec fn is_mown(survey: Survey, ponds: [Obstruction], patch: Int) -> Bool {
+  survey.patches.get(patch)?.ground.after == :ditch or any source, pond in survey.patches {
+    is_obstacle(pond.ground, :new_pond)
+      and ponds.any(it => pond.ground.changed_by == it.obstacle)
+      and flow.are_linked(patch, source, pond_links(survey))
+  }
+}
