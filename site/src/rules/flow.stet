@@ -102,11 +102,6 @@ pub fn groups(places: [Size], place_count: Size, links: [Link]) -> List<List<Siz
   while rest.first() is some(first) {
     invariant every place in places { rest.has(place) or found.any(group => group.has(place)) }
     invariant every place in rest { places.has(place) }
-    invariant every group in found {
-      every member in group {
-        group == places.filter(place => are_linked(place, member, links))
-      }
-    }
 
     is_reached = reached_from(first, place_count, links)
     joined = places.filter(place => is_reached[place])

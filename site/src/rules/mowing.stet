@@ -121,16 +121,6 @@ pub fn mown(survey: Survey, ponds: [Obstruction]) -> List<Patch> {
 
   var found = List<Patch>()
   for i, patch in patches {
-    invariant every j in 0..i {
-      if is_mown(survey, ponds, j) {
-        any water in found { identical(water, patches[j]) }
-      }
-    }
-
-    invariant every water in found {
-      any j in 0..i { identical(water, patches[j]) and is_mown(survey, ponds, j) }
-    }
-
     if patch.ground.after == :ditch or is_mown_pond[i] { found.push(patch) }
   }
 

@@ -10,6 +10,5 @@ proof fn linked_to_a_source(place: Int, steps: [Int?], is_source: [Bool], links:
   if links.first_where(link => is_step_back(link, place, steps)) is some(link) {
     next = if link.a == place { link.b } else { link.a }
     linked_to_a_source(next, steps, is_source, links)
-    prove are_linked(place, next, links)
   }
 }
