@@ -6,6 +6,7 @@ import ./map/key { Key }
 import ./panels/balance_panel { Outcome, Verdict }
 import ./report
 import ./rules/review { Account }
+import ./rules/water
 import ./state/document
 import ./words
 
@@ -121,6 +122,11 @@ view Method() {
       "Water is measured at the waterline. A bank counts as length × slope × rise ÷ 2 of open water, "
       "and storage is open water × rise. What is owed is rounded up, and what is provided is rounded down. "
       "One area's surplus doesn't meet another's shortfall."
+    </p>
+    <p>
+      "New water earns credit if it is connected to {water.least_own_water} m² or more of its area's existing water, "
+      "and its banks do where there is grass for their whole width. It may not join two levels. "
+      "A new pond in a ditch's strip needs a strip of its own."
     </p>
   </section>
 }

@@ -132,8 +132,13 @@ test "keys don't edit the plan behind the sheet" {
 }
 
 test "the sheet states the rules that it applied" {
-  expect open_sheet(dammed_site()).texts(css(".method p"))[0]
+  paragraphs = open_sheet(dammed_site()).texts(css(".method p"))
+  expect paragraphs[0]
     == "Open water is owed for 15.0% of new roofs, 10.0% of new paving, and 100.0% of water that is "
       + "filled or cut off. Existing banks slope at 1 in 1.5, and new banks at 1 in 3.0. "
       + "Each ditch needs a mowing strip of 5.0 m, from the top of either bank."
+  expect paragraphs[2]
+    == "New water earns credit if it is connected to 25.0 m² or more of its area's existing water, "
+      + "and its banks do where there is grass for their whole width. It may not join two levels. "
+      + "A new pond in a ditch's strip needs a strip of its own."
 }

@@ -47,6 +47,11 @@ test "two banks may face each other over the same grass" {
   expect banks(with_pond([placed(:pond, 42.3, 40.0, 10.0, 20.0), pipe])) == (100, 40)
 }
 
+test "thin channels only have room round their outside" {
+  channels = List.filled_by(50, i => placed(:pond, 10.0 + 0.2 * F64(i), 14.0, 0.1, 10.0))
+  expect banks(polder(channels)) == (25, 980)
+}
+
 test "ground that the plan fills is room for a bank" {
   beside = box(:existing_pond, 41, 45, 43, 55)
   expect banks(with_pond([beside, box(:fill, 41, 44, 44, 56)])) == (80, 0)
