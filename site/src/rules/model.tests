@@ -229,6 +229,11 @@ fn needs_a_dam(blocks: [Block], spot: Spot) -> Bool {
   })
 }
 
+fn needing_dams(plan: Plan) -> List<Int> {
+  named = findings.list(plan, Review.of(plan)).filter(finding => finding is :levels_meet(_))
+  named.map(finding => finding.subject()).sorted()
+}
+
 test "just the shapes that join two levels are told to have a dam" (drawn: [Block; 7]) {
   blocks = on_site(drawn, false)
   spots = List.filled_by(side * side, i => (i % side, i / side))
@@ -236,9 +241,7 @@ test "just the shapes that join two levels are told to have a dam" (drawn: [Bloc
     blocks.find_last_where(block => block.kind is :pond | :ditch and block.covers(spot))
   })
 
-  plan = plan_of(blocks)
-  named = findings.list(plan, Review.of(plan)).filter(finding => finding is :levels_meet(_))
-  expect named.map(finding => finding.subject()).sorted() == Set.of(expected).keys().sorted()
+  expect needing_dams(plan_of(blocks)) == Set.of(expected).keys().sorted()
 }
 
 fn banks(plan: Plan) -> List<(Tenths, Tenths, Tenths)> {
@@ -256,7 +259,7 @@ test "a site has the same banks when it's flipped over" (drawn: [Block; 5], is_d
 type Quarters = Int where 0 <= it < 4
 type Thousandths = Int where -45_000 <= it <= 45_000
 
-test "a site has the same banks at any angle" (
+test "a site has the same banks, and needs the same dams, at any angle" (
   drawn: [Block; 6],
   is_dammed: Bool,
   quarters: Quarters,
@@ -267,7 +270,9 @@ test "a site has the same banks at any angle" (
     ((x / 3000.0).floor() * 3000.0, (y / 3000.0).floor() * 3000.0)
   })
 
-  expect banks(sites.turned(plan, F64(90 * quarters) + F64(degrees) / 1000.0)) == banks(plan)
+  turned = sites.turned(plan, F64(90 * quarters) + F64(degrees) / 1000.0)
+  expect banks(turned) == banks(plan)
+  expect needing_dams(turned) == needing_dams(plan)
 }
 
 type Choice = Int where 0 <= it < 8
