@@ -22,6 +22,7 @@ ditch beside it, and drag the workshop out of the mowing strip, and the plan pas
   click out any outline. Select a shape to see how it's split, to reshape it or to type its size.
   A connected pond can be grown by just enough to meet a shortfall. Without a mouse, pick a tool and
   press Enter on the map, and then type the corners. With nothing selected, the arrows pan the map.
+  While a menu is open, Backspace and Delete leave the plan alone.
 - **Existing site** has the water level areas and what's there today. **New** starts a blank site.
   Its menu also has the last ten plans that New or Open replaced.
 - **Rules** has the board's ratios, bank slopes and strip width, and each area's levels. The numbers
@@ -40,8 +41,9 @@ From the brief:
 4. Paving over existing paving adds no demand.
 5. No building may stand in a mowing strip.
 
-The brief leaves the rest open, and the owner has settled it as follows. Saved plans and plan files
-are judged by today's rules, whenever they were drawn.
+The brief leaves the rest open, and the owner has settled it as follows, apart from three details
+marked †, which are the page's own reading. Saved plans and plan files are judged by today's rules,
+whenever they were drawn.
 
 - **The sum.** New roofs, new paving and filled water are each owed at their own ratio, as open
   water. Water is drawn at its waterline, and a bank adds length × slope × rise ÷ 2 to it. Storage
@@ -68,11 +70,12 @@ are judged by today's rules, whenever they were drawn.
 - **Dams.** If the plan cuts a body of an area's own water in two, the smaller part is lost unless
   it's joined up again. Of two parts that differ by less than 0.1 m², the one with more new water
   joined to it is kept, or else the one with more bank, or else the larger, or else the one whose new
-  banks have more room.
+  banks have more room †.
 - **New water may not join two levels.** It needs a dam if it shares a side with water in another
   area, or with existing water outside every area, or if an existing culvert joins it to either. It
-  also does if it crosses a gap between two areas' water, however narrow. Its ground is still split
-  and credited. Existing water that crosses a boundary only gets advice.
+  also does if it crosses a gap between two areas' water, however narrow †. Its ground is still
+  split and credited. Existing water that crosses a boundary only gets advice, as if a weir stood
+  there, so new water may open onto it within one area.
 - **Banks** lie where water meets grass in the areas. Against paving or a building there's taken to
   be a wall. The face of a dam makes up for lost banks, but never earns credit. Each stretch counts
   once, for the area that its water is in. Their lengths are within 0.1 m of what's drawn, whichever
@@ -88,8 +91,8 @@ are judged by today's rules, whenever they were drawn.
   height from the area that the building or pond is in. Where that's outside too, the strip starts at
   the waterline.
 - **A new pond in a ditch's strip** gets advice, and a strip of its own all round, as a new ditch has.
-  That takes in all of the pond's new water, even beyond a road that divides it, and all new pond
-  water that's joined to that by shared sides. Other ponds have no strip.
+  That takes in all of the pond's new water, even beyond a road that divides it †, and all new
+  pond water that's joined to that by shared sides. Other ponds have no strip.
 - **The verdict.** A plan fails if an area is short, a building is in a strip, or new water joins two
   levels. It also fails if a proposed shape counts for 0.05 m² or more outside every area, or a new
   culvert leads from an area's water to water that isn't in that area. Any other finding is advice.
@@ -108,31 +111,41 @@ and verdict that the page is given to show.
 - **The verdict.** A plan fails just if one of the things under The verdict, above, is true of its
   patches. Otherwise it passes, once it proposes something. Given the measured quantities, each area
   of a plan that passes gains at least the storage that it loses, by itself and with no rounding.
-  Each shortfall is among the findings, and so is each blocked strip.
+  Each shortfall is among the findings, and so is each blocked strip. A plan that passes leaves the
+  strip's whole width beside every proposed building, whatever is drawn over it.
+- **Levels.** New water is found to need a dam just where the rule says, by a side or by a culvert.
+  In a plan that passes, new water in an area shares no side with another area's water, or with existing
+  water outside them all. Which shape the finding names is only tested. The claim on a gap between
+  areas shares its sorting of the patches with the code, so that's tested too.
 - **Splitting.** Along a band, the slices leave no gap and don't overlap, and each knows just which
   outlines it's in, given where the sides cross that band. Joining slices into patches keeps every
   square millimeter under the same shapes. A shape's shares add up to the patches under it, rounded to
   0.1 m². Each area that it reaches gets just one share, within 0.1 m² of its patches there.
 - **Area and cover.** A patch is in the top area that's over it. Its cover today and in the plan
-  follow from the shapes over it, as Overlaps says. No water appears unless it's dug, and a fill
-  never removes a building. A ditch that's there today stays a ditch wherever it still holds water.
+  follow from the shapes over it, as Overlaps says. No water appears unless it's dug, and every
+  patch under a proposed building is a roof. A ditch that's there today stays a ditch wherever it
+  still holds water.
 - **Demand.** An area is charged for all its patches of new roof and paving on ground that wasn't
   hard, and for no others. So paving over paving adds nothing.
-- **Connecting.** Water is connected only by a chain of shared sides and culverts, all in water of one
-  area, back to water that's there today and stays. All the water that's joined to connected water in
-  this way is connected too. An area that has none of its own water left gets no credit. One that has
-  some left has some connected, and one that has had none filled has none cut off.
+- **Connecting.** Today's water is small just if all that's joined to it today, in its area, rounds to
+  less than 25.0 m². Water is connected only by a chain of shared sides and culverts, all in water of
+  one area, back to water that's there today, isn't small and stays. All the water that's joined to
+  connected water in this way is connected too. An area that has none of its own water left gets no
+  credit. One that has some left has some connected, and one that has had none filled has none cut off.
 - **The quantities.** An area is credited with all its new water that's connected, and no other.
-  Filled water is its water that's gone, and cut-off water is what stays but isn't connected. New
-  banks add up the sides where its connected new water meets grass in some area. Banks lost are
-  today's, less those of the water that stays connected, and never below 0. Each is rounded to the
-  nearest 0.1, and each area's come from this plan's own patches and connections.
+  Filled water is its water that's gone, and cut-off water is what stays but is neither connected nor
+  small. Where its connected new water meets grass in some area, the length that was found to have
+  room is in New banks, and the rest in Banks without room. Finding the room is only tested. Banks
+  lost are today's, less those of the water that stays and isn't cut off, and never below 0. Each is
+  rounded to the nearest 0.1, and each area's come from this plan's own patches and connections.
 - **The sum.** Each line is its quantity at its own rate, with debts rounded up and credits down. That
   never hides a shortfall, and adds less than 0.6 m² to one. Cubic meters are right to the nearest 0.01.
-- **Mowing strips.** A building or a new pond is reported just if one of its patches is nearer to a
-  patch of ditch than the bank and the strip allow, and one of the two is new. It's never said to
-  leave more room than it does. The bank has its own area's height, and the new slope only where the
-  water is new. Measuring the distance between two patches is only tested.
+- **Mowing strips.** A new pond is reported just if one of its patches is nearer to a patch of ditch
+  than the bank and the strip allow. Just those ponds have a strip, with the new pond water that's
+  joined to them. A building is reported just if it's that near to a ditch or to such a pond, and one
+  of the two is new. Neither is said to leave more room than it does. The bank has its own area's
+  height, or else the obstacle's, and the new slope only where the water is new. Measuring the
+  distance between two patches is only tested.
 
 ### Checked as it runs
 
@@ -149,20 +162,25 @@ and verdict that the page is given to show.
   plain clipping. Their charges and credits are right to the rounding, and their shares to 0.1 m².
   Where a corner is within 2 mm of a side, the split is allowed 4 mm × the shape's perimeter more.
 - **Which part of a dammed ditch is kept,** and that the rest is lost. Generated sites are checked
-  against a model that counts squares, for every quantity that enters the balance.
-- **The lengths of the sides that make up the banks.** Slanting and almost level sides are checked
-  against a model that walks along them. Sites have to keep their banks when they're flipped, turned
-  by any angle, or drawn 1 mm out.
+  against a model that counts squares, for every quantity that enters the balance, and for the
+  shapes that need a dam.
+- **The lengths of the sides that make up the banks, and how much of each has room.** Slanting and
+  almost level sides are checked against a model that walks along them, and straight out from them.
+  Sites have to keep their banks, with room and without, when they're flipped, turned by any angle,
+  or drawn 1 mm out. They have to need the same dams at any angle, too.
 - **The distance from an obstacle to a ditch,** and which of several stacked shapes is named.
   Generated sites, with generated rules, match a model that measures between cells: exactly when
   they're square to the map, and to within 3 mm at any other angle.
 - Advice other than a pond in a strip, the size given for ground outside the areas, the order of the
   findings, that a pond is grown by no more than it needs, and editing. A pond is only grown about
-  its middle, so one that has to grow off its culvert is said to have no room.
-- All that the page shows and does. Page tests read back its figures, lists, verdict and drawing.
+  its middle, so one that has to grow off its culvert is said to have no room. Near paving or a
+  building, it may be grown past a smaller size at which its bank still had room.
+- All that the page shows and does, and how it reads a typed number. Page tests read back its
+  figures, lists, verdict and drawing. The owner's cases are in site/src/permits.tests.
 
 Printing was checked by eye. The site reaches 2 km each way from its origin. An edit to the example
-took one frame, and an edit to a plan of 220 overlapping shapes took about a third of a second.
+took one frame, and an edit to a plan of 220 overlapping shapes took from a fifth of a second to
+two thirds, the longer when they all slant.
 
 ## The code
 
