@@ -41,7 +41,7 @@ From the brief:
 4. Paving over existing paving adds no demand.
 5. No building may stand in a mowing strip.
 
-The brief leaves the rest open, and the owner has settled it as follows, apart from three details
+The brief leaves the rest open, and the owner has settled it as follows, apart from the details
 marked †, which are the page's own reading. Saved plans and plan files are judged by today's rules,
 whenever they were drawn.
 
@@ -55,6 +55,10 @@ whenever they were drawn.
   ditch also fills it. A roof on hard ground adds no demand either, and taking paving away earns
   nothing. A ditch that a pond is drawn over stays a ditch, and keeps its strips, even with a fill or
   paving between an existing ditch and the pond.
+- **Holes** are no part of their shape, in the balance, on the map or for a click. An island has
+  banks, a courtyard is no roof, and an area's hole is outside that area. They only come from an
+  import, and are moved, turned, resized, grown and duplicated with their shape. A hole never adds
+  ground, even where it overlaps another or sticks out of the outline †.
 - **Touching.** A point touches whatever is within 2 mm of it, in any direction. A corner that
   close to another becomes one with it, a side is bent through a corner that close to it, and a
   culvert reaches water that close to its end. That closes the hairline gaps that turning a shape
@@ -70,12 +74,15 @@ whenever they were drawn.
 - **Dams.** If the plan cuts a body of an area's own water in two, the smaller part is lost unless
   it's joined up again. Of two parts that differ by less than 0.1 m², the one with more new water
   joined to it is kept, or else the one with more bank, or else the larger, or else the one whose new
-  banks have more room †.
+  banks have more room.
 - **New water may not join two levels.** It needs a dam if it shares a side with water in another
   area, or with existing water outside every area, or if an existing culvert joins it to either. It
-  also does if it crosses a gap between two areas' water, however narrow †. Its ground is still
-  split and credited. Existing water that crosses a boundary only gets advice, as if a weir stood
-  there, so new water may open onto it within one area.
+  also does if it crosses a gap between two areas' water, however narrow, or if it shares a side
+  with a body under 25 m² that shares one with another area's water, or with existing water outside
+  every area. That body is measured as it is today, but a dam in it parts the two levels, unless a
+  culvert leads through the dam †. The new water's ground is still split and credited. A larger body
+  that crosses a boundary only gets advice, as if a weir stood there, so new water may open onto it
+  within one area.
 - **Banks** lie where water meets grass in the areas. Against paving or a building there's taken to
   be a wall. The face of a dam makes up for lost banks, but never earns credit. Each stretch counts
   once, for the area that its water is in. Their lengths are within 0.1 m of what's drawn, whichever
@@ -91,11 +98,57 @@ whenever they were drawn.
   height from the area that the building or pond is in. Where that's outside too, the strip starts at
   the waterline.
 - **A new pond in a ditch's strip** gets advice, and a strip of its own all round, as a new ditch has.
-  That takes in all of the pond's new water, even beyond a road that divides it †, and all new
+  That takes in all of the pond's new water, even beyond a road that divides it, and all new
   pond water that's joined to that by shared sides. Other ponds have no strip.
 - **The verdict.** A plan fails if an area is short, a building is in a strip, or new water joins two
   levels. It also fails if a proposed shape counts for 0.05 m² or more outside every area, or a new
   culvert leads from an area's water to water that isn't in that area. Any other finding is advice.
+
+## Import and export
+
+**Import** reads a GeoJSON FeatureCollection in RD meters: x east, y north, and any height ignored.
+Before anything changes, a dialog counts the shapes of each kind, and lists each feature that's left
+out, and why. Shapes go on top, in the file's order, and one Undo reverses an import.
+
+- **New plan** has the same rules and only these shapes. It takes its title from the file's name †.
+- **Add to this plan** keeps all that's there.
+- **Replace the proposal** first removes every proposed shape, and leaves out the file's areas and
+  existing shapes. It never changes the existing site, the levels or the rules.
+
+**The file's form.**
+
+    {"type": "FeatureCollection", "features": [
+      {"type": "Feature",
+       "properties": {"kind": "Water level area", "name": "East", "level": -2.5, "bank_height": 1, "rise": 0.2},
+       "geometry": {"type": "Polygon", "coordinates": [
+         [[120100, 450000], [120200, 450000], [120200, 450100], [120100, 450100], [120100, 450000]]]}}]}
+
+- `kind` is a tool's label, in any letter case: Building, Paving, Pond, New ditch, Filled ditch,
+  Culvert, Water level area, Existing ditch, Existing pond, Existing building, Existing paving or
+  Existing culvert. For features with no such kind, pick one kind for them all, or leave them out.
+- `name` names the shape, or else it's named as a drawn one.
+- An area takes `level`, `bank_height` and `rise`, rounded to centimeters. Where one is missing or
+  null it gets the blank site's, and the dialog names that area.
+- A culvert is a LineString, of which the ends count. Any other shape is a Polygon, or one part of a
+  MultiPolygon, wound either way, and with any holes. Other geometry is left out, and so is a shape
+  with no size. Corners are rounded to millimeters.
+
+**Position.** A plan's first import ties it to RD. East 0, South 0 becomes the middle of the imported
+shapes' bounds, rounded down to whole meters. That origin is saved, and later imports line up with
+it. The sheet gives it, and a selected shape gives its chosen corner in RD. Older plans open untied.
+
+**The limits.** The whole import is refused, with the reason and any feature at fault, if:
+
+- the file isn't a FeatureCollection, or nothing in it is taken;
+- a shape that's taken has a coordinate outside RD (x from -7,000 to 300,000, y from 289,000 to
+  629,000), or more than 2 km east, west, north or south of the origin;
+- an area's level isn't a number from -20 to 400, or its bank height or rise from 0.01 to 10. That's
+  judged after rounding, and only for an area that's taken †;
+- the plan would have over 10,000 corners, with its holes' corners, and without a ring's closing
+  repeat.
+
+**Export** writes every shape in that same form, marked as EPSG:28992. Imported as a new plan, under
+the same rules, it has the same figures and verdict. An untied plan has to import something first.
 
 ## What's proved, and what's tested
 
