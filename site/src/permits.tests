@@ -59,7 +59,10 @@ test "a pond earns nothing through a centimeter of the next area's ditch" {
   sheet = sheet_for([placed(:pond, 100.0, 10.0, 20.0, 20.0)], ditch_length: 100.01)
   expect sheet.lines
     == ["Banks lost 4.0 m × 1.5 × 0.30 m ÷ 2 0.9", "Isolated water 400.0 m², earns no credit 0.0"]
-  expect sheet.problems == ["Water level area 1 needs 0.9 m² more open water."]
+  expect sheet.problems == [
+    "Water level area 1 needs 0.9 m² more open water.",
+    "Pond 3 joins two water levels, so a dam is needed.",
+  ]
 }
 
 fn east_ditch() -> Sketch { placed(:existing_ditch, 105.0, 10.0, 95.0, 4.0) }

@@ -23,12 +23,16 @@ pub fn needed(plan: Plan, survey: Survey) -> List<Link> {
     })
   })
 
-  direct + bridges
+  direct + bridges + through_small_water(plan, survey)
+}
+
+pub spec fn joins_two_levels(plan: Plan, survey: Survey, link: Link) -> Bool {
+  leads_to_another_level(plan, survey, link) or opens_onto_an_overshoot(plan, survey, link)
 }
 
 // Whether the link leads from new water into another area's water, or into existing water outside
 // every area. Or else it leads into an area, from new water outside that also opens into another.
-pub spec fn joins_two_levels(plan: Plan, survey: Survey, link: Link) -> Bool {
+spec fn leads_to_another_level(plan: Plan, survey: Survey, link: Link) -> Bool {
   if not is_opening(plan, survey, link) { return false }
 
   patches = survey.patches
@@ -48,11 +52,6 @@ pub spec fn joins_two_levels(plan: Plan, survey: Survey, link: Link) -> Bool {
 pub spec fn is_opening(plan: Plan, survey: Survey, link: Link) -> Bool {
   from = survey.patches.get(link.a)?.ground else return false
   to = survey.patches.get(link.b)?.ground else return false
-  back = Link { a: link.b, b: link.a }
-  shares_a_side = any contact in survey.contacts {
-    [link, back].has(Link { a: contact.a, b: contact.b })
-  }
-
   is_piped = any shape in plan.shapes {
     shape.kind.is_culvert() and leads_through(shape, survey.patches, link)
   }
@@ -60,7 +59,71 @@ pub spec fn is_opening(plan: Plan, survey: Survey, link: Link) -> Bool {
   from.before is :grass | :paving | :roof
     and from.after is :ditch | :pond
     and to.after is :ditch | :pond
-    and (shares_a_side or is_piped)
+    and (shares_a_side(survey, link) or is_piped)
+}
+
+pub spec fn shares_a_side(survey: Survey, link: Link) -> Bool {
+  any contact in survey.contacts {
+    [link, Link { a: link.b, b: link.a }].has(Link { a: contact.a, b: contact.b })
+  }
+}
+
+// Whether the link is a side that new water shares with a body under 25 m², and what's left of that
+// body leads to a side that it shares with water at another level.
+spec fn opens_onto_an_overshoot(plan: Plan, survey: Survey, link: Link) -> Bool {
+  from = survey.patches.get(link.a)?.ground else return false
+  from.before is :grass | :paving | :roof
+    and from.after is :ditch | :pond
+    and shares_a_side(survey, link)
+    and any far: Link {
+      is_overshoot(plan, survey, far)
+        and flow.are_linked(link.b, far.a, water.links_in_bodies(plan, survey))
+    }
+}
+
+// Whether the link is a side that leads from a body under 25 m² into another area's water, or into
+// existing water outside every area.
+pub spec fn is_overshoot(plan: Plan, survey: Survey, link: Link) -> Bool {
+  own = survey.patches.get(link.a)?.ground else return false
+  other = survey.patches.get(link.b)?.ground else return false
+  shares_a_side(survey, link)
+    and own.area is not none
+    and own.before is :ditch | :pond
+    and water.size_of_body(plan, survey, link.a) < 24_950_000
+    and own.after is :ditch | :pond
+    and other.after is :ditch | :pond
+    and other.area != own.area
+    and (other.area is not none or other.before is :ditch | :pond)
+}
+
+// A survey often overshoots a boundary, and the scrap of ditch beyond it is no weir.
+fn through_small_water(plan: Plan, survey: Survey) -> List<Link> {
+  claim every link: Link {
+    result.has(link) == opens_onto_an_overshoot(plan, survey, link)
+  }
+
+  patches = survey.patches
+  sides = shared_sides(survey)
+  is_small = water.find_small(plan, survey)
+  var is_overshot = List.filled(patches.size, false)
+  for side in sides {
+    (own, other) = (patches[side.a].ground, patches[side.b].ground)
+    if is_small[side.a]
+        and own.after.is_water()
+        and other.after.is_water()
+        and is_other_level(own, other) {
+      is_overshot[side.a] = true
+    }
+  }
+
+  is_reached = flow.reached(is_overshot, water.links_in_bodies(plan, survey))
+  sides.filter(side => patches[side.a].ground.is_new_water() and is_reached[side.b])
+}
+
+fn shared_sides(survey: Survey) -> List<Link> {
+  claim every link: Link { result.has(link) == shares_a_side(survey, link) }
+
+  both_ways(survey.contacts.map(contact => Link { a: contact.a, b: contact.b }))
 }
 
 // A new culvert that leaves an area is a problem of its own, and one that ends on a boundary hasn't
@@ -76,7 +139,7 @@ fn openings(plan: Plan, survey: Survey) -> List<Link> {
   claim every link: Link { result.has(link) == is_opening(plan, survey, link) }
 
   patches = survey.patches
-  touching = both_ways(survey.contacts.map(contact => Link { a: contact.a, b: contact.b }))
+  touching = shared_sides(survey)
   culverts = plan.shapes.filter(shape => shape.kind.is_culvert())
   piped = culverts.flat_map(culvert => through(culvert, patches))
   prove every link: Link {
@@ -106,11 +169,11 @@ fn both_ways(links: [Link]) -> List<Link> {
   links + links.map(link => Link { a: link.b, b: link.a })
 }
 
-fn is_other_level(new: Ground, other: Ground) -> Bool {
+fn is_other_level(own: Ground, other: Ground) -> Bool {
   if other.area is none {
     other.before.is_water()
   } else {
-    new.area is not none and new.area != other.area
+    own.area is not none and own.area != other.area
   }
 }
 

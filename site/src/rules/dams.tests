@@ -55,3 +55,40 @@ test "new water doesn't get between two levels by a crack between their areas" {
   expect named(site(areas + ponds[..] + cracks[..])) == [4, 5]
   expect named(site(areas + ponds[..] + cracks[..1])) == []
 }
+
+// The west area's ditch runs on into the east one, where a pond lies over its end.
+fn overshot(meters: F64, more: [Sketch] = []) -> List<Int> {
+  named(
+    polder(
+      [placed(:existing_ditch, 0.0, 50.0, 100.0 + meters, 4.0)]
+        + more
+        + [box(:pond, 104, 50, 120, 54)]
+    )
+  )
+}
+
+test "a body under 25 m² is no weir between new water and the next area's" {
+  expect overshot(4.0) == [5] and overshot(6.23) == [5]
+  expect overshot(6.24) == []
+  expect overshot(3.9) == []
+}
+
+test "nor is it one between new water and existing water outside every area" {
+  pond = box(:pond, 1, 50, 10, 60)
+  expect named(polder([box(:existing_ditch, -20, 50, 1, 54), pond])) == [5]
+  expect named(polder([box(:existing_ditch, 0, 50, 1, 54), pond])) == []
+}
+
+test "a dam in the small body or beyond it parts the levels, unless a culvert leads through it" {
+  dam = box(:fill, 101, 49, 102, 55)
+  expect overshot(5.0, more: [dam]) == []
+  expect overshot(5.0, more: [box(:fill, 99, 49, 100, 55)]) == []
+  expect overshot(5.0, more: [dam, sites.polygon(:culvert, [(100.5, 52.0), (103.0, 52.0)])]) == [7]
+}
+
+test "the small body takes in what an existing culvert joins to it, but not what a new one does" {
+  puddle = box(:existing_pond, 102, 50, 104, 54)
+  ends = [(100.5, 52.0), (103.0, 52.0)]
+  expect overshot(1.0, more: [puddle, sites.polygon(:existing_culvert, ends)]) == [7]
+  expect overshot(1.0, more: [puddle, sites.polygon(:culvert, ends)]) == []
+}

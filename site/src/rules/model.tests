@@ -220,8 +220,26 @@ fn areas_bridged(blocks: [Block], start: Spot) -> Set<Int> {
   areas
 }
 
+// Whether this is what's left of a small body, and that shares a side with water at another level.
+// Such a body has two squares at most, so a dam can't leave it in parts.
+fn overshoots(blocks: [Block], spot: Spot) -> Bool {
+  own = square_at(blocks, spot)
+  if own.area is none or own.before != :pond or own.after != :pond or not is_small(blocks, spot) {
+    return false
+  }
+
+  left = body_at(blocks, spot, false).keys().filter(wet => square_at(blocks, wet).after == :pond)
+  left.flat_map(beside).map(next => square_at(blocks, next)).any(other => {
+    other.after == :pond
+      and other.area != own.area
+      and (other.area is not none or other.before == :pond)
+  })
+}
+
 fn needs_a_dam(blocks: [Block], spot: Spot) -> Bool {
   own = square_at(blocks, spot)
+  if is_new_water(own) and beside(spot).any(next => overshoots(blocks, next)) { return true }
+
   is_new_water(own) and openings(blocks, spot).any(next => {
     other = square_at(blocks, next)
     if other.area is none { return other.before == :pond }
@@ -234,8 +252,17 @@ fn needing_dams(plan: Plan) -> List<Int> {
   named.map(finding => finding.subject()).sorted()
 }
 
-test "just the shapes that join two levels are told to have a dam" (drawn: [Block; 7]) {
-  blocks = on_site(drawn, false)
+test "just the shapes that join two levels are told to have a dam" (
+  drawn: [Block; 7],
+  is_overshot: Bool,
+) {
+  overshoot: List<Block> = if is_overshot {
+    [Block { kind: :existing_ditch, from: (0, 5), to: (6, 5) }]
+  } else {
+    []
+  }
+
+  blocks = on_site(overshoot + drawn, false)
   spots = List.filled_by(side * side, i => (i % side, i / side))
   expected = spots.filter(spot => needs_a_dam(blocks, spot)).filter_map(spot => {
     blocks.find_last_where(block => block.kind is :pond | :ditch and block.covers(spot))

@@ -73,6 +73,31 @@ fn links_today(plan: Plan, survey: Survey) -> List<Link> {
   open_links(survey.patches, joins(plan, survey, :today), :today)
 }
 
+// The joins that hold each of today's bodies together once the plan is built. A dam parts a body,
+// and a new culvert may join it up again, but doesn't make two bodies into one.
+pub fn links_in_bodies(plan: Plan, survey: Survey) -> List<Link> {
+  claim every link: Link {
+    result.has(link)
+      == (is_joined(plan, survey, link.a, link.b, :planned)
+        and flow.are_linked(link.b, link.a, links_today(plan, survey))
+        and [link.a, link.b].all(i => survey.patches.get(i)?.ground.is_kept_water() == true))
+  }
+
+  patches = survey.patches
+  today = links_today(plan, survey)
+  culverts = plan.shapes.filter(shape => shape.kind == :culvert)
+  piped = culverts.flat_map(culvert => culvert_joins(culvert, patches, :planned))
+  rejoined = piped.filter(link => {
+    is_kept(patches, link) and flow.reached_from(link.a, patches.size, today)[link.b]
+  })
+
+  today.filter(link => is_kept(patches, link)) + rejoined
+}
+
+fn is_kept(patches: [Patch], link: Link) -> Bool {
+  patches[link.a].ground.is_kept_water() and patches[link.b].ground.is_kept_water()
+}
+
 // Says for each patch whether it's water that will be connected.
 pub fn find_connected(plan: Plan, survey: Survey, is_small: [Bool]) -> List<Bool> {
   proved require marks_small_water(is_small, plan, survey)
