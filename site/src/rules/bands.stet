@@ -11,61 +11,76 @@ pub data Cut { outline: Size, side: Size, line: Segment, x: Int }
 
 const picometers_per_millimeter = 1e9
 
-// The part of a band between two cuts. `is_inside` has an entry for each outline.
-pub data Slice { left: Cut, right: Cut, is_inside: List<Bool> }
+// The part of a band between two cuts. `inside` has the outlines that it's in, in order.
+pub data Slice { left: Cut, right: Cut, inside: List<Size> }
 
 pub data Band { top: F64, bottom: F64, slices: List<Slice> }
 
 data Side { id: Size, outline: Size, line: Segment }
 
-// The bands run from north to south, and each begins where the one before it ends.
-pub fn cut_up(outlines: [List<Point>]) -> List<Band> {
+// The bands of a large plan wouldn't fit in memory together, so each is cut when it's asked for.
+// `near` has the sides that reach into each block of bands.
+pub type Bands { limits: List<F64>, near: List<List<Side>> }
+
+const bands_per_block = 32
+
+pub fn cut_up(outlines: [List<Point>]) -> Bands {
   var sides = List<Side>()
   for outline, corners in outlines {
     for line in geometry.sides(corners) { sides.push(Side { id: sides.size, outline, line }) }
   }
 
   limits = band_limits(sides)
-  var bands = List<Band>()
-  for i in 1..limits.size {
-    (top, bottom) = (limits[i - 1], limits[i])
-    if top == bottom { continue }
-
-    cuts = sides.filter_map(side => side.cut(top, bottom))
-    bands.push(Band {
-      top,
-      bottom,
-      slices: slice_band(cuts.sorted_by(cut => cut.x), outlines.size),
-    })
+  var near = List.filled(limits.size / bands_per_block + 1, List<Side>())
+  for side in sides {
+    first = limits.partition_point(y => y < F64(side.line.top()))
+    last = limits.partition_point(y => y < F64(side.line.bottom()))
+    for block in first / bands_per_block..=last / bands_per_block { near[block].push(side) }
   }
 
-  bands
+  Bands { limits, near }
 }
 
-// They're in order, and may repeat.
+pub fn Bands.count(self) -> Size { max(0, @limits.size - 1) }
+
+// The bands run from north to south, and each begins where the one before it ends.
+pub fn Bands.at(self, index: Int) -> Band {
+  (top, bottom) = (@limits[index], @limits[index + 1])
+  cuts = @near[index / bands_per_block].filter_map(side => side.cut(top, bottom))
+  Band { top, bottom, slices: slice_band(cuts.sorted_by(cut => cut.x)) }
+}
+
+// They're in order, and none repeats.
 fn band_limits(sides: [Side]) -> List<F64> {
-  var limits = List<F64>()
-  for i, side in sides {
-    limits.push(F64(side.line.from.y))
-    for earlier in sides[..i] {
-      if side.line.crossing_y(earlier.line) is some(y) { limits.push(y) }
+  var found = List<F64>(), open = List<Segment>()
+  for line in sides.map(side => side.line).sorted_by(line => line.top()) {
+    found.push(F64(line.from.y))
+    open.retain(earlier => earlier.bottom() >= line.top())
+    for earlier in open {
+      if line.crossing_y(earlier) is some(y) { found.push(y) }
     }
+
+    open.push(line)
   }
 
-  limits.sort_with((a, b) => a < b)
+  found.sort_with((a, b) => a < b)
+  var limits = List<F64>()
+  for y in found {
+    if limits.last() != y { limits.push(y) }
+  }
+
   limits
 }
 
 fn Side.cut(self, top: F64, bottom: F64) -> Cut? {
-  (from, to) = (@line.from, @line.to)
-  if F64(min(from.y, to.y)) > top or F64(max(from.y, to.y)) < bottom { return none }
+  if F64(@line.top()) > top or F64(@line.bottom()) < bottom { return none }
 
   x = geometry.rounded(@line.x_at((top + bottom) / 2.0) * picometers_per_millimeter)
   Cut { outline: @outline, side: @id, line: @line, x }
 }
 
 // Walks along a band from west to east. Each cut leads into its outline, or out of it again.
-fn slice_band(cuts: [Cut], outline_count: Size) -> List<Slice> {
+fn slice_band(cuts: [Cut]) -> List<Slice> {
   proved require every i in 0..cuts.size {
     every j in 0..i { cuts[j].x <= cuts[i].x }
   }
@@ -82,9 +97,9 @@ fn slice_band(cuts: [Cut], outline_count: Size) -> List<Slice> {
     every cut in cuts { cut.x <= slice.left.x or cut.x >= slice.right.x }
   }
 
-  claim every slice in result { knows_its_outlines(slice, cuts, outline_count) }
+  claim every slice in result { knows_its_outlines(slice, cuts) }
 
-  var slices = List<Slice>(), is_inside = List.filled(outline_count, false)
+  var slices = List<Slice>(), inside = List<Size>()
   for i, right in cuts {
     invariant if i > 0 and cuts[0].x < cuts[i - 1].x {
       slices.first()?.left.x == cuts[0].x and slices.last()?.right.x == cuts[i - 1].x
@@ -92,27 +107,44 @@ fn slice_band(cuts: [Cut], outline_count: Size) -> List<Slice> {
       slices.is_empty()
     }
 
-    invariant is_inside.size == outline_count and every outline in 0..outline_count {
-      is_inside[outline] == (cuts[..i].count(cut => cut.outline == outline) % 2 == 1)
+    invariant is_in_order(inside) and every outline: Size {
+      inside.has(outline) == (cuts[..i].count(cut => cut.outline == outline) % 2 == 1)
     }
 
-    invariant every slice in slices { knows_its_outlines(slice, cuts, outline_count) }
+    invariant every slice in slices { knows_its_outlines(slice, cuts) }
 
     if i > 0 and cuts[i - 1].x < right.x {
       proof cuts_to_the_west(cuts, i)
-      slices.push(Slice { left: cuts[i - 1], right, is_inside })
+      slices.push(Slice { left: cuts[i - 1], right, inside })
     }
 
-    is_inside[right.outline] = not is_inside[right.outline]
+    cross(right.outline, edit inside)
   }
 
   slices
 }
 
+fn cross(outline: Size, edit inside: List<Size>) {
+  proved require is_in_order(inside)
+  claim is_in_order(inside)
+  claim every other: Size {
+    inside.has(other) == ((old inside).has(other) != (other == outline))
+  }
+
+  at = inside.find_where(other => other >= outline) else inside.size
+  if inside.get(at) == outline { _ = inside.remove(at) } else { inside.insert(at, outline) }
+}
+
+spec fn is_in_order(outlines: [Size]) -> Bool {
+  every i in 0..outlines.size {
+    every j in 0..i { outlines[j] < outlines[i] }
+  }
+}
+
 // A point is inside an outline if an odd number of its sides lie to the west.
-spec fn knows_its_outlines(slice: Slice, cuts: [Cut], outline_count: Int) -> Bool {
-  slice.is_inside.size == outline_count and every outline in 0..outline_count {
-    slice.is_inside[outline]
+spec fn knows_its_outlines(slice: Slice, cuts: [Cut]) -> Bool {
+  is_in_order(slice.inside) and every outline: Size {
+    slice.inside.has(outline)
       == (cuts.count(cut => cut.outline == outline and cut.x <= slice.left.x) % 2 == 1)
   }
 }
@@ -134,7 +166,5 @@ pub fn Band.size_of(self, slice: Slice) -> Int {
 
 // Whether this slice lies between the same two sides, and in the same outlines, as one above it.
 pub fn Slice.carries_on(self, upper: Slice) -> Bool {
-  @left.side == upper.left.side
-    and @right.side == upper.right.side
-    and @is_inside == upper.is_inside
+  @left.side == upper.left.side and @right.side == upper.right.side and @inside == upper.inside
 }

@@ -8,9 +8,15 @@ import ./touching
 pub fn is_drawable(kind: Kind, corners: [Point]) -> Bool {
   if kind.is_culvert() { return corners.size == 2 and corners[0] != corners[1] }
 
+  if corners.size < 3 { return false }
+
   // It's cut up as the survey will cut it, so that nothing is taken which would measure nothing.
-  corners.size >= 3 and bands.cut_up(touching.welded([corners]))
-    .any(band => { band.slices.any(slice => slice.is_inside[0]) })
+  cut = bands.cut_up(touching.welded([corners]))
+  for i in 0..cut.count() {
+    if cut.at(i).slices.any(slice => slice.inside == [0]) { return true }
+  }
+
+  false
 }
 
 // A shape for this plan, with an id and a name that no other has.

@@ -43,6 +43,8 @@ pub fn Point.distance_to(self, other: Point) -> F64 {
   (across * across + down * down).sqrt()
 }
 
+pub fn Segment.top(self) -> Int { min(@from.y, @to.y) }
+pub fn Segment.bottom(self) -> Int { max(@from.y, @to.y) }
 pub fn Segment.length(self) -> F64 { @from.distance_to(@to) }
 
 pub fn Segment.millimeters(self) -> Int {
@@ -86,8 +88,8 @@ pub fn Segment.progress_of(self, point: Point) -> Int {
 // isn't rounded, since along a side that's almost level, a millimeter of y is many meters of x.
 pub fn Segment.crossing_y(self, other: Segment) -> F64? {
   // Most pairs are far apart, and this is the quickest way to tell.
-  if max(@from.y, @to.y) < min(other.from.y, other.to.y) { return none }
-  if min(@from.y, @to.y) > max(other.from.y, other.to.y) { return none }
+  if max(@from.x, @to.x) < min(other.from.x, other.to.x) { return none }
+  if min(@from.x, @to.x) > max(other.from.x, other.to.x) { return none }
 
   (start, end) = (other.side_of(@from), other.side_of(@to))
   if not (are_opposite(start, end) and are_opposite(@side_of(other.from), @side_of(other.to))) {

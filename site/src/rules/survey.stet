@@ -1,5 +1,5 @@
 // Divides the site into patches that are the same throughout, and finds which of them touch water.
-import ./bands { Band, Slice }
+import ./bands { Band, Bands, Slice }
 import ./geometry { Point, Segment }
 import ./ground { Ground, Layer }
 import ./plan { Plan }
@@ -29,7 +29,7 @@ pub data Contact { a: Size, b: Size, length: Size, with_room: Size = 0 } where w
 pub data Survey { patches: List<Patch>, contacts: List<Contact> }
 
 // The slices of a band, and the patch that each became a part of.
-data Row { slices: [Slice], patches: List<Size> }
+data Row { slices: List<Slice>, patches: List<Size> }
 
 pub fn Survey.of(plan: Plan) -> Survey {
   spec drawn = plan.shapes.filter(shape => not shape.kind.is_culvert())
@@ -40,7 +40,7 @@ pub fn Survey.of(plan: Plan) -> Survey {
   // one stack of shapes to another.
   claim every stack: List<Layer> {
     size_of_patches(result.patches, stack)
-      == drawn_bands.sum(band => size_of_slices(band.slices, band, drawn_layers, stack))
+      == size_of_bands(drawn_bands, drawn_bands.count(), drawn_layers, stack)
   }
 
   claim lie_under(result.patches, drawn_layers)
@@ -50,14 +50,14 @@ pub fn Survey.of(plan: Plan) -> Survey {
   all_bands = bands.cut_up(touching.welded(surfaces.map(shape => shape.corners)))
 
   var survey = Survey { patches: [], contacts: [] }, above = Row { slices: [], patches: [] }
-  for at, band in all_bands {
+  for at in 0..all_bands.count() {
     invariant is_filed(above.slices, above.patches, survey.patches, layers)
     invariant lie_under(survey.patches, layers)
     invariant every stack: List<Layer> {
-      size_of_patches(survey.patches, stack)
-        == all_bands[..at].sum(done => size_of_slices(done.slices, done, layers, stack))
+      size_of_patches(survey.patches, stack) == size_of_bands(all_bands, at, layers, stack)
     }
 
+    band = all_bands.at(at)
     row = Row { slices: band.slices, patches: survey.add_band(band, above, layers) }
     survey.add_contacts_along(row, band)
     survey.add_contacts_between(above, row, band.top)
@@ -89,8 +89,12 @@ spec fn size_of_patches(patches: [Patch], stack: [Layer]) -> Int {
   patches.sum(patch => if patch.layers == stack { patch.size } else { 0 })
 }
 
+spec fn size_of_bands(all: Bands, count: Int, layers: [Layer], stack: [Layer]) -> Int {
+  range_list(0, count).sum(i => size_of_slices(all.at(i).slices, all.at(i), layers, stack))
+}
+
 spec fn size_of_slices(slices: [Slice], band: Band, layers: [Layer], stack: [Layer]) -> Int {
-  slices.sum(slice => if layers_over(slice.is_inside, layers) == stack {
+  slices.sum(slice => if layers_over(slice.inside, layers) == stack {
     band.size_of(slice)
   } else {
     0
@@ -98,18 +102,14 @@ spec fn size_of_slices(slices: [Slice], band: Band, layers: [Layer], stack: [Lay
 }
 
 // The shapes whose outlines a slice is in, from the bottom up.
-spec fn layers_over(is_inside: [Bool], layers: [Layer]) -> [Layer] {
-  claim every layer in result { layers.has(layer) }
-
-  top = layers.last() else return []
-  beneath = layers_over(is_inside, layers[..layers.size - 1])
-  if is_inside.get(layers.size - 1) == true { beneath + [top] } else { beneath }
+spec fn layers_over(inside: [Size], layers: [Layer]) -> [Layer] {
+  inside.filter_map(outline => layers.get(outline))
 }
 
 // Whether each slice has become part of a patch that lies under just the same shapes.
 spec fn is_filed(slices: [Slice], row: [Size], patches: [Patch], layers: [Layer]) -> Bool {
   row.size == slices.size and every i in 0..row.size {
-    row[i] < patches.size and patches[row[i]].layers == layers_over(slices[i].is_inside, layers)
+    row[i] < patches.size and patches[row[i]].layers == layers_over(slices[i].inside, layers)
   }
 }
 
@@ -123,7 +123,8 @@ fn Survey.add_band(edit self, band: Band, above: Row, layers: [Layer]) -> List<S
       == size_of_patches(old @patches, stack) + size_of_slices(band.slices, band, layers, stack)
   }
 
-  var row = List<Size>()
+  // The slices that carry on keep their order, so each search starts after the last one's find.
+  var row = List<Size>(), next = 0
   for at, slice in band.slices {
     // A slice only ever adds to a patch that's under the same shapes, which is why no ground moves.
     invariant is_filed(band.slices[..at], row, @patches, layers)
@@ -134,9 +135,11 @@ fn Survey.add_band(edit self, band: Band, above: Row, layers: [Layer]) -> List<S
           + size_of_slices(band.slices[..at], band, layers, stack)
     }
 
-    if above.slices.find_where(upper => slice.carries_on(upper)) is some(i) {
-      @patches[above.patches[i]].lengthen(slice, band)
-      row.push(above.patches[i])
+    if above.slices[next..].find_where(upper => slice.carries_on(upper)) is some(skipped) {
+      patch = above.patches[next + skipped]
+      @patches[patch].lengthen(slice, band)
+      row.push(patch)
+      next += skipped + 1
     } else {
       row.push(@patches.size)
       @patches.push(Patch.of(slice, band, layers))
@@ -147,14 +150,10 @@ fn Survey.add_band(edit self, band: Band, above: Row, layers: [Layer]) -> List<S
 }
 
 fn Patch.of(slice: Slice, band: Band, all_layers: [Layer]) -> Patch {
-  claim result.layers == layers_over(slice.is_inside, all_layers)
+  claim result.layers == layers_over(slice.inside, all_layers)
   claim result.size == band.size_of(slice)
 
-  var layers = List<Layer>()
-  for i, layer in all_layers {
-    if slice.is_inside[i] { layers.push(layer) }
-  }
-
+  layers = slice.inside.map(outline => all_layers[outline])
   Patch {
     left: slice.left.line,
     right: slice.right.line,
