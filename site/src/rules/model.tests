@@ -19,25 +19,41 @@ const rules = Rules { new_slope: 7.5 }
 type Position = Int where 0 <= it < side
 type Spot = (Int, Int)
 
-// A rectangle that takes in both of these squares, or a culvert between their middles.
-data Block { kind: Kind, from: (Position, Position), to: (Position, Position) }
+// A rectangle that takes in both of these squares, or a culvert between their middles. Its
+// holes are such rectangles too, and may lie anywhere.
+data Block { kind: Kind, from: (Position, Position), to: (Position, Position), holes: Holes = [] }
+data Cutout { from: (Position, Position), to: (Position, Position) }
+type Holes = List<Cutout> where it.size <= 2
+
 data Square { area: Int?, before: Cover, after: Cover }
 
 fn Block.sketch(self) -> Sketch {
-  ((x1, y1), (x2, y2)) = (@from, @to)
   if @kind.is_culvert() {
     ends =
       [@from, @to].map(((x, y)) => (F64(meters) * (F64(x) + 0.5), F64(meters) * (F64(y) + 0.5)))
     return sites.polygon(@kind, ends)
   }
 
+  Sketch {
+    kind: @kind,
+    corners: outline(@from, @to),
+    holes: @holes.map(hole => outline(hole.from, hole.to)),
+  }
+}
+
+fn outline(from: (Position, Position), to: (Position, Position)) -> List<Point> {
+  ((x1, y1), (x2, y2)) = (from, to)
   (left, top, right, bottom) = (min(x1, x2), min(y1, y2), max(x1, x2) + 1, max(y1, y2) + 1)
-  sites.box(@kind, meters * left, meters * top, meters * right, meters * bottom)
+  sites.box(:area, meters * left, meters * top, meters * right, meters * bottom).corners
 }
 
 fn Block.covers(self, spot: Spot) -> Bool {
-  min(@from.0, @to.0) <= spot.0 <= max(@from.0, @to.0)
-    and min(@from.1, @to.1) <= spot.1 <= max(@from.1, @to.1)
+  is_between(spot, @from, @to) and not @holes.any(hole => is_between(spot, hole.from, hole.to))
+}
+
+fn is_between(spot: Spot, from: (Position, Position), to: (Position, Position)) -> Bool {
+  min(from.0, to.0) <= spot.0 <= max(from.0, to.0)
+    and min(from.1, to.1) <= spot.1 <= max(from.1, to.1)
 }
 
 fn square_at(blocks: [Block], spot: Spot) -> Square {

@@ -55,14 +55,20 @@ pub Kind is Json
 pub fn Kind.is_culvert(self) -> Bool { self is :culvert | :existing_culvert }
 
 // Water is outlined at its waterline. A culvert is a pipe, whose two corners are its ends.
-// Only an area uses its `levels`.
+// Only an area uses its `levels`. The ground in any of the `holes` is no part of the shape.
 pub data Shape is Json {
   key id: Int,
   name: Text,
   kind: Kind,
   corners: List<Point>,
   levels: Levels = Levels {},
-} where if kind.is_culvert() { corners.size == 2 } else { corners.size >= 3 }
+  holes: List<Hole> = [],
+} where if kind.is_culvert() { corners.size == 2 and holes.is_empty() } else { corners.size >= 3 }
+
+pub type Hole = List<Point> where it.size >= 3
+
+// The outline, and then the holes.
+pub fn Shape.rings(self) -> List<List<Point>> { [@corners] + @holes.map(hole => hole) }
 
 // Where shapes overlap, a later one lies on top of an earlier one.
 pub data Plan is Json { title: Text, rules: Rules = Rules {}, shapes: List<Shape> }

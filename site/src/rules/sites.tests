@@ -1,8 +1,12 @@
 // Small sites for the tests of the rules. Positions are in meters.
 import ./geometry { Point }
-import ./plan { Kind, Plan, Shape }
+import ./plan { Hole, Kind, Plan, Shape }
 
-pub data Sketch { kind: Kind, corners: List<Point> }
+pub data Sketch { kind: Kind, corners: List<Point>, holes: List<Hole> = [] }
+
+pub fn Sketch.with_hole(self, left: F64, top: F64, width: F64, depth: F64) -> Sketch {
+  Sketch { ..self, holes: @holes + [placed(@kind, left, top, width, depth).corners] }
+}
 
 pub fn polygon(kind: Kind, points: [(F64, F64)]) -> Sketch {
   Sketch { kind, corners: points.map(((x, y)) => Point.in_meters(x, y)) }
@@ -32,6 +36,7 @@ pub fn site(sketches: [Sketch]) -> Plan {
       name: "{sketch.kind.label} {id}",
       kind: sketch.kind,
       corners: sketch.corners,
+      holes: sketch.holes,
     })
   }
 
@@ -44,12 +49,17 @@ pub fn redrawn(plan: Plan, move: fn(F64, F64) -> (F64, F64)) -> Plan {
     ..plan,
     shapes: plan.shapes.map(shape => Shape {
       ..shape,
-      corners: shape.corners.map(corner => {
-        (x, y) = move(F64(corner.x), F64(corner.y))
-        Point.nearest(x, y)
-      }),
+      corners: redrawn_ring(shape.corners, move),
+      holes: shape.holes.map(hole => redrawn_ring(hole, move)),
     }),
   }
+}
+
+fn redrawn_ring(corners: [Point], move: fn(F64, F64) -> (F64, F64)) -> List<Point> {
+  corners.map(corner => {
+    (x, y) = move(F64(corner.x), F64(corner.y))
+    Point.nearest(x, y)
+  })
 }
 
 // Rounding its corners parts the sides that a turned site had in common, by a millimeter or so.

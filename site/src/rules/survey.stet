@@ -2,7 +2,7 @@
 import ./bands { Band, Bands, Slice }
 import ./geometry { Point, Segment }
 import ./ground { Ground, Layer }
-import ./plan { Plan }
+import ./plan { Plan, Shape }
 import ./room
 import ./touching
 
@@ -31,34 +31,35 @@ pub data Survey { patches: List<Patch>, contacts: List<Contact> }
 // The slices of a band, and the patch that each became a part of.
 data Row { slices: List<Slice>, patches: List<Size> }
 
+// The outline of a shape, or of one of its holes.
+data Ring { layer: Layer, is_hole: Bool, corners: List<Point> }
+
 pub fn Survey.of(plan: Plan) -> Survey {
-  spec drawn = plan.shapes.filter(shape => not shape.kind.is_culvert())
-  spec drawn_layers = drawn.map(shape => Layer { id: shape.id, kind: shape.kind })
-  spec drawn_bands = bands.cut_up(touching.welded(drawn.map(shape => shape.corners)))
+  spec drawn = rings_of(plan)
+  spec drawn_bands = bands.cut_up(touching.welded(drawn.map(ring => ring.corners)))
 
   // Joining slices into patches loses nothing, counts nothing twice, and moves no ground from under
   // one stack of shapes to another.
   claim every stack: List<Layer> {
     size_of_patches(result.patches, stack)
-      == size_of_bands(drawn_bands, drawn_bands.count(), drawn_layers, stack)
+      == size_of_bands(drawn_bands, drawn_bands.count(), drawn, stack)
   }
 
-  claim lie_under(result.patches, drawn_layers)
+  claim lie_under(result.patches, drawn)
 
-  surfaces = plan.shapes.filter(shape => not shape.kind.is_culvert())
-  layers = surfaces.map(shape => Layer { id: shape.id, kind: shape.kind })
-  all_bands = bands.cut_up(touching.welded(surfaces.map(shape => shape.corners)))
+  rings = rings_of(plan)
+  all_bands = bands.cut_up(touching.welded(rings.map(ring => ring.corners)))
 
   var survey = Survey { patches: [], contacts: [] }, above = Row { slices: [], patches: [] }
   for at in 0..all_bands.count() {
-    invariant is_filed(above.slices, above.patches, survey.patches, layers)
-    invariant lie_under(survey.patches, layers)
+    invariant is_filed(above.slices, above.patches, survey.patches, rings)
+    invariant lie_under(survey.patches, rings)
     invariant every stack: List<Layer> {
-      size_of_patches(survey.patches, stack) == size_of_bands(all_bands, at, layers, stack)
+      size_of_patches(survey.patches, stack) == size_of_bands(all_bands, at, rings, stack)
     }
 
     band = all_bands.at(at)
-    row = Row { slices: band.slices, patches: survey.add_band(band, above, layers) }
+    row = Row { slices: band.slices, patches: survey.add_band(band, above, rings) }
     survey.add_contacts_along(row, band)
     survey.add_contacts_between(above, row, band.top)
     above = row
@@ -66,6 +67,34 @@ pub fn Survey.of(plan: Plan) -> Survey {
 
   survey.contacts = room.measured(plan, survey.patches, joined_up(survey.contacts))
   survey
+}
+
+// From the bottom shape up.
+fn rings_of(plan: Plan) -> List<Ring> {
+  claim result
+      .filter(ring => not ring.is_hole)
+      .map(ring => (ring.layer.id, ring.layer.kind, ring.corners))
+    == plan.shapes
+      .filter(shape => not shape.kind.is_culvert())
+      .map(shape => (shape.id, shape.kind, shape.corners))
+
+  claim every ring: Ring {
+    if ring.is_hole {
+      result.has(ring) == any shape in plan.shapes {
+        ring.layer == Layer { id: shape.id, kind: shape.kind }
+          and any hole in shape.holes { ring.corners == hole }
+      }
+    }
+  }
+
+  surfaces = plan.shapes.filter(shape => not shape.kind.is_culvert())
+  outlines = surfaces.map(shape => Ring.of(shape, shape.corners, is_hole: false))
+  outlines
+    + surfaces.flat_map(shape => shape.holes.map(hole => Ring.of(shape, hole, is_hole: true)))
+}
+
+fn Ring.of(shape: Shape, corners: [Point], is_hole: Bool) -> Ring {
+  Ring { layer: Layer { id: shape.id, kind: shape.kind }, is_hole, corners }
 }
 
 // Two patches that lie side by side get a contact in each band, and this makes those into one.
@@ -79,9 +108,11 @@ fn joined_up(contacts: [Contact]) -> List<Contact> {
 }
 
 // Whether the patches lie under these shapes and no others.
-spec fn lie_under(patches: [Patch], layers: [Layer]) -> Bool {
+spec fn lie_under(patches: [Patch], rings: [Ring]) -> Bool {
   every patch in patches {
-    every layer in patch.layers { layers.has(layer) }
+    every layer in patch.layers {
+      any ring in rings { not ring.is_hole and ring.layer == layer }
+    }
   }
 }
 
@@ -89,50 +120,53 @@ spec fn size_of_patches(patches: [Patch], stack: [Layer]) -> Int {
   patches.sum(patch => if patch.layers == stack { patch.size } else { 0 })
 }
 
-spec fn size_of_bands(all: Bands, count: Int, layers: [Layer], stack: [Layer]) -> Int {
-  range_list(0, count).sum(i => size_of_slices(all.at(i).slices, all.at(i), layers, stack))
+spec fn size_of_bands(all: Bands, count: Int, rings: [Ring], stack: [Layer]) -> Int {
+  range_list(0, count).sum(i => size_of_slices(all.at(i).slices, all.at(i), rings, stack))
 }
 
-spec fn size_of_slices(slices: [Slice], band: Band, layers: [Layer], stack: [Layer]) -> Int {
-  slices.sum(slice => if layers_over(slice.inside, layers) == stack {
+spec fn size_of_slices(slices: [Slice], band: Band, rings: [Ring], stack: [Layer]) -> Int {
+  slices.sum(slice => if layers_over(slice.inside, rings) == stack {
     band.size_of(slice)
   } else {
     0
   })
 }
 
-// The shapes whose outlines a slice is in, from the bottom up.
-spec fn layers_over(inside: [Size], layers: [Layer]) -> [Layer] {
-  inside.filter_map(outline => layers.get(outline))
+// The shapes that have a slice inside their outline and in none of their holes, from the bottom up.
+spec fn layers_over(inside: [Size], rings: [Ring]) -> [Layer] {
+  around = inside.filter_map(i => rings.get(i))
+  around
+    .filter(ring => not around.any(other => other.is_hole and other.layer == ring.layer))
+    .map(ring => ring.layer)
 }
 
 // Whether each slice has become part of a patch that lies under just the same shapes.
-spec fn is_filed(slices: [Slice], row: [Size], patches: [Patch], layers: [Layer]) -> Bool {
+spec fn is_filed(slices: [Slice], row: [Size], patches: [Patch], rings: [Ring]) -> Bool {
   row.size == slices.size and every i in 0..row.size {
-    row[i] < patches.size and patches[row[i]].layers == layers_over(slices[i].inside, layers)
+    row[i] < patches.size and patches[row[i]].layers == layers_over(slices[i].inside, rings)
   }
 }
 
 // Most slices just carry on the one above them. Adding those to its patch keeps a large plan quick.
-fn Survey.add_band(edit self, band: Band, above: Row, layers: [Layer]) -> List<Size> {
-  proved require is_filed(above.slices, above.patches, @patches, layers)
-  claim is_filed(band.slices, result, @patches, layers)
-  claim if lie_under(old @patches, layers) { lie_under(@patches, layers) }
+fn Survey.add_band(edit self, band: Band, above: Row, rings: [Ring]) -> List<Size> {
+  proved require is_filed(above.slices, above.patches, @patches, rings)
+  claim is_filed(band.slices, result, @patches, rings)
+  claim if lie_under(old @patches, rings) { lie_under(@patches, rings) }
   claim every stack: List<Layer> {
     size_of_patches(@patches, stack)
-      == size_of_patches(old @patches, stack) + size_of_slices(band.slices, band, layers, stack)
+      == size_of_patches(old @patches, stack) + size_of_slices(band.slices, band, rings, stack)
   }
 
   // The slices that carry on keep their order, so each search starts after the last one's find.
   var row = List<Size>(), next = 0
   for at, slice in band.slices {
     // A slice only ever adds to a patch that's under the same shapes, which is why no ground moves.
-    invariant is_filed(band.slices[..at], row, @patches, layers)
-    invariant if lie_under(old @patches, layers) { lie_under(@patches, layers) }
+    invariant is_filed(band.slices[..at], row, @patches, rings)
+    invariant if lie_under(old @patches, rings) { lie_under(@patches, rings) }
     invariant every stack: List<Layer> {
       size_of_patches(@patches, stack)
         == size_of_patches(old @patches, stack)
-          + size_of_slices(band.slices[..at], band, layers, stack)
+          + size_of_slices(band.slices[..at], band, rings, stack)
     }
 
     if above.slices[next..].find_where(upper => slice.carries_on(upper)) is some(skipped) {
@@ -142,18 +176,19 @@ fn Survey.add_band(edit self, band: Band, above: Row, layers: [Layer]) -> List<S
       next += skipped + 1
     } else {
       row.push(@patches.size)
-      @patches.push(Patch.of(slice, band, layers))
+      @patches.push(Patch.of(slice, band, rings))
     }
   }
 
   row
 }
 
-fn Patch.of(slice: Slice, band: Band, all_layers: [Layer]) -> Patch {
-  claim result.layers == layers_over(slice.inside, all_layers)
+fn Patch.of(slice: Slice, band: Band, rings: [Ring]) -> Patch {
+  claim result.layers == layers_over(slice.inside, rings)
   claim result.size == band.size_of(slice)
 
-  layers = slice.inside.map(outline => all_layers[outline])
+  holed = slice.inside.filter(i => rings[i].is_hole).map(i => rings[i].layer)
+  layers = slice.inside.map(i => rings[i].layer).filter(layer => not holed.has(layer))
   Patch {
     left: slice.left.line,
     right: slice.right.line,

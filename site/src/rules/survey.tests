@@ -63,3 +63,23 @@ test "the loops of an outline that crosses itself aren't in contact, however fla
   places = List.filled_by(wet.size, i => Size(i)).filter(i => wet[i])
   expect flow.groups(places, wet.size, links).size == 2
 }
+
+test "an island has a shore, and a hole takes its ground from no other shape" {
+  pond = box(:pond, 10, 10, 40, 40).with_hole(20.0, 20.0, 10.0, 10.0)
+  drawn = site([box(:area, 0, 0, 100, 100), pond])
+  expect shore(drawn) == 160_000_000
+  expect sizes(drawn) == [10_000, 800]
+}
+
+test "holes that overlap, or stick out of their shape, add no ground" {
+  yard = box(:paving, 0, 0, 20, 10).with_hole(5.0, 2.0, 10.0, 4.0).with_hole(10.0, 2.0, 30.0, 4.0)
+  expect sizes(site([yard])) == [140]
+}
+
+// Each shape's square meters.
+fn sizes(plan: Plan) -> List<Int> {
+  patches = Survey.of(plan).patches
+  plan.shapes.map(
+    shape => patches.sum(it => if it.is_under(shape.id) { it.size } else { 0 }) / 1_000_000
+  )
+}
