@@ -21,10 +21,10 @@ pub view Drawing(plan: Plan, review: Review, found: [Finding], pixel: F64) {
   <g class="drawing">
     <Patterns/>
     for i, area in plan.areas() {
-      <path class="area tint-{i % 4}" d={paths.closed(area.corners)}/>
+      <path class="area tint-{i % 4}" d={paths.inside(area, review)}/>
     }
     <clipPath id="areas">
-      for area in plan.areas() { <path d={paths.closed(area.corners)}/> }
+      for area in plan.areas() { <path d={paths.inside(area, review)}/> }
     </clipPath>
     for area in Set.of(@mown.keys().filter_map(bank => bank.area)).keys() {
       <clipPath id="area-{area}"><path d={paths.ground_of(area, review)}/></clipPath>
@@ -37,7 +37,7 @@ pub view Drawing(plan: Plan, review: Review, found: [Finding], pixel: F64) {
     <clipPath id="obstacles">
       for obstruction in @blocked key (obstruction.obstacle, obstruction.ditch) {
         obstacle = plan.shape(obstruction.obstacle) else continue
-        <path d={paths.closed(obstacle.corners)}/>
+        <path d={paths.inside(obstacle, review)}/>
       }
     </clipPath>
     <Surrounds class="blocked" water={@mown} beyond_bank={mowing.strip_width(plan)}/>
@@ -95,7 +95,7 @@ view Outlines(plan: Plan, pixel: F64) {
         for i, end in shape.corners key i { <circle cx={end.x} cy={end.y} r={3.0 * pixel}/> }
       </g>
     } else {
-      <path class="outline" data-kind={shape.kind} d={paths.closed(shape.corners)}/>
+      <path class="outline" data-kind={shape.kind} d={paths.outline(shape)}/>
     }
   }
 }

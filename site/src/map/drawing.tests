@@ -76,3 +76,22 @@ test "a pond in a ditch's strip is drawn with its own, and with the building tha
   expect tab.attribute(css("#obstacles path"), "d") == rectangle(20, 45, 30, 55)
   expect tab.texts(css(".gap")) == ["2.6 m clear"]
 }
+
+test "a hole is outlined, and is neither filled nor named" {
+  tab = open_plan(sites.site([
+    box(:area, 0, 0, 100, 100).with_hole(0.0, 60.0, 120.0, 60.0),
+    box(:building, 10, 10, 50, 50).with_hole(20.0, 20.0, 20.0, 20.0),
+  ]))
+  expect tab.attribute(css(".outline[data-kind=building]"), "d")
+    == rectangle(10, 10, 50, 50) + rectangle(20, 20, 40, 40)
+  expect path_of(tab, "new_roof")
+    == rectangle(10, 10, 50, 20)
+      + rectangle(10, 20, 20, 40)
+      + rectangle(40, 20, 50, 40)
+      + rectangle(10, 40, 50, 50)
+  expect tab.count(css(".drawing .name")) == 0
+
+  ground = tab.attribute(css(".drawing .area"), "d") else ""
+  expect ground.ends_with(rectangle(0, 50, 100, 60))
+  expect tab.attribute(css("#areas path"), "d") == ground
+}

@@ -47,7 +47,7 @@ fn has_room_for_name(shape: Shape, pixel: F64) -> Bool {
   center = bounds.center()
   reach = F64(shape.name.char_count()) * letter_width * pixel / 2.0
   F64(bounds.height()) >= line_height * pixel and [-reach, 0.0, reach].all(offset => {
-    geometry.encloses(shape.corners, Point.nearest(F64(center.x) + offset, F64(center.y)))
+    shape.encloses(Point.nearest(F64(center.x) + offset, F64(center.y)))
   })
 }
 

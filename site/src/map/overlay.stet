@@ -26,7 +26,7 @@ pub view Overlay() {
 }
 
 view Selection(shape: Shape) {
-  <path class="selection" d={paths.closed(shape.corners)}/>
+  <path class="selection" d={paths.outline(shape)}/>
   for i, handle in picking.handles(shape, pointer.reach) key i {
     <Dot class={if handle.side is none { "corner" } else { "midpoint" }} at={handle.at}/>
   }

@@ -2,7 +2,7 @@
 // picture and the figures can't disagree.
 import ../rules/geometry { Point }
 import ../rules/mowing
-import ../rules/plan { Plan }
+import ../rules/plan { Plan, Shape }
 import ../rules/review { Review }
 import ../rules/survey { Patch }
 import ../rules/takeoff { Plot }
@@ -69,6 +69,16 @@ pub fn ground_of(area: Int, review: Review) -> Text {
   own = review.survey.patches.filter(patch => patch.ground.area == area)
   own.map(patch => closed(patch.corners())).join("")
 }
+
+// No fill rule suits holes that overlap or stick out, so a shape with holes is filled by its patches.
+pub fn inside(shape: Shape, review: Review) -> Text {
+  if shape.holes.is_empty() { return closed(shape.corners) }
+
+  under = review.survey.patches.filter(patch => patch.is_under(shape.id))
+  under.map(patch => closed(patch.corners())).join("")
+}
+
+pub fn outline(shape: Shape) -> Text { shape.rings().map(ring => closed(ring)).join("") }
 
 pub fn open(points: [Point]) -> Text { "M" + points.map(point => "{point.x} {point.y}").join("L") }
 pub fn closed(corners: [Point]) -> Text { open(corners) + "Z" }

@@ -159,3 +159,11 @@ test "the arrows choose a corner, and don't move the shape" {
   tab.press_in("Corner", "down")
   expect tab.is_disabled("Undo") and tab.value("Its east (m)") == "60.0"
 }
+
+test "a duplicate has its own copy of the holes" {
+  tab = open_polder([box(:building, 20, 50, 50, 80).with_hole(30.0, 60.0, 10.0, 10.0)])
+  tab.click("Building 4")
+  tab.click("Duplicate")
+  expect tab.value("Name") == "Building 1" and split_of(tab).last() == "Whole shape 800.0 m²"
+  expect saved_plan(tab).shapes[5].holes[0] == box(:building, 35, 65, 45, 75).corners
+}

@@ -1,17 +1,17 @@
 // The changes that can be made to a plan's shapes.
 import ./bands
 import ./geometry { Bounds, Point, site_limit }
-import ./plan { Kind, Plan, Shape }
+import ./plan { Hole, Kind, Plan, Shape }
 import ./touching
 
-// Whether the corners make a shape of this kind that has some size.
-pub fn is_drawable(kind: Kind, corners: [Point]) -> Bool {
+// Whether the corners make a shape of this kind that has some size, apart from its holes.
+pub fn is_drawable(kind: Kind, corners: [Point], holes: [Hole] = []) -> Bool {
   if kind.is_culvert() { return corners.size == 2 and corners[0] != corners[1] }
 
   if corners.size < 3 { return false }
 
   // It's cut up as the survey will cut it, so that nothing is taken which would measure nothing.
-  cut = bands.cut_up(touching.welded([corners]))
+  cut = bands.cut_up(touching.welded([corners] + holes.map(hole => hole)))
   for i in 0..cut.count() {
     if cut.at(i).slices.any(slice => slice.inside == [0]) { return true }
   }
@@ -53,18 +53,32 @@ pub fn at_bottom(plan: Plan, shape: Shape) -> Plan {
 
 // An edit that would flatten a shape leaves it as it was.
 fn reshaped(shape: Shape, corners: [Point]) -> Shape {
-  if is_drawable(shape.kind, corners) { Shape { ..shape, corners } } else { shape }
+  if is_drawable(shape.kind, corners, holes: shape.holes) {
+    Shape { ..shape, corners }
+  } else {
+    shape
+  }
+}
+
+fn unless_flat(changed: Shape, original: Shape) -> Shape {
+  if is_drawable(changed.kind, changed.corners, holes: changed.holes) { changed } else { original }
+}
+
+// Moves each corner of the outline and of the holes.
+fn redrawn(shape: Shape, move: fn(Point) -> Point) -> Shape {
+  Shape {
+    ..shape,
+    corners: shape.corners.map(move),
+    holes: shape.holes.map(hole => hole.map(move)),
+  }
 }
 
 // The shape stops at the edge of the site, and isn't squashed against it.
 pub fn moved(shape: Shape, east: Int, south: Int) -> Shape {
-  bounds = Bounds.around(shape.corners)
+  bounds = Bounds.around(shape.all_corners())
   across = east.clamp(-site_limit - bounds.left, site_limit - bounds.right)
   down = south.clamp(-site_limit - bounds.top, site_limit - bounds.bottom)
-  Shape {
-    ..shape,
-    corners: shape.corners.map(corner => Point { x: corner.x + across, y: corner.y + down }),
-  }
+  redrawn(shape, corner => Point { x: corner.x + across, y: corner.y + down })
 }
 
 // Turns the shape clockwise about the average of its corners, so that turning back restores it.
@@ -73,10 +87,10 @@ pub fn turned(shape: Shape, degrees: F64) -> Shape {
   count = F64(shape.corners.size)
   middle_x = F64(shape.corners.sum(corner => Int(corner.x))) / count
   middle_y = F64(shape.corners.sum(corner => Int(corner.y))) / count
-  placed(shape, shape.corners.map(corner => {
+  placed(shape, corner => {
     (x, y) = (F64(corner.x) - middle_x, F64(corner.y) - middle_y)
     (middle_x + x * angle.cos() - y * angle.sin(), middle_y + x * angle.sin() + y * angle.cos())
-  }))
+  })
 }
 
 // Stretches the shape to this many millimeters each way, keeping its northwest limits.
@@ -84,40 +98,43 @@ pub fn resized(shape: Shape, width: Int, height: Int) -> Shape {
   bounds = Bounds.around(shape.corners)
   across = F64(width) / F64(max(bounds.width(), 1))
   down = F64(height) / F64(max(bounds.height(), 1))
-  placed(shape, shape.corners.map(corner => {
+  placed(shape, corner => {
     (x, y) = (F64(corner.x - bounds.left), F64(corner.y - bounds.top))
     (F64(bounds.left) + x * across, F64(bounds.top) + y * down)
-  }))
+  })
 }
 
-// Gives the shape corners at these positions, all slid as far as it takes to lie on the site. One
+// Puts the shape's corners at new positions, all slid as far as it takes to lie on the site. One
 // that's too large for the site is left as it was.
-fn placed(shape: Shape, positions: [(F64, F64)]) -> Shape {
-  xs = slid_onto_site(positions.map(((x, _)) => geometry.rounded(x))) else return shape
-  ys = slid_onto_site(positions.map(((_, y)) => geometry.rounded(y))) else return shape
-  reshaped(shape, List.filled_by(positions.size, i => Point { x: xs[i], y: ys[i] }))
+fn placed(shape: Shape, position: fn(Point) -> (F64, F64)) -> Shape {
+  positions = shape.all_corners().map(position)
+  east = slide_onto_site(positions.map(((x, _)) => geometry.rounded(x))) else return shape
+  south = slide_onto_site(positions.map(((_, y)) => geometry.rounded(y))) else return shape
+  changed = redrawn(shape, corner => {
+    (x, y) = position(corner)
+    Point { x: geometry.rounded(x) + east, y: geometry.rounded(y) + south }
+  })
+
+  unless_flat(changed, shape)
 }
 
-fn slid_onto_site(coordinates: [Int]) -> List<Int>? {
+fn slide_onto_site(coordinates: [Int]) -> Int? {
   (low, high) = (try coordinates.min(), try coordinates.max())
   if high - low > 2 * site_limit { return none }
 
-  slide = max(0, -site_limit - low) + min(0, site_limit - high)
-  coordinates.map(coordinate => coordinate + slide)
+  max(0, -site_limit - low) + min(0, site_limit - high)
 }
 
 // A corner that several areas share moves in all of them, so that no gap opens along their
-// boundary.
+// boundary. That goes for the hole that one of them fills, too.
 pub fn with_corner_moved(plan: Plan, shape: Shape, from: Point, to: Point) -> Plan {
   Plan {
     ..plan,
     shapes: plan.shapes.map(other => {
       follows = other.id == shape.id or (shape.kind == :area and other.kind == :area)
-      reshaped(other, other.corners.map(corner => if follows and corner == from {
-        to
-      } else {
-        corner
-      }))
+      if not (follows and other.all_corners().has(from)) { return other }
+
+      unless_flat(redrawn(other, corner => if corner == from { to } else { corner }), other)
     }),
   }
 }
@@ -127,7 +144,7 @@ pub fn with_corner_moved(plan: Plan, shape: Shape, from: Point, to: Point) -> Pl
 pub fn with_one_corner_moved(plan: Plan, shape: Shape, index: Int, to: Point) -> Plan? {
   var corners = shape.corners
   corners[index] = to
-  if not is_drawable(shape.kind, corners) { return none }
+  if not is_drawable(shape.kind, corners, holes: shape.holes) { return none }
 
   with_shape(with_corner_moved(plan, shape, shape.corners[index], to), Shape { ..shape, corners })
 }

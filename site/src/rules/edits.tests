@@ -84,3 +84,32 @@ test "anywhere on the site, a shape takes the size it's given, and keeps it when
     expect (side.millimeters() - [width, depth][i % 2] * 1000).abs() <= 1
   }
 }
+
+fn cloister() -> Shape {
+  site([box(:building, 10, 20, 40, 40).with_hole(15.0, 25.0, 10.0, 5.0)]).shapes[0]
+}
+
+test "a hole is moved, turned and stretched with its shape" {
+  expect moved(cloister(), 1000, -2000).holes[0] == geometry.rectangle(at(16, 23), at(26, 28))
+  expect turned(cloister(), 90.0).holes[0] == [at(30, 20), at(30, 30), at(25, 30), at(25, 20)]
+  expect resized(cloister(), 60_000, 80_000).holes[0] == geometry.rectangle(at(20, 40), at(40, 60))
+}
+
+test "a hole that sticks out of its shape stays on the site too" {
+  notched = site([box(:building, 10, 20, 40, 40).with_hole(30.0, 25.0, 20.0, 5.0)]).shapes[0]
+  at_the_edge = moved(notched, 9_000_000, 0)
+  expect at_the_edge.corners == geometry.rectangle(at(1960, 20), at(1990, 40))
+  expect resized(at_the_edge, 60_000, 20_000).holes[0]
+    == geometry.rectangle(at(1960, 25), at(2000, 30))
+}
+
+test "an outline can't be drawn back into its own hole" {
+  expect reshaped(cloister(), [at(16, 26), at(20, 26), at(20, 29)]) == cloister()
+}
+
+test "an area's hole keeps the corner that it shares with the area that fills it" {
+  drawn =
+    site([box(:area, 0, 0, 100, 100).with_hole(40.0, 40.0, 20.0, 20.0), box(:area, 40, 40, 60, 60)])
+  changed = with_corner_moved(drawn, drawn.shapes[1], at(60, 60), at(70, 65))
+  expect changed.shapes[0].holes[0] == [at(40, 40), at(60, 40), at(70, 65), at(40, 60)]
+}

@@ -23,12 +23,14 @@ pub fn handle_at(shape: Shape, point: Point, reach: F64) -> Handle? {
 }
 
 // Culverts are drawn over everything and areas under it. Between those, a proposed building is
-// picked, since it's always shown, or else the top shape.
+// picked, since it's always shown, or else the top shape. A click in a hole is never on its shape.
 pub fn shape_at(shapes: [Shape], point: Point, reach: F64) -> Shape? {
-  hits =
-    shapes.filter(shape => geometry.encloses(shape.corners, point) or is_near(shape, point, reach))
+  hits = shapes.filter(shape => {
+    shape.encloses(point) or (is_near(shape, point, reach) and not shape.has_hole_at(point))
+  })
+
   hits.reversed().max_by(shape => {
-    is_inside = geometry.encloses(shape.corners, point)
+    is_inside = shape.encloses(point)
     (shape.kind.is_culvert(), shape.kind != :area, is_inside, is_inside and shape.kind == :building)
   })
 }
@@ -50,7 +52,7 @@ pub fn to_grid(millimeters: Int, reach: F64) -> Int {
 // A point goes to a corner that's within reach, other than the one that's being moved, or else to
 // the grid.
 pub fn snap(plan: Plan, point: Point, reach: F64, moving: Point? = none) -> Point {
-  corners = plan.shapes.flat_map(shape => shape.corners)
+  corners = plan.shapes.flat_map(shape => shape.all_corners())
   near = corners.filter(corner => corner != moving and corner.distance_to(point) <= reach)
   near.min_by(corner => geometry.rounded(corner.distance_to(point)))
     else Point { x: to_grid(point.x, reach), y: to_grid(point.y, reach) }

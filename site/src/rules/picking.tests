@@ -33,3 +33,9 @@ test "a proposed building is picked through what's drawn over it" {
   expect shape_at(shapes, at(35.0, 45.0), reach)?.id == 4
   expect shape_at(shapes, at(29.0, 45.0), reach)?.id == 5
 }
+
+test "a click in a hole goes to what's beneath, however near it is to the hole's side" {
+  shapes = polder([box(:pond, 20, 30, 50, 60).with_hole(30.0, 40.0, 2.0, 2.0)]).shapes
+  expect shape_at(shapes, at(31.0, 41.0), reach)?.id == 0
+  expect shape_at(shapes, at(29.9, 41.0), reach)?.id == 4
+}

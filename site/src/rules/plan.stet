@@ -69,6 +69,15 @@ pub type Hole = List<Point> where it.size >= 3
 
 // The outline, and then the holes.
 pub fn Shape.rings(self) -> List<List<Point>> { [@corners] + @holes.map(hole => hole) }
+pub fn Shape.all_corners(self) -> List<Point> { @corners + @holes.flat_map(hole => hole) }
+
+pub fn Shape.encloses(self, point: Point) -> Bool {
+  geometry.encloses(@corners, point) and not @has_hole_at(point)
+}
+
+pub fn Shape.has_hole_at(self, point: Point) -> Bool {
+  @holes.any(hole => geometry.encloses(hole, point))
+}
 
 // Where shapes overlap, a later one lies on top of an earlier one.
 pub data Plan is Json { title: Text, rules: Rules = Rules {}, shapes: List<Shape> }

@@ -93,3 +93,12 @@ test "a bent pond is grown no more than trying each size in turn would grow it" 
       <= Bounds.around(first.corners).width()
   }
 }
+
+test "an island grows with its pond" {
+  pond = box(:pond, 20, 40, 30, 50).with_hole(24.0, 44.0, 2.0, 2.0)
+  drawn = polder([pond, box(:culvert, 25, 12, 25, 41), box(:building, 50, 50, 90, 90)])
+  grown = grown_to_balance(drawn, drawn.shapes[4], west) else panic("there's room")
+  (outline, island) = (Bounds.around(grown.corners), Bounds.around(grown.holes[0]))
+  expect outline.width() > 14_620 and (5 * island.width() - outline.width()).abs() <= 5
+  expect island.center() == outline.center()
+}

@@ -89,7 +89,7 @@ pub fn duplicate() {
   original = @selected else return
   beside = edits.moved(original, 5 * geometry.meter, 5 * geometry.meter)
   fresh = edits.new_shape(document.saved, beside.kind, beside.corners) else return
-  change(Shape { ..fresh, levels: original.levels })
+  change(Shape { ..beside, id: fresh.id, name: fresh.name })
   select(fresh)
 }
 
