@@ -33,7 +33,9 @@ pub view Help() {
           "Water that's filled has to be replaced, and so does the smaller part of a ditch that's dammed without a culvert."
         </li>
         <li>"A new bank only earns credit where there's grass for its whole width."</li>
-        <li>"New water may not join two levels, so it needs a dam at a boundary. Old water under {water.least_own_water} m² is no weir."</li>
+        <li>
+          "New water may not join two levels, so it needs a dam at a boundary. Old water under {water.least_own_water} m² is no weir."
+        </li>
         <li>
           "No building may stand in the mowing strip along a ditch, or round a new pond that lies in one. Paving may."
         </li>

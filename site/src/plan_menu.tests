@@ -126,3 +126,15 @@ test "Backspace and Delete leave the selected shape alone while the New menu is 
   tab.press(key)
   expect saved_plan(tab).proposals().size == 0
 }
+
+test "a plan from before holes and RD still opens, untied" {
+  tab = open_tab("/")
+  choose_file(
+    tab,
+    `{"title":"Old","shapes":[{"id":1,"name":"Field","kind":"area","corners":[{"x":0,"y":0},{"x":9000,"y":0},{"x":0,"y":9000}]}]}`,
+  )
+  expect outcomes(tab) == ["In balance"] and saved_plan(tab).origin is none
+  tab.click("Existing site")
+  tab.click("Field")
+  expect tab.count(css(".in-rd")) == 0
+}

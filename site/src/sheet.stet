@@ -19,6 +19,9 @@ pub view Sheet() {
       <p>
         "Water storage balance" if @today is some(day) { ", {locale.date(day)}" }
       </p>
+      if document.plan.origin is some(origin) {
+        <p class="origin">"The origin, East 0, South 0, is at {words.origin(origin)}."</p>
+      }
     </header>
     <Verdict/>
     if not document.found.is_empty() {

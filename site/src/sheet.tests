@@ -1,6 +1,7 @@
 import test_tabs { BrowserTab, css, open_tab }
 import ./helpers { open_plan, open_polder }
 import ./rules/plan { Levels, Plan, Rules, Shape }
+import ./rules/rd { Origin }
 import ./rules/sites { box, site }
 
 with test_tabs
@@ -141,4 +142,10 @@ test "the sheet states the rules that it applied" {
     == "New water earns credit if it is connected to 25.0 m² or more of its area's existing water, "
       + "and its banks do where there is grass for their whole width. It may not join two levels. "
       + "A new pond in a ditch's strip needs a strip of its own."
+}
+
+test "the sheet gives the origin of a plan that's tied to RD" {
+  origin = each(none, some(Origin { x: 120_100, y: 450_050 }))
+  expect open_sheet(Plan { ..dammed_site(), origin }).texts(css(".origin"))
+    == if origin is none { [] } else { ["The origin, East 0, South 0, is at RD 120100, 450050."] }
 }

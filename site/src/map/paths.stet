@@ -70,7 +70,8 @@ pub fn ground_of(area: Int, review: Review) -> Text {
   own.map(patch => closed(patch.corners())).join("")
 }
 
-// No fill rule suits holes that overlap or stick out, so a shape with holes is filled by its patches.
+// No fill rule suits holes that overlap or stick out, so a shape with holes is filled by its
+// patches.
 pub fn inside(shape: Shape, review: Review) -> Text {
   if shape.holes.is_empty() { return closed(shape.corners) }
 

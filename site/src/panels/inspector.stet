@@ -134,6 +134,9 @@ view Corners(shape: Shape) {
       on.change={move_to(Point { ..@corner, y: millimeters(value) })}
     />
   </div>
+  if document.plan.origin is some(origin) {
+    <p class="in-rd muted">"This corner is at {words.position(origin.position_of(@corner))}."</p>
+  }
   if not shape.kind.is_culvert() {
     <div class="fields">
       <button class="small" aria-label="Add a corner after this one" on.click={add_next()}>

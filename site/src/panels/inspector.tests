@@ -1,5 +1,7 @@
 import test_tabs { BrowserTab, css, open_tab }
-import ../helpers { click_at, enter, open_polder, outcomes, saved_plan }
+import ../helpers { click_at, enter, open_plan, open_polder, outcomes, saved_plan }
+import ../rules/plan { Plan }
+import ../rules/rd { Origin }
 import ../rules/sites { box }
 
 with test_tabs
@@ -166,4 +168,13 @@ test "a duplicate has its own copy of the holes" {
   tab.click("Duplicate")
   expect tab.value("Name") == "Building 1" and split_of(tab).last() == "Whole shape 800.0 m²"
   expect saved_plan(tab).shapes[5].holes[0] == box(:building, 35, 65, 45, 75).corners
+}
+
+test "a plan that's tied to RD gives the chosen corner there" {
+  drawn = sites.polder([sites.placed(:building, -20.125, 50.0, 30.0, 10.5)])
+  tab = open_plan(Plan { ..drawn, origin: Origin { x: 120_100, y: 450_050 } })
+  tab.click("Building 4")
+  expect tab.texts(css(".in-rd")) == ["This corner is at RD 120079.875, 450000."]
+  tab.type("Corner", "3")
+  expect tab.texts(css(".in-rd")) == ["This corner is at RD 120109.875, 449989.5."]
 }

@@ -1,6 +1,7 @@
 // A plan is all that the officer enters: the site, what's proposed for it, and the board's rules.
 import json { Json }
 import ./geometry { Bounds, Point }
+import ./rd { Origin }
 
 pub type Tenths = Decimal(1)
 pub type Hundredths = Decimal(2)
@@ -79,9 +80,14 @@ pub fn Shape.has_hole_at(self, point: Point) -> Bool {
   @holes.any(hole => geometry.encloses(hole, point))
 }
 
-// Where shapes overlap, a later one lies on top of an earlier one.
-pub data Plan is Json { title: Text, rules: Rules = Rules {}, shapes: List<Shape> }
-  where Set.of(shapes.map(shape => shape.id)).size == shapes.size, "has two shapes with the same id"
+// Where shapes overlap, a later one lies on top of an earlier one. A plan has no `origin` until
+// an import ties it to RD.
+pub data Plan is Json {
+  title: Text,
+  rules: Rules = Rules {},
+  shapes: List<Shape>,
+  origin: Origin? = none,
+} where Set.of(shapes.map(shape => shape.id)).size == shapes.size, "has two shapes with the same id"
 
 pub fn Plan.shape(self, id: Int) -> Shape? { @shapes.first_where(shape => shape.id == id) }
 pub fn Plan.areas(self) -> List<Shape> { @shapes.filter(shape => shape.kind == :area) }
