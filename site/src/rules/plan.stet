@@ -89,6 +89,9 @@ pub data Plan is Json {
   origin: Origin? = none,
 } where Set.of(shapes.map(shape => shape.id)).size == shapes.size, "has two shapes with the same id"
 
+// An import may not leave a plan with more, counting those of the holes.
+pub const most_corners = 10_000
+
 pub fn Plan.shape(self, id: Int) -> Shape? { @shapes.first_where(shape => shape.id == id) }
 pub fn Plan.areas(self) -> List<Shape> { @shapes.filter(shape => shape.kind == :area) }
 pub fn Plan.proposals(self) -> List<Shape> { @shapes.filter(shape => shape.kind.is_proposed) }

@@ -66,3 +66,17 @@ pub fn Origin.point_at(self, position: Position) -> Point? {
     y: try geometry.Coordinate.of(@y * meter - position.y),
   }
 }
+
+// The places are all in RD. It's none if one of them is beyond the site.
+pub fn Origin.points_at(self, places: [Place]) -> List<Point>? {
+  claim if result is some(points) { @are_at(points, places) }
+
+  var points = List<Point>()
+  for place in places { points.push(try @point_at(Position.nearest(place))) }
+
+  points
+}
+
+pub spec fn Origin.are_at(self, points: [Point], places: [Place]) -> Bool {
+  points.size == places.size and every i, point in points { @position_of(point).is_at(places[i]) }
+}
