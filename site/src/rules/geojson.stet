@@ -26,6 +26,7 @@ pub data Feature {
   rings: List<List<Place>> = [],
 }
 
+pub fn Feature.is_a_shape(self) -> Bool { @form is :line | :polygon }
 pub fn Feature.places(self) -> List<Place> { @rings.flat_map(ring => ring) }
 
 // It's none unless the text is a FeatureCollection.
@@ -150,9 +151,5 @@ fn on_a_site_of_its_own(rings: [List<Place>]) -> List<List<Point>>? {
   places = rings.flat_map(ring => ring)
   if places.size > plan.most_corners or not places.all(rd.holds) { return none }
 
-  origin = Origin.amid(places)
-  var drawn = List<List<Point>>()
-  for ring in rings { drawn.push(try origin.points_at(ring)) }
-
-  drawn
+  Origin.amid(places).rings_at(rings)
 }

@@ -68,7 +68,18 @@ pub fn Origin.point_at(self, position: Position) -> Point? {
 }
 
 // The places are all in RD. It's none if one of them is beyond the site.
-pub fn Origin.points_at(self, places: [Place]) -> List<Point>? {
+pub fn Origin.rings_at(self, rings: [List<Place>]) -> List<List<Point>>? {
+  claim if result is some(placed) {
+    placed.size == rings.size and every i, points in placed { @are_at(points, rings[i]) }
+  }
+
+  var placed = List<List<Point>>()
+  for ring in rings { placed.push(try @points_at(ring)) }
+
+  placed
+}
+
+fn Origin.points_at(self, places: [Place]) -> List<Point>? {
   claim if result is some(points) { @are_at(points, places) }
 
   var points = List<Point>()
