@@ -5,6 +5,7 @@ import widgets/toasts
 import widgets/tooltips
 import ./commands
 import ./controls { IconButton }
+import ./exchange { ImportButton }
 import ./help { Help }
 import ./map/site_map { SiteMap }
 import ./panels/balance_panel { BalancePanel, Verdict }
@@ -88,6 +89,7 @@ view MapButtons() {
     on.click={commands.run(:redo)}
   />
   <PlanMenu/>
+  <ImportButton/>
   <Help/>
   <button class="primary" on.click={show_sheet()}>
     <Icon name={icons.file_text}/>"Balance sheet"

@@ -1,6 +1,7 @@
 // Steps that the page tests share. Positions are in meters on the site.
 import json
 import test_tabs { BrowserTab, css, open_blank_tab, wait }
+import ./rules/files
 import ./rules/plan { Plan }
 import ./rules/sites { Sketch }
 
@@ -59,4 +60,24 @@ pub fn outcomes(tab: BrowserTab) -> List<Text> { tab.texts(css(".account .badge"
 pub fn enter(tab: BrowserTab, field: Str, text: Str) {
   tab.type(field, text)
   tab.press("enter")
+}
+
+// The dialog is open when this returns, unless the file can't be read.
+pub fn choose_import(tab: BrowserTab, text: Str) {
+  tab.add_file("site.geojson", "application/geo+json", text.bytes)
+  tab.type(css("input[accept^='.geojson']"), "site.geojson")
+  wait(1s)
+}
+
+pub fn import_as(tab: BrowserTab, way: Str, features: [Text]) {
+  choose_import(tab, files.collection(features))
+  tab.click(way)
+  tab.click(css(".import .primary"))
+}
+
+// The owner's survey, imported as a new plan.
+pub fn open_surveyed() -> BrowserTab {
+  tab = open_polder([])
+  import_as(tab, "New plan", files.survey())
+  tab
 }

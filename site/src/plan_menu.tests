@@ -6,7 +6,7 @@ with test_tabs
 
 fn choose_file(tab: BrowserTab, text: Str) {
   tab.add_file("plan.json", "application/json", text.bytes)
-  tab.type(css("input[type=file]"), "plan.json")
+  tab.type(css("input[accept^='.json']"), "plan.json")
   wait(1s)
 }
 

@@ -67,3 +67,16 @@
 .cross-section .storage { fill: #2f8fd0 }
 .cross-section .strips { stroke: #e5bf14; stroke-width: 3px }
 .cross-section .slope { fill: #4a3c1e }
+
+/* Only the lists scroll, so that a refusal and the buttons stay in view. */
+.import[open] { display: flex; flex-direction: column; gap: 12px; width: min(560px, 100vw - 24px); max-width: none }
+.import > * { flex: none; margin: 0; overflow-wrap: anywhere }
+.import fieldset { display: flex; flex-flow: row wrap; gap: 6px 18px; padding: 0; border: 0 }
+.import fieldset small { flex-basis: 100%; color: var(--muted-foreground) }
+.import .contents { flex: 0 1 auto; min-height: 64px; overflow-y: auto; font-size: 13px }
+.import .counts { margin: 0 }
+.import dt { display: flex; align-items: center; gap: 8px }
+.import h3 { margin: 12px 0 0; font-size: 14px }
+.import ul { margin: 6px 0 0; padding-left: 18px }
+.import li { margin: 2px 0 }
+.import footer { display: flex; justify-content: end; gap: 8px }
