@@ -3,13 +3,11 @@
 // A line is drawn from west to east through every corner, and through every point where two sides
 // cross. In the band between two such lines the sides run straight and keep their order, so they
 // cut it into trapezoids, each of which is wholly inside or wholly outside each outline.
-import ./geometry { Point, Segment }
+import ./geometry { Point, Segment, grains_per_millimeter }
 
-// Where a side of an outline crosses a band. `x` is at the band's middle, and is in picometers, so
+// Where a side of an outline crosses a band. `x` is at the band's middle, and is in grains, so
 // that it tells two sides apart even in the thinnest wedge.
 pub data Cut { outline: Size, side: Size, line: Segment, x: Int }
-
-const picometers_per_millimeter = 1e9
 
 // The part of a band between two cuts. `inside` has the outlines that it's in, in order.
 pub data Slice { left: Cut, right: Cut, inside: List<Size> }
@@ -75,7 +73,7 @@ fn band_limits(sides: [Side]) -> List<F64> {
 fn Side.cut(self, top: F64, bottom: F64) -> Cut? {
   if F64(@line.top()) > top or F64(@line.bottom()) < bottom { return none }
 
-  x = geometry.rounded(@line.x_at((top + bottom) / 2.0) * picometers_per_millimeter)
+  x = geometry.rounded(@line.x_at((top + bottom) / 2.0) * grains_per_millimeter)
   Cut { outline: @outline, side: @id, line: @line, x }
 }
 
@@ -161,7 +159,7 @@ proof fn cuts_to_the_west(cuts: [Cut], passed: Int) {
 
 // In square millimeters.
 pub fn Band.size_of(self, slice: Slice) -> Int {
-  geometry.rounded(F64(slice.right.x - slice.left.x) / picometers_per_millimeter * (@bottom - @top))
+  geometry.rounded(F64(slice.right.x - slice.left.x) / grains_per_millimeter * (@bottom - @top))
 }
 
 // Whether this slice lies between the same two sides, and in the same outlines, as one above it.

@@ -64,7 +64,8 @@ test "a slice is in the outlines that enclose its middle" (triangles: [Triangle;
   for band in bands_of(outlines) {
     for slice in band.slices {
       // The middle of a thinner slice may round to a point outside it.
-      (left, right) = (F64(slice.left.x) / 1e9, F64(slice.right.x) / 1e9)
+      (left, right) =
+        (F64(slice.left.x) / grains_per_millimeter, F64(slice.right.x) / grains_per_millimeter)
       if band.bottom - band.top < 10.0 or right - left < 100.0 { continue }
       middle = Point.nearest((left + right) / 2.0, (band.top + band.bottom) / 2.0)
       is_inside = List.filled_by(outlines.size, i => slice.inside.has(i))

@@ -14,7 +14,13 @@ pub fn in_rd(places: [Place]) -> List<List<F64>> {
 // `more` is any other properties, as in `"name":"West"`.
 pub fn feature(kind: Str, geometry_type: Str, coordinates: Str, more: Str = "") -> Text {
   properties = `"kind":` + json.quote(kind) + if more.is_empty() { "" } else { ",{more}" }
-  `{"type":"Feature","properties":{` + properties + `},"geometry":{"type":"` + geometry_type + `","coordinates":` + coordinates + "}}"
+  `{"type":"Feature","properties":{`
+    + properties
+    + `},"geometry":{"type":"`
+    + geometry_type
+    + `","coordinates":`
+    + coordinates
+    + "}}"
 }
 
 pub fn polygon(kind: Str, rings: [List<Place>], more: Str = "") -> Text {
@@ -36,7 +42,14 @@ pub fn collection(features: [Text]) -> Text {
 pub fn areas() -> List<Text> {
   [
     block("Water level area", 0.0, 0.0, 100.0, 100.0, more: `"name":"West"`),
-    block("Water level area", 100.0, 0.0, 100.0, 100.0, more: `"name":"East","level":-2.5,"bank_height":1,"rise":0.2`),
+    block(
+      "Water level area",
+      100.0,
+      0.0,
+      100.0,
+      100.0,
+      more: `"name":"East","level":-2.5,"bank_height":1,"rise":0.2`,
+    ),
   ]
 }
 
@@ -45,12 +58,19 @@ pub fn survey() -> List<Text> { areas() + [block("existing ditch", 0.0, 86.0, 95
 pub fn building() -> Text { block("Building", 90.0, 20.0, 20.0, 30.0) }
 
 pub fn drawing() -> List<Text> {
-  [building(), block("Pond", 20.0, 40.0, 20.0, 20.0), line("Culvert", [(30.0, 50.0), (35.0, 70.0), (30.0, 88.0)])]
+  [
+    building(),
+    block("Pond", 20.0, 40.0, 20.0, 20.0),
+    line("Culvert", [(30.0, 50.0), (35.0, 70.0), (30.0, 88.0)]),
+  ]
 }
 
 // Paving with this many corners in all, of which four are a hole's and two a culvert's.
 pub fn with_corners(count: Int) -> List<Text> {
   teeth = List.filled_by(count - 8, i => (10.0 + 0.008 * F64(i), 30.0 + 0.1 * F64(i % 2)))
   outline = [(90.0, 10.0), (10.0, 10.0)] + teeth + [(90.0, 10.0)]
-  [polygon("Paving", [outline, rectangle(20.0, 15.0, 5.0, 5.0)]), line("Culvert", [(5.0, 88.0), (9.0, 88.0)])]
+  [
+    polygon("Paving", [outline, rectangle(20.0, 15.0, 5.0, 5.0)]),
+    line("Culvert", [(5.0, 88.0), (9.0, 88.0)]),
+  ]
 }

@@ -22,11 +22,22 @@ pub fn rounded(length: F64) -> Int {
   length.round().to_int() else panic("a length is finite")
 }
 
+// A position between millimeters is a whole number of grains, which a float holds exactly anywhere
+// on the site. So a plan measures the same wherever its origin is, as when it's imported again.
+pub const grains_per_millimeter = 1_073_741_824.0
+
+fn to_grain(length: F64) -> F64 {
+  half_up(length * grains_per_millimeter) / grains_per_millimeter
+}
+
+// Unlike `round`, this treats a half the same on either side of the origin.
+fn half_up(number: F64) -> F64 { (number + 0.5).floor() }
+
 // The nearest point on the site to a position that has been calculated.
 pub fn Point.nearest(x: F64, y: F64) -> Point {
   Point {
-    x: x.round().to_int_clamped(-site_limit, site_limit),
-    y: y.round().to_int_clamped(-site_limit, site_limit),
+    x: half_up(x).to_int_clamped(-site_limit, site_limit),
+    y: half_up(y).to_int_clamped(-site_limit, site_limit),
   }
 }
 
@@ -61,7 +72,7 @@ pub fn Segment.point_at(self, fraction: F64) -> Point {
 }
 
 fn part_way(from: Coordinate, to: Coordinate, fraction: F64) -> Coordinate {
-  (F64(from) + fraction * F64(to - from)).round().to_int_clamped(min(from, to), max(from, to))
+  (F64(from) + half_up(fraction * F64(to - from))).to_int_clamped(min(from, to), max(from, to))
 }
 
 pub fn Segment.point_nearest(self, point: Point) -> Point {
@@ -85,7 +96,7 @@ pub fn Segment.progress_of(self, point: Point) -> Int {
 }
 
 // The y at which two segments cross, or none if they're parallel or one only ends on the other. It
-// isn't rounded, since along a side that's almost level, a millimeter of y is many meters of x.
+// is to the grain, since along a side that's almost level, a millimeter of y is many meters of x.
 pub fn Segment.crossing_y(self, other: Segment) -> F64? {
   // Most pairs are far apart, and this is the quickest way to tell.
   if max(@from.x, @to.x) < min(other.from.x, other.to.x) { return none }
@@ -99,14 +110,18 @@ pub fn Segment.crossing_y(self, other: Segment) -> F64? {
   // The whole millimeters are divided out first, so that sides which cross at one point all agree.
   (dividend, divisor) = (i128(start.abs()) * i128(@to.y - @from.y), i128((start - end).abs()))
   whole = @from.y + Int(dividend.floor_div(divisor))
-  F64(whole) + F64(Int(dividend.floor_mod(divisor))) / F64(Int(divisor))
+  F64(whole) + to_grain(F64(Int(dividend.floor_mod(divisor))) / F64(Int(divisor)))
 }
 
 // Where the line of a segment that isn't level has this y. The sum is exact as far as the last
 // whole millimeter, so that segments along the same line get the same answer and leave no sliver.
 pub fn Segment.x_at(self, y: F64) -> F64 {
   (across, down, whole) = (F64(@to.x - @from.x), F64(@to.y - @from.y), y.floor())
-  (F64(@from.x) * down + across * (whole - F64(@from.y))) / down + across / down * (y - whole)
+  dividend = across * (whole - F64(@from.y))
+  quotient = (dividend / down).floor()
+  F64(@from.x)
+    + quotient
+    + to_grain((dividend - quotient * down) / down + across / down * (y - whole))
 }
 
 // This is positive on one side of the segment's line, negative on the other, and zero on it.
