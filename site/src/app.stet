@@ -5,7 +5,7 @@ import widgets/toasts
 import widgets/tooltips
 import ./commands
 import ./controls { IconButton }
-import ./exchange { ImportButton }
+import ./exchange { ExportButton, ImportButton }
 import ./help { Help }
 import ./map/site_map { SiteMap }
 import ./panels/balance_panel { BalancePanel, Verdict }
@@ -90,6 +90,7 @@ view MapButtons() {
   />
   <PlanMenu/>
   <ImportButton/>
+  <ExportButton/>
   <Help/>
   <button class="primary" on.click={show_sheet()}>
     <Icon name={icons.file_text}/>"Balance sheet"

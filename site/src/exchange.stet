@@ -4,7 +4,10 @@ import icons { Icon }
 import uploads
 import widgets/toasts
 import ./import_dialog { Chosen, ImportDialog }
+import ./import_words
+import ./rules/exporting
 import ./rules/geojson
+import ./state/document
 
 pub view ImportButton() {
   var chosen: Chosen? = none
@@ -31,3 +34,22 @@ pub view ImportButton() {
 }
 
 fn refuse(reason: Str) { toasts.show("{reason}, so nothing was changed.", kind: :error) }
+
+pub view ExportButton() {
+  <button class="ghost" aria-label="Export" on.click={export_plan()}>
+    <Icon name={icons.file_output}/><span class="wide-only">"Export"</span>
+  </button>
+}
+
+fn export_plan() {
+  origin = document.saved.origin else {
+    toasts.show("This plan isn't tied to RD, so import something first.", kind: :warning)
+    return
+  }
+
+  text = exporting.as_geojson(document.saved, origin)
+  Files.download(File([text], "{document.saved.title}.geojson"))
+  if exporting.refusal_of(text) is some(refusal) {
+    toasts.show("The plan was exported, but this page would refuse to import it. {import_words.why_refused(refusal)}", kind: :warning)
+  }
+}

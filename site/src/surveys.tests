@@ -241,6 +241,73 @@ test "a building at the very edge of the site is taken, and fails for lying outs
     == ["Problem: Building 1 has 100.0 m² outside every water level area, which can't be balanced."]
 }
 
+test "an export has every shape in RD, and makes the same plan again" {
+  tab = open_surveyed()
+  import_as(tab, "Add to this plan", with_holes(10.0))
+  (before, sheet) = (saved_plan(tab), sheet_of(tab))
+  tab.click("Export")
+  [file] = tab.downloads() else panic("one file is downloaded")
+  written = json.parse(file.text())
+  expect file.name == "site.geojson" and tab.count(css(".toast[data-kind=warning]")) == 0
+  expect written.at("crs").at("properties").at("name").text() == "EPSG:28992"
+
+  features = written.at("features").items().list()
+  expect features.map(it => it.at("properties").at("kind").text())
+    == ["Water level area", "Water level area", "Existing ditch", "Pond", "Culvert", "Building"]
+  expect features[3].at("geometry").at("coordinates").items().count() == 2
+  expect features[5].at("geometry").at("coordinates").decode<List<List<List<F64>>>>() == [
+    files.in_rd(rectangle(60.0, 20.0, 30.0, 30.0)),
+    files.in_rd(rectangle(70.0, 30.0, 10.0, 10.0).reversed()),
+  ]
+
+  tab.click("New")
+  tab.click("The example")
+  choose_import(tab, file.text())
+  tab.click("New plan")
+  tab.click("Import 6 shapes")
+  expect saved_plan(tab) == before and sheet_of(tab) == sheet
+}
+
+test "the example can't be exported" {
+  tab = open_tab("/")
+  tab.click("Export")
+  expect tab.downloads().is_empty()
+  expect tab.is_visible("This plan isn't tied to RD, so import something first.")
+}
+
+test "an export that's past the limits of an import comes with a warning" {
+  tab = open_tab("/")
+  import_as(tab, "New plan", [block("Building", 179_990.0, 0.0, 10.0, 10.0)])
+  tab.click("Building 1")
+  tab.press("right")
+  tab.click("Export")
+  expect tab.downloads().size == 1
+  expect tab.has_text(
+    css(".toast[data-kind=warning]"),
+    "would refuse to import it. Feature 1 (“Building 1”) has a coordinate outside RD.",
+  )
+}
+
+test "keys don't edit the plan behind the dialog" {
+  tab = open_surveyed()
+  tab.click("Existing ditch 1")
+  before = saved_plan(tab)
+  choose_import(tab, collection(drawing()))
+  for key in ["delete", "backspace", "down", "ctrl+z", "b"] { tab.press_in("Cancel", key) }
+  tab.click("Cancel")
+  expect saved_plan(tab) == before and tab.value("Name") == "Existing ditch 1"
+}
+
+test "an import goes into the plan as another tab has left it" {
+  tab = open_surveyed()
+  choose_import(tab, collection([building()]))
+  other = open_tab("/")
+  import_as(other, "Add to this plan", drawing())
+  tab.click("Import 1 shape")
+  expect saved_plan(tab).proposals().map(shape => shape.name)
+    == ["Building 1", "Pond 1", "Culvert 1", "Building 2"]
+}
+
 fn overshot_to(east: F64) -> BrowserTab {
   tab = open_tab("/")
   import_as(
