@@ -281,6 +281,11 @@ pub fn Patch.corners(self) -> List<Point> { @exact_corners().map(((x, y)) => Poi
 // Whether the point is in the patch, or touches one of its sides.
 pub fn Patch.holds(self, point: Point) -> Bool {
   (x, y) = point.position()
+
+  // Most patches are far to the north or south, and this is the quickest way to tell.
+  reach = F64(touching.limit + 1)
+  if y < @top - reach or y > @bottom + reach { return false }
+
   if @top <= y <= @bottom and @left.x_at(y) <= x <= @right.x_at(y) { return true }
 
   corners = @exact_corners()
