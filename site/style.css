@@ -29,6 +29,11 @@
 .help header { display: flex; align-items: center; justify-content: space-between }
 .help li { margin: 4px 0 }
 
+/* The plan's title needs the room more than the page's name does. */
+@media screen and (width < 1240px) {
+  .top h1 span { position: absolute; clip-path: inset(50%) }
+}
+
 /* On a tablet the panels go under the map, and on a phone under each other. */
 @media screen and (width < 1040px) {
   .app { height: auto; min-height: 100dvh }
@@ -44,8 +49,8 @@
 @media screen and (width < 640px) {
   .top { justify-content: space-between; gap: 4px 0 }
   .top h1 { margin-right: 4px }
-  .top h1 span { position: absolute; clip-path: inset(50%) }
-  .top .title { flex-basis: calc(100% - 50px) }
+  .top .title { flex-basis: calc(100% - 180px) }
+  .top h1, .top .title, .top .title ~ .primary { order: -1 }
   .top .title + .push { margin-left: 0 }
   .top button { padding-inline: 8px }
   .center .hint { height: 56px }

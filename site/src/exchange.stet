@@ -17,7 +17,8 @@ pub view ImportButton() {
 
     name = Files.name(file)
     text = await Files.read_text(file) else return refuse("“{name}” couldn't be read as UTF-8 text")
-    features = geojson.features_in(text) else return refuse("“{name}” isn't a GeoJSON FeatureCollection")
+    features =
+      geojson.features_in(text) else return refuse("“{name}” isn't a GeoJSON FeatureCollection")
     @chosen = Chosen { name, features }
   }
 
@@ -33,7 +34,9 @@ pub view ImportButton() {
   if @chosen is some(file) { <ImportDialog file={file} on.close={@chosen = none}/> }
 }
 
-fn refuse(reason: Str) { toasts.show("{reason}, so nothing was changed.", kind: :error) }
+fn refuse(reason: Str) {
+  toasts.show("{reason}, so nothing was changed.", kind: :error)
+}
 
 pub view ExportButton() {
   <button class="ghost" aria-label="Export" on.click={export_plan()}>
@@ -50,6 +53,9 @@ fn export_plan() {
   text = exporting.as_geojson(document.saved, origin)
   Files.download(File([text], "{document.saved.title}.geojson"))
   if exporting.refusal_of(text) is some(refusal) {
-    toasts.show("The plan was exported, but this page would refuse to import it. {import_words.why_refused(refusal)}", kind: :warning)
+    toasts.show(
+      "The plan was exported, but this page would refuse to import it. {import_words.why_refused(refusal)}",
+      kind: :warning,
+    )
   }
 }

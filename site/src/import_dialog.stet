@@ -15,8 +15,13 @@ pub data Chosen { name: Text, features: List<Feature> }
 type Outcome = accepted(Plan) | refused(Refusal)
 
 fn outcome_of(plan: Plan, file: Chosen, choice: Choice) -> Outcome {
-  changed = importing.imported(plan, file.features, choice) catch refusal { return :refused(refusal) }
-  :accepted(if choice.way == :new_plan { Plan { ..changed, title: title_from(file.name) } } else { changed })
+  changed = importing.imported(plan, file.features, choice) catch refusal {
+    return :refused(refusal)
+  }
+
+  :accepted(
+    if choice.way == :new_plan { Plan { ..changed, title: title_from(file.name) } } else { changed }
+  )
 }
 
 fn title_from(file_name: Str) -> Text {
@@ -30,12 +35,16 @@ pub view ImportDialog(file: Chosen, on.close) {
   live choice = Choice { way: @way, other_kind: @other_kind }
   live sorted = Sorted.of(file.features, @choice)
   live outcome = outcome_of(document.saved, file, @choice)
-  live kindless = Set.of(file.features.filter(it => it.kind is none and it.is_a_shape()).map(it => it.number)).size
+  live kindless = Set.of(
+    file.features.filter(it => it.kind is none and it.is_a_shape()).map(it => it.number)
+  ).size
   live shapes = @sorted.taken.size.with_noun("shape", "shapes")
 
   fn accept() {
     :accepted(changed) = copy @outcome else return
-    editor.choose_stage(if @sorted.taken.any(it => it.kind.is_proposed) { :proposal } else { :existing })
+    editor.choose_stage(
+      if @sorted.taken.any(it => it.kind.is_proposed) { :proposal } else { :existing }
+    )
     toasts.show("Imported {@shapes}. Undo brings back the plan you had.")
     if @way == :new_plan { document.replace_with(changed) } else { document.commit(changed) }
     camera.show_all()
@@ -66,14 +75,18 @@ pub view ImportDialog(file: Chosen, on.close) {
       <Contents sorted={@sorted} outcome={@outcome}/>
     </div>
     match @outcome {
-      :refused(refusal) => <p class="alert danger" role="alert">{import_words.why_refused(refusal)}</p>
+      :refused(refusal) => <p class="alert danger" role="alert">
+        {import_words.why_refused(refusal)}
+      </p>
       :accepted(changed) => if changed.origin is some(origin) and origin != document.saved.origin {
         <p class="tie muted">"East 0, South 0 will be at {words.origin(origin)}."</p>
       }
     }
     <footer>
       <button on.click={on.close()}>"Cancel"</button>
-      <button class="primary" disabled={@outcome is :refused(_)} on.click={accept()}>"Import {@shapes}"</button>
+      <button class="primary" disabled={@outcome is :refused(_)} on.click={accept()}>
+        "Import {@shapes}"
+      </button>
     </footer>
   </dialog.Dialog>
 }
@@ -83,7 +96,10 @@ view Contents(sorted: Sorted, outcome: Outcome) {
     for kind in Kind.all {
       count = sorted.taken.count(it => it.kind == kind)
       if count > 0 {
-        <div><dt><span class="swatch" data-kind={kind}></span>{kind.label}</dt><dd>{count.with_commas()}</dd></div>
+        <div>
+          <dt><span class="swatch" data-kind={kind}></span>{kind.label}</dt>
+          <dd>{count.with_commas()}</dd>
+        </div>
       }
     }
   </dl>

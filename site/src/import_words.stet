@@ -38,11 +38,13 @@ pub fn why_left_out(it: LeftOut) -> Text {
 // It's none unless the area lacks one of its levels.
 pub fn about_levels(feature: Feature, name: Str) -> Text? {
   blank = Levels {}
-  missing = LevelField.all.filter(field => field.entry_of(feature) == :missing).map(field => match field {
-    :level => "level ({words.level(blank.level)})"
-    :bank_height => "bank height ({blank.bank_height} m)"
-    :rise => "rise ({blank.rise} m)"
-  })
+  missing = LevelField.all
+    .filter(field => field.entry_of(feature) == :missing)
+    .map(field => match field {
+      :level => "level ({words.level(blank.level)})"
+      :bank_height => "bank height ({blank.bank_height} m)"
+      :rise => "rise ({blank.rise} m)"
+    })
 
   last = try missing.last()
   others = if missing.size > 1 { missing[..missing.size - 1].join(", ") + " and " } else { "" }
@@ -55,8 +57,10 @@ pub fn why_refused(refusal: Refusal) -> Text {
     :outside_rd(feature) => "{title(feature)} has a coordinate outside RD. In meters, x runs from "
       + "{rd.least_x.with_commas()} to {rd.most_x.with_commas()}, and y from {rd.least_y.with_commas()} to {rd.most_y.with_commas()}."
     :beyond_site(feature, origin) => "{title(feature)} lies beyond the site, which reaches 2 km each way from {words.origin(origin)}."
-    :bad_level(feature, :level) => "{title(feature)} has a level that isn't a number from -20 to 400."
-    :bad_level(feature, field) => "{title(feature)} has a {field.name} that isn't a number from 0.01 to 10."
+    :bad_level(feature, :level) =>
+      "{title(feature)} has a level that isn't a number from -20 to 400."
+    :bad_level(feature, field) =>
+      "{title(feature)} has a {field.name} that isn't a number from 0.01 to 10."
     :too_many_corners(count) => "The plan would have {count.with_commas()} corners, and the limit is {most_corners.with_commas()}."
   }
 }

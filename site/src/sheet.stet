@@ -5,6 +5,8 @@ import ./map/drawing { Drawing }
 import ./map/key { Key }
 import ./panels/balance_panel { Outcome, Verdict }
 import ./report
+import ./rules/geometry { Bounds }
+import ./rules/plan { Plan }
 import ./rules/review { Account }
 import ./rules/water
 import ./state/document
@@ -43,24 +45,68 @@ pub view Sheet() {
   </article>
 }
 
+// In millimeters. On a coarser map than this, a mowing strip is only a few pixels wide.
+const coarsest_pixel = 600.0
+const close_up_margin = 25 * geometry.meter
+
 view SitePlan() {
-  // The plan is drawn for a box of about 680 by 480 pixels.
-  bounds = document.plan.bounds()
-  pixel = max(max(F64(bounds.width()) / 660.0, F64(bounds.height()) / 460.0), 10.0)
+  <figure><SheetMap label="Site plan" bounds={document.plan.bounds()}/><Key/></figure>
+  if close_up(document.plan) is some(bounds) {
+    <figure>
+      <figcaption><h3>"The proposal, close up"</h3></figcaption>
+      <SheetMap label="The proposal, close up" bounds={bounds} is_close_up={true}/>
+    </figure>
+  }
+}
+
+// A proposal that would be lost on the map of a whole survey gets a map of its own.
+fn close_up(plan: Plan) -> Bounds? {
+  corners = plan.proposals().flat_map(shape => shape.corners)
+  if corners.is_empty() or pixel_for(plan.bounds()) <= coarsest_pixel { return none }
+
+  tight = Bounds.around(corners)
+  bounds = Bounds {
+    left: tight.left - close_up_margin,
+    top: tight.top - close_up_margin,
+    right: tight.right + close_up_margin,
+    bottom: tight.bottom + close_up_margin,
+  }
+
+  if 1.5 * pixel_for(bounds) <= pixel_for(plan.bounds()) { bounds } else { none }
+}
+
+// A map is drawn for a box of about 680 by 480 pixels.
+fn pixel_for(bounds: Bounds) -> F64 {
+  max(max(F64(bounds.width()) / 660.0, F64(bounds.height()) / 460.0), 10.0)
+}
+
+view SheetMap(label: Str, bounds: Bounds, is_close_up: Bool = false) {
+  pixel = pixel_for(bounds)
   (width, height) = (680.0 * pixel, F64(bounds.height()) + 60.0 * pixel)
   (left, top) = (F64(bounds.center().x) - width / 2.0, F64(bounds.top) - 24.0 * pixel)
   meters = key.round_length(pixel)
 
-  <figure>
-    <svg viewBox="{left} {top} {width} {height}" role="img" aria-label="Site plan">
-      <Drawing plan={document.plan} review={document.review} found={document.found} pixel={pixel}/>
-      <g class="sheet-scale" transform="translate({left} {top + height}) scale({pixel})">
-        <path d="M14 -18v6h{F64(meters) * 1000.0 / pixel}v-6"/>
-        <text x={20.0 + F64(meters) * 1000.0 / pixel} y="-11">"{meters} m"</text>
-      </g>
-    </svg>
-    <Key/>
-  </figure>
+  // A name that's centered in this isn't cut off at the map's edge.
+  inset = geometry.rounded(70.0 * pixel)
+  frame = Bounds {
+    ..bounds,
+    left: geometry.rounded(left) + inset,
+    right: geometry.rounded(left + width) - inset,
+  }
+
+  <svg viewBox="{left} {top} {width} {height}" role="img" aria-label={label}>
+    <Drawing
+      plan={document.plan}
+      review={document.review}
+      found={document.found}
+      pixel={pixel}
+      frame={if is_close_up { frame } else { none }}
+    />
+    <g class="sheet-scale" transform="translate({left} {top + height}) scale({pixel})">
+      <path d="M14 -18v6h{F64(meters) * 1000.0 / pixel}v-6"/>
+      <text x={20.0 + F64(meters) * 1000.0 / pixel} y="-11">"{meters} m"</text>
+    </g>
+  </svg>
 }
 
 view Ledger(account: Account) {

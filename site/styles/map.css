@@ -51,7 +51,7 @@
 .drawing text { font-size: 11px; fill: var(--ink); text-anchor: middle; paint-order: stroke }
 .drawing .name { font-weight: 600; stroke: #ffffffb0; stroke-width: 2.5px }
 .drawing .name[data-kind^=existing] { font-weight: 400; font-style: italic; stroke: none }
-.drawing .area-label text { fill: #4d2a7a; stroke: #ffffff90; stroke-width: 3px }
+.drawing .area-label text { fill: #4d2a7a; stroke: #ffffffd0; stroke-width: 3px }
 .drawing .area-label text:first-child { font-size: 13px; font-weight: 700; letter-spacing: 0.06em; text-transform: uppercase }
 .drawing .area-label.short text:first-child { fill: var(--alarm) }
 .gap path { stroke: var(--alarm); stroke-width: 2px }

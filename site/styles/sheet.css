@@ -9,8 +9,10 @@
 
 .sheet figure { break-inside: avoid }
 .sheet figure > svg { display: block; width: 100%; border-radius: var(--radius); background: var(--paper) }
+.sheet figcaption { margin: 0 0 6px; color: var(--foreground); text-align: left }
 .sheet .key { padding: 8px 0 0; font-size: 11px }
 .sheet-scale { font-size: 11px; fill: var(--ink) }
+.sheet-scale text { stroke: var(--paper); stroke-width: 3px; paint-order: stroke }
 .sheet-scale path { fill: none; stroke: var(--ink); stroke-width: 1.5 }
 
 .sheet section { display: grid; grid-template-columns: minmax(0, 1fr); gap: 6px; margin-top: 24px }

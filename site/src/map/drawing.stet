@@ -1,5 +1,6 @@
 // The site, as SVG whose unit is a millimeter. The map and the balance sheet both draw it.
 import ../rules/findings { Finding }
+import ../rules/geometry { Bounds }
 import ../rules/mowing { Obstruction }
 import ../rules/plan { Plan }
 import ../rules/review { Review }
@@ -8,7 +9,8 @@ import ./labels { Labels }
 import ./paths { Bank, Paint }
 
 // `pixel` is how many millimeters one pixel covers, which keeps text the same size at any zoom.
-pub view Drawing(plan: Plan, review: Review, found: [Finding], pixel: F64) {
+// If there's a `frame`, the areas are named inside it.
+pub view Drawing(plan: Plan, review: Review, found: [Finding], pixel: F64, frame: Bounds? = none) {
   live painted = paths.painted(review)
   live waters = review.survey.patches.filter(patch => patch.ground.after.is_water())
   live banks = paths.by_bank(plan, @waters)
@@ -43,7 +45,7 @@ pub view Drawing(plan: Plan, review: Review, found: [Finding], pixel: F64) {
     <Surrounds class="blocked" water={@mown} beyond_bank={mowing.strip_width(plan)}/>
 
     <Outlines plan={plan} pixel={pixel}/>
-    <Labels plan={plan} review={review} pixel={pixel}/>
+    <Labels plan={plan} review={review} pixel={pixel} frame={frame}/>
     for obstruction in @blocked key (obstruction.obstacle, obstruction.ditch) {
       <Gap obstruction={obstruction} pixel={pixel}/>
     }
