@@ -40,6 +40,12 @@ pub view Help() {
           "No building may stand in the mowing strip along a ditch, or round a new pond that lies in one. Paving may."
         </li>
       </ul>
+      <h3>"Surveys and drawings"</h3>
+      <p>
+        "Import reads GeoJSON in RD meters. A feature's “kind” is a tool's label, and its “name” names it. "
+        "An area also takes “level”, “bank_height” and “rise”. A hole is no part of its shape. "
+        "Export writes the same form, once an import has tied the plan to RD."
+      </p>
       <h3>"Keys"</h3>
       <shortcuts.Sheet commands={commands.all}/>
     </dialog.Dialog>

@@ -42,6 +42,7 @@ pub view ImportDialog(file: Chosen, on.close) {
 
   fn accept() {
     :accepted(changed) = copy @outcome else return
+    document.try_out(changed)
     editor.choose_stage(
       if @sorted.taken.any(it => it.kind.is_proposed) { :proposal } else { :existing }
     )

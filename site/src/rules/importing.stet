@@ -1,6 +1,5 @@
 // Which of a file's features go into a plan, and the plan that they make.
 import ./geojson { Entry, Feature }
-import ./geometry { Point }
 import ./plan { Height, Hundredths, Kind, Level, Levels, Plan, Shape, most_corners }
 import ./rd { Origin }
 

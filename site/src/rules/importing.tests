@@ -1,5 +1,6 @@
 import ./example
 import ./files { block, collection, drawing, line, rectangle, survey }
+import ./geometry { Point }
 import ./plan { Rules }
 
 fn read(features: [Text]) -> List<Feature> {

@@ -60,6 +60,13 @@ pub fn preview(changed: Plan) {
   if changed != @plan { @draft = changed }
 }
 
+// Does the plan's sums at once, without saving it. A file can have so many crossing shapes that the
+// tab has to be closed, and a plan that had been saved by then would hold up every later visit.
+pub fn try_out(changed: Plan) {
+  preview(changed)
+  _ = @verdict
+}
+
 pub fn commit_preview() { commit(@plan) }
 pub fn drop_preview() { @draft = none }
 
