@@ -57,12 +57,28 @@ pub fn Assessment.of(plan: Plan) -> Assessment {
     }
   }
 
+  // Nor does a scrap of old ditch pass for a weir between new water and the next area's.
+  claim if result.verdict == :passes {
+    every near: Link {
+      every far: Link { not is_only_a_scrap_between(result.review, near, far) }
+    }
+  }
+
   reviewed = Review.of(plan)
   found = findings.list(plan, reviewed)
   prove every contact in reviewed.survey.contacts {
     keeps_levels_apart(reviewed.survey.patches, contact)
       or dams.joins_two_levels(plan, reviewed.survey, Link { a: contact.a, b: contact.b })
       or dams.joins_two_levels(plan, reviewed.survey, Link { a: contact.b, b: contact.a })
+  }
+
+  prove every near: Link {
+    every far: Link {
+      if is_only_a_scrap_between(reviewed, near, far) {
+        dams.is_overshoot(plan, reviewed.survey, far)
+          and dams.joins_two_levels(plan, reviewed.survey, near)
+      }
+    }
   }
 
   verdict = Verdict.of(plan, found)
@@ -77,6 +93,22 @@ spec fn keeps_levels_apart(patches: [Patch], contact: Contact) -> Bool {
   })
 
   not has_level or a.area == b.area or [a, b].all(side => side.before is :ditch | :pond)
+}
+
+// Whether one side leads from new water into a plot of small water, and another leads on from that
+// into another area's water.
+spec fn is_only_a_scrap_between(review: Review, near: Link, far: Link) -> Bool {
+  dug = review.plots.get(near.a)?.ground else return false
+  scrap = review.plots.get(near.b) else return false
+  beyond = review.plots.get(far.b)?.ground else return false
+  far.a == near.b
+    and dams.shares_a_side(review.survey, near)
+    and dams.shares_a_side(review.survey, far)
+    and dug.before is :grass | :paving | :roof
+    and [dug, scrap.ground, beyond].all(ground => ground.after is :ditch | :pond)
+    and scrap.is_small
+    and beyond.area is not none
+    and beyond.area != scrap.ground.area
 }
 
 fn Verdict.of(plan: Plan, found: [Finding]) -> Verdict {

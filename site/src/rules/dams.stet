@@ -105,18 +105,31 @@ fn through_small_water(plan: Plan, survey: Survey) -> List<Link> {
   patches = survey.patches
   sides = shared_sides(survey)
   is_small = water.find_small(plan, survey)
-  var is_overshot = List.filled(patches.size, false)
-  for side in sides {
+  overshoots = sides.filter(side => {
     (own, other) = (patches[side.a].ground, patches[side.b].ground)
-    if is_small[side.a]
-        and own.after.is_water()
-        and other.after.is_water()
-        and is_other_level(own, other) {
-      is_overshot[side.a] = true
+    is_small[side.a]
+      and own.after.is_water()
+      and other.after.is_water()
+      and is_other_level(own, other)
+  })
+
+  prove every far: Link { overshoots.has(far) == is_overshoot(plan, survey, far) }
+
+  ends = Set.of(overshoots.map(side => side.a))
+  links = water.links_in_bodies(plan, survey)
+  is_end = List.filled_by(patches.size, i => ends.has(i))
+  prove every far in overshoots { is_end[far.a] }
+  prove every i in 0..patches.size {
+    if is_end[i] {
+      any far in overshoots { far.a == i }
     }
   }
 
-  is_reached = flow.reached(is_overshot, water.links_in_bodies(plan, survey))
+  is_reached = flow.reached(is_end, links)
+  prove every i in 0..patches.size {
+    is_reached[i] == any far in overshoots { flow.are_linked(i, far.a, links) }
+  }
+
   sides.filter(side => patches[side.a].ground.is_new_water() and is_reached[side.b])
 }
 

@@ -20,8 +20,11 @@ pub data Sorted { taken: List<Taken>, left_out: List<LeftOut> }
 
 pub fn Sorted.of(features: [Feature], choice: Choice) -> Sorted {
   // Each feature is either taken or listed as left out, and both keep the file's order.
-  claim result.taken.map(it => it.feature) == features.filter(it => is_taken(it, choice))
-  claim result.left_out.map(it => it.feature) == features.filter(it => not is_taken(it, choice))
+  claim identical(result.taken.map(it => it.feature), features.filter(it => is_taken(it, choice)))
+  claim identical(
+    result.left_out.map(it => it.feature),
+    features.filter(it => not is_taken(it, choice)),
+  )
   claim every it in result.taken {
     it.kind == (if it.feature.kind is none { choice.other_kind } else { it.feature.kind })
       and (it.kind.is_proposed or choice.way != :replace)

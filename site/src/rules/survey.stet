@@ -78,19 +78,28 @@ fn rings_of(plan: Plan) -> List<Ring> {
       .filter(shape => not shape.kind.is_culvert())
       .map(shape => (shape.id, shape.kind, shape.corners))
 
-  claim every ring: Ring {
-    if ring.is_hole {
-      result.has(ring) == any shape in plan.shapes {
-        ring.layer == Layer { id: shape.id, kind: shape.kind }
-          and any hole in shape.holes { ring.corners == hole }
-      }
+  claim every shape in plan.shapes {
+    every hole in shape.holes { result.has(Ring.of(shape, hole, is_hole: true)) }
+  }
+
+  claim every ring in result {
+    not ring.is_hole or any shape in plan.shapes {
+      any hole in shape.holes { ring == Ring.of(shape, hole, is_hole: true) }
     }
   }
 
   surfaces = plan.shapes.filter(shape => not shape.kind.is_culvert())
   outlines = surfaces.map(shape => Ring.of(shape, shape.corners, is_hole: false))
-  outlines
-    + surfaces.flat_map(shape => shape.holes.map(hole => Ring.of(shape, hole, is_hole: true)))
+  outlines + plan.shapes.flat_map(shape => holes_of(shape))
+}
+
+fn holes_of(shape: Shape) -> List<Ring> {
+  claim every hole in shape.holes { result.has(Ring.of(shape, hole, is_hole: true)) }
+  claim every ring in result {
+    ring.is_hole and any hole in shape.holes { ring == Ring.of(shape, hole, is_hole: true) }
+  }
+
+  shape.holes.map(hole => Ring.of(shape, hole, is_hole: true))
 }
 
 fn Ring.of(shape: Shape, corners: [Point], is_hole: Bool) -> Ring {
@@ -187,8 +196,16 @@ fn Patch.of(slice: Slice, band: Band, rings: [Ring]) -> Patch {
   claim result.layers == layers_over(slice.inside, rings)
   claim result.size == band.size_of(slice)
 
-  holed = slice.inside.filter(i => rings[i].is_hole).map(i => rings[i].layer)
-  layers = slice.inside.map(i => rings[i].layer).filter(layer => not holed.has(layer))
+  around = slice.inside.map(i => rings[i])
+  prove around == slice.inside.filter_map(i => rings.get(i))
+  holes = around.filter(ring => ring.is_hole)
+  solid = around.filter(ring => not holes.any(hole => hole.layer == ring.layer))
+  proof filter_same(
+    around,
+    ring => not holes.any(hole => hole.layer == ring.layer),
+    ring => not around.any(other => other.is_hole and other.layer == ring.layer),
+  )
+  layers = solid.map(ring => ring.layer)
   Patch {
     left: slice.left.line,
     right: slice.right.line,

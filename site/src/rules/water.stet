@@ -80,22 +80,21 @@ pub fn links_in_bodies(plan: Plan, survey: Survey) -> List<Link> {
     result.has(link)
       == (is_joined(plan, survey, link.a, link.b, :planned)
         and flow.are_linked(link.b, link.a, links_today(plan, survey))
+        and survey.patches.get(link.a)?.ground.area == survey.patches.get(link.b)?.ground.area
         and [link.a, link.b].all(i => survey.patches.get(i)?.ground.is_kept_water() == true))
   }
 
   patches = survey.patches
   today = links_today(plan, survey)
-  culverts = plan.shapes.filter(shape => shape.kind == :culvert)
-  piped = culverts.flat_map(culvert => culvert_joins(culvert, patches, :planned))
-  rejoined = piped.filter(link => {
-    is_kept(patches, link) and flow.reached_from(link.a, patches.size, today)[link.b]
+  prove every link in today { flow.are_linked(link.b, link.a, today) }
+
+  // Nearly every join is there today, and needs no search.
+  known = Set.of(today)
+  joins(plan, survey, :planned).filter(link => {
+    is_open(patches, link, :today)
+      and is_open(patches, link, :planned)
+      and (known.has(link) or flow.reached_from(link.a, patches.size, today)[link.b])
   })
-
-  today.filter(link => is_kept(patches, link)) + rejoined
-}
-
-fn is_kept(patches: [Patch], link: Link) -> Bool {
-  patches[link.a].ground.is_kept_water() and patches[link.b].ground.is_kept_water()
 }
 
 // Says for each patch whether it's water that will be connected.
