@@ -174,7 +174,8 @@ view Method() {
     </p>
     <p>
       "New water earns credit if it is connected to {water.least_own_water} m² or more of its area's existing water, "
-      "and its banks do where there is grass for their whole width. It may not join two levels. "
+      "and its banks do where there is grass for their whole width. It may not join two levels, "
+      "even through existing water under {water.least_own_water} m². "
       "A new pond in a ditch's strip needs a strip of its own."
     </p>
   </section>

@@ -140,7 +140,8 @@ test "the sheet states the rules that it applied" {
       + "Each ditch needs a mowing strip of 5.0 m, from the top of either bank."
   expect paragraphs[2]
     == "New water earns credit if it is connected to 25.0 m² or more of its area's existing water, "
-      + "and its banks do where there is grass for their whole width. It may not join two levels. "
+      + "and its banks do where there is grass for their whole width. It may not join two levels, "
+      + "even through existing water under 25.0 m². "
       + "A new pond in a ditch's strip needs a strip of its own."
 }
 

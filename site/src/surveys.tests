@@ -325,8 +325,10 @@ fn overshot_to(east: F64) -> BrowserTab {
 test "a centimeter of old ditch is no weir" {
   sheet = sheet_of(overshot_to(100.01))
   expect sheet.outcomes[1] == "90.8 m² to spare"
-  expect sheet.findings.filter(it => it.starts_with("Problem"))
-    == ["Problem: New ditch 1 joins two water levels, so a dam is needed."]
+  expect sheet.findings == [
+    "Problem: New ditch 1 joins two water levels, so a dam is needed.",
+    "Advice: Existing ditch 1 crosses a boundary. A part that's under 25.0 m² isn't its area's own water, and is no weir for new water.",
+  ]
 }
 
 test "25 m² of old ditch only gets advice" {
