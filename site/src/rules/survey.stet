@@ -143,7 +143,9 @@ spec fn size_of_slices(slices: [Slice], band: Band, rings: [Ring], stack: [Layer
 
 // The shapes that have a slice inside their outline and in none of their holes, from the bottom up.
 spec fn layers_over(inside: [Size], rings: [Ring]) -> [Layer] {
-  claim every layer in result { any ring in rings { not ring.is_hole and ring.layer == layer } }
+  claim every layer in result {
+    any ring in rings { not ring.is_hole and ring.layer == layer }
+  }
 
   around = inside.filter_map(i => rings.get(i))
   around
