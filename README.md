@@ -10,6 +10,7 @@ saved until it's finished, and a browser that's killed can lose the last minute 
 
     stet run --watch    # serves it at http://127.0.0.1:8080 (needs Node 22.15 or later)
     stet test           # the page tests need Chromium
+    stet test --scripts # also times large imports in the built page
     stet prove
     stet release        # writes the site to site/dist
 
@@ -29,7 +30,12 @@ ditch beside it, and drag the workshop out of the mowing strip, and the plan pas
   that it starts with are examples, and aren't any real board's. Every number field, here or for a
   shape, takes a comma or a point as the decimal mark, and neither as a thousands mark. One that
   refuses an entry gives its range and how many decimals it takes.
-- **Balance sheet** prints the map, the findings and every line of the working.
+- **Import** and **Export** take shapes in and out as GeoJSON (below). To try them, import
+  samples/survey.geojson as a new plan, add samples/drawing.geojson, and grow Hall pond until the plan
+  passes. Both are invented.
+- **Balance sheet** prints the map, the findings and every line of the working. If the site is over
+  about 400 m wide or 275 m deep, and the proposal is a small part of it, that gets a close-up too. On
+  any map, a name that would run into another is left out until there's room for it.
 
 ## The rules
 
@@ -131,11 +137,14 @@ out, and why. Shapes go on top, in the file's order, and one Undo reverses an im
   null it gets the blank site's, and the dialog names that area.
 - A culvert is a LineString, of which the ends count. Any other shape is a Polygon, or one part of a
   MultiPolygon, wound either way, and with any holes. Other geometry is left out, and so is a shape
-  with no size. Corners are rounded to millimeters.
+  with no size. Corners are rounded to millimeters. A hole with fewer than three has no ground in it,
+  and isn't kept.
 
 **Position.** A plan's first import ties it to RD. East 0, South 0 becomes the middle of the imported
 shapes' bounds, rounded down to whole meters. That origin is saved, and later imports line up with
 it. The sheet gives it, and a selected shape gives its chosen corner in RD. Older plans open untied.
+Shapes that span over 3,999 m may only fit if their middle is rounded up. Then it is, so that the
+export of such a plan can be imported again †.
 
 **The limits.** The whole import is refused, with the reason and any feature at fault, if:
 
@@ -149,6 +158,25 @@ it. The sheet gives it, and a selected shape gives its chosen corner in RD. Olde
 
 **Export** writes every shape in that same form, marked as EPSG:28992. Imported as a new plan, under
 the same rules, it has the same figures and verdict. An untied plan has to import something first.
+Rings are wound as they're drawn. Drawing has no limit on corners, and can take a shape out of RD.
+Such a plan is still exported, with a warning that it can't be imported †.
+
+**Times,** in seconds, from test/large_imports.mjs in Chromium, on four cores with no GPU:
+
+| | The sample survey: 300 shapes, 5,000 corners | Two of it: 10,000 corners with the drawing |
+|-|-:|-:|
+| Show the dialog | 0.1 | 0.2 |
+| Import | 0.5 | 1.0 |
+| Add the drawing, or make an edit | 0.3 | 0.6 |
+| Grow a pond | 1.6 | 4.2 |
+| Zoom | 0.05 | 0.1 |
+| Show the sheet | 0.15 | 0.3 |
+| Export | 0.1 | 0.1 |
+
+Each step of a drag is an edit, so a drag on a survey is jerky. Many small shapes, or many crossings,
+take longer. Importing 2,500 rectangles took from 3 to 9 s, and a grid of 200 ditches with 10,000
+crossings took 12 s and 1 GB. Far more crossings than that could stop the tab, so an import's sums
+are done before it's saved.
 
 ## What's proved, and what's tested
 
@@ -166,13 +194,15 @@ and verdict that the page is given to show.
   of a plan that passes gains at least the storage that it loses, by itself and with no rounding.
   Each shortfall is among the findings, and so is each blocked strip. A plan that passes leaves the
   strip's whole width beside every proposed building, whatever is drawn over it.
-- **Levels.** New water is found to need a dam just where the rule says, by a side or by a culvert.
-  In a plan that passes, new water in an area shares no side with another area's water, or with existing
-  water outside them all. Which shape the finding names is only tested. The claim on a gap between
-  areas shares its sorting of the patches with the code, so that's tested too.
+- **Levels.** New water is found to need a dam just where the rule says, by a side or by a culvert. In
+  a plan that passes, new water in an area shares no side with another area's water, or with existing
+  water outside them all. Nor does any patch that's left of a body under 25 m² share sides with both
+  new water and another area's water. Which shape the finding names is only tested. The claim on a gap
+  between areas shares its sorting of the patches with the code, so that's tested too.
 - **Splitting.** Along a band, the slices leave no gap and don't overlap, and each knows just which
-  outlines it's in, given where the sides cross that band. Joining slices into patches keeps every
-  square millimeter under the same shapes. A shape's shares add up to the patches under it, rounded to
+  outlines it's in, given where the sides cross that band. It lies under just the shapes that have it
+  inside their outline and in none of their holes. Joining slices into patches keeps every square
+  millimeter under the same shapes. A shape's shares add up to the patches under it, rounded to
   0.1 m². Each area that it reaches gets just one share, within 0.1 m² of its patches there.
 - **Area and cover.** A patch is in the top area that's over it. Its cover today and in the plan
   follow from the shapes over it, as Overlaps says. No water appears unless it's dug, and every
@@ -200,12 +230,23 @@ and verdict that the page is given to show.
   height, or else the obstacle's, and the new slope only where the water is new. Measuring the
   distance between two patches is only tested.
 
+These start from the features as they were read from a file, and reading them is only tested.
+
+- **An import loses nothing.** Each feature, or part of one, is either taken or listed as left out. If
+  the import isn't refused, each that's taken goes on top in the file's order, with its kind and any
+  name, and with every corner within 1 mm of where it was read, holes and all. An area's levels, where
+  a new origin falls, and when an import is refused, are only tested.
+- **What an import keeps.** The rules never change. Adding keeps every shape as it was, and replacing
+  the proposal keeps the existing site and its levels, and adds nothing to them. Neither moves the
+  origin of a plan that's tied. No import leaves a plan with over 10,000 corners.
+
 ### Checked as it runs
 
 - A plan that's loaded or edited has to have different ids for its shapes, enough corners for each,
   and all its numbers in range. An outline that's drawn or edited has to have ground inside it.
 - A pond that's grown is reviewed again, and is only kept if it meets the shortfall. In all, it
   may take no more than it did of roofs, paving and ground outside the areas that it was in.
+- Each export is read back, to see whether an import would refuse it.
 
 ### Only tested
 
@@ -214,9 +255,9 @@ and verdict that the page is given to show.
   shapes, from slivers to several kilometers across and anywhere on the site, are checked against
   plain clipping. Their charges and credits are right to the rounding, and their shares to 0.1 m².
   Where a corner is within 2 mm of a side, the split is allowed 4 mm × the shape's perimeter more.
-- **Which part of a dammed ditch is kept,** and that the rest is lost. Generated sites are checked
-  against a model that counts squares, for every quantity that enters the balance, and for the
-  shapes that need a dam.
+- **Which part of a dammed ditch is kept,** and that the rest is lost. Generated sites, holes and all,
+  are checked against a model that counts squares, for every quantity that enters the balance, and for
+  the shapes that need a dam.
 - **The lengths of the sides that make up the banks, and how much of each has room.** Slanting and
   almost level sides are checked against a model that walks along them, and straight out from them.
   Sites have to keep their banks, with room and without, when they're flipped, turned by any angle,
@@ -224,25 +265,28 @@ and verdict that the page is given to show.
 - **The distance from an obstacle to a ditch,** and which of several stacked shapes is named.
   Generated sites, with generated rules, match a model that measures between cells: exactly when
   they're square to the map, and to within 3 mm at any other angle.
+- **That an export has the same figures and verdict.** Generated plans with holes are exported and
+  imported at another origin, and have to match to the square millimeter.
 - Advice other than a pond in a strip, the size given for ground outside the areas, the order of the
   findings, that a pond is grown by no more than it needs, and editing. A pond is only grown about
   its middle, so one that has to grow off its culvert is said to have no room. Near paving or a
   building, it may be grown past a smaller size at which its bank still had room.
 - All that the page shows and does, and how it reads a typed number. Page tests read back its
-  figures, lists, verdict and drawing. The owner's cases are in site/src/permits.tests.
+  figures, lists, verdict and drawing. The owner's cases are in site/src/permits.tests and surveys.tests.
 
 Printing was checked by eye. The site reaches 2 km each way from its origin. An edit to the example
-took one frame, and an edit to a plan of 220 overlapping shapes took from a fifth of a second to
-two thirds, the longer when they all slant.
+took one frame, and an edit to a plan of 220 overlapping shapes took from a tenth of a second to
+two thirds, the longer when they're crowded and all slant.
 
 ## The code
 
 | In site/src | |
 |-|-|
-| rules/ | Plain functions, with the claims. assessment.stet and review.stet tie the steps together, so start there. |
+| rules/ | Plain functions, with the claims. assessment.stet and review.stet tie the steps together, so start there. geojson.stet, importing.stet and exporting.stet take shapes in and out. |
 | rules/proofs/ | Lemmas, which a reader of the rules can skip. |
 | state/ | The saved plan and its history, the camera, the tools and the pointer. |
 | map/, panels/, sheet.stet | The views. report.stet has the words that they share. |
+| exchange.stet, import_dialog.stet | Import and Export, whose words are in import_words.stet. |
 
 It uses Stet's look, icons, data_table, gestures, undo, uploads, and the widgets for dialogs, menus,
 shortcuts, tabs, toasts and tooltips. These parts were left:
@@ -250,5 +294,5 @@ shortcuts, tabs, toasts and tooltips. These parts were left:
 - extra/zoomable, apart from its buttons, since it's for a picture with edges, and its drag always
   pans. Its guide points to extra/gestures for a canvas.
 - extra/panes, since the side columns hold forms of a fixed width, and stack on a phone.
-- extra/data_table in the side columns, whose short lists of figures have no headers or order to
-  choose. The sheet's tables use it.
+- extra/data_table in the side columns and the import's dialog, whose short lists of figures have no
+  headers or order to choose. The sheet's tables use it.
