@@ -21,6 +21,7 @@ ditch beside it, and drag the workshop out of the mowing strip, and the plan pas
 
 - **Proposal** has buildings, paving, ponds, new ditches, fills and culverts. Drag a rectangle, or
   click out any outline. Select a shape to see how it's split, to reshape it or to type its size.
+  A selected building can be ticked as a **Green roof**, and paving as **Permeable**.
   A connected pond can be grown by just enough to meet a shortfall. Without a mouse, pick a tool and
   press Enter on the map, and then type the corners. With nothing selected, the arrows pan the map.
   While a menu is open, Backspace and Delete leave the plan alone.
@@ -55,6 +56,12 @@ whenever they were drawn.
   water. Water is drawn at its waterline, and a bank adds length × slope × rise ÷ 2 to it. Storage
   is open water × the area's allowed rise, which only counts up to the top of the banks. Quantities
   are measured to 0.1 m² or 0.1 m. Then debts are rounded up, and credits down.
+- **Green roofs and permeable paving.** What a ticked building would add to New roofs goes on Green
+  roofs instead, and what ticked paving would add to New paving goes on Permeable paving. So each
+  square meter is owed on just one of the four lines, and each line is measured and rounded by itself.
+  Their ratios start at 7.5% and 5%, and no shape starts ticked, in older plans too. Of two overlapping
+  buildings, or two pavings, the top one decides. For strips, banks and filled water, a ticked shape
+  is still a building or paving.
 - **Overlaps.** A proposed building always counts, as a roof and in a strip, whatever is drawn over
   it, and the map shows it on top. Otherwise the top shape counts, and so does the top area, so
   paving or water replaces an existing building. A fill only affects water. Paving or a roof over a
@@ -64,7 +71,7 @@ whenever they were drawn.
 - **Holes** are no part of their shape, in the balance, on the map or for a click. An island has
   banks, a courtyard is no roof, and an area's hole is outside that area. They only come from an
   import, and are moved, turned, resized, grown and duplicated with their shape. A hole never adds
-  ground, even where it overlaps another or sticks out of the outline †.
+  ground, even where it overlaps another or sticks out of the outline.
 - **Touching.** A point touches whatever is within 2 mm of it, in any direction. A corner that
   close to another becomes one with it, a side is bent through a corner that close to it, and a
   culvert reaches water that close to its end. That closes the hairline gaps that turning a shape
@@ -83,12 +90,14 @@ whenever they were drawn.
   banks have more room.
 - **New water may not join two levels.** It needs a dam if it shares a side with water in another
   area, or with existing water outside every area, or if an existing culvert joins it to either. It
-  also does if it crosses a gap between two areas' water, however narrow, or if it shares a side
-  with a body under 25 m² that shares one with another area's water, or with existing water outside
-  every area. That body is measured as it is today, but a dam in it parts the two levels, unless a
-  culvert leads through the dam †. The new water's ground is still split and credited. A larger body
-  that crosses a boundary only gets advice, as if a weir stood there, so new water may open onto it
-  within one area.
+  also does if it crosses a gap between two areas' water, however narrow. The new water's ground is
+  still split and credited.
+- **A body under 25 m² is no weir,** if it shares a side with another area's water, or with existing
+  water outside every area. New water needs a dam if it shares a side with such a body, or if an
+  existing culvert joins it to one. A new culvert needs a dam if it joins any other water to one, new
+  or existing. That body is measured as it is today, but a dam in it parts the two levels, unless a
+  culvert leads through the dam. A larger body that crosses a boundary only gets advice, as if a weir
+  stood there, so new water or a culvert may open onto it within one area.
 - **Banks** lie where water meets grass in the areas. Against paving or a building there's taken to
   be a wall. The face of a dam makes up for lost banks, but never earns credit. Each stretch counts
   once, for the area that its water is in. Their lengths are within 0.1 m of what's drawn, whichever
@@ -106,9 +115,10 @@ whenever they were drawn.
 - **A new pond in a ditch's strip** gets advice, and a strip of its own all round, as a new ditch has.
   That takes in all of the pond's new water, even beyond a road that divides it, and all new
   pond water that's joined to that by shared sides. Other ponds have no strip.
-- **The verdict.** A plan fails if an area is short, a building is in a strip, or new water joins two
-  levels. It also fails if a proposed shape counts for 0.05 m² or more outside every area, or a new
-  culvert leads from an area's water to water that isn't in that area. Any other finding is advice.
+- **The verdict.** A plan fails if an area is short, a building is in a strip, or new water or a new
+  culvert needs a dam. It also fails if a proposed shape counts for 0.05 m² or more outside every area,
+  or a new culvert leads from an area's water to water that isn't in that area. Any other finding is
+  advice.
 
 ## Import and export
 
@@ -116,7 +126,7 @@ whenever they were drawn.
 Before anything changes, a dialog counts the shapes of each kind, and lists each feature that's left
 out, and why. Shapes go on top, in the file's order, and one Undo reverses an import.
 
-- **New plan** has the same rules and only these shapes. It takes its title from the file's name †.
+- **New plan** has the same rules and only these shapes. It takes its title from the file's name.
 - **Add to this plan** keeps all that's there.
 - **Replace the proposal** first removes every proposed shape, and leaves out the file's areas and
   existing shapes. It never changes the existing site, the levels or the rules.
@@ -133,6 +143,9 @@ out, and why. Shapes go on top, in the file's order, and one Undo reverses an im
   Culvert, Water level area, Existing ditch, Existing pond, Existing building, Existing paving or
   Existing culvert. For features with no such kind, pick one kind for them all, or leave them out.
 - `name` names the shape, or else it's named as a drawn one.
+- A Building is ticked if its `green_roof` is `true`, and Paving if its `permeable` is. Any other
+  value, or either of them on another kind, ticks nothing. Export writes them for ticked shapes, so
+  that the figures come back the same †.
 - An area takes `level`, `bank_height` and `rise`, rounded to centimeters. Where one is missing or
   null it gets the blank site's, and the dialog names that area.
 - A culvert is a LineString, of which the ends count. Any other shape is a Polygon, or one part of a
@@ -144,7 +157,7 @@ out, and why. Shapes go on top, in the file's order, and one Undo reverses an im
 shapes' bounds, rounded down to whole meters. That origin is saved, and later imports line up with
 it. The sheet gives it, and a selected shape gives its chosen corner in RD. Older plans open untied.
 Shapes that span over 3,999 m may only fit if their middle is rounded up. Then it is, so that the
-export of such a plan can be imported again †.
+export of such a plan can be imported again.
 
 **The limits.** The whole import is refused, with the reason and any feature at fault, if:
 
@@ -152,14 +165,14 @@ export of such a plan can be imported again †.
 - a shape that's taken has a coordinate outside RD (x from -7,000 to 300,000, y from 289,000 to
   629,000), or more than 2 km east, west, north or south of the origin;
 - an area's level isn't a number from -20 to 400, or its bank height or rise from 0.01 to 10. That's
-  judged after rounding, and only for an area that's taken †;
+  judged after rounding, and only for an area that's taken;
 - the plan would have over 10,000 corners, with its holes' corners, and without a ring's closing
   repeat.
 
 **Export** writes every shape in that same form, marked as EPSG:28992. Imported as a new plan, under
 the same rules, it has the same figures and verdict. An untied plan has to import something first.
 Rings are wound as they're drawn. Drawing has no limit on corners, and can take a shape out of RD.
-Such a plan is still exported, with a warning that it can't be imported †.
+Such a plan is still exported, with a warning that it can't be imported.
 
 **Times,** in seconds, from test/large_imports.mjs in Chromium, on four cores with no GPU:
 
