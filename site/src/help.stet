@@ -34,7 +34,7 @@ pub view Help() {
         </li>
         <li>"A new bank only earns credit where there's grass for its whole width."</li>
         <li>
-          "New water may not join two levels, so it needs a dam at a boundary. Old water under {water.least_own_water} m² is no weir."
+          "New water may not join two levels, so it needs a dam at a boundary. Old water under {water.least_own_water} m² is no weir, for new water or for a culvert."
         </li>
         <li>
           "No building may stand in the mowing strip along a ditch, or round a new pond that lies in one. Paving may."

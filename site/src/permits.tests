@@ -1,11 +1,12 @@
 // The owner's own cases, read back from the balance sheet. The first area is the west one.
 import test_tabs { css }
 import ./helpers { open_plan }
+import ./rules/plan { Kind }
 import ./rules/sites { Sketch, box, placed }
 
 with test_tabs
 
-data Sheet { lines: List<Text>, outcomes: List<Text>, problems: List<Text> }
+data Sheet { lines: List<Text>, outcomes: List<Text>, problems: List<Text>, advice: List<Text> }
 
 // The sketches get the ids from 3 on.
 fn sheet_for(sketches: [Sketch], ditch_length: F64 = 95.0) -> Sheet {
@@ -27,6 +28,7 @@ fn sheet_for(sketches: [Sketch], ditch_length: F64 = 95.0) -> Sheet {
     lines: tab.texts(css(".ledger tbody tr")).filter(line => not line.starts_with("Total")),
     outcomes: tab.texts(css(".ledger .badge")),
     problems,
+    advice: found.filter(it => it.starts_with("Advice: ")),
   }
 }
 
@@ -129,4 +131,35 @@ test "fifty thin channels only earn the banks round their outside" {
     "Banks without room 980.0 m, earns no credit 0.0",
   ]
   expect sheet.outcomes[0] == "60.0 m² to spare"
+}
+
+// The west ditch runs on into the east area, which has a ditch of its own. The sketches get the ids
+// from 4 on.
+fn overshot_to(end: F64, sketches: [Sketch]) -> Sheet {
+  sheet_for([placed(:existing_ditch, 120.0, 10.0, 80.0, 4.0)] + sketches, ditch_length: end)
+}
+
+fn east_pond() -> List<Sketch> {
+  [placed(:pond, 120.0, 40.0, 20.0, 20.0), box(:culvert, 130, 50, 130, 12)]
+}
+
+test "12 m² of the next area's ditch is no weir for a culvert, and 25 m² is" {
+  apart = overshot_to(103.0, east_pond())
+  expect apart.outcomes[1] == "436.0 m² to spare" and apart.problems == []
+
+  (kind, name) = each((Kind.culvert, "Culvert 6"), (:existing_culvert, "Pond 4"))
+  joined = east_pond() + [box(kind, 125, 45, 101, 12)]
+  expect overshot_to(103.0, joined)
+    == Sheet { ..apart, problems: ["{name} joins two water levels, so a dam is needed."] }
+
+  weir = overshot_to(106.25, joined)
+  expect weir.problems == []
+    and weir.advice == [
+      "Advice: Existing ditch 2 crosses a boundary. Each part counts as its own area's water, as if a weir stood there.",
+    ]
+}
+
+test "a culvert from an existing ditch to that 12 m² fails by itself" {
+  expect overshot_to(103.0, [box(:culvert, 125, 12, 101, 12)]).problems
+    == ["Culvert 4 joins two water levels, so a dam is needed."]
 }

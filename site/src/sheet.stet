@@ -175,7 +175,7 @@ view Method() {
     <p>
       "New water earns credit if it is connected to {water.least_own_water} m² or more of its area's existing water, "
       "and its banks do where there is grass for their whole width. It may not join two levels, "
-      "even through existing water under {water.least_own_water} m². "
+      "even through existing water under {water.least_own_water} m², and nor may a new culvert. "
       "A new pond in a ditch's strip needs a strip of its own."
     </p>
   </section>

@@ -141,7 +141,7 @@ test "the sheet states the rules that it applied" {
   expect paragraphs[2]
     == "New water earns credit if it is connected to 25.0 m² or more of its area's existing water, "
       + "and its banks do where there is grass for their whole width. It may not join two levels, "
-      + "even through existing water under 25.0 m². "
+      + "even through existing water under 25.0 m², and nor may a new culvert. "
       + "A new pond in a ditch's strip needs a strip of its own."
 }
 

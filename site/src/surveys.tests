@@ -327,7 +327,7 @@ test "a centimeter of old ditch is no weir" {
   expect sheet.outcomes[1] == "90.8 m² to spare"
   expect sheet.findings == [
     "Problem: New ditch 1 joins two water levels, so a dam is needed.",
-    "Advice: Existing ditch 1 crosses a boundary. A part that's under 25.0 m² isn't its area's own water, and is no weir for new water.",
+    "Advice: Existing ditch 1 crosses a boundary. A part that's under 25.0 m² isn't its area's own water, and is no weir for new water or a culvert.",
   ]
 }
 

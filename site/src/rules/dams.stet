@@ -1,13 +1,21 @@
-// New water that joins two levels, and so needs a dam.
+// New water and new culverts that join two levels, and so need a dam.
 import ./flow { Link }
 import ./ground { Ground }
 import ./plan { Plan, Shape }
 import ./survey { Patch, Survey }
 import ./water
 
-// Gives the openings that join two levels. Each leads from a patch of new water.
-pub fn needed(plan: Plan, survey: Survey) -> List<Link> {
-  claim every link: Link { result.has(link) == joins_two_levels(plan, survey, link) }
+// What joins two levels. Each of the openings leads from a patch of new water.
+pub data Leaks { openings: List<Link>, culverts: List<Shape> }
+
+pub fn needed(plan: Plan, survey: Survey) -> Leaks {
+  claim every link: Link {
+    result.openings.has(link) == joins_two_levels(plan, survey, link)
+  }
+
+  claim every shape: Shape {
+    result.culverts.has(shape) == (plan.shapes.has(shape) and taps_a_scrap(plan, survey, shape))
+  }
 
   patches = survey.patches
   links = openings(plan, survey)
@@ -23,11 +31,16 @@ pub fn needed(plan: Plan, survey: Survey) -> List<Link> {
     })
   })
 
-  direct + bridges + through_small_water(plan, survey)
+  in_bodies = water.links_in_bodies(plan, survey)
+  is_scrap = find_scraps(plan, survey, in_bodies)
+  Leaks {
+    openings: direct + bridges + onto_scraps(plan, survey, is_scrap),
+    culverts: culverts_into_scraps(plan, survey, is_scrap, in_bodies),
+  }
 }
 
 pub spec fn joins_two_levels(plan: Plan, survey: Survey, link: Link) -> Bool {
-  leads_to_another_level(plan, survey, link) or opens_onto_an_overshoot(plan, survey, link)
+  leads_to_another_level(plan, survey, link) or opens_onto_a_scrap(plan, survey, link)
 }
 
 // Whether the link leads from new water into another area's water, or into existing water outside
@@ -68,17 +81,47 @@ pub spec fn shares_a_side(survey: Survey, link: Link) -> Bool {
   }
 }
 
-// Whether the link is a side that new water shares with a body under 25 m², and what's left of that
-// body leads to a side that it shares with water at another level.
-spec fn opens_onto_an_overshoot(plan: Plan, survey: Survey, link: Link) -> Bool {
+// Whether the link leads from new water to a scrap, by a shared side or through an existing
+// culvert.
+spec fn opens_onto_a_scrap(plan: Plan, survey: Survey, link: Link) -> Bool {
   from = survey.patches.get(link.a)?.ground else return false
+  is_piped = any shape in plan.shapes {
+    shape.kind == :existing_culvert and carries(shape, survey.patches, link)
+  }
+
   from.before is :grass | :paving | :roof
     and from.after is :ditch | :pond
-    and shares_a_side(survey, link)
-    and any far: Link {
-      is_overshoot(plan, survey, far)
-        and flow.are_linked(link.b, far.a, water.links_in_bodies(plan, survey))
-    }
+    and (shares_a_side(survey, link) or is_piped)
+    and is_in_a_scrap(plan, survey, link.b)
+}
+
+// Whether this is a new culvert with one end in a scrap, and the other in any water of that area
+// that isn't part of the same body today. One that leaves the area is a problem of its own.
+pub spec fn taps_a_scrap(plan: Plan, survey: Survey, culvert: Shape) -> Bool {
+  culvert.kind == :culvert and any link: Link {
+    water.is_piped(culvert, survey.patches, link, :planned)
+      and survey.patches[link.a].ground.area == survey.patches[link.b].ground.area
+      and (is_in_a_scrap(plan, survey, link.a) or is_in_a_scrap(plan, survey, link.b))
+      and not water.is_in_one_body(plan, survey, link)
+  }
+}
+
+// Whether the link goes through the culvert, in either direction. An end that's on a boundary
+// hasn't crossed it.
+pub spec fn carries(culvert: Shape, patches: [Patch], link: Link) -> Bool {
+  (water.is_piped(culvert, patches, link, :planned)
+      or water.is_piped(culvert, patches, Link { a: link.b, b: link.a }, :planned))
+    and (patches[link.a].ground.area == patches[link.b].ground.area
+      or water.joins_only_different_areas(culvert, patches))
+}
+
+// A scrap is as much of a body under 25 m² as still leads to a side that the body shares with water
+// at another level.
+pub spec fn is_in_a_scrap(plan: Plan, survey: Survey, patch: Int) -> Bool {
+  any far: Link {
+    is_overshoot(plan, survey, far)
+      and flow.are_linked(patch, far.a, water.links_in_bodies(plan, survey))
+  }
 }
 
 // Whether the link is a side that leads from a body under 25 m² into another area's water, or into
@@ -97,15 +140,13 @@ pub spec fn is_overshoot(plan: Plan, survey: Survey, link: Link) -> Bool {
 }
 
 // A survey often overshoots a boundary, and the scrap of ditch beyond it is no weir.
-fn through_small_water(plan: Plan, survey: Survey) -> List<Link> {
-  claim every link: Link {
-    result.has(link) == opens_onto_an_overshoot(plan, survey, link)
-  }
+fn find_scraps(plan: Plan, survey: Survey, in_bodies: [Link]) -> List<Bool> {
+  proved require in_bodies == water.links_in_bodies(plan, survey)
+  claim marks_scraps(result, plan, survey)
 
   patches = survey.patches
-  sides = shared_sides(survey)
   is_small = water.find_small(plan, survey)
-  overshoots = sides.filter(side => {
+  overshoots = shared_sides(survey).filter(side => {
     (own, other) = (patches[side.a].ground, patches[side.b].ground)
     is_small[side.a]
       and own.after.is_water()
@@ -116,7 +157,6 @@ fn through_small_water(plan: Plan, survey: Survey) -> List<Link> {
   prove every far: Link { overshoots.has(far) == is_overshoot(plan, survey, far) }
 
   ends = Set.of(overshoots.map(side => side.a))
-  links = water.links_in_bodies(plan, survey)
   is_end = List.filled_by(patches.size, i => ends.has(i))
   prove every far in overshoots { is_end[far.a] }
   prove every i in 0..patches.size {
@@ -125,12 +165,62 @@ fn through_small_water(plan: Plan, survey: Survey) -> List<Link> {
     }
   }
 
-  is_reached = flow.reached(is_end, links)
+  is_reached = flow.reached(is_end, in_bodies)
   prove every i in 0..patches.size {
-    is_reached[i] == any far in overshoots { flow.are_linked(i, far.a, links) }
+    is_reached[i] == any far in overshoots { flow.are_linked(i, far.a, in_bodies) }
   }
 
-  sides.filter(side => patches[side.a].ground.is_new_water() and is_reached[side.b])
+  is_reached
+}
+
+spec fn marks_scraps(is_scrap: [Bool], plan: Plan, survey: Survey) -> Bool {
+  is_scrap.size == survey.patches.size
+    and every i in 0..is_scrap.size { is_scrap[i] == is_in_a_scrap(plan, survey, i) }
+}
+
+fn onto_scraps(plan: Plan, survey: Survey, is_scrap: [Bool]) -> List<Link> {
+  proved require marks_scraps(is_scrap, plan, survey)
+  claim every link: Link { result.has(link) == opens_onto_a_scrap(plan, survey, link) }
+
+  patches = survey.patches
+  culverts = plan.shapes.filter(shape => shape.kind == :existing_culvert)
+  piped = culverts.flat_map(culvert => carried_by(culvert, patches))
+  (shared_sides(survey) + piped).filter(link => {
+    patches[link.a].ground.is_new_water() and is_scrap[link.b]
+  })
+}
+
+fn carried_by(culvert: Shape, patches: [Patch]) -> List<Link> {
+  claim every link: Link { result.has(link) == carries(culvert, patches, link) }
+
+  joins = water.culvert_joins(culvert, patches, :planned)
+  crosses = water.leaves_its_area(joins, patches)
+  both_ways(joins).filter(link => crosses or is_in_one_area(patches, link))
+}
+
+fn culverts_into_scraps(
+  plan: Plan,
+  survey: Survey,
+  is_scrap: [Bool],
+  in_bodies: [Link],
+) -> List<Shape> {
+  proved require marks_scraps(is_scrap, plan, survey)
+  proved require in_bodies == water.links_in_bodies(plan, survey)
+  claim every shape: Shape {
+    result.has(shape) == (plan.shapes.has(shape) and taps_a_scrap(plan, survey, shape))
+  }
+
+  plan.shapes.filter(shape => {
+    shape.kind == :culvert and water.culvert_joins(shape, survey.patches, :planned).any(link => {
+      is_in_one_area(survey.patches, link)
+        and (is_scrap[link.a] or is_scrap[link.b])
+        and not in_bodies.has(link)
+    })
+  })
+}
+
+fn is_in_one_area(patches: [Patch], link: Link) -> Bool {
+  patches[link.a].ground.area == patches[link.b].ground.area
 }
 
 fn shared_sides(survey: Survey) -> List<Link> {

@@ -46,7 +46,12 @@ pub spec fn breaks_a_rule(plan: Plan, review: Review) -> Bool {
   (any account in review.accounts { account.balance.required() > account.balance.provided() })
     or has_building_in_strip(plan, review.survey)
     or (any shape in plan.proposals() { is_misplaced(shape, review) })
-    or any link: Link { dams.joins_two_levels(plan, review.survey, link) }
+    or needs_a_dam(plan, review.survey)
+}
+
+pub spec fn needs_a_dam(plan: Plan, survey: Survey) -> Bool {
+  (any link: Link { dams.joins_two_levels(plan, survey, link) })
+    or any shape in plan.shapes { dams.taps_a_scrap(plan, survey, shape) }
 }
 
 pub spec fn has_building_in_strip(plan: Plan, survey: Survey) -> Bool {
@@ -136,14 +141,16 @@ fn about_proposals(plan: Plan, review: Review) -> List<Finding> {
 }
 
 fn missing_dams(plan: Plan, review: Review) -> List<Finding> {
-  claim has_problem(result) == any link: Link { dams.joins_two_levels(plan, review.survey, link) }
+  claim has_problem(result) == needs_a_dam(plan, review.survey)
   claim is_about_no_strip(result)
 
-  shapes = dams.needed(plan, review.survey).map(link => {
+  leaks = dams.needed(plan, review.survey)
+  waters = leaks.openings.map(link => {
     review.survey.patches[link.a].ground.changed_by else panic("new water is dug by a proposal")
   })
 
-  Set.of(shapes).keys().map(shape => Finding.levels_meet(shape))
+  shapes = Set.of(waters).keys() + leaks.culverts.map(culvert => culvert.id)
+  shapes.map(shape => Finding.levels_meet(shape))
 }
 
 fn about_existing_water(plan: Plan, review: Review) -> List<Finding> {

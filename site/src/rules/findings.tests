@@ -29,6 +29,13 @@ test "a culvert that ends on a boundary hasn't crossed it" {
     == [:culvert_between_areas(5), :shared_water(4)]
 }
 
+test "a culvert into a scrap of ditch is one problem, from whichever area it comes" {
+  ditch = box(:existing_ditch, 0, 50, 103, 54)
+  expect found([ditch, box(:culvert, 125, 12, 101, 52)]) == [:levels_meet(5), :stray_water(4)]
+  expect found([ditch, box(:culvert, 75, 12, 101, 52)])
+    == [:culvert_between_areas(5), :stray_water(4)]
+}
+
 test "a pond on the boundary needs a dam" {
   expect found([box(:pond, 90, 50, 120, 60)])
     == [:levels_meet(4), :isolated(4, west, 100), :isolated(4, east, 200)]

@@ -252,9 +252,28 @@ fn overshoots(blocks: [Block], spot: Spot) -> Bool {
   })
 }
 
+// Whether this is a new culvert that joins such a body to any other water of its area.
+fn taps_an_overshoot(blocks: [Block], pipe: Block) -> Bool {
+  (from, to): (Spot, Spot) = ((pipe.from.0, pipe.from.1), (pipe.to.0, pipe.to.1))
+  pipe.kind == :culvert and [(from, to), (to, from)].any(((near, far)) => {
+    other = square_at(blocks, far)
+    overshoots(blocks, near)
+      and other.after == :pond
+      and other.area == square_at(blocks, near).area
+      and not body_at(blocks, near, false).has(far)
+  })
+}
+
 fn needs_a_dam(blocks: [Block], spot: Spot) -> Bool {
   own = square_at(blocks, spot)
-  if is_new_water(own) and beside(spot).any(next => overshoots(blocks, next)) { return true }
+  piped = blocks.filter(block => block.kind == :existing_culvert).flat_map(pipe => {
+    ends: List<Spot> = [(pipe.from.0, pipe.from.1), (pipe.to.0, pipe.to.1)]
+    if ends.has(spot) { ends } else { [] }
+  })
+
+  if is_new_water(own) and (beside(spot) + piped).any(next => overshoots(blocks, next)) {
+    return true
+  }
 
   is_new_water(own) and openings(blocks, spot).any(next => {
     other = square_at(blocks, next)
@@ -278,13 +297,31 @@ test "just the shapes that join two levels are told to have a dam" (
     []
   }
 
-  blocks = on_site(overshoot + drawn, false)
+  expect_the_same_dams(on_site(overshoot + drawn, false))
+}
+
+// Few culverts that are drawn at random end in the overshoot, so this one always does.
+test "so are the culverts into an overshoot, and the new water that they lead to" (
+  drawn: [Block; 3],
+  far: (Position, Position),
+  is_new: Bool,
+  is_dammed: Bool,
+) {
+  pipe = Block { kind: if is_new { :culvert } else { :existing_culvert }, from: (6, 5), to: far }
+  dams: List<Block> = if is_dammed { [Block { kind: :fill, from: (5, 5), to: (5, 5) }] } else { [] }
+  overshoot = Block { kind: :existing_ditch, from: (0, 5), to: (6, 5) }
+  pond = Block { kind: :pond, from: (5, 7), to: (8, 7) }
+  expect_the_same_dams(on_site(dams + [overshoot, pond, pipe] + drawn, false))
+}
+
+fn expect_the_same_dams(blocks: [Block]) {
   spots = List.filled_by(side * side, i => (i % side, i / side))
-  expected = spots.filter(spot => needs_a_dam(blocks, spot)).filter_map(spot => {
+  waters = spots.filter(spot => needs_a_dam(blocks, spot)).filter_map(spot => {
     blocks.find_last_where(block => block.kind is :pond | :ditch and block.covers(spot))
   })
 
-  expect needing_dams(plan_of(blocks)) == Set.of(expected).keys().sorted()
+  culverts = List.filled_by(blocks.size, i => i).filter(i => taps_an_overshoot(blocks, blocks[i]))
+  expect needing_dams(plan_of(blocks)) == (Set.of(waters).keys() + culverts).sorted()
 }
 
 fn banks(plan: Plan) -> List<(Tenths, Tenths, Tenths)> {

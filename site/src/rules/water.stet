@@ -73,6 +73,12 @@ fn links_today(plan: Plan, survey: Survey) -> List<Link> {
   open_links(survey.patches, joins(plan, survey, :today), :today)
 }
 
+// Whether both ends of the link are water today, and parts of the same body.
+pub spec fn is_in_one_body(plan: Plan, survey: Survey, link: Link) -> Bool {
+  [link.a, link.b].all(i => survey.patches.get(i)?.ground.before is some(:ditch | :pond))
+    and flow.are_linked(link.b, link.a, links_today(plan, survey))
+}
+
 // The joins that hold each of today's bodies together once the plan is built. A dam parts a body,
 // and a new culvert may join it up again, but doesn't make two bodies into one.
 pub fn links_in_bodies(plan: Plan, survey: Survey) -> List<Link> {
