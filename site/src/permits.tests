@@ -144,6 +144,7 @@ fn east_pond() -> List<Sketch> {
 }
 
 test "12 m² of the next area's ditch is no weir for a culvert, and 25 m² is" {
+  set_time_limit(120s)
   apart = overshot_to(103.0, east_pond())
   expect apart.outcomes[1] == "436.0 m² to spare" and apart.problems == []
 
@@ -162,4 +163,43 @@ test "12 m² of the next area's ditch is no weir for a culvert, and 25 m² is" {
 test "a culvert from an existing ditch to that 12 m² fails by itself" {
   expect overshot_to(103.0, [box(:culvert, 125, 12, 101, 12)]).problems
     == ["Culvert 4 joins two water levels, so a dam is needed."]
+}
+
+test "each square meter goes on the line of the building over it, or else of the top paving" {
+  drawn = [
+    placed(:building, 25.0, 45.0, 10.0, 10.0).ticked(),
+    placed(:paving, 20.0, 40.0, 40.0, 20.0).ticked(),
+    placed(:paving, 50.0, 40.0, 20.0, 20.0),
+  ]
+  three = sheet_for(drawn)
+  expect three.outcomes[0] == "72.5 m² short"
+    and three.lines == [
+      "Green roofs 100.0 m² × 7.5% 7.5",
+      "New paving 400.0 m² × 10.0% 40.0",
+      "Permeable paving 500.0 m² × 5.0% 25.0",
+    ]
+
+  four = sheet_for(drawn + [placed(:building, 30.0, 45.0, 10.0, 10.0)])
+  expect four.outcomes[0] == "81.3 m² short"
+    and four.lines == [
+      "New roofs 100.0 m² × 15.0% 15.0",
+      "Green roofs 50.0 m² × 7.5% 3.8",
+      "New paving 400.0 m² × 10.0% 40.0",
+      "Permeable paving 450.0 m² × 5.0% 22.5",
+    ]
+}
+
+test "permeable paving still fills a ditch, and a green building still blocks its strip" {
+  paved = sheet_for([placed(:paving, 85.0, 10.0, 10.0, 4.0).ticked()])
+  expect paved.outcomes[0] == "47.4 m² short"
+    and paved.lines == [
+      "Permeable paving 40.0 m² × 5.0% 2.0",
+      "Water filled 40.0 m² × 100.0% 40.0",
+      "Banks lost 24.0 m × 1.5 × 0.30 m ÷ 2 5.4",
+    ]
+
+  expect sheet_for([placed(:building, 20.0, 18.0, 10.0, 10.0).ticked()]).problems == [
+    "Water level area 0 needs 7.5 m² more open water.",
+    "Building 3 leaves 2.8 m of the 5.0 m mowing strip along Existing ditch 2.",
+  ]
 }

@@ -21,7 +21,14 @@ pub fn ledger(account: Account, rules: Rules) -> List<Line> {
   new_banks = "m × {rules.new_slope} × {balance.rise} m ÷ 2"
   [
     debt("New roofs", measured.new_roof, "m² × {rules.roof_ratio}%", balance.roofs),
+    debt("Green roofs", measured.green_roof, "m² × {rules.green_roof_ratio}%", balance.green_roofs),
     debt("New paving", measured.new_paving, "m² × {rules.paving_ratio}%", balance.paving),
+    debt(
+      "Permeable paving",
+      measured.permeable_paving,
+      "m² × {rules.permeable_ratio}%",
+      balance.permeable_paving,
+    ),
     debt("On hard ground", measured.already_hard, "m², adds no demand", 0),
     debt("Water filled", measured.filled, "m² × {rules.fill_ratio}%", balance.filled),
     debt("Water cut off", measured.cut_off, "m² × {rules.fill_ratio}%", balance.cut_off),
@@ -68,13 +75,15 @@ pub fn storage(account: Account) -> Text {
 }
 
 table describe(effect: Effect) -> Str {
-  :new_roof     => "new roof"
-  :new_paving   => "new paving"
-  :already_hard => "on hard ground"
-  :filled       => "water filled"
-  :cut_off      => "water cut off"
-  :dug          => "new water"
-  :isolated     => "not connected"
+  :new_roof         => "new roof"
+  :green_roof       => "green roof"
+  :new_paving       => "new paving"
+  :permeable_paving => "permeable paving"
+  :already_hard     => "on hard ground"
+  :filled           => "water filled"
+  :cut_off          => "water cut off"
+  :dug              => "new water"
+  :isolated         => "not connected"
 }
 
 // The part of a shape that lies in one area, and what it counts as there.

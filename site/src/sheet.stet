@@ -162,7 +162,8 @@ view Method() {
   <section class="method">
     <h3>"Rules applied"</h3>
     <p>
-      "Open water is owed for {rules.roof_ratio}% of new roofs, {rules.paving_ratio}% of new paving, "
+      "Open water is owed for {rules.roof_ratio}% of new roofs, {rules.green_roof_ratio}% of green roofs, "
+      "{rules.paving_ratio}% of new paving, {rules.permeable_ratio}% of permeable paving, "
       "and {rules.fill_ratio}% of water that is filled or cut off. "
       "Existing banks slope at 1 in {rules.existing_slope}, and new banks at 1 in {rules.new_slope}. "
       "Each ditch needs a mowing strip of {rules.strip_width} m, from the top of either bank."

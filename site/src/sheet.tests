@@ -135,7 +135,8 @@ test "keys don't edit the plan behind the sheet" {
 test "the sheet states the rules that it applied" {
   paragraphs = open_sheet(dammed_site()).texts(css(".method p"))
   expect paragraphs[0]
-    == "Open water is owed for 15.0% of new roofs, 10.0% of new paving, and 100.0% of water that is "
+    == "Open water is owed for 15.0% of new roofs, 7.5% of green roofs, 10.0% of new paving, "
+      + "5.0% of permeable paving, and 100.0% of water that is "
       + "filled or cut off. Existing banks slope at 1 in 1.5, and new banks at 1 in 3.0. "
       + "Each ditch needs a mowing strip of 5.0 m, from the top of either bank."
   expect paragraphs[2]

@@ -14,7 +14,9 @@ test "each line has its own ratio or slope" {
   balance = Balance.of(measured, Rules { fill_ratio: 120 }, Levels { rise: 0.4 })
   expect balance == Balance {
     roofs: 150,
+    green_roofs: 0,
     paving: 50,
+    permeable_paving: 0,
     filled: 48,
     cut_off: 12,
     banks_lost: 6,
@@ -26,6 +28,14 @@ test "each line has its own ratio or slope" {
   expect (balance.required(), balance.provided()) == (266, 236)
   expect (balance.shortfall(), balance.surplus()) == (30, 0)
   expect balance.storage(balance.shortfall()) == 12
+}
+
+test "green roofs and permeable paving have their own ratios, and are each rounded up" {
+  measured = Takeoff { new_roof: 0.1, green_roof: 50, new_paving: 0.1, permeable_paving: 333.3 }
+  balance = Balance.of(measured, Rules {}, Levels {})
+  expect [balance.roofs, balance.green_roofs, balance.paving, balance.permeable_paving]
+    == [0.1, 3.8, 0.1, 16.7]
+  expect balance.shortfall() == 20.7
 }
 
 test "an exact match isn't short, but the smallest extra roof is" {

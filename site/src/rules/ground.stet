@@ -2,11 +2,12 @@
 import ./plan { Cover, Kind }
 
 // A shape, as one of those that lie over a spot.
-pub data Layer { id: Int, kind: Kind }
+pub data Layer { id: Int, kind: Kind, is_ticked: Bool = false }
 
 // A spot is in at most one area, and has one cover today and one when the plan is built. So however
-// many shapes overlap there, it's counted once. `changed_by` is the proposal that decided `after`.
-pub data Ground { area: Int?, before: Cover, after: Cover, changed_by: Int? }
+// many shapes overlap there, it's counted once. `changed_by` is the proposal that decided `after`,
+// and `is_ticked` is that proposal's tick.
+pub data Ground { area: Int?, before: Cover, after: Cover, changed_by: Int?, is_ticked: Bool }
 
 // The layers are listed from the bottom up.
 pub fn Ground.under(layers: [Layer]) -> Ground {
@@ -55,23 +56,38 @@ pub fn Ground.under(layers: [Layer]) -> Ground {
       and layers.any(layer => layer.kind == :building and result.changed_by == layer.id)
   }
 
+  // Of two buildings, or two pavings, the top one's tick decides. No other shape's has any say.
+  claim if result.after == :roof {
+    result.is_ticked == (layers.last_where(layer => layer.kind == :building)?.is_ticked == true)
+  }
+
+  claim if result.after == :paving {
+    result.is_ticked == (layers.last_where(layer => layer.kind == :paving)?.is_ticked == true)
+  }
+
   // A ditch has to be mown for as long as it holds water, whatever is drawn over it.
   claim if result.before == :ditch and result.after.is_water() { result.after == :ditch }
 
   area = layers.last_where(layer => layer.kind == :area)?.id
   before = cover_today(layers)
   if layers.last_where(layer => layer.kind == :building) is some(building) {
-    return Ground { area, before, after: :roof, changed_by: building.id }
-  }
-
-  var after = before, changed_by: Int? = none
-  for layer in layers {
-    if layer.kind.is_proposed and cover_left_by(layer.kind, after, before) is some(cover) {
-      (after, changed_by) = (cover, layer.id)
+    return Ground {
+      area,
+      before,
+      after: :roof,
+      changed_by: building.id,
+      is_ticked: building.is_ticked,
     }
   }
 
-  Ground { area, before, after, changed_by }
+  var after = before, changed_by: Int? = none, is_ticked = false
+  for layer in layers {
+    if layer.kind.is_proposed and cover_left_by(layer.kind, after, before) is some(cover) {
+      (after, changed_by, is_ticked) = (cover, layer.id, layer.is_ticked)
+    }
+  }
+
+  Ground { area, before, after, changed_by, is_ticked }
 }
 
 // The top existing surface counts, except that a ditch stays a ditch under a pond.
@@ -127,14 +143,25 @@ pub fn Ground.is_new_water(self) -> Bool { @after.is_water() and not @before.is_
 pub fn Ground.is_kept_water(self) -> Bool { @after.is_water() and @before.is_water() }
 
 // A spot can have two effects, as when a road is laid over a ditch.
-pub type Effect = new_roof | new_paving | already_hard | filled | cut_off | dug | isolated
+pub type Effect =
+  | new_roof
+  | green_roof
+  | new_paving
+  | permeable_paving
+  | already_hard
+  | filled
+  | cut_off
+  | dug
+  | isolated
 
 // `is_connected` says whether water here would reach its own area's water, and `is_small` whether
 // it's part of a body that's too small today to be that.
 pub fn Ground.has(self, effect: Effect, is_connected: Bool, is_small: Bool) -> Bool {
   match effect {
-    :new_roof => @after == :roof and not @before.is_hard()
-    :new_paving => @after == :paving and not @before.is_hard()
+    :new_roof => @after == :roof and not @before.is_hard() and not @is_ticked
+    :green_roof => @after == :roof and not @before.is_hard() and @is_ticked
+    :new_paving => @after == :paving and not @before.is_hard() and not @is_ticked
+    :permeable_paving => @after == :paving and not @before.is_hard() and @is_ticked
     :already_hard => @after.is_hard() and @before.is_hard() and @changed_by is not none
     :filled => @before.is_water() and not @after.is_water()
     :cut_off => @is_kept_water() and not is_connected and not is_small

@@ -1,5 +1,9 @@
 fn effects(kinds: [Kind], is_connected: Bool = true, is_small: Bool = false) -> List<Effect> {
-  ground = Ground.under(kinds.map(kind => Layer { id: 1, kind }))
+  effects_of(kinds.map(plain), is_connected: is_connected, is_small: is_small)
+}
+
+fn effects_of(layers: [Layer], is_connected: Bool = true, is_small: Bool = false) -> List<Effect> {
+  ground = Ground.under(layers)
   Effect.all.filter(effect => ground.has(effect, is_connected, is_small))
 }
 
@@ -9,6 +13,24 @@ test "hard surface is new only where the ground was soft" {
   expect effects([:existing_paving, :paving]) == [:already_hard]
   expect effects([:building, :existing_paving]) == [:already_hard]
   expect effects([:existing_roof]) == []
+}
+
+fn plain(kind: Kind) -> Layer { Layer { id: 1, kind } }
+fn ticked(kind: Kind) -> Layer { Layer { id: 2, kind, is_ticked: true } }
+
+test "the top building's tick decides, or else the top paving's" {
+  expect effects_of([plain(:building), ticked(:building)]) == [:green_roof]
+  expect effects_of([ticked(:building), plain(:building)]) == [:new_roof]
+  expect effects_of([plain(:paving), ticked(:paving), plain(:fill)]) == [:permeable_paving]
+  expect effects_of([ticked(:paving), plain(:paving)]) == [:new_paving]
+  expect effects_of([plain(:building), ticked(:paving)]) == [:new_roof]
+  expect effects_of([ticked(:building), plain(:paving)]) == [:green_roof]
+}
+
+test "a ticked shape adds no demand on hard ground, and still fills water" {
+  expect effects_of([plain(:existing_paving), ticked(each(:building, :paving))]) == [:already_hard]
+  expect effects_of([plain(:existing_ditch), ticked(:building)]) == [:green_roof, :filled]
+  expect effects_of([ticked(:paving), plain(:pond)]) == [:dug]
 }
 
 test "paving over a ditch both fills it and paves it" {

@@ -20,8 +20,15 @@ type Position = Int where 0 <= it < side
 type Spot = (Int, Int)
 
 // A rectangle that takes in both of these squares, or a culvert between their middles. Its
-// holes are such rectangles too, and may lie anywhere.
-data Block { kind: Kind, from: (Position, Position), to: (Position, Position), holes: Holes = [] }
+// holes are such rectangles too, and may lie anywhere. Only a building or paving heeds its tick.
+data Block {
+  kind: Kind,
+  from: (Position, Position),
+  to: (Position, Position),
+  holes: Holes = [],
+  is_ticked: Bool = false,
+}
+
 data Cutout { from: (Position, Position), to: (Position, Position) }
 type Holes = List<Cutout> where it.size <= 2
 
@@ -38,6 +45,7 @@ fn Block.sketch(self) -> Sketch {
     kind: @kind,
     corners: outline(@from, @to),
     holes: @holes.map(hole => outline(hole.from, hole.to)),
+    is_ticked: @is_ticked and @kind is :building | :paving,
   }
 }
 
@@ -80,6 +88,10 @@ fn square_at(blocks: [Block], spot: Spot) -> Square {
   }
 
   Square { area, before, after }
+}
+
+fn is_top_one_ticked(blocks: [Block], kind: Kind, spot: Spot) -> Bool {
+  blocks.last_where(block => block.kind == kind and block.covers(spot))?.is_ticked == true
 }
 
 fn beside(spot: Spot) -> List<Spot> {
@@ -154,8 +166,21 @@ fn count_squares(blocks: [Block], spots: [Spot], connected: Set<Spot>) -> Takeof
       banks_lost += neighbors.count(other => other.before == :grass)
     }
 
-    if before != :paving and after == :roof { total.new_roof += size }
-    if before != :paving and after == :paving { total.new_paving += size }
+    if before != :paving and after == :roof {
+      if is_top_one_ticked(blocks, :building, spot) {
+        total.green_roof += size
+      } else {
+        total.new_roof += size
+      }
+    }
+
+    if before != :paving and after == :paving {
+      if is_top_one_ticked(blocks, :paving, spot) {
+        total.permeable_paving += size
+      } else {
+        total.new_paving += size
+      }
+    }
 
     match (before == :pond, after == :pond, connected.has(spot)) {
       (true, true, true) => banks_lost -= banks
@@ -203,6 +228,32 @@ test "every quantity matches a count of the squares" (drawn: [Block; 7], is_damm
   for account in Review.of(plan_of(blocks)).accounts {
     expect Takeoff { ..account.measured, already_hard: 0 } == count_by_hand(blocks, account.area.id)
   }
+}
+
+test "ticks only move ground between the lines for roofs, and between those for paving" (
+  drawn: [Block; 4],
+  hard: [(Cutout, Bool); 4],
+) {
+  laid = hard.map(((it, is_roof)) => {
+    Block { kind: if is_roof { :building } else { :paving }, from: it.from, to: it.to }
+  })
+
+  blocks = on_site(laid[..2].map(it => Block { ..it, is_ticked: true }) + drawn + laid[2..], false)
+  (ticked, plain) = (plan_of(blocks), plan_of(blocks.map(it => Block { ..it, is_ticked: false })))
+  (with_ticks, without) = (Review.of(ticked), Review.of(plain))
+  for i, account in with_ticks.accounts {
+    measured = account.measured
+    expect without.accounts[i].measured == Takeoff {
+      ..measured,
+      new_roof: measured.new_roof + measured.green_roof,
+      green_roof: 0,
+      new_paving: measured.new_paving + measured.permeable_paving,
+      permeable_paving: 0,
+    }
+  }
+
+  expect findings.list(ticked, with_ticks).filter(it => it is not :short(_, _))
+    == findings.list(plain, without).filter(it => it is not :short(_, _))
 }
 
 fn is_new_water(square: Square) -> Bool { square.after == :pond and square.before != :pond }

@@ -16,7 +16,9 @@ pub type Height = Hundredths where 0.01 <= it <= 10, "Enter a height from 0.01 t
 // A slope of 1.5 means a bank that runs 1.5 m across for each meter that it climbs.
 pub data Rules is Json {
   roof_ratio: Percent = 15,
+  green_roof_ratio: Percent = 7.5,
   paving_ratio: Percent = 10,
+  permeable_ratio: Percent = 5,
   fill_ratio: Percent = 100,
   existing_slope: Slope = 1.5,
   new_slope: Slope = 3,
@@ -54,9 +56,11 @@ pub table Kind     | label: Str          | is_proposed: Bool | cover: Cover? {
 pub Kind is Json
 
 pub fn Kind.is_culvert(self) -> Bool { self is :culvert | :existing_culvert }
+pub fn Kind.can_be_ticked(self) -> Bool { self is :building | :paving }
 
 // Water is outlined at its waterline. A culvert is a pipe, whose two corners are its ends.
 // Only an area uses its `levels`. The ground in any of the `holes` is no part of the shape.
+// A building that's ticked has a green roof, and paving that's ticked is permeable.
 pub data Shape is Json {
   key id: Int,
   name: Text,
@@ -64,7 +68,10 @@ pub data Shape is Json {
   corners: List<Point>,
   levels: Levels = Levels {},
   holes: List<Hole> = [],
-} where if kind.is_culvert() { corners.size == 2 and holes.is_empty() } else { corners.size >= 3 }
+  is_ticked: Bool = false,
+}
+  where (kind.can_be_ticked() or not is_ticked)
+    and if kind.is_culvert() { corners.size == 2 and holes.is_empty() } else { corners.size >= 3 }
 
 pub type Hole = List<Point> where it.size >= 3
 

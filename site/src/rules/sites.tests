@@ -2,7 +2,14 @@
 import ./geometry { Point }
 import ./plan { Hole, Kind, Plan, Shape }
 
-pub data Sketch { kind: Kind, corners: List<Point>, holes: List<Hole> = [] }
+pub data Sketch {
+  kind: Kind,
+  corners: List<Point>,
+  holes: List<Hole> = [],
+  is_ticked: Bool = false,
+}
+
+pub fn Sketch.ticked(self) -> Sketch { Sketch { ..self, is_ticked: true } }
 
 pub fn Sketch.with_hole(self, left: F64, top: F64, width: F64, depth: F64) -> Sketch {
   Sketch { ..self, holes: @holes + [placed(@kind, left, top, width, depth).corners] }
@@ -37,6 +44,7 @@ pub fn site(sketches: [Sketch]) -> Plan {
       kind: sketch.kind,
       corners: sketch.corners,
       holes: sketch.holes,
+      is_ticked: sketch.is_ticked,
     })
   }
 

@@ -73,10 +73,10 @@ pub fn Survey.of(plan: Plan) -> Survey {
 fn rings_of(plan: Plan) -> List<Ring> {
   claim result
       .filter(ring => not ring.is_hole)
-      .map(ring => (ring.layer.id, ring.layer.kind, ring.corners))
+      .map(ring => (ring.layer.id, ring.layer.kind, ring.layer.is_ticked, ring.corners))
     == plan.shapes
       .filter(shape => not shape.kind.is_culvert())
-      .map(shape => (shape.id, shape.kind, shape.corners))
+      .map(shape => (shape.id, shape.kind, shape.is_ticked, shape.corners))
 
   claim every shape in plan.shapes {
     every hole in shape.holes { result.has(Ring.of(shape, hole, is_hole: true)) }
@@ -103,7 +103,11 @@ fn holes_of(shape: Shape) -> List<Ring> {
 }
 
 fn Ring.of(shape: Shape, corners: [Point], is_hole: Bool) -> Ring {
-  Ring { layer: Layer { id: shape.id, kind: shape.kind }, is_hole, corners }
+  Ring {
+    layer: Layer { id: shape.id, kind: shape.kind, is_ticked: shape.is_ticked },
+    is_hole,
+    corners,
+  }
 }
 
 // Two patches that lie side by side get a contact in each band, and this makes those into one.

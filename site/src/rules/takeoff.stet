@@ -1,6 +1,6 @@
 // The quantities that a plan changes in each area, measured to a tenth of a meter or square meter.
 import ./ground { Effect, Ground }
-import ./plan { Tenths }
+import ./plan { Cover, Tenths }
 import ./survey { Contact, Patch }
 
 pub type Amount = Tenths where it >= 0
@@ -23,7 +23,9 @@ pub fn Plot.has(self, effect: Effect) -> Bool { @ground.has(effect, @is_connecte
 // The banks are lengths, and the others are surfaces.
 pub data Takeoff {
   new_roof: Amount = 0,
+  green_roof: Amount = 0,
   new_paving: Amount = 0,
+  permeable_paving: Amount = 0,
   already_hard: Amount = 0,
   filled: Amount = 0,
   cut_off: Amount = 0,
@@ -35,20 +37,15 @@ pub data Takeoff {
 }
 
 pub fn Takeoff.of(plots: [Plot], contacts: [Contact], area: Int) -> Takeoff {
-  // Roofs and paving are charged in full where the ground was soft, and nowhere else.
-  claim is_rounded(result.new_roof, plots.sum(plot => {
-    was_soft = plot.ground.before is :grass | :ditch | :pond
-    if plot.ground.area == area and was_soft and plot.ground.after == :roof { plot.size } else { 0 }
-  }))
-
-  claim is_rounded(result.new_paving, plots.sum(plot => {
-    was_soft = plot.ground.before is :grass | :ditch | :pond
-    if plot.ground.area == area and was_soft and plot.ground.after == :paving {
-      plot.size
-    } else {
-      0
-    }
-  }))
+  // Roofs and paving are charged in full where the ground was soft, and nowhere else. The tick says
+  // on which line.
+  claim is_rounded(result.new_roof, laid_on_soft_ground(plots, area, :roof, is_ticked: false))
+  claim is_rounded(result.green_roof, laid_on_soft_ground(plots, area, :roof, is_ticked: true))
+  claim is_rounded(result.new_paving, laid_on_soft_ground(plots, area, :paving, is_ticked: false))
+  claim is_rounded(
+    result.permeable_paving,
+    laid_on_soft_ground(plots, area, :paving, is_ticked: true),
+  )
 
   // All the new water that's connected is credited, and no other.
   claim is_rounded(result.dug, plots.sum(plot => {
@@ -118,7 +115,9 @@ pub fn Takeoff.of(plots: [Plot], contacts: [Contact], area: Int) -> Takeoff {
   without_room = contacts.sum(contact => bank_length(plots, contact, area, :without_room))
   Takeoff {
     new_roof: square_meters(measure(plots, area, :new_roof)),
+    green_roof: square_meters(measure(plots, area, :green_roof)),
     new_paving: square_meters(measure(plots, area, :new_paving)),
+    permeable_paving: square_meters(measure(plots, area, :permeable_paving)),
     already_hard: square_meters(measure(plots, area, :already_hard)),
     filled: square_meters(measure(plots, area, :filled)),
     cut_off: square_meters(measure(plots, area, :cut_off)),
@@ -130,6 +129,14 @@ pub fn Takeoff.of(plots: [Plot], contacts: [Contact], area: Int) -> Takeoff {
     banks_dug: meters(banks_dug / 1000),
     banks_without_room: meters(without_room / 1000),
   }
+}
+
+spec fn laid_on_soft_ground(plots: [Plot], area: Int, cover: Cover, is_ticked: Bool) -> Int {
+  plots.sum(plot => {
+    was_soft = plot.ground.before is :grass | :ditch | :pond
+    is_laid = plot.ground.after == cover and plot.ground.is_ticked == is_ticked
+    if plot.ground.area == area and was_soft and is_laid { plot.size } else { 0 }
+  })
 }
 
 spec fn usable_water_gained(plot: Plot, area: Int) -> Int {
