@@ -44,6 +44,7 @@ pub view Help() {
       <p>
         "Import reads GeoJSON in RD meters. A feature's “kind” is a tool's label, and its “name” names it. "
         "An area also takes “level”, “bank_height” and “rise”. A hole is no part of its shape. "
+        "A building is ticked if its “green_roof” is true, and paving if its “permeable” is. "
         "Export writes the same form, once an import has tied the plan to RD."
       </p>
       <h3>"Keys"</h3>

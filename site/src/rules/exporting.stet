@@ -23,6 +23,15 @@ pub fn as_geojson(plan: Plan, origin: Origin) -> Text {
 }
 
 fn properties_of(shape: Shape) -> RawJson {
+  if shape.is_ticked {
+    label = shape.kind.label
+    return if shape.kind == :building {
+      json.fill_raw(`{"kind":?,"name":?,"green_roof":true}`, label, shape.name)
+    } else {
+      json.fill_raw(`{"kind":?,"name":?,"permeable":true}`, label, shape.name)
+    }
+  }
+
   if shape.kind != :area {
     return json.fill_raw(`{"kind":?,"name":?}`, shape.kind.label, shape.name)
   }

@@ -12,12 +12,13 @@ fn read_back(plan: Plan) -> Plan {
 }
 
 // All that's drawn, with its corners in RD.
-fn contents(plan: Plan) -> List<(Text, Kind, Levels, List<List<rd.Position>>)> {
+fn contents(plan: Plan) -> List<(Text, Kind, Bool, Levels, List<List<rd.Position>>)> {
   origin = plan.origin else somewhere
   plan.shapes.map(shape => {
     (
       shape.name,
       shape.kind,
+      shape.is_ticked,
       shape.levels,
       shape.rings().map(ring => ring.map(it => origin.position_of(it))),
     )
@@ -50,6 +51,23 @@ test "the example reads back with the same shapes and figures" {
   expect_the_same_figures(example.business_park())
 }
 
+test "so do a green roof and permeable paving, beside plain ones" {
+  (hall, yard) = (box(:building, 20, 40, 40, 70), box(:paving, 30, 50, 60, 80))
+  drawn = sites.polder([
+    hall.ticked(), yard.ticked(), box(:building, 35, 60, 45, 65), box(:paving, 50, 70, 70, 90),
+  ])
+  expect_the_same_figures(drawn)
+
+  exported = as_geojson(drawn, somewhere)
+  for properties in [
+    `{"kind":"Building","name":"Building 4","green_roof":true}`,
+    `{"kind":"Paving","name":"Paving 5","permeable":true}`,
+    `{"kind":"Building","name":"Building 6"}`,
+  ] {
+    expect exported.contains(properties)
+  }
+}
+
 test "so does an outline that crosses itself, or ends on its first corner" {
   bow_tie =
     sites.polygon(:pond, [(10.0, 20.0), (30.0, 40.0), (30.0, 20.0), (10.0, 40.0), (10.0, 20.0)])
@@ -75,7 +93,7 @@ test "so does a gap that's measured from halfway between two millimeters" {
 type Step = Int where 0 <= it <= 60
 type Shift = Int where -1800 <= it <= 1800
 type Corner = (Step, Step)
-data Triangle { kind: Kind, corners: [Corner; 3], hole: [Corner; 3]? }
+data Triangle { kind: Kind, corners: [Corner; 3], hole: [Corner; 3]?, is_ticked: Bool }
 
 test "any plan reads back with the same figures, though its origin has moved" (
   triangles: [Triangle; 5],
@@ -87,11 +105,13 @@ test "any plan reads back with the same figures, though its origin has moved" (
     corners = it.corners.map(((x, y)) => Point { x: x * step, y: y * step })
     if it.kind.is_culvert() { return Sketch { kind: it.kind, corners: corners[..2] } }
 
-    hole = it.hole else return Sketch { kind: it.kind, corners }
+    is_ticked = it.is_ticked and it.kind.can_be_ticked()
+    hole = it.hole else return Sketch { kind: it.kind, corners, is_ticked }
     Sketch {
       kind: it.kind,
       corners,
       holes: [hole.map(((x, y)) => Point { x: x * step, y: y * step })],
+      is_ticked,
     }
   })
 

@@ -22,6 +22,8 @@ pub data Feature {
   level: Entry = :missing,
   bank_height: Entry = :missing,
   rise: Entry = :missing,
+  is_green_roof: Bool = false,
+  is_permeable: Bool = false,
   form: Form = :missing,
   rings: List<List<Place>> = [],
 }
@@ -58,6 +60,8 @@ fn parts_of(item: Node, number: Int) -> List<Feature> {
     level: entry_in(properties.at("level")),
     bank_height: entry_in(properties.at("bank_height")),
     rise: entry_in(properties.at("rise")),
+    is_green_roof: properties.at("green_roof").as_bool() == true,
+    is_permeable: properties.at("permeable").as_bool() == true,
   }
 
   coordinates = item.at("geometry").at("coordinates")

@@ -142,6 +142,9 @@ spec fn stands_for(shape: Shape, taken: Taken, origin: Origin) -> Bool {
   rings = taken.feature.rings
   shape.kind == taken.kind
     and (taken.feature.name is none or shape.name == taken.feature.name)
+    and shape.is_ticked
+      == ((taken.kind == :building and taken.feature.is_green_roof)
+        or (taken.kind == :paving and taken.feature.is_permeable))
     and rings.size == 1 + shape.holes.size
     and origin.are_at(shape.corners, rings[0])
     and every i, hole in shape.holes { origin.are_at(hole, rings[i + 1]) }
@@ -169,10 +172,19 @@ fn shapes_for(taken: [Taken], origin: Origin, kept: [Shape]) -> List<Shape> {
       corners: rings[0],
       holes: rings[1..].map(hole => hole),
       levels: if it.kind == :area { levels_of(it.feature) } else { Levels {} },
+      is_ticked: it.is_ticked(),
     })
   }
 
   shapes
+}
+
+fn Taken.is_ticked(self) -> Bool {
+  match @kind {
+    :building => @feature.is_green_roof
+    :paving => @feature.is_permeable
+    else => false
+  }
 }
 
 // The name that a drawn shape would get. `number` is the last that this kind was given.

@@ -34,6 +34,25 @@ test "a first import is placed by the shapes that are taken, and leaves drawn on
   expect after.shapes[..13] == before.shapes[..13] and after.shapes.size == 16
 }
 
+fn comes_in_ticked(kind: Str, properties: Str) -> Bool {
+  features = read([block(kind, 0.0, 0.0, 5.0, 5.0, more: properties)])
+  imported(surveyed(), features, Choice { way: :new_plan, other_kind: :paving }).shapes[0].is_ticked
+}
+
+test "only `true` ticks a shape, under the name that its kind has for it" {
+  expect comes_in_ticked("Building", `"green_roof":true`)
+  expect comes_in_ticked(each("Paving", "Hedge"), `"permeable":true`)
+  expect not comes_in_ticked("Building", `"permeable":true`)
+  expect not comes_in_ticked("Paving", `"green_roof":true`)
+  for value in ["false", "null", "1", `"no"`] {
+    expect not comes_in_ticked("Building", `"green_roof":` + value)
+  }
+
+  for kind in ["Pond", "Existing building", "Existing paving"] {
+    expect not comes_in_ticked(kind, `"green_roof":true,"permeable":true`)
+  }
+}
+
 test "a shape with no name takes none that the plan or the file has" {
   ponds = [
     block("Pond", 0.0, 0.0, 5.0, 5.0),
