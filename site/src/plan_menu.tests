@@ -43,6 +43,7 @@ test "a file that isn't a sound plan changes nothing" {
     "\{}",
     sound.replace(`"id":4`, `"id":3`),
     sound.replace(`"building"`, `"culvert"`),
+    sound.replace(`"is_ticked":false`, `"is_ticked":true`),
     sound.replace(`"x":60000`, `"x":60000000`),
     sound.replace(`"roof_ratio":15`, `"roof_ratio":-15`),
   ] {

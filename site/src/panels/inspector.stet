@@ -31,6 +31,16 @@ pub view Inspector(shape: Shape) {
       <IconButton label="Deselect" icon={icons.x} on.click={editor.select(none)}/>
     </header>
     <input aria-label="Name" value={shape.name} on.change={rename(value)}/>
+    if shape.kind.can_be_ticked() {
+      <label>
+        <input
+          type="checkbox"
+          checked={shape.is_ticked}
+          on.change={editor.change(Shape { ..shape, is_ticked: checked })}
+        />
+        if shape.kind == :building { "Green roof" } else { "Permeable" }
+      </label>
+    }
     if not shape.kind.is_culvert() { <Split shape={shape}/> }
     if sizing.area_to_help(shape, document.review) is some(account) {
       <button on.click={grow(shape, account.area.id)}>"Grow to meet the shortfall"</button>

@@ -3,22 +3,24 @@ import unicode
 import widgets/toasts
 
 // Each range is that of the type which the field's number goes into.
-pub table Field  | label: Str            | low: F64 | high: F64 {
-  roof_ratio     | "Roofs (%)"           | 0.0      | 1000.0
-  paving_ratio   | "Paving (%)"          | 0.0      | 1000.0
-  fill_ratio     | "Filling (%)"         | 0.0      | 1000.0
-  existing_slope | "Old slope"           | 0.0      | 20.0
-  new_slope      | "New slope"           | 0.0      | 20.0
-  strip_width    | "Strip (m)"           | 0.0      | 50.0
-  level          | "Water level (m NAP)" | -20.0    | 400.0
-  bank_height    | "Bank height (m)"     | 0.01     | 10.0
-  rise           | "Allowed rise (m)"    | 0.01     | 10.0
-  east           | "East (m)"            | -2000.0  | 2000.0
-  south          | "South (m)"           | -2000.0  | 2000.0
-  corner_east    | "Its east (m)"        | -2000.0  | 2000.0
-  corner_south   | "Its south (m)"       | -2000.0  | 2000.0
-  width          | "Width (m)"           | 0.1      | 4000.0
-  depth          | "Depth (m)"           | 0.1      | 4000.0
+pub table Field    | label: Str            | low: F64 | high: F64 {
+  roof_ratio       | "Roofs (%)"           | 0.0      | 1000.0
+  paving_ratio     | "Paving (%)"          | 0.0      | 1000.0
+  green_roof_ratio | "Green roofs (%)"     | 0.0      | 1000.0
+  permeable_ratio  | "Permeable (%)"       | 0.0      | 1000.0
+  fill_ratio       | "Filling (%)"         | 0.0      | 1000.0
+  existing_slope   | "Old slope"           | 0.0      | 20.0
+  new_slope        | "New slope"           | 0.0      | 20.0
+  strip_width      | "Strip (m)"           | 0.0      | 50.0
+  level            | "Water level (m NAP)" | -20.0    | 400.0
+  bank_height      | "Bank height (m)"     | 0.01     | 10.0
+  rise             | "Allowed rise (m)"    | 0.01     | 10.0
+  east             | "East (m)"            | -2000.0  | 2000.0
+  south            | "South (m)"           | -2000.0  | 2000.0
+  corner_east      | "Its east (m)"        | -2000.0  | 2000.0
+  corner_south     | "Its south (m)"       | -2000.0  | 2000.0
+  width            | "Width (m)"           | 0.1      | 4000.0
+  depth            | "Depth (m)"           | 0.1      | 4000.0
 }
 
 fn Field.refusal(self, places: Int) -> Text {

@@ -51,6 +51,8 @@ test "each of the board's numbers takes just what its message says" {
     in_tenths("Roofs (%)", "0", "1000", "-0.1", "1000.1"),
     in_tenths("Paving (%)", "0", "1000", "-0.1", "1000.1"),
     in_tenths("Filling (%)", "0", "1000", "-0.1", "1000.1"),
+    in_tenths("Green roofs (%)", "0", "1000", "-0.1", "1000.1"),
+    in_tenths("Permeable (%)", "0", "1000", "-0.1", "1000.1"),
     in_tenths("Old slope", "0", "20", "-0.1", "20.1"),
     in_tenths("New slope", "0", "20", "-0.1", "20.1"),
     in_tenths("Strip (m)", "0", "50", "-0.1", "50.1"),

@@ -30,6 +30,18 @@ pub view RulesForm() {
         on.change={set(Rules { ..@rules, fill_ratio: value })}
       />
     </div>
+    <div class="fields">
+      <NumberField
+        field={:green_roof_ratio}
+        number={@rules.green_roof_ratio}
+        on.change={set(Rules { ..@rules, green_roof_ratio: value })}
+      />
+      <NumberField
+        field={:permeable_ratio}
+        number={@rules.permeable_ratio}
+        on.change={set(Rules { ..@rules, permeable_ratio: value })}
+      />
+    </div>
   </div>
   <div class="group">
     <h2>"Banks and mowing"</h2>
