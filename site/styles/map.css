@@ -4,11 +4,13 @@
   --ink: #22313a;
   --alarm: #d0182b;
   --stranded: #f6e3b4;
+  --green-roof: #27793c;
+  --permeable: #cdeeae;
 }
 
-[data-paint=new_roof], .swatch[data-kind=building] { --paint: #d9774e }
+[data-paint=new_roof], [data-paint=green_roof], .swatch[data-kind=building] { --paint: #d9774e }
 [data-paint=rebuilt] { --paint: #e6b09a }
-[data-paint=new_paving], .swatch[data-kind=paving] { --paint: #85858f }
+[data-paint=new_paving], [data-paint=permeable], .swatch[data-kind=paving] { --paint: #85858f }
 [data-paint=repaved] { --paint: #b3b2b6 }
 [data-paint=dug], .swatch:is([data-kind=pond], [data-kind=ditch]) { --paint: #2f8fd0 }
 [data-paint=water], .swatch:is([data-kind=existing_pond], [data-kind=existing_ditch]) { --paint: #93c9e8 }
@@ -32,6 +34,10 @@
 .drawing .surface[data-paint=stranded] { fill: url(#stranded); stroke: none }
 .hatch rect { fill: var(--stranded) }
 .hatch rect + rect { fill: #6fb2dc }
+.drawing .surface[data-paint=green_roof] { fill: url(#green-roof); stroke: none }
+.drawing .surface[data-paint=permeable] { fill: url(#permeable); stroke: none }
+#green-roof { fill: var(--green-roof) }
+#permeable { fill: var(--permeable) }
 
 .drawing :is(.bank, .strip, .blocked) { fill: none; stroke: var(--paint); clip-path: url(#areas) }
 .drawing .strip { opacity: 0.4 }
@@ -66,6 +72,8 @@
 .key li { display: flex; align-items: center; gap: 5px; margin: 0; color: var(--muted-foreground) }
 .swatch { flex: none; width: 12px; height: 12px; border-radius: 3px; background: var(--paint); box-shadow: inset 0 0 0 1px #0002; print-color-adjust: exact }
 .swatch[data-paint=stranded] { background: repeating-linear-gradient(135deg, var(--stranded) 0 3px, #6fb2dc 3px 5px) }
+.swatch[data-paint=green_roof] { background: repeating-linear-gradient(45deg, var(--green-roof) 0 3px, var(--paint) 3px 4.25px) }
+.swatch[data-paint=permeable] { background: conic-gradient(at 3px 3px, var(--paint) 75%, var(--permeable) 0) 0 0 / 4.5px 4.5px }
 .swatch[data-kind$=culvert] { height: 4px; border-radius: 0; background: repeating-linear-gradient(90deg, #2f8fd0 0 5px, transparent 5px 7px); box-shadow: none }
 .swatch[data-kind=area] { border: 1.5px dashed #9266c9; background: #dfeac6; box-shadow: none }
 

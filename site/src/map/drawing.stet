@@ -32,9 +32,12 @@ pub view Drawing(plan: Plan, review: Review, found: [Finding], pixel: F64, frame
       <clipPath id="area-{area}"><path d={paths.ground_of(area, review)}/></clipPath>
     }
     <Surrounds class="bank" water={@banks} beyond_bank={0}/>
-    <Surfaces painted={@painted} paints={[:filled, :paving, :repaved, :new_paving]}/>
+    <Surfaces painted={@painted} paints={[:filled, :paving, :repaved, :new_paving, :permeable]}/>
     <Surrounds class="strip" water={@mown} beyond_bank={mowing.strip_width(plan)}/>
-    <Surfaces painted={@painted} paints={[:water, :dug, :stranded, :roof, :rebuilt, :new_roof]}/>
+    <Surfaces
+      painted={@painted}
+      paints={[:water, :dug, :stranded, :roof, :rebuilt, :new_roof, :green_roof]}
+    />
 
     <clipPath id="obstacles">
       for obstruction in @blocked key (obstruction.obstacle, obstruction.ditch) {
@@ -64,6 +67,18 @@ view Patterns() {
     >
       <rect width="2400" height="2400"/>
       <rect width="800" height="2400"/>
+    </pattern>
+    <pattern
+      id="green-roof"
+      width="1500"
+      height="1500"
+      patternUnits="userSpaceOnUse"
+      patternTransform="rotate(-45)"
+    >
+      <rect width="1050" height="1500"/>
+    </pattern>
+    <pattern id="permeable" width="1500" height="1500" patternUnits="userSpaceOnUse">
+      <rect width="1000" height="1000"/>
     </pattern>
   </defs>
 }

@@ -53,6 +53,24 @@ test "a proposed building is painted over whatever is drawn on it" {
   expect path_of(tab, "new_paving") == rectangle(30, 50, 50, 60)
 }
 
+test "a ticked shape has a pattern wherever it's on top, even on hard ground, and the key has both" {
+  tab = open_polder([
+    box(:building, 10, 50, 30, 60).ticked(),
+    box(:paving, 10, 50, 60, 60).ticked(),
+    box(:building, 20, 50, 30, 60),
+    box(:paving, 50, 50, 70, 60),
+    box(:existing_paving, 110, 50, 130, 60),
+    box(:building, 110, 50, 120, 60).ticked(),
+    box(:paving, 120, 50, 130, 60).ticked(),
+  ])
+  expect path_of(tab, "green_roof") == rectangle(10, 50, 20, 60) + rectangle(110, 50, 120, 60)
+  expect path_of(tab, "permeable") == rectangle(30, 50, 50, 60) + rectangle(120, 50, 130, 60)
+  expect path_of(tab, "rebuilt") == rectangle(110, 50, 120, 60)
+  expect path_of(tab, "repaved") == rectangle(120, 50, 130, 60)
+  expect tab.texts(css(".key li"))[..4]
+    == ["New roof", "Green roof", "New paving", "Permeable paving"]
+}
+
 test "small water is painted as existing water, and a pond on it as not connected" {
   tab = open_polder([box(:existing_pond, 40, 50, 44, 54), box(:pond, 44, 50, 54, 54)])
   expect path_of(tab, "water").contains(rectangle(40, 50, 44, 54))

@@ -9,7 +9,9 @@ import ../rules/takeoff { Plot }
 
 pub table Paint | label: Str {
   new_roof      | "New roof"
+  green_roof    | "Green roof"
   new_paving    | "New paving"
+  permeable     | "Permeable paving"
   repaved       | "Paving on hard ground"
   rebuilt       | "Roof on hard ground"
   dug           | "New water"
@@ -34,10 +36,17 @@ fn paint_of(plot: Plot) -> Paint? {
   }
 }
 
+// This is a pattern over the plot's own paint, so that hard ground still shows beneath it.
+fn tick_of(plot: Plot) -> Paint? {
+  if not plot.ground.is_ticked { return none }
+  if plot.ground.after == :roof { :green_roof } else { :permeable }
+}
+
 pub fn painted(review: Review) -> Map<Paint, Text> {
   var paths = Map<Paint, Text>()
   for i, plot in review.plots {
-    if paint_of(plot) is some(paint) {
+    for layer in [paint_of(plot), tick_of(plot)] {
+      paint = layer else continue
       paths.get_or_insert(paint, "").add(closed(review.survey.patches[i].corners()))
     }
   }
