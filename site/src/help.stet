@@ -25,7 +25,9 @@ pub view Help() {
           "A shape on a boundary is split between the areas. Where shapes overlap, the top one counts, but a proposed building always does."
         </li>
         <li>"Roofs and paving on ground that's already hard add no demand."</li>
-        <li>"Select a building to tick Green roof, or paving to tick Permeable. Each is owed at its own ratio."</li>
+        <li>
+          "Select a building to tick Green roof, or paving to tick Permeable. Each is owed at its own ratio."
+        </li>
         <li>
           "Draw water at its waterline. It earns credit if it shares a side with its own area's water, or has a culvert to it. "
           "Existing water under {water.least_own_water} m² isn't an area's own."

@@ -4,10 +4,11 @@ import ./dams
 import ./findings { Finding }
 import ./flow { Link }
 import ./mowing
-import ./plan { Plan }
+import ./plan { Plan, Shape }
 import ./review { Review }
 import ./survey { Contact, Patch }
 import ./takeoff { Takeoff }
+import ./water
 
 pub type Verdict = problems(count: Int) | nothing_proposed | passes
 
@@ -39,11 +40,11 @@ pub fn Assessment.of(plan: Plan) -> Assessment {
   // it.
   claim if result.verdict == :passes {
     every patch in result.review.survey.patches {
-      every i, water in result.review.survey.patches {
+      every i, wet in result.review.survey.patches {
         if patch.layers.any(layer => layer.kind == :building)
-            and water.ground.after is :ditch | :pond
+            and wet.ground.after is :ditch | :pond
             and mowing.has_strip(plan, result.review.survey, i) {
-          mowing.room_between(plan, patch, water) >= plan.rules.strip_width.units * 100
+          mowing.room_between(plan, patch, wet) >= plan.rules.strip_width.units * 100
         }
       }
     }
@@ -64,6 +65,17 @@ pub fn Assessment.of(plan: Plan) -> Assessment {
     }
   }
 
+  // Nor does a culvert, new or old, lead to such a scrap from its area's own water or new water.
+  claim if result.verdict == :passes {
+    every culvert in plan.shapes {
+      every near: Link {
+        every far: Link {
+          not drains_through_a_scrap(result.review, culvert, near, far)
+        }
+      }
+    }
+  }
+
   reviewed = Review.of(plan)
   found = findings.list(plan, reviewed)
   prove every contact in reviewed.survey.contacts {
@@ -81,7 +93,24 @@ pub fn Assessment.of(plan: Plan) -> Assessment {
     }
   }
 
+  prove every culvert in plan.shapes {
+    every near: Link {
+      every far: Link {
+        if drains_through_a_scrap(reviewed, culvert, near, far) {
+          dams.joins_two_levels(plan, reviewed.survey, near)
+            or dams.taps_a_scrap(plan, reviewed.survey, culvert)
+        }
+      }
+    }
+  } by {
+    dams.culvert_leaks(plan, reviewed.survey, culvert, near, far)
+  }
+
   verdict = Verdict.of(plan, found)
+  prove if verdict == :passes {
+    every account in reviewed.accounts { account.balance.shortfall() == 0 }
+  }
+
   Assessment { review: reviewed, found, verdict }
 }
 
@@ -111,6 +140,25 @@ spec fn is_only_a_scrap_between(review: Review, near: Link, far: Link) -> Bool {
     and beyond.area != scrap.ground.area
 }
 
+// Whether the culvert leads from water that isn't small to a plot of small water in the same area,
+// and a side leads on from that into another area's water.
+spec fn drains_through_a_scrap(review: Review, culvert: Shape, near: Link, far: Link) -> Bool {
+  source = review.plots.get(near.a) else return false
+  scrap = review.plots.get(near.b) else return false
+  beyond = review.plots.get(far.b)?.ground else return false
+  culvert.kind is :culvert | :existing_culvert
+    and (water.is_piped(culvert, review.survey.patches, near, :planned)
+      or water.is_piped(culvert, review.survey.patches, Link { a: near.b, b: near.a }, :planned))
+    and source.ground.area == scrap.ground.area
+    and not source.is_small
+    and scrap.is_small
+    and far.a == near.b
+    and dams.shares_a_side(review.survey, far)
+    and beyond.after is :ditch | :pond
+    and beyond.area is not none
+    and beyond.area != scrap.ground.area
+}
+
 fn Verdict.of(plan: Plan, found: [Finding]) -> Verdict {
   spec problem_count = found.count(finding => {
     finding is :short(_, _)
@@ -122,6 +170,8 @@ fn Verdict.of(plan: Plan, found: [Finding]) -> Verdict {
 
   claim if result is :problems(count) { count == problem_count } else { problem_count == 0 }
   claim (result is :problems(_)) == findings.has_problem(found)
+  claim (result == :passes)
+    == (not findings.has_problem(found) and plan.shapes.any(shape => shape.kind.is_proposed))
 
   problems = found.count(finding => finding.is_problem())
   if problems > 0 { return :problems(problems) }

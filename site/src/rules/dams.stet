@@ -5,6 +5,8 @@ import ./plan { Plan, Shape }
 import ./survey { Patch, Survey }
 import ./water
 
+part proofs/dams
+
 // What joins two levels. Each of the openings leads from a patch of new water.
 pub data Leaks { openings: List<Link>, culverts: List<Shape> }
 
@@ -13,8 +15,12 @@ pub fn needed(plan: Plan, survey: Survey) -> Leaks {
     result.openings.has(link) == joins_two_levels(plan, survey, link)
   }
 
-  claim every shape: Shape {
-    result.culverts.has(shape) == (plan.shapes.has(shape) and taps_a_scrap(plan, survey, shape))
+  claim every shape in result.culverts {
+    plan.shapes.has(shape) and taps_a_scrap(plan, survey, shape)
+  }
+
+  claim every shape in plan.shapes {
+    if taps_a_scrap(plan, survey, shape) { result.culverts.has(shape) }
   }
 
   patches = survey.patches
@@ -31,11 +37,17 @@ pub fn needed(plan: Plan, survey: Survey) -> Leaks {
     })
   })
 
+  prove every link: Link {
+    (direct + bridges).has(link) == leads_to_another_level(plan, survey, link)
+  }
+
   in_bodies = water.links_in_bodies(plan, survey)
   is_scrap = find_scraps(plan, survey, in_bodies)
   Leaks {
     openings: direct + bridges + onto_scraps(plan, survey, is_scrap),
-    culverts: culverts_into_scraps(plan, survey, is_scrap, in_bodies),
+    culverts: plan.shapes.filter(
+      shape => leaks_into_a_scrap(shape, plan, survey, is_scrap, in_bodies)
+    ),
   }
 }
 
@@ -185,6 +197,12 @@ fn onto_scraps(plan: Plan, survey: Survey, is_scrap: [Bool]) -> List<Link> {
   patches = survey.patches
   culverts = plan.shapes.filter(shape => shape.kind == :existing_culvert)
   piped = culverts.flat_map(culvert => carried_by(culvert, patches))
+  prove every link: Link {
+    piped.has(link) == any shape in plan.shapes {
+      shape.kind == :existing_culvert and carries(shape, patches, link)
+    }
+  }
+
   (shared_sides(survey) + piped).filter(link => {
     patches[link.a].ground.is_new_water() and is_scrap[link.b]
   })
@@ -198,25 +216,33 @@ fn carried_by(culvert: Shape, patches: [Patch]) -> List<Link> {
   both_ways(joins).filter(link => crosses or is_in_one_area(patches, link))
 }
 
-fn culverts_into_scraps(
+fn leaks_into_a_scrap(
+  shape: Shape,
   plan: Plan,
   survey: Survey,
   is_scrap: [Bool],
   in_bodies: [Link],
-) -> List<Shape> {
+) -> Bool {
   proved require marks_scraps(is_scrap, plan, survey)
-  proved require in_bodies == water.links_in_bodies(plan, survey)
-  claim every shape: Shape {
-    result.has(shape) == (plan.shapes.has(shape) and taps_a_scrap(plan, survey, shape))
+  proved require water.holds_bodies_together(in_bodies, plan, survey)
+  proved require plan.shapes.has(shape)
+  claim result == taps_a_scrap(plan, survey, shape)
+
+  if shape.kind != :culvert { return false }
+
+  joins = water.culvert_joins(shape, survey.patches, :planned)
+    .filter(link => is_in_one_area(survey.patches, link))
+  prove every link in joins { water.is_joined(plan, survey, link.a, link.b, :planned) }
+  prove every link in joins {
+    in_bodies.has(link) == water.is_in_one_body(plan, survey, link)
   }
 
-  plan.shapes.filter(shape => {
-    shape.kind == :culvert and water.culvert_joins(shape, survey.patches, :planned).any(link => {
-      is_in_one_area(survey.patches, link)
-        and (is_scrap[link.a] or is_scrap[link.b])
-        and not in_bodies.has(link)
-    })
-  })
+  prove every link in joins {
+    is_scrap[link.a] == is_in_a_scrap(plan, survey, link.a)
+      and is_scrap[link.b] == is_in_a_scrap(plan, survey, link.b)
+  }
+
+  joins.any(link => (is_scrap[link.a] or is_scrap[link.b]) and not in_bodies.has(link))
 }
 
 fn is_in_one_area(patches: [Patch], link: Link) -> Bool {

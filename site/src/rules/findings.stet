@@ -145,11 +145,18 @@ fn missing_dams(plan: Plan, review: Review) -> List<Finding> {
   claim is_about_no_strip(result)
 
   leaks = dams.needed(plan, review.survey)
+  prove leaks.culverts.is_empty()
+    == not any shape in plan.shapes { dams.taps_a_scrap(plan, review.survey, shape) }
+  prove if not leaks.openings.is_empty() {
+    dams.joins_two_levels(plan, review.survey, leaks.openings[0])
+  }
+
   waters = leaks.openings.map(link => {
     review.survey.patches[link.a].ground.changed_by else panic("new water is dug by a proposal")
   })
 
   shapes = Set.of(waters).keys() + leaks.culverts.map(culvert => culvert.id)
+  prove shapes.is_empty() == (leaks.openings.is_empty() and leaks.culverts.is_empty())
   shapes.map(shape => Finding.levels_meet(shape))
 }
 

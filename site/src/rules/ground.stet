@@ -65,6 +65,8 @@ pub fn Ground.under(layers: [Layer]) -> Ground {
     result.is_ticked == (layers.last_where(layer => layer.kind == :paving)?.is_ticked == true)
   }
 
+  claim if result.is_ticked { layers.any(layer => layer.is_ticked) }
+
   // A ditch has to be mown for as long as it holds water, whatever is drawn over it.
   claim if result.before == :ditch and result.after.is_water() { result.after == :ditch }
 

@@ -23,6 +23,7 @@ pub fn Review.of(plan: Plan) -> Review {
   spec small = water.find_small(plan, result.survey)
   claim result.plots.map(plot => plot.is_small) == small
   claim water.marks_small_water(small, plan, result.survey)
+  claim water.culverts_make_one_body(plan, result.survey)
 
   // A plot is connected only by a chain of joins back to its area's own water, and all the water
   // that's joined to a connected plot is connected too.
@@ -50,16 +51,32 @@ pub fn Review.of(plan: Plan) -> Review {
     water.has_filled_water(result.survey.patches, account.area.id) or account.measured.cut_off == 0
   }
 
+  // A plan with nothing ticked has nothing at the ratios for ticked shapes.
+  claim plan.shapes.any(shape => shape.is_ticked) or every account in result.accounts {
+    account.measured.green_roof == 0 and account.measured.permeable_paving == 0
+  }
+
   // Each area is judged on its own ground and its own levels.
   claim every account in result.accounts {
     account.measured == Takeoff.of(result.plots, result.survey.contacts, account.area.id)
       and account.balance == Balance.of(account.measured, plan.rules, account.area.levels)
   }
 
+  // An area that isn't short gains at least what it loses, with no help from the rounding.
+  claim every account in result.accounts {
+    account.balance.shortfall() > 0
+      or balance.exact_surplus(
+        account.measured,
+        plan.rules,
+        min(account.area.levels.rise, account.area.levels.bank_height),
+      ) >= 0
+  }
+
   surveyed = Survey.of(plan)
   is_small = water.find_small(plan, surveyed)
   is_connected = water.find_connected(plan, surveyed, is_small)
   plots = takeoff.plots_of(surveyed.patches, is_connected, is_small)
+  prove plan.shapes.any(shape => shape.is_ticked) or plots.all(plot => not plot.ground.is_ticked)
   accounts = plan.areas().map(area => {
     measured = Takeoff.of(plots, surveyed.contacts, area.id)
     Account { area, measured, balance: Balance.of(measured, plan.rules, area.levels) }

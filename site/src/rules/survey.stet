@@ -47,6 +47,10 @@ pub fn Survey.of(plan: Plan) -> Survey {
 
   claim lie_under(result.patches, drawn)
 
+  // No ground is ticked unless a shape is.
+  claim plan.shapes.any(shape => shape.is_ticked)
+    or every patch in result.patches { not patch.ground.is_ticked }
+
   rings = rings_of(plan)
   all_bands = bands.cut_up(touching.welded(rings.map(ring => ring.corners)))
 
@@ -65,6 +69,7 @@ pub fn Survey.of(plan: Plan) -> Survey {
     above = row
   }
 
+  proof ticks_come_from_shapes(plan, survey.patches)
   survey.contacts = room.measured(plan, survey.patches, joined_up(survey.contacts))
   survey
 }
@@ -87,6 +92,9 @@ fn rings_of(plan: Plan) -> List<Ring> {
       any hole in shape.holes { ring == Ring.of(shape, hole, is_hole: true) }
     }
   }
+
+  claim plan.shapes.any(shape => shape.is_ticked)
+    or every ring in result { not ring.layer.is_ticked }
 
   surfaces = plan.shapes.filter(shape => not shape.kind.is_culvert())
   outlines = surfaces.map(shape => Ring.of(shape, shape.corners, is_hole: false))
@@ -127,6 +135,12 @@ spec fn lie_under(patches: [Patch], rings: [Ring]) -> Bool {
       any ring in rings { not ring.is_hole and ring.layer == layer }
     }
   }
+}
+
+proof fn ticks_come_from_shapes(plan: Plan, patches: [Patch]) {
+  require lie_under(patches, rings_of(plan))
+  claim plan.shapes.any(shape => shape.is_ticked)
+    or every patch in patches { not patch.ground.is_ticked }
 }
 
 spec fn size_of_patches(patches: [Patch], stack: [Layer]) -> Int {

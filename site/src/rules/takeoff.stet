@@ -47,6 +47,17 @@ pub fn Takeoff.of(plots: [Plot], contacts: [Contact], area: Int) -> Takeoff {
     laid_on_soft_ground(plots, area, :paving, is_ticked: true),
   )
 
+  // So each square meter of them is owed just once, give or take the four roundings.
+  spec owed = result.new_roof.units
+    + result.green_roof.units
+    + result.new_paving.units
+    + result.permeable_paving.units
+  claim -200_000 <= owed * 100_000 - plots.sum(plot => soft_ground_lost(plot, area)) <= 200_000
+
+  claim if plots.all(plot => not plot.ground.is_ticked) {
+    result.green_roof == 0 and result.permeable_paving == 0
+  }
+
   // All the new water that's connected is credited, and no other.
   claim is_rounded(result.dug, plots.sum(plot => {
     is_new = plot.ground.after is :ditch | :pond and plot.ground.before is :grass | :paving | :roof
@@ -108,6 +119,7 @@ pub fn Takeoff.of(plots: [Plot], contacts: [Contact], area: Int) -> Takeoff {
     result.dug == 0 and result.banks_dug == 0
   }
 
+  proof lines_add_up(plots, area)
   proof gain_adds_up(plots, area)
   banks_today = contacts.sum(contact => bank_length(plots, contact, area, :today))
   banks_kept = contacts.sum(contact => bank_length(plots, contact, area, :kept))
@@ -137,6 +149,21 @@ spec fn laid_on_soft_ground(plots: [Plot], area: Int, cover: Cover, is_ticked: B
     is_laid = plot.ground.after == cover and plot.ground.is_ticked == is_ticked
     if plot.ground.area == area and was_soft and is_laid { plot.size } else { 0 }
   })
+}
+
+spec fn soft_ground_lost(plot: Plot, area: Int) -> Int {
+  is_lost = plot.ground.before is :grass | :ditch | :pond and plot.ground.after is :roof | :paving
+  if plot.ground.area == area and is_lost { plot.size } else { 0 }
+}
+
+proof fn lines_add_up(plots: [Plot], area: Int) {
+  claim plots.sum(plot => soft_ground_lost(plot, area))
+    == measure(plots, area, :new_roof)
+      + measure(plots, area, :green_roof)
+      + measure(plots, area, :new_paving)
+      + measure(plots, area, :permeable_paving)
+
+  if plots.size > 0 { lines_add_up(plots[..plots.size - 1], area) }
 }
 
 spec fn usable_water_gained(plot: Plot, area: Int) -> Int {

@@ -23,6 +23,7 @@ pub const least_own_water: Amount = 25
 // Says for each patch whether it's water today, in a body that's too small to be its area's own.
 pub fn find_small(plan: Plan, survey: Survey) -> List<Bool> {
   claim marks_small_water(result, plan, survey)
+  claim culverts_make_one_body(plan, survey)
 
   patches = survey.patches
   bodies = flow.groups(wet_today(patches), patches.size, links_today(plan, survey))
@@ -30,6 +31,8 @@ pub fn find_small(plan: Plan, survey: Survey) -> List<Bool> {
   prove every body in bodies {
     every i in body { size_of(body, survey) == size_of_body(plan, survey, i) }
   }
+
+  prove every link in links_today(plan, survey) { is_in_one_body(plan, survey, link) }
 
   List.filled_by(patches.size, i => {
     ground = patches[i].ground
@@ -79,16 +82,23 @@ pub spec fn is_in_one_body(plan: Plan, survey: Survey, link: Link) -> Bool {
     and flow.are_linked(link.b, link.a, links_today(plan, survey))
 }
 
+// Today's water at the two ends of an existing culvert is one body, if it's in one area.
+pub spec fn culverts_make_one_body(plan: Plan, survey: Survey) -> Bool {
+  every culvert in plan.shapes {
+    every link: Link {
+      if culvert.kind == :existing_culvert
+          and is_piped(culvert, survey.patches, link, :today)
+          and survey.patches[link.a].ground.area == survey.patches[link.b].ground.area {
+        is_in_one_body(plan, survey, link)
+      }
+    }
+  }
+}
+
 // The joins that hold each of today's bodies together once the plan is built. A dam parts a body,
 // and a new culvert may join it up again, but doesn't make two bodies into one.
 pub fn links_in_bodies(plan: Plan, survey: Survey) -> List<Link> {
-  claim every link: Link {
-    result.has(link)
-      == (is_joined(plan, survey, link.a, link.b, :planned)
-        and flow.are_linked(link.b, link.a, links_today(plan, survey))
-        and survey.patches.get(link.a)?.ground.area == survey.patches.get(link.b)?.ground.area
-        and [link.a, link.b].all(i => survey.patches.get(i)?.ground.is_kept_water() == true))
-  }
+  claim holds_bodies_together(result, plan, survey)
 
   patches = survey.patches
   today = links_today(plan, survey)
@@ -101,6 +111,16 @@ pub fn links_in_bodies(plan: Plan, survey: Survey) -> List<Link> {
       and is_open(patches, link, :planned)
       and (known.has(link) or flow.reached_from(link.a, patches.size, today)[link.b])
   })
+}
+
+pub spec fn holds_bodies_together(links: [Link], plan: Plan, survey: Survey) -> Bool {
+  every link: Link {
+    links.has(link)
+      == (is_joined(plan, survey, link.a, link.b, :planned)
+        and flow.are_linked(link.b, link.a, links_today(plan, survey))
+        and survey.patches.get(link.a)?.ground.area == survey.patches.get(link.b)?.ground.area
+        and [link.a, link.b].all(i => survey.patches.get(i)?.ground.is_kept_water() == true))
+  }
 }
 
 // Says for each patch whether it's water that will be connected.
