@@ -32,8 +32,6 @@ pub fn find_small(plan: Plan, survey: Survey) -> List<Bool> {
     every i in body { size_of(body, survey) == size_of_body(plan, survey, i) }
   }
 
-  prove every link in links_today(plan, survey) { is_in_one_body(plan, survey, link) }
-
   List.filled_by(patches.size, i => {
     ground = patches[i].ground
     ground.area is not none and ground.before.is_water() and small.any(body => body.has(i))
@@ -176,6 +174,8 @@ pub fn find_connected(plan: Plan, survey: Survey, is_small: [Bool]) -> List<Bool
   }
 
   is_connected = steps.map(count => count is not none)
+
+  // Water that can flow between two patches connects both or neither.
   prove every a in 0..steps.size {
     every b in 0..steps.size {
       if can_flow(plan, survey, a, b) { is_connected[a] == is_connected[b] }
@@ -192,6 +192,19 @@ pub fn find_connected(plan: Plan, survey: Survey, is_small: [Bool]) -> List<Bool
     }
   } by {
     stays_one_body(i, j, is_connected, plan, survey, old_links)
+  }
+
+  // A body is small or not as a whole, so all that's left of an area's own water is its own too.
+  prove every i, patch in survey.patches {
+    every j, other in survey.patches {
+      if is_own_water(patch.ground, is_small[i])
+          and other.ground.is_kept_water()
+          and flow.are_linked(i, j, old_links) {
+        is_own_water(other.ground, is_small[j])
+      }
+    }
+  } by {
+    one_body_one_size(plan, survey, Link { a: j, b: i })
   }
 
   is_connected

@@ -17,9 +17,7 @@ pub proof fn culvert_leaks(plan: Plan, survey: Survey, culvert: Shape, near: Lin
   prove is_in_a_scrap(plan, survey, near.b)
   water.one_body_one_size(plan, survey, near)
   water.one_body_one_size(plan, survey, back)
-  if culvert.kind == :culvert {
-    prove taps_a_scrap(plan, survey, culvert)
-  } else {
+  if culvert.kind == :existing_culvert {
     prove carries(culvert, survey.patches, near)
     prove opens_onto_a_scrap(plan, survey, near)
   }

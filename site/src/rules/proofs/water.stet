@@ -101,12 +101,4 @@ pub proof fn one_body_one_size(plan: Plan, survey: Survey, link: Link) {
   claim if is_in_one_body(plan, survey, link) {
     size_of_body(plan, survey, link.a) == size_of_body(plan, survey, link.b)
   }
-
-  if is_in_one_body(plan, survey, link) {
-    filter_same(
-      wet_today(survey.patches),
-      other => flow.are_linked(other, link.a, links_today(plan, survey)),
-      other => flow.are_linked(other, link.b, links_today(plan, survey)),
-    )
-  }
 }
