@@ -61,7 +61,8 @@ whenever they were drawn.
   square meter is owed on just one of the four lines, and each line is measured and rounded by itself.
   Their ratios start at 7.5% and 5%, and no shape starts ticked, in older plans too. Of two overlapping
   buildings, or two pavings, the top one decides. For strips, banks and filled water, a ticked shape
-  is still a building or paving.
+  is still a building or paving. On hard ground it adds no demand, as a plain one doesn't. The map
+  gives it a green pattern wherever it's on top.
 - **Overlaps.** A proposed building always counts, as a roof and in a strip, whatever is drawn over
   it, and the map shows it on top. Otherwise the top shape counts, and so does the top area, so
   paving or water replaces an existing building. A fill only affects water. Paving or a roof over a
@@ -207,11 +208,13 @@ and verdict that the page is given to show.
   of a plan that passes gains at least the storage that it loses, by itself and with no rounding.
   Each shortfall is among the findings, and so is each blocked strip. A plan that passes leaves the
   strip's whole width beside every proposed building, whatever is drawn over it.
-- **Levels.** New water is found to need a dam just where the rule says, by a side or by a culvert. In
+- **Levels.** New water and new culverts are found to need a dam just where the rules say. In
   a plan that passes, new water in an area shares no side with another area's water, or with existing
   water outside them all. Nor does any patch that's left of a body under 25 m² share sides with both
-  new water and another area's water. Which shape the finding names is only tested. The claim on a gap
-  between areas shares its sorting of the patches with the code, so that's tested too.
+  new water and another area's water. And if such a patch shares a side with another area's water, no
+  culvert leads to it from new water in its area, or from that area's own. Which shape the finding
+  names is only tested. The claim on a gap between areas shares its sorting of the patches with the
+  code, so that's tested too.
 - **Splitting.** Along a band, the slices leave no gap and don't overlap, and each knows just which
   outlines it's in, given where the sides cross that band. It lies under just the shapes that have it
   inside their outline and in none of their holes. Joining slices into patches keeps every square
@@ -222,7 +225,9 @@ and verdict that the page is given to show.
   patch under a proposed building is a roof. A ditch that's there today stays a ditch wherever it
   still holds water.
 - **Demand.** An area is charged for all its patches of new roof and paving on ground that wasn't
-  hard, and for no others. So paving over paving adds nothing.
+  hard, and for no others. So paving over paving adds nothing. Each such patch is on just one of the
+  four lines, by the tick of the top building over it, or else of the top paving. In a plan with
+  nothing ticked, Green roofs and Permeable paving are empty, so it's all on the other two.
 - **Connecting.** Today's water is small just if all that's joined to it today, in its area, rounds to
   less than 25.0 m². Water is connected only by a chain of shared sides and culverts, all in water of
   one area, back to water that's there today, isn't small and stays. All the water that's joined to
@@ -235,7 +240,8 @@ and verdict that the page is given to show.
   lost are today's, less those of the water that stays and isn't cut off, and never below 0. Each is
   rounded to the nearest 0.1, and each area's come from this plan's own patches and connections.
 - **The sum.** Each line is its quantity at its own rate, with debts rounded up and credits down. That
-  never hides a shortfall, and adds less than 0.6 m² to one. Cubic meters are right to the nearest 0.01.
+  never hides a shortfall, and adds less than 0.6 m² to one, and 0.1 m² more for each of Green roofs
+  and Permeable paving that the area has. Cubic meters are right to the nearest 0.01.
 - **Mowing strips.** A new pond is reported just if one of its patches is nearer to a patch of ditch
   than the bank and the strip allow. Just those ponds have a strip, with the new pond water that's
   joined to them. A building is reported just if it's that near to a ditch or to such a pond, and one
@@ -246,9 +252,9 @@ and verdict that the page is given to show.
 These start from the features as they were read from a file, and reading them is only tested.
 
 - **An import loses nothing.** Each feature, or part of one, is either taken or listed as left out. If
-  the import isn't refused, each that's taken goes on top in the file's order, with its kind and any
-  name, and with every corner within 1 mm of where it was read, holes and all. An area's levels, where
-  a new origin falls, and when an import is refused, are only tested.
+  the import isn't refused, each that's taken goes on top in the file's order, with its kind, its tick
+  and any name, and with every corner within 1 mm of where it was read, holes and all. An area's levels,
+  where a new origin falls, and when an import is refused, are only tested.
 - **What an import keeps.** The rules never change. Adding keeps every shape as it was, and replacing
   the proposal keeps the existing site and its levels, and adds nothing to them. Neither moves the
   origin of a plan that's tied. No import leaves a plan with over 10,000 corners.
@@ -256,7 +262,8 @@ These start from the features as they were read from a file, and reading them is
 ### Checked as it runs
 
 - A plan that's loaded or edited has to have different ids for its shapes, enough corners for each,
-  and all its numbers in range. An outline that's drawn or edited has to have ground inside it.
+  and all its numbers in range. Only its buildings and paving may be ticked. An outline that's drawn or
+  edited has to have ground inside it.
 - A pond that's grown is reviewed again, and is only kept if it meets the shortfall. In all, it
   may take no more than it did of roofs, paving and ground outside the areas that it was in.
 - Each export is read back, to see whether an import would refuse it.
@@ -278,14 +285,17 @@ These start from the features as they were read from a file, and reading them is
 - **The distance from an obstacle to a ditch,** and which of several stacked shapes is named.
   Generated sites, with generated rules, match a model that measures between cells: exactly when
   they're square to the map, and to within 3 mm at any other angle.
-- **That an export has the same figures and verdict.** Generated plans with holes are exported and
-  imported at another origin, and have to match to the square millimeter.
+- **That an export has the same figures and verdict.** Generated plans with holes and ticks are
+  exported and imported at another origin, and have to match to the square millimeter.
+- **That a tick changes nothing else.** Generated sites have to keep their other quantities, and all
+  their findings but a shortfall, when their ticks are taken off.
 - Advice other than a pond in a strip, the size given for ground outside the areas, the order of the
   findings, that a pond is grown by no more than it needs, and editing. A pond is only grown about
   its middle, so one that has to grow off its culvert is said to have no room. Near paving or a
   building, it may be grown past a smaller size at which its bank still had room.
 - All that the page shows and does, and how it reads a typed number. Page tests read back its
-  figures, lists, verdict and drawing. The owner's cases are in site/src/permits.tests and surveys.tests.
+  figures, lists, verdict and drawing. The owner's cases are in site/src/permits.tests, surveys.tests
+  and ticks.tests.
 
 Printing was checked by eye. The site reaches 2 km each way from its origin. An edit to the example
 took one frame, and an edit to a plan of 220 overlapping shapes took from a tenth of a second to

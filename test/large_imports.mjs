@@ -89,10 +89,14 @@ async function takeThrough(title, survey, drawing) {
   await click('Hall pond')
   await timed('edit', () => click('Turn left'))
   await timed('grow a pond', () => click('Grow to meet the shortfall'))
+  await click('Deselect')
+  await click(drawing.features.find(it => it.properties.kind === 'Building').properties.name)
+  await timed('tick a green roof', () => click('Green roof'))
   await timed('zoom', () => click('Zoom in'))
   await timed('show the sheet', () => click('Balance sheet'))
   const figures = await texts('.verdict, .sheet-findings, .ledger, .schedule')
   assert.equal(figures[0], "The plan meets the board's rules")
+  assert.match(figures.join(), /Green roofs/)
   await click('Back to the map')
 
   await choose(await timed('export', exported))
