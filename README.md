@@ -98,7 +98,8 @@ whenever they were drawn.
   existing culvert joins it to one. A new culvert needs a dam if it joins any other water to one, new
   or existing. That body is measured as it is today, but a dam in it parts the two levels, unless a
   culvert leads through the dam. A larger body that crosses a boundary only gets advice, as if a weir
-  stood there, so new water or a culvert may open onto it within one area.
+  stood there, so new water or a culvert may open onto it within one area. The same may be done to a
+  small body whose only way to another level is an existing culvert †.
 - **Banks** lie where water meets grass in the areas. Against paving or a building there's taken to
   be a wall. The face of a dam makes up for lost banks, but never earns credit. Each stretch counts
   once, for the area that its water is in. Their lengths are within 0.1 m of what's drawn, whichever
@@ -183,7 +184,7 @@ Such a plan is still exported, with a warning that it can't be imported.
 | Import | 0.5 | 1.0 |
 | Add the drawing, or make an edit | 0.3 | 0.6 |
 | Grow a pond | 1.6 | 4.2 |
-| Zoom | 0.05 | 0.1 |
+| Zoom, with a green roof | 0.1 | 0.1 |
 | Show the sheet | 0.15 | 0.3 |
 | Export | 0.1 | 0.1 |
 

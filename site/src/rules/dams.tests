@@ -140,6 +140,11 @@ test "a culvert may lead to small water that touches no other level" {
   expect with_scrap([puddle, box(each(:culvert, :existing_culvert), 102, 62, 125, 75)]) == []
 }
 
+test "or to small water whose only way to another level is an existing culvert" {
+  piped = [box(:existing_pond, 110, 60, 114, 64), box(:existing_culvert, 112, 62, 90, 52)]
+  expect with_scrap(piped + [box(:culvert, 112, 62, 125, 75)]) == []
+}
+
 test "a scrap of the water outside every area is no weir for a culvert" {
   scrap = box(:existing_ditch, -20, 30, 2, 34)
   expect with_scrap([scrap, box(:culvert, 1, 32, 1, 12)]) == [7]
