@@ -195,70 +195,69 @@ are done before it's saved.
 
 ## What's proved, and what's tested
 
-The site is cut into bands, and those into *patches*, each of which has one area, one cover today and
+The page cuts the site into *patches*: pieces of ground that each have one area, one cover today and
 one in the plan. The balance and the map's colors both come from those patches.
 
 ### Proved
 
-These hold for every plan on which the code returns. They start from the patches' outlines and sizes,
-and from which patches touch, and finding those is only tested. They stop at the figures, findings
-and verdict that the page is given to show.
+The proofs take the measuring as given. Each patch's outline and size, which patches share a side and
+for how long, how far apart they are, and which hold a culvert's end, are only tested. So are showing,
+printing and saving the results. Within those limits, these hold for every plan that gets a verdict.
 
-- **The verdict.** A plan fails just if one of the things under The verdict, above, is true of its
-  patches. Otherwise it passes, once it proposes something. Given the measured quantities, each area
-  of a plan that passes gains at least the storage that it loses, by itself and with no rounding.
-  Each shortfall is among the findings, and so is each blocked strip. A plan that passes leaves the
-  strip's whole width beside every proposed building, whatever is drawn over it.
-- **Levels.** New water and new culverts are found to need a dam just where the rules say. In
-  a plan that passes, new water in an area shares no side with another area's water, or with existing
-  water outside them all. Nor does any patch that's left of a body under 25 m² share sides with both
-  new water and another area's water. And if such a patch shares a side with another area's water, no
-  culvert leads to it from new water in its area, or from that area's own. Which shape the finding
-  names is only tested. The claim on a gap between areas shares its sorting of the patches with the
-  code, so that's tested too.
-- **Splitting.** Along a band, the slices leave no gap and don't overlap, and each knows just which
-  outlines it's in, given where the sides cross that band. It lies under just the shapes that have it
-  inside their outline and in none of their holes. Joining slices into patches keeps every square
-  millimeter under the same shapes. A shape's shares add up to the patches under it, rounded to
-  0.1 m². Each area that it reaches gets just one share, within 0.1 m² of its patches there.
+- **The verdict.** A plan fails if one of the things under The verdict, above, is true. Otherwise it
+  passes, once it proposes something. Each shortfall and each blocked strip is among the findings. In a
+  plan that passes, each area by itself gains at least the storage that it loses, going by its measured
+  quantities, and every proposed building leaves the strip's whole width, whatever is drawn over it.
+- **Levels.** A plan is found to need a dam when the rules above say so, and only then. So in a plan
+  that passes, an area's new water shares no side with another area's water, or with existing water
+  outside every area. Nor does the plan join other water to a body under 25 m² that's no weir.
+  The rules still let two levels meet through a larger body, or through a culvert between existing
+  waters, if that culvert is there today or has both ends outside the areas. Which shape the finding
+  names, and the rule on crossing a gap between areas, are only tested.
+- **Splitting.** Patches are made from bands that run west to east. Where the bands fall, and where the
+  shapes' sides cross them, are only tested. From there on, no ground is lost or counted twice. A patch
+  lies under just the shapes that have it inside their outline and in none of their holes. A shape gets
+  one share for each area that it reaches, right to within 0.1 m², and its shares add up to its
+  patches, rounded to 0.1 m².
 - **Area and cover.** A patch is in the top area that's over it. Its cover today and in the plan
   follow from the shapes over it, as Overlaps says. No water appears unless it's dug, and every
   patch under a proposed building is a roof. A ditch that's there today stays a ditch wherever it
   still holds water.
-- **Demand.** An area is charged for all its patches of new roof and paving on ground that wasn't
-  hard, and for no others. So paving over paving adds nothing. Each such patch is on just one of the
-  four lines, by the tick of the top building over it, or else of the top paving. In a plan with
-  nothing ticked, Green roofs and Permeable paving are empty, so it's all on the other two.
-- **Connecting.** Today's water is small just if all that's joined to it today, in its area, rounds to
-  less than 25.0 m². Water is connected only by a chain of shared sides and culverts, all in water of
-  one area, back to water that's there today, isn't small and stays. All the water that's joined to
-  connected water in this way is connected too. An area that has none of its own water left gets no
-  credit. One that has some left has some connected, and one that has had none filled has none cut off.
+- **Demand.** An area is charged for all its new roof and paving on ground that wasn't hard, and for
+  no other. So paving over paving adds nothing. Each charged patch is on just one of the four lines,
+  by the tick of the top building over it, or else of the top paving. In a plan with nothing ticked,
+  Green roofs and Permeable paving are empty.
+- **Connecting.** A body of today's water is an area's own if it comes to 25.0 m² or more in that
+  area, and only then. Water is connected only if shared sides and culverts lead from it, inside its
+  area, to own water that the plan leaves. Water that's joined in this way to connected water is
+  connected too. An area with no own water left gets no credit, and in one where nothing is filled,
+  all its own water stays connected. Once something is filled, it's proved just that some of what's
+  left stays connected. Which part that is, and so how much a dam cuts off, is only tested.
 - **The quantities.** An area is credited with all its new water that's connected, and no other.
-  Filled water is its water that's gone, and cut-off water is what stays but is neither connected nor
-  small. Where its connected new water meets grass in some area, the length that was found to have
-  room is in New banks, and the rest in Banks without room. Finding the room is only tested. Banks
-  lost are today's, less those of the water that stays and isn't cut off, and never below 0. Each is
-  rounded to the nearest 0.1, and each area's come from this plan's own patches and connections.
+  Water filled is its water that's gone. Water cut off is what stays but isn't connected, apart from
+  bodies under 25 m². Where its connected new water meets grass in the areas, the length with room is
+  in New banks, and the rest in Banks without room. Finding that room is only tested. Banks lost are
+  today's banks, less those of the water that stays and isn't cut off, and never below 0. Each quantity
+  is rounded to the nearest 0.1.
 - **The sum.** Each line is its quantity at its own rate, with debts rounded up and credits down. That
-  never hides a shortfall, and adds less than 0.6 m² to one, and 0.1 m² more for each of Green roofs
-  and Permeable paving that the area has. Cubic meters are right to the nearest 0.01.
-- **Mowing strips.** A new pond is reported just if one of its patches is nearer to a patch of ditch
-  than the bank and the strip allow. Just those ponds have a strip, with the new pond water that's
-  joined to them. A building is reported just if it's that near to a ditch or to such a pond, and one
-  of the two is new. Neither is said to leave more room than it does. The bank has its own area's
-  height, or else the obstacle's, and the new slope only where the water is new. Measuring the
-  distance between two patches is only tested.
+  never hides a shortfall. It adds less than 0.6 m² to one, or 0.7 m² in an area that has Green roofs or
+  Permeable paving, or 0.8 m² with both. Storage lost and gained are right to the nearest 0.01 m³.
+- **Mowing strips.** A new pond is reported if it's nearer to a ditch than the bank and the strip
+  allow, and only then. Those are the only ponds with a strip, along with new pond water that's joined
+  to them. A building is reported if it's that near to a ditch or to such a pond, and the building or
+  the water is new, and only then. Neither is said to leave more room than it does. The bank has the
+  new slope only where the water is new. Its height is that of the water's area, or for water outside
+  them all, that of the building's or pond's.
 
-These start from the features as they were read from a file, and reading them is only tested.
+For an import, the proofs start once the file has been read. Reading it, an area's levels, where a new
+origin falls, and when an import is refused, are only tested.
 
-- **An import loses nothing.** Each feature, or part of one, is either taken or listed as left out. If
-  the import isn't refused, each that's taken goes on top in the file's order, with its kind, its tick
-  and any name, and with every corner within 1 mm of where it was read, holes and all. An area's levels,
-  where a new origin falls, and when an import is refused, are only tested.
-- **What an import keeps.** The rules never change. Adding keeps every shape as it was, and replacing
-  the proposal keeps the existing site and its levels, and adds nothing to them. Neither moves the
-  origin of a plan that's tied. No import leaves a plan with over 10,000 corners.
+- **No feature goes missing.** Each feature, or part of one, is either taken or listed as left out. If
+  the import goes ahead, each that's taken goes on top in the file's order, with its kind, its tick
+  and any name. Every corner that was read is placed to within 1 mm, holes and all.
+- **What an import keeps.** The rules never change. Adding keeps every shape as it was. Replacing the
+  proposal keeps the existing site and its levels, and adds nothing to them. Neither moves the origin
+  of a plan that's tied. That an earlier plan can be had back, by Undo or from New, is only tested.
 
 ### Checked as it runs
 
@@ -266,7 +265,9 @@ These start from the features as they were read from a file, and reading them is
   and all its numbers in range. Only its buildings and paving may be ticked. An outline that's drawn or
   edited has to have ground inside it.
 - A pond that's grown is reviewed again, and is only kept if it meets the shortfall. In all, it
-  may take no more than it did of roofs, paving and ground outside the areas that it was in.
+  may take no more than it did of roofs, paving and ground outside the areas that it was in. It may
+  still give the plan another problem, such as a building in its strip.
+- Each import counts the corners of the plan that it would make, and is refused if they're over 10,000.
 - Each export is read back, to see whether an import would refuse it.
 
 ### Only tested
