@@ -66,3 +66,66 @@ Each of these was seen, and follows README.md as it stands.
    takes the pond into the ditch's strip, and the building then fails in the pond's. It says "There's no
    room" for an L-shaped pond in open grass that would grow off its culvert, and for a pond that's dug
    in paving.
+
+## 2027-01-09, second review, at 7f5cebd
+
+Rectangles and the site are as above. "The ditch" is an existing ditch at 0, 10, 95 × 4. The program
+hasn't changed since the first review, so its bug and its questions still stand.
+
+### What was tried
+
+It was in the built page in Chromium, apart from the last item.
+
+- 4,200 random clicks, drags, keys and typed numbers, in 70 runs. Nothing panicked. After each run, Undo
+  led back to the start, and Download, Open and a reload kept the figures.
+- A plan, a replaced plan and a plan file saved by a build from before the ticket, which open with
+  the same figures. The figures of case 1. Coming back to the page with the browser's Back button.
+- Files that are cut short, in UTF-16, or have a byte order mark, null features, odd names or huge
+  numbers. Files of 15 MB, far over the limits, are refused with the reason within 2 s.
+- Plans of 8,000 to 9,700 corners: 2,400 slanting houses, a pond of 4,000 corners, winding ditches, and
+  100 areas. The slowest edit took 5 s, and the slowest Grow 11 s. A 4 km roof at 1000% adds up.
+- Sheets printed to PDF: of 75 pages, with long names, and from a phone's width in dark mode. Nothing
+  was cut off on the pages that were looked at.
+- Typing an area's corners, which found the one bug.
+- `stet test --js`, whose 232 tests pass. It leaves out the page tests.
+
+### Bug: typing one area's corner can reshape an area that it didn't touch
+
+**Input.** Take West at 0, 0, 100 × 100 and East at **120**, 0, 80 × 100, so that they're 20 m apart.
+Add the ditch, a Building at 20, 40, 20 × 30, a Pond at 70, 40, 10 × 10 and a Culvert from (75, 45) to
+(75, 12). The plan passes, and West has 28.0 m² to spare. Under Existing site, select East, and move its
+corner 1 from (120, 0) to (100, 50): enter 100 in "Its east (m)", and then 50 in "Its south (m)".
+
+**Right answer.** Only East changes, and the plan still passes. The areas shared no corner, and West has
+none at (100, 50). That's what happens if the same two numbers are entered in the other order. README.md
+gives typing the corners as the way to draw without a mouse.
+
+**What it did.** West's corner at (100, 0) moved to (100, 50) too. West lost 2,500 m², with most of its
+ditch, and the plan failed: West is 90.0 m² short, the pond isn't connected, and the culvert leaves its
+area. The map shows West's new outline, but nothing says that a second area was changed. Typing East's
+corner back would take West's along again, so it has to be caught while Undo still reaches it.
+
+### For the owner to decide
+
+Each of these was seen, and follows README.md as it stands.
+
+1. **The board's ratios can be replaced without a word, and the next permit inherits them.** Set Roofs
+   to 20%, look at New, "The example", and then import a site with a Building of 20 × 30 as a New plan.
+   It owes 90.0 m², and not 120.0. Open a plan file whose roof ratio is 0, and both that plan and the
+   next import read "The plan meets the board's rules". Only the ratios as shown give it away.
+2. **A survey that's 1 cm off can hide a dam.** Take existing ditches at 0, 10, 48 × 4 and 54, 10, 41 × 4,
+   an existing culvert from (48, 12) to (54, 12), a Filled ditch at 46, 10, 2 × 4, a Pond at 10, 60, 6 × 6
+   and a Culvert from (12, 62) to (12, 12). West is 146.4 m² short. If the existing culvert ends at 53.99,
+   the plan passes with no finding. Only a *new* culvert gets advice that it connects nothing. A gap of
+   1 cm between two pieces of a ditch does the same.
+3. **An applicant's drawing can bring its own existing paving.** "Add to this plan" is the dialog's
+   first choice for a tied plan. A file with Existing paving and a Building, both at 20, 40, 20 × 30,
+   then owes nothing and passes. The dialog counts the paving, but doesn't say that the site will change.
+4. **An area that's a MultiPolygon becomes two areas with one name.** With "Polder" at 0, 0, 100 × 100 and
+   110, 0, 90 × 100, and an existing culvert between their ditches, a building in one part and a pond in
+   the other give "Polder 90.0 m² short" and "Polder 436.0 m² to spare". Should the parts balance as one?
+5. **10 cm will do for a ditch, a bank or a dam.** Filling the ditch at 30, 10, 10 × 4 owes 177.1 m², and
+   at 10 × 3.9 it owes 39.0. Paving at 0, 14, 95 × 5 owes 21.4 m² for banks, and at 0, 14.1 nothing,
+   though it covers nearly all of the bank. A pond that stops 0.1 m from East's ditch needs no dam.
+6. **"Replace the proposal" doesn't keep the old one under New.** After a reload, a pond and a culvert
+   that had been added to the old proposal can't be had back.
