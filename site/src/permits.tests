@@ -203,3 +203,66 @@ test "permeable paving still fills a ditch, and a green building still blocks it
     "Building 3 leaves 2.8 m of the 5.0 m mowing strip along Existing ditch 2.",
   ]
 }
+
+// Each area has a ditch, and an existing culvert leads from the west one to a pool of this length
+// in the east area. The sketches get the ids from 6 on.
+fn piped_to_a_pool(length: F64, sketches: [Sketch]) -> Sheet {
+  pool = placed(:existing_ditch, 102.0, 10.0, length, 4.0)
+  overshot_to(95.0, [pool, box(:existing_culvert, 94, 12, 103, 12)] + sketches)
+}
+
+fn needs_a_dam(name: Str) -> List<Text> { ["{name} joins two water levels, so a dam is needed."] }
+
+test "12 m² that an existing culvert joins to the next area is no weir, for a ditch or a culvert" {
+  dug = piped_to_a_pool(3.0, [placed(:ditch, 105.0, 10.0, 15.0, 4.0)])
+  expect dug.outcomes[1] == "71.7 m² to spare" and dug.problems == needs_a_dam("New ditch 6")
+  expect piped_to_a_pool(3.0, [box(:culvert, 104, 12, 125, 12)]).problems
+    == needs_a_dam("Culvert 6")
+}
+
+test "a dam in that pool parts the levels, and so does a pool of 25 m²" {
+  dammed = piped_to_a_pool(3.0, [
+    placed(:ditch, 105.0, 10.0, 15.0, 4.0), placed(:fill, 104.0, 10.0, 0.5, 4.0),
+  ])
+  expect dammed.outcomes[1] == "71.2 m² to spare" and dammed.problems == []
+
+  large = piped_to_a_pool(6.25, [placed(:ditch, 108.25, 10.0, 11.75, 4.0)])
+  expect large.outcomes[1] == "55.7 m² to spare" and large.problems == []
+}
+
+test "a pond needs a dam beside a puddle that an existing culvert joins to the next area" {
+  sheet = overshot_to(95.0, [
+    placed(:existing_pond, 110.0, 40.0, 4.0, 4.0),
+    box(:existing_culvert, 112, 42, 90, 12),
+    placed(:pond, 114.0, 36.0, 20.0, 20.0),
+    box(:culvert, 130, 50, 130, 12),
+  ])
+  expect sheet.outcomes[1] == "433.3 m² to spare" and sheet.problems == needs_a_dam("Pond 6")
+}
+
+test "a dam on the boundary parts nothing if an existing culvert leads through it" {
+  drawn = [placed(:fill, 100.0, 10.0, 2.0, 4.0), placed(:ditch, 105.0, 10.0, 15.0, 4.0)]
+  dammed = overshot_to(105.0, drawn)
+  expect dammed.outcomes[1] == "63.7 m² to spare" and dammed.problems == []
+  expect dammed.advice.size == 1
+  expect overshot_to(105.0, drawn + [box(:existing_culvert, 98, 12, 104, 12)])
+    == Sheet { ..dammed, problems: needs_a_dam("New ditch 5") }
+}
+
+// Two ditches run out of the areas to the north, and a culvert joins them this far south.
+fn piped_across(second_ditch: Int, south: Int) -> Sheet {
+  sheet_for([
+    box(:existing_ditch, 50, -10, 54, 30),
+    box(:existing_ditch, second_ditch, -10, second_ditch + 4, 30),
+    box(:culvert, 52, south, second_ditch + 2, south),
+  ])
+}
+
+test "a new culvert fails outside the areas, and on their edge unless it stays by one" {
+  problems: List<Text> = [
+    "Culvert 5 could join two water levels, since its ends aren't both in one area's water.",
+  ]
+  expect piped_across(150, -5).problems == problems
+  expect piped_across(150, 0).problems == problems
+  expect piped_across(70, 0).problems == []
+}
