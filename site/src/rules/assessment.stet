@@ -61,7 +61,7 @@ pub fn Assessment.of(plan: Plan) -> Assessment {
   // Nor does a scrap of old ditch pass for a weir between new water and the next area's.
   claim if result.verdict == :passes {
     every near: Link {
-      every far: Link { not is_only_a_scrap_between(result.review, near, far) }
+      every far: Link { not is_only_a_scrap_between(plan, result.review, near, far) }
     }
   }
 
@@ -70,9 +70,16 @@ pub fn Assessment.of(plan: Plan) -> Assessment {
     every culvert in plan.shapes {
       every near: Link {
         every far: Link {
-          not drains_through_a_scrap(result.review, culvert, near, far)
+          not drains_through_a_scrap(plan, result.review, culvert, near, far)
         }
       }
+    }
+  }
+
+  // And no new culvert carries water anywhere but within one area.
+  claim if result.verdict == :passes {
+    every culvert in plan.shapes {
+      if culvert.kind == :culvert { is_dry_or_in_one_area(culvert, result.review.survey.patches) }
     }
   }
 
@@ -86,7 +93,7 @@ pub fn Assessment.of(plan: Plan) -> Assessment {
 
   prove every near: Link {
     every far: Link {
-      if is_only_a_scrap_between(reviewed, near, far) {
+      if is_only_a_scrap_between(plan, reviewed, near, far) {
         dams.is_overshoot(plan, reviewed.survey, far)
           and dams.joins_two_levels(plan, reviewed.survey, near)
       }
@@ -96,7 +103,7 @@ pub fn Assessment.of(plan: Plan) -> Assessment {
   prove every culvert in plan.shapes {
     every near: Link {
       every far: Link {
-        if drains_through_a_scrap(reviewed, culvert, near, far) {
+        if drains_through_a_scrap(plan, reviewed, culvert, near, far) {
           dams.joins_two_levels(plan, reviewed.survey, near)
             or dams.taps_a_scrap(plan, reviewed.survey, culvert)
         }
@@ -124,28 +131,24 @@ spec fn keeps_levels_apart(patches: [Patch], contact: Contact) -> Bool {
   not has_level or a.area == b.area or [a, b].all(side => side.before is :ditch | :pond)
 }
 
-// Whether one side leads from new water into a plot of small water, and another leads on from that
-// into another area's water.
-spec fn is_only_a_scrap_between(review: Review, near: Link, far: Link) -> Bool {
+// Whether one side leads from new water into a plot of small water, which leads on into another
+// area's water.
+spec fn is_only_a_scrap_between(plan: Plan, review: Review, near: Link, far: Link) -> Bool {
   dug = review.plots.get(near.a)?.ground else return false
   scrap = review.plots.get(near.b) else return false
-  beyond = review.plots.get(far.b)?.ground else return false
   far.a == near.b
     and dams.shares_a_side(review.survey, near)
-    and dams.shares_a_side(review.survey, far)
     and dug.before is :grass | :paving | :roof
-    and [dug, scrap.ground, beyond].all(ground => ground.after is :ditch | :pond)
+    and [dug, scrap.ground].all(ground => ground.after is :ditch | :pond)
     and scrap.is_small
-    and beyond.area is not none
-    and beyond.area != scrap.ground.area
+    and leads_to_the_next_area(plan, review, far)
 }
 
 // Whether the culvert leads from water that isn't small to a plot of small water in the same area,
-// and a side leads on from that into another area's water.
-spec fn drains_through_a_scrap(review: Review, culvert: Shape, near: Link, far: Link) -> Bool {
+// which leads on into another area's water.
+spec fn drains_through_a_scrap(plan: Plan, review: Review, culvert: Shape, near: Link, far: Link) -> Bool {
   source = review.plots.get(near.a) else return false
   scrap = review.plots.get(near.b) else return false
-  beyond = review.plots.get(far.b)?.ground else return false
   culvert.kind is :culvert | :existing_culvert
     and (water.is_piped(culvert, review.survey.patches, near, :planned)
       or water.is_piped(culvert, review.survey.patches, Link { a: near.b, b: near.a }, :planned))
@@ -153,10 +156,29 @@ spec fn drains_through_a_scrap(review: Review, culvert: Shape, near: Link, far: 
     and not source.is_small
     and scrap.is_small
     and far.a == near.b
-    and dams.shares_a_side(review.survey, far)
+    and leads_to_the_next_area(plan, review, far)
+}
+
+// Whether a side or an existing culvert leads from one plot into another area's water.
+spec fn leads_to_the_next_area(plan: Plan, review: Review, link: Link) -> Bool {
+  here = review.plots.get(link.a)?.ground else return false
+  beyond = review.plots.get(link.b)?.ground else return false
+  is_piped = any shape in plan.shapes {
+    shape.kind == :existing_culvert and dams.carries(shape, review.survey.patches, link)
+  }
+
+  (dams.shares_a_side(review.survey, link) or is_piped)
     and beyond.after is :ditch | :pond
     and beyond.area is not none
-    and beyond.area != scrap.ground.area
+    and beyond.area != here.area
+}
+
+spec fn is_dry_or_in_one_area(culvert: Shape, patches: [Patch]) -> Bool {
+  (every link: Link { not water.is_piped(culvert, patches, link, :planned) }) or any link: Link {
+    water.is_piped(culvert, patches, link, :planned)
+      and patches[link.a].ground.area is not none
+      and patches[link.a].ground.area == patches[link.b].ground.area
+  }
 }
 
 fn Verdict.of(plan: Plan, found: [Finding]) -> Verdict {

@@ -1,3 +1,4 @@
+import ./assessment { Assessment }
 import ./plan { Kind }
 import ./sites { Sketch, box, placed, polder, site }
 
@@ -166,4 +167,54 @@ test "a culvert that ends on the boundary only reaches a scrap from the scrap's 
   (kind, leak) = each((Kind.culvert, 6), (:existing_culvert, 5))
   expect with_scrap([either_way(kind, (100, 52), (125, 75))]) == [leak]
   expect with_scrap([box(:pond, 70, 70, 80, 80), either_way(kind, (100, 52), (75, 75))]) == []
+}
+
+table Place | x: F64 | y: F64 {
+  west      | 50.0   | 50.0
+  east      | 150.0  | 50.0
+  boundary  | 100.0  | 50.0
+  outside   | 100.0  | 120.0
+  west_edge | 0.0    | 50.0
+  east_edge | 200.0  | 50.0
+}
+
+// A puddle, and the culvert that leads to it. It's so small that it may be dug outside the areas.
+data Stop { place: Place, is_dug: Bool, is_laid: Bool }
+
+// Whether the plan fails, when culverts lead from the west ditch to the east one by these stops.
+fn is_refused(stops: [Stop], is_last_laid: Bool) -> Bool {
+  var sketches = List<Sketch>(), from = (50.0, 12.0)
+  for i, stop in stops {
+    (x, y) = (stop.place.x, stop.place.y + 5.0 * F64(i))
+    sketches.push(
+      placed(if stop.is_dug { :pond } else { :existing_pond }, x - 0.1, y - 0.1, 0.2, 0.2)
+    )
+    sketches.push(pipe_between(from, (x, y), stop.is_laid))
+    from = (x, y)
+  }
+
+  last = pipe_between(from, (150.0, 12.0), is_last_laid)
+  Assessment.of(polder(sketches + [last])).verdict is :problems(_)
+}
+
+fn pipe_between(from: (F64, F64), to: (F64, F64), is_laid: Bool) -> Sketch {
+  sites.polygon(if is_laid { :culvert } else { :existing_culvert }, [from, to])
+}
+
+type Route = List<Place> where it.size <= 4
+
+// This goes by the harm, and not by the rules. One new part is the hardest to notice.
+test "a way from one area's ditch to the other's fails unless it's all there today" (route: Route) {
+  today = route.map(place => Stop { place, is_dug: false, is_laid: false })
+  expect not is_refused(today, false) and is_refused(today, true)
+  for i, stop in today {
+    for changed in [Stop { ..stop, is_dug: true }, Stop { ..stop, is_laid: true }] {
+      expect is_refused(today[..i] + [changed] + today[i + 1..], false)
+    }
+  }
+}
+
+test "so does one with any number of new parts" (stops: [Stop; 3], is_last_laid: Bool) {
+  expect is_refused(stops, is_last_laid)
+    == (is_last_laid or stops.any(stop => stop.is_dug or stop.is_laid))
 }
