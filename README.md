@@ -48,7 +48,7 @@ From the brief:
 4. Paving over existing paving adds no demand.
 5. No building may stand in a mowing strip.
 
-The brief leaves the rest open, and the owner has settled it as follows, apart from the details
+The brief leaves the rest open, and the owner has settled it as follows, apart from any details
 marked †, which are the page's own reading. Saved plans and plan files are judged by today's rules,
 whenever they were drawn.
 
@@ -93,13 +93,12 @@ whenever they were drawn.
   area, or with existing water outside every area, or if an existing culvert joins it to either. It
   also does if it crosses a gap between two areas' water, however narrow. The new water's ground is
   still split and credited.
-- **A body under 25 m² is no weir,** if it shares a side with another area's water, or with existing
-  water outside every area. New water needs a dam if it shares a side with such a body, or if an
-  existing culvert joins it to one. A new culvert needs a dam if it joins any other water to one, new
-  or existing. That body is measured as it is today, but a dam in it parts the two levels, unless a
-  culvert leads through the dam. A larger body that crosses a boundary only gets advice, as if a weir
-  stood there, so new water or a culvert may open onto it within one area. The same may be done to a
-  small body whose only way to another level is an existing culvert †.
+- **A body under 25 m² is no weir,** if a shared side or an existing culvert joins it to another area's
+  water, or to existing water outside every area. New water needs a dam if it shares a side with such
+  a body, or if an existing culvert joins it to one. A new culvert needs a dam if it joins any other
+  water to one, new or existing. That body is measured as it is today, but a dam in it parts the two
+  levels, unless a culvert leads through the dam. A larger body that crosses a boundary only gets
+  advice, as if a weir stood there, so new water or a culvert may open onto it within one area.
 - **Banks** lie where water meets grass in the areas. Against paving or a building there's taken to
   be a wall. The face of a dam makes up for lost banks, but never earns credit. Each stretch counts
   once, for the area that its water is in. Their lengths are within 0.1 m of what's drawn, whichever
@@ -119,8 +118,8 @@ whenever they were drawn.
   pond water that's joined to that by shared sides. Other ponds have no strip.
 - **The verdict.** A plan fails if an area is short, a building is in a strip, or new water or a new
   culvert needs a dam. It also fails if a proposed shape counts for 0.05 m² or more outside every area,
-  or a new culvert leads from an area's water to water that isn't in that area. Any other finding is
-  advice.
+  or a new culvert has both ends in water, unless both are in one area's water. An end on a boundary
+  counts for either side. Any other finding is advice.
 
 ## Import and export
 
@@ -210,10 +209,10 @@ printing and saving the results. Within those limits, these hold for every plan 
   quantities, and every proposed building leaves the strip's whole width, whatever is drawn over it.
 - **Levels.** A plan is found to need a dam when the rules above say so, and only then. So in a plan
   that passes, an area's new water shares no side with another area's water, or with existing water
-  outside every area. Nor does the plan join other water to a body under 25 m² that's no weir.
-  The rules still let two levels meet through a larger body, or through a culvert between existing
-  waters, if that culvert is there today or has both ends outside the areas. Which shape the finding
-  names, and the rule on crossing a gap between areas, are only tested.
+  outside every area. Nor does the plan join other water to a body under 25 m² that's no weir, and
+  each new culvert has a dry end, or both in one area's water. The rules still let two levels meet
+  through a larger body, or where they do today. Which shape the finding names, and the rule on
+  crossing a gap between areas, are only tested.
 - **Splitting.** Patches are made from bands that run west to east. Where the bands fall, and where the
   shapes' sides cross them, are only tested. From there on, no ground is lost or counted twice. A patch
   lies under just the shapes that have it inside their outline and in none of their holes. A shape gets
@@ -280,6 +279,8 @@ origin falls, and when an import is refused, are only tested.
 - **Which part of a dammed ditch is kept,** and that the rest is lost. Generated sites, holes and all,
   are checked against a model that counts squares, for every quantity that enters the balance, and for
   the shapes that need a dam.
+- **That the rules on levels leave no way round.** Generated chains of puddles and culverts, from one
+  area's ditch to another's, have to fail unless they're all there today.
 - **The lengths of the sides that make up the banks, and how much of each has room.** Slanting and
   almost level sides are checked against a model that walks along them, and straight out from them.
   Sites have to keep their banks, with room and without, when they're flipped, turned by any angle,

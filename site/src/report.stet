@@ -131,6 +131,8 @@ pub fn sentence(finding: Finding, plan: Plan) -> Text {
       "{subject} has {square_meters(size)} outside every water level area, which can't be balanced."
     :culvert_between_areas(_) =>
       "{subject} joins an area's water to water outside that area, which has to be kept apart."
+    :culvert_outside_areas(_) =>
+      "{subject} could join two water levels, since its ends aren't both in one area's water."
     :isolated(_, area, size) => "{subject} earns no credit for {square_meters(size)} that isn't connected to the water of {name(plan, area)}. A culvert or a ditch can join it up."
     :cut_off(_, size) => "{subject} loses {square_meters(size)} of existing water that the plan cuts off. A culvert can keep it connected."
     :strip_cut(it) => "{subject} cuts into the mowing strip along {name(plan, it.ditch)}, so the machine has to go round it."

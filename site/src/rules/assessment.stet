@@ -113,6 +113,12 @@ pub fn Assessment.of(plan: Plan) -> Assessment {
     dams.culvert_leaks(plan, reviewed.survey, culvert, near, far)
   }
 
+  prove every culvert in plan.shapes {
+    if culvert.kind == :culvert and not is_dry_or_in_one_area(culvert, reviewed.survey.patches) {
+      plan.proposals().has(culvert) and findings.is_misplaced(culvert, reviewed)
+    }
+  }
+
   verdict = Verdict.of(plan, found)
   prove if verdict == :passes {
     every account in reviewed.accounts { account.balance.shortfall() == 0 }
@@ -146,7 +152,13 @@ spec fn is_only_a_scrap_between(plan: Plan, review: Review, near: Link, far: Lin
 
 // Whether the culvert leads from water that isn't small to a plot of small water in the same area,
 // which leads on into another area's water.
-spec fn drains_through_a_scrap(plan: Plan, review: Review, culvert: Shape, near: Link, far: Link) -> Bool {
+spec fn drains_through_a_scrap(
+  plan: Plan,
+  review: Review,
+  culvert: Shape,
+  near: Link,
+  far: Link,
+) -> Bool {
   source = review.plots.get(near.a) else return false
   scrap = review.plots.get(near.b) else return false
   culvert.kind is :culvert | :existing_culvert
@@ -187,6 +199,7 @@ fn Verdict.of(plan: Plan, found: [Finding]) -> Verdict {
       | :strip_blocked(_)
       | :outside_areas(_, _)
       | :culvert_between_areas(_)
+      | :culvert_outside_areas(_)
       | :levels_meet(_)
   })
 

@@ -42,9 +42,10 @@ pub fn needed(plan: Plan, survey: Survey) -> Leaks {
   }
 
   in_bodies = water.links_in_bodies(plan, survey)
-  is_scrap = find_scraps(plan, survey, in_bodies)
+  ways = sides_and_old_culverts(plan, survey)
+  is_scrap = find_scraps(plan, survey, in_bodies, ways)
   Leaks {
-    openings: direct + bridges + onto_scraps(plan, survey, is_scrap),
+    openings: direct + bridges + onto_scraps(plan, survey, is_scrap, ways),
     culverts: plan.shapes.filter(
       shape => leaks_into_a_scrap(shape, plan, survey, is_scrap, in_bodies)
     ),
@@ -93,17 +94,19 @@ pub spec fn shares_a_side(survey: Survey, link: Link) -> Bool {
   }
 }
 
+spec fn is_side_or_old_culvert(plan: Plan, survey: Survey, link: Link) -> Bool {
+  shares_a_side(survey, link) or any shape in plan.shapes {
+    shape.kind == :existing_culvert and carries(shape, survey.patches, link)
+  }
+}
+
 // Whether the link leads from new water to a scrap, by a shared side or through an existing
 // culvert.
 spec fn opens_onto_a_scrap(plan: Plan, survey: Survey, link: Link) -> Bool {
   from = survey.patches.get(link.a)?.ground else return false
-  is_piped = any shape in plan.shapes {
-    shape.kind == :existing_culvert and carries(shape, survey.patches, link)
-  }
-
   from.before is :grass | :paving | :roof
     and from.after is :ditch | :pond
-    and (shares_a_side(survey, link) or is_piped)
+    and is_side_or_old_culvert(plan, survey, link)
     and is_in_a_scrap(plan, survey, link.b)
 }
 
@@ -127,8 +130,8 @@ pub spec fn carries(culvert: Shape, patches: [Patch], link: Link) -> Bool {
       or water.joins_only_different_areas(culvert, patches))
 }
 
-// A scrap is as much of a body under 25 m² as still leads to a side that the body shares with water
-// at another level.
+// A scrap is as much of a body under 25 m² as still leads to water at another level, by a side or
+// an existing culvert.
 pub spec fn is_in_a_scrap(plan: Plan, survey: Survey, patch: Int) -> Bool {
   any far: Link {
     is_overshoot(plan, survey, far)
@@ -136,12 +139,12 @@ pub spec fn is_in_a_scrap(plan: Plan, survey: Survey, patch: Int) -> Bool {
   }
 }
 
-// Whether the link is a side that leads from a body under 25 m² into another area's water, or into
-// existing water outside every area.
+// Whether the link is a side or an existing culvert that leads from a body under 25 m² into another
+// area's water, or into existing water outside every area.
 pub spec fn is_overshoot(plan: Plan, survey: Survey, link: Link) -> Bool {
   own = survey.patches.get(link.a)?.ground else return false
   other = survey.patches.get(link.b)?.ground else return false
-  shares_a_side(survey, link)
+  is_side_or_old_culvert(plan, survey, link)
     and own.area is not none
     and own.before is :ditch | :pond
     and water.size_of_body(plan, survey, link.a) < 24_950_000
@@ -152,15 +155,16 @@ pub spec fn is_overshoot(plan: Plan, survey: Survey, link: Link) -> Bool {
 }
 
 // A survey often overshoots a boundary, and the scrap of ditch beyond it is no weir.
-fn find_scraps(plan: Plan, survey: Survey, in_bodies: [Link]) -> List<Bool> {
+fn find_scraps(plan: Plan, survey: Survey, in_bodies: [Link], ways: [Link]) -> List<Bool> {
   proved require in_bodies == water.links_in_bodies(plan, survey)
+  proved require every link: Link { ways.has(link) == is_side_or_old_culvert(plan, survey, link) }
   claim marks_scraps(result, plan, survey)
 
   patches = survey.patches
   is_small = water.find_small(plan, survey)
-  overshoots = shared_sides(survey).filter(side => {
-    (own, other) = (patches[side.a].ground, patches[side.b].ground)
-    is_small[side.a]
+  overshoots = ways.filter(way => {
+    (own, other) = (patches[way.a].ground, patches[way.b].ground)
+    is_small[way.a]
       and own.after.is_water()
       and other.after.is_water()
       and is_other_level(own, other)
@@ -168,7 +172,7 @@ fn find_scraps(plan: Plan, survey: Survey, in_bodies: [Link]) -> List<Bool> {
 
   prove every far: Link { overshoots.has(far) == is_overshoot(plan, survey, far) }
 
-  ends = Set.of(overshoots.map(side => side.a))
+  ends = Set.of(overshoots.map(way => way.a))
   is_end = List.filled_by(patches.size, i => ends.has(i))
   prove every far in overshoots { is_end[far.a] }
   prove every i in 0..patches.size {
@@ -190,9 +194,18 @@ spec fn marks_scraps(is_scrap: [Bool], plan: Plan, survey: Survey) -> Bool {
     and every i in 0..is_scrap.size { is_scrap[i] == is_in_a_scrap(plan, survey, i) }
 }
 
-fn onto_scraps(plan: Plan, survey: Survey, is_scrap: [Bool]) -> List<Link> {
+fn onto_scraps(plan: Plan, survey: Survey, is_scrap: [Bool], ways: [Link]) -> List<Link> {
   proved require marks_scraps(is_scrap, plan, survey)
+  proved require every link: Link { ways.has(link) == is_side_or_old_culvert(plan, survey, link) }
   claim every link: Link { result.has(link) == opens_onto_a_scrap(plan, survey, link) }
+
+  ways.filter(link => survey.patches[link.a].ground.is_new_water() and is_scrap[link.b])
+}
+
+fn sides_and_old_culverts(plan: Plan, survey: Survey) -> List<Link> {
+  claim every link: Link {
+    result.has(link) == is_side_or_old_culvert(plan, survey, link)
+  }
 
   patches = survey.patches
   culverts = plan.shapes.filter(shape => shape.kind == :existing_culvert)
@@ -203,9 +216,7 @@ fn onto_scraps(plan: Plan, survey: Survey, is_scrap: [Bool]) -> List<Link> {
     }
   }
 
-  (shared_sides(survey) + piped).filter(link => {
-    patches[link.a].ground.is_new_water() and is_scrap[link.b]
-  })
+  shared_sides(survey) + piped
 }
 
 fn carried_by(culvert: Shape, patches: [Patch]) -> List<Link> {

@@ -141,9 +141,10 @@ test "a culvert may lead to small water that touches no other level" {
   expect with_scrap([puddle, box(each(:culvert, :existing_culvert), 102, 62, 125, 75)]) == []
 }
 
-test "or to small water whose only way to another level is an existing culvert" {
-  piped = [box(:existing_pond, 110, 60, 114, 64), box(:existing_culvert, 112, 62, 90, 52)]
-  expect with_scrap(piped + [box(:culvert, 112, 62, 125, 75)]) == []
+test "but not to small water that an existing culvert joins to another level" {
+  waters = [box(:existing_pond, 110, 60, 114, 64), box(:existing_ditch, 0, 104, 200, 108)]
+  old = either_way(:existing_culvert, (112, 62), each((90, 52), (90, 106)))
+  expect with_scrap(waters + [old, box(:culvert, 112, 62, 125, 75)]) == [9]
 }
 
 test "a scrap of the water outside every area is no weir for a culvert" {

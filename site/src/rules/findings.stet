@@ -14,6 +14,7 @@ pub type Finding =
   | strip_blocked(Obstruction)
   | outside_areas(shape: Int, size: Amount)
   | culvert_between_areas(culvert: Int)
+  | culvert_outside_areas(culvert: Int)
   | levels_meet(shape: Int)
   | isolated(shape: Int, area: Int, size: Amount)
   | cut_off(area: Int, size: Amount)
@@ -28,6 +29,7 @@ pub fn Finding.is_problem(self) -> Bool {
     | :strip_blocked(_)
     | :outside_areas(_, _)
     | :culvert_between_areas(_)
+    | :culvert_outside_areas(_)
     | :levels_meet(_)
 }
 
@@ -35,8 +37,8 @@ pub fn Finding.is_problem(self) -> Bool {
 pub fn Finding.subject(self) -> Int {
   match self {
     :short(id, _) | :outside_areas(id, _) | :isolated(id, _, _) | :cut_off(id, _) => id
-    :culvert_between_areas(id) | :levels_meet(id) | :dry_culvert(id) => id
-    :shared_water(id) | :stray_water(id) => id
+    :culvert_between_areas(id) | :culvert_outside_areas(id) | :dry_culvert(id) => id
+    :levels_meet(id) | :shared_water(id) | :stray_water(id) => id
     :strip_blocked(found) | :strip_cut(found) => found.obstacle
   }
 }
@@ -62,10 +64,11 @@ pub spec fn has_building_in_strip(plan: Plan, survey: Survey) -> Bool {
   }
 }
 
-// A culvert that can only join different areas, or a shape with 0.05 m² or more outside them all.
+// A culvert whose ends are in water but not in one area's, or a shape with 0.05 m² or more outside
+// every area.
 pub spec fn is_misplaced(shape: Shape, review: Review) -> Bool {
   if shape.kind.is_culvert() {
-    return water.joins_only_different_areas(shape, review.survey.patches)
+    return water.joins_no_area_to_itself(shape, review.survey.patches)
   }
 
   outside = review.plots.sum(plot => {
@@ -223,10 +226,17 @@ fn about(shape: Shape, review: Review) -> List<Finding> {
 }
 
 fn about_culvert(culvert: Shape, patches: [Patch]) -> List<Finding> {
-  claim has_problem(result) == water.joins_only_different_areas(culvert, patches)
+  claim has_problem(result) == water.joins_no_area_to_itself(culvert, patches)
 
   joins = water.culvert_joins(culvert, patches, :planned)
   if joins.is_empty() { return [:dry_culvert(culvert.id)] }
 
-  if water.leaves_its_area(joins, patches) { [:culvert_between_areas(culvert.id)] } else { [] }
+  if water.leaves_its_area(joins, patches) { return [:culvert_between_areas(culvert.id)] }
+
+  is_in_one_area = joins.any(join => {
+    area = patches[join.a].ground.area
+    area is not none and area == patches[join.b].ground.area
+  })
+
+  if is_in_one_area { [] } else { [:culvert_outside_areas(culvert.id)] }
 }

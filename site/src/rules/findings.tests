@@ -22,6 +22,13 @@ test "a culvert has to end in water, and to stay in one area" {
   expect found([box(:culvert, 90, 12, 110, 12)]) == [:culvert_between_areas(4)]
 }
 
+test "a culvert outside the areas is a problem if it's new, even within one ditch" {
+  ditch = box(:existing_ditch, 0, -8, 200, -4)
+  expect found([ditch, box(:culvert, 20, -6, 40, -6)]) == [:culvert_outside_areas(5)]
+  expect found([ditch, box(:culvert, 20, -6, 40, -20)]) == [:dry_culvert(5)]
+  expect found([ditch, box(:existing_culvert, 20, -6, 40, -6)]) == []
+}
+
 test "a culvert that ends on a boundary hasn't crossed it" {
   pond = box(:existing_pond, 90, 50, 110, 60)
   expect found([pond, box(:culvert, each(95, 105), 12, 100, 55)]) == [:shared_water(4)]

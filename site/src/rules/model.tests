@@ -287,8 +287,16 @@ fn areas_bridged(blocks: [Block], start: Spot) -> Set<Int> {
   areas
 }
 
-// Whether this is what's left of a small body, and that shares a side with water at another level.
-// Such a body has two squares at most, so a dam can't leave it in parts.
+// The squares beside this one, and those that an existing culvert joins to it.
+fn beside_or_piped(blocks: [Block], spot: Spot) -> List<Spot> {
+  beside(spot) + blocks.filter(block => block.kind == :existing_culvert).flat_map(pipe => {
+    ends: List<Spot> = [(pipe.from.0, pipe.from.1), (pipe.to.0, pipe.to.1)]
+    if ends.has(spot) { ends } else { [] }
+  })
+}
+
+// Whether this is what's left of a small body, and that leads to water at another level. Such a
+// body has two squares at most, so a dam can't leave it in parts.
 fn overshoots(blocks: [Block], spot: Spot) -> Bool {
   own = square_at(blocks, spot)
   if own.area is none or own.before != :pond or own.after != :pond or not is_small(blocks, spot) {
@@ -296,11 +304,14 @@ fn overshoots(blocks: [Block], spot: Spot) -> Bool {
   }
 
   left = body_at(blocks, spot, false).keys().filter(wet => square_at(blocks, wet).after == :pond)
-  left.flat_map(beside).map(next => square_at(blocks, next)).any(other => {
-    other.after == :pond
-      and other.area != own.area
-      and (other.area is not none or other.before == :pond)
-  })
+  left
+    .flat_map(wet => beside_or_piped(blocks, wet))
+    .map(next => square_at(blocks, next))
+    .any(other => {
+      other.after == :pond
+        and other.area != own.area
+        and (other.area is not none or other.before == :pond)
+    })
 }
 
 // Whether this is a new culvert that joins such a body to any other water of its area.
@@ -317,12 +328,7 @@ fn taps_an_overshoot(blocks: [Block], pipe: Block) -> Bool {
 
 fn needs_a_dam(blocks: [Block], spot: Spot) -> Bool {
   own = square_at(blocks, spot)
-  piped = blocks.filter(block => block.kind == :existing_culvert).flat_map(pipe => {
-    ends: List<Spot> = [(pipe.from.0, pipe.from.1), (pipe.to.0, pipe.to.1)]
-    if ends.has(spot) { ends } else { [] }
-  })
-
-  if is_new_water(own) and (beside(spot) + piped).any(next => overshoots(blocks, next)) {
+  if is_new_water(own) and beside_or_piped(blocks, spot).any(next => overshoots(blocks, next)) {
     return true
   }
 
@@ -363,6 +369,19 @@ test "so are the culverts into an overshoot, and the new water that they lead to
   overshoot = Block { kind: :existing_ditch, from: (0, 5), to: (6, 5) }
   pond = Block { kind: :pond, from: (5, 7), to: (8, 7) }
   expect_the_same_dams(on_site(dams + [overshoot, pond, pipe] + drawn, false))
+}
+
+test "and those at a puddle that an existing culvert leads from" (
+  drawn: [Block; 3],
+  far: (Position, Position),
+  is_piped: Bool,
+) {
+  puddle = Block { kind: :existing_pond, from: (6, 5), to: (7, 5) }
+  old = Block { kind: :existing_culvert, from: (6, 5), to: far }
+  new = Block { kind: if is_piped { :culvert } else { :ditch }, from: (7, 5), to: (7, 2) }
+  outside = Block { kind: :existing_ditch, from: (5, 8), to: (8, 8) }
+  west = Block { kind: :existing_pond, from: (0, 4), to: (3, 8) }
+  expect_the_same_dams(on_site([puddle, old, new, outside, west] + drawn, false))
 }
 
 fn expect_the_same_dams(blocks: [Block]) {

@@ -365,6 +365,16 @@ pub spec fn joins_only_different_areas(culvert: Shape, patches: [Patch]) -> Bool
   }
 }
 
+// Whether the culvert has both ends in water, and no area has water at both.
+pub spec fn joins_no_area_to_itself(culvert: Shape, patches: [Patch]) -> Bool {
+  (any link: Link { is_piped(culvert, patches, link, :planned) }) and every link: Link {
+    if is_piped(culvert, patches, link, :planned) {
+      patches[link.a].ground.area is none
+        or patches[link.a].ground.area != patches[link.b].ground.area
+    }
+  }
+}
+
 // An end of a culvert that's on a boundary has water in both areas, and opens into the one that it
 // comes from.
 pub fn leaves_its_area(piped: [Link], patches: [Patch]) -> Bool {
