@@ -1,6 +1,7 @@
 // Turn left and Turn right, pressed again and again.
 import test_tabs { BrowserTab, css }
-import ../helpers { open_plan, outcomes }
+import ../helpers { open_plan, outcomes, saved_plan }
+import ../rules/plan { Shape }
 import ../rules/sites { Sketch, placed }
 
 with test_tabs
@@ -38,4 +39,75 @@ test "Turn left and then Turn right leave a shortfall as it was" {
   tab.click("Turn left")
   tab.click("Turn right")
   expect outcomes(tab) == ["6.4 m² short"]
+}
+
+// The furthest that a corner of the outline or a hole is from where one exact turn would put it.
+fn error_of(turned: Shape, original: Shape, degrees: Int) -> F64 {
+  (cos, sin) = (F64(degrees).to_radians().cos(), F64(degrees).to_radians().sin())
+  count = F64(original.corners.size)
+  middle_x = F64(original.corners.sum(corner => Int(corner.x))) / count
+  middle_y = F64(original.corners.sum(corner => Int(corner.y))) / count
+  var worst = 0.0
+  for i, corner in original.all_corners() {
+    (x, y) = (F64(corner.x) - middle_x, F64(corner.y) - middle_y)
+    (east, south) = turned.all_corners()[i].position()
+    worst =
+      max(worst, (middle_x + x * cos - y * sin - east).hypot(middle_y + x * sin + y * cos - south))
+  }
+
+  worst
+}
+
+type Millimeters = Int where 0 <= it <= 9999
+type Presses = Int where -6 <= it <= 6
+
+// What can come between two presses, and is no edit.
+type Pause = nothing | reselect | sheet | pan | reload | undo | undo_and_redo
+
+fn pause(tab: BrowserTab, way: Pause) {
+  match way {
+    :nothing => {}
+    :reselect => for button in ["Deselect", "Pond 2"] { tab.click(button) }
+    :sheet => for button in ["Balance sheet", "Back to the map"] { tab.click(button) }
+    :pan => helpers.drag(tab, (150, 20), (160, 25))
+    :reload => {
+      tab.reload()
+      tab.click("Pond 2")
+    }
+    :undo => tab.click("Undo")
+    :undo_and_redo => for button in ["Undo", "Redo"] { tab.click(button) }
+  }
+}
+
+test "any presses put a shape where one turn by their total would, and none exactly back" (
+  offsets: [(Millimeters, Millimeters); 5],
+  runs: [Presses; 7],
+) {
+  set_time_limit(5m)
+  var points = [(60.0, 40.0), (110.0, 35.0), (120.0, 70.0), (90.0, 95.0), (55.0, 75.0)]
+  for i, (x, y) in offsets {
+    points[i] = (points[i].0 + F64(x) / 1000.0, points[i].1 + F64(y) / 1000.0)
+  }
+
+  tab = open_site([sites.polygon(:pond, points).with_hole(80.001, 60.0, 9.999, 7.3)])
+  original = saved_plan(tab).shapes[2]
+  tab.click("Pond 2")
+
+  var total = 0
+  for i, way in Pause.all {
+    degrees = if runs[i] < 0 { -5 } else { 5 }
+    for _ in 0..=runs[i].abs() {
+      tab.click(if degrees < 0 { "Turn left" } else { "Turn right" })
+    }
+
+    pause(tab, way)
+    total += degrees * (runs[i].abs() + if way == :undo { 0 } else { 1 })
+    expect error_of(saved_plan(tab).shapes[2], original, total) <= 1.0
+  }
+
+  for _ in 0..total.abs() / 5 {
+    tab.click(if total > 0 { "Turn left" } else { "Turn right" })
+  }
+
+  expect saved_plan(tab).shapes[2] == original
 }
