@@ -25,6 +25,9 @@ ditch beside it, and drag the workshop out of the mowing strip, and the plan pas
   A connected pond can be grown by just enough to meet a shortfall. Without a mouse, pick a tool and
   press Enter on the map, and then type the corners. With nothing selected, the arrows pan the map.
   While a menu is open, Backspace and Delete leave the plan alone.
+- **Turn** goes 5° at a press, and each press is a step for Undo. Presses with no other edit between
+  add up to one turn from where the shape lay, to within 1 mm, and a total of nothing or a full circle
+  puts it back exactly. Undo takes a press off the total, and a reload keeps it.
 - **Existing site** has the water level areas and what's there today. **New** starts a blank site.
   Its menu also has the last ten plans that New or Open replaced.
 - **Rules** has the board's ratios, bank slopes and strip width, and each area's levels. The numbers

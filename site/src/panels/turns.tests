@@ -1,4 +1,5 @@
 // Turn left and Turn right, pressed again and again.
+import random
 import test_tabs { BrowserTab, css }
 import ../helpers { open_plan, outcomes, saved_plan }
 import ../rules/plan { Shape }
@@ -41,6 +42,29 @@ test "Turn left and then Turn right leave a shortfall as it was" {
   expect outcomes(tab) == ["6.4 m² short"]
 }
 
+test "presses after another edit turn the shape from where that left it" {
+  tab = open_site([placed(:pond, 34.0, 40.0, 52.0, 41.0)])
+  tab.click("Pond 2")
+  tab.click("Turn left")
+  helpers.enter(tab, "East (m)", "100")
+  moved = saved_plan(tab)
+  tab.click("Turn right")
+  expect error_of(saved_plan(tab).shapes[2], moved.shapes[2], 5) <= 1.0
+  tab.click("Turn left")
+  expect saved_plan(tab) == moved
+}
+
+test "presses add up even where a shape is too large to lie at their angle" {
+  tab = open_site([placed(:paving, -1850.0, -1800.0, 3700.0, 3600.0)])
+  before = saved_plan(tab)
+  tab.click("Paving 2")
+  for button in ["Turn left", "Turn right"] {
+    for _ in 0..3 { tab.click(button) }
+  }
+
+  expect saved_plan(tab) == before
+}
+
 // The furthest that a corner of the outline or a hole is from where one exact turn would put it.
 fn error_of(turned: Shape, original: Shape, degrees: Int) -> F64 {
   (cos, sin) = (F64(degrees).to_radians().cos(), F64(degrees).to_radians().sin())
@@ -57,9 +81,6 @@ fn error_of(turned: Shape, original: Shape, degrees: Int) -> F64 {
 
   worst
 }
-
-type Millimeters = Int where 0 <= it <= 9999
-type Presses = Int where -6 <= it <= 6
 
 // What can come between two presses, and is no edit.
 type Pause = nothing | reselect | sheet | pan | reload | undo | undo_and_redo
@@ -79,14 +100,14 @@ fn pause(tab: BrowserTab, way: Pause) {
   }
 }
 
-test "any presses put a shape where one turn by their total would, and none exactly back" (
-  offsets: [(Millimeters, Millimeters); 5],
-  runs: [Presses; 7],
-) {
+test "any presses put a shape where one turn by their total would, and none exactly back" {
   set_time_limit(5m)
+
+  // A run takes some seconds, so there are only a few.
+  var dice = random.new(each(1..=4))
   var points = [(60.0, 40.0), (110.0, 35.0), (120.0, 70.0), (90.0, 95.0), (55.0, 75.0)]
-  for i, (x, y) in offsets {
-    points[i] = (points[i].0 + F64(x) / 1000.0, points[i].1 + F64(y) / 1000.0)
+  for i in 0..points.size {
+    points[i] = (points[i].0 + 10.0 * dice.float(), points[i].1 + 10.0 * dice.float())
   }
 
   tab = open_site([sites.polygon(:pond, points).with_hole(80.001, 60.0, 9.999, 7.3)])
@@ -94,14 +115,15 @@ test "any presses put a shape where one turn by their total would, and none exac
   tab.click("Pond 2")
 
   var total = 0
-  for i, way in Pause.all {
-    degrees = if runs[i] < 0 { -5 } else { 5 }
-    for _ in 0..=runs[i].abs() {
+  for way in Pause.all {
+    degrees = if dice.below(2) == 0 { -5 } else { 5 }
+    presses = 1 + dice.below(6)
+    for _ in 0..presses {
       tab.click(if degrees < 0 { "Turn left" } else { "Turn right" })
     }
 
     pause(tab, way)
-    total += degrees * (runs[i].abs() + if way == :undo { 0 } else { 1 })
+    total += degrees * if way == :undo { presses - 1 } else { presses }
     expect error_of(saved_plan(tab).shapes[2], original, total) <= 1.0
   }
 

@@ -12,7 +12,7 @@ fn banks(plan: Plan) -> List<Banks> {
     .map(account => Banks { new: account.measured.banks_dug, lost: account.measured.banks_lost })
 }
 
-// What Turn left and then Turn right do to a shape.
+// What Turn left and then Turn right do to a shape, if there's another edit between them.
 fn turned_and_back(plan: Plan, id: Int) -> Plan {
   edits.with_shape(plan, edits.turned(edits.turned(plan.shapes[id], -5.0), 5.0))
 }

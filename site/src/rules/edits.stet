@@ -1,4 +1,5 @@
 // The changes that can be made to a plan's shapes.
+import json { Json }
 import ./bands
 import ./geometry { Bounds, Point, site_limit }
 import ./plan { Hole, Kind, Plan, Shape }
@@ -81,7 +82,22 @@ pub fn moved(shape: Shape, east: Int, south: Int) -> Shape {
   redrawn(shape, corner => Point { x: corner.x + across, y: corner.y + down })
 }
 
-// Turns the shape clockwise about the average of its corners, so that turning back restores it.
+// Presses of Turn on one shape. It's always turned from where it lay before the first, so that
+// rounding doesn't build up.
+pub data Turning is Json { original: Shape, degrees: Int } where 0 <= degrees < 360
+
+pub fn Turning.shape(self) -> Shape { turned(@original, F64(@degrees)) }
+
+// One more press, which carries on from the earlier ones if the shape is as they left it.
+pub fn Turning.of(shape: Shape, degrees: Int, earlier: Turning?) -> Turning {
+  if earlier is some(so_far) and so_far.shape() == shape {
+    return Turning { ..so_far, degrees: (so_far.degrees + degrees).floor_mod(360) }
+  }
+
+  Turning { original: shape, degrees: degrees.floor_mod(360) }
+}
+
+// Turns the shape clockwise about the average of its corners.
 pub fn turned(shape: Shape, degrees: F64) -> Shape {
   angle = degrees.to_radians()
   count = F64(shape.corners.size)

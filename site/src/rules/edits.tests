@@ -113,3 +113,20 @@ test "an area's hole keeps the corner that it shares with the area that fills it
   changed = with_corner_moved(drawn, drawn.shapes[1], at(60, 60), at(70, 65))
   expect changed.shapes[0].holes[0] == [at(40, 40), at(60, 40), at(70, 65), at(40, 60)]
 }
+
+test "a full circle puts a shape back exactly, anywhere on the site" (place: Point, is_left: Bool) {
+  original = moved(cloister(), place.x, place.y)
+  var shape = original, earlier: Turning? = none
+  for _ in 0..72 {
+    turning = Turning.of(shape, if is_left { -5 } else { 5 }, earlier)
+    (shape, earlier) = (turning.shape(), turning)
+  }
+
+  expect shape == original
+}
+
+test "presses start afresh on a shape that isn't as they left it" {
+  earlier = Turning.of(shed(), 5, none)
+  nudged = moved(earlier.shape(), 1, 0)
+  expect Turning.of(nudged, -5, earlier) == Turning { original: nudged, degrees: 355 }
+}
