@@ -28,6 +28,10 @@ ditch beside it, and drag the workshop out of the mowing strip, and the plan pas
 - **Turn** goes 5° at a press, and each press is a step for Undo. Presses with no other edit between
   add up to one turn from where the shape lay, to within 1 mm, and a total of nothing or a full circle
   puts it back exactly. Undo takes a press off the total, and a reload keeps it.
+- **A corner that areas share** is dragged in all of them. A typed corner takes along only the corners
+  that were at its point when it was chosen, by selecting its area or in Corner, and that no other edit
+  has parted from it since. Adding or removing a corner chooses anew, unless the chosen one is still
+  where it was typed. An area that it would flatten keeps the corner where it was when chosen.
 - **Existing site** has the water level areas and what's there today. **New** starts a blank site.
   Its menu also has the last ten plans that New or Open replaced.
 - **Rules** has the board's ratios, bank slopes and strip width, and each area's levels. The numbers

@@ -45,3 +45,57 @@ test "a typed corner takes along the one that it shared" {
   enter(tab, "Its south (m)", "5")
   expect northern_corners(tab) == [(110, 5), (110, 5)]
 }
+
+test "nothing that's done between the two numbers picks up the corner that it has stopped on" {
+  set_time_limit(120s)
+  tab = open_areas(120)
+  enter(tab, "Its east (m)", "100")
+  for button in ["Balance sheet", "Back to the map", "Undo", "Redo"] { tab.click(button) }
+  enter(tab, "Name", "East")
+  helpers.click_at(tab, 170, 70)
+  helpers.drag(tab, (160, 100), (160, 90))
+  expect saved_plan(tab).areas()[1].corners.size == 5
+
+  enter(tab, "Its south (m)", "50")
+  expect northern_corners(tab) == [(100, 0), (100, 50)]
+}
+
+test "choosing the corner again takes along what's at its point by then" {
+  tab = open_areas(120)
+  enter(tab, "Its east (m)", "100")
+  if each(true, false) {
+    for corner in ["2", "1"] { tab.type("Corner", corner) }
+  } else {
+    for button in ["Deselect", "Water level area 1"] { tab.click(button) }
+  }
+
+  enter(tab, "Its south (m)", "5")
+  expect northern_corners(tab) == [(100, 5), (100, 5)]
+}
+
+test "an area that's been moved away doesn't take along the corner that it left" {
+  tab = open_areas(100)
+  enter(tab, "East (m)", "120")
+  enter(tab, "Its east (m)", "100")
+  enter(tab, "Its south (m)", "50")
+  expect northern_corners(tab) == [(100, 0), (100, 50)]
+}
+
+test "a shared corner is still shared after a drag of it or of the next, and after Undo" {
+  tab = open_areas(100)
+  helpers.drag(tab, (100, 0), (105, 0))
+  helpers.drag(tab, (100, 100), (105, 100))
+  enter(tab, "Its east (m)", "120")
+  tab.click("Undo")
+  enter(tab, "Its south (m)", "5")
+  expect northern_corners(tab) == [(105, 5), (105, 5)]
+}
+
+test "the corner that takes a removed one's number takes along what's at its own point" {
+  tab = open_areas(100)
+  tab.type("Corner", "3")
+  tab.click("Remove this corner")
+  enter(tab, "Its east (m)", "110")
+  expect saved_plan(tab).areas()[0].corners.map(in_meters)
+    == [(0, 0), (100, 0), (110, 100), (0, 100)]
+}

@@ -107,41 +107,32 @@ view Placing(shape: Shape) {
 
 // All that the handles on the map do, for the keyboard.
 view Corners(shape: Shape) {
-  var chosen = 0
-  live index = min(@chosen, shape.corners.size - 1)
+  live index = editor.chosen_corner?.index_in(shape) else 0
   live corner = shape.corners[@index]
-
-  fn move_to(point: Point) {
-    if edits.with_one_corner_moved(document.saved, shape, @index, point) is some(changed) {
-      document.commit(changed)
-    } else {
-      toasts.show("That would leave the shape with no size.", kind: :warning)
-    }
-  }
 
   fn add_next() {
     side = Size(@index)
     middle = geometry.sides(shape.corners)[side].point_at(0.5)
     editor.change(edits.with_corner_added(shape, side, middle))
-    @chosen = side + 1
+    editor.choose_corner(side + 1)
   }
 
   <div class="fields three">
     <label>
       "Corner"
-      <select value={@index} on.change={@chosen = value}>
+      <select value={@index} on.change={editor.choose_corner(value)}>
         for i in 0..shape.corners.size { <option value={i}>"{i + 1}"</option> }
       </select>
     </label>
     <NumberField
       field={:corner_east}
       number={position(@corner.x)}
-      on.change={move_to(Point { ..@corner, x: millimeters(value) })}
+      on.change={editor.type_corner(Point { ..@corner, x: millimeters(value) })}
     />
     <NumberField
       field={:corner_south}
       number={position(@corner.y)}
-      on.change={move_to(Point { ..@corner, y: millimeters(value) })}
+      on.change={editor.type_corner(Point { ..@corner, y: millimeters(value) })}
     />
   </div>
   if document.plan.origin is some(origin) {

@@ -155,16 +155,6 @@ pub fn with_corner_moved(plan: Plan, shape: Shape, from: Point, to: Point) -> Pl
   }
 }
 
-// Like `with_corner_moved`, but any other corner that the shape has at the same point stays there.
-// A corner that's typed one coordinate at a time may stop on another on its way.
-pub fn with_one_corner_moved(plan: Plan, shape: Shape, index: Int, to: Point) -> Plan? {
-  var corners = shape.corners
-  corners[index] = to
-  if not is_drawable(shape.kind, corners, holes: shape.holes) { return none }
-
-  with_shape(with_corner_moved(plan, shape, shape.corners[index], to), Shape { ..shape, corners })
-}
-
 pub fn with_corner_added(shape: Shape, side: Size, corner: Point) -> Shape {
   var corners = shape.corners
   corners.insert(min(side + 1, corners.size), corner)

@@ -130,39 +130,3 @@ test "presses start afresh on a shape that isn't as they left it" {
   nudged = moved(earlier.shape(), 1, 0)
   expect Turning.of(nudged, -5, earlier) == Turning { original: nudged, degrees: 355 }
 }
-
-type Spot = (Step, Step)
-
-fn at_spot(spot: Spot) -> Point { at(10 * spot.0, 10 * spot.1) }
-
-// The plan after the first corner of its first shape is chosen, and typed to each point in turn.
-fn typed(plan: Plan, stops: [Point]) -> Plan? {
-  var changed = plan
-  for stop in stops {
-    changed = try with_one_corner_moved(changed, changed.shapes[0], 0, stop)
-  }
-
-  changed
-}
-
-// The first area has ground wherever its corner goes. The others are often flattened on the way.
-test "where a typed corner stops on its way makes no difference to any other area" (
-  from: Spot,
-  stops: List<Spot>,
-  to: Spot,
-  others: [[Spot; 3]; 3],
-) {
-  (first, second, hole) = (others[0].map(at_spot), others[1].map(at_spot), others[2].map(at_spot))
-  drawn = site([
-    sites.Sketch { kind: :area, corners: [at_spot(from), at(90, 80), at(80, 90)] },
-    sites.Sketch { kind: :area, corners: first },
-    sites.Sketch { kind: :area, corners: second + [at(-10, 5)], holes: [hole] },
-    sites.Sketch { kind: :building, corners: first },
-  ])
-
-  // One drag to the same point takes along just the corners that it started on.
-  dragged = with_corner_moved(drawn, drawn.shapes[0], at_spot(from), at_spot(to))
-  for way in [[(to.0, from.1)][..], [(from.0, to.1)], stops] {
-    expect typed(drawn, (way + [to]).map(at_spot)) == dragged
-  }
-}

@@ -1,5 +1,6 @@
 // The tool in hand, the shape that's selected, and the outline that's being clicked out.
 import widgets/toasts
+import ../rules/corners { ChosenCorner }
 import ../rules/edits
 import ../rules/geometry { Bounds, Point }
 import ../rules/plan { Kind, Shape }
@@ -24,6 +25,9 @@ pub var tool: Kind? = none
 pub var sketch: List<Point> = []
 var selected_id: Int? = none
 
+// It's kept here, since the inspector is drawn afresh after a look at the sheet.
+pub var chosen_corner: ChosenCorner? = none
+
 pub live selected: Shape? = if @selected_id is some(id) { document.plan.shape(id) } else { none }
 pub live can_finish = @tool is some(kind) and edits.is_drawable(kind, @sketch)
 
@@ -38,8 +42,28 @@ pub fn choose_tool(kind: Kind?) {
 }
 
 pub fn select(shape: read Shape?) {
+  is_another = shape?.id != @selected_id
   choose_tool(none)
-  if shape is some(chosen) { (@stage, @selected_id) = (Stage.of(chosen.kind), chosen.id) }
+  chosen = shape else return
+  (@stage, @selected_id) = (Stage.of(chosen.kind), chosen.id)
+  if is_another { choose_corner(0) }
+}
+
+pub fn choose_corner(index: Int) {
+  shape = @selected else return
+  @chosen_corner = ChosenCorner.of(document.saved, shape, min(index, shape.corners.size - 1))
+}
+
+pub fn type_corner(to: Point) {
+  shape = @selected else return
+  var chosen = @chosen_corner else return
+  changed = chosen.move_to(document.saved, shape, to) else {
+    toasts.show("That would leave the shape with no size.", kind: :warning)
+    return
+  }
+
+  @chosen_corner = chosen
+  document.commit(changed)
 }
 
 // Selects a shape from a list, and hands the arrow keys to the map.
