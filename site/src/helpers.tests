@@ -62,6 +62,12 @@ pub fn enter(tab: BrowserTab, field: Str, text: Str) {
   tab.press("enter")
 }
 
+pub fn choose_file(tab: BrowserTab, text: Str) {
+  tab.add_file("plan.json", "application/json", text.bytes)
+  tab.type(css("input[accept^='.json']"), "plan.json")
+  wait(1s)
+}
+
 // The dialog is open when this returns, unless the file can't be read.
 pub fn choose_import(tab: BrowserTab, text: Str) {
   tab.add_file("site.geojson", "application/geo+json", text.bytes)

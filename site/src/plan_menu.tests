@@ -1,14 +1,8 @@
-import test_tabs { BrowserTab, css, open_blank_tab, open_tab, wait }
-import ./helpers { drag, enter, open_polder, outcomes, saved_plan }
+import test_tabs { css, open_blank_tab, open_tab, wait }
+import ./helpers { choose_file, drag, enter, open_polder, outcomes, saved_plan }
 import ./rules/sites { box }
 
 with test_tabs
-
-fn choose_file(tab: BrowserTab, text: Str) {
-  tab.add_file("plan.json", "application/json", text.bytes)
-  tab.type(css("input[accept^='.json']"), "plan.json")
-  wait(1s)
-}
 
 test "a blank site keeps the board's rules, and Undo brings back the plan" {
   tab = open_polder([box(:building, 20, 50, 60, 60)])
