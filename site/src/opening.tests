@@ -51,3 +51,36 @@ test "the example and a plan file only replace the board's ratio if that's the a
   choose_file(tab, json.encode(Plan { ..permit, title: "Mine" }))
   expect saved_plan(tab).title == "Mine" and tab.count(css("dialog")) == 0
 }
+
+// The rules and the ways are found on the page, so that one which is added later is tried too.
+test "no way of opening a plan changes any rule before it has asked, and it lists just that one" {
+  set_time_limit(5m)
+  tab = open_plan(Plan { title: "Earlier", shapes: [] })
+  choose_file(tab, json.encode(Plan { title: "Mine", shapes: [] }))
+  tab.click("Rules")
+  labels = tab.texts(css(".toolbox label"))
+  tab.click("New")
+  items = tab.texts(css("[role=menuitem]")).filter(item => item != "Blank site, same rules")
+  tab.press("escape")
+  expect labels.size >= 8 and items.size >= 2
+
+  for label in labels {
+    usual = tab.value(label)
+    enter(tab, label, "2")
+    before = saved_plan(tab)
+    for way in items + ["Open"] {
+      if way == "Open" {
+        choose_file(tab, json.encode(Plan { title: "Theirs", shapes: [] }))
+      } else {
+        choose_new(tab, way)
+      }
+
+      expect saved_plan(tab).rules == before.rules
+      expect differences(tab) == ["{label} 2.0 {usual}"]
+      tab.click("Cancel")
+      expect saved_plan(tab) == before
+    }
+
+    tab.click("Undo")
+  }
+}
