@@ -38,6 +38,9 @@ ditch beside it, and drag the workshop out of the mowing strip, and the plan pas
   that it starts with are examples, and aren't any real board's. Every number field, here or for a
   shape, takes a comma or a point as the decimal mark, and neither as a thousands mark. One that
   refuses an entry gives its range and how many decimals it takes.
+- **Open, The example and Back to** ask first if that plan has another ratio, slope or strip width, and
+  list each with both values. **Keep my rules** opens it with the current ones, and **Use its rules**
+  as it is. Either way it keeps its levels, and one Undo brings back the plan that was open.
 - **Import** and **Export** take shapes in and out as GeoJSON (below). To try them, import
   samples/survey.geojson as a new plan, add samples/drawing.geojson, and grow Hall pond until the plan
   passes. Both are invented.
@@ -328,4 +331,4 @@ shortcuts, tabs, toasts and tooltips. These parts were left:
   pans. Its guide points to extra/gestures for a canvas.
 - extra/panes, since the side columns hold forms of a fixed width, and stack on a phone.
 - extra/data_table in the side columns and the import's dialog, whose short lists of figures have no
-  headers or order to choose. The sheet's tables use it.
+  headers or order to choose. The sheet's tables use it, and so does the list of rules that differ.

@@ -3,7 +3,8 @@ import json
 import test_tabs { BrowserTab, css, open_tab }
 import ./helpers { choose_file, enter, import_as, open_plan, outcomes, saved_plan }
 import ./rules/files
-import ./rules/plan { Plan, Rules }
+import ./rules/plan { Levels, Plan, Rules, Shape }
+import ./rules/sites
 
 with test_tabs
 
@@ -12,7 +13,7 @@ fn choose_new(tab: BrowserTab, item: Str) {
   tab.click(item)
 }
 
-fn differences(tab: BrowserTab) -> List<Text> { tab.texts(css("dialog tbody tr")) }
+fn listed(tab: BrowserTab) -> List<Text> { tab.texts(css("dialog tbody tr")) }
 
 test "the example and a plan file only replace the board's ratio if that's the answer" {
   set_time_limit(120s)
@@ -23,7 +24,7 @@ test "the example and a plan file only replace the board's ratio if that's the a
   blank = saved_plan(tab)
 
   choose_new(tab, "The example")
-  expect saved_plan(tab) == blank and differences(tab) == ["Roofs (%) 20.0 15.0"]
+  expect saved_plan(tab) == blank and listed(tab) == ["Roofs (%) 20.0 15.0"]
   tab.press("escape")
   expect saved_plan(tab) == blank and tab.value("Roofs (%)") == "20.0"
 
@@ -38,7 +39,7 @@ test "the example and a plan file only replace the board's ratio if that's the a
   permit = saved_plan(tab)
   lenient = json.encode(Plan { ..permit, rules: Rules { roof_ratio: 0 } })
   choose_file(tab, lenient)
-  expect differences(tab) == ["Roofs (%) 20.0 0.0"]
+  expect listed(tab) == ["Roofs (%) 20.0 0.0"]
   tab.click("Keep my rules")
   expect outcomes(tab)[0] == "120.0 m² short"
 
@@ -50,6 +51,54 @@ test "the example and a plan file only replace the board's ratio if that's the a
 
   choose_file(tab, json.encode(Plan { ..permit, title: "Mine" }))
   expect saved_plan(tab).title == "Mine" and tab.count(css("dialog")) == 0
+}
+
+test "Back to lists each rule that differs, and the plan keeps its levels with either answer" {
+  drawn = sites.polder([sites.box(:building, 20, 50, 60, 60)])
+  earlier = Plan {
+    ..drawn,
+    rules: Rules { new_slope: 2, strip_width: 0 },
+    shapes: drawn.shapes.map(shape => Shape { ..shape, levels: Levels { rise: 0.1 } }),
+  }
+
+  tab = open_plan(earlier)
+  choose_new(tab, "The example")
+  tab.click("Use its rules")
+  mine = saved_plan(tab)
+
+  choose_new(tab, "Back to “Test”, 5 shapes")
+  expect listed(tab) == ["New slope 3.0 2.0", "Strip (m) 5.0 0.0"]
+  (answer, rules) = each(("Keep my rules", Rules {}), ("Use its rules", earlier.rules))
+  tab.click(answer)
+  expect saved_plan(tab) == Plan { ..earlier, rules }
+  tab.click("Undo")
+  expect saved_plan(tab) == mine
+}
+
+test "keys do nothing behind the question, and Escape keeps the selection" {
+  tab = open_plan(Plan {
+    ..sites.polder([sites.box(:building, 20, 50, 60, 60)]),
+    rules: Rules { roof_ratio: 20 },
+  })
+
+  tab.click("Building 4")
+  before = saved_plan(tab)
+  choose_new(tab, "The example")
+  expect tab.is_focused("Keep my rules")
+  for key in ["delete", "down", "b", "escape"] { tab.press(key) }
+  expect saved_plan(tab) == before and tab.value("Name") == "Building 4"
+  expect tab.count(css("dialog")) == 0 and tab.is_disabled("Undo")
+}
+
+test "the question follows a rule that another tab changes meanwhile" {
+  tab = open_plan(Plan { title: "Mine", rules: Rules { roof_ratio: 20 }, shapes: [] })
+  choose_new(tab, "The example")
+  other = open_tab("/")
+  other.click("Rules")
+  enter(other, "Paving (%)", "12")
+  expect listed(tab) == ["Roofs (%) 20.0 15.0", "Paving (%) 12.0 10.0"]
+  tab.click("Keep my rules")
+  expect saved_plan(tab).rules == Rules { roof_ratio: 20, paving_ratio: 12 }
 }
 
 // The rules and the ways are found on the page, so that one which is added later is tried too.
@@ -76,7 +125,7 @@ test "no way of opening a plan changes any rule before it has asked, and it list
       }
 
       expect saved_plan(tab).rules == before.rules
-      expect differences(tab) == ["{label} 2.0 {usual}"]
+      expect listed(tab) == ["{label} 2.0 {usual}"]
       tab.click("Cancel")
       expect saved_plan(tab) == before
     }

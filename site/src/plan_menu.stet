@@ -6,11 +6,10 @@ import unicode
 import uploads
 import widgets/menus { Menu, MenuItem }
 import widgets/toasts
+import ./opening { OpeningQuestion }
 import ./rules/example
 import ./rules/plan { Plan }
-import ./state/camera
 import ./state/document
-import ./state/editor { Stage }
 
 pub view PlanTitle() {
   fn retitle(typed: Str) {
@@ -32,13 +31,16 @@ pub view PlanMenu() {
       <Icon name={icons.file_plus}/><span class="wide-only">"New"</span>
     }
     <MenuItem
-      on.click={switch_to(Plan { ..example.blank_site(), rules: document.saved.rules }, :existing)}
+      on.click={opening.open(
+        Plan { ..example.blank_site(), rules: document.saved.rules },
+        :existing,
+      )}
     >
       "Blank site, same rules"
     </MenuItem>
-    <MenuItem on.click={switch_to(example.business_park(), :proposal)}>"The example"</MenuItem>
+    <MenuItem on.click={opening.open(example.business_park(), :proposal)}>"The example"</MenuItem>
     for i, earlier in document.replaced key i {
-      <MenuItem on.click={switch_to(earlier, :proposal)}>
+      <MenuItem on.click={opening.open(earlier, :proposal)}>
         "Back to “{earlier.title}”, {earlier.shapes.size.with_noun("shape", "shapes")}"
       </MenuItem>
     }
@@ -55,16 +57,7 @@ pub view PlanMenu() {
   <button class="ghost" aria-label="Download" on.click={download()}>
     <Icon name={icons.download}/><span class="wide-only">"Download"</span>
   </button>
-}
-
-fn switch_to(other: Plan, stage: Stage) {
-  is_different = other != document.saved
-  editor.choose_stage(stage)
-  document.replace_with(other)
-  camera.show_all()
-  if is_different {
-    toasts.show("Opened “{other.title}”. Undo brings back the plan you had.")
-  }
+  <OpeningQuestion/>
 }
 
 action open_file(file: File) {
@@ -72,7 +65,7 @@ action open_file(file: File) {
 
   text = await Files.read_text(file) else ""
   if json.try_decode<Plan>(text) is some(opened) {
-    switch_to(opened, :proposal)
+    opening.open(opened, :proposal)
   } else {
     toasts.show(
       "“{Files.name(file)}” isn't a plan from this page, so nothing was changed.",

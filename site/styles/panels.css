@@ -80,3 +80,7 @@
 .import ul { margin: 6px 0 0; padding-left: 18px }
 .import li { margin: 2px 0 }
 .import footer { display: flex; justify-content: end; gap: 8px }
+
+.question[open] { display: grid; grid-template-columns: minmax(0, 1fr); gap: 12px; width: min(460px, 100vw - 24px); max-width: none }
+.question > * { margin: 0; overflow-wrap: anywhere }
+.question footer { display: flex; flex-wrap: wrap; justify-content: end; gap: 8px }
