@@ -1,8 +1,9 @@
 // What's kept when the browser's storage runs out. test/old_plans.mjs has the owner's case at its
 // full size.
 import json
+import random
 import test_tabs { BrowserTab, css, open_blank_tab }
-import ./helpers { enter, saved_plan }
+import ./helpers { choose_file, enter, saved_plan }
 import ./rules/plan { Plan }
 
 with test_tabs
@@ -46,4 +47,105 @@ test "an edit, and then the plan that New replaces, push out the oldest plans" {
   tab.click("Blank site, same rules")
   expect saved_plan(tab).title == "New plan" and saved_shelf(tab) == [edited, third]
   expect warnings(tab) == "To make room, “{second.title}” is no longer kept under New."
+}
+
+const not_saved = "Your changes couldn't be saved on this device."
+
+fn fit(open: Plan, replaced: [Plan]) -> Bool {
+  texts = ["plan", json.encode(open), "replaced plans", json.encode(replaced.map(it => it))]
+  texts.sum(text => text.utf16_size()) <= room
+}
+
+// What the ticket's words say that the browser holds. `open` differs from `saved` while it's too
+// large, and until then no plan is dropped.
+data Model { open: Plan, saved: Plan, replaced: List<Plan> = [] }
+
+// Returns the plans that go.
+fn Model.make_open(edit self, plan: Plan) -> List<Plan> {
+  @open = plan
+  var gone = List<Plan>()
+  if not fit(plan, []) { return gone }
+
+  @saved = plan
+  while not fit(plan, @replaced) { gone.push(@replaced.remove(@replaced.size - 1)) }
+
+  gone
+}
+
+type Step = edit_it | open_file | go_back | undo | reload
+
+// Takes a step in both, and returns the plans that should go.
+fn take_step(tab: BrowserTab, edit model: Model, step: Step, fresh: Plan) -> List<Plan> {
+  before = copy model.open
+  match step {
+    :edit_it => {
+      enter(tab, "Plan title", fresh.title)
+      model.make_open(fresh)
+    }
+    :undo => {
+      enter(tab, "Plan title", fresh.title)
+      gone = model.make_open(fresh)
+      tab.click("Undo")
+      gone + model.make_open(before)
+    }
+    :reload => {
+      if model.open != model.saved { return [] }
+      tab.reload()
+      []
+    }
+    :open_file => {
+      choose_file(tab, json.encode(fresh))
+      replace_in_model(tab, edit model, fresh)
+    }
+    :go_back => {
+      earlier = copy model.replaced.last_where(plan => plan != before) else return []
+      tab.click("New")
+      tab.click("Back to “{earlier.title}”, 0 shapes")
+      replace_in_model(tab, edit model, earlier)
+    }
+  }
+}
+
+fn replace_in_model(tab: BrowserTab, edit model: Model, other: Plan) -> List<Plan> {
+  current = copy model.open
+  can_be_kept = fit(if fit(other, []) { other } else { model.saved }, [current])
+  expect tab.is_visible("Replace it anyway") == not can_be_kept
+  model.replaced.retain(plan => plan != current)
+  if can_be_kept {
+    model.replaced.insert(0, current)
+  } else {
+    expect saved_plan(tab) == model.saved
+    tab.click("Replace it anyway")
+  }
+
+  model.make_open(other)
+}
+
+test "whatever is done, the newest plans that fit are kept, and each that goes is named" {
+  set_time_limit(5m)
+
+  // A run takes some seconds, so there are only a few.
+  var dice = random.new(each(1..=4))
+  start = plan_of("start", 10)
+  tab = open_nearly_full(start, [])
+  var model = Model { open: start, saved: start }
+  for i in 0..30 {
+    step =
+      [Step.open_file, :open_file, :open_file, :edit_it, :go_back, :undo, :reload][dice.below(7)]
+    size = [10, 10, 150, 150, 400, 700, 1200, 2000][dice.below(8)]
+    shelf = saved_shelf(tab)
+    gone = take_step(tab, edit model, step, plan_of(["plan {i}", "Één € {i}"][i % 2], size))
+
+    expect saved_plan(tab) == model.saved
+    expect tab.is_visible(not_saved) == (model.open != model.saved)
+    if model.open == model.saved {
+      expect saved_shelf(tab) == model.replaced
+    } else {
+      expect shelf.all(plan => saved_shelf(tab).has(plan) or not model.replaced.has(plan))
+    }
+
+    said = warnings(tab)
+    expect said.is_empty() == gone.is_empty() and gone.all(plan => said.contains("“{plan.title}”"))
+    test_tabs.wait(30s)
+  }
 }
