@@ -33,7 +33,11 @@ ditch beside it, and drag the workshop out of the mowing strip, and the plan pas
   has parted from it since. Adding or removing a corner chooses anew, unless the chosen one is still
   where it was typed. An area that it would flatten keeps the corner where it was when chosen.
 - **Existing site** has the water level areas and what's there today. **New** starts a blank site.
-  Its menu also has the last ten plans that New or Open replaced.
+  Its menu also has the last ten plans that New, Open or an import replaced, as far as they fit.
+- **When the browser's storage is full** (it holds about 5 MB), the open plan comes first, and then the
+  replaced ones, newest first. The oldest are dropped until the rest fit, and the page names each that
+  goes, as it does an eleventh. If the open plan wouldn't fit even without them, none is dropped, and
+  the page says that it isn't saved. It asks before replacing a plan that can't be kept.
 - **Rules** has the board's ratios, bank slopes and strip width, and each area's levels. The numbers
   that it starts with are examples, and aren't any real board's. Every number field, here or for a
   shape, takes a comma or a point as the decimal mark, and neither as a thousands mark. One that

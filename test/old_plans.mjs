@@ -1,7 +1,7 @@
 #!/usr/bin/env node
 // The owner's case of ten large surveys, which are more than the browser can store.
 import assert from 'node:assert/strict'
-import { choose, click, load, texts, timed, withPage } from './shared/page.mjs'
+import { choose, click, inPage, load, texts, timed, withPage } from './shared/page.mjs'
 
 function rectangle(kind, east, south, width, depth) {
   const corners = [[0, 0], [width, 0], [width, depth], [0, depth], [0, 0]]
@@ -28,6 +28,29 @@ async function importAs(way, name, features) {
   await readWarnings()
 }
 
+const stored = () => inPage(() => ({
+  open: JSON.parse(localStorage.plan).title,
+  replaced: JSON.parse(localStorage['replaced plans']).map(plan => plan.title),
+}))
+
+const retitle = title => inPage(typed => {
+  const field = document.querySelector('input.title')
+  field.value = typed
+  for (const type of ['input', 'change']) field.dispatchEvent(new Event(type, { bubbles: true }))
+}, title)
+
+const leaveRoomFor = characters => inPage(left => {
+  let size = 0
+  for (let step = 2 ** 22; step >= 1; step /= 2) {
+    try {
+      localStorage.ballast = 'x'.repeat(size + step)
+      size += step
+    } catch {}
+  }
+
+  localStorage.ballast = 'x'.repeat(size - left)
+}, characters)
+
 await withPage(async () => {
   const permits = Array.from({ length: 10 }, (_, i) => `permit${i + 1}`)
   for (const name of permits) await importAs('New plan', name, survey)
@@ -50,4 +73,12 @@ await withPage(async () => {
 
   await timed('go back', () => click(items[0]))
   assert.deepEqual(await texts('.account .badge'), ['690.0 m² short'])
+
+  // An edit that fits to the last character drops nothing, and one more character drops one plan.
+  await leaveRoomFor(3)
+  const before = await stored()
+  await retitle('permit10abc')
+  assert.deepEqual(await stored(), { ...before, open: 'permit10abc' })
+  await timed('edit, and drop a plan', () => retitle('permit10abcd'))
+  assert.deepEqual(await stored(), { open: 'permit10abcd', replaced: before.replaced.slice(0, -1) })
 })

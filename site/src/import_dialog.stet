@@ -2,12 +2,13 @@
 import widgets/dialog
 import widgets/toasts
 import ./import_words
+import ./opening
 import ./rules/geojson { Feature }
 import ./rules/importing { Choice, Refusal, Sorted, Way }
 import ./rules/plan { Kind, Plan }
 import ./state/camera
 import ./state/document
-import ./state/editor
+import ./state/editor { Stage }
 import ./words
 
 pub data Chosen { name: Text, features: List<Feature> }
@@ -43,12 +44,17 @@ pub view ImportDialog(file: Chosen, on.close) {
   fn accept() {
     :accepted(changed) = copy @outcome else return
     document.try_out(changed)
-    editor.choose_stage(
-      if @sorted.taken.any(it => it.kind.is_proposed) { :proposal } else { :existing }
-    )
-    toasts.show("Imported {@shapes}. Undo brings back the plan you had.")
-    if @way == :new_plan { document.replace_with(changed) } else { document.commit(changed) }
-    camera.show_all()
+    stage: Stage = if @sorted.taken.any(it => it.kind.is_proposed) { :proposal } else { :existing }
+    notice = "Imported {@shapes}."
+    if @way == :new_plan {
+      opening.open(changed, stage, notice: notice)
+    } else {
+      editor.choose_stage(stage)
+      toasts.show("{notice} Undo brings back the plan you had.")
+      document.commit(changed)
+      camera.show_all()
+    }
+
     on.close()
   }
 

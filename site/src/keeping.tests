@@ -4,16 +4,24 @@ import json
 import random
 import test_tabs { BrowserTab, css, open_blank_tab }
 import ./helpers { choose_file, enter, saved_plan }
+import ./rules/files
 import ./rules/plan { Plan }
 
 with test_tabs
 
 // Chromium lets a site store this many characters, counting the keys.
 const quota = 5_242_880
-const room = 2000
 
-// The title is what makes a plan large here.
-fn plan_of(name: Str, size: Int) -> Plan { Plan { title: name.pad_end(size, '-'), shapes: [] } }
+// There's room for eight blocks. The rest is for the keys, and for a note that Stet's slots keep,
+// whose size isn't known here.
+const block = 400
+const room = 8 * block + 350
+
+// A plan whose title makes it take this many blocks.
+fn plan_of(name: Str, blocks: Int) -> Plan {
+  bare = json.encode(Plan { title: name, shapes: [] }).utf16_size()
+  Plan { title: name + "-".repeat(blocks * block - bare), shapes: [] }
+}
 
 fn open_nearly_full(open: Plan, replaced: List<Plan>) -> BrowserTab {
   tab = open_blank_tab()
@@ -28,16 +36,18 @@ fn saved_shelf(tab: BrowserTab) -> List<Plan> {
   json.decode<List<Plan>>(tab.stored(:local, "replaced plans") else "[]")
 }
 
-fn warnings(tab: BrowserTab) -> Text { tab.texts(css(".toast[data-kind=warning]")).join(" ") }
+fn warnings(tab: BrowserTab) -> Text {
+  tab.texts(css(".toast[data-kind=warning]")).join(" ").replace(" ×", "")
+}
 
 test "an edit, and then the plan that New replaces, push out the oldest plans" {
   set_time_limit(5m)
-  [third, second, first] = ["third", "second", "first"].map(name => plan_of(name, 200)) else {
+  [third, second, first] = ["third", "second", "first"].map(name => plan_of(name, 2)) else {
     panic("there are three")
   }
 
-  tab = open_nearly_full(plan_of("newest", 200), [third, second, first])
-  edited = plan_of("newest", 700)
+  tab = open_nearly_full(plan_of("newest", 2), [third, second, first])
+  edited = plan_of("newest", 4)
   enter(tab, "Plan title", edited.title)
   expect saved_plan(tab) == edited and saved_shelf(tab) == [third, second]
   expect warnings(tab) == "To make room, “{first.title}” is no longer kept under New."
@@ -51,9 +61,53 @@ test "an edit, and then the plan that New replaces, push out the oldest plans" {
 
 const not_saved = "Your changes couldn't be saved on this device."
 
+test "Cancel and Escape keep a plan that can't be kept, even from an import" {
+  set_time_limit(5m)
+  (large, older) = (plan_of("large", 7), plan_of("older", 1))
+  drawing = List.filled(4, files.building())
+  tab = open_nearly_full(large, [older])
+  helpers.import_as(tab, "New plan", drawing)
+  expect tab.texts(css("dialog h2")) == ["“{large.title}” can't be kept"]
+  tab.press("escape")
+  choose_file(tab, json.encode(plan_of("other", 2)))
+  tab.click("Cancel")
+  expect saved_plan(tab) == large and saved_shelf(tab) == [older]
+  expect tab.value("Plan title") == large.title and tab.is_disabled("Undo")
+  expect tab.texts(css(".toast")) == []
+
+  helpers.import_as(tab, "New plan", drawing)
+  tab.click("Replace it anyway")
+  expect saved_plan(tab).title == "site" and saved_shelf(tab) == [older]
+  expect tab.is_visible("Imported 4 shapes. Undo brings back the plan you had.")
+  tab.click("Undo")
+  expect saved_plan(tab) == large
+}
+
+test "a plan that's too large drops nothing, and the one it replaced comes first once it fits" {
+  set_time_limit(5m)
+  (mine, older) = (plan_of("mine", 2), plan_of("older", 5))
+  tab = open_nearly_full(mine, [older])
+  choose_file(tab, json.encode(plan_of("huge", 9)))
+  expect tab.is_visible(not_saved) and saved_plan(tab) == mine and saved_shelf(tab) == [older]
+
+  smaller = plan_of("smaller", 2)
+  enter(tab, "Plan title", smaller.title)
+  expect saved_plan(tab) == smaller and saved_shelf(tab) == [mine] and not tab.is_visible(not_saved)
+}
+
+test "a browser that refuses every save drops nothing, and asks before a plan is replaced" {
+  tab = helpers.open_plan(plan_of("older", 3))
+  choose_file(tab, json.encode(plan_of("mine", 1)))
+  tab.set_storage_full(true)
+  enter(tab, "Plan title", "mine, edited")
+  tab.click("New")
+  tab.click("Blank site, same rules")
+  expect tab.is_visible("“mine, edited” can't be kept") and warnings(tab) == ""
+  expect saved_shelf(tab) == [plan_of("older", 3)]
+}
+
 fn fit(open: Plan, replaced: [Plan]) -> Bool {
-  texts = ["plan", json.encode(open), "replaced plans", json.encode(replaced.map(it => it))]
-  texts.sum(text => text.utf16_size()) <= room
+  ([open] + replaced).sum(plan => json.encode(plan).utf16_size()) <= 8 * block
 }
 
 // What the ticket's words say that the browser holds. `open` differs from `saved` while it's too
@@ -126,13 +180,13 @@ test "whatever is done, the newest plans that fit are kept, and each that goes i
 
   // A run takes some seconds, so there are only a few.
   var dice = random.new(each(1..=4))
-  start = plan_of("start", 10)
+  start = plan_of("start", 1)
   tab = open_nearly_full(start, [])
   var model = Model { open: start, saved: start }
   for i in 0..30 {
     step =
       [Step.open_file, :open_file, :open_file, :edit_it, :go_back, :undo, :reload][dice.below(7)]
-    size = [10, 10, 150, 150, 400, 700, 1200, 2000][dice.below(8)]
+    size = [1, 1, 1, 2, 2, 3, 6, 9][dice.below(8)]
     shelf = saved_shelf(tab)
     gone = take_step(tab, edit model, step, plan_of(["plan {i}", "Één € {i}"][i % 2], size))
 

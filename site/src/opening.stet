@@ -9,14 +9,21 @@ import ./state/camera
 import ./state/document
 import ./state/editor { Stage }
 
-data Request { plan: Plan, stage: Stage, uses_its_rules: Bool = false }
+data Request {
+  plan: Plan,
+  stage: Stage,
+  notice: Text? = none,
+  uses_its_rules: Bool = false,
+  may_lose: Bool = false,
+}
 
-type Question = whose_rules(Request)
+type Question = whose_rules(Request) | may_lose(Request)
 
 var question: Question? = none
 
-pub fn open(other: Plan, stage: Stage) {
-  request = Request { plan: other, stage }
+// The notice is shown once the plan is open, in place of the usual one.
+pub fn open(other: Plan, stage: Stage, notice: Text? = none) {
+  request = Request { plan: other, stage, notice }
   if other.rules == document.saved.rules {
     go_ahead(request)
   } else {
@@ -25,23 +32,45 @@ pub fn open(other: Plan, stage: Stage) {
 }
 
 fn go_ahead(request: Request) {
-  @question = none
   rules = if request.uses_its_rules { request.plan.rules } else { document.saved.rules }
   other = Plan { ..request.plan, rules }
   is_different = other != document.saved
+  if not document.replace_with(other, request.may_lose) {
+    @question = :may_lose(request)
+    return
+  }
+
+  @question = none
   editor.choose_stage(request.stage)
-  document.replace_with(other)
   camera.show_all()
-  if is_different {
-    toasts.show("Opened “{other.title}”. Undo brings back the plan you had.")
+  if is_different or request.notice is not none {
+    done = request.notice else "Opened “{other.title}”."
+    toasts.show("{done} Undo brings back the plan you had.")
   }
 }
 
 pub view OpeningQuestion() {
   match @question {
     some(:whose_rules(request)) => <WhoseRules request={request}/>
+    some(:may_lose(request)) => <MayLose request={request}/>
     none => {}
   }
+}
+
+view MayLose(request: Request) {
+  <dialog.AlertDialog class="question" aria-label="Replace this plan?" on.close={@question = none}>
+    <h2>"“{document.saved.title}” can't be kept"</h2>
+    <p>
+      "This browser has no room to keep it under New, even without the older plans. "
+      "If you replace it, it's gone after a reload. To keep it in a file, cancel and choose Download."
+    </p>
+    <footer>
+      <button autofocus on.click={@question = none}>"Cancel"</button>
+      <button class="danger" on.click={go_ahead(Request { ..request, may_lose: true })}>
+        "Replace it anyway"
+      </button>
+    </footer>
+  </dialog.AlertDialog>
 }
 
 data Difference { key rule: Text, mine: Text, its: Text }

@@ -1,10 +1,17 @@
 // The plan that's open, which is saved in the browser, and all that follows from it.
+import json
 import storage
 import extra/undo
+import widgets/toasts
 import ../rules/assessment { Assessment }
 import ../rules/edits { Turning }
 import ../rules/example
+import ../rules/keeping
 import ../rules/plan { Plan, Shape }
+import ./quota
+
+const plan_key = "plan"
+const shelf_key = "replaced plans"
 
 // A plan, and the presses of Turn that it has had since any other edit.
 data Version { plan: Plan, turning: Turning? }
@@ -15,7 +22,7 @@ var history = undo.History<Version>.new()
 var draft: Plan? = none
 
 // Undoing past another tab's change would erase that tab's work.
-live store = storage.slot("plan", example.business_park(), on.outside_change: {
+live store = storage.slot(plan_key, example.business_park(), on.outside_change: {
   @history.clear()
   @draft = none
 })
@@ -25,8 +32,7 @@ live presses = storage.slot<Turning?>("turning", none, shows_notice: false)
 
 // Undo doesn't outlast the tab, so the last few plans that were replaced are saved too, newest
 // first.
-const max_replaced = 10
-live shelf = storage.slot("replaced plans", List<Plan>())
+live shelf = storage.slot(shelf_key, List<Plan>())
 
 pub live replaced = @shelf.value
 pub live saved = @store.value
@@ -61,23 +67,97 @@ fn advance(next: Version) {
 }
 
 fn save(next: Version) {
-  if @presses.value is not none { @presses.set(none) }
+  forget_presses()
   @store.set(next.plan)
+  make_room(next.plan)
   if next.turning is not none { @presses.set(next.turning) }
 }
 
-// Opens another plan in place of this one. The example can always be had again, so it isn't kept.
-pub fn replace_with(other: Plan) {
-  current = copy @saved
-  if current != other and current != example.business_park() {
-    @shelf.change(plans => {
-      plans.retain(kept => kept != current)
-      plans.insert(0, current)
-      plans.truncate(max_replaced)
-    })
+// They go before any plan is saved, so that they never take its room.
+fn forget_presses() {
+  if @presses.value is not none { @presses.set(none) }
+}
+
+// If a save has failed, this saves again with as many replaced plans as fit. Stet's slots may take a
+// little of the room for themselves as they save, so that can take two tries.
+fn make_room(open: Plan) {
+  for _ in 0..2 {
+    if not (@store.has_failed or @shelf.has_failed) { return }
+
+    @shelf.read_again()
+    fit = Fit.of(open, @replaced)
+    if not fit.is_saved { return }
+
+    save_with(open, @replaced, fit)
+  }
+}
+
+// Opens another plan in place of this one. If there's no room to keep this one, it does nothing and
+// returns false, unless it may be lost. The example can always be had again, so it isn't kept.
+pub fn replace_with(other: Plan, may_lose: Bool) -> Bool {
+  @draft = none
+  before = copy @version
+  current = before.plan
+  if current == other { return true }
+
+  forget_presses()
+  @shelf.read_again()
+  is_wanted = current != example.business_park()
+  older = @replaced.filter(plan => plan != current)
+  var plans = if is_wanted { [current] + older } else { older }
+  var fit = Fit.of(other, plans)
+  if is_wanted and fit.count == 0 {
+    if not may_lose {
+      if before.turning is not none { @presses.set(before.turning) }
+      return false
+    }
+
+    (plans, fit) = (older, Fit.of(other, older))
   }
 
-  commit(other)
+  @history.record(before)
+  save_with(other, plans, fit)
+  if fit.is_saved { make_room(other) }
+  true
+}
+
+// Whether there's room to save an open plan, whether that takes more than the last, and how many
+// replaced plans there's room for beside it. If it can't be saved, the last one stays in its place.
+data Fit { is_saved: Bool, grows: Bool, count: Size }
+
+fn Fit.of(open: Plan, plans: [Plan]) -> Fit {
+  (size, last_size) = (quota.size_of(plan_key, json.encode(open)), quota.used_by(plan_key))
+  empty_shelf = quota.size_of(shelf_key, "[]")
+
+  // There's a comma before each but the first.
+  sizes = List.filled_by(plans.size, i => Size(json.encode(plans[i]).utf16_size() + min(i, 1)))
+  room = quota.room_for([plan_key, shelf_key], max(size, last_size) + empty_shelf + sizes.sum())
+  is_saved = size + empty_shelf <= room
+  left = room - empty_shelf - if is_saved { size } else { last_size }
+  Fit { is_saved, grows: size > last_size, count: keeping.count_kept(sizes, left) }
+}
+
+// The open plan comes first, and then the replaced ones, newest first.
+fn save_with(open: Plan, plans: List<Plan>, fit: Fit) {
+  // Nothing is dropped for a plan that can't be saved anyway. A slot that fails to save says so, and
+  // holds its value for the next try.
+  count = if fit.is_saved { fit.count } else { min(plans.size, keeping.most_replaced) }
+  kept: List<Plan> = copy plans[..count]
+
+  // What gives up room has to be saved before what takes it.
+  if not fit.grows { @store.set(open) }
+  if kept != @replaced or @shelf.has_failed { @shelf.set(kept) }
+  if fit.grows { @store.set(open) }
+
+  if count < plans.size {
+    titles = plans[count..].reversed().map(plan => "“{plan.title}”")
+    verb = if titles.size == 1 { "is" } else { "are" }
+    toasts.show(
+      "To make room, {titles.join(", ")} {verb} no longer kept under New.",
+      kind: :warning,
+      duration: 20s,
+    )
+  }
 }
 
 pub fn preview(changed: Plan) {
