@@ -10,7 +10,7 @@ saved until it's finished, and a browser that's killed can lose the last minute 
 
     stet run --watch    # serves it at http://127.0.0.1:8080 (needs Node 22.15 or later)
     stet test           # the page tests need Chromium
-    stet test --scripts # also times large imports in the built page
+    stet test --scripts # also times large imports in the built page, and fills its storage
     stet prove
     stet release        # writes the site to site/dist
 
@@ -62,9 +62,8 @@ From the brief:
 4. Paving over existing paving adds no demand.
 5. No building may stand in a mowing strip.
 
-The brief leaves the rest open, and the owner has settled it as follows, apart from any details
-marked †, which are the page's own reading. Saved plans and plan files are judged by today's rules,
-whenever they were drawn.
+The brief leaves the rest open, and the owner has settled it as follows. Saved plans and plan files
+are judged by today's rules, whenever they were drawn.
 
 - **The sum.** New roofs, new paving and filled water are each owed at their own ratio, as open
   water. Water is drawn at its waterline, and a bank adds length × slope × rise ÷ 2 to it. Storage
@@ -135,6 +134,25 @@ whenever they were drawn.
   or a new culvert has both ends in water, unless both are in one area's water. An end on a boundary
   counts for either side. Any other finding is advice.
 
+## Limits
+
+The owner has left these as they are. REVIEWS.md has an example of each.
+
+- A boundary that's a little off can lend a ditch to the wrong area, since a sliver of 25 m² is that
+  area's own water, and the plan then only gets advice.
+- New water has no least width, so a very narrow ditch earns mostly bank.
+- An applicant's drawing can arrive ticked, which the import's dialog doesn't point out, and a tick
+  that isn't `true` is charged as plain without a word.
+- Grow can trade a shortfall for another problem, and can refuse where there's room, as for a pond
+  that would grow off its culvert or is dug in paving.
+- An existing culvert that ends 1 cm short of the water, or a gap of 1 cm in a ditch, parts that water
+  today, and so can hide what a dam cuts off.
+- An applicant's drawing that's added to a plan can bring its own Existing paving, and owe nothing for
+  what it builds there.
+- An area that's imported as a MultiPolygon becomes several areas with one name, which balance apart.
+- A ditch, a bank or a dam has no least width, so 10 cm of one counts as a whole one.
+- Replace the proposal doesn't keep the old proposal under New, so it's gone after a reload.
+
 ## Import and export
 
 **Import** reads a GeoJSON FeatureCollection in RD meters: x east, y north, and any height ignored.
@@ -160,7 +178,7 @@ out, and why. Shapes go on top, in the file's order, and one Undo reverses an im
 - `name` names the shape, or else it's named as a drawn one.
 - A Building is ticked if its `green_roof` is `true`, and Paving if its `permeable` is. Any other
   value, or either of them on another kind, ticks nothing. Export writes them for ticked shapes, so
-  that the figures come back the same †.
+  that the figures come back the same.
 - An area takes `level`, `bank_height` and `rise`, rounded to centimeters. Where one is missing or
   null it gets the blank site's, and the dialog names that area.
 - A culvert is a LineString, of which the ends count. Any other shape is a Polygon, or one part of a
@@ -272,6 +290,9 @@ origin falls, and when an import is refused, are only tested.
   proposal keeps the existing site and its levels, and adds nothing to them. Neither moves the origin
   of a plan that's tied. That an earlier plan can be had back, by Undo or from New, is only tested.
 
+Of the replaced plans, it's proved just that the count to keep is the most that fit in a given room,
+newest first, up to ten. Measuring the plans and the room, and saving them, are only tested.
+
 ### Checked as it runs
 
 - A plan that's loaded or edited has to have different ids for its shapes, enough corners for each,
@@ -306,13 +327,18 @@ origin falls, and when an import is refused, are only tested.
   exported and imported at another origin, and have to match to the square millimeter.
 - **That a tick changes nothing else.** Generated sites have to keep their other quantities, and all
   their findings but a shortfall, when their ticks are taken off.
+- **That the newest work is kept.** Random edits and replacements in nearly full storage have to match
+  a model, in what's stored, asked and said. test/old_plans.mjs does it with ten large surveys.
+- **That opening a plan asks before it changes a rule,** for each rule and each way of opening one.
+- **Typed corners and Turn.** However a corner is typed, generated areas have to end up as one drag
+  would leave them. Random presses of Turn have to come to one turn by their total.
 - Advice other than a pond in a strip, the size given for ground outside the areas, the order of the
   findings, that a pond is grown by no more than it needs, and editing. A pond is only grown about
   its middle, so one that has to grow off its culvert is said to have no room. Near paving or a
   building, it may be grown past a smaller size at which its bank still had room.
 - All that the page shows and does, and how it reads a typed number. Page tests read back its
-  figures, lists, verdict and drawing. The owner's cases are in site/src/permits.tests, surveys.tests
-  and ticks.tests.
+  figures, lists, verdict and drawing. The owner's cases are in site/src/permits.tests, surveys.tests,
+  ticks.tests and opening.tests, in panels/corners.tests and turns.tests, and in test/old_plans.mjs.
 
 Printing was checked by eye. The site reaches 2 km each way from its origin. An edit to the example
 took one frame, and an edit to a plan of 220 overlapping shapes took from a tenth of a second to
@@ -324,8 +350,9 @@ two thirds, the longer when they're crowded and all slant.
 |-|-|
 | rules/ | Plain functions, with the claims. assessment.stet and review.stet tie the steps together, so start there. geojson.stet, importing.stet and exporting.stet take shapes in and out. |
 | rules/proofs/ | Lemmas, which a reader of the rules can skip. |
-| state/ | The saved plan and its history, the camera, the tools and the pointer. |
+| state/ | The saved plan, its history and the room to store it, the camera, the tools and the pointer. |
 | map/, panels/, sheet.stet | The views. report.stet has the words that they share. |
+| opening.stet | Opens another plan, and asks what has to be asked first. |
 | exchange.stet, import_dialog.stet | Import and Export, whose words are in import_words.stet. |
 
 It uses Stet's look, icons, data_table, gestures, undo, uploads, and the widgets for dialogs, menus,

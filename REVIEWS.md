@@ -1,5 +1,8 @@
 # Reviews
 
+Both bugs below are mended, and the owner has answered every question. README.md has today's rules,
+and gives what was left as it is under Limits.
+
 ## 2027-01-09, at cf69b9c
 
 A rectangle is its East and South, then width × depth. The site is the ticket's: West at 0, 0,
