@@ -31,7 +31,8 @@ ditch beside it, and drag the workshop out of the mowing strip, and the plan pas
 - **A corner that areas share** is dragged in all of them. A typed corner takes along only the corners
   that were at its point when it was chosen, by selecting its area or in Corner, and that no other edit
   has parted from it since. Adding or removing a corner chooses anew, unless the chosen one is still
-  where it was typed. An area that it would flatten keeps the corner where it was when chosen.
+  where it was typed. Another area that it would flatten keeps the corner where it was when chosen,
+  and a number that would flatten the corner's own shape is refused.
 - **Existing site** has the water level areas and what's there today. **New** starts a blank site.
   Its menu also has the last ten plans that New, Open or an import replaced, as far as they fit.
 - **When the browser's storage is full** (it holds about 5 MB), the open plan comes first, and then the
