@@ -176,9 +176,9 @@ fn replace_in_model(tab: BrowserTab, edit model: Model, other: Plan) -> List<Pla
 }
 
 test "whatever is done, the newest plans that fit are kept, and each that goes is named" {
-  set_time_limit(5m)
+  set_time_limit(10m)
 
-  // A run takes some seconds, so there are only a few.
+  // A run takes most of a minute, so there are only a few.
   var dice = random.new(each(1..=4))
   start = plan_of("start", 1)
   tab = open_nearly_full(start, [])

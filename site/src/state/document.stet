@@ -78,8 +78,8 @@ fn forget_presses() {
   if @presses.value is not none { @presses.set(none) }
 }
 
-// If a save has failed, this saves again with as many replaced plans as fit. Stet's slots may take a
-// little of the room for themselves as they save, so that can take two tries.
+// If a save has failed, this saves again with as many replaced plans as fit. Stet's slots may take
+// a little of the room for themselves as they save, so that can take two tries.
 fn make_room(open: Plan) {
   for _ in 0..2 {
     if not (@store.has_failed or @shelf.has_failed) { return }
@@ -139,8 +139,8 @@ fn Fit.of(open: Plan, plans: [Plan]) -> Fit {
 
 // The open plan comes first, and then the replaced ones, newest first.
 fn save_with(open: Plan, plans: List<Plan>, fit: Fit) {
-  // Nothing is dropped for a plan that can't be saved anyway. A slot that fails to save says so, and
-  // holds its value for the next try.
+  // Nothing is dropped for a plan that can't be saved anyway. A slot that fails to save says so,
+  // and holds its value for the next try.
   count = if fit.is_saved { fit.count } else { min(plans.size, keeping.most_replaced) }
   kept: List<Plan> = copy plans[..count]
 
