@@ -3,11 +3,22 @@ import json
 import test_tabs { BrowserTab, css, open_blank_tab, wait }
 import ./rules/files
 import ./rules/plan { Plan }
-import ./rules/sites { Sketch }
+import ./rules/sites { Sketch, placed }
 
 // Opens two areas of 100 by 100 m, "Water level area 0" and 1, with a ditch at y = 10 to 14 in
 // each.
 pub fn open_polder(sketches: [Sketch]) -> BrowserTab { open_plan(sites.polder(sketches)) }
+
+// The same areas, with one ditch, which runs this far east from the west edge. The sketches get the
+// ids from 3 on.
+pub fn open_site(sketches: [Sketch], ditch_length: F64 = 95.0) -> BrowserTab {
+  existing = [
+    placed(:area, 0.0, 0.0, 100.0, 100.0),
+    placed(:area, 100.0, 0.0, 100.0, 100.0),
+    placed(:existing_ditch, 0.0, 10.0, ditch_length, 4.0),
+  ]
+  open_plan(sites.site(existing + sketches))
+}
 
 pub fn open_plan(plan: Plan, language: Str = "en") -> BrowserTab {
   tab = open_blank_tab()
@@ -62,6 +73,11 @@ pub fn enter(tab: BrowserTab, field: Str, text: Str) {
   tab.press("enter")
 }
 
+pub fn choose_new(tab: BrowserTab, item: Str) {
+  tab.click("New")
+  tab.click(item)
+}
+
 pub fn choose_file(tab: BrowserTab, text: Str) {
   tab.add_file("plan.json", "application/json", text.bytes)
   tab.type(css("input[accept^='.json']"), "plan.json")
@@ -81,9 +97,44 @@ pub fn import_as(tab: BrowserTab, way: Str, features: [Text]) {
   tab.click(css(".import .primary"))
 }
 
-// The owner's survey, imported as a new plan.
+// A survey of two areas and a ditch, imported as a new plan.
 pub fn open_surveyed() -> BrowserTab {
   tab = open_polder([])
   import_as(tab, "New plan", files.survey())
   tab
+}
+
+// What the balance sheet says. The lines are those of every area, without their totals.
+pub data Sheet { origin: List<Text>, lines: List<Text>, outcomes: List<Text>, findings: List<Text> }
+
+pub fn Sheet.problems(self) -> List<Text> {
+  @findings.filter(it => it.starts_with("Problem: ")).map(it => it.replace("Problem: ", ""))
+}
+
+pub fn Sheet.advice(self) -> List<Text> { @findings.filter(it => it.starts_with("Advice: ")) }
+
+fn read_sheet(tab: BrowserTab) -> Sheet {
+  tab.click("Balance sheet")
+  Sheet {
+    origin: tab.texts(css(".origin")),
+    lines: tab.texts(css(".ledger tbody tr")).filter(row => not row.starts_with("Total")),
+    outcomes: tab.texts(css(".ledger .badge")),
+    findings: tab.texts(css(".sheet-findings li")),
+  }
+}
+
+// The map is showing again when this returns.
+pub fn sheet_of(tab: BrowserTab) -> Sheet {
+  sheet = read_sheet(tab)
+  tab.click("Back to the map")
+  sheet
+}
+
+// The sheet for a proposal on `open_site`'s site, whose verdict has to agree with its findings.
+pub fn sheet_for(sketches: [Sketch], ditch_length: F64 = 95.0) -> Sheet {
+  tab = open_site(sketches, ditch_length: ditch_length)
+  sheet = read_sheet(tab)
+  expect tab.is_visible("The plan meets the board's rules") == sheet.problems().is_empty()
+
+  sheet
 }

@@ -3,7 +3,7 @@
 import json
 import random
 import test_tabs { BrowserTab, css, open_blank_tab }
-import ./helpers { choose_file, enter, saved_plan }
+import ./helpers { choose_file, choose_new, enter, saved_plan }
 import ./rules/files
 import ./rules/plan { Plan }
 
@@ -53,8 +53,7 @@ test "an edit, and then the plan that New replaces, push out the oldest plans" {
   expect warnings(tab) == "To make room, “{first.title}” is no longer kept under New."
 
   tab.reload()
-  tab.click("New")
-  tab.click("Blank site, same rules")
+  choose_new(tab, "Blank site, same rules")
   expect saved_plan(tab).title == "New plan" and saved_shelf(tab) == [edited, third]
   expect warnings(tab) == "To make room, “{second.title}” is no longer kept under New."
 }
@@ -100,8 +99,7 @@ test "a browser that refuses every save drops nothing, and asks before a plan is
   choose_file(tab, json.encode(plan_of("mine", 1)))
   tab.set_storage_full(true)
   enter(tab, "Plan title", "mine, edited")
-  tab.click("New")
-  tab.click("Blank site, same rules")
+  choose_new(tab, "Blank site, same rules")
   expect tab.is_visible("“mine, edited” can't be kept") and warnings(tab) == ""
   expect saved_shelf(tab) == [plan_of("older", 3)]
 }
@@ -153,8 +151,7 @@ fn take_step(tab: BrowserTab, edit model: Model, step: Step, fresh: Plan) -> Lis
     }
     :go_back => {
       earlier = copy model.replaced.last_where(plan => plan != before) else return []
-      tab.click("New")
-      tab.click("Back to “{earlier.title}”, 0 shapes")
+      choose_new(tab, "Back to “{earlier.title}”, 0 shapes")
       replace_in_model(tab, edit model, earlier)
     }
   }

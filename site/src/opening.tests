@@ -1,17 +1,12 @@
 // Opening a plan whose rules aren't the board's.
 import json
 import test_tabs { BrowserTab, css, open_tab }
-import ./helpers { choose_file, enter, import_as, open_plan, outcomes, saved_plan }
+import ./helpers { choose_file, choose_new, enter, import_as, open_plan, outcomes, saved_plan }
 import ./rules/files
 import ./rules/plan { Levels, Plan, Rules, Shape }
 import ./rules/sites
 
 with test_tabs
-
-fn choose_new(tab: BrowserTab, item: Str) {
-  tab.click("New")
-  tab.click(item)
-}
 
 fn listed(tab: BrowserTab) -> List<Text> { tab.texts(css("dialog tbody tr")) }
 

@@ -1,36 +1,10 @@
 // The owner's own cases, read back from the balance sheet. The first area is the west one.
-import test_tabs { css }
-import ./helpers { open_plan }
+import test_tabs
+import ./helpers { Sheet, sheet_for }
 import ./rules/plan { Kind }
 import ./rules/sites { Sketch, box, placed }
 
 with test_tabs
-
-data Sheet { lines: List<Text>, outcomes: List<Text>, problems: List<Text>, advice: List<Text> }
-
-// The sketches get the ids from 3 on.
-fn sheet_for(sketches: [Sketch], ditch_length: F64 = 95.0) -> Sheet {
-  tab = open_plan(
-    sites.site(
-      [
-        placed(:area, 0.0, 0.0, 100.0, 100.0),
-        placed(:area, 100.0, 0.0, 100.0, 100.0),
-        placed(:existing_ditch, 0.0, 10.0, ditch_length, 4.0),
-      ] + sketches
-    )
-  )
-  tab.click("Balance sheet")
-  found = tab.texts(css(".sheet-findings li"))
-  problems = found.filter(it => it.starts_with("Problem: ")).map(it => it.replace("Problem: ", ""))
-  expect tab.is_visible("The plan meets the board's rules") == problems.is_empty()
-
-  Sheet {
-    lines: tab.texts(css(".ledger tbody tr")).filter(line => not line.starts_with("Total")),
-    outcomes: tab.texts(css(".ledger .badge")),
-    problems,
-    advice: found.filter(it => it.starts_with("Advice: ")),
-  }
-}
 
 fn pond() -> Sketch { placed(:pond, 20.0, 40.0, 20.0, 20.0) }
 fn culvert() -> Sketch { box(:culvert, 30, 50, 30, 12) }
@@ -42,7 +16,8 @@ test "a building counts as a roof and in a strip, whether the paving is over it 
   sheet = sheet_for([pond(), culvert(), lower, upper])
   expect sheet.lines[..2] == ["New roofs 200.0 m² × 15.0% 30.0", "New paving 600.0 m² × 10.0% 60.0"]
   expect sheet.outcomes[0] == "346.0 m² to spare"
-  expect sheet.problems == ["{name} leaves 0.8 m of the 5.0 m mowing strip along Existing ditch 2."]
+  expect sheet.problems()
+    == ["{name} leaves 0.8 m of the 5.0 m mowing strip along Existing ditch 2."]
 }
 
 test "a pond earns nothing through 24.5 m² of water, and all its credit through 25 m²" {
@@ -61,7 +36,7 @@ test "a pond earns nothing through a centimeter of the next area's ditch" {
   sheet = sheet_for([placed(:pond, 100.0, 10.0, 20.0, 20.0)], ditch_length: 100.01)
   expect sheet.lines
     == ["Banks lost 4.0 m × 1.5 × 0.30 m ÷ 2 0.9", "Isolated water 400.0 m², earns no credit 0.0"]
-  expect sheet.problems == [
+  expect sheet.problems() == [
     "Water level area 1 needs 0.9 m² more open water.",
     "Pond 3 joins two water levels, so a dam is needed.",
   ]
@@ -74,10 +49,10 @@ test "a new ditch between two levels is credited, but only passes with a dam" {
   ditches = [east_ditch(), placed(:ditch, 95.0, 10.0, 10.0, 4.0)]
   open = sheet_for(ditches)
   expect open.outcomes == ["23.6 m² to spare", "23.6 m² to spare"]
-  expect open.problems == ["New ditch 4 joins two water levels, so a dam is needed."]
+  expect open.problems() == ["New ditch 4 joins two water levels, so a dam is needed."]
 
   dammed = sheet_for(ditches + [placed(:fill, 97.0, 9.0, 6.0, 6.0)])
-  expect dammed.outcomes == ["10.7 m² to spare", "10.7 m² to spare"] and dammed.problems == []
+  expect dammed.outcomes == ["10.7 m² to spare", "10.7 m² to spare"] and dammed.problems() == []
 }
 
 test "new water fails across a boundary, through an old culvert, and onto an outside ditch" {
@@ -87,16 +62,16 @@ test "new water fails across a boundary, through an old culvert, and onto an out
     ([outside_ditch(), placed(:ditch, 0.0, 50.0, 20.0, 4.0)], "New ditch 4"),
   ]
   (sketches, name) = cases[each(0..3)]
-  expect sheet_for(sketches).problems == ["{name} joins two water levels, so a dam is needed."]
+  expect sheet_for(sketches).problems() == ["{name} joins two water levels, so a dam is needed."]
 }
 
 test "a ditch outside every area has the bank of the building's area" {
   beside = [outside_ditch(), pond(), culvert()]
-  expect sheet_for(beside + [placed(:building, 5.0, 70.0, 10.0, 10.0)]).problems
+  expect sheet_for(beside + [placed(:building, 5.0, 70.0, 10.0, 10.0)]).problems()
     == ["Building 6 leaves 3.8 m of the 5.0 m mowing strip along Existing ditch 3."]
 
   clear = sheet_for(beside + [placed(:building, 6.2, 70.0, 10.0, 10.0)])
-  expect clear.outcomes[0] == "421.0 m² to spare" and clear.problems == []
+  expect clear.outcomes[0] == "421.0 m² to spare" and clear.problems() == []
 }
 
 test "a pond along a ditch has a strip of its own" {
@@ -104,9 +79,10 @@ test "a pond along a ditch has a strip of its own" {
   sheet =
     sheet_for([placed(:pond, 10.0, 14.0, 60.0, 7.0), placed(:building, 20.0, south, 20.0, 10.0)])
   if left is some(width) {
-    expect sheet.problems == ["Building 4 leaves {width} m of the 5.0 m mowing strip along Pond 3."]
+    expect sheet.problems()
+      == ["Building 4 leaves {width} m of the 5.0 m mowing strip along Pond 3."]
   } else {
-    expect sheet.outcomes[0] == "409.8 m² to spare" and sheet.problems == []
+    expect sheet.outcomes[0] == "409.8 m² to spare" and sheet.problems() == []
   }
 }
 
@@ -139,6 +115,11 @@ fn overshot_to(end: F64, sketches: [Sketch]) -> Sheet {
   sheet_for([placed(:existing_ditch, 120.0, 10.0, 80.0, 4.0)] + sketches, ditch_length: end)
 }
 
+// The same sheet, but for the one problem that this shape needs a dam.
+fn with_dam_needed(sheet: Sheet, name: Str) -> Sheet {
+  Sheet { ..sheet, findings: needs_a_dam(name).map(it => "Problem: {it}") + sheet.advice() }
+}
+
 fn east_pond() -> List<Sketch> {
   [placed(:pond, 120.0, 40.0, 20.0, 20.0), box(:culvert, 130, 50, 130, 12)]
 }
@@ -146,22 +127,21 @@ fn east_pond() -> List<Sketch> {
 test "12 m² of the next area's ditch is no weir for a culvert, and 25 m² is" {
   set_time_limit(120s)
   apart = overshot_to(103.0, east_pond())
-  expect apart.outcomes[1] == "436.0 m² to spare" and apart.problems == []
+  expect apart.outcomes[1] == "436.0 m² to spare" and apart.problems() == []
 
   (kind, name) = each((Kind.culvert, "Culvert 6"), (:existing_culvert, "Pond 4"))
   joined = east_pond() + [box(kind, 125, 45, 101, 12)]
-  expect overshot_to(103.0, joined)
-    == Sheet { ..apart, problems: ["{name} joins two water levels, so a dam is needed."] }
+  expect overshot_to(103.0, joined) == with_dam_needed(apart, name)
 
   weir = overshot_to(106.25, joined)
-  expect weir.problems == []
-    and weir.advice == [
+  expect weir.problems() == []
+    and weir.advice() == [
       "Advice: Existing ditch 2 crosses a boundary. Each part counts as its own area's water, as if a weir stood there.",
     ]
 }
 
 test "a culvert from an existing ditch to that 12 m² fails by itself" {
-  expect overshot_to(103.0, [box(:culvert, 125, 12, 101, 12)]).problems
+  expect overshot_to(103.0, [box(:culvert, 125, 12, 101, 12)]).problems()
     == ["Culvert 4 joins two water levels, so a dam is needed."]
 }
 
@@ -198,7 +178,7 @@ test "permeable paving still fills a ditch, and a green building still blocks it
       "Banks lost 24.0 m × 1.5 × 0.30 m ÷ 2 5.4",
     ]
 
-  expect sheet_for([placed(:building, 20.0, 18.0, 10.0, 10.0).ticked()]).problems == [
+  expect sheet_for([placed(:building, 20.0, 18.0, 10.0, 10.0).ticked()]).problems() == [
     "Water level area 0 needs 7.5 m² more open water.",
     "Building 3 leaves 2.8 m of the 5.0 m mowing strip along Existing ditch 2.",
   ]
@@ -215,8 +195,8 @@ fn needs_a_dam(name: Str) -> List<Text> { ["{name} joins two water levels, so a 
 
 test "12 m² that an existing culvert joins to the next area is no weir, for a ditch or a culvert" {
   dug = piped_to_a_pool(3.0, [placed(:ditch, 105.0, 10.0, 15.0, 4.0)])
-  expect dug.outcomes[1] == "71.7 m² to spare" and dug.problems == needs_a_dam("New ditch 6")
-  expect piped_to_a_pool(3.0, [box(:culvert, 104, 12, 125, 12)]).problems
+  expect dug.outcomes[1] == "71.7 m² to spare" and dug.problems() == needs_a_dam("New ditch 6")
+  expect piped_to_a_pool(3.0, [box(:culvert, 104, 12, 125, 12)]).problems()
     == needs_a_dam("Culvert 6")
 }
 
@@ -224,10 +204,10 @@ test "a dam in that pool parts the levels, and so does a pool of 25 m²" {
   dammed = piped_to_a_pool(3.0, [
     placed(:ditch, 105.0, 10.0, 15.0, 4.0), placed(:fill, 104.0, 10.0, 0.5, 4.0),
   ])
-  expect dammed.outcomes[1] == "71.2 m² to spare" and dammed.problems == []
+  expect dammed.outcomes[1] == "71.2 m² to spare" and dammed.problems() == []
 
   large = piped_to_a_pool(6.25, [placed(:ditch, 108.25, 10.0, 11.75, 4.0)])
-  expect large.outcomes[1] == "55.7 m² to spare" and large.problems == []
+  expect large.outcomes[1] == "55.7 m² to spare" and large.problems() == []
 }
 
 test "a pond needs a dam beside a puddle that an existing culvert joins to the next area" {
@@ -237,16 +217,16 @@ test "a pond needs a dam beside a puddle that an existing culvert joins to the n
     placed(:pond, 114.0, 36.0, 20.0, 20.0),
     box(:culvert, 130, 50, 130, 12),
   ])
-  expect sheet.outcomes[1] == "433.3 m² to spare" and sheet.problems == needs_a_dam("Pond 6")
+  expect sheet.outcomes[1] == "433.3 m² to spare" and sheet.problems() == needs_a_dam("Pond 6")
 }
 
 test "a dam on the boundary parts nothing if an existing culvert leads through it" {
   drawn = [placed(:fill, 100.0, 10.0, 2.0, 4.0), placed(:ditch, 105.0, 10.0, 15.0, 4.0)]
   dammed = overshot_to(105.0, drawn)
-  expect dammed.outcomes[1] == "63.7 m² to spare" and dammed.problems == []
-  expect dammed.advice.size == 1
+  expect dammed.outcomes[1] == "63.7 m² to spare" and dammed.problems() == []
+  expect dammed.advice().size == 1
   expect overshot_to(105.0, drawn + [box(:existing_culvert, 98, 12, 104, 12)])
-    == Sheet { ..dammed, problems: needs_a_dam("New ditch 5") }
+    == with_dam_needed(dammed, "New ditch 5")
 }
 
 // Two ditches run out of the areas to the north, and a culvert joins them this far south.
@@ -262,7 +242,7 @@ test "a new culvert fails outside the areas, and on their edge unless it stays b
   problems: List<Text> = [
     "Culvert 5 could join two water levels, since its ends aren't both in one area's water.",
   ]
-  expect piped_across(150, -5).problems == problems
-  expect piped_across(150, 0).problems == problems
-  expect piped_across(70, 0).problems == []
+  expect piped_across(150, -5).problems() == problems
+  expect piped_across(150, 0).problems() == problems
+  expect piped_across(70, 0).problems() == []
 }

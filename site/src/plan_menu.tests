@@ -1,5 +1,5 @@
 import test_tabs { css, open_blank_tab, open_tab, wait }
-import ./helpers { choose_file, drag, enter, open_polder, outcomes, saved_plan }
+import ./helpers { choose_file, choose_new, drag, enter, open_polder, outcomes, saved_plan }
 import ./rules/sites { box }
 
 with test_tabs
@@ -8,8 +8,7 @@ test "a blank site keeps the board's rules, and Undo brings back the plan" {
   tab = open_polder([box(:building, 20, 50, 60, 60)])
   tab.click("Rules")
   enter(tab, "Roofs (%)", "20")
-  tab.click("New")
-  tab.click("Blank site, same rules")
+  choose_new(tab, "Blank site, same rules")
   expect outcomes(tab) == ["In balance"] and saved_plan(tab).rules.roof_ratio == 20
   tab.click("Undo")
   expect outcomes(tab) == ["80.0 m² short", "In balance"]
@@ -23,8 +22,7 @@ test "a plan that's downloaded opens again as it was" {
   [file] = tab.downloads() else panic("one file is downloaded")
   expect file.name == "Permit 27-014.json"
 
-  tab.click("New")
-  tab.click("Blank site, same rules")
+  choose_new(tab, "Blank site, same rules")
   choose_file(tab, file.text())
   expect saved_plan(tab) == before
 }
@@ -65,11 +63,9 @@ test "work can go on, with a warning, when the browser's storage is full" {
 
 test "a plan that New replaced can be had back after a reload" {
   tab = open_polder([box(:building, 20, 50, 60, 60)])
-  tab.click("New")
-  tab.click("The example")
+  choose_new(tab, "The example")
   tab.reload()
-  tab.click("New")
-  tab.click("Back to “Test”, 5 shapes")
+  choose_new(tab, "Back to “Test”, 5 shapes")
   expect outcomes(tab) == ["60.0 m² short", "In balance"]
 }
 
@@ -85,15 +81,13 @@ test "however plans are replaced, another tab can get each of them back" {
     if way == :file {
       choose_file(tab, json.encode(sites.polder([])))
     } else {
-      tab.click("New")
-      tab.click(if way == :blank { "Blank site, same rules" } else { "The example" })
+      choose_new(tab, if way == :blank { "Blank site, same rules" } else { "The example" })
     }
   }
 
   other = open_tab("/")
   for wanted in made + made {
-    other.click("New")
-    other.click("Back to “{wanted.title}”, {wanted.shapes.size.with_noun("shape", "shapes")}")
+    choose_new(other, "Back to “{wanted.title}”, {wanted.shapes.size.with_noun("shape", "shapes")}")
     expect saved_plan(other) == wanted
   }
 }

@@ -1,25 +1,13 @@
 // The owner's own cases for import and export, read back from the page.
 import json
-import test_tabs { BrowserTab, css, open_tab, wait }
-import ./helpers { choose_import, click_at, enter, import_as, open_surveyed, outcomes, saved_plan }
+import test_tabs { BrowserTab, css, open_tab }
+import ./helpers {
+  Sheet, choose_import, choose_new, click_at, enter, import_as, open_surveyed, outcomes, saved_plan,
+  sheet_of,
+}
 import ./rules/files { block, building, collection, drawing, line, polygon, rectangle, survey }
 
 with test_tabs
-
-data Sheet { origin: List<Text>, lines: List<Text>, outcomes: List<Text>, findings: List<Text> }
-
-fn sheet_of(tab: BrowserTab) -> Sheet {
-  tab.click("Balance sheet")
-  sheet = Sheet {
-    origin: tab.texts(css(".origin")),
-    lines: tab.texts(css(".ledger tbody tr")).filter(row => not row.starts_with("Total")),
-    outcomes: tab.texts(css(".ledger .badge")),
-    findings: tab.texts(css(".sheet-findings li")),
-  }
-
-  tab.click("Back to the map")
-  sheet
-}
 
 const origin: List<Text> = ["The origin, East 0, South 0, is at RD 120100, 450050."]
 
@@ -65,11 +53,8 @@ test "the drawing lines up with the survey after a reload, and after Download an
   expect sheet_of(tab) == with_the_drawing
 
   tab.click("Download")
-  tab.click("New")
-  tab.click("The example")
-  tab.add_file("plan.json", "application/json", tab.downloads()[0].text().bytes)
-  tab.type(css("input[accept^='.json']"), "plan.json")
-  wait(1s)
+  choose_new(tab, "The example")
+  helpers.choose_file(tab, tab.downloads()[0].text())
   expect sheet_of(tab) == with_the_drawing
 }
 
@@ -260,8 +245,7 @@ test "an export has every shape in RD, and makes the same plan again" {
     files.in_rd(rectangle(70.0, 30.0, 10.0, 10.0).reversed()),
   ]
 
-  tab.click("New")
-  tab.click("The example")
+  choose_new(tab, "The example")
   choose_import(tab, file.text())
   tab.click("New plan")
   tab.click("Import 6 shapes")

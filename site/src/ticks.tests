@@ -1,25 +1,12 @@
 // The owner's own cases for ticking green roofs and permeable paving, read back from the page.
 // Those that only need the sheet are in permits.tests.
 import test_tabs { BrowserTab, css, open_blank_tab }
-import ./helpers { choose_import, enter, import_as, open_plan, open_surveyed, outcomes }
+import ./helpers { choose_import, enter, import_as, open_site, open_surveyed, outcomes }
 import ./rules/files
 import ./rules/plan { Kind }
-import ./rules/sites { Sketch, box, placed }
+import ./rules/sites { box, placed }
 
 with test_tabs
-
-// The sketches get the ids from 3 on.
-fn open_site(sketches: [Sketch]) -> BrowserTab {
-  open_plan(
-    sites.site(
-      [
-        placed(:area, 0.0, 0.0, 100.0, 100.0),
-        placed(:area, 100.0, 0.0, 100.0, 100.0),
-        placed(:existing_ditch, 0.0, 10.0, 95.0, 4.0),
-      ] + sketches
-    )
-  )
-}
 
 fn open_west(tab: BrowserTab) { tab.click(css(".account.short summary")) }
 fn lines(tab: BrowserTab) -> List<Text> { tab.texts(css(".account[open] .working div")) }

@@ -8,7 +8,7 @@ import ../rules/sites { Sketch, placed }
 with test_tabs
 
 // The sketches get the ids from 2 on.
-fn open_site(sketches: [Sketch]) -> BrowserTab {
+fn open_one_area(sketches: [Sketch]) -> BrowserTab {
   site = [placed(:area, 0.0, 0.0, 200.0, 140.0), placed(:existing_ditch, 30.0, 0.0, 4.0, 140.0)]
   open_plan(sites.site(site + sketches))
 }
@@ -19,7 +19,7 @@ fn banks(tab: BrowserTab) -> List<Text> {
 
 test "half a turn lays a rectangular pond on the same ground" {
   set_time_limit(120s)
-  tab = open_site([placed(:pond, 34.0, 40.0, 52.0, 41.0)])
+  tab = open_one_area([placed(:pond, 34.0, 40.0, 52.0, 41.0)])
   tab.click(css(".account summary"))
   before = banks(tab)
   expect before == ["Banks lost 41.0 m × 1.5 × 0.30 m ÷ 2 9.3 owed"]
@@ -31,7 +31,7 @@ test "half a turn lays a rectangular pond on the same ground" {
 }
 
 test "Turn left and then Turn right leave a shortfall as it was" {
-  tab = open_site([
+  tab = open_one_area([
     placed(:ditch, 20.0, 40.0, 90.0, 5.0),
     placed(:building, 60.0, 70.0, 80.0, 43.0),
   ])
@@ -43,7 +43,7 @@ test "Turn left and then Turn right leave a shortfall as it was" {
 }
 
 test "presses after another edit turn the shape from where that left it" {
-  tab = open_site([placed(:pond, 34.0, 40.0, 52.0, 41.0)])
+  tab = open_one_area([placed(:pond, 34.0, 40.0, 52.0, 41.0)])
   tab.click("Pond 2")
   tab.click("Turn left")
   helpers.enter(tab, "East (m)", "100")
@@ -55,7 +55,7 @@ test "presses after another edit turn the shape from where that left it" {
 }
 
 test "presses add up even where a shape is too large to lie at their angle" {
-  tab = open_site([placed(:paving, -1850.0, -1800.0, 3700.0, 3600.0)])
+  tab = open_one_area([placed(:paving, -1850.0, -1800.0, 3700.0, 3600.0)])
   before = saved_plan(tab)
   tab.click("Paving 2")
   for button in ["Turn left", "Turn right"] {
@@ -110,7 +110,7 @@ test "any presses put a shape where one turn by their total would, and none exac
     points[i] = (points[i].0 + 10.0 * dice.float(), points[i].1 + 10.0 * dice.float())
   }
 
-  tab = open_site([sites.polygon(:pond, points).with_hole(80.001, 60.0, 9.999, 7.3)])
+  tab = open_one_area([sites.polygon(:pond, points).with_hole(80.001, 60.0, 9.999, 7.3)])
   original = saved_plan(tab).shapes[2]
   tab.click("Pond 2")
 

@@ -1,9 +1,8 @@
-import ./sites { Sketch, site }
+import ./sites { Sketch, at, site }
 
 type Step = Int where 0 <= it <= 2
 type Spot = (Step, Step)
 
-fn at(x: Int, y: Int) -> Point { Point.in_meters(F64(x), F64(y)) }
 fn at_spot(spot: Spot) -> Point { at(10 * spot.0, 10 * spot.1) }
 
 // The plan after the first corner of its first shape is chosen, and typed to each point in turn.

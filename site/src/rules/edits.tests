@@ -1,6 +1,5 @@
-import ./sites { box, polder, site }
+import ./sites { at, box, polder, site }
 
-fn at(x: Int, y: Int) -> Point { Point.in_meters(F64(x), F64(y)) }
 fn shed() -> Shape { site([box(:building, 10, 20, 30, 30)]).shapes[0] }
 
 test "a new shape gets an id and a name of its own" {

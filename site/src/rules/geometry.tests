@@ -1,4 +1,4 @@
-fn at(x: Int, y: Int) -> Point { Point.in_meters(F64(x), F64(y)) }
+import ./sites { at }
 
 fn line(x1: Int, y1: Int, x2: Int, y2: Int) -> Segment {
   Segment { from: at(x1, y1), to: at(x2, y2) }

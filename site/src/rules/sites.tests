@@ -15,13 +15,15 @@ pub fn Sketch.with_hole(self, left: F64, top: F64, width: F64, depth: F64) -> Sk
   Sketch { ..self, holes: @holes + [placed(@kind, left, top, width, depth).corners] }
 }
 
+pub fn at(x: Int, y: Int) -> Point { Point.in_meters(F64(x), F64(y)) }
+
 pub fn polygon(kind: Kind, points: [(F64, F64)]) -> Sketch {
   Sketch { kind, corners: points.map(((x, y)) => Point.in_meters(x, y)) }
 }
 
 // A rectangle between two corners, or for a culvert, a pipe between them.
 pub fn box(kind: Kind, left: Int, top: Int, right: Int, bottom: Int) -> Sketch {
-  (from, to) = (Point.in_meters(F64(left), F64(top)), Point.in_meters(F64(right), F64(bottom)))
+  (from, to) = (at(left, top), at(right, bottom))
   Sketch {
     kind,
     corners: if kind.is_culvert() { [from, to] } else { geometry.rectangle(from, to) },
