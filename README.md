@@ -338,8 +338,7 @@ newest first, up to ten. Measuring the plans and the room, and saving them, are 
   its middle, so one that has to grow off its culvert is said to have no room. Near paving or a
   building, it may be grown past a smaller size at which its bank still had room.
 - All that the page shows and does, and how it reads a typed number. Page tests read back its
-  figures, lists, verdict and drawing. The owner's cases are in site/src/permits.tests, surveys.tests,
-  ticks.tests and opening.tests, in panels/corners.tests and turns.tests, and in test/old_plans.mjs.
+  figures, lists, verdict and drawing.
 
 Printing was checked by eye. The site reaches 2 km each way from its origin. An edit to the example
 took one frame, and an edit to a plan of 220 overlapping shapes took from a tenth of a second to

@@ -1,5 +1,5 @@
 #!/usr/bin/env node
-// The owner's case of ten large surveys, which are more than the browser can store.
+// Imports ten large surveys, which are more than the browser can store, and checks what's kept.
 import assert from 'node:assert/strict'
 import { choose, click, inPage, load, texts, timed, withPage } from './shared/page.mjs'
 

@@ -1,5 +1,5 @@
-// What's kept when the browser's storage runs out. test/old_plans.mjs has the owner's case at its
-// full size.
+// What's kept when the browser's storage runs out. test/old_plans.mjs tries it with ten large
+// surveys.
 import json
 import random
 import test_tabs { BrowserTab, css, open_blank_tab }
@@ -108,8 +108,8 @@ fn fit(open: Plan, replaced: [Plan]) -> Bool {
   ([open] + replaced).sum(plan => json.encode(plan).utf16_size()) <= 8 * block
 }
 
-// What the ticket's words say that the browser holds. `open` differs from `saved` while it's too
-// large, and until then no plan is dropped.
+// What the browser should hold: the open plan first, and then the replaced ones, newest first.
+// `open` differs from `saved` while it's too large, and until it fits no plan is dropped.
 data Model { open: Plan, saved: Plan, replaced: List<Plan> = [] }
 
 // Returns the plans that go.

@@ -1,4 +1,4 @@
-// The sample survey and drawing, which are as large as the owner expects.
+// The sample survey and drawing, which are as large as a real permit's.
 import test_tabs { BrowserTab, css, open_tab }
 import ./helpers { choose_import, open_plan, outcomes, saved_plan }
 import ./rules/sites { box }

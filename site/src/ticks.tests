@@ -1,7 +1,6 @@
-// The owner's own cases for ticking green roofs and permeable paving, read back from the page.
-// Those that only need the sheet are in permits.tests.
+// Green roofs and permeable paving, read back from the page.
 import test_tabs { BrowserTab, css, open_blank_tab }
-import ./helpers { choose_import, enter, import_as, open_site, open_surveyed, outcomes }
+import ./helpers { choose_import, enter, import_as, open_site, open_surveyed, outcomes, sheet_for }
 import ./rules/files
 import ./rules/plan { Kind }
 import ./rules/sites { box, placed }
@@ -103,6 +102,45 @@ test "the sheet has the ratios that were entered, and says what a ticked shape c
     css(".method"),
     "12.0% of green roofs, 10.0% of new paving, 3.0% of permeable paving",
   )
+}
+
+test "each square meter goes on the line of the building over it, or else of the top paving" {
+  drawn = [
+    placed(:building, 25.0, 45.0, 10.0, 10.0).ticked(),
+    placed(:paving, 20.0, 40.0, 40.0, 20.0).ticked(),
+    placed(:paving, 50.0, 40.0, 20.0, 20.0),
+  ]
+  three = sheet_for(drawn)
+  expect three.outcomes[0] == "72.5 m² short"
+    and three.lines == [
+      "Green roofs 100.0 m² × 7.5% 7.5",
+      "New paving 400.0 m² × 10.0% 40.0",
+      "Permeable paving 500.0 m² × 5.0% 25.0",
+    ]
+
+  four = sheet_for(drawn + [placed(:building, 30.0, 45.0, 10.0, 10.0)])
+  expect four.outcomes[0] == "81.3 m² short"
+    and four.lines == [
+      "New roofs 100.0 m² × 15.0% 15.0",
+      "Green roofs 50.0 m² × 7.5% 3.8",
+      "New paving 400.0 m² × 10.0% 40.0",
+      "Permeable paving 450.0 m² × 5.0% 22.5",
+    ]
+}
+
+test "permeable paving still fills a ditch, and a green building still blocks its strip" {
+  paved = sheet_for([placed(:paving, 85.0, 10.0, 10.0, 4.0).ticked()])
+  expect paved.outcomes[0] == "47.4 m² short"
+    and paved.lines == [
+      "Permeable paving 40.0 m² × 5.0% 2.0",
+      "Water filled 40.0 m² × 100.0% 40.0",
+      "Banks lost 24.0 m × 1.5 × 0.30 m ÷ 2 5.4",
+    ]
+
+  expect sheet_for([placed(:building, 20.0, 18.0, 10.0, 10.0).ticked()]).problems() == [
+    "Water level area 0 needs 7.5 m² more open water.",
+    "Building 3 leaves 2.8 m of the 5.0 m mowing strip along Existing ditch 2.",
+  ]
 }
 
 test "a pond is grown to meet what a green roof owes, and no more" {

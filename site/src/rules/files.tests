@@ -1,5 +1,4 @@
-// GeoJSON for the tests, as the owner's cases give it. Positions are in meters east and north of
-// RD 120000, 450000.
+// GeoJSON for the tests. Positions are in meters east and north of RD 120000, 450000.
 import json
 import ./rd { Place }
 
@@ -72,5 +71,17 @@ pub fn with_corners(count: Int) -> List<Text> {
   [
     polygon("Paving", [outline, rectangle(20.0, 15.0, 5.0, 5.0)]),
     line("Culvert", [(5.0, 88.0), (9.0, 88.0)]),
+  ]
+}
+
+// A pond with an island of this width, its culvert, and a building with a courtyard.
+pub fn with_holes(island: F64) -> List<Text> {
+  [
+    polygon("Pond", [rectangle(20.0, 30.0, 30.0, 30.0), rectangle(30.0, 40.0, island, island)]),
+    line("Culvert", [(25.0, 50.0), (25.0, 88.0)]),
+    polygon("Building", [
+      rectangle(60.0, 20.0, 30.0, 30.0),
+      rectangle(70.0, 30.0, 10.0, 10.0).reversed(),
+    ]),
   ]
 }

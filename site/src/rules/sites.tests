@@ -93,3 +93,8 @@ pub fn polder(sketches: [Sketch]) -> Plan {
     ] + sketches
   )
 }
+
+// A pond of 20 × 20 m in the west area, and the culvert that joins it to that area's ditch.
+pub fn piped_pond() -> List<Sketch> {
+  [placed(:pond, 20.0, 40.0, 20.0, 20.0), box(:culvert, 30, 50, 30, 12)]
+}

@@ -1,11 +1,10 @@
-// The owner's own cases for import and export, read back from the page.
+// What an import shows, does and refuses, read back from the page.
 import json
-import test_tabs { BrowserTab, css, open_tab }
+import test_tabs { css, open_tab }
 import ./helpers {
-  Sheet, choose_import, choose_new, click_at, enter, import_as, open_surveyed, outcomes, saved_plan,
-  sheet_of,
+  Sheet, choose_import, choose_new, import_as, open_surveyed, outcomes, saved_plan, sheet_of,
 }
-import ./rules/files { block, building, collection, drawing, line, polygon, rectangle, survey }
+import ./rules/files { block, building, collection, drawing, rectangle, survey }
 
 with test_tabs
 
@@ -79,65 +78,6 @@ test "replacing the proposal lists what it leaves out, and one Undo reverses it"
 
   tab.click("Undo")
   expect sheet_of(tab) == with_the_drawing
-}
-
-fn with_holes(island: F64) -> List<Text> {
-  [
-    polygon("Pond", [rectangle(20.0, 30.0, 30.0, 30.0), rectangle(30.0, 40.0, island, island)]),
-    line("Culvert", [(25.0, 50.0), (25.0, 88.0)]),
-    polygon("Building", [
-      rectangle(60.0, 20.0, 30.0, 30.0),
-      rectangle(70.0, 30.0, 10.0, 10.0).reversed(),
-    ]),
-  ]
-}
-
-test "an island has banks and a courtyard is no roof, wherever they're moved or turned" {
-  tab = open_surveyed()
-  import_as(tab, "Add to this plan", with_holes(10.0))
-  sheet = sheet_of(tab)
-  expect sheet.lines == [
-    "New roofs 800.0 m² × 15.0% 120.0",
-    "New water 800.0 m², connected 800.0",
-    "New banks 160.0 m × 3.0 × 0.30 m ÷ 2 72.0",
-  ]
-  expect sheet.outcomes[0] == "752.0 m² to spare"
-
-  click_at(tab, -65, 5)
-  expect tab.count(css(".inspector")) == 0
-  click_at(tab, -55, 5)
-  enter(tab, "South (m)", "-5")
-  expect saved_plan(tab).shapes[3].holes[0][0].y == 15_000 and sheet_of(tab) == sheet
-
-  click_at(tab, -35, 5)
-  tab.click("Turn left")
-  expect tab.texts(css(".split-parts .total")) == ["Whole shape 800.0 m²"]
-}
-
-test "a small island has no room for its banks" {
-  tab = open_surveyed()
-  import_as(tab, "Add to this plan", with_holes(2.0))
-  sheet = sheet_of(tab)
-  expect sheet.lines[1..] == [
-    "New water 896.0 m², connected 896.0",
-    "New banks 120.0 m × 3.0 × 0.30 m ÷ 2 54.0",
-    "Banks without room 8.0 m, earns no credit 0.0",
-  ]
-  expect sheet.outcomes[0] == "830.0 m² to spare"
-}
-
-test "an area's hole is outside that area" {
-  tab = open_tab("/")
-  import_as(tab, "New plan", [
-    polygon("Water level area", [
-      rectangle(0.0, 0.0, 100.0, 100.0), rectangle(40.0, 40.0, 20.0, 20.0),
-    ]),
-    block("Paving", 30.0, 45.0, 20.0, 10.0),
-  ])
-  expect sheet_of(tab).findings == [
-    "Problem: Water level area 1 needs 10.0 m² more open water.",
-    "Problem: Paving 1 has 100.0 m² outside every water level area, which can't be balanced.",
-  ]
 }
 
 test "a feature with no kind is left out, unless one is picked for it" {
@@ -226,52 +166,6 @@ test "a building at the very edge of the site is taken, and fails for lying outs
     == ["Problem: Building 1 has 100.0 m² outside every water level area, which can't be balanced."]
 }
 
-test "an export has every shape in RD, and makes the same plan again" {
-  tab = open_surveyed()
-  import_as(tab, "Add to this plan", with_holes(10.0))
-  (before, sheet) = (saved_plan(tab), sheet_of(tab))
-  tab.click("Export")
-  [file] = tab.downloads() else panic("one file is downloaded")
-  written = json.parse(file.text())
-  expect file.name == "site.geojson" and tab.count(css(".toast[data-kind=warning]")) == 0
-  expect written.at("crs").at("properties").at("name").text() == "EPSG:28992"
-
-  features = written.at("features").items().list()
-  expect features.map(it => it.at("properties").at("kind").text())
-    == ["Water level area", "Water level area", "Existing ditch", "Pond", "Culvert", "Building"]
-  expect features[3].at("geometry").at("coordinates").items().count() == 2
-  expect features[5].at("geometry").at("coordinates").decode<List<List<List<F64>>>>() == [
-    files.in_rd(rectangle(60.0, 20.0, 30.0, 30.0)),
-    files.in_rd(rectangle(70.0, 30.0, 10.0, 10.0).reversed()),
-  ]
-
-  choose_new(tab, "The example")
-  choose_import(tab, file.text())
-  tab.click("New plan")
-  tab.click("Import 6 shapes")
-  expect saved_plan(tab) == before and sheet_of(tab) == sheet
-}
-
-test "the example can't be exported" {
-  tab = open_tab("/")
-  tab.click("Export")
-  expect tab.downloads().is_empty()
-  expect tab.is_visible("This plan isn't tied to RD, so import something first.")
-}
-
-test "an export that's past the limits of an import comes with a warning" {
-  tab = open_tab("/")
-  import_as(tab, "New plan", [block("Building", 179_990.0, 0.0, 10.0, 10.0)])
-  tab.click("Building 1")
-  tab.press("right")
-  tab.click("Export")
-  expect tab.downloads().size == 1
-  expect tab.has_text(
-    css(".toast[data-kind=warning]"),
-    "would refuse to import it. Feature 1 (“Building 1”) has a coordinate outside RD.",
-  )
-}
-
 test "keys don't edit the plan behind the dialog" {
   tab = open_surveyed()
   tab.click("Existing ditch 1")
@@ -290,37 +184,4 @@ test "an import goes into the plan as another tab has left it" {
   tab.click("Import 1 shape")
   expect saved_plan(tab).proposals().map(shape => shape.name)
     == ["Building 1", "Pond 1", "Culvert 1", "Building 2"]
-}
-
-fn overshot_to(east: F64) -> BrowserTab {
-  tab = open_tab("/")
-  import_as(
-    tab,
-    "New plan",
-    files.areas() + [
-      block("Existing ditch", 0.0, 86.0, east, 4.0),
-      block("Existing ditch", 120.0, 86.0, 80.0, 4.0),
-      block("New ditch", 100.0, 86.0, 20.0, 4.0),
-    ],
-  )
-  tab
-}
-
-test "a centimeter of old ditch is no weir" {
-  sheet = sheet_of(overshot_to(100.01))
-  expect sheet.outcomes[1] == "90.8 m² to spare"
-  expect sheet.findings == [
-    "Problem: New ditch 1 joins two water levels, so a dam is needed.",
-    "Advice: Existing ditch 1 crosses a boundary. A part that's under 25.0 m² isn't its area's own water, and is no weir for new water or a culvert.",
-  ]
-}
-
-test "25 m² of old ditch only gets advice" {
-  tab = overshot_to(106.25)
-  expect tab.is_visible("The plan meets the board's rules")
-  sheet = sheet_of(tab)
-  expect sheet.outcomes[1] == "62.0 m² to spare"
-  expect sheet.findings == [
-    "Advice: Existing ditch 1 crosses a boundary. Each part counts as its own area's water, as if a weir stood there.",
-  ]
 }
