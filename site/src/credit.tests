@@ -1,8 +1,10 @@
 // The credit that new water and its banks earn, read back from the balance sheet. The first area is
 // the west one.
-import test_tabs
-import ./helpers { sheet_for }
-import ./rules/sites { piped_pond, placed }
+import test_tabs { css }
+import ./helpers { open_plan, sheet_for, sheet_of }
+import ./rules/edits
+import ./rules/geometry
+import ./rules/sites { box, piped_pond, placed }
 
 with test_tabs
 
@@ -50,4 +52,21 @@ test "fifty thin channels only earn the banks round their outside" {
     "Banks without room 980.0 m, earns no credit 0.0",
   ]
   expect sheet.outcomes[0] == "60.0 m² to spare"
+}
+
+// Turn itself is exact, but an edit between two presses makes each round the corners.
+test "a ditch that rounding has left 1 mm out of level doesn't make a short plan pass" {
+  drawn = sites.site([
+    box(:area, 0, 0, 200, 140),
+    box(:existing_ditch, 30, 0, 34, 140),
+    box(:ditch, 20, 40, 110, 45),
+    box(:building, 60, 70, 140, 113),
+  ])
+  ditch = edits.turned(edits.turned(drawn.shapes[2], -5.0), 5.0)
+  expect geometry.sides(ditch.corners).any(side => (side.to.y - side.from.y).abs() == 1)
+
+  tab = open_plan(edits.with_shape(drawn, ditch))
+  expect sheet_of(tab).lines.filter(line => line.contains("÷"))
+    == ["Banks lost 10.0 m × 1.5 × 0.30 m ÷ 2 2.3", "New banks 182.0 m × 3.0 × 0.30 m ÷ 2 81.9"]
+  expect tab.texts(css(".verdict")) == ["1 problem to resolve"]
 }

@@ -2,7 +2,7 @@ import test_tabs { BrowserTab, css, open_tab }
 import ./helpers { open_plan, open_polder }
 import ./rules/plan { Levels, Plan, Rules, Shape }
 import ./rules/rd { Origin }
-import ./rules/sites { box, site }
+import ./rules/sites { box }
 
 with test_tabs
 
@@ -102,19 +102,6 @@ test "the sheet lists the findings, and each shape's part in each area" {
     "Pond 7 Water level area 1 200.0 m² 200.0 m² new water",
     "Pond 8 Water level area 0 50.0 m² 50.0 m² not connected",
   ]
-}
-
-test "turning a ditch and turning it back doesn't make a short plan pass" {
-  tab = open_plan(site([
-    box(:area, 0, 0, 200, 140),
-    box(:existing_ditch, 30, 0, 34, 140),
-    box(:ditch, 20, 40, 110, 45),
-    box(:building, 60, 70, 140, 113),
-  ]))
-  for button in ["New ditch 2", "Turn left", "Turn right", "Balance sheet"] { tab.click(button) }
-  expect tab.texts(css(".verdict")) == ["1 problem to resolve"]
-  expect tab.texts(css(".ledger tbody tr")).filter(line => line.contains("÷"))
-    == ["Banks lost 10.0 m × 1.5 × 0.30 m ÷ 2 2.3", "New banks 182.0 m × 3.0 × 0.30 m ÷ 2 81.9"]
 }
 
 test "a long schedule is printed whole" {

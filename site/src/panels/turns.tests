@@ -36,10 +36,11 @@ test "Turn left and then Turn right leave a shortfall as it was" {
     placed(:building, 60.0, 70.0, 80.0, 43.0),
   ])
   expect outcomes(tab) == ["6.4 m² short"]
+  before = saved_plan(tab)
   tab.click("New ditch 2")
   tab.click("Turn left")
   tab.click("Turn right")
-  expect outcomes(tab) == ["6.4 m² short"]
+  expect outcomes(tab) == ["6.4 m² short"] and saved_plan(tab) == before
 }
 
 test "presses after another edit turn the shape from where that left it" {
