@@ -160,3 +160,33 @@ test "a new culvert fails outside the areas, and on their edge unless it stays b
   expect piped_across(150, 0).problems() == problems
   expect piped_across(70, 0).problems() == []
 }
+
+test "a new culvert is judged by where its two ends lie, whichever way it's drawn" {
+  set_time_limit(120s)
+  cases: List<((Int, Int), (Int, Int), List<Text>)> = [
+    ((152, 5), (152, 0), []),
+    (
+      (152, 0),
+      (152, -5),
+      [
+        "Problem: Culvert 4 could join two water levels, since its ends aren't both in one area's water.",
+      ],
+    ),
+    (
+      (152, 5),
+      (152, -5),
+      [
+        "Problem: Culvert 4 joins an area's water to water outside that area, which has to be kept apart.",
+      ],
+    ),
+    (
+      (152, 5),
+      (160, 5),
+      ["Advice: Culvert 4 connects nothing, since an end of it isn't in water."],
+    ),
+  ]
+  (a, b, expected) = cases[each(0..4)]
+  culvert = each(box(:culvert, a.0, a.1, b.0, b.1), box(:culvert, b.0, b.1, a.0, a.1))
+  sheet = sheet_for([placed(:existing_ditch, 150.0, -10.0, 4.0, 40.0), culvert])
+  expect sheet.findings == expected
+}

@@ -104,8 +104,14 @@ pub fn open_surveyed() -> BrowserTab {
   tab
 }
 
-// What the balance sheet says. The lines are those of every area, without their totals.
-pub data Sheet { origin: List<Text>, lines: List<Text>, outcomes: List<Text>, findings: List<Text> }
+// What the balance sheet says, for all the areas in turn.
+pub data Sheet {
+  origin: List<Text>,
+  lines: List<Text>,
+  totals: List<Text>,
+  outcomes: List<Text>,
+  findings: List<Text>,
+}
 
 pub fn Sheet.problems(self) -> List<Text> {
   @findings.filter(it => it.starts_with("Problem: ")).map(it => it.replace("Problem: ", ""))
@@ -115,9 +121,11 @@ pub fn Sheet.advice(self) -> List<Text> { @findings.filter(it => it.starts_with(
 
 fn read_sheet(tab: BrowserTab) -> Sheet {
   tab.click("Balance sheet")
+  rows = tab.texts(css(".ledger tbody tr"))
   Sheet {
     origin: tab.texts(css(".origin")),
-    lines: tab.texts(css(".ledger tbody tr")).filter(row => not row.starts_with("Total")),
+    lines: rows.filter(row => not row.starts_with("Total")),
+    totals: rows.filter(row => row.starts_with("Total")),
     outcomes: tab.texts(css(".ledger .badge")),
     findings: tab.texts(css(".sheet-findings li")),
   }

@@ -41,6 +41,7 @@ const with_the_drawing = Sheet {
     "New banks 80.0 m × 3.0 × 0.30 m ÷ 2 36.0",
     "New roofs 300.0 m² × 15.0% 45.0",
   ],
+  totals: ["Total 45.0 436.0", "Total 45.0 0.0"],
   outcomes: ["391.0 m² to spare", "45.0 m² short"],
   findings: ["Problem: East needs 45.0 m² more open water."],
 }

@@ -2,7 +2,7 @@
 // surveys.
 import json
 import random
-import test_tabs { BrowserTab, css, open_blank_tab }
+import test_tabs { BrowserTab, css, open_blank_tab, open_tab, wait }
 import ./helpers { choose_file, choose_new, enter, saved_plan }
 import ./rules/files
 import ./rules/plan { Plan }
@@ -56,6 +56,39 @@ test "an edit, and then the plan that New replaces, push out the oldest plans" {
   choose_new(tab, "Blank site, same rules")
   expect saved_plan(tab).title == "New plan" and saved_shelf(tab) == [edited, third]
   expect warnings(tab) == "To make room, “{second.title}” is no longer kept under New."
+}
+
+test "the eleventh old plan is named as it goes, and opening the open plan again does nothing" {
+  set_time_limit(2m)
+  tab = open_tab("/")
+  plans = List.filled_by(12, i => Plan { title: "P{i + 1}", shapes: [] })
+  for plan in plans {
+    wait(30s)
+    choose_file(tab, json.encode(plan))
+  }
+
+  expect tab.is_visible("Opened “P12”. Undo brings back the plan you had.")
+  expect warnings(tab) == "To make room, “P1” is no longer kept under New."
+
+  wait(30s)
+  choose_file(tab, json.encode(plans[11]))
+  expect tab.texts(css(".toast")) == []
+  tab.click("Undo")
+  expect saved_plan(tab) == plans[10]
+  tab.click("New")
+  expect tab.texts(css("[role=menuitem]"))[2..]
+    == List.filled_by(10, i => "Back to “P{11 - i}”, 0 shapes")
+}
+
+test "plans that go together are named oldest first, and Undo doesn't bring them back" {
+  set_time_limit(5m)
+  [a, b, c, d] = ["A", "B", "C", "D"].map(name => plan_of(name, 2)) else panic("there are four")
+  tab = open_nearly_full(d, [c, b, a])
+  enter(tab, "Plan title", plan_of("D", 6).title)
+  expect warnings(tab) == "To make room, “{a.title}”, “{b.title}” are no longer kept under New."
+
+  tab.click("Undo")
+  expect saved_plan(tab) == d and saved_shelf(tab) == [c]
 }
 
 const not_saved = "Your changes couldn't be saved on this device."
@@ -197,6 +230,6 @@ test "whatever is done, the newest plans that fit are kept, and each that goes i
 
     said = warnings(tab)
     expect said.is_empty() == gone.is_empty() and gone.all(plan => said.contains("“{plan.title}”"))
-    test_tabs.wait(30s)
+    wait(30s)
   }
 }

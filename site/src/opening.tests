@@ -96,6 +96,41 @@ test "the question follows a rule that another tab changes meanwhile" {
   expect saved_plan(tab).rules == Rules { roof_ratio: 20, paving_ratio: 12 }
 }
 
+test "the question stays open once another tab has made the rules the same" {
+  tab = open_plan(Plan { title: "Mine", rules: Rules { roof_ratio: 20 }, shapes: [] })
+  choose_new(tab, "The example")
+  other = open_tab("/")
+  other.click("Rules")
+  enter(other, "Roofs (%)", "15")
+  expect tab.is_visible("No rule differs now.") and tab.is_visible("Keep my rules")
+}
+
+test "all eight rules are listed, in the order that Rules has them" {
+  tab = open_tab("/")
+  rules = Rules {
+    roof_ratio: 1,
+    paving_ratio: 2,
+    fill_ratio: 3,
+    green_roof_ratio: 4,
+    permeable_ratio: 6,
+    existing_slope: 7,
+    new_slope: 8,
+    strip_width: 9,
+  }
+
+  choose_file(tab, json.encode(Plan { title: "Theirs", rules, shapes: [] }))
+  expect listed(tab) == [
+    "Roofs (%) 15.0 1.0",
+    "Paving (%) 10.0 2.0",
+    "Filling (%) 100.0 3.0",
+    "Green roofs (%) 7.5 4.0",
+    "Permeable (%) 5.0 6.0",
+    "Old slope 1.5 7.0",
+    "New slope 3.0 8.0",
+    "Strip (m) 5.0 9.0",
+  ]
+}
+
 // The rules and the ways are found on the page, so that one which is added later is tried too.
 test "no way of opening a plan changes any rule before it has asked, and it lists just that one" {
   set_time_limit(5m)

@@ -1,8 +1,8 @@
 import test_tabs { BrowserTab, css, open_tab }
-import ./helpers { open_plan, open_polder }
+import ./helpers { open_plan, open_polder, sheet_for }
 import ./rules/plan { Levels, Plan, Rules, Shape }
 import ./rules/rd { Origin }
-import ./rules/sites { box }
+import ./rules/sites { box, placed }
 
 with test_tabs
 
@@ -49,6 +49,38 @@ test "the sheet has each area's working, its totals and its shortfall" {
     "At a rise of 0.30 m, 42.39 m³ of storage is lost and 0.00 m³ gained, which is 42.39 m³ too little.",
     "At a rise of 0.30 m, 14.19 m³ of storage is lost and 66.75 m³ gained.",
   ]
+}
+
+test "an area with every kind of quantity has all twelve lines, in order" {
+  sheet = sheet_for([
+    placed(:building, 10.0, 60.0, 10.0, 10.0),
+    placed(:building, 25.0, 60.0, 10.0, 10.0).ticked(),
+    placed(:paving, 40.0, 60.0, 10.0, 10.0),
+    placed(:paving, 55.0, 60.0, 10.0, 10.0).ticked(),
+    placed(:existing_paving, 70.0, 60.0, 10.0, 10.0),
+    placed(:paving, 70.0, 60.0, 10.0, 10.0),
+    placed(:fill, 80.0, 10.0, 5.0, 4.0),
+    placed(:pond, 20.0, 30.0, 20.0, 20.0),
+    box(:culvert, 30, 40, 30, 12),
+    placed(:existing_paving, 41.0, 35.0, 10.0, 10.0),
+    placed(:pond, 10.0, 80.0, 5.0, 5.0),
+  ])
+  expect sheet.lines == [
+    "New roofs 100.0 m² × 15.0% 15.0",
+    "Green roofs 100.0 m² × 7.5% 7.5",
+    "New paving 100.0 m² × 10.0% 10.0",
+    "Permeable paving 100.0 m² × 5.0% 5.0",
+    "On hard ground 100.0 m², adds no demand 0.0",
+    "Water filled 20.0 m² × 100.0% 20.0",
+    "Water cut off 40.0 m² × 100.0% 40.0",
+    "Banks lost 30.0 m × 1.5 × 0.30 m ÷ 2 6.8",
+    "New water 400.0 m², connected 400.0",
+    "New banks 70.0 m × 3.0 × 0.30 m ÷ 2 31.5",
+    "Banks without room 10.0 m, earns no credit 0.0",
+    "Isolated water 25.0 m², earns no credit 0.0",
+  ]
+  expect sheet.totals[0] == "Total 104.3 431.5"
+  expect sheet.outcomes[0] == "327.2 m² to spare" and sheet.problems() == []
 }
 
 // No two rates are the same, none is 100%, and the water may rise further than its banks go.

@@ -1,5 +1,5 @@
 import test_tabs { css, open_tab }
-import ../helpers { open_polder }
+import ../helpers { open_polder, open_site }
 import ../rules/sites { box }
 
 with test_tabs
@@ -96,4 +96,15 @@ test "banks without room are shown in the balance, and provide nothing" {
     "New banks 44.0 m × 3.0 × 0.30 m ÷ 2 19.8 provided",
     "Banks without room 6.0 m, earns no credit 0.0 provided",
   ]
+}
+
+test "a fill on grass passes, and is said to change nothing" {
+  tab = open_site([box(:fill, 20, 40, 30, 50)])
+  expect tab.texts(css(".verdict.passes")) == ["The plan meets the board's rules"]
+  tab.click(css(".account summary", showing: "Water level area 0"))
+  expect tab.texts(css(".account[open] > p")) == ["The plan changes nothing here."]
+
+  tab.click("Balance sheet")
+  expect tab.texts(css(".schedule tbody tr"))
+    == ["Filled ditch 3 Water level area 0 100.0 m² changes nothing"]
 }

@@ -1,6 +1,6 @@
-// Typing the corners of areas that lie near each other.
+// Editing a corner that lies on another, or comes to.
 import test_tabs { BrowserTab }
-import ../helpers { enter, open_plan, outcomes, saved_plan }
+import ../helpers { click_at, drag, enter, open_plan, open_site, outcomes, saved_plan }
 import ../rules/geometry { Point }
 import ../rules/sites { box }
 
@@ -52,8 +52,8 @@ test "nothing that's done between the two numbers picks up the corner that it ha
   enter(tab, "Its east (m)", "100")
   for button in ["Balance sheet", "Back to the map", "Undo", "Redo"] { tab.click(button) }
   enter(tab, "Name", "East")
-  helpers.click_at(tab, 170, 70)
-  helpers.drag(tab, (160, 100), (160, 90))
+  click_at(tab, 170, 70)
+  drag(tab, (160, 100), (160, 90))
   expect saved_plan(tab).areas()[1].corners.size == 5
 
   enter(tab, "Its south (m)", "50")
@@ -83,8 +83,8 @@ test "an area that's been moved away doesn't take along the corner that it left"
 
 test "a shared corner is still shared after a drag of it or of the next, and after Undo" {
   tab = open_areas(100)
-  helpers.drag(tab, (100, 0), (105, 0))
-  helpers.drag(tab, (100, 100), (105, 100))
+  drag(tab, (100, 0), (105, 0))
+  drag(tab, (100, 100), (105, 100))
   enter(tab, "Its east (m)", "120")
   tab.click("Undo")
   enter(tab, "Its south (m)", "5")
@@ -98,4 +98,42 @@ test "the corner that takes a removed one's number takes along what's at its own
   enter(tab, "Its east (m)", "110")
   expect saved_plan(tab).areas()[0].corners.map(in_meters)
     == [(0, 0), (100, 0), (110, 100), (0, 100)]
+}
+
+// A building whose corners 2 and 5 are both at (30, 50). It's selected, and corner 2 is chosen.
+fn open_pinched() -> BrowserTab {
+  corners = [(20.0, 40.0), (30.0, 50.0), (40.0, 40.0), (40.0, 60.0), (30.0, 50.0), (20.0, 60.0)]
+  tab = open_site([sites.polygon(:building, corners)])
+  expect outcomes(tab)[0] == "30.0 m² short"
+  tab.click("Building 3")
+  tab.type("Corner", "2")
+  tab
+}
+
+fn building_corners(tab: BrowserTab) -> List<(Int, Int)> {
+  saved_plan(tab).shapes[3].corners.map(in_meters)
+}
+
+test "of a shape's two corners at one point, typing moves one, and a drag moves both" {
+  tab = open_pinched()
+  enter(tab, "Its south (m)", "45")
+  expect building_corners(tab) == [(20, 40), (30, 45), (40, 40), (40, 60), (30, 50), (20, 60)]
+  expect outcomes(tab)[0] == "37.5 m² short"
+
+  tab.click("Undo")
+  drag(tab, (30, 50), (30, 45))
+  expect building_corners(tab) == [(20, 40), (30, 45), (40, 40), (40, 60), (30, 45), (20, 60)]
+  expect outcomes(tab)[0] == "30.0 m² short"
+}
+
+test "Remove takes one of them, and a double click takes both" {
+  tab = open_pinched()
+  tab.click("Remove this corner")
+  expect building_corners(tab) == [(20, 40), (40, 40), (40, 60), (30, 50), (20, 60)]
+  expect outcomes(tab)[0] == "45.0 m² short"
+
+  tab.click("Undo")
+  for _ in 0..2 { click_at(tab, 30, 50) }
+  expect building_corners(tab) == [(20, 40), (40, 40), (40, 60), (20, 60)]
+  expect outcomes(tab)[0] == "60.0 m² short"
 }

@@ -1,9 +1,9 @@
 // Turn left and Turn right, pressed again and again.
 import random
 import test_tabs { BrowserTab, css }
-import ../helpers { open_plan, outcomes, saved_plan }
+import ../helpers { open_plan, open_site, outcomes, saved_plan }
 import ../rules/plan { Shape }
-import ../rules/sites { Sketch, placed }
+import ../rules/sites { Sketch, at, piped_pond, placed }
 
 with test_tabs
 
@@ -64,6 +64,27 @@ test "presses add up even where a shape is too large to lie at their angle" {
   }
 
   expect saved_plan(tab) == before
+}
+
+test "a culvert that's turned out of the water connects nothing" {
+  set_time_limit(120s)
+  tab = open_site(piped_pond())
+  expect outcomes(tab)[0] == "436.0 m² to spare"
+  tab.click("Culvert 4")
+  for _ in 0..18 { tab.click("Turn right") }
+  expect saved_plan(tab).shapes[4].corners == [at(11, 31), at(49, 31)]
+  expect outcomes(tab)[0] == "In balance" and tab.count(css(".findings .problem")) == 0
+  expect tab.texts(css(".findings li")) == [
+    "Pond 3 earns no credit for 400.0 m² that isn't connected to the water of Water level area 0. A culvert or a ditch can join it up.",
+    "Culvert 4 connects nothing, since an end of it isn't in water.",
+  ]
+}
+
+test "an area that's turned leaves behind the corner that it shared" {
+  tab = open_site(piped_pond())
+  for button in ["Existing site", "Water level area 1", "Turn right"] { tab.click(button) }
+  expect [tab.value("Its east (m)"), tab.value("Its south (m)")] == ["104.5", "-4.2"]
+  expect saved_plan(tab).areas()[0].corners[1] == at(100, 0)
 }
 
 // The furthest that a corner of the outline or a hole is from where one exact turn would put it.
