@@ -6,6 +6,7 @@ import test_tabs { BrowserTab, css, open_blank_tab, open_tab, wait }
 import ./helpers { choose_file, choose_new, enter, saved_plan }
 import ./rules/files
 import ./rules/plan { Plan }
+import ./rules/sites
 
 with test_tabs
 
@@ -135,6 +136,43 @@ test "a browser that refuses every save drops nothing, and asks before a plan is
   choose_new(tab, "Blank site, same rules")
   expect tab.is_visible("“mine, edited” can't be kept") and warnings(tab) == ""
   expect saved_shelf(tab) == [plan_of("older", 3)]
+}
+
+test "the presses of Turn outlast a canceled opening, but give up their room to a plan" {
+  set_time_limit(5m)
+
+  // The plan takes nearly four blocks, and its presses three more.
+  ring = List.filled_by(
+    50,
+    i => (50.0 + 20.0 * (F64(i) / 8.0).cos(), 50.0 + 20.0 * (F64(i) / 8.0).sin()),
+  )
+  drawn = sites.site([sites.polygon(:pond, ring)])
+  tab = open_nearly_full(drawn, [])
+  for button in ["Pond 0", "Turn right"] { tab.click(button) }
+  presses = tab.stored(:local, "turning") else panic("the presses fit")
+  expect presses.size > 3 * block
+
+  choose_file(tab, json.encode(plan_of("large", 6)))
+  tab.click("Cancel")
+  expect tab.stored(:local, "turning") == presses
+
+  (turned, other) = (saved_plan(tab), plan_of("other", 4))
+  choose_file(tab, json.encode(other))
+  expect saved_plan(tab) == other and saved_shelf(tab) == [turned]
+  expect tab.stored(:local, "turning") == "null"
+}
+
+test "an import that's added is announced before the plans that it pushes out" {
+  set_time_limit(5m)
+  older = plan_of("older", 6)
+  tab = open_nearly_full(plan_of("mine", 2), [older])
+  helpers.import_as(tab, "Add to this plan", List.filled(2, files.building()))
+
+  // The latest notice is listed first.
+  expect tab.texts(css(".toast")).map(it => it.replace(" ×", "")) == [
+    "To make room, “{older.title}” is no longer kept under New.",
+    "Imported 2 shapes. Undo brings back the plan you had.",
+  ]
 }
 
 fn fit(open: Plan, replaced: [Plan]) -> Bool {
