@@ -161,8 +161,8 @@ fn millimeters(length: Tenths) -> Int { length.units * 100 }
 
 view Actions(shape: Shape) {
   <div class="actions">
-    <IconButton label="Turn left" icon={icons.rotate_ccw} on.click={document.turn(shape, -5)}/>
-    <IconButton label="Turn right" icon={icons.rotate_cw} on.click={document.turn(shape, 5)}/>
+    <IconButton label="Turn left" icon={icons.rotate_ccw} on.click={editor.turn(shape, -5)}/>
+    <IconButton label="Turn right" icon={icons.rotate_cw} on.click={editor.turn(shape, 5)}/>
     <IconButton
       label="Bring to front"
       icon={icons.bring_to_front}

@@ -1,11 +1,12 @@
 // The tool in hand, the shape that's selected, and the outline that's being clicked out.
 import widgets/toasts
 import ../rules/corners { ChosenCorner }
-import ../rules/edits
+import ../rules/edits { Turning }
 import ../rules/geometry { Bounds, Point }
 import ../rules/plan { Kind, Shape }
 import ./camera
 import ./document
+import ./presses
 
 // The proposal and the existing site are edited apart, so that the site isn't moved by accident.
 pub table Stage | label: Str {
@@ -108,6 +109,11 @@ pub fn corners_between(kind: Kind, from: Point, to: Point) -> List<Point> {
 }
 
 pub fn change(shape: Shape) { document.commit(edits.with_shape(document.saved, shape)) }
+
+pub fn turn(shape: Shape, degrees: Int) {
+  turning = Turning.of(shape, degrees, presses.so_far)
+  document.commit(edits.with_shape(document.saved, turning.shape()), turning: turning)
+}
 
 pub fn duplicate() {
   original = @selected else return

@@ -1,8 +1,8 @@
 // How much more the browser will store. Sizes are in UTF-16 units, and count the keys too.
 
-pub fn size_of(key: Str, text: Str) -> Int { key.utf16_size() + text.utf16_size() }
+pub fn size_of(key: Str, text: Str) -> Size { key.utf16_size() + text.utf16_size() }
 
-pub fn used_by(key: Str) -> Int {
+pub fn used_by(key: Str) -> Size {
   if Storage.get(:local, key) is some(text) { size_of(key, text) } else { 0 }
 }
 
@@ -13,12 +13,9 @@ fn has_room_for(size: Int) -> Bool {
   fits
 }
 
-// The room for what's stored under these keys, up to what's wanted. There's none if the browser
-// refuses to store anything.
-pub fn room_for(keys: [Str], wanted: Int) -> Int {
-  var used = 0
-  for key in keys { used += used_by(key) }
-
+// The room that there would be if this much of what's used were given up, up to what's wanted.
+// There's none if the browser refuses to store anything.
+pub fn room_for(wanted: Int, used: Int) -> Int {
   if has_room_for(wanted - used) { return wanted }
   if not has_room_for(0) { return 0 }
 
