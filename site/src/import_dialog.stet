@@ -1,12 +1,10 @@
 // Shows what a file would do to the plan, before anything changes.
 import widgets/dialog
-import widgets/toasts
 import ./import_words
 import ./opening
 import ./rules/geojson { Feature }
 import ./rules/importing { Choice, Refusal, Sorted, Way }
 import ./rules/plan { Kind, Plan }
-import ./state/camera
 import ./state/document
 import ./state/editor { Stage }
 import ./words
@@ -49,10 +47,8 @@ pub view ImportDialog(file: Chosen, on.close) {
     if @way == :new_plan {
       opening.open(changed, stage, notice: notice)
     } else {
-      editor.choose_stage(stage)
-      toasts.show("{notice} Undo brings back the plan you had.")
+      opening.present(changed, stage, notice)
       document.commit(changed)
-      camera.show_all()
     }
 
     on.close()

@@ -41,12 +41,15 @@ fn go_ahead(request: Request) {
   }
 
   @question = none
-  editor.choose_stage(request.stage)
-  camera.show_all()
-  if is_different or request.notice is not none {
-    done = request.notice else "Opened “{other.title}”."
-    toasts.show("{done} Undo brings back the plan you had.")
-  }
+  usual: Text? = if is_different { "Opened “{other.title}”." } else { none }
+  present(other, request.stage, if request.notice is none { usual } else { request.notice })
+}
+
+// Shows the whole of a plan that's opened or imported into, and says what was done.
+pub fn present(plan: Plan, stage: Stage, notice: Text?) {
+  editor.choose_stage(stage)
+  camera.frame(plan.bounds())
+  if notice is some(done) { toasts.show("{done} Undo brings back the plan you had.") }
 }
 
 pub view OpeningQuestion() {

@@ -40,7 +40,7 @@ pub fn resize(width: F64, height: F64) {
   if @framed is some(bounds) { frame(bounds) }
 }
 
-fn frame(bounds: Bounds) {
+pub fn frame(bounds: Bounds) {
   (width, height) = @size
   margin = min(width / 30.0, 32.0)
   across = (width - 2.0 * margin) / max(in_meters(bounds.width()), 20.0)
