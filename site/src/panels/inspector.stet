@@ -147,7 +147,7 @@ view Corners(shape: Shape) {
         class="small"
         aria-label="Remove this corner"
         disabled={shape.corners.size <= 3}
-        on.click={editor.change(edits.without_one_corner(shape, @index))}
+        on.click={editor.change(edits.without_nth_corner(shape, @index))}
       >
         "Remove"
       </button>

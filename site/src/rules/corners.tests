@@ -9,6 +9,7 @@ fn at_spot(spot: Spot) -> Point { at(10 * spot.0, 10 * spot.1) }
 fn typed(plan: Plan, stops: [Point]) -> Plan? {
   var changed = plan, chosen = ChosenCorner.of(plan, plan.shapes[0], 0)
   for stop in stops {
+    chosen = chosen.renewed(changed, changed.shapes[0])
     changed = try chosen.move_to(changed, changed.shapes[0], stop)
   }
 

@@ -1,4 +1,5 @@
-// The changes that can be made to a plan's shapes.
+// The changes that can be made to a plan's shapes. One that would flatten a shape leaves it as it
+// was.
 import json { Json }
 import ./bands
 import ./geometry { Bounds, Point, site_limit }
@@ -52,17 +53,10 @@ pub fn at_bottom(plan: Plan, shape: Shape) -> Plan {
   Plan { ..plan, shapes: [shape] + without(plan, shape.id).shapes }
 }
 
-// An edit that would flatten a shape leaves it as it was.
-fn reshaped(shape: Shape, corners: [Point]) -> Shape {
-  if is_drawable(shape.kind, corners, holes: shape.holes) {
-    Shape { ..shape, corners }
-  } else {
-    shape
-  }
-}
-
-fn unless_flat(changed: Shape, original: Shape) -> Shape {
-  if is_drawable(changed.kind, changed.corners, holes: changed.holes) { changed } else { original }
+// The shape with this outline and these holes, or none if that would flatten it.
+pub fn reshaped(shape: Shape, corners: [Point], holes: [Hole]) -> Shape? {
+  if not is_drawable(shape.kind, corners, holes: holes) { return none }
+  Shape { ..shape, corners, holes }
 }
 
 // Moves each corner of the outline and of the holes.
@@ -131,7 +125,7 @@ fn placed(shape: Shape, position: fn(Point) -> (F64, F64)) -> Shape {
     Point { x: geometry.rounded(x) + east, y: geometry.rounded(y) + south }
   })
 
-  unless_flat(changed, shape)
+  reshaped(shape, changed.corners, changed.holes) else shape
 }
 
 fn slide_onto_site(coordinates: [Int]) -> Int? {
@@ -150,7 +144,8 @@ pub fn with_corner_moved(plan: Plan, shape: Shape, from: Point, to: Point) -> Pl
       follows = other.id == shape.id or (shape.kind == :area and other.kind == :area)
       if not (follows and other.all_corners().has(from)) { return other }
 
-      unless_flat(redrawn(other, corner => if corner == from { to } else { corner }), other)
+      changed = redrawn(other, corner => if corner == from { to } else { corner })
+      reshaped(other, changed.corners, changed.holes) else other
     }),
   }
 }
@@ -158,13 +153,15 @@ pub fn with_corner_moved(plan: Plan, shape: Shape, from: Point, to: Point) -> Pl
 pub fn with_corner_added(shape: Shape, side: Size, corner: Point) -> Shape {
   var corners = shape.corners
   corners.insert(min(side + 1, corners.size), corner)
-  reshaped(shape, corners)
+  reshaped(shape, corners, shape.holes) else shape
 }
 
-pub fn without_corner(shape: Shape, corner: Point) -> Shape {
-  reshaped(shape, shape.corners.filter(other => other != corner))
+// An outline can pass through one point twice, and this takes every corner that's there.
+pub fn without_corners_at(shape: Shape, point: Point) -> Shape {
+  reshaped(shape, shape.corners.filter(corner => corner != point), shape.holes) else shape
 }
 
-pub fn without_one_corner(shape: Shape, index: Int) -> Shape {
-  reshaped(shape, shape.corners[..index] + shape.corners[index + 1..])
+// This takes just the one corner, even if another is at the same point.
+pub fn without_nth_corner(shape: Shape, index: Int) -> Shape {
+  reshaped(shape, shape.corners[..index] + shape.corners[index + 1..], shape.holes) else shape
 }

@@ -14,8 +14,8 @@ test "nothing without a size can be drawn" {
   expect new_shape(polder([]), :culvert, [at(1, 1), at(1, 1)]) is none
   expect resized(shed(), 0, 5000) == shed()
 
-  triangle = without_corner(shed(), at(10, 20))
-  expect triangle.corners.size == 3 and without_corner(triangle, at(30, 20)) == triangle
+  triangle = without_corners_at(shed(), at(10, 20))
+  expect triangle.corners.size == 3 and without_corners_at(triangle, at(30, 20)) == triangle
 }
 
 test "a shape keeps its size at the edge of the site" {
@@ -52,7 +52,8 @@ test "an outline is taken just if there's some ground inside it" (steps: [(Step,
   spots = List.filled_by(400, i => Point { x: i % 20 * 100 + 37, y: i / 20 * 100 + 51 })
   has_ground = spots.any(spot => geometry.encloses(corners, spot))
   expect (new_shape(polder([]), :building, corners) is not none) == has_ground
-  expect (reshaped(shed(), corners) != shed()) == has_ground
+  expect reshaped(shed(), corners, [])
+    == if has_ground { some(Shape { ..shed(), corners }) } else { none }
 }
 
 test "corners that lie on one line make no shape, even if some repeat" {
@@ -103,7 +104,12 @@ test "a hole that sticks out of its shape stays on the site too" {
 }
 
 test "an outline can't be drawn back into its own hole" {
-  expect reshaped(cloister(), [at(16, 26), at(20, 26), at(20, 29)]) == cloister()
+  expect reshaped(cloister(), [at(16, 26), at(20, 26), at(20, 29)], cloister().holes) is none
+
+  // Taking the one corner that's outside the hole would do that too.
+  spiked = Shape { ..cloister(), corners: [at(16, 26), at(20, 26), at(20, 29), at(12, 35)] }
+  expect without_nth_corner(spiked, 3) == spiked
+    and without_corners_at(spiked, at(12, 35)) == spiked
 }
 
 test "an area's hole keeps the corner that it shares with the area that fills it" {

@@ -57,7 +57,7 @@ pub fn choose_corner(index: Int) {
 
 pub fn type_corner(to: Point) {
   shape = @selected else return
-  var chosen = @chosen_corner else return
+  var chosen = @chosen_corner?.renewed(document.saved, shape) else return
   changed = chosen.move_to(document.saved, shape, to) else {
     toasts.show("That would leave the shape with no size.", kind: :warning)
     return

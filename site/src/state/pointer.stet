@@ -101,7 +101,7 @@ fn tap(point: Point, event: PointerEvent) {
   if @grip is :handle(shape, handle) {
     // Only taps on a handle are counted, so that the one which selected the shape isn't.
     if @taps.is_double(event) and handle.side is none {
-      editor.change(edits.without_corner(shape, handle.at))
+      editor.change(edits.without_corners_at(shape, handle.at))
     }
   } else {
     editor.select(shape_at(point))
