@@ -4,7 +4,7 @@ import widgets/dialog
 import widgets/shortcuts
 import ./commands
 import ./controls { IconButton }
-import ./rules/water
+import ./rules/bodies
 
 pub view Help() {
   var is_open = false
@@ -30,14 +30,14 @@ pub view Help() {
         </li>
         <li>
           "Draw water at its waterline. It earns credit if it shares a side with its own area's water, or has a culvert to it. "
-          "Existing water under {water.least_own_water} m² isn't an area's own."
+          "Existing water under {bodies.least_own_water} m² isn't an area's own."
         </li>
         <li>
           "Water that's filled has to be replaced, and so does the smaller part of a ditch that's dammed without a culvert."
         </li>
         <li>"A new bank only earns credit where there's grass for its whole width."</li>
         <li>
-          "New water may not join two levels, so it needs a dam at a boundary. Old water under {water.least_own_water} m² is no weir, for new water or for a culvert."
+          "New water may not join two levels, so it needs a dam at a boundary. Old water under {bodies.least_own_water} m² is no weir, for new water or for a culvert."
         </li>
         <li>
           "No building may stand in the mowing strip along a ditch, or round a new pond that lies in one. Paving may."

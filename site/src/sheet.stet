@@ -5,10 +5,10 @@ import ./map/drawing { Drawing }
 import ./map/key { Key }
 import ./panels/balance_panel { Outcome, Verdict }
 import ./report
+import ./rules/bodies
 import ./rules/geometry { Bounds }
 import ./rules/plan { Plan }
 import ./rules/review { Account }
-import ./rules/water
 import ./state/document
 import ./words
 
@@ -174,9 +174,9 @@ view Method() {
       "One area's surplus doesn't meet another's shortfall."
     </p>
     <p>
-      "New water earns credit if it is connected to {water.least_own_water} m² or more of its area's existing water, "
+      "New water earns credit if it is connected to {bodies.least_own_water} m² or more of its area's existing water, "
       "and its banks do where there is grass for their whole width. It may not join two levels, "
-      "even through existing water under {water.least_own_water} m², and nor may a new culvert. "
+      "even through existing water under {bodies.least_own_water} m², and nor may a new culvert. "
       "A new pond in a ditch's strip needs a strip of its own."
     </p>
   </section>

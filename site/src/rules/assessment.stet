@@ -1,5 +1,6 @@
 // All that follows from a plan: its review, its findings and its verdict.
 import ./balance
+import ./culverts
 import ./dams
 import ./findings { Finding }
 import ./flow { Link }
@@ -8,7 +9,6 @@ import ./plan { Plan, Shape }
 import ./review { Review }
 import ./survey { Contact, Patch }
 import ./takeoff { Takeoff }
-import ./water
 
 pub type Verdict = problems(count: Int) | nothing_proposed | passes
 
@@ -162,8 +162,8 @@ spec fn drains_through_a_scrap(
   source = review.plots.get(near.a) else return false
   scrap = review.plots.get(near.b) else return false
   culvert.kind is :culvert | :existing_culvert
-    and (water.is_piped(culvert, review.survey.patches, near, :planned)
-      or water.is_piped(culvert, review.survey.patches, Link { a: near.b, b: near.a }, :planned))
+    and (culverts.is_piped(culvert, review.survey.patches, near, :planned)
+      or culverts.is_piped(culvert, review.survey.patches, Link { a: near.b, b: near.a }, :planned))
     and source.ground.area == scrap.ground.area
     and not source.is_small
     and scrap.is_small
@@ -186,8 +186,8 @@ spec fn leads_to_the_next_area(plan: Plan, review: Review, link: Link) -> Bool {
 }
 
 spec fn is_dry_or_in_one_area(culvert: Shape, patches: [Patch]) -> Bool {
-  (every link: Link { not water.is_piped(culvert, patches, link, :planned) }) or any link: Link {
-    water.is_piped(culvert, patches, link, :planned)
+  (every link: Link { not culverts.is_piped(culvert, patches, link, :planned) }) or any link: Link {
+    culverts.is_piped(culvert, patches, link, :planned)
       and patches[link.a].ground.area is not none
       and patches[link.a].ground.area == patches[link.b].ground.area
   }

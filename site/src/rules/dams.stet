@@ -1,9 +1,11 @@
 // New water and new culverts that join two levels, and so need a dam.
+import ./bodies
+import ./culverts
 import ./flow { Link }
 import ./ground { Ground }
+import ./joining
 import ./plan { Plan, Shape }
 import ./survey { Patch, Survey }
-import ./water
 
 part proofs/dams
 
@@ -41,7 +43,7 @@ pub fn needed(plan: Plan, survey: Survey) -> Leaks {
     (direct + bridges).has(link) == leads_to_another_level(plan, survey, link)
   }
 
-  in_bodies = water.links_in_bodies(plan, survey)
+  in_bodies = bodies.links_in_bodies(plan, survey)
   ways = sides_and_old_culverts(plan, survey)
   is_scrap = find_scraps(plan, survey, in_bodies, ways)
   Leaks {
@@ -114,20 +116,20 @@ spec fn opens_onto_a_scrap(plan: Plan, survey: Survey, link: Link) -> Bool {
 // that isn't part of the same body today. One that leaves the area is a problem of its own.
 pub spec fn taps_a_scrap(plan: Plan, survey: Survey, culvert: Shape) -> Bool {
   culvert.kind == :culvert and any link: Link {
-    water.is_piped(culvert, survey.patches, link, :planned)
+    culverts.is_piped(culvert, survey.patches, link, :planned)
       and survey.patches[link.a].ground.area == survey.patches[link.b].ground.area
       and (is_in_a_scrap(plan, survey, link.a) or is_in_a_scrap(plan, survey, link.b))
-      and not water.is_in_one_body(plan, survey, link)
+      and not bodies.is_in_one_body(plan, survey, link)
   }
 }
 
 // Whether the link goes through the culvert, in either direction. An end that's on a boundary
 // hasn't crossed it.
 pub spec fn carries(culvert: Shape, patches: [Patch], link: Link) -> Bool {
-  (water.is_piped(culvert, patches, link, :planned)
-      or water.is_piped(culvert, patches, Link { a: link.b, b: link.a }, :planned))
+  (culverts.is_piped(culvert, patches, link, :planned)
+      or culverts.is_piped(culvert, patches, Link { a: link.b, b: link.a }, :planned))
     and (patches[link.a].ground.area == patches[link.b].ground.area
-      or water.joins_only_different_areas(culvert, patches))
+      or culverts.joins_only_different_areas(culvert, patches))
 }
 
 // A scrap is as much of a body under 25 m² as still leads to water at another level, by a side or
@@ -135,7 +137,7 @@ pub spec fn carries(culvert: Shape, patches: [Patch], link: Link) -> Bool {
 pub spec fn is_in_a_scrap(plan: Plan, survey: Survey, patch: Int) -> Bool {
   any far: Link {
     is_overshoot(plan, survey, far)
-      and flow.are_linked(patch, far.a, water.links_in_bodies(plan, survey))
+      and flow.are_linked(patch, far.a, bodies.links_in_bodies(plan, survey))
   }
 }
 
@@ -147,7 +149,7 @@ pub spec fn is_overshoot(plan: Plan, survey: Survey, link: Link) -> Bool {
   is_side_or_old_culvert(plan, survey, link)
     and own.area is not none
     and own.before is :ditch | :pond
-    and water.size_of_body(plan, survey, link.a) < 24_950_000
+    and bodies.size_of_body(plan, survey, link.a) < 24_950_000
     and own.after is :ditch | :pond
     and other.after is :ditch | :pond
     and other.area != own.area
@@ -156,12 +158,12 @@ pub spec fn is_overshoot(plan: Plan, survey: Survey, link: Link) -> Bool {
 
 // A survey often overshoots a boundary, and the scrap of ditch beyond it is no weir.
 fn find_scraps(plan: Plan, survey: Survey, in_bodies: [Link], ways: [Link]) -> List<Bool> {
-  proved require in_bodies == water.links_in_bodies(plan, survey)
+  proved require in_bodies == bodies.links_in_bodies(plan, survey)
   proved require every link: Link { ways.has(link) == is_side_or_old_culvert(plan, survey, link) }
   claim marks_scraps(result, plan, survey)
 
   patches = survey.patches
-  is_small = water.find_small(plan, survey)
+  is_small = bodies.find_small(plan, survey)
   overshoots = ways.filter(way => {
     (own, other) = (patches[way.a].ground, patches[way.b].ground)
     is_small[way.a]
@@ -208,8 +210,8 @@ fn sides_and_old_culverts(plan: Plan, survey: Survey) -> List<Link> {
   }
 
   patches = survey.patches
-  culverts = plan.shapes.filter(shape => shape.kind == :existing_culvert)
-  piped = culverts.flat_map(culvert => carried_by(culvert, patches))
+  pipes = plan.shapes.filter(shape => shape.kind == :existing_culvert)
+  piped = pipes.flat_map(culvert => carried_by(culvert, patches))
   prove every link: Link {
     piped.has(link) == any shape in plan.shapes {
       shape.kind == :existing_culvert and carries(shape, patches, link)
@@ -222,8 +224,8 @@ fn sides_and_old_culverts(plan: Plan, survey: Survey) -> List<Link> {
 fn carried_by(culvert: Shape, patches: [Patch]) -> List<Link> {
   claim every link: Link { result.has(link) == carries(culvert, patches, link) }
 
-  joins = water.culvert_joins(culvert, patches, :planned)
-  crosses = water.leaves_its_area(joins, patches)
+  joins = culverts.joins(culvert, patches, :planned)
+  crosses = culverts.leaves_its_area(joins, patches)
   both_ways(joins).filter(link => crosses or is_in_one_area(patches, link))
 }
 
@@ -235,17 +237,17 @@ fn leaks_into_a_scrap(
   in_bodies: [Link],
 ) -> Bool {
   proved require marks_scraps(is_scrap, plan, survey)
-  proved require water.holds_bodies_together(in_bodies, plan, survey)
+  proved require bodies.holds_bodies_together(in_bodies, plan, survey)
   proved require plan.shapes.has(shape)
   claim result == taps_a_scrap(plan, survey, shape)
 
   if shape.kind != :culvert { return false }
 
-  joins = water.culvert_joins(shape, survey.patches, :planned)
+  joins = culverts.joins(shape, survey.patches, :planned)
     .filter(link => is_in_one_area(survey.patches, link))
-  prove every link in joins { water.is_joined(plan, survey, link.a, link.b, :planned) }
+  prove every link in joins { joining.is_joined(plan, survey, link.a, link.b, :planned) }
   prove every link in joins {
-    in_bodies.has(link) == water.is_in_one_body(plan, survey, link)
+    in_bodies.has(link) == bodies.is_in_one_body(plan, survey, link)
   }
 
   prove every link in joins {
@@ -269,10 +271,11 @@ fn shared_sides(survey: Survey) -> List<Link> {
 // A new culvert that leaves an area is a problem of its own, and one that ends on a boundary hasn't
 // crossed it. Outside the areas, every culvert has to be followed.
 pub spec fn leads_through(culvert: Shape, patches: [Patch], link: Link) -> Bool {
-  (water.is_piped(culvert, patches, link, :planned)
-      or water.is_piped(culvert, patches, Link { a: link.b, b: link.a }, :planned))
+  (culverts.is_piped(culvert, patches, link, :planned)
+      or culverts.is_piped(culvert, patches, Link { a: link.b, b: link.a }, :planned))
     and (patches[link.a].ground.area is none
-      or (culvert.kind == :existing_culvert and water.joins_only_different_areas(culvert, patches)))
+      or (culvert.kind == :existing_culvert
+        and culverts.joins_only_different_areas(culvert, patches)))
 }
 
 fn openings(plan: Plan, survey: Survey) -> List<Link> {
@@ -280,8 +283,8 @@ fn openings(plan: Plan, survey: Survey) -> List<Link> {
 
   patches = survey.patches
   touching = shared_sides(survey)
-  culverts = plan.shapes.filter(shape => shape.kind.is_culvert())
-  piped = culverts.flat_map(culvert => through(culvert, patches))
+  pipes = plan.shapes.filter(shape => shape.kind.is_culvert())
+  piped = pipes.flat_map(culvert => through(culvert, patches))
   prove every link: Link {
     piped.has(link) == any shape in plan.shapes {
       shape.kind.is_culvert() and leads_through(shape, patches, link)
@@ -296,8 +299,8 @@ fn openings(plan: Plan, survey: Survey) -> List<Link> {
 fn through(culvert: Shape, patches: [Patch]) -> List<Link> {
   claim every link: Link { result.has(link) == leads_through(culvert, patches, link) }
 
-  joins = water.culvert_joins(culvert, patches, :planned)
-  counts = culvert.kind == :existing_culvert and water.leaves_its_area(joins, patches)
+  joins = culverts.joins(culvert, patches, :planned)
+  counts = culvert.kind == :existing_culvert and culverts.leaves_its_area(joins, patches)
   both_ways(joins).filter(link => counts or patches[link.a].ground.area is none)
 }
 

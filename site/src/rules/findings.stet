@@ -1,4 +1,5 @@
 // What an officer needs to be told about a plan, beyond its figures.
+import ./culverts
 import ./dams
 import ./flow { Link }
 import ./mowing { Obstruction, Obstructions }
@@ -6,7 +7,6 @@ import ./plan { Plan, Shape }
 import ./review { Review }
 import ./survey { Patch, Survey }
 import ./takeoff { Amount }
-import ./water
 
 // Areas and other shapes are given by their ids.
 pub type Finding =
@@ -68,7 +68,7 @@ pub spec fn has_building_in_strip(plan: Plan, survey: Survey) -> Bool {
 // every area.
 pub spec fn is_misplaced(shape: Shape, review: Review) -> Bool {
   if shape.kind.is_culvert() {
-    return water.joins_no_area_to_itself(shape, review.survey.patches)
+    return culverts.joins_no_area_to_itself(shape, review.survey.patches)
   }
 
   outside = review.plots.sum(plot => {
@@ -226,12 +226,12 @@ fn about(shape: Shape, review: Review) -> List<Finding> {
 }
 
 fn about_culvert(culvert: Shape, patches: [Patch]) -> List<Finding> {
-  claim has_problem(result) == water.joins_no_area_to_itself(culvert, patches)
+  claim has_problem(result) == culverts.joins_no_area_to_itself(culvert, patches)
 
-  joins = water.culvert_joins(culvert, patches, :planned)
+  joins = culverts.joins(culvert, patches, :planned)
   if joins.is_empty() { return [:dry_culvert(culvert.id)] }
 
-  if water.leaves_its_area(joins, patches) { return [:culvert_between_areas(culvert.id)] }
+  if culverts.leaves_its_area(joins, patches) { return [:culvert_between_areas(culvert.id)] }
 
   is_in_one_area = joins.any(join => {
     area = patches[join.a].ground.area

@@ -144,6 +144,15 @@ fn cover_left_by(kind: Kind, beneath: Cover, today: Cover) -> Cover? {
 pub fn Ground.is_new_water(self) -> Bool { @after.is_water() and not @before.is_water() }
 pub fn Ground.is_kept_water(self) -> Bool { @after.is_water() and @before.is_water() }
 
+pub type Time = today | planned
+
+pub fn Ground.is_wet(self, time: Time) -> Bool {
+  match time {
+    :today => @before.is_water()
+    :planned => @after.is_water()
+  }
+}
+
 // A spot can have two effects, as when a road is laid over a ditch.
 pub type Effect =
   | new_roof

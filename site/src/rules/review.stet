@@ -1,9 +1,10 @@
 // Puts a plan through every step: the survey, the connections, the quantities and the balances.
 import ./balance { Balance }
+import ./bodies
+import ./connection
 import ./plan { Plan, Shape }
-import ./survey { Patch, Survey }
+import ./survey { Survey }
 import ./takeoff { Plot, Takeoff }
-import ./water
 
 pub data Account { area: Shape, measured: Takeoff, balance: Balance }
 
@@ -20,35 +21,36 @@ pub fn Review.of(plan: Plan) -> Review {
   }
 
   // Today's water is small just if its body has less than 25 m² in its area.
-  spec small = water.find_small(plan, result.survey)
+  spec small = bodies.find_small(plan, result.survey)
   claim result.plots.map(plot => plot.is_small) == small
-  claim water.marks_small_water(small, plan, result.survey)
-  claim water.culverts_make_one_body(plan, result.survey)
+  claim bodies.marks_small_water(small, plan, result.survey)
+  claim bodies.culverts_make_one_body(plan, result.survey)
 
   // A plot is connected only by a chain of joins back to its area's own water, and all the water
   // that's joined to a connected plot is connected too.
   claim result.plots.map(plot => plot.is_connected)
-    == water.find_connected(plan, result.survey, small)
+    == connection.find_connected(plan, result.survey, small)
   claim every i, plot in result.plots {
-    if plot.is_connected { water.reaches_own_water(plan, result.survey, small, i) }
+    if plot.is_connected { connection.reaches_own_water(plan, result.survey, small, i) }
   }
 
   claim every a, from in result.plots {
     every b, to in result.plots {
-      if water.can_flow(plan, result.survey, a, b) { from.is_connected == to.is_connected }
+      if connection.can_flow(plan, result.survey, a, b) { from.is_connected == to.is_connected }
     }
   }
 
   // An area that's left with none of its own water gets no credit, whatever is dug in it or next
   // door.
   claim every account in result.accounts {
-    water.has_own_water(result.survey.patches, small, account.area.id)
+    connection.has_own_water(result.survey.patches, small, account.area.id)
       or account.balance.provided() == 0
   }
 
   // An area is only charged for cut-off water if some of its water is filled.
   claim every account in result.accounts {
-    water.has_filled_water(result.survey.patches, account.area.id) or account.measured.cut_off == 0
+    connection.has_filled_water(result.survey.patches, account.area.id)
+      or account.measured.cut_off == 0
   }
 
   // A plan with nothing ticked has nothing at the ratios for ticked shapes.
@@ -73,8 +75,8 @@ pub fn Review.of(plan: Plan) -> Review {
   }
 
   surveyed = Survey.of(plan)
-  is_small = water.find_small(plan, surveyed)
-  is_connected = water.find_connected(plan, surveyed, is_small)
+  is_small = bodies.find_small(plan, surveyed)
+  is_connected = connection.find_connected(plan, surveyed, is_small)
   plots = takeoff.plots_of(surveyed.patches, is_connected, is_small)
   prove plan.shapes.any(shape => shape.is_ticked) or plots.all(plot => not plot.ground.is_ticked)
   accounts = plan.areas().map(area => {

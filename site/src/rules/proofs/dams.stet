@@ -1,22 +1,25 @@
 // The lemma behind the claim that no culvert drains an area through a scrap.
 part of dams
 
+import ../culverts
+import ../bodies
+
 // Water that isn't small can't be part of the scrap's body, so it's new, or the culvert is.
 pub proof fn culvert_leaks(plan: Plan, survey: Survey, culvert: Shape, near: Link, far: Link) {
   require plan.shapes.has(culvert) and culvert.kind.is_culvert()
-  require water.is_piped(culvert, survey.patches, near, :planned)
-    or water.is_piped(culvert, survey.patches, Link { a: near.b, b: near.a }, :planned)
+  require culverts.is_piped(culvert, survey.patches, near, :planned)
+    or culverts.is_piped(culvert, survey.patches, Link { a: near.b, b: near.a }, :planned)
   require survey.patches[near.a].ground.area == survey.patches[near.b].ground.area
-  require water.culverts_make_one_body(plan, survey)
+  require bodies.culverts_make_one_body(plan, survey)
   require far.a == near.b and is_overshoot(plan, survey, far)
   require survey.patches[near.a].ground.is_new_water()
-    or water.size_of_body(plan, survey, near.a) >= 24_950_000
+    or bodies.size_of_body(plan, survey, near.a) >= 24_950_000
   claim joins_two_levels(plan, survey, near) or taps_a_scrap(plan, survey, culvert)
 
   back = Link { a: near.b, b: near.a }
   prove is_in_a_scrap(plan, survey, near.b)
-  water.one_body_one_size(plan, survey, near)
-  water.one_body_one_size(plan, survey, back)
+  bodies.one_body_one_size(plan, survey, near)
+  bodies.one_body_one_size(plan, survey, back)
   if culvert.kind == :existing_culvert {
     prove carries(culvert, survey.patches, near)
     prove opens_onto_a_scrap(plan, survey, near)

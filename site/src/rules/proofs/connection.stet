@@ -1,5 +1,7 @@
 // The lemmas behind the claims on connected water.
-part of water
+part of connection
+
+import ../joining
 
 proof fn leads_to_own_water(
   i: Int,
@@ -30,7 +32,7 @@ proof fn chain_from(
 ) {
   require steps.size == survey.patches.size == is_small.size and 0 <= i < steps.size
   require every other in 0..steps.size { is_fed(other, steps, is_small, survey.patches, joins) }
-  require every join in joins { is_joined(plan, survey, join.a, join.b, :planned) }
+  require every join in joins { joining.is_joined(plan, survey, join.a, join.b, :planned) }
   claim if steps[i] is not none { reaches_own_water(plan, survey, is_small, i) }
   decreases steps[i] else 0
 
@@ -68,8 +70,8 @@ proof fn stays_one_body(
   require every link in old_links {
     link.a < is_connected.size
       and link.b < is_connected.size
-      and is_open(survey.patches, link, :today)
-      and is_joined(plan, survey, link.a, link.b, :today)
+      and joining.is_open(survey.patches, link, :today)
+      and joining.is_joined(plan, survey, link.a, link.b, :today)
   }
 
   require every a in 0..is_connected.size {
@@ -94,11 +96,5 @@ proof fn stays_one_body(
 
     is_inside = range_list(0, in_area.size).map(k => in_area[k] and is_connected[k])
     prove flow.crosses_no_link(flow.Fence { is_inside }, old_links)
-  }
-}
-
-pub proof fn one_body_one_size(plan: Plan, survey: Survey, link: Link) {
-  claim if is_in_one_body(plan, survey, link) {
-    size_of_body(plan, survey, link.a) == size_of_body(plan, survey, link.b)
   }
 }
