@@ -162,8 +162,7 @@ spec fn drains_through_a_scrap(
   source = review.plots.get(near.a) else return false
   scrap = review.plots.get(near.b) else return false
   culvert.kind is :culvert | :existing_culvert
-    and (culverts.is_piped(culvert, review.survey.patches, near, :planned)
-      or culverts.is_piped(culvert, review.survey.patches, Link { a: near.b, b: near.a }, :planned))
+    and culverts.is_piped_either_way(culvert, review.survey.patches, near)
     and source.ground.area == scrap.ground.area
     and not source.is_small
     and scrap.is_small
@@ -176,7 +175,7 @@ spec fn leads_to_the_next_area(plan: Plan, review: Review, link: Link) -> Bool {
   here = review.plots.get(link.a)?.ground else return false
   beyond = review.plots.get(link.b)?.ground else return false
   is_piped = any shape in plan.shapes {
-    shape.kind == :existing_culvert and dams.carries(shape, review.survey.patches, link)
+    shape.kind == :existing_culvert and culverts.is_carried(shape, review.survey.patches, link)
   }
 
   (dams.shares_a_side(review.survey, link) or is_piped)

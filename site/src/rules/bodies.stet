@@ -30,14 +30,18 @@ pub fn find_small(plan: Plan, survey: Survey) -> List<Bool> {
   })
 }
 
-// A body is small if it comes to less than 25.0 m², once that's rounded to 0.1 m².
 pub spec fn marks_small_water(is_small: [Bool], plan: Plan, survey: Survey) -> Bool {
-  is_small.size == survey.patches.size and every i, patch in survey.patches {
-    is_small[i]
-      == (patch.ground.area is not none
-        and patch.ground.before is :ditch | :pond
-        and size_of_body(plan, survey, i) < 24_950_000)
-  }
+  is_small.size == survey.patches.size
+    and every i in 0..is_small.size { is_small[i] == is_in_a_small_body(plan, survey, i) }
+}
+
+// A body is small if it comes to less than 25.0 m² once that's rounded to 0.1 m², which is under
+// 24.95 m². The claims spell that out, so that they don't rely on `least_own_water`.
+pub spec fn is_in_a_small_body(plan: Plan, survey: Survey, patch: Int) -> Bool {
+  ground = survey.patches.get(patch)?.ground else return false
+  ground.area is not none
+    and ground.before is :ditch | :pond
+    and size_of_body(plan, survey, patch) < 24_950_000
 }
 
 // The square millimeters of all the water that's joined to this patch today, inside its area.

@@ -1,6 +1,6 @@
 // New water and new culverts that join two levels, and so need a dam.
 import ./bodies
-import ./culverts
+import ./culverts { Pipe }
 import ./flow { Link }
 import ./ground { Ground }
 import ./joining
@@ -92,13 +92,13 @@ pub spec fn is_opening(plan: Plan, survey: Survey, link: Link) -> Bool {
 
 pub spec fn shares_a_side(survey: Survey, link: Link) -> Bool {
   any contact in survey.contacts {
-    [link, Link { a: link.b, b: link.a }].has(Link { a: contact.a, b: contact.b })
+    [link, link.reversed()].has(Link { a: contact.a, b: contact.b })
   }
 }
 
 spec fn is_side_or_old_culvert(plan: Plan, survey: Survey, link: Link) -> Bool {
   shares_a_side(survey, link) or any shape in plan.shapes {
-    shape.kind == :existing_culvert and carries(shape, survey.patches, link)
+    shape.kind == :existing_culvert and culverts.is_carried(shape, survey.patches, link)
   }
 }
 
@@ -123,15 +123,6 @@ pub spec fn taps_a_scrap(plan: Plan, survey: Survey, culvert: Shape) -> Bool {
   }
 }
 
-// Whether the link goes through the culvert, in either direction. An end that's on a boundary
-// hasn't crossed it.
-pub spec fn carries(culvert: Shape, patches: [Patch], link: Link) -> Bool {
-  (culverts.is_piped(culvert, patches, link, :planned)
-      or culverts.is_piped(culvert, patches, Link { a: link.b, b: link.a }, :planned))
-    and (patches[link.a].ground.area == patches[link.b].ground.area
-      or culverts.joins_only_different_areas(culvert, patches))
-}
-
 // A scrap is as much of a body under 25 m² as still leads to water at another level, by a side or
 // an existing culvert.
 pub spec fn is_in_a_scrap(plan: Plan, survey: Survey, patch: Int) -> Bool {
@@ -147,9 +138,7 @@ pub spec fn is_overshoot(plan: Plan, survey: Survey, link: Link) -> Bool {
   own = survey.patches.get(link.a)?.ground else return false
   other = survey.patches.get(link.b)?.ground else return false
   is_side_or_old_culvert(plan, survey, link)
-    and own.area is not none
-    and own.before is :ditch | :pond
-    and bodies.size_of_body(plan, survey, link.a) < 24_950_000
+    and bodies.is_in_a_small_body(plan, survey, link.a)
     and own.after is :ditch | :pond
     and other.after is :ditch | :pond
     and other.area != own.area
@@ -214,7 +203,7 @@ fn sides_and_old_culverts(plan: Plan, survey: Survey) -> List<Link> {
   piped = pipes.flat_map(culvert => carried_by(culvert, patches))
   prove every link: Link {
     piped.has(link) == any shape in plan.shapes {
-      shape.kind == :existing_culvert and carries(shape, patches, link)
+      shape.kind == :existing_culvert and culverts.is_carried(shape, patches, link)
     }
   }
 
@@ -222,11 +211,12 @@ fn sides_and_old_culverts(plan: Plan, survey: Survey) -> List<Link> {
 }
 
 fn carried_by(culvert: Shape, patches: [Patch]) -> List<Link> {
-  claim every link: Link { result.has(link) == carries(culvert, patches, link) }
+  claim every link: Link {
+    result.has(link) == culverts.is_carried(culvert, patches, link)
+  }
 
-  joins = culverts.joins(culvert, patches, :planned)
-  crosses = culverts.leaves_its_area(joins, patches)
-  both_ways(joins).filter(link => crosses or is_in_one_area(patches, link))
+  pipe = Pipe.of(culvert, patches)
+  flow.both_ways(pipe.links).filter(link => pipe.carries(patches, link))
 }
 
 fn leaks_into_a_scrap(
@@ -244,7 +234,7 @@ fn leaks_into_a_scrap(
   if shape.kind != :culvert { return false }
 
   joins = culverts.joins(shape, survey.patches, :planned)
-    .filter(link => is_in_one_area(survey.patches, link))
+    .filter(link => not culverts.crosses_a_boundary(survey.patches, link))
   prove every link in joins { joining.is_joined(plan, survey, link.a, link.b, :planned) }
   prove every link in joins {
     in_bodies.has(link) == bodies.is_in_one_body(plan, survey, link)
@@ -258,21 +248,16 @@ fn leaks_into_a_scrap(
   joins.any(link => (is_scrap[link.a] or is_scrap[link.b]) and not in_bodies.has(link))
 }
 
-fn is_in_one_area(patches: [Patch], link: Link) -> Bool {
-  patches[link.a].ground.area == patches[link.b].ground.area
-}
-
 fn shared_sides(survey: Survey) -> List<Link> {
   claim every link: Link { result.has(link) == shares_a_side(survey, link) }
 
-  both_ways(survey.contacts.map(contact => Link { a: contact.a, b: contact.b }))
+  flow.both_ways(survey.contacts.map(contact => Link { a: contact.a, b: contact.b }))
 }
 
 // A new culvert that leaves an area is a problem of its own, and one that ends on a boundary hasn't
 // crossed it. Outside the areas, every culvert has to be followed.
 pub spec fn leads_through(culvert: Shape, patches: [Patch], link: Link) -> Bool {
-  (culverts.is_piped(culvert, patches, link, :planned)
-      or culverts.is_piped(culvert, patches, Link { a: link.b, b: link.a }, :planned))
+  culverts.is_piped_either_way(culvert, patches, link)
     and (patches[link.a].ground.area is none
       or (culvert.kind == :existing_culvert
         and culverts.joins_only_different_areas(culvert, patches)))
@@ -299,17 +284,9 @@ fn openings(plan: Plan, survey: Survey) -> List<Link> {
 fn through(culvert: Shape, patches: [Patch]) -> List<Link> {
   claim every link: Link { result.has(link) == leads_through(culvert, patches, link) }
 
-  joins = culverts.joins(culvert, patches, :planned)
-  counts = culvert.kind == :existing_culvert and culverts.leaves_its_area(joins, patches)
-  both_ways(joins).filter(link => counts or patches[link.a].ground.area is none)
-}
-
-fn both_ways(links: [Link]) -> List<Link> {
-  claim every link: Link {
-    result.has(link) == (links.has(link) or links.has(Link { a: link.b, b: link.a }))
-  }
-
-  links + links.map(link => Link { a: link.b, b: link.a })
+  pipe = Pipe.of(culvert, patches)
+  counts = culvert.kind == :existing_culvert and pipe.ends == :across_a_boundary
+  flow.both_ways(pipe.links).filter(link => counts or patches[link.a].ground.area is none)
 }
 
 fn is_other_level(own: Ground, other: Ground) -> Bool {

@@ -1,5 +1,5 @@
 // What an officer needs to be told about a plan, beyond its figures.
-import ./culverts
+import ./culverts { Pipe }
 import ./dams
 import ./flow { Link }
 import ./mowing { Obstruction, Obstructions }
@@ -228,15 +228,10 @@ fn about(shape: Shape, review: Review) -> List<Finding> {
 fn about_culvert(culvert: Shape, patches: [Patch]) -> List<Finding> {
   claim has_problem(result) == culverts.joins_no_area_to_itself(culvert, patches)
 
-  joins = culverts.joins(culvert, patches, :planned)
-  if joins.is_empty() { return [:dry_culvert(culvert.id)] }
-
-  if culverts.leaves_its_area(joins, patches) { return [:culvert_between_areas(culvert.id)] }
-
-  is_in_one_area = joins.any(join => {
-    area = patches[join.a].ground.area
-    area is not none and area == patches[join.b].ground.area
-  })
-
-  if is_in_one_area { [] } else { [:culvert_outside_areas(culvert.id)] }
+  match Pipe.of(culvert, patches).ends {
+    :dry => [:dry_culvert(culvert.id)]
+    :in_one_area => []
+    :across_a_boundary => [:culvert_between_areas(culvert.id)]
+    :outside_the_areas => [:culvert_outside_areas(culvert.id)]
+  }
 }

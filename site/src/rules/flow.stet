@@ -5,6 +5,20 @@ part proofs/flow
 // Water flows both ways through a link.
 pub data Link { a: Size, b: Size }
 
+pub fn Link.reversed(self) -> Link {
+  claim result.a == @b and result.b == @a
+
+  Link { a: @b, b: @a }
+}
+
+pub fn both_ways(links: [Link]) -> List<Link> {
+  claim every link: Link {
+    result.has(link) == (links.has(link) or links.has(link.reversed()))
+  }
+
+  links + links.map(link => link.reversed())
+}
+
 // Says for each place how many links water took to get there from a source, or none if it can't.
 pub fn spread(is_source: [Bool], links: [Link]) -> List<Int?> {
   proved require every link in links { link.a < is_source.size and link.b < is_source.size }

@@ -7,21 +7,19 @@ import ../bodies
 // Water that isn't small can't be part of the scrap's body, so it's new, or the culvert is.
 pub proof fn culvert_leaks(plan: Plan, survey: Survey, culvert: Shape, near: Link, far: Link) {
   require plan.shapes.has(culvert) and culvert.kind.is_culvert()
-  require culverts.is_piped(culvert, survey.patches, near, :planned)
-    or culverts.is_piped(culvert, survey.patches, Link { a: near.b, b: near.a }, :planned)
+  require culverts.is_piped_either_way(culvert, survey.patches, near)
   require survey.patches[near.a].ground.area == survey.patches[near.b].ground.area
   require bodies.culverts_make_one_body(plan, survey)
   require far.a == near.b and is_overshoot(plan, survey, far)
-  require survey.patches[near.a].ground.is_new_water()
-    or bodies.size_of_body(plan, survey, near.a) >= 24_950_000
+  require not bodies.is_in_a_small_body(plan, survey, near.a)
   claim joins_two_levels(plan, survey, near) or taps_a_scrap(plan, survey, culvert)
 
-  back = Link { a: near.b, b: near.a }
+  back = near.reversed()
   prove is_in_a_scrap(plan, survey, near.b)
   bodies.one_body_one_size(plan, survey, near)
   bodies.one_body_one_size(plan, survey, back)
   if culvert.kind == :existing_culvert {
-    prove carries(culvert, survey.patches, near)
+    prove culverts.is_carried(culvert, survey.patches, near)
     prove opens_onto_a_scrap(plan, survey, near)
   }
 }
