@@ -9,6 +9,7 @@ import ./plan { Plan, Shape }
 import ./review { Review }
 import ./survey { Contact, Patch }
 import ./takeoff { Takeoff }
+import ./ways
 
 pub type Verdict = problems(count: Int) | nothing_proposed | passes
 
@@ -143,7 +144,7 @@ spec fn is_only_a_scrap_between(plan: Plan, review: Review, near: Link, far: Lin
   dug = review.plots.get(near.a)?.ground else return false
   scrap = review.plots.get(near.b) else return false
   far.a == near.b
-    and dams.shares_a_side(review.survey, near)
+    and ways.shares_a_side(review.survey, near)
     and dug.before is :grass | :paving | :roof
     and [dug, scrap.ground].all(ground => ground.after is :ditch | :pond)
     and scrap.is_small
@@ -178,7 +179,7 @@ spec fn leads_to_the_next_area(plan: Plan, review: Review, link: Link) -> Bool {
     shape.kind == :existing_culvert and culverts.is_carried(shape, review.survey.patches, link)
   }
 
-  (dams.shares_a_side(review.survey, link) or is_piped)
+  (ways.shares_a_side(review.survey, link) or is_piped)
     and beyond.after is :ditch | :pond
     and beyond.area is not none
     and beyond.area != here.area

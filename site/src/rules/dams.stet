@@ -1,11 +1,11 @@
 // New water and new culverts that join two levels, and so need a dam.
 import ./bodies
-import ./culverts { Pipe }
+import ./culverts
 import ./flow { Link }
-import ./ground { Ground }
 import ./joining
 import ./plan { Plan, Shape }
 import ./survey { Patch, Survey }
+import ./ways
 
 part proofs/dams
 
@@ -27,7 +27,7 @@ pub fn needed(plan: Plan, survey: Survey) -> Leaks {
 
   patches = survey.patches
   links = openings(plan, survey)
-  direct = links.filter(link => is_other_level(patches[link.a].ground, patches[link.b].ground))
+  direct = links.filter(link => ways.changes_level(patches, link))
 
   // A sliver of new water is allowed outside the areas, but it mustn't bridge a gap between two.
   through_gaps = links_outside(patches, links)
@@ -44,10 +44,10 @@ pub fn needed(plan: Plan, survey: Survey) -> Leaks {
   }
 
   in_bodies = bodies.links_in_bodies(plan, survey)
-  ways = sides_and_old_culverts(plan, survey)
-  is_scrap = find_scraps(plan, survey, in_bodies, ways)
+  old_ways = ways.list(plan, survey, :existing)
+  is_scrap = find_scraps(plan, survey, in_bodies, old_ways)
   Leaks {
-    openings: direct + bridges + onto_scraps(plan, survey, is_scrap, ways),
+    openings: direct + bridges + onto_scraps(plan, survey, is_scrap, old_ways),
     culverts: plan.shapes.filter(
       shape => leaks_into_a_scrap(shape, plan, survey, is_scrap, in_bodies)
     ),
@@ -76,39 +76,13 @@ spec fn leads_to_another_level(plan: Plan, survey: Survey, link: Link) -> Bool {
   }
 }
 
-// Whether the link leads from new water to any water, by a shared side or through a culvert.
-pub spec fn is_opening(plan: Plan, survey: Survey, link: Link) -> Bool {
-  from = survey.patches.get(link.a)?.ground else return false
-  to = survey.patches.get(link.b)?.ground else return false
-  is_piped = any shape in plan.shapes {
-    shape.kind.is_culvert() and leads_through(shape, survey.patches, link)
-  }
-
-  from.before is :grass | :paving | :roof
-    and from.after is :ditch | :pond
-    and to.after is :ditch | :pond
-    and (shares_a_side(survey, link) or is_piped)
-}
-
-pub spec fn shares_a_side(survey: Survey, link: Link) -> Bool {
-  any contact in survey.contacts {
-    [link, link.reversed()].has(Link { a: contact.a, b: contact.b })
-  }
-}
-
-spec fn is_side_or_old_culvert(plan: Plan, survey: Survey, link: Link) -> Bool {
-  shares_a_side(survey, link) or any shape in plan.shapes {
-    shape.kind == :existing_culvert and culverts.is_carried(shape, survey.patches, link)
-  }
-}
-
 // Whether the link leads from new water to a scrap, by a shared side or through an existing
 // culvert.
 spec fn opens_onto_a_scrap(plan: Plan, survey: Survey, link: Link) -> Bool {
   from = survey.patches.get(link.a)?.ground else return false
   from.before is :grass | :paving | :roof
     and from.after is :ditch | :pond
-    and is_side_or_old_culvert(plan, survey, link)
+    and ways.is_way(plan, survey, link, :existing)
     and is_in_a_scrap(plan, survey, link.b)
 }
 
@@ -137,7 +111,7 @@ pub spec fn is_in_a_scrap(plan: Plan, survey: Survey, patch: Int) -> Bool {
 pub spec fn is_overshoot(plan: Plan, survey: Survey, link: Link) -> Bool {
   own = survey.patches.get(link.a)?.ground else return false
   other = survey.patches.get(link.b)?.ground else return false
-  is_side_or_old_culvert(plan, survey, link)
+  ways.is_way(plan, survey, link, :existing)
     and bodies.is_in_a_small_body(plan, survey, link.a)
     and own.after is :ditch | :pond
     and other.after is :ditch | :pond
@@ -146,19 +120,22 @@ pub spec fn is_overshoot(plan: Plan, survey: Survey, link: Link) -> Bool {
 }
 
 // A survey often overshoots a boundary, and the scrap of ditch beyond it is no weir.
-fn find_scraps(plan: Plan, survey: Survey, in_bodies: [Link], ways: [Link]) -> List<Bool> {
+fn find_scraps(plan: Plan, survey: Survey, in_bodies: [Link], old_ways: [Link]) -> List<Bool> {
   proved require in_bodies == bodies.links_in_bodies(plan, survey)
-  proved require every link: Link { ways.has(link) == is_side_or_old_culvert(plan, survey, link) }
+  proved require every link: Link {
+    old_ways.has(link) == ways.is_way(plan, survey, link, :existing)
+  }
+
   claim marks_scraps(result, plan, survey)
 
   patches = survey.patches
   is_small = bodies.find_small(plan, survey)
-  overshoots = ways.filter(way => {
+  overshoots = old_ways.filter(way => {
     (own, other) = (patches[way.a].ground, patches[way.b].ground)
     is_small[way.a]
       and own.after.is_water()
       and other.after.is_water()
-      and is_other_level(own, other)
+      and ways.changes_level(patches, way)
   })
 
   prove every far: Link { overshoots.has(far) == is_overshoot(plan, survey, far) }
@@ -185,38 +162,15 @@ spec fn marks_scraps(is_scrap: [Bool], plan: Plan, survey: Survey) -> Bool {
     and every i in 0..is_scrap.size { is_scrap[i] == is_in_a_scrap(plan, survey, i) }
 }
 
-fn onto_scraps(plan: Plan, survey: Survey, is_scrap: [Bool], ways: [Link]) -> List<Link> {
+fn onto_scraps(plan: Plan, survey: Survey, is_scrap: [Bool], old_ways: [Link]) -> List<Link> {
   proved require marks_scraps(is_scrap, plan, survey)
-  proved require every link: Link { ways.has(link) == is_side_or_old_culvert(plan, survey, link) }
+  proved require every link: Link {
+    old_ways.has(link) == ways.is_way(plan, survey, link, :existing)
+  }
+
   claim every link: Link { result.has(link) == opens_onto_a_scrap(plan, survey, link) }
 
-  ways.filter(link => survey.patches[link.a].ground.is_new_water() and is_scrap[link.b])
-}
-
-fn sides_and_old_culverts(plan: Plan, survey: Survey) -> List<Link> {
-  claim every link: Link {
-    result.has(link) == is_side_or_old_culvert(plan, survey, link)
-  }
-
-  patches = survey.patches
-  pipes = plan.shapes.filter(shape => shape.kind == :existing_culvert)
-  piped = pipes.flat_map(culvert => carried_by(culvert, patches))
-  prove every link: Link {
-    piped.has(link) == any shape in plan.shapes {
-      shape.kind == :existing_culvert and culverts.is_carried(shape, patches, link)
-    }
-  }
-
-  shared_sides(survey) + piped
-}
-
-fn carried_by(culvert: Shape, patches: [Patch]) -> List<Link> {
-  claim every link: Link {
-    result.has(link) == culverts.is_carried(culvert, patches, link)
-  }
-
-  pipe = Pipe.of(culvert, patches)
-  flow.both_ways(pipe.links).filter(link => pipe.carries(patches, link))
+  old_ways.filter(link => survey.patches[link.a].ground.is_new_water() and is_scrap[link.b])
 }
 
 fn leaks_into_a_scrap(
@@ -248,53 +202,23 @@ fn leaks_into_a_scrap(
   joins.any(link => (is_scrap[link.a] or is_scrap[link.b]) and not in_bodies.has(link))
 }
 
-fn shared_sides(survey: Survey) -> List<Link> {
-  claim every link: Link { result.has(link) == shares_a_side(survey, link) }
-
-  flow.both_ways(survey.contacts.map(contact => Link { a: contact.a, b: contact.b }))
-}
-
-// A new culvert that leaves an area is a problem of its own, and one that ends on a boundary hasn't
-// crossed it. Outside the areas, every culvert has to be followed.
-pub spec fn leads_through(culvert: Shape, patches: [Patch], link: Link) -> Bool {
-  culverts.is_piped_either_way(culvert, patches, link)
-    and (patches[link.a].ground.area is none
-      or (culvert.kind == :existing_culvert
-        and culverts.joins_only_different_areas(culvert, patches)))
-}
-
 fn openings(plan: Plan, survey: Survey) -> List<Link> {
   claim every link: Link { result.has(link) == is_opening(plan, survey, link) }
 
   patches = survey.patches
-  touching = shared_sides(survey)
-  pipes = plan.shapes.filter(shape => shape.kind.is_culvert())
-  piped = pipes.flat_map(culvert => through(culvert, patches))
-  prove every link: Link {
-    piped.has(link) == any shape in plan.shapes {
-      shape.kind.is_culvert() and leads_through(shape, patches, link)
-    }
-  }
-
-  (touching + piped).filter(link => {
+  ways.list(plan, survey, :existing_and_any_from_outside).filter(link => {
     patches[link.a].ground.is_new_water() and patches[link.b].ground.after.is_water()
   })
 }
 
-fn through(culvert: Shape, patches: [Patch]) -> List<Link> {
-  claim every link: Link { result.has(link) == leads_through(culvert, patches, link) }
-
-  pipe = Pipe.of(culvert, patches)
-  counts = culvert.kind == :existing_culvert and pipe.ends == :across_a_boundary
-  flow.both_ways(pipe.links).filter(link => counts or patches[link.a].ground.area is none)
-}
-
-fn is_other_level(own: Ground, other: Ground) -> Bool {
-  if other.area is none {
-    other.before.is_water()
-  } else {
-    own.area is not none and own.area != other.area
-  }
+// Whether the link is a way from new water to any water.
+spec fn is_opening(plan: Plan, survey: Survey, link: Link) -> Bool {
+  from = survey.patches.get(link.a)?.ground else return false
+  to = survey.patches.get(link.b)?.ground else return false
+  from.before is :grass | :paving | :roof
+    and from.after is :ditch | :pond
+    and to.after is :ditch | :pond
+    and ways.is_way(plan, survey, link, :existing_and_any_from_outside)
 }
 
 // The openings between one patch of new water and another, outside the areas.

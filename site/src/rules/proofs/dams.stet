@@ -1,9 +1,6 @@
 // The lemma behind the claim that no culvert drains an area through a scrap.
 part of dams
 
-import ../culverts
-import ../bodies
-
 // Water that isn't small can't be part of the scrap's body, so it's new, or the culvert is.
 pub proof fn culvert_leaks(plan: Plan, survey: Survey, culvert: Shape, near: Link, far: Link) {
   require plan.shapes.has(culvert) and culvert.kind.is_culvert()
