@@ -138,7 +138,7 @@ pub fn sentence(finding: Finding, plan: Plan) -> Text {
     :strip_cut(it) => "{subject} cuts into the mowing strip along {name(plan, it.ditch)}, so the machine has to go round it."
     :levels_meet(_) => "{subject} joins two water levels, so a dam is needed."
     :shared_water(_) => "{subject} crosses a boundary. Each part counts as its own area's water, as if a weir stood there."
-    :stray_water(_) => "{subject} crosses a boundary. A part that's under {bodies.least_own_water} m² isn't its area's own water, and is no weir for new water or a culvert."
+    :shared_small_water(_) => "{subject} crosses a boundary. A part that's under {bodies.least_own_water} m² isn't its area's own water, and is no weir for new water or a culvert."
     :dry_culvert(_) => "{subject} connects nothing, since an end of it isn't in water."
   }
 }

@@ -2,6 +2,7 @@
 import ./balance
 import ./culverts
 import ./dams
+import ./false_weirs
 import ./findings { Finding }
 import ./flow { Link }
 import ./mowing
@@ -95,7 +96,7 @@ pub fn Assessment.of(plan: Plan) -> Assessment {
   prove every near: Link {
     every far: Link {
       if is_only_a_scrap_between(plan, reviewed, near, far) {
-        dams.is_overshoot(plan, reviewed.survey, far)
+        false_weirs.is_outlet(plan, reviewed.survey, far)
           and dams.joins_two_levels(plan, reviewed.survey, near)
       }
     }
@@ -106,7 +107,7 @@ pub fn Assessment.of(plan: Plan) -> Assessment {
       every far: Link {
         if drains_through_a_scrap(plan, reviewed, culvert, near, far) {
           dams.joins_two_levels(plan, reviewed.survey, near)
-            or dams.taps_a_scrap(plan, reviewed.survey, culvert)
+            or dams.taps_a_false_weir(plan, reviewed.survey, culvert)
         }
       }
     }

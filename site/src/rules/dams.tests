@@ -100,7 +100,7 @@ test "the small body takes in what an existing culvert joins to it, but not what
 
 // The west area has a ditch that runs on 5 m into the east one, where a pond lies some way off. The
 // sketches get the ids from 6 on.
-fn with_scrap(sketches: [Sketch]) -> List<Int> {
+fn with_false_weir(sketches: [Sketch]) -> List<Int> {
   named(polder([box(:existing_ditch, 0, 50, 105, 54), box(:pond, 120, 70, 130, 80)] + sketches))
 }
 
@@ -108,66 +108,66 @@ fn either_way(kind: Kind, from: (Int, Int), to: (Int, Int)) -> Sketch {
   each(box(kind, from.0, from.1, to.0, to.1), box(kind, to.0, to.1, from.0, from.1))
 }
 
-test "a new culvert needs a dam if it joins a scrap to a new pond, or to an existing ditch" {
-  expect with_scrap([either_way(:culvert, (103, 52), each((125, 75), (125, 12)))]) == [6]
+test "a new culvert needs a dam if it joins a false weir to a new pond, or to an existing ditch" {
+  expect with_false_weir([either_way(:culvert, (103, 52), each((125, 75), (125, 12)))]) == [6]
 }
 
-test "so does one that joins two scraps" {
+test "so does one that joins two false weirs" {
   other = box(:existing_ditch, 0, 60, 105, 64)
-  expect with_scrap([other, box(:culvert, 103, 52, 103, 62)]) == [7]
+  expect with_false_weir([other, box(:culvert, 103, 52, 103, 62)]) == [7]
 }
 
-test "a culvert that stays in the scrap, or has a dry end, joins nothing to it" {
+test "a culvert that stays in the false weir, or has a dry end, joins nothing to it" {
   kind = each(Kind.culvert, :existing_culvert)
-  expect with_scrap([either_way(kind, (103, 52), each((101, 52), (110, 52)))]) == []
+  expect with_false_weir([either_way(kind, (103, 52), each((101, 52), (110, 52)))]) == []
 }
 
-test "new water needs a dam if an existing culvert joins it to a scrap" {
-  expect with_scrap([either_way(:existing_culvert, (103, 52), (125, 75))]) == [5]
+test "new water needs a dam if an existing culvert joins it to a false weir" {
+  expect with_false_weir([either_way(:existing_culvert, (103, 52), (125, 75))]) == [5]
 }
 
 test "so does a sliver of new water that's outside the areas" {
   sliver = placed(:pond, 110.0, 100.0, 4.0, 0.01)
-  expect with_scrap([sliver, either_way(:existing_culvert, (103, 52), (112, 100))]) == [6]
+  expect with_false_weir([sliver, either_way(:existing_culvert, (103, 52), (112, 100))]) == [6]
 }
 
-test "a scrap that an existing culvert joins to a ditch is part of a large body" {
+test "small water that an existing culvert joins to a ditch is part of a large body" {
   old = box(:existing_culvert, 103, 52, 125, 12)
-  expect with_scrap([old, box(each(:culvert, :existing_culvert), 103, 52, 125, 75)]) == []
+  expect with_false_weir([old, box(each(:culvert, :existing_culvert), 103, 52, 125, 75)]) == []
 }
 
 test "a culvert may lead to small water that touches no other level" {
   puddle = box(:existing_pond, 100, 60, 104, 64)
-  expect with_scrap([puddle, box(each(:culvert, :existing_culvert), 102, 62, 125, 75)]) == []
+  expect with_false_weir([puddle, box(each(:culvert, :existing_culvert), 102, 62, 125, 75)]) == []
 }
 
 test "but not to small water that an existing culvert joins to another level" {
   waters = [box(:existing_pond, 110, 60, 114, 64), box(:existing_ditch, 0, 104, 200, 108)]
   old = either_way(:existing_culvert, (112, 62), each((90, 52), (90, 106)))
-  expect with_scrap(waters + [old, box(:culvert, 112, 62, 125, 75)]) == [9]
+  expect with_false_weir(waters + [old, box(:culvert, 112, 62, 125, 75)]) == [9]
 }
 
-test "a scrap of the water outside every area is no weir for a culvert" {
-  scrap = box(:existing_ditch, -20, 30, 2, 34)
-  expect with_scrap([scrap, box(:culvert, 1, 32, 1, 12)]) == [7]
+test "a small part of the water outside every area is no weir for a culvert" {
+  outside = box(:existing_ditch, -20, 30, 2, 34)
+  expect with_false_weir([outside, box(:culvert, 1, 32, 1, 12)]) == [7]
 }
 
-test "a dam in the scrap parts the levels for a culvert that ends behind it" {
+test "a dam in the false weir parts the levels for a culvert that ends behind it" {
   (kind, leak) = each((Kind.culvert, 7), (:existing_culvert, 5))
   dam = box(:fill, 102, 49, 103, 55)
   behind = either_way(kind, (104, 52), (125, 75))
-  expect with_scrap([dam, behind]) == []
-  expect with_scrap([dam, box(kind, 101, 52, 125, 75)]) == [leak]
+  expect with_false_weir([dam, behind]) == []
+  expect with_false_weir([dam, box(kind, 101, 52, 125, 75)]) == [leak]
 
   through = box(:culvert, 101, 52, 104, 52)
-  expect with_scrap([dam, through]) == []
-  expect with_scrap([dam, behind, through]) == [leak]
+  expect with_false_weir([dam, through]) == []
+  expect with_false_weir([dam, behind, through]) == [leak]
 }
 
-test "a culvert that ends on the boundary only reaches a scrap from the scrap's own area" {
+test "a culvert that ends on the boundary only reaches a false weir from that one's own area" {
   (kind, leak) = each((Kind.culvert, 6), (:existing_culvert, 5))
-  expect with_scrap([either_way(kind, (100, 52), (125, 75))]) == [leak]
-  expect with_scrap([box(:pond, 70, 70, 80, 80), either_way(kind, (100, 52), (75, 75))]) == []
+  expect with_false_weir([either_way(kind, (100, 52), (125, 75))]) == [leak]
+  expect with_false_weir([box(:pond, 70, 70, 80, 80), either_way(kind, (100, 52), (75, 75))]) == []
 }
 
 table Place | x: F64 | y: F64 {

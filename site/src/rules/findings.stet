@@ -20,7 +20,7 @@ pub type Finding =
   | cut_off(area: Int, size: Amount)
   | strip_cut(Obstruction)
   | shared_water(shape: Int)
-  | stray_water(shape: Int)
+  | shared_small_water(shape: Int)
   | dry_culvert(culvert: Int)
 
 // A plan can't be approved while it has a problem. Any other finding is advice.
@@ -38,7 +38,7 @@ pub fn Finding.subject(self) -> Int {
   match self {
     :short(id, _) | :outside_areas(id, _) | :isolated(id, _, _) | :cut_off(id, _) => id
     :culvert_between_areas(id) | :culvert_outside_areas(id) | :dry_culvert(id) => id
-    :levels_meet(id) | :shared_water(id) | :stray_water(id) => id
+    :levels_meet(id) | :shared_water(id) | :shared_small_water(id) => id
     :strip_blocked(found) | :strip_cut(found) => found.obstacle
   }
 }
@@ -53,7 +53,7 @@ pub spec fn breaks_a_rule(plan: Plan, review: Review) -> Bool {
 
 pub spec fn needs_a_dam(plan: Plan, survey: Survey) -> Bool {
   (any link: Link { dams.joins_two_levels(plan, survey, link) })
-    or any shape in plan.shapes { dams.taps_a_scrap(plan, survey, shape) }
+    or any shape in plan.shapes { dams.taps_a_false_weir(plan, survey, shape) }
 }
 
 pub spec fn has_building_in_strip(plan: Plan, survey: Survey) -> Bool {
@@ -149,7 +149,7 @@ fn missing_dams(plan: Plan, review: Review) -> List<Finding> {
 
   leaks = dams.needed(plan, review.survey)
   prove leaks.culverts.is_empty()
-    == not any shape in plan.shapes { dams.taps_a_scrap(plan, review.survey, shape) }
+    == not any shape in plan.shapes { dams.taps_a_false_weir(plan, review.survey, shape) }
   prove if not leaks.openings.is_empty() {
     dams.joins_two_levels(plan, review.survey, leaks.openings[0])
   }
@@ -174,8 +174,8 @@ fn cut_off_water(review: Review) -> List<Finding> {
   affected.map(account => Finding.cut_off(account.area.id, account.measured.cut_off))
 }
 
-// If a ditch strays over a boundary by mistake, it lends its water to the wrong area, unless that
-// part is small.
+// If a ditch is drawn over a boundary by mistake, it lends its water to the wrong area, unless that
+// part is a small body.
 fn shared_water(plan: Plan, review: Review) -> List<Finding> {
   waters = plan.shapes.filter(shape => shape.kind is :existing_ditch | :existing_pond)
   waters.filter_map(shape => {
@@ -191,7 +191,11 @@ fn shared_water(plan: Plan, review: Review) -> List<Finding> {
 
     if areas.size < 2 { return none }
     some(
-      if has_small_part { Finding.stray_water(shape.id) } else { Finding.shared_water(shape.id) }
+      if has_small_part {
+        Finding.shared_small_water(shape.id)
+      } else {
+        Finding.shared_water(shape.id)
+      }
     )
   })
 }

@@ -36,11 +36,12 @@ test "a culvert that ends on a boundary hasn't crossed it" {
     == [:culvert_between_areas(5), :shared_water(4)]
 }
 
-test "a culvert into a scrap of ditch is one problem, from whichever area it comes" {
+test "a culvert into a false weir is one problem, from whichever area it comes" {
   ditch = box(:existing_ditch, 0, 50, 103, 54)
-  expect found([ditch, box(:culvert, 125, 12, 101, 52)]) == [:levels_meet(5), :stray_water(4)]
+  expect found([ditch, box(:culvert, 125, 12, 101, 52)])
+    == [:levels_meet(5), :shared_small_water(4)]
   expect found([ditch, box(:culvert, 75, 12, 101, 52)])
-    == [:culvert_between_areas(5), :stray_water(4)]
+    == [:culvert_between_areas(5), :shared_small_water(4)]
 }
 
 test "a pond on the boundary needs a dam" {
@@ -58,13 +59,13 @@ test "a dam is charged for the water that it cuts off" {
   expect found([box(:fill, 20, 0, 25, 30)]) == [:short(west, 110.4), :cut_off(west, 80)]
 }
 
-test "an existing ditch that strays over a boundary is pointed out" {
+test "an existing ditch that runs over a boundary is pointed out" {
   expect found([box(:existing_ditch, 97, 30, 101, 90)]) == [:shared_water(4)]
-  expect found([box(:existing_ditch, 97, 30, 101, 50)]) == [:stray_water(4)]
+  expect found([box(:existing_ditch, 97, 30, 101, 50)]) == [:shared_small_water(4)]
   expect found([box(:existing_ditch, 96, 30, 100, 90)]) == []
 }
 
-test "a ditch that strays over a boundary isn't pointed out once that part is filled" {
+test "a ditch that runs over a boundary isn't pointed out once that part is filled" {
   findings = found([box(:existing_ditch, 97, 30, 101, 90), box(:fill, 100, 20, 105, 95)])
   expect findings.map(finding => finding.subject()) == [east]
 }

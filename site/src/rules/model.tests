@@ -297,7 +297,7 @@ fn beside_or_piped(blocks: [Block], spot: Spot) -> List<Spot> {
 
 // Whether this is what's left of a small body, and that leads to water at another level. Such a
 // body has two squares at most, so a dam can't leave it in parts.
-fn overshoots(blocks: [Block], spot: Spot) -> Bool {
+fn is_false_weir(blocks: [Block], spot: Spot) -> Bool {
   own = square_at(blocks, spot)
   if own.area is none or own.before != :pond or own.after != :pond or not is_small(blocks, spot) {
     return false
@@ -315,11 +315,11 @@ fn overshoots(blocks: [Block], spot: Spot) -> Bool {
 }
 
 // Whether this is a new culvert that joins such a body to any other water of its area.
-fn taps_an_overshoot(blocks: [Block], pipe: Block) -> Bool {
+fn taps_a_false_weir(blocks: [Block], pipe: Block) -> Bool {
   (from, to): (Spot, Spot) = ((pipe.from.0, pipe.from.1), (pipe.to.0, pipe.to.1))
   pipe.kind == :culvert and [(from, to), (to, from)].any(((near, far)) => {
     other = square_at(blocks, far)
-    overshoots(blocks, near)
+    is_false_weir(blocks, near)
       and other.after == :pond
       and other.area == square_at(blocks, near).area
       and not body_at(blocks, near, false).has(far)
@@ -328,7 +328,7 @@ fn taps_an_overshoot(blocks: [Block], pipe: Block) -> Bool {
 
 fn needs_a_dam(blocks: [Block], spot: Spot) -> Bool {
   own = square_at(blocks, spot)
-  if is_new_water(own) and beside_or_piped(blocks, spot).any(next => overshoots(blocks, next)) {
+  if is_new_water(own) and beside_or_piped(blocks, spot).any(next => is_false_weir(blocks, next)) {
     return true
   }
 
@@ -357,8 +357,8 @@ test "just the shapes that join two levels are told to have a dam" (
   expect_the_same_dams(on_site(overshoot + drawn, false))
 }
 
-// Few culverts that are drawn at random end in the overshoot, so this one always does.
-test "so are the culverts into an overshoot, and the new water that they lead to" (
+// Few culverts that are drawn at random end in the false weir, so this one always does.
+test "so are the culverts into a false weir, and the new water that they lead to" (
   drawn: [Block; 3],
   far: (Position, Position),
   is_new: Bool,
@@ -390,7 +390,7 @@ fn expect_the_same_dams(blocks: [Block]) {
     blocks.find_last_where(block => block.kind is :pond | :ditch and block.covers(spot))
   })
 
-  culverts = List.filled_by(blocks.size, i => i).filter(i => taps_an_overshoot(blocks, blocks[i]))
+  culverts = List.filled_by(blocks.size, i => i).filter(i => taps_a_false_weir(blocks, blocks[i]))
   expect needing_dams(plan_of(blocks)) == (Set.of(waters).keys() + culverts).sorted()
 }
 
