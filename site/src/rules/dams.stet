@@ -68,7 +68,7 @@ spec fn is_opening(plan: Plan, survey: Survey, link: Link) -> Bool {
 
 // 1. New water opens onto another area's water, or onto existing water outside every area.
 fn onto_other_levels(plan: Plan, survey: Survey, links: [Link]) -> List<Link> {
-  proved require links == openings(plan, survey)
+  proved require every link: Link { links.has(link) == is_opening(plan, survey, link) }
   claim every link: Link {
     result.has(link) == opens_onto_another_level(plan, survey, link)
   }
@@ -90,6 +90,7 @@ spec fn opens_onto_another_level(plan: Plan, survey: Survey, link: Link) -> Bool
 // 2. A sliver of new water is allowed outside the areas, but here it opens into two of them.
 fn across_gaps(plan: Plan, survey: Survey, links: [Link]) -> List<Link> {
   proved require links == openings(plan, survey)
+  proved require every link: Link { links.has(link) == is_opening(plan, survey, link) }
   claim every link: Link { result.has(link) == bridges_a_gap(plan, survey, link) }
 
   patches = survey.patches

@@ -56,8 +56,8 @@ pub spec fn is_in_one(plan: Plan, survey: Survey, patch: Int) -> Bool {
   }
 }
 
-// Whether the link is a side or an existing culvert that leads from a small body into another area's
-// water, or into existing water outside every area.
+// Whether the link is a side or an existing culvert that leads from a small body into another
+// area's water, or into existing water outside every area.
 pub spec fn is_outlet(plan: Plan, survey: Survey, link: Link) -> Bool {
   own = survey.patches.get(link.a)?.ground else return false
   other = survey.patches.get(link.b)?.ground else return false

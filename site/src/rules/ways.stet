@@ -1,12 +1,12 @@
-// The ways by which water could get from one level to another in the plan. A way is a shared side or
-// a culvert, and is listed in both directions.
+// The ways by which water could get from one level to another in the plan. A way is a shared side
+// or a culvert, and is listed in both directions.
 import ./culverts { Pipe }
 import ./flow { Link }
 import ./plan { Plan, Shape }
 import ./survey { Patch, Survey }
 
-// Which culverts are followed. A new one that leaves an area is a problem of its own, so mostly it's
-// just the existing ones. From outside the areas, new water could get to a level through any.
+// Which culverts are followed. A new one that leaves an area is a problem of its own, so mostly
+// it's just the existing ones. From outside the areas, new water could get to a level through any.
 pub type Followed = existing | existing_and_any_from_outside
 
 pub fn list(plan: Plan, survey: Survey, followed: Followed) -> List<Link> {
@@ -19,7 +19,9 @@ pub fn list(plan: Plan, survey: Survey, followed: Followed) -> List<Link> {
 
   piped = pipes.flat_map(culvert => through(culvert, patches, followed))
   prove every link: Link {
-    piped.has(link) == any shape in plan.shapes { goes_through(shape, patches, link, followed) }
+    piped.has(link) == any shape in plan.shapes {
+      shape.kind is :culvert | :existing_culvert and goes_through(shape, patches, link, followed)
+    }
   }
 
   shared_sides(survey) + piped
@@ -32,8 +34,9 @@ fn shared_sides(survey: Survey) -> List<Link> {
 }
 
 fn through(culvert: Shape, patches: [Patch], followed: Followed) -> List<Link> {
-  proved require culvert.kind.is_culvert()
-  claim every link: Link { result.has(link) == goes_through(culvert, patches, link, followed) }
+  claim every link: Link {
+    result.has(link) == goes_through(culvert, patches, link, followed)
+  }
 
   pipe = Pipe.of(culvert, patches)
   flow.both_ways(pipe.links).filter(link => {
@@ -54,8 +57,10 @@ pub fn changes_level(patches: [Patch], link: Link) -> Bool {
 }
 
 pub spec fn is_way(plan: Plan, survey: Survey, link: Link, followed: Followed) -> Bool {
-  shares_a_side(survey, link)
-    or any shape in plan.shapes { goes_through(shape, survey.patches, link, followed) }
+  shares_a_side(survey, link) or any shape in plan.shapes {
+    shape.kind is :culvert | :existing_culvert
+      and goes_through(shape, survey.patches, link, followed)
+  }
 }
 
 pub spec fn shares_a_side(survey: Survey, link: Link) -> Bool {
@@ -64,10 +69,9 @@ pub spec fn shares_a_side(survey: Survey, link: Link) -> Bool {
   }
 }
 
-spec fn goes_through(shape: Shape, patches: [Patch], link: Link, followed: Followed) -> Bool {
-  (shape.kind == :existing_culvert and culverts.is_carried(shape, patches, link))
+spec fn goes_through(culvert: Shape, patches: [Patch], link: Link, followed: Followed) -> Bool {
+  (culvert.kind == :existing_culvert and culverts.is_carried(culvert, patches, link))
     or (followed == :existing_and_any_from_outside
-      and shape.kind is :culvert | :existing_culvert
-      and culverts.is_piped_either_way(shape, patches, link)
+      and culverts.is_piped_either_way(culvert, patches, link)
       and patches[link.a].ground.area is none)
 }
