@@ -1,8 +1,6 @@
 // The lemmas behind the claims on connected water.
 part of connection
 
-import ../joining
-
 proof fn leads_to_own_water(
   i: Int,
   steps: [Int?],
