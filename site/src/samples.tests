@@ -41,6 +41,10 @@ test "the samples are taken whole, and their sheet names each area on both of it
   }
 
   expect tab.texts(css(".sheet-scale")) == ["200 m", "50 m"]
+
+  // README.md tells a newcomer to try this.
+  for button in ["Back to the map", "Hall pond", "Grow to meet the shortfall"] { tab.click(button) }
+  expect tab.is_visible("The plan meets the board's rules")
 }
 
 test "a small site's sheet has no close-up" {
